@@ -1,0 +1,19 @@
+// The quantities that pass between the driver, its caller and the coil.
+
+// A time, as the number of a sample. At the highest rate, these last for 700 years.
+pub type Tick = Int where 0 <= it <= 1 << 52
+
+// Samples per second.
+pub type SampleRate = Int where 8_000 <= it <= 192_000
+
+pub type Millivolts = Int where -32_768 <= it <= 32_767
+
+// What the amplifier does for one sample: it disconnects the coil, or applies a voltage to it.
+pub type Drive = float | apply(Millivolts)
+
+pub fn Drive.millivolts(self) -> Millivolts {
+  match self {
+    :float => 0
+    :apply(mv) => mv
+  }
+}
