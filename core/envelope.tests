@@ -1,0 +1,35 @@
+test "a ramp runs from its first strength toward its last, and then the next segment begins" {
+  envelope = [Segment { from: 0, to: 100, ms: 10 }, Segment { from: 60, to: 20, ms: 2 }]
+  var playhead = Playhead()
+  expect playhead.seek(envelope, 0) == 0
+  expect playhead.seek(envelope, 2500) == 25
+  expect playhead.seek(envelope, 9999) == 99
+  expect playhead.seek(envelope, 10_000) == 60
+  expect playhead.seek(envelope, 11_000) == 40
+  expect playhead.seek(envelope, 12_000) is none
+}
+
+test "the longest segment is still exact" {
+  var playhead = Playhead()
+  envelope = [Segment { from: 100, to: 0, ms: u32.max_value() }]
+  expect playhead.seek(envelope, Int(u32.max_value()) * 500) == 50
+}
+
+type ShortMs = u32 where 1 <= it <= 6
+
+test "a playhead agrees with a table of every half millisecond" (
+  parts: [(Strength, Strength, ShortMs)],
+  halves: [u8],
+) {
+  envelope = parts.map(((from, to, ms)) => Segment { from, to, ms })
+  var strengths = List<Int>()
+  for (from, to, ms) in parts {
+    count = 2 * Int(ms)
+    for half in 0..count { strengths.push(from + ((to - from) * half).floor_div(count)) }
+  }
+
+  var playhead = Playhead()
+  for half in halves {
+    expect playhead.seek(envelope, Int(half) * 500) == strengths.get(half)
+  }
+}
