@@ -1,0 +1,71 @@
+// The life of one effect: it waits, may play, and ends with an outcome.
+
+import ./envelope { Envelope, Microseconds, Playhead, Strength }
+import ./units { SampleRate, Tick }
+
+pub data Effect {
+  id: Int,           // The caller's name for the effect, which comes back in its report.
+  priority: u8 = 0,  // The highest has the motor.
+  start_by: Tick,    // The last sample at which it may begin.
+  envelope: Envelope,
+}
+
+// An effect that began but lost some of its time is cut short. One that never began is dropped.
+pub type Outcome = played | cut_short | dropped
+
+pub data Report { id: Int, outcome: Outcome }
+
+pub data Playback { started_at: Tick, playhead: Playhead, strength: Strength, is_whole: Bool }
+
+pub type State = waiting | playing(Playback) | ended(Outcome)
+
+// An effect that the driver holds, from when it's given until it's reported.
+pub type Voice { pub readonly effect: Effect, pub readonly state: State }
+
+pub fn Voice.new(take effect: Effect) -> Voice { Voice { effect, state: :waiting } }
+
+pub fn Voice.has_ended(self) -> Bool { @state is :ended(_) }
+
+// Brings the effect up to date, and ends it if it has expired or run its course.
+pub fn Voice.catch_up(edit self, now: Tick, sample_rate: SampleRate) {
+  if @state is :waiting and now > @effect.start_by { @state = :ended(:dropped) }
+
+  if edit @state is :playing(playback) {
+    elapsed = microseconds(now - playback.started_at, sample_rate)
+    if playback.playhead.seek(@effect.envelope, elapsed) is some(strength) {
+      playback.strength = strength
+    } else {
+      @state = :ended(if playback.is_whole { :played } else { :cut_short })
+    }
+  }
+}
+
+fn microseconds(samples: Tick, sample_rate: SampleRate) -> Microseconds {
+  samples / sample_rate * 1_000_000 + samples % sample_rate * 1_000_000 / sample_rate
+}
+
+// Starts the effect, if it's waiting and hasn't expired.
+pub fn Voice.start(edit self, now: Tick) {
+  if @state is :waiting and now <= @effect.start_by {
+    strength = @effect.envelope[0].from
+    @state = :playing(Playback { started_at: now, playhead: Playhead(), strength, is_whole: true })
+  }
+}
+
+// Records that the effect, if it has begun, is losing some of its time.
+pub fn Voice.interrupt(edit self) {
+  if edit @state is :playing(playback) { playback.is_whole = false }
+}
+
+// What would be said of the effect if it went no further.
+pub fn Voice.report(self) -> Report {
+  outcome: Outcome = match @state {
+    :waiting => :dropped
+    :playing(_) => :cut_short
+    :ended(final) => final
+  }
+
+  Report { id: @effect.id, outcome }
+}
+
+pub fn Voice.stop(edit self) { @state = :ended(@report().outcome) }
