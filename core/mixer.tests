@@ -1,0 +1,150 @@
+import ./effect { Outcome }
+import ./envelope { Segment }
+
+const rate = 8000
+const ms = 8
+
+fn buzz(id: Int, priority: u8, start_by_ms: Int, strength: Strength, length_ms: u32) -> Effect {
+  segment = Segment { from: strength, to: strength, ms: length_ms }
+  Effect { id, priority, start_by: start_by_ms * ms, envelope: [segment] }
+}
+
+fn Mixer.reports(edit self) -> List<(Int, Outcome)> {
+  var reports = List<(Int, Outcome)>()
+  while @next_report() is some(report) { reports.push((report.id, report.outcome)) }
+  reports
+}
+
+test "a tap takes over from a stronger rumble, which then comes back" {
+  var mixer = Mixer(8, rate)
+  expect mixer.add(buzz(1, 0, 0, 90, 100)) is none
+  expect mixer.mix(0) == 90
+  expect mixer.add(buzz(2, 5, 20, 30, 10)) is none
+  expect mixer.mix(10 * ms) == 30
+  expect mixer.mix(20 * ms) == 90
+  expect mixer.mix(100 * ms) is none
+  expect mixer.reports() == [(1, :cut_short), (2, :played)]
+}
+
+test "taps wait behind an alarm until they expire" {
+  var mixer = Mixer(8, rate)
+  for effect in [buzz(1, 0, 49, 100, 10), buzz(2, 0, 50, 70, 10), buzz(3, 9, 0, 40, 50)] {
+    expect mixer.add(effect) is none
+  }
+
+  expect mixer.mix(0) == 40
+  expect mixer.mix(50 * ms) == 70
+  expect mixer.mix(60 * ms) is none
+  expect mixer.reports() == [(1, :dropped), (2, :played), (3, :played)]
+}
+
+test "a full mixer turns away an equal, and makes room for a higher priority" {
+  var mixer = Mixer(1, rate)
+  expect mixer.add(buzz(1, 0, 9, 10, 10)) is none
+  expect mixer.mix(0) == 10
+  expect mixer.add(buzz(2, 0, 9, 20, 10)) == Report { id: 2, outcome: :dropped }
+  expect mixer.add(buzz(3, 1, 9, 30, 10)) == Report { id: 1, outcome: :cut_short }
+  expect mixer.mix(1) == 30
+}
+
+// The model keeps a history of every effect, in milliseconds, and works out the rest from that.
+type Few = u8 where it <= 3
+data Wish { priority: Few, patience: Few, extra_ms: Few, strength: Strength }
+type Call = add(Wish) | mix(Few) | skip(Few) | cancel(Few) | collect
+
+data History {
+  id: Int,
+  wish: Wish,
+  deadline: Int,
+  began: Int? = none,
+  lost_time: Bool = false,
+  is_over: Bool = false,
+}
+
+fn History.report(self) -> Report {
+  outcome: Outcome = if @began is none {
+    :dropped
+  } else if @lost_time {
+    :cut_short
+  } else {
+    :played
+  }
+
+  Report { id: @id, outcome }
+}
+
+fn History.lose_time(edit self) {
+  if not @is_over and @began is not none { @lost_time = true }
+}
+
+fn History.age(edit self, now: Int) {
+  last = if @began is some(began) { began + @wish.extra_ms } else { @deadline }
+  if now > last { @is_over = true }
+}
+
+fn model_mix(edit held: List<History>, now: Int) -> Strength? {
+  for edit history in held { history.age(now) }
+  live = held.filter(history => not history.is_over)
+  winners = live.filter(one => live.all(other => other.wish.priority <= one.wish.priority))
+  for edit history in held {
+    if winners.any(winner => winner.id == history.id) {
+      history.began = history.began else now
+    } else {
+      history.lose_time()
+    }
+  }
+
+  winners.map(winner => winner.wish.strength).max()
+}
+
+fn model_evict(edit held: List<History>) -> Report? {
+  index = try (held.find_where(history => history.is_over)
+    else held.find_min_by(history => (history.wish.priority, -history.id)))
+  held[index].lose_time()
+  held.remove(index).report()
+}
+
+test "the mixer agrees with a plain model" (capacity: Few, calls: [Call]) {
+  var mixer = Mixer(capacity, rate), held = List<History>(), now = 0, id = 0
+  for call in calls {
+    match call {
+      :add(wish) => {
+        id += 1
+        deadline = now + wish.patience
+        held.push(History { id, wish, deadline })
+        evicted = if held.size > capacity { model_evict(edit held) } else { none }
+        expect mixer.add(buzz(id, wish.priority, deadline, wish.strength, 1 + wish.extra_ms))
+          == evicted
+      }
+      :mix(wait) => {
+        now += wait
+        expect mixer.mix(now * ms) == model_mix(edit held, now)
+      }
+      :skip(wait) => {
+        now += wait
+        mixer.skip_to(now * ms)
+        for edit history in held {
+          history.lose_time()
+          history.age(now)
+        }
+      }
+      :cancel(age) => {
+        mixer.cancel(id - age)
+        for edit history in held {
+          if history.id == id - age {
+            history.lose_time()
+            history.is_over = true
+          }
+        }
+      }
+      :collect => {
+        ended = held.filter(history => history.is_over)
+        expect mixer.reports() == ended.map(history => (history.id, history.report().outcome))
+        held.retain(history => not history.is_over)
+      }
+    }
+
+    expect mixer.voices.map(voice => (voice.effect.id, voice.has_ended()))
+      == held.map(history => (history.id, history.is_over))
+  }
+}
