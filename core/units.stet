@@ -3,6 +3,12 @@
 // A time, as the number of a sample. At the highest rate, these last for 700 years.
 pub type Tick = Int where 0 <= it <= 1 << 52
 
+// Crossings and pulses are timed more finely than that, in subticks.
+pub const subticks = 256
+
+// Half of a cycle of the spring, in subticks.
+pub type HalfPeriod = Int where 1024 <= it <= 1 << 21
+
 // Samples per second.
 pub type SampleRate = Int where 8_000 <= it <= 192_000
 

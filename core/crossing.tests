@@ -1,0 +1,35 @@
+import math { pi }
+
+fn first_crossing(samples: [Millivolts]) -> Crossing? {
+  var detector = Detector(4)
+  for now, mv in samples {
+    if detector.hear(now, mv) is some(crossing) { return crossing }
+  }
+
+  none
+}
+
+test "noise, a steady voltage and one that fades away aren't crossings" {
+  expect first_crossing([4, -4, 3, -4, 4]) is none
+  expect first_crossing([90, 90, 90]) is none
+  expect first_crossing([20, 10, 0, -4, 0, 5]) is none
+}
+
+test "a crossing is timed between samples, and across those lost in the noise" {
+  expect first_crossing([30, -10])?.time() == 192
+  expect first_crossing([-6, -1, 3, 6])?.time() == 384
+  expect first_crossing([-32_768, 32_767])?.is_rising() == true
+}
+
+test "part of a sine wave gives its crossing and its height" {
+  height = each(200.0, -750.0, 30_000.0)
+  zero = each(6.3, 10.5, 30.0, 65.9)
+  samples = List<Millivolts>.filled_by(80, at => {
+    (height * (pi * (F64(at) - zero) / 70.0).sin()).round().to_int() else panic("it's finite")
+  })
+
+  crossing = first_crossing(samples) else panic("no crossing")
+  expect crossing.is_rising() == (height > 0.0)
+  expect (F64(crossing.time()) / 256.0 - zero).abs() < 0.06
+  expect 0.97 < F64(crossing.swing_mv(70 * 256)) / height.abs() < 1.01
+}
