@@ -7,7 +7,7 @@ pub type Tick = Int where 0 <= it <= 1 << 52
 pub const subticks = 256
 
 // Half of a cycle of the spring, in subticks.
-pub type HalfPeriod = Int where 1024 <= it <= 1 << 21
+pub type HalfPeriod = Int where 512 <= it <= 1 << 21
 
 // Samples per second.
 pub type SampleRate = Int where 8_000 <= it <= 192_000

@@ -1,0 +1,38 @@
+// Estimates the spring's natural frequency from the time between zero crossings.
+
+import ./crossing { Crossing }
+import ./motor { Motor }
+import ./units { HalfPeriod, subticks }
+
+pub type Resonance {
+  pub readonly half_period: HalfPeriod,
+  pub readonly shortest: HalfPeriod,
+  pub readonly longest: HalfPeriod,
+  pub readonly previous: Crossing? = none,
+}
+  claim @shortest <= @half_period <= @longest
+
+pub fn Resonance.new(motor: Motor) -> Resonance {
+  nominal = motor.sample_rate * subticks / (2 * motor.resonance_hz)
+  Resonance {
+    half_period: nominal,
+    shortest: nominal * 100 / (100 + motor.drift_percent),
+    longest: nominal * 100 / (100 - motor.drift_percent),
+  }
+}
+
+// Moves the estimate halfway to the time since the previous crossing, if that can have been one
+// half cycle. Halfway lets a single click find most of a change in grip.
+pub fn Resonance.observe(edit self, crossing: Crossing) {
+  // The first crossing after a missing one has nothing to be timed from.
+  claim if old @previous is none { @half_period == old @half_period }
+
+  previous = replace(edit @previous, crossing) else return
+  measured = crossing.time() - previous.time()
+  if crossing.is_rising() != previous.is_rising() and @shortest <= measured <= @longest {
+    @half_period = (@half_period + measured) / 2
+  }
+}
+
+// Keeps the estimate, but won't time the next crossing from the previous one.
+pub fn Resonance.lose_track(edit self) { @previous = none }
