@@ -28,4 +28,9 @@ pub data Motor {
   full_drive_mv: Rating = 1600,
   full_emf_mv: Rating = 750,
   rise_ms: TimeConstant = 20,
+
+  // The sensor is believed once the coil has floated for `settle_us`, and only beyond `noise_mv`,
+  // which has to cover its offset too.
+  settle_us: u16 = 150,
+  noise_mv: u16 = 4,
 }

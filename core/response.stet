@@ -28,7 +28,7 @@ pub fn Response.push_to_reach(self, swing: Swing, target: Swing) -> Int {
   (swing + (target - swing) * whole / @share) * @full_drive_mv / @full_emf_mv
 }
 
-// The swing to expect after a push, for when it can't be measured.
+// The swing to expect after a push.
 pub fn Response.swing_after(self, swing: Swing, push: Millivolts) -> Swing {
   held = push * @full_emf_mv / @full_drive_mv
   @believable((swing * (whole - @share) + held * @share) / whole)

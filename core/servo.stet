@@ -1,0 +1,164 @@
+// Keeps the drive in step with the weight. Each half cycle is a pulse and then a pause, in which
+// the coil's zero crossing gives the time, the direction and the size of the next pulse.
+
+import ./crossing { Crossing, Detector }
+import ./envelope { Strength }
+import ./limiter { Limiter }
+import ./motor { Motor }
+import ./pulse { Pulse, margin }
+import ./resonance { Resonance }
+import ./response { Response, Swing }
+import ./units { Millivolts, Tick, subticks }
+
+pub type Stage = asleep | woken | awaiting_crossing | awaiting_pulse
+
+pub type Servo {
+  motor: Motor,
+  settle_samples: Int,
+  pub readonly resonance: Resonance,
+  pub readonly detector: Detector,
+  pub readonly stage: Stage = :asleep,
+  wait_until: Int = 0,  // The stage has nothing to do before this tick.
+  pulse: Pulse,
+  push: Millivolts = 0,     // The latest pulse's peak, which is negative if it braked.
+  next_start: Int = 0,      // When the next pulse is due, in subticks.
+  is_forward: Bool = true,  // Which way the weight is moving in this half cycle.
+  swing: Swing = 0,
+  last_played: Tick = 0,
+}
+
+pub fn Servo.new(motor: Motor) -> Servo {
+  resonance = Resonance(motor)
+  Servo {
+    motor,
+    settle_samples: max((motor.sample_rate * motor.settle_us).ceil_div(1_000_000), 1),
+    resonance,
+    detector: Detector(motor.noise_mv),
+    pulse: Pulse(0, resonance.half_period, 0),
+  }
+}
+
+// Whether the coil settles in time for a reading before each crossing, at the highest frequency.
+pub fn Servo.has_time_to_listen(self) -> Bool {
+  (@settle_samples + 1) * subticks <= margin(@resonance.shortest)
+}
+
+pub fn Servo.wake(edit self) {
+  if @stage is :asleep { @stage = :woken }
+}
+
+// Takes one sample from the sensor.
+pub fn Servo.sense(edit self, now: Tick, coil_mv: Millivolts) {
+  if now < @wait_until or @stage is not :awaiting_crossing { return }
+
+  if @detector.hear(now, coil_mv) is some(crossing) {
+    @follow(crossing)
+  } else if now >= first_tick(@next_start) {
+    @go_on_blind(now)
+  }
+}
+
+pub fn Servo.is_pulse_due(self, now: Tick) -> Bool {
+  now >= @wait_until and @stage is :woken | :awaiting_pulse
+}
+
+pub fn Servo.millivolts(self, now: Tick) -> Millivolts { @pulse.millivolts(now) }
+
+// Begins the pulse that's due. With no strength to play, it brakes, and then sleeps.
+pub fn Servo.begin_pulse(edit self, now: Tick, strength: Strength?, limiter: Limiter) {
+  is_still = @swing <= @motor.full_emf_mv / 32
+  if strength is not none {
+    @last_played = now
+  } else if is_still or @has_braked_too_long(now) {
+    @sleep()
+    return
+  }
+
+  target = (strength else 0) * @motor.full_emf_mv / 100
+  push = if target == 0 and is_still { 0 } else { @push_toward(target, limiter) }
+  is_on_time = now == first_tick(@next_start)
+  @schedule(if is_on_time { @next_start } else { now * subticks }, push)
+}
+
+// Any real swing is gone in three rise times. Without this, a broken sensor could buzz for ever.
+fn Servo.has_braked_too_long(self, now: Tick) -> Bool {
+  now - @last_played > 3 * @motor.rise_ms * @motor.sample_rate / 1000
+}
+
+fn Servo.sleep(edit self) {
+  @stage = :asleep
+  @swing = 0
+  @resonance.lose_track()
+}
+
+fn Servo.push_toward(self, target: Swing, limiter: Limiter) -> Millivolts {
+  half_period = @resonance.half_period
+  wanted = @response().push_to_reach(@swing, target)
+  samples = (half_period - 2 * margin(half_period)).ceil_div(subticks)
+  limit = limiter.affordable_mv(samples, wanted < 0)
+  wanted.clamp(-limit, limit)
+}
+
+// Sets up a pulse and the pause after it. With no push, the whole half cycle is a pause.
+fn Servo.schedule(edit self, start: Int, push: Millivolts) {
+  @push = push
+  @pulse = Pulse(start, @resonance.half_period, if @is_forward { push } else { -push })
+  @next_start = start + @resonance.half_period
+  @stage = :awaiting_crossing
+  @detector.reset()
+  if push != 0 { @wait_until = first_tick(@pulse.end) + @settle_samples }
+}
+
+fn Servo.follow(edit self, crossing: Crossing) {
+  @swing = @swing_at(crossing)
+
+  // Braking shifts a crossing and noise blurs a faint one, so neither says much about the spring.
+  is_faint = @swing < 8 * Int(@motor.noise_mv)
+  if @push < 0 or is_faint { @resonance.lose_track() }
+  if not is_faint { @resonance.observe(crossing) }
+
+  // If the weight is turning the way that it was just pushed, it has already turned once, under the
+  // pulse. The spring is far quicker than was thought, so it's timed over a half cycle of silence.
+  was_one_hidden = @push > 0 and crossing.is_rising() == @is_forward
+  @is_forward = crossing.is_rising()
+  start = crossing.time() + margin(@resonance.half_period)
+  if was_one_hidden { @schedule(start, 0) } else { @await_pulse(start) }
+}
+
+// Readings are taken low on the wave, which magnifies their noise. So a surprise that noise could
+// explain is only half believed, or a gentle effect would flutter.
+fn Servo.swing_at(self, crossing: Crossing) -> Swing {
+  model = @response()
+  measured = model.believable(crossing.swing_mv(@resonance.half_period))
+  expected = model.swing_after(@swing, @push)
+  could_be_noise = (measured - expected).abs() <= 4 * Int(@motor.noise_mv)
+  if could_be_noise { (measured + expected) / 2 } else { measured }
+}
+
+// The next pulse is due, and no crossing has come. If the coil has shown any motion, this waits as
+// long as the slowest spring could take. Then it keeps the beat from the estimate alone.
+fn Servo.go_on_blind(edit self, now: Tick) {
+  half_period = @resonance.half_period
+  silent_halves = if @detector.lobe is none { 0 } else { @resonance.longest / half_period }
+  start = @next_start + silent_halves * half_period
+  if now < first_tick(start) { return }
+
+  for half in 0..=silent_halves {
+    @swing = @response().swing_after(@swing, if half == 0 { @push } else { 0 })
+    @is_forward = not @is_forward
+  }
+
+  @resonance.lose_track()
+  @await_pulse(start)
+}
+
+fn Servo.await_pulse(edit self, start: Int) {
+  @stage = :awaiting_pulse
+  @next_start = start
+  @wait_until = first_tick(start)
+}
+
+fn Servo.response(self) -> Response { Response(@motor, @resonance.half_period) }
+
+// The first sample whose middle is after a time in subticks.
+fn first_tick(time: Int) -> Int { (time + subticks / 2) / subticks }
