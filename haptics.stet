@@ -74,14 +74,32 @@ pub fn Driver.cancel(edit self, id: Int) { @mixer.cancel(id) }
 pub fn Driver.next_report(edit self) -> Report? { @mixer.next_report() }
 
 // Takes the coil's voltage at the start of sample `now`, and returns the drive for that one sample.
+// The coil has to float in any samples that the caller skips.
 pub fn Driver.step(edit self, now: Tick, coil_mv: Millivolts) -> Drive {
   require now >= @next_tick
 
+  if now > @next_tick { @skip_to(now) }
   @next_tick = now + 1
   @servo.sense(now, coil_mv)
   if @servo.is_pulse_due(now) { @servo.begin_pulse(now, @mixer.mix(now), @limiter) }
   @limiter.admit(@servo.millivolts(now))
 }
+
+// A few lost samples do no harm, but after a twentieth of a cycle the pulse or the pause is
+// spoiled.
+fn Driver.skip_to(edit self, now: Tick) {
+  require now > @next_tick
+
+  skipped = now - @next_tick
+  @limiter.cool(skipped)
+  if skipped * subticks > @servo.resonance.half_period / 10 {
+    @mixer.skip_to(now)
+    @servo.start_over(now)
+  }
+}
+
+// Whether there's nothing to play or to brake. The caller can then stop stepping until it plays.
+pub fn Driver.is_idle(self) -> Bool { @servo.stage is :asleep }
 
 // The estimate of the spring's natural frequency.
 pub fn Driver.resonance_millihertz(self) -> Int {

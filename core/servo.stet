@@ -47,6 +47,16 @@ pub fn Servo.wake(edit self) {
   if @stage is :asleep { @stage = :woken }
 }
 
+// Forgets where the weight was, after a gap in the samples, and listens before it drives again.
+pub fn Servo.start_over(edit self, now: Tick) {
+  if @stage is :asleep | :woken { return }
+
+  @swing = 0
+  @resonance.lose_track()
+  @schedule(now * subticks, 0)
+  @wait_until = now + @settle_samples
+}
+
 // Takes one sample from the sensor.
 pub fn Servo.sense(edit self, now: Tick, coil_mv: Millivolts) {
   if now < @wait_until or @stage is not :awaiting_crossing { return }

@@ -47,6 +47,15 @@ pub fn Rig.run_with_sensor(edit self, ms: Int, sensor: fn(Millivolts) -> Millivo
   }
 }
 
+// Lets samples go by without the driver.
+pub fn Rig.skip(edit self, samples: Int) {
+  for _ in 0..samples {
+    @coil_mv = @phone.step(:float)
+    @sent.push(0)
+    @now += 1
+  }
+}
+
 // As a percentage of full strength.
 pub fn Rig.vibration(self) -> F64 { 100.0 * @phone.swing_mv() / F64(@driver.motor.full_emf_mv) }
 

@@ -1,0 +1,58 @@
+// Callers that sleep, stall or lose samples.
+
+import haptics { Effect, hold }
+import ./rig as rigs { Rig }
+
+test "an idle driver needs no steps, and starts at once however long it has slept" {
+  var rig = Rig()
+  expect rig.driver.is_idle()
+  rig.buzz(1)
+  while not rig.driver.is_idle() { rig.step() }
+  expect rig.now < rig.samples(22) and rig.vibration() < 5.0
+
+  rig.now = each(100_000, (1 << 52) - 1000)
+  rig.play(Effect { id: 2, start_by: rig.now, envelope: [hold(100, 10)] })
+  rig.run(10)
+  expect rig.vibration() > 90.0
+  rig.run(12)
+  expect rig.driver.is_idle() and rig.reports == [(1, :played), (2, :played)]
+}
+
+test "after a stall, nothing is left of a click, of its brake or of one that waited" {
+  var rig = Rig()
+  rig.buzz(1)
+  for _ in 0..each(1..450) { rig.step() }
+  had_finished = not rig.reports.is_empty()
+  rig.buzz(2)
+  stalled_at = rig.now
+  rig.skip(rig.samples(200))
+  rig.run(20)
+  expect rig.sent[stalled_at..].all(mv => mv == 0) and rig.driver.is_idle()
+  expect rig.reports == [(1, if had_finished { :played } else { :cut_short }), (2, :dropped)]
+}
+
+test "a buzz picks up the beat after a stall" {
+  var rig = Rig()
+  rig.buzz(1, ms: 100)
+  rig.run(30)
+  rig.skip(each(8..150))
+  for _ in 0..30 {
+    rig.run(1)
+    expect rig.vibration() > 70.0 and rig.frequency_error() < 0.01
+  }
+
+  expect rig.vibration() > 90.0
+  rig.run(60)
+  expect rig.reports == [(1, :cut_short)]
+}
+
+test "a click survives the loss of one sample in ten" {
+  var rig = Rig()
+  rig.buzz(1)
+  while rig.now < rig.samples(25) {
+    if rig.now % 10 == 9 { rig.skip(1) } else { rig.step() }
+    if rig.now == rig.samples(10) { expect rig.vibration() > 85.0 }
+  }
+
+  expect rig.vibration() < 5.0 and rig.reports == [(1, :played)]
+}
