@@ -33,7 +33,16 @@ pub fn Detector.hear(edit self, now: Tick, coil_mv: Millivolts) -> Crossing? {
   }
 
   finished = try replace(edit @lobe, Lobe { is_positive, peak: reading, latest: reading })
+  if is_dropout(finished.latest, reading, @noise_mv) { return none }
   Crossing { lobe: finished, beyond: reading }
+}
+
+// Whether readings on opposite sides are too loud for the silence between them. The sensor has then
+// missed the crossing, which could have been anywhere in that silence.
+fn is_dropout(before: Reading, after: Reading, noise_mv: u16) -> Bool {
+  // On a line between them, the sample beside the louder one should be down near the noise.
+  unexplained = max(before.mv, after.mv) - 3 * (Int(noise_mv) + 1)
+  i128(unexplained) * i128(after.at - before.at) > before.mv + after.mv
 }
 
 pub fn Crossing.is_rising(self) -> Bool { not @lobe.is_positive }

@@ -15,6 +15,12 @@ test "noise, a steady voltage and one that fades away aren't crossings" {
   expect first_crossing([20, 10, 0, -4, 0, 5]) is none
 }
 
+test "a crossing that fell in a dropout isn't guessed at" {
+  expect first_crossing([300, 0, 0, 0, -700]) is none
+  expect first_crossing([6, 0, 0, 0, -700]) is none
+  expect first_crossing([300, 0, -300]) is not none
+}
+
 test "a crossing is timed between samples, and across those lost in the noise" {
   expect first_crossing([30, -10])?.time() == 192
   expect first_crossing([-6, -1, 3, 6])?.time() == 384

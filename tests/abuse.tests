@@ -1,0 +1,130 @@
+// Broken sensors, endless effects and callers that do anything.
+
+import haptics { Driver, Effect, Millivolts, Motor, NoTimeToListen, Strength, hold }
+import random
+import ../simulator { Phone }
+import ./rig as rigs { Rig, rate }
+
+test "with a dead or stuck sensor, the estimate stays put and clicks still play and stop" {
+  var rig = Rig(Phone(rate, celsius: 60.0))
+  rig.buzz(1, ms: 50)
+  rig.run(200)
+  learned = rig.driver.resonance_millihertz()
+  expect rig.frequency_error() < 0.01
+
+  stuck_mv = each(0, 3, 500, -32_768)
+  rig.buzz(2)
+  rig.run_with_sensor(10, _ => stuck_mv)
+  expect rig.vibration() > 70.0
+  rig.run_with_sensor(25, _ => stuck_mv)
+  expect rig.vibration() < 10.0 and rig.driver.is_idle()
+  expect rig.driver.resonance_millihertz() == learned
+  expect rig.reports == [(1, :played), (2, :played)]
+}
+
+test "a dropout in the middle of a buzz leaves the estimate alone, and the buzz recovers" {
+  var rig = Rig()
+  rig.phone.grip = 1.0
+  rig.buzz(1, ms: 200)
+  for _ in 0..each(1200..1270) { rig.step() }
+  learned = rig.driver.resonance_millihertz()
+  steady = rig.vibration()
+
+  // Waiting for a lost crossing costs two or three pulses, and a fist takes 15% in each. Over a
+  // long dropout the swing sags by a third as well, since the driver can't see what the fist is
+  // taking.
+  (dropout_ms, weakest) = each((1, 65.0), (2, 65.0), (3, 65.0), (6, 57.0), (30, 47.0))
+  rig.run_with_sensor(dropout_ms, _ => 0)
+  expect rig.driver.resonance_millihertz() == learned
+  for _ in 0..30 {
+    rig.run(1)
+    expect rig.frequency_error() < 0.01 and rig.vibration() > weakest
+  }
+
+  expect (rig.vibration() - steady).abs() < 4.0
+}
+
+test "a sensor that reads nonsense can't keep the motor buzzing" (seed: u64) {
+  var rig = Rig(), noise = random.new(seed)
+  rig.buzz(1)
+  rig.run_with_sensor(90, _ => noise.between(-3000, 3000))
+  expect rig.driver.is_idle() and rig.reports == [(1, :played)]
+
+  rig.buzz(2, ms: 60)
+  rig.run(60)
+  expect rig.frequency_error() < 0.01
+}
+
+// Tries every stretch of samples: the hottest that ends here starts at the lowest running total.
+fn is_within_budget(sent: [Millivolts], motor: Motor) -> Bool {
+  reserve = motor.max_mv.pow(2) * (Int(motor.overdrive_ms) * motor.sample_rate / 1000)
+  var excess = 0, lowest = 0
+  for mv in sent {
+    excess += mv.pow(2) - motor.continuous_mv.pow(2)
+    lowest = min(lowest, excess)
+    if mv.abs() > motor.max_mv or excess - lowest > reserve { return false }
+  }
+
+  true
+}
+
+test "a storm of clicks gets weaker but stays sharp, and the coil stays cool" {
+  var rig = Rig(), peak = 0.0
+  for id in 0..500 {
+    rig.buzz(id)
+    rig.run(12)
+    peak = rig.vibration()
+    rig.run(13)
+    expect rig.vibration() < 5.0
+  }
+
+  // The cooling of 25 ms pays for four pushes and a brake at a little under 40%.
+  expect 30.0 < peak < 40.0
+  expect is_within_budget(rig.sent, Motor {})
+  expect 40.0 < rig.phone.coil_celsius < 55.0 and rig.frequency_error() < 0.01
+
+  rig.skip(rig.samples(1000))
+  rig.buzz(500)
+  rig.run(10)
+  expect rig.vibration() > 90.0
+}
+
+type Call = play(u8, Strength, u8) | cancel(u8) | sense(Millivolts, u8) | swing(i16, u8) | skip(u8)
+
+fn abuse(motor: Motor, max_effects: Size, calls: [Call]) {
+  var driver = Driver(motor, max_effects) catch NoTimeToListen(_) { return }
+  var sent = List<Millivolts>(), reported = List<Int>(), ids = 0
+  for call in calls {
+    match call {
+      :play(priority, strength, patience) => {
+        envelope = [hold(strength, 10)]
+        effect = Effect { id: ids, priority, start_by: sent.size + patience, envelope }
+        if driver.play(effect) is some(report) { reported.push(report.id) }
+        ids += 1
+      }
+      :cancel(id) => driver.cancel(id)
+      :sense(mv, samples) => for _ in 0..samples {
+        sent.push(driver.step(sent.size, mv).millivolts())
+      }
+      :swing(mv, half_cycle) => for at in 0..1000 {
+        coil_mv = if at / (Int(half_cycle) + 1) % 2 == 0 { Int(mv) } else { -1 - Int(mv) }
+        sent.push(driver.step(sent.size, coil_mv).millivolts())
+      }
+      :skip(samples) => sent.grow_by(samples, 0)
+    }
+  }
+
+  // By then every effect has expired or ended, even on the slowest spring.
+  for _ in 0..motor.sample_rate / 4 { sent.push(driver.step(sent.size, 0).millivolts()) }
+  while driver.next_report() is some(report) { reported.push(report.id) }
+  expect reported.sorted() == List.filled_by(ids, id => id)
+  expect is_within_budget(sent, motor)
+}
+
+test "any motor stays in budget and reports each effect once" (motor: Motor, calls: [Call]) {
+  abuse(motor, 16, calls)
+}
+
+test "so does a driver with little room and little reserve" (calls: [Call]) {
+  abuse(Motor { overdrive_ms: 2, continuous_mv: 300 }, 2, calls)
+}
