@@ -21,10 +21,27 @@ pub type State = waiting | playing(Playback) | ended(Outcome)
 
 // An effect that the driver holds, from when it's given until it's reported.
 pub type Voice { pub readonly effect: Effect, pub readonly state: State }
+  claim if @state is :playing(playback) { playback.started_at <= @effect.start_by }
 
 pub fn Voice.new(take effect: Effect) -> Voice { Voice { effect, state: :waiting } }
 
 pub fn Voice.has_ended(self) -> Bool { @state is :ended(_) }
+
+pub spec fn Voice.is_playing_at(self, strength: Int) -> Bool {
+  @state is :playing(playback) and playback.strength == strength
+}
+
+// The effect never began, and now it never may.
+pub spec fn Voice.has_missed_its_turn(self, now: Int) -> Bool {
+  @state is :ended(:dropped) or (@state is :waiting and now > @effect.start_by)
+}
+
+// Whether this can be what became of `earlier` at the time `now`.
+pub spec fn Voice.can_follow(self, earlier: Voice, now: Int) -> Bool {
+  @effect == earlier.effect
+    and (not earlier.has_missed_its_turn(now) or @has_missed_its_turn(now))
+    and (not earlier.has_ended() or @state == earlier.state)
+}
 
 // Brings the effect up to date, and ends it if it has expired or run its course.
 pub fn Voice.catch_up(edit self, now: Tick, sample_rate: SampleRate) {

@@ -14,8 +14,28 @@ pub fn Mixer.new(capacity: Size, sample_rate: SampleRate) -> Mixer {
   Mixer { voices: [], capacity, sample_rate }
 }
 
+// The ids of the effects that are still owed a report.
+pub spec fn Mixer.ids(self) -> [Int] { @voices.map(voice => voice.effect.id) }
+
+pub spec fn Mixer.owed(self, id: Int) -> Int { @ids().count(held => held == id) }
+
+pub spec fn reports_on(report: Report?, id: Int) -> Int {
+  if report is some(given) and given.id == id { 1 } else { 0 }
+}
+
+// No effect has come or gone, no expired one has begun, and no outcome has changed.
+pub spec fn Mixer.can_follow(self, earlier: Mixer, now: Int) -> Bool {
+  @voices.size == earlier.voices.size
+    and every i in 0..@voices.size { @voices[i].can_follow(earlier.voices[i], now) }
+}
+
 // Adds an effect. If that's one too many, returns the report of the one that had to go.
 pub fn Mixer.add(edit self, take effect: Effect) -> Report? {
+  claim (result is none) == old (@voices.size < @capacity)
+  claim every id: Int {
+    @owed(id) + reports_on(result, id) == (old self).owed(id) + Int(id == old effect.id)
+  }
+
   @voices.push(Voice(effect))
   if @voices.size <= @capacity { return none }
   @voices.remove(least_needed(@voices)).report()
@@ -37,11 +57,16 @@ fn least_needed(voices: [Voice]) -> Size {
 
 // Forgets an effect that has ended, and returns its report.
 pub fn Mixer.next_report(edit self) -> Report? {
+  claim (result is not none) == (old @voices).any(voice => voice.has_ended())
+  claim every id: Int { @owed(id) + reports_on(result, id) == (old self).owed(id) }
+
   index = try @voices.find_where(voice => voice.has_ended())
   @voices.remove(index).report()
 }
 
 pub fn Mixer.cancel(edit self, id: Int) {
+  claim @ids() == (old self).ids()
+
   for edit voice in @voices {
     if voice.effect.id == id { voice.stop() }
   }
@@ -49,30 +74,89 @@ pub fn Mixer.cancel(edit self, id: Int) {
 
 // Accounts for a stretch of time, up to now, in which nothing could be played.
 pub fn Mixer.skip_to(edit self, now: Tick) {
-  for edit voice in @voices {
-    voice.interrupt()
-    voice.catch_up(now, @sample_rate)
-  }
+  claim @ids() == (old self).ids() and @can_follow(old self, now)
+
+  for edit voice in @voices { voice.interrupt() }
+  @catch_up(now)
 }
 
 // Returns the strength for a pulse that begins now, or none if no effect is left to play. The
 // effects of the highest priority play together, and the strongest of them is felt.
 pub fn Mixer.mix(edit self, now: Tick) -> Strength? {
-  var top_priority: u8 = 0
-  for edit voice in @voices {
-    voice.catch_up(now, @sample_rate)
-    if not voice.has_ended() { top_priority = max(top_priority, voice.effect.priority) }
-  }
+  claim @ids() == (old self).ids() and @can_follow(old self, now)
+  claim (result is none) == @voices.all(voice => voice.has_ended())
 
-  var strongest: Strength? = none
-  for edit voice in @voices {
-    if voice.effect.priority < top_priority {
-      voice.interrupt()
-    } else {
-      voice.start(now)
-      if voice.state is :playing(playback) { strongest = max(strongest else 0, playback.strength) }
+  // What's felt comes from an effect that began in time, and that nothing outranks.
+  claim if result is some(strength) {
+    any felt in @voices {
+      felt.is_playing_at(strength) and is_top(@voices, felt.effect.priority)
     }
   }
 
-  strongest
+  @catch_up(now)
+  priority = top_priority(@voices)
+  @give_motor_to(priority, now)
+  prove is_top(@voices, priority)
+  strongest(@voices, priority)
+}
+
+fn Mixer.catch_up(edit self, now: Tick) {
+  claim @ids() == (old self).ids() and @can_follow(old self, now)
+  claim every voice in @voices { voice.state is not :waiting or now <= voice.effect.start_by }
+
+  for edit voice in @voices { voice.catch_up(now, @sample_rate) }
+}
+
+fn Mixer.give_motor_to(edit self, priority: u8, now: Tick) {
+  proved require every voice in @voices {
+    voice.state is not :waiting or now <= voice.effect.start_by
+  }
+
+  claim @ids() == (old self).ids() and @can_follow(old self, now)
+  claim every i in 0..@voices.size { @voices[i].has_ended() == (old @voices)[i].has_ended() }
+  claim every voice in @voices {
+    voice.state is not :waiting or voice.effect.priority < priority
+  }
+
+  for edit voice in @voices {
+    if voice.effect.priority < priority { voice.interrupt() } else { voice.start(now) }
+  }
+}
+
+spec fn is_top(voices: [Voice], priority: Int) -> Bool {
+  every voice in voices { voice.has_ended() or voice.effect.priority <= priority }
+}
+
+fn top_priority(voices: [Voice]) -> u8 {
+  claim is_top(voices, result)
+  claim result == 0
+    or any voice in voices { not voice.has_ended() and voice.effect.priority == result }
+
+  var top: u8 = 0
+  for voice in voices {
+    if not voice.has_ended() { top = max(top, voice.effect.priority) }
+  }
+
+  top
+}
+
+fn strongest(voices: [Voice], priority: u8) -> Strength? {
+  claim if result is some(strength) {
+    any voice in voices {
+      voice.effect.priority == priority and voice.is_playing_at(strength)
+    }
+  } else {
+    every voice in voices {
+      voice.effect.priority != priority or voice.state is not :playing(_)
+    }
+  }
+
+  var found: Strength? = none
+  for voice in voices {
+    if voice.effect.priority == priority and voice.state is :playing(playback) {
+      found = max(found else 0, playback.strength)
+    }
+  }
+
+  found
 }
