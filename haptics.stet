@@ -6,7 +6,7 @@ pub module
 import ./core/effect as effects
 import ./core/envelope
 import ./core/limiter { Limiter }
-import ./core/mixer { Mixer }
+import ./core/mixer { Mixer, reports_on }
 import ./core/motor as motors
 import ./core/servo { Servo }
 import ./core/units { subticks }
@@ -52,9 +52,22 @@ pub unique type Driver {
   servo: Servo,
   limiter: Limiter,
 }
+  claim @limiter.max_mv == @motor.max_mv
+  claim @limiter.cooling == @motor.continuous_mv * @motor.continuous_mv
+  claim @limiter.budget
+    == @motor.max_mv * @motor.max_mv * (@motor.overdrive_ms * @motor.sample_rate / 1000)
+
+// How many reports are still to come for an id.
+pub spec fn Driver.owed(self, id: Int) -> Int { @mixer.owed(id) }
+
+pub spec fn Driver.heat(self) -> Int { @limiter.heat }
 
 // The driver holds up to `max_effects` at once, which bounds the work of a sample.
 pub fn Driver.new(motor: Motor, max_effects: Size = 16) -> Driver fails NoTimeToListen {
+  claim if succeeds {
+    result.motor == motor and every id: Int { result.owed(id) == 0 }
+  }
+
   servo = Servo(motor)
   if not servo.has_time_to_listen() { fail NoTimeToListen {} }
   Driver { motor, mixer: Mixer(max_effects, motor.sample_rate), servo, limiter: Limiter(motor) }
@@ -63,20 +76,40 @@ pub fn Driver.new(motor: Motor, max_effects: Size = 16) -> Driver fails NoTimeTo
 // Queues an effect. If the driver is full, one effect has to go, which may be this one. Its report
 // is returned here, and won't come from `next_report`.
 pub fn Driver.play(edit self, take effect: Effect) -> Report? {
+  claim every id: Int {
+    @owed(id) + reports_on(result, id) == (old self).owed(id) + Int(id == old effect.id)
+  }
+
   @servo.wake()
   @mixer.add(effect)
 }
 
 // Ends the effects with this id, if they haven't ended. They're still reported.
-pub fn Driver.cancel(edit self, id: Int) { @mixer.cancel(id) }
+pub fn Driver.cancel(edit self, id: Int) {
+  claim every other: Int { @owed(other) == (old self).owed(other) }
+
+  @mixer.cancel(id)
+}
 
 // Hands over the report of an effect that has ended, if there is one.
-pub fn Driver.next_report(edit self) -> Report? { @mixer.next_report() }
+pub fn Driver.next_report(edit self) -> Report? {
+  claim every id: Int { @owed(id) + reports_on(result, id) == (old self).owed(id) }
+
+  @mixer.next_report()
+}
 
 // Takes the coil's voltage at the start of sample `now`, and returns the drive for that one sample.
 // The coil has to float in any samples that the caller skips.
 pub fn Driver.step(edit self, now: Tick, coil_mv: Millivolts) -> Drive {
   require now >= @next_tick
+
+  spec sent = result.millivolts()
+
+  claim @next_tick == now + 1
+  claim sent.abs() <= @motor.max_mv
+  claim @heat() >= old @heat() + sent * sent - (@next_tick - old @next_tick) * @limiter.cooling
+  claim every id: Int { @owed(id) == (old self).owed(id) }
+  claim @mixer.can_follow(old @mixer, now)
 
   if now > @next_tick { @skip_to(now) }
   @next_tick = now + 1

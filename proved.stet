@@ -1,0 +1,65 @@
+// The package's rules, as claims about any series of calls. Users can't import this file.
+
+import ./haptics { Driver, Effect, Millivolts, Tick }
+
+pub type Call = play(Effect) | cancel(Int) | next_report | step(Tick, Millivolts)
+
+// Makes a call, and returns the voltage that it put on the coil.
+fn make(edit driver: Driver, call: Call) -> Millivolts {
+  match call {
+    :play(effect) => _ = driver.play(effect)
+    :cancel(id) => driver.cancel(id)
+    :next_report => _ = driver.next_report()
+    :step(now, coil_mv) => return driver.step(now, coil_mv).millivolts()
+  }
+
+  0
+}
+
+// The driver may be in any state at first, so this covers every stretch of its life.
+pub fn stays_within_budget(edit driver: Driver, calls: [Call]) -> List<Millivolts> {
+  spec motor = old driver.motor
+  spec cooling = motor.continuous_mv * motor.continuous_mv
+  spec reserve = motor.max_mv * motor.max_mv * (motor.overdrive_ms * motor.sample_rate / 1000)
+
+  claim every mv in result { mv.abs() <= motor.max_mv }
+  claim result.sum(mv => mv * mv) <= reserve + (driver.next_tick - old driver.next_tick) * cooling
+
+  var sent = List<Millivolts>()
+  for call in calls {
+    invariant driver.motor == motor and every mv in sent { mv.abs() <= motor.max_mv }
+    invariant sent.sum(mv => mv * mv)
+      <= driver.heat() + (driver.next_tick - old driver.next_tick) * cooling
+
+    sent.push(make(edit driver, call))
+  }
+
+  sent
+}
+
+pub data Ledger { given: List<Int> = [], reported: List<Int> = [] }
+
+// Each effect has either been reported once, or is still held for its one report.
+pub fn reports_each_effect_once(edit driver: Driver, calls: [Call], id: Int) -> Ledger {
+  claim times(result.reported, id) + driver.owed(id)
+    == times(result.given, id) + (old driver).owed(id)
+
+  var ledger = Ledger {}
+  for call in calls {
+    invariant times(ledger.reported, id) + driver.owed(id)
+      == times(ledger.given, id) + (old driver).owed(id)
+
+    match call {
+      :play(effect) => {
+        ledger.given.push(effect.id)
+        if driver.play(effect) is some(report) { ledger.reported.push(report.id) }
+      }
+      :next_report => if driver.next_report() is some(report) { ledger.reported.push(report.id) }
+      :cancel(_) | :step(_, _) => _ = make(edit driver, call)
+    }
+  }
+
+  ledger
+}
+
+spec fn times(ids: [Int], id: Int) -> Int { ids.count(other => other == id) }
