@@ -52,6 +52,7 @@ pub unique type Driver {
   servo: Servo,
   limiter: Limiter,
 }
+  claim @servo.detector.noise_mv == @motor.noise_mv
   claim @limiter.max_mv == @motor.max_mv
   claim @limiter.cooling == @motor.continuous_mv * @motor.continuous_mv
   claim @limiter.budget
@@ -61,6 +62,13 @@ pub unique type Driver {
 pub spec fn Driver.owed(self, id: Int) -> Int { @mixer.owed(id) }
 
 pub spec fn Driver.heat(self) -> Int { @limiter.heat }
+
+pub spec fn Driver.has_heard(self, side: Int) -> Bool { @servo.detector.has_heard(side) }
+
+// The motor is at rest, and each effect has either ended or expired.
+pub spec fn Driver.has_nothing_to_play(self, now: Int) -> Bool {
+  @servo.is_at_rest() and @mixer.is_spent(now)
+}
 
 // The driver holds up to `max_effects` at once, which bounds the work of a sample.
 pub fn Driver.new(motor: Motor, max_effects: Size = 16) -> Driver fails NoTimeToListen {
@@ -109,7 +117,18 @@ pub fn Driver.step(edit self, now: Tick, coil_mv: Millivolts) -> Drive {
   claim sent.abs() <= @motor.max_mv
   claim @heat() >= old @heat() + sent * sent - (@next_tick - old @next_tick) * @limiter.cooling
   claim every id: Int { @owed(id) == (old self).owed(id) }
+
+  // The estimate only moves when the voltage is heard to change sides.
+  claim @servo.resonance.half_period == old @servo.resonance.half_period
+    or (coil_mv.abs() > @motor.noise_mv and (old self).has_heard(-coil_mv))
+
+  // Nothing that has expired is played.
   claim @mixer.can_follow(old @mixer, now)
+  claim if (old self).has_nothing_to_play(now) { sent == 0 and @has_nothing_to_play(now) }
+
+  claim never allocates
+  claim never frees
+  claim terminates
 
   if now > @next_tick { @skip_to(now) }
   @next_tick = now + 1

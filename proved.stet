@@ -63,3 +63,32 @@ pub fn reports_each_effect_once(edit driver: Driver, calls: [Call], id: Int) -> 
 }
 
 spec fn times(ids: [Int], id: Int) -> Int { ids.count(other => other == id) }
+
+// If the sensor never gets clear of the noise on one side of zero, the estimate doesn't move.
+pub fn keeps_its_estimate_without_crossings(edit driver: Driver, calls: [Call], side: Int) {
+  proved require (side == 1 or side == -1) and not driver.has_heard(side)
+  claim driver.resonance_millihertz() == (old driver).resonance_millihertz()
+
+  for call in calls {
+    invariant not driver.has_heard(side)
+    invariant driver.resonance_millihertz() == (old driver).resonance_millihertz()
+
+    if call is :step(_, coil_mv) and side * coil_mv > driver.motor.noise_mv { return }
+    _ = make(edit driver, call)
+  }
+}
+
+// A resting driver that's only given expired effects never touches the coil.
+pub fn plays_nothing_late(edit driver: Driver, calls: [Call]) -> Bool {
+  proved require driver.has_nothing_to_play(driver.next_tick)
+  claim result
+
+  for call in calls {
+    invariant driver.has_nothing_to_play(driver.next_tick)
+
+    if call is :play(effect) and effect.start_by >= driver.next_tick { continue }
+    if make(edit driver, call) != 0 { return false }
+  }
+
+  true
+}

@@ -17,6 +17,11 @@ pub type Detector { pub readonly noise_mv: u16, pub readonly lobe: Lobe? }
 
 pub fn Detector.new(noise_mv: u16) -> Detector { Detector { noise_mv, lobe: none } }
 
+// The latest reading that was heard was on this side of zero, which is 1 or -1.
+pub spec fn Detector.has_heard(self, side: Int) -> Bool {
+  @lobe is some(lobe) and lobe.is_positive == (side > 0)
+}
+
 // Begins a new pause in the drive.
 pub fn Detector.reset(edit self) { @lobe = none }
 

@@ -23,6 +23,11 @@ pub spec fn reports_on(report: Report?, id: Int) -> Int {
   if report is some(given) and given.id == id { 1 } else { 0 }
 }
 
+// Each effect has either ended or expired.
+pub spec fn Mixer.is_spent(self, now: Int) -> Bool {
+  every voice in @voices { voice.has_ended() or voice.has_missed_its_turn(now) }
+}
+
 // No effect has come or gone, no expired one has begun, and no outcome has changed.
 pub spec fn Mixer.can_follow(self, earlier: Mixer, now: Int) -> Bool {
   @voices.size == earlier.voices.size
@@ -34,6 +39,10 @@ pub fn Mixer.add(edit self, take effect: Effect) -> Report? {
   claim (result is none) == old (@voices.size < @capacity)
   claim every id: Int {
     @owed(id) + reports_on(result, id) == (old self).owed(id) + Int(id == old effect.id)
+  }
+
+  claim every now: Int {
+    if (old self).is_spent(now) and old effect.start_by < now { @is_spent(now) }
   }
 
   @voices.push(Voice(effect))
@@ -59,6 +68,9 @@ fn least_needed(voices: [Voice]) -> Size {
 pub fn Mixer.next_report(edit self) -> Report? {
   claim (result is not none) == (old @voices).any(voice => voice.has_ended())
   claim every id: Int { @owed(id) + reports_on(result, id) == (old self).owed(id) }
+  claim every now: Int {
+    if (old self).is_spent(now) { @is_spent(now) }
+  }
 
   index = try @voices.find_where(voice => voice.has_ended())
   @voices.remove(index).report()
@@ -66,6 +78,9 @@ pub fn Mixer.next_report(edit self) -> Report? {
 
 pub fn Mixer.cancel(edit self, id: Int) {
   claim @ids() == (old self).ids()
+  claim every now: Int {
+    if (old self).is_spent(now) { @is_spent(now) }
+  }
 
   for edit voice in @voices {
     if voice.effect.id == id { voice.stop() }

@@ -24,6 +24,8 @@ pub fn Pulse.new(start: Int, half_period: HalfPeriod, peak_mv: Millivolts) -> Pu
   Pulse { start, end, edge, gain: peak_mv * gain_scale / edge }
 }
 
+pub fn Pulse.silent() -> Pulse { Pulse { start: 0, end: 0, edge: 0, gain: 0 } }
+
 // The voltage at the middle of a sample. This is the inner loop, so `new` has done the dividing.
 pub fn Pulse.millivolts(self, now: Tick) -> Millivolts {
   middle = now * subticks + subticks / 2

@@ -19,22 +19,21 @@ pub type Servo {
   pub readonly detector: Detector,
   pub readonly stage: Stage = :asleep,
   wait_until: Int = 0,  // The stage has nothing to do before this tick.
-  pulse: Pulse,
+  pulse: Pulse = Pulse.silent(),
   push: Millivolts = 0,     // The latest pulse's peak, which is negative if it braked.
   next_start: Int = 0,      // When the next pulse is due, in subticks.
   is_forward: Bool = true,  // Which way the weight is moving in this half cycle.
   swing: Swing = 0,
   last_played: Tick = 0,
 }
+  claim if @stage is :asleep | :woken { @swing == 0 and @pulse == Pulse.silent() }
 
 pub fn Servo.new(motor: Motor) -> Servo {
-  resonance = Resonance(motor)
   Servo {
     motor,
     settle_samples: max((motor.sample_rate * motor.settle_us).ceil_div(1_000_000), 1),
-    resonance,
+    resonance: Resonance(motor),
     detector: Detector(motor.noise_mv),
-    pulse: Pulse(0, resonance.half_period, 0),
   }
 }
 
@@ -43,13 +42,15 @@ pub fn Servo.has_time_to_listen(self) -> Bool {
   (@settle_samples + 1) * subticks <= margin(@resonance.shortest)
 }
 
+pub fn Servo.is_at_rest(self) -> Bool { @stage is :asleep | :woken }
+
 pub fn Servo.wake(edit self) {
   if @stage is :asleep { @stage = :woken }
 }
 
 // Forgets where the weight was, after a gap in the samples, and listens before it drives again.
 pub fn Servo.start_over(edit self, now: Tick) {
-  if @stage is :asleep | :woken { return }
+  if @is_at_rest() { return }
 
   @swing = 0
   @resonance.lose_track()
@@ -97,6 +98,7 @@ fn Servo.has_braked_too_long(self, now: Tick) -> Bool {
 
 fn Servo.sleep(edit self) {
   @stage = :asleep
+  @pulse = Pulse.silent()
   @swing = 0
   @resonance.lose_track()
 }
@@ -120,6 +122,8 @@ fn Servo.schedule(edit self, start: Int, push: Millivolts) {
 }
 
 fn Servo.follow(edit self, crossing: Crossing) {
+  proved require @stage is :awaiting_crossing
+
   @swing = @swing_at(crossing)
 
   // Braking shifts a crossing and noise blurs a faint one, so neither says much about the spring.
@@ -148,6 +152,10 @@ fn Servo.swing_at(self, crossing: Crossing) -> Swing {
 // The next pulse is due, and no crossing has come. If the coil has shown any motion, this waits as
 // long as the slowest spring could take. Then it keeps the beat from the estimate alone.
 fn Servo.go_on_blind(edit self, now: Tick) {
+  proved require @stage is :awaiting_crossing
+  claim @resonance.half_period == old @resonance.half_period
+  claim @stage is :awaiting_crossing or @resonance.previous is none
+
   half_period = @resonance.half_period
   silent_halves = if @detector.lobe is none { 0 } else { @resonance.longest / half_period }
   start = @next_start + silent_halves * half_period
