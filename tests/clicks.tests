@@ -86,3 +86,35 @@ test "a motor whose crossings could never be heard is refused" {
   expect Driver(Motor { settle_us: 500 }) fails NoTimeToListen {}
   expect Driver(Motor { sample_rate: 8000, resonance_hz: 400 }) fails NoTimeToListen {}
 }
+
+test "a click is sharp on a motor that's a fifth off its datasheet" {
+  physics = Physics { newtons_per_amp: each(0.64, 0.96), quality_factor: each(16.0, 24.0) }
+  var rig = Rig(Phone(rate, physics))
+  rig.buzz(1)
+  rig.run(10)
+  expect 80.0 < rig.vibration() < 120.0
+  rig.run(15)
+  expect rig.vibration() < 5.0
+}
+
+test "a busy motor starts a click within a cycle" {
+  var rig = Rig()
+  rig.buzz(1)
+  for _ in 0..each(0..500) { rig.step() }
+  rig.play(Effect { id: 2, start_by: rig.now + rig.samples(6), envelope: [hold(100, 10)] })
+  rig.run(30)
+  expect rig.reports == [(1, :played), (2, :played)] and rig.vibration() < 5.0
+}
+
+test "a minute-long pattern stays in tune as it warms the coil" {
+  var rig = Rig()
+  rig.play(Effect {
+    id: 1,
+    start_by: 0,
+    envelope: List.filled_by(60_000, ms => hold(100 - ms % 10, 1)),
+  })
+
+  rig.run(60_020)
+  expect rig.phone.resonance_hz() < 168.0 and rig.frequency_error() < 0.005
+  expect rig.reports == [(1, :played)] and rig.driver.is_idle()
+}
