@@ -76,6 +76,10 @@ pub fn Driver.new(motor: Motor, max_effects: Size = 16) -> Driver fails NoTimeTo
     result.motor == motor and every id: Int { result.owed(id) == 0 }
   }
 
+  claim if succeeds {
+    result.has_nothing_to_play(0) and not result.has_heard(1) and not result.has_heard(-1)
+  }
+
   servo = Servo(motor)
   if not servo.has_time_to_listen() { fail NoTimeToListen {} }
   Driver { motor, mixer: Mixer(max_effects, motor.sample_rate), servo, limiter: Limiter(motor) }

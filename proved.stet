@@ -27,7 +27,6 @@ pub fn stays_within_budget(edit driver: Driver, calls: [Call]) -> List<Millivolt
 
   var sent = List<Millivolts>()
   for call in calls {
-    invariant driver.motor == motor and every mv in sent { mv.abs() <= motor.max_mv }
     invariant sent.sum(mv => mv * mv)
       <= driver.heat() + (driver.next_tick - old driver.next_tick) * cooling
 

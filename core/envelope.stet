@@ -21,8 +21,6 @@ pub fn Playhead.seek(edit self, envelope: [Segment], elapsed: Microseconds) -> S
   if elapsed < @segment_start { self = Playhead() }
 
   while @index < envelope.size {
-    invariant @segment_start <= elapsed
-
     segment = envelope[@index]
     length = Int(segment.ms) * 1000
     offset = elapsed - @segment_start

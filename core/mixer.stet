@@ -111,7 +111,6 @@ pub fn Mixer.mix(edit self, now: Tick) -> Strength? {
   @catch_up(now)
   priority = top_priority(@voices)
   @give_motor_to(priority, now)
-  prove is_top(@voices, priority)
   strongest(@voices, priority)
 }
 

@@ -1,9 +1,9 @@
 // The drive for one half cycle: a trapezoid over its middle three fifths.
 //
-//     |    /‾‾‾‾‾‾\    |
-//     |___/        \___|___          ___|
-//     |                |   \        /   |
-//     crossing  crossing    \______/    crossing
+//           ______
+//     |____/      \____|____        ____|
+//     |                |    \______/    |
+//     crossing         crossing         crossing
 //
 // The pauses are for listening, and cost little force, since the weight is slowest there. The
 // sloped edges take the audible buzz out of a square wave.
