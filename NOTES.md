@@ -9,6 +9,8 @@
   take for ever, plus a reserve for overdrive, and the caller gives both.
 - **When does a click expire?** Here the caller gives each effect the last sample at which it may
   begin. One that begins in time may finish after that.
+- **What if the caller stalls in mid-pulse?** A drive is for one sample, and the heat budget counts
+  skipped samples as floating. An amplifier that holds its last voltage needs its own watchdog.
 
 ## Rules that must always hold
 1. The coil never gets more than its highest voltage.
@@ -18,3 +20,20 @@
 5. An expired click is never played late.
 6. An effect is never felt over one of higher priority.
 7. A click stops sharply, however warm the phone is and however it is held.
+
+## Other rules
+- Effects begin, change strength, give way and end only at the start of a pulse, so their times are
+  rounded to half cycles (3 ms at 170 Hz). A resting motor starts on the next sample.
+- An effect that hasn't begun waits behind higher priorities until it expires, and is then dropped.
+- A rest within an effect still holds the motor against lower priorities.
+- A canceled effect is dropped if it hadn't begun, and cut short if it had.
+- A full driver gives up an unread report first, and otherwise the newest effect of the lowest
+  priority, which may be the one just given.
+- Effects may share an id. Each gets its own report, and `cancel` ends them all.
+- A hot coil gets weaker pulses, and the effect still counts as played. The last quarter of the
+  reserve is kept for braking. A new driver takes the coil to be cool.
+- With no crossings, the driver plays and brakes by its last estimate. A spike on the sensor can
+  pass for a crossing, but the estimate stays within `drift_percent` of `resonance_hz`.
+- Braking ends at about 3% of full strength, or three rise times after the last effect.
+- Skipping more than a twentieth of a cycle marks the playing effects as cut short. They keep to
+  their own clocks, and play whatever is left.
