@@ -52,10 +52,10 @@ pub unique type Driver {
   servo: Servo,
   limiter: Limiter,
 }
-  claim @servo.detector.noise_mv == @motor.noise_mv
-  claim @limiter.max_mv == @motor.max_mv
-  claim @limiter.cooling == @motor.continuous_mv * @motor.continuous_mv
-  claim @limiter.budget
+  tested claim @servo.detector.noise_mv == @motor.noise_mv
+  tested claim @limiter.max_mv == @motor.max_mv
+  tested claim @limiter.cooling == @motor.continuous_mv * @motor.continuous_mv
+  tested claim @limiter.budget
     == @motor.max_mv * @motor.max_mv * (@motor.overdrive_ms * @motor.sample_rate / 1000)
 
 // How many reports are still to come for an id.
@@ -72,11 +72,11 @@ pub spec fn Driver.has_nothing_to_play(self, now: Int) -> Bool {
 
 // The driver holds up to `max_effects` at once, which bounds the work of a sample.
 pub fn Driver.new(motor: Motor, max_effects: Size = 16) -> Driver fails NoTimeToListen {
-  claim if succeeds {
+  tested claim if succeeds {
     result.motor == motor and every id: Int { result.owed(id) == 0 }
   }
 
-  claim if succeeds {
+  tested claim if succeeds {
     result.has_nothing_to_play(0) and not result.has_heard(1) and not result.has_heard(-1)
   }
 
@@ -88,7 +88,7 @@ pub fn Driver.new(motor: Motor, max_effects: Size = 16) -> Driver fails NoTimeTo
 // Queues an effect. If the driver is full, one effect has to go, which may be this one. Its report
 // is returned here, and won't come from `next_report`.
 pub fn Driver.play(edit self, take effect: Effect) -> Report? {
-  claim every id: Int {
+  tested claim every id: Int {
     @owed(id) + reports_on(result, id) == (old self).owed(id) + Int(id == old effect.id)
   }
 
@@ -98,14 +98,14 @@ pub fn Driver.play(edit self, take effect: Effect) -> Report? {
 
 // Ends the effects with this id, if they haven't ended. They're still reported.
 pub fn Driver.cancel(edit self, id: Int) {
-  claim every other: Int { @owed(other) == (old self).owed(other) }
+  tested claim every other: Int { @owed(other) == (old self).owed(other) }
 
   @mixer.cancel(id)
 }
 
 // Hands over the report of an effect that has ended, if there is one.
 pub fn Driver.next_report(edit self) -> Report? {
-  claim every id: Int { @owed(id) + reports_on(result, id) == (old self).owed(id) }
+  tested claim every id: Int { @owed(id) + reports_on(result, id) == (old self).owed(id) }
 
   @mixer.next_report()
 }
@@ -117,18 +117,19 @@ pub fn Driver.step(edit self, now: Tick, coil_mv: Millivolts) -> Drive {
 
   spec sent = result.millivolts()
 
-  claim @next_tick == now + 1
-  claim sent.abs() <= @motor.max_mv
-  claim @heat() >= old @heat() + sent * sent - (@next_tick - old @next_tick) * @limiter.cooling
-  claim every id: Int { @owed(id) == (old self).owed(id) }
+  tested claim @next_tick == now + 1
+  tested claim sent.abs() <= @motor.max_mv
+  tested claim @heat()
+    >= old @heat() + sent * sent - (@next_tick - old @next_tick) * @limiter.cooling
+  tested claim every id: Int { @owed(id) == (old self).owed(id) }
 
   // The estimate only moves when the voltage is heard to change sides.
-  claim @servo.resonance.half_period == old @servo.resonance.half_period
+  tested claim @servo.resonance.half_period == old @servo.resonance.half_period
     or (coil_mv.abs() > @motor.noise_mv and (old self).has_heard(-coil_mv))
 
   // Nothing that has expired is played.
-  claim @mixer.can_follow(old @mixer, now)
-  claim if (old self).has_nothing_to_play(now) { sent == 0 and @has_nothing_to_play(now) }
+  tested claim @mixer.can_follow(old @mixer, now)
+  tested claim if (old self).has_nothing_to_play(now) { sent == 0 and @has_nothing_to_play(now) }
 
   claim never allocates
   claim never frees

@@ -1,5 +1,6 @@
 // Merges competing effects into one strength, and holds each until its report is handed over.
 
+import hint
 import ./effect { Effect, Report, Voice }
 import ./envelope { Strength }
 import ./units { SampleRate, Tick }
@@ -8,7 +9,9 @@ pub type Mixer {
   pub readonly voices: List<Voice>,  // In the order that they were given.
   capacity: Size,
   sample_rate: SampleRate,
+  ended: Size = 0,  // Callers ask for reports far more often than there's one to give.
 }
+  tested claim @ended == @voices.count(voice => voice.has_ended())
 
 pub fn Mixer.new(capacity: Size, sample_rate: SampleRate) -> Mixer {
   Mixer { voices: [], capacity, sample_rate }
@@ -36,24 +39,31 @@ pub spec fn Mixer.can_follow(self, earlier: Mixer, now: Int) -> Bool {
 
 // Adds an effect. If that's one too many, returns the report of the one that had to go.
 pub fn Mixer.add(edit self, take effect: Effect) -> Report? {
-  claim (result is none) == old (@voices.size < @capacity)
-  claim every id: Int {
+  tested claim (result is none) == old (@voices.size < @capacity)
+  tested claim every id: Int {
     @owed(id) + reports_on(result, id) == (old self).owed(id) + Int(id == old effect.id)
   }
 
-  claim every now: Int {
+  tested claim every now: Int {
     if (old self).is_spent(now) and old effect.start_by < now { @is_spent(now) }
   }
 
   @voices.push(Voice(effect))
   if @voices.size <= @capacity { return none }
-  @voices.remove(least_needed(@voices)).report()
+  @remove(least_needed(@voices))
+}
+
+fn Mixer.remove(edit self, index: Size) -> Report {
+  hint.no_inline()
+  voice = @voices.remove(index)
+  @ended -= Int(voice.has_ended())
+  voice.report()
 }
 
 // Finds an effect that has ended, or else the newest of those with the lowest priority.
 fn least_needed(voices: [Voice]) -> Size {
   require not voices.is_empty()
-  claim result < voices.size
+  tested claim result < voices.size
 
   var lowest = 0
   for index, voice in voices {
@@ -65,31 +75,33 @@ fn least_needed(voices: [Voice]) -> Size {
 }
 
 // Forgets an effect that has ended, and returns its report.
-pub fn Mixer.next_report(edit self) -> Report? {
-  claim (result is not none) == (old @voices).any(voice => voice.has_ended())
-  claim every id: Int { @owed(id) + reports_on(result, id) == (old self).owed(id) }
-  claim every now: Int {
+pub inline fn Mixer.next_report(edit self) -> Report? {
+  tested claim (result is not none) == (old @voices).any(voice => voice.has_ended())
+  tested claim every id: Int { @owed(id) + reports_on(result, id) == (old self).owed(id) }
+  tested claim every now: Int {
     if (old self).is_spent(now) { @is_spent(now) }
   }
 
-  index = try @voices.find_where(voice => voice.has_ended())
-  @voices.remove(index).report()
+  if @ended == 0 { return none }
+  @remove(@voices.find_where(voice => voice.has_ended()) else panic("one has ended"))
 }
 
 pub fn Mixer.cancel(edit self, id: Int) {
-  claim @ids() == (old self).ids()
-  claim every now: Int {
+  tested claim @ids() == (old self).ids()
+  tested claim every now: Int {
     if (old self).is_spent(now) { @is_spent(now) }
   }
 
   for edit voice in @voices {
     if voice.effect.id == id { voice.stop() }
   }
+
+  @ended = @voices.count(voice => voice.has_ended())
 }
 
 // Accounts for a stretch of time, up to now, in which nothing could be played.
 pub fn Mixer.skip_to(edit self, now: Tick) {
-  claim @ids() == (old self).ids() and @can_follow(old self, now)
+  tested claim @ids() == (old self).ids() and @can_follow(old self, now)
 
   for edit voice in @voices { voice.interrupt() }
   @catch_up(now)
@@ -98,11 +110,11 @@ pub fn Mixer.skip_to(edit self, now: Tick) {
 // Returns the strength for a pulse that begins now, or none if no effect is left to play. The
 // effects of the highest priority play together, and the strongest of them is felt.
 pub fn Mixer.mix(edit self, now: Tick) -> Strength? {
-  claim @ids() == (old self).ids() and @can_follow(old self, now)
-  claim (result is none) == @voices.all(voice => voice.has_ended())
+  tested claim @ids() == (old self).ids() and @can_follow(old self, now)
+  tested claim (result is none) == @voices.all(voice => voice.has_ended())
 
   // What's felt comes from an effect that began in time, and that nothing outranks.
-  claim if result is some(strength) {
+  tested claim if result is some(strength) {
     any felt in @voices {
       felt.is_playing_at(strength) and is_top(@voices, felt.effect.priority)
     }
@@ -115,10 +127,13 @@ pub fn Mixer.mix(edit self, now: Tick) -> Strength? {
 }
 
 fn Mixer.catch_up(edit self, now: Tick) {
-  claim @ids() == (old self).ids() and @can_follow(old self, now)
-  claim every voice in @voices { voice.state is not :waiting or now <= voice.effect.start_by }
+  tested claim @ids() == (old self).ids() and @can_follow(old self, now)
+  tested claim every voice in @voices {
+    voice.state is not :waiting or now <= voice.effect.start_by
+  }
 
   for edit voice in @voices { voice.catch_up(now, @sample_rate) }
+  @ended = @voices.count(voice => voice.has_ended())
 }
 
 fn Mixer.give_motor_to(edit self, priority: u8, now: Tick) {
@@ -126,9 +141,9 @@ fn Mixer.give_motor_to(edit self, priority: u8, now: Tick) {
     voice.state is not :waiting or now <= voice.effect.start_by
   }
 
-  claim @ids() == (old self).ids() and @can_follow(old self, now)
-  claim every i in 0..@voices.size { @voices[i].has_ended() == (old @voices)[i].has_ended() }
-  claim every voice in @voices {
+  tested claim @ids() == (old self).ids() and @can_follow(old self, now)
+  tested claim every i in 0..@voices.size { @voices[i].has_ended() == (old @voices)[i].has_ended() }
+  tested claim every voice in @voices {
     voice.state is not :waiting or voice.effect.priority < priority
   }
 
@@ -142,8 +157,8 @@ spec fn is_top(voices: [Voice], priority: Int) -> Bool {
 }
 
 fn top_priority(voices: [Voice]) -> u8 {
-  claim is_top(voices, result)
-  claim result == 0
+  tested claim is_top(voices, result)
+  tested claim result == 0
     or any voice in voices { not voice.has_ended() and voice.effect.priority == result }
 
   var top: u8 = 0
@@ -155,7 +170,7 @@ fn top_priority(voices: [Voice]) -> u8 {
 }
 
 fn strongest(voices: [Voice], priority: u8) -> Strength? {
-  claim if result is some(strength) {
+  tested claim if result is some(strength) {
     any voice in voices {
       voice.effect.priority == priority and voice.is_playing_at(strength)
     }
