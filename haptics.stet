@@ -3,6 +3,7 @@
 
 pub module
 
+import hint
 import ./core/effect as effects
 import ./core/envelope
 import ./core/limiter { Limiter }
@@ -61,7 +62,7 @@ pub unique type Driver {
 // How many reports are still to come for an id.
 pub spec fn Driver.owed(self, id: Int) -> Int { @mixer.owed(id) }
 
-pub spec fn Driver.heat(self) -> Int { @limiter.heat }
+pub spec fn Driver.heat(self) -> Int { @limiter.heat_at(@next_tick) }
 
 pub spec fn Driver.has_heard(self, side: Int) -> Bool { @servo.detector.has_heard(side) }
 
@@ -112,7 +113,7 @@ pub fn Driver.next_report(edit self) -> Report? {
 
 // Takes the coil's voltage at the start of sample `now`, and returns the drive for that one sample.
 // The coil has to float in any samples that the caller skips.
-pub fn Driver.step(edit self, now: Tick, coil_mv: Millivolts) -> Drive {
+pub inline fn Driver.step(edit self, now: Tick, coil_mv: Millivolts) -> Drive {
   require now >= @next_tick
 
   spec sent = result.millivolts()
@@ -135,11 +136,38 @@ pub fn Driver.step(edit self, now: Tick, coil_mv: Millivolts) -> Drive {
   claim never frees
   claim terminates
 
-  if now > @next_tick { @skip_to(now) }
+  if now != @next_tick {
+    hint.cold_path()
+    @skip_to(now)
+  }
+
   @next_tick = now + 1
+  if now < @servo.pulse.until { return @drive(now) }
+  if @servo.is_waiting(now) { return :float }
+  @turn(now, coil_mv)
+}
+
+// Plays one sample of a pulse. Its level top is admitted in one go.
+inline fn Driver.drive(edit self, now: Tick) -> Drive {
+  if @limiter.is_holding(now) { return :apply(@limiter.held.mv) }
+
+  pulse = @servo.pulse
+  if pulse.is_level(now) and @limiter.hold(now, pulse.level_until(), pulse.millivolts(now)) {
+    return :apply(@limiter.held.mv)
+  }
+
+  @limiter.admit(now, pulse.millivolts(now))
+}
+
+// Does the work between one pulse and the next. It's kept out of the caller's loop.
+fn Driver.turn(edit self, now: Tick, coil_mv: Millivolts) -> Drive {
+  hint.no_inline()
   @servo.sense(now, coil_mv)
-  if @servo.is_pulse_due(now) { @servo.begin_pulse(now, @mixer.mix(now), @limiter) }
-  @limiter.admit(@servo.millivolts(now))
+  if not @servo.is_pulse_due(now) { return :float }
+
+  @limiter.cool_to(now)
+  @servo.begin_pulse(now, @mixer.mix(now), @limiter)
+  if now < @servo.pulse.until { @drive(now) } else { :float }
 }
 
 // A few lost samples do no harm, but after a twentieth of a cycle the pulse or the pause is
@@ -147,8 +175,9 @@ pub fn Driver.step(edit self, now: Tick, coil_mv: Millivolts) -> Drive {
 fn Driver.skip_to(edit self, now: Tick) {
   require now > @next_tick
 
+  hint.no_inline()
   skipped = now - @next_tick
-  @limiter.cool(skipped)
+  @limiter.release(@next_tick)
   if skipped * subticks > @servo.resonance.half_period / 10 {
     @mixer.skip_to(now)
     @servo.start_over(now)

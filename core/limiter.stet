@@ -1,8 +1,10 @@
-// Keeps the coil within its voltage and its heat budget. Every sample goes out through `admit`.
+// Keeps the coil within its voltage and its heat budget. Every voltage goes out through `admit`,
+// or through `hold` if it lasts for many samples.
 //
 // The budget is a leaky bucket. A sample pours in the square of its voltage, and the square of the
-// continuous rating leaks out.
+// continuous rating leaks out. A floating coil needs no calls, since the leak is counted later.
 
+import hint
 import ./motor { Motor, Rating }
 import ./units { Drive, Millivolts, Tick }
 
@@ -10,13 +12,22 @@ import ./units { Drive, Millivolts, Tick }
 pub type Heat = Int where 0 <= it <= 1 << 54
 pub type HeatPerSample = Int where 1 <= it <= 1 << 30
 
+// A steady voltage for a run of samples, and the heat that it began with.
+pub data Hold { mv: Millivolts, from: Size, until: Size, heat: Heat }
+
 pub type Limiter {
   pub readonly max_mv: Rating,
   pub readonly cooling: HeatPerSample,
   pub readonly budget: Heat,
+
+  // The heat of all the samples before `counted_to`, which is in the future during a hold.
   pub readonly heat: Heat = 0,
+  pub readonly counted_to: Size = 0,
+  pub readonly held: Hold = Hold { mv: 0, from: 0, until: 0, heat: 0 },
 }
-  claim @heat <= @budget
+  tested claim @heat <= @budget and @held.heat <= @budget
+  tested claim @held.heat + (@held.until - @held.from) * (@held.mv * @held.mv - @cooling) <= @budget
+  tested claim @held.from <= @held.until <= @counted_to
 
 pub fn Limiter.new(motor: Motor) -> Limiter {
   overdrive_samples = Int(motor.overdrive_ms) * motor.sample_rate / 1000
@@ -27,37 +38,92 @@ pub fn Limiter.new(motor: Motor) -> Limiter {
   }
 }
 
+// The heat of the samples before a tick.
+pub spec fn Limiter.heat_at(self, tick: Int) -> Int {
+  if tick < @held.until {
+    max(@held.heat + (tick - @held.from) * (@held.mv * @held.mv - @cooling), 0)
+  } else {
+    max(@heat - (tick - @counted_to) * @cooling, 0)
+  }
+}
+
 // Passes one sample's voltage to the coil if that's safe, and otherwise lets the coil float.
-pub fn Limiter.admit(edit self, mv: Millivolts) -> Drive {
+pub inline fn Limiter.admit(edit self, now: Tick, mv: i32) -> Drive {
+  proved require now >= @counted_to
+
   spec sent = result.millivolts()
-  spec is_safe = old (mv.abs() <= @max_mv and @heat + mv * mv - @cooling <= @budget)
+  spec is_safe = old (mv.abs() <= @max_mv and @heat_at(now) + mv * mv - @cooling <= @budget)
 
-  claim sent == if is_safe { mv } else { 0 }
-  claim @heat == max(old @heat + sent * sent - @cooling, 0)
+  tested claim sent == if is_safe { mv } else { 0 }
+  tested claim @heat_at(now + 1) == max(old @heat_at(now) + sent * sent - @cooling, 0)
 
-  heated = @heat + mv * mv - @cooling
-  if mv == 0 or mv.abs() > @max_mv or heated > @budget {
-    @heat = max(@heat - @cooling, 0)
+  if now != @counted_to {
+    hint.cold_path()
+    @cool_to(now)
+  }
+
+  heated = @heat + square(mv) - @cooling
+  if not @is_in_range(mv) or heated > @budget {
+    hint.cold_path()
     return :float
   }
 
   @heat = max(heated, 0)
+  @counted_to = now + 1
   :apply(mv)
 }
 
-// Accounts for samples in which the coil floated.
-pub fn Limiter.cool(edit self, samples: Tick) {
-  claim @heat == max(old @heat - samples * @cooling, 0)
+// Admits a voltage for all the samples up to `until` at once, if that's safe, and counts their
+// heat.
+pub inline fn Limiter.hold(edit self, now: Tick, until: Size, mv: i32) -> Bool {
+  proved require @counted_to <= now <= until
 
-  @heat = Int(max(i128(@heat) - i128(samples) * i128(@cooling), 0))
+  if now != @counted_to {
+    hint.cold_path()
+    @cool_to(now)
+  }
+
+  heated = @heat + (until - now) * (square(mv) - @cooling)
+  if not @is_in_range(mv) or heated > @budget { return false }
+
+  @held = Hold { mv, from: now, until, heat: @heat }
+  @heat = max(heated, 0)
+  @counted_to = until
+  true
+}
+
+inline fn Limiter.is_in_range(self, mv: i32) -> Bool { mv != 0 and Int(mv).abs() <= @max_mv }
+
+inline fn square(mv: i32) -> Int { Int(mv) * Int(mv) }
+
+pub fn Limiter.is_holding(self, now: Tick) -> Bool { now < @held.until }
+
+// Ends a hold early, and gives back the heat of the samples that it didn't use.
+pub fn Limiter.release(edit self, now: Tick) {
+  proved require now >= @held.from
+
+  if not @is_holding(now) { return }
+
+  @heat = max(@held.heat + (now - @held.from) * (@held.mv * @held.mv - @cooling), 0)
+  @held.until = now
+  @counted_to = now
+}
+
+// Accounts for the samples in which the coil has floated.
+pub fn Limiter.cool_to(edit self, now: Tick) {
+  proved require now >= @counted_to
+  tested claim @heat == old @heat_at(now)
+
+  @heat = Int(max(i128(@heat) - i128(now - @counted_to) * i128(@cooling), 0))
+  @counted_to = now
 }
 
 // The highest voltage at which a whole pulse will be admitted, so that a hot coil gets weaker
 // pulses and not broken ones. The last quarter of the budget is kept for braking.
 pub fn Limiter.affordable_mv(self, samples: Int, is_braking: Bool) -> Millivolts {
   require samples >= 1
-  claim 0 <= result <= @max_mv
-  claim @heat + samples * (result * result - @cooling) <= @budget
+  tested claim 0 <= result <= @max_mv
+  tested claim @heat + samples * (result * result - @cooling) <= @budget
 
   ceiling = if is_braking { @budget } else { @budget - @budget / 4 }
   spare = max(ceiling - @heat, 0)

@@ -8,27 +8,50 @@
 // The pauses are for listening, and cost little force, since the weight is slowest there. The
 // sloped edges take the audible buzz out of a square wave.
 
-import ./units { HalfPeriod, Millivolts, Tick, subticks }
+import ./units { HalfPeriod, Millivolts, Tick, Time, first_tick, subticks }
 
 const gain_scale = 1 << 32
 
-// The times are in subticks.
-pub type Pulse { pub readonly start: Int, pub readonly end: Int, edge: Int, gain: Int }
+// Where a pulse starts or ends, in subticks. It's half a sample early, so that each tick finds the
+// voltage at its middle.
+type Bound = Int where -subticks <= it <= 1 << 61
+
+pub type Pulse {
+  pub readonly until: Int,  // The first tick after the pulse.
+  start: Bound,
+  end: Bound,
+  edge: Size,
+  gain: Int,
+}
 
 // The time from a crossing to a pulse, and from the pulse to the next crossing.
 pub fn margin(half_period: HalfPeriod) -> Int { half_period / 5 }
 
-pub fn Pulse.new(start: Int, half_period: HalfPeriod, peak_mv: Millivolts) -> Pulse {
+pub fn Pulse.new(start: Time, half_period: HalfPeriod, peak_mv: Millivolts) -> Pulse {
   edge = half_period / 10
   end = start + half_period - 2 * margin(half_period)
-  Pulse { start, end, edge, gain: peak_mv * gain_scale / edge }
+  Pulse {
+    until: first_tick(end),
+    start: start - subticks / 2,
+    end: end - subticks / 2,
+    edge,
+    gain: peak_mv * gain_scale / edge,
+  }
 }
 
-pub fn Pulse.silent() -> Pulse { Pulse { start: 0, end: 0, edge: 0, gain: 0 } }
+pub fn Pulse.silent() -> Pulse { Pulse { until: 0, start: 0, end: 0, edge: 0, gain: 0 } }
 
-// The voltage at the middle of a sample. This is the inner loop, so `new` has done the dividing.
-pub fn Pulse.millivolts(self, now: Tick) -> Millivolts {
-  middle = now * subticks + subticks / 2
-  depth = min(middle - @start, @end - middle).clamp(0, @edge)
-  depth * @gain / gain_scale
+// The voltage at the middle of a sample within the pulse. This is the inner loop, so `new` has done
+// the dividing.
+pub inline fn Pulse.millivolts(self, now: Tick) -> i32 {
+  i32(if @is_level(now) { @edge * @gain / gain_scale } else { @depth(now) * @gain / gain_scale })
+}
+
+pub inline fn Pulse.is_level(self, now: Tick) -> Bool { @depth(now) >= @edge }
+
+// The first tick of the falling edge.
+pub inline fn Pulse.level_until(self) -> Int { (@end - @edge) / subticks + 1 }
+
+inline fn Pulse.depth(self, now: Tick) -> Int {
+  min(now * subticks - @start, @end - now * subticks)
 }

@@ -10,10 +10,15 @@ type Edge = Int where 52 <= it <= (1 << 21) / 10
 
 test "a pulse is within a millivolt of the plain shape" (edge: Edge, peak: Millivolts, zero: u8) {
   half_period = 10 * edge
-  pulse = Pulse(zero + margin(half_period), half_period, peak)
+  start = zero + margin(half_period)
+  pulse = Pulse(start, half_period, peak)
   for now in 0..=half_period / subticks {
     phase = ((F64(now) + 0.5) * 256.0 - F64(zero)) / F64(half_period)
-    expect (F64(pulse.millivolts(now)) - F64(peak) * plain_shape(phase)).abs() < 1.01
-    expect pulse.millivolts(now).abs() <= peak.abs()
+    mv = if first_tick(start) <= now < pulse.until { Int(pulse.millivolts(now)) } else { 0 }
+    expect (F64(mv) - F64(peak) * plain_shape(phase)).abs() < 1.01
+    expect mv.abs() <= peak.abs()
+    if pulse.is_level(now) {
+      expect pulse.is_level(now + 1) == (now + 1 < pulse.level_until())
+    }
   }
 }

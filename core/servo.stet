@@ -8,7 +8,9 @@ import ./motor { Motor }
 import ./pulse { Pulse, margin }
 import ./resonance { Resonance }
 import ./response { Response, Swing }
-import ./units { Millivolts, Tick, subticks }
+import ./units { Millivolts, Tick, first_tick, subticks }
+
+const never_tick = Int.max_value()
 
 pub type Stage = asleep | woken | awaiting_crossing | awaiting_pulse
 
@@ -18,15 +20,15 @@ pub type Servo {
   pub readonly resonance: Resonance,
   pub readonly detector: Detector,
   pub readonly stage: Stage = :asleep,
-  wait_until: Int = 0,  // The stage has nothing to do before this tick.
-  pulse: Pulse = Pulse.silent(),
+  wait_until: Int = never_tick,  // The stage has nothing to do before this tick.
+  pub readonly pulse: Pulse = Pulse.silent(),
   push: Millivolts = 0,     // The latest pulse's peak, which is negative if it braked.
   next_start: Int = 0,      // When the next pulse is due, in subticks.
   is_forward: Bool = true,  // Which way the weight is moving in this half cycle.
   swing: Swing = 0,
   last_played: Tick = 0,
 }
-  claim if @stage is :asleep | :woken { @swing == 0 and @pulse == Pulse.silent() }
+  tested claim if @stage is :asleep | :woken { @swing == 0 and @pulse == Pulse.silent() }
 
 pub fn Servo.new(motor: Motor) -> Servo {
   Servo {
@@ -45,7 +47,10 @@ pub fn Servo.has_time_to_listen(self) -> Bool {
 pub fn Servo.is_at_rest(self) -> Bool { @stage is :asleep | :woken }
 
 pub fn Servo.wake(edit self) {
-  if @stage is :asleep { @stage = :woken }
+  if @stage is :asleep {
+    @stage = :woken
+    @wait_until = 0
+  }
 }
 
 // Forgets where the weight was, after a gap in the samples, and listens before it drives again.
@@ -57,6 +62,8 @@ pub fn Servo.start_over(edit self, now: Tick) {
   @schedule(now * subticks, 0)
   @wait_until = now + @settle_samples
 }
+
+pub fn Servo.is_waiting(self, now: Tick) -> Bool { now < @wait_until }
 
 // Takes one sample from the sensor.
 pub fn Servo.sense(edit self, now: Tick, coil_mv: Millivolts) {
@@ -72,8 +79,6 @@ pub fn Servo.sense(edit self, now: Tick, coil_mv: Millivolts) {
 pub fn Servo.is_pulse_due(self, now: Tick) -> Bool {
   now >= @wait_until and @stage is :woken | :awaiting_pulse
 }
-
-pub fn Servo.millivolts(self, now: Tick) -> Millivolts { @pulse.millivolts(now) }
 
 // Begins the pulse that's due. With no strength to play, it brakes, and then sleeps.
 pub fn Servo.begin_pulse(edit self, now: Tick, strength: Strength?, limiter: Limiter) {
@@ -98,6 +103,7 @@ fn Servo.has_braked_too_long(self, now: Tick) -> Bool {
 
 fn Servo.sleep(edit self) {
   @stage = :asleep
+  @wait_until = never_tick
   @pulse = Pulse.silent()
   @swing = 0
   @resonance.lose_track()
@@ -114,11 +120,15 @@ fn Servo.push_toward(self, target: Swing, limiter: Limiter) -> Millivolts {
 // Sets up a pulse and the pause after it. With no push, the whole half cycle is a pause.
 fn Servo.schedule(edit self, start: Int, push: Millivolts) {
   @push = push
-  @pulse = Pulse(start, @resonance.half_period, if @is_forward { push } else { -push })
   @next_start = start + @resonance.half_period
   @stage = :awaiting_crossing
   @detector.reset()
-  if push != 0 { @wait_until = first_tick(@pulse.end) + @settle_samples }
+  if push == 0 {
+    @pulse = Pulse.silent()
+  } else {
+    @pulse = Pulse(start, @resonance.half_period, if @is_forward { push } else { -push })
+    @wait_until = @pulse.until + @settle_samples
+  }
 }
 
 fn Servo.follow(edit self, crossing: Crossing) {
@@ -153,8 +163,8 @@ fn Servo.swing_at(self, crossing: Crossing) -> Swing {
 // long as the slowest spring could take. Then it keeps the beat from the estimate alone.
 fn Servo.go_on_blind(edit self, now: Tick) {
   proved require @stage is :awaiting_crossing
-  claim @resonance.half_period == old @resonance.half_period
-  claim @stage is :awaiting_crossing or @resonance.previous is none
+  tested claim @resonance.half_period == old @resonance.half_period
+  tested claim @stage is :awaiting_crossing or @resonance.previous is none
 
   half_period = @resonance.half_period
   silent_halves = if @detector.lobe is none { 0 } else { @resonance.longest / half_period }
@@ -177,6 +187,3 @@ fn Servo.await_pulse(edit self, start: Int) {
 }
 
 fn Servo.response(self) -> Response { Response(@motor, @resonance.half_period) }
-
-// The first sample whose middle is after a time in subticks.
-fn first_tick(time: Int) -> Int { (time + subticks / 2) / subticks }

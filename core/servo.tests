@@ -13,8 +13,10 @@ fn Loop.run(edit self, strength: Strength?, ms: Int) {
   @servo.wake()
   for _ in 0..ms * 24 {
     @servo.sense(@now, @coil_mv)
+    @limiter.cool_to(@now)
     if @servo.is_pulse_due(@now) { @servo.begin_pulse(@now, strength, @limiter) }
-    @coil_mv = @phone.step(@limiter.admit(@servo.millivolts(@now)))
+    mv = if @now < @servo.pulse.until { @servo.pulse.millivolts(@now) } else { 0 }
+    @coil_mv = @phone.step(@limiter.admit(@now, mv))
     @now += 1
   }
 }

@@ -6,6 +6,12 @@ pub type Tick = Int where 0 <= it <= 1 << 52
 // Crossings and pulses are timed more finely than that, in subticks.
 pub const subticks = 256
 
+// In subticks. There's room past the last tick, for a pulse that's planned but never played.
+pub type Time = Int where 0 <= it <= (1 << 60) + (1 << 40)
+
+// The first sample whose middle is after a time.
+pub fn first_tick(time: Time) -> Int { (time + subticks / 2) / subticks }
+
 // Half of a cycle of the spring, in subticks.
 pub type HalfPeriod = Int where 512 <= it <= 1 << 21
 
