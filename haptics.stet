@@ -142,9 +142,13 @@ pub inline fn Driver.step(edit self, now: Tick, coil_mv: Millivolts) -> Drive {
   }
 
   @next_tick = now + 1
-  if now < @servo.pulse.until { return @drive(now) }
-  if @servo.is_waiting(now) { return :float }
-  @turn(now, coil_mv)
+  if now >= @servo.pulse.until {
+    if @servo.absorb(now, coil_mv) { return :float }
+    @turn(now, coil_mv)
+    if now >= @servo.pulse.until { return :float }
+  }
+
+  @drive(now)
 }
 
 // Plays one sample of a pulse. Its level top is admitted in one go.
@@ -160,14 +164,13 @@ inline fn Driver.drive(edit self, now: Tick) -> Drive {
 }
 
 // Does the work between one pulse and the next. It's kept out of the caller's loop.
-fn Driver.turn(edit self, now: Tick, coil_mv: Millivolts) -> Drive {
+fn Driver.turn(edit self, now: Tick, coil_mv: Millivolts) {
   hint.no_inline()
   @servo.sense(now, coil_mv)
-  if not @servo.is_pulse_due(now) { return :float }
-
-  @limiter.cool_to(now)
-  @servo.begin_pulse(now, @mixer.mix(now), @limiter)
-  if now < @servo.pulse.until { @drive(now) } else { :float }
+  if @servo.is_pulse_due(now) {
+    @limiter.cool_to(now)
+    @servo.begin_pulse(now, @mixer.mix(now), @limiter)
+  }
 }
 
 // A few lost samples do no harm, but after a twentieth of a cycle the pulse or the pause is

@@ -1,45 +1,63 @@
 // Finds where a floating coil's own voltage crosses zero, which is where the weight turns around.
 
-import ./units { HalfPeriod, Millivolts, Tick, subticks }
+import ./units { HalfPeriod, Millivolts, Tick, Time, subticks }
 
 pub type Magnitude = Int where 1 <= it <= 32_768
 
 // A sample that stood clear of the noise.
 pub data Reading { at: Tick, mv: Magnitude }
 
-// The readings so far on one side of zero.
-pub data Lobe { is_positive: Bool, peak: Reading, latest: Reading }
+// Which side of zero the voltage was last heard on, or 0 if it hasn't been heard in this pause.
+pub type Side = Int where -1 <= it <= 1
 
-// A lobe, and the first reading on the other side.
-pub data Crossing { lobe: Lobe, beyond: Reading }
+// `peak` is the highest reading before the crossing, and `beyond` is the first one after it.
+pub data Crossing { is_rising: Bool, time: Time, peak: Reading, beyond: Reading }
 
-pub type Detector { pub readonly noise_mv: u16, pub readonly lobe: Lobe? }
+pub type Detector {
+  pub readonly noise_mv: u16,
+  pub readonly side: Side = 0,
+  peak: Reading = Reading { at: 0, mv: 1 },
+  latest: Reading = Reading { at: 0, mv: 1 },
+}
 
-pub fn Detector.new(noise_mv: u16) -> Detector { Detector { noise_mv, lobe: none } }
+pub fn Detector.new(noise_mv: u16) -> Detector { Detector { noise_mv } }
 
 // The latest reading that was heard was on this side of zero, which is 1 or -1.
 pub spec fn Detector.has_heard(self, side: Int) -> Bool {
-  @lobe is some(lobe) and lobe.is_positive == (side > 0)
+  @side == if side > 0 { 1 } else { -1 }
 }
 
 // Begins a new pause in the drive.
-pub fn Detector.reset(edit self) { @lobe = none }
+pub fn Detector.reset(edit self) { @side = 0 }
 
-// Takes one sample. A crossing needs the voltage to be clear of the noise on both sides.
-pub fn Detector.hear(edit self, now: Tick, coil_mv: Millivolts) -> Crossing? {
-  if coil_mv.abs() <= @noise_mv { return none }
-
-  is_positive = coil_mv > 0
-  reading = Reading { at: now, mv: coil_mv.abs() }
-  if edit @lobe is some(lobe) and lobe.is_positive == is_positive {
-    lobe.latest = reading
-    if reading.mv > lobe.peak.mv { lobe.peak = reading }
-    return none
+// Takes one sample, unless the voltage has changed sides. That one is left for `hear`.
+pub inline fn Detector.absorb(edit self, now: Tick, coil_mv: Millivolts) -> Bool {
+  mv = coil_mv * @side
+  if mv > @noise_mv {
+    @latest = Reading { at: now, mv }
+    if mv > @peak.mv { @peak = Reading { at: now, mv } }
+  } else if coil_mv.abs() > @noise_mv {
+    if @side != 0 { return false }
+    @begin_side(now, coil_mv)
   }
 
-  finished = try replace(edit @lobe, Lobe { is_positive, peak: reading, latest: reading })
-  if is_dropout(finished.latest, reading, @noise_mv) { return none }
-  Crossing { lobe: finished, beyond: reading }
+  true
+}
+
+// Takes one sample. A crossing needs the voltage to be clear of the noise on both sides.
+pub inline fn Detector.hear(edit self, now: Tick, coil_mv: Millivolts) -> Crossing? {
+  if @absorb(now, coil_mv) { return none }
+
+  (peak, before) = (@peak, @latest)
+  @begin_side(now, coil_mv)
+  if is_dropout(before, @latest, @noise_mv) { return none }
+  Crossing { is_rising: coil_mv > 0, time: zero_between(before, @latest), peak, beyond: @latest }
+}
+
+inline fn Detector.begin_side(edit self, now: Tick, coil_mv: Millivolts) {
+  @side = if coil_mv > 0 { 1 } else { -1 }
+  @latest = Reading { at: now, mv: coil_mv.abs() }
+  @peak = @latest
 }
 
 // Whether readings on opposite sides are too loud for the silence between them. The sensor has then
@@ -50,24 +68,20 @@ fn is_dropout(before: Reading, after: Reading, noise_mv: u16) -> Bool {
   i128(unexplained) * i128(after.at - before.at) > before.mv + after.mv
 }
 
-pub fn Crossing.is_rising(self) -> Bool { not @lobe.is_positive }
-
-// When the voltage was zero, in subticks, going by a line between the readings on either side.
-pub fn Crossing.time(self) -> Int {
-  latest = @lobe.latest
-  share = latest.mv * subticks / (latest.mv + @beyond.mv)
-  latest.at * (subticks - share) + @beyond.at * share
+// When the voltage was zero, going by a line between the readings on either side.
+fn zero_between(before: Reading, after: Reading) -> Time {
+  share = before.mv * subticks / (before.mv + after.mv)
+  before.at * (subticks - share) + after.at * share
 }
 
 // The height of the sine wave that passes through the readings, which shows how hard the weight is
 // swinging. Its top is usually hidden by the drive.
 pub fn Crossing.swing_mv(self, half_period: HalfPeriod) -> Int {
-  require @lobe.peak.at < @beyond.at
+  require @peak.at < @beyond.at
 
-  time = @time()
-  sines = sine(time - @lobe.peak.at * subticks, half_period)
-    + sine(@beyond.at * subticks - time, half_period)
-  (@lobe.peak.mv + @beyond.mv) * sine_peak / sines
+  sines = sine(@time - @peak.at * subticks, half_period)
+    + sine(@beyond.at * subticks - @time, half_period)
+  (@peak.mv + @beyond.mv) * sine_peak / sines
 }
 
 const sine_peak = 1 << 16

@@ -22,9 +22,9 @@ test "a crossing that fell in a dropout isn't guessed at" {
 }
 
 test "a crossing is timed between samples, and across those lost in the noise" {
-  expect first_crossing([30, -10])?.time() == 192
-  expect first_crossing([-6, -1, 3, 6])?.time() == 384
-  expect first_crossing([-32_768, 32_767])?.is_rising() == true
+  expect first_crossing([30, -10])?.time == 192
+  expect first_crossing([-6, -1, 3, 6])?.time == 384
+  expect first_crossing([-32_768, 32_767])?.is_rising == true
 }
 
 test "part of a sine wave gives its crossing and its height" {
@@ -35,7 +35,7 @@ test "part of a sine wave gives its crossing and its height" {
   })
 
   crossing = first_crossing(samples) else panic("no crossing")
-  expect crossing.is_rising() == (height > 0.0)
-  expect (F64(crossing.time()) / 256.0 - zero).abs() < 0.06
+  expect crossing.is_rising == (height > 0.0)
+  expect (F64(crossing.time) / 256.0 - zero).abs() < 0.06
   expect 0.97 < F64(crossing.swing_mv(70 * 256)) / height.abs() < 1.01
 }

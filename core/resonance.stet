@@ -2,15 +2,18 @@
 
 import ./crossing { Crossing }
 import ./motor { Motor }
-import ./units { HalfPeriod, subticks }
+import ./units { HalfPeriod, Time, subticks }
+
+// What it takes to time a half cycle from a crossing.
+pub data Mark { is_rising: Bool, time: Time }
 
 pub type Resonance {
   pub readonly half_period: HalfPeriod,
   pub readonly shortest: HalfPeriod,
   pub readonly longest: HalfPeriod,
-  pub readonly previous: Crossing? = none,
+  pub readonly previous: Mark? = none,
 }
-  claim @shortest <= @half_period <= @longest
+  tested claim @shortest <= @half_period <= @longest
 
 pub fn Resonance.new(motor: Motor) -> Resonance {
   nominal = motor.sample_rate * subticks / (2 * motor.resonance_hz)
@@ -25,11 +28,12 @@ pub fn Resonance.new(motor: Motor) -> Resonance {
 // half cycle. Halfway lets a single click find most of a change in grip.
 pub fn Resonance.observe(edit self, crossing: Crossing) {
   // The first crossing after a missing one has nothing to be timed from.
-  claim if old @previous is none { @half_period == old @half_period }
+  tested claim if old @previous is none { @half_period == old @half_period }
 
-  previous = replace(edit @previous, crossing) else return
-  measured = crossing.time() - previous.time()
-  if crossing.is_rising() != previous.is_rising() and @shortest <= measured <= @longest {
+  previous =
+    replace(edit @previous, Mark { is_rising: crossing.is_rising, time: crossing.time }) else return
+  measured = crossing.time - previous.time
+  if crossing.is_rising != previous.is_rising and @shortest <= measured <= @longest {
     @half_period = (@half_period + measured) / 2
   }
 }

@@ -1,12 +1,11 @@
-import ./crossing { Lobe, Reading }
+import ./crossing { Reading }
 
 // A half cycle is 60 samples, and may be from 48 to 80.
 const at_200_hz = Motor { resonance_hz: 200 }
 
 fn crossing_after(at: Int, is_rising: Bool) -> Crossing {
-  latest = Reading { at, mv: 20 }
-  lobe = Lobe { is_positive: not is_rising, peak: latest, latest }
-  Crossing { lobe, beyond: Reading { at: at + 1, mv: 20 } }
+  (peak, beyond) = (Reading { at, mv: 20 }, Reading { at: at + 1, mv: 20 })
+  Crossing { is_rising, time: at * subticks + subticks / 2, peak, beyond }
 }
 
 test "a half cycle moves the estimate halfway, unless the spring can't have made it" {

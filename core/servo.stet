@@ -8,7 +8,7 @@ import ./motor { Motor }
 import ./pulse { Pulse, margin }
 import ./resonance { Resonance }
 import ./response { Response, Swing }
-import ./units { Millivolts, Tick, first_tick, subticks }
+import ./units { Millivolts, Tick, Time, first_tick, subticks }
 
 const never_tick = Int.max_value()
 
@@ -21,9 +21,10 @@ pub type Servo {
   pub readonly detector: Detector,
   pub readonly stage: Stage = :asleep,
   wait_until: Int = never_tick,  // The stage has nothing to do before this tick.
+  listen_until: Int = 0,         // After that, only a crossing can matter before this one.
   pub readonly pulse: Pulse = Pulse.silent(),
   push: Millivolts = 0,     // The latest pulse's peak, which is negative if it braked.
-  next_start: Int = 0,      // When the next pulse is due, in subticks.
+  next_start: Time = 0,     // When the next pulse is due.
   is_forward: Bool = true,  // Which way the weight is moving in this half cycle.
   swing: Swing = 0,
   last_played: Tick = 0,
@@ -63,7 +64,10 @@ pub fn Servo.start_over(edit self, now: Tick) {
   @wait_until = now + @settle_samples
 }
 
-pub fn Servo.is_waiting(self, now: Tick) -> Bool { now < @wait_until }
+// Takes a sample in which nothing much happens. Any other is left for `sense`.
+pub inline fn Servo.absorb(edit self, now: Tick, coil_mv: Millivolts) -> Bool {
+  now < @wait_until or (now < @listen_until and @detector.absorb(now, coil_mv))
+}
 
 // Takes one sample from the sensor.
 pub fn Servo.sense(edit self, now: Tick, coil_mv: Millivolts) {
@@ -71,7 +75,7 @@ pub fn Servo.sense(edit self, now: Tick, coil_mv: Millivolts) {
 
   if @detector.hear(now, coil_mv) is some(crossing) {
     @follow(crossing)
-  } else if now >= first_tick(@next_start) {
+  } else if now >= @listen_until {
     @go_on_blind(now)
   }
 }
@@ -104,6 +108,7 @@ fn Servo.has_braked_too_long(self, now: Tick) -> Bool {
 fn Servo.sleep(edit self) {
   @stage = :asleep
   @wait_until = never_tick
+  @listen_until = 0
   @pulse = Pulse.silent()
   @swing = 0
   @resonance.lose_track()
@@ -118,10 +123,11 @@ fn Servo.push_toward(self, target: Swing, limiter: Limiter) -> Millivolts {
 }
 
 // Sets up a pulse and the pause after it. With no push, the whole half cycle is a pause.
-fn Servo.schedule(edit self, start: Int, push: Millivolts) {
+fn Servo.schedule(edit self, start: Time, push: Millivolts) {
   @push = push
   @next_start = start + @resonance.half_period
   @stage = :awaiting_crossing
+  @listen_until = first_tick(@next_start)
   @detector.reset()
   if push == 0 {
     @pulse = Pulse.silent()
@@ -143,9 +149,9 @@ fn Servo.follow(edit self, crossing: Crossing) {
 
   // If the weight is turning the way that it was just pushed, it has already turned once, under the
   // pulse. The spring is far quicker than was thought, so it's timed over a half cycle of silence.
-  was_one_hidden = @push > 0 and crossing.is_rising() == @is_forward
-  @is_forward = crossing.is_rising()
-  start = crossing.time() + margin(@resonance.half_period)
+  was_one_hidden = @push > 0 and crossing.is_rising == @is_forward
+  @is_forward = crossing.is_rising
+  start = crossing.time + margin(@resonance.half_period)
   if was_one_hidden { @schedule(start, 0) } else { @await_pulse(start) }
 }
 
@@ -167,9 +173,10 @@ fn Servo.go_on_blind(edit self, now: Tick) {
   tested claim @stage is :awaiting_crossing or @resonance.previous is none
 
   half_period = @resonance.half_period
-  silent_halves = if @detector.lobe is none { 0 } else { @resonance.longest / half_period }
+  silent_halves = if @detector.side == 0 { 0 } else { @resonance.longest / half_period }
   start = @next_start + silent_halves * half_period
-  if now < first_tick(start) { return }
+  @listen_until = first_tick(start)
+  if now < @listen_until { return }
 
   for half in 0..=silent_halves {
     @swing = @response().swing_after(@swing, if half == 0 { @push } else { 0 })
@@ -180,8 +187,9 @@ fn Servo.go_on_blind(edit self, now: Tick) {
   @await_pulse(start)
 }
 
-fn Servo.await_pulse(edit self, start: Int) {
+fn Servo.await_pulse(edit self, start: Time) {
   @stage = :awaiting_pulse
+  @listen_until = 0
   @next_start = start
   @wait_until = first_tick(start)
 }
