@@ -1,7 +1,8 @@
 // The life of one effect: it waits, may play, and ends with an outcome.
 
-import ./envelope { Envelope, Microseconds, Playhead, Strength }
-import ./units { SampleRate, Tick }
+import ./envelope { Envelope, Playhead, Strength, samples_in }
+import ./stopwatch { Stopwatch }
+import ./units { SampleRate, Tick, Span, never_tick }
 
 pub data Effect {
   id: Int,           // The caller's name for the effect, which comes back in its report.
@@ -20,10 +21,13 @@ pub data Playback { started_at: Tick, playhead: Playhead, strength: Strength, is
 pub type State = waiting | playing(Playback) | ended(Outcome)
 
 // An effect that the driver holds, from when it's given until it's reported.
-pub type Voice { pub readonly effect: Effect, pub readonly state: State }
-  claim if @state is :playing(playback) { playback.started_at <= @effect.start_by }
+pub type Voice { pub readonly effect: Effect, pub readonly state: State, samples: Span }
+  tested claim if @state is :playing(playback) { playback.started_at <= @effect.start_by }
 
-pub fn Voice.new(take effect: Effect) -> Voice { Voice { effect, state: :waiting } }
+pub fn Voice.new(take effect: Effect, sample_rate: SampleRate) -> Voice {
+  samples = samples_in(effect.envelope, sample_rate)
+  Voice { effect, state: :waiting, samples }
+}
 
 pub fn Voice.has_ended(self) -> Bool { @state is :ended(_) }
 
@@ -43,22 +47,32 @@ pub spec fn Voice.can_follow(self, earlier: Voice, now: Int) -> Bool {
     and (not earlier.has_ended() or @state == earlier.state)
 }
 
-// Brings the effect up to date, and ends it if it has expired or run its course.
-pub fn Voice.catch_up(edit self, now: Tick, sample_rate: SampleRate) {
-  if @state is :waiting and now > @effect.start_by { @state = :ended(:dropped) }
-
-  if edit @state is :playing(playback) {
-    elapsed = microseconds(now - playback.started_at, sample_rate)
-    if playback.playhead.seek(@effect.envelope, elapsed) is some(strength) {
-      playback.strength = strength
-    } else {
-      @state = :ended(if playback.is_whole { :played } else { :cut_short })
-    }
+// The first tick at which the effect has expired or run its course.
+pub fn Voice.due_at(self) -> Int {
+  match @state {
+    :waiting => @effect.start_by + 1
+    :playing(playback) => playback.started_at + @samples
+    :ended(_) => never_tick
   }
 }
 
-fn microseconds(samples: Tick, sample_rate: SampleRate) -> Microseconds {
-  samples / sample_rate * 1_000_000 + samples % sample_rate * 1_000_000 / sample_rate
+// Ends the effect if that's due.
+pub fn Voice.catch_up(edit self, now: Tick) {
+  if now < @due_at() { return }
+
+  is_whole = @state is :playing(playback) and playback.is_whole
+  if is_whole { @state = :ended(:played) } else { @stop() }
+}
+
+// Returns the strength of an effect that's playing, and isn't due to end.
+pub inline fn Voice.advance(edit self, now: Tick, stopwatch: Stopwatch) -> Strength? {
+  if edit @state is :playing(playback) {
+    elapsed = stopwatch.microseconds(now - playback.started_at)
+    playback.strength = playback.playhead.seek(@effect.envelope, elapsed) else panic("it's not due")
+    return playback.strength
+  }
+
+  none
 }
 
 // Starts the effect, if it's waiting and hasn't expired.

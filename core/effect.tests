@@ -4,24 +4,24 @@ const rate = 8000
 
 // This lasts for 80 samples.
 fn fade(start_by: Tick) -> Voice {
-  Voice(Effect { id: 7, start_by, envelope: [Segment { from: 100, to: 0, ms: 10 }] })
+  Voice(Effect { id: 7, start_by, envelope: [Segment { from: 100, to: 0, ms: 10 }] }, rate)
 }
 
 test "an effect that starts on its deadline is played from its beginning to its end" {
   var voice = fade(500)
-  voice.catch_up(500, rate)
+  voice.catch_up(500)
   voice.start(500)
   expect voice.state is :playing(Playback { strength: 100, .. })
-  voice.catch_up(579, rate)
-  expect voice.state is :playing(Playback { strength: 1, .. })
-  voice.catch_up(each(580, 1 << 52), rate)
+  voice.catch_up(579)
+  expect voice.advance(579, Stopwatch(rate)) == 1
+  voice.catch_up(each(580, 1 << 52))
   expect voice.has_ended() and voice.report() == Report { id: 7, outcome: :played }
 }
 
 test "an effect that is one sample late is dropped" {
   var voice = fade(500)
   voice.start(501)
-  voice.catch_up(501, rate)
+  voice.catch_up(501)
   expect voice.state == :ended(:dropped)
 }
 
@@ -31,7 +31,7 @@ test "an interruption only counts once the effect has begun" {
   voice.start(0)
   is_interrupted = each(false, true)
   if is_interrupted { voice.interrupt() }
-  voice.catch_up(80, rate)
+  voice.catch_up(80)
   expect voice.state == :ended(if is_interrupted { :cut_short } else { :played })
 }
 
@@ -39,7 +39,7 @@ test "stopping drops a waiting effect, cuts a playing one short, and leaves a pl
   (steps, outcome) = each((0, Outcome.dropped), (1, Outcome.cut_short), (2, Outcome.played))
   var voice = fade(0)
   if steps >= 1 { voice.start(0) }
-  if steps >= 2 { voice.catch_up(80, rate) }
+  if steps >= 2 { voice.catch_up(80) }
   voice.stop()
   expect voice.state == :ended(outcome)
 }

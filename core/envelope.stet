@@ -1,5 +1,7 @@
 // An effect's strength over time.
 
+import ./units { SampleRate, Span }
+
 // A percentage of the motor's full vibration.
 pub type Strength = Int where 0 <= it <= 100
 
@@ -11,13 +13,23 @@ pub data Segment { from: Strength, to: Strength, ms: Milliseconds }
 
 pub type Envelope = List<Segment> where not it.is_empty()
 
+// No tick comes this many milliseconds after another, so a longer envelope is no different.
+const endless_ms = 1 << 52
+
+// The samples from an envelope's start to the first at which it's over.
+pub fn samples_in(envelope: [Segment], sample_rate: SampleRate) -> Span {
+  var ms = 0
+  for segment in envelope { ms = min(ms + segment.ms, endless_ms) }
+  ms / 1000 * sample_rate + (ms % 1000 * sample_rate).ceil_div(1000)
+}
+
 // A place in an envelope, so that a long one isn't searched from its start each time.
 pub type Playhead { index: Size, segment_start: Microseconds }
 
 pub fn Playhead.new() -> Playhead { Playhead { index: 0, segment_start: 0 } }
 
 // Moves to a time, and returns the strength there, or none if the envelope is over.
-pub fn Playhead.seek(edit self, envelope: [Segment], elapsed: Microseconds) -> Strength? {
+pub inline fn Playhead.seek(edit self, envelope: [Segment], elapsed: Microseconds) -> Strength? {
   if elapsed < @segment_start { self = Playhead() }
 
   while @index < envelope.size {

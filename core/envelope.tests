@@ -33,3 +33,15 @@ test "a playhead agrees with a table of every half millisecond" (
     expect playhead.seek(envelope, Int(half) * 500) == strengths.get(half)
   }
 }
+
+test "an envelope is over at the first sample that's past its end" (
+  envelope: Envelope,
+  rate: SampleRate,
+) {
+  samples = samples_in(envelope, rate)
+  var playhead = Playhead()
+  for (sample, is_over) in [(samples - 1, false), (samples, true)] {
+    elapsed = Int(i128(sample) * 1_000_000 / i128(rate))
+    expect (playhead.seek(envelope, elapsed) is none) == is_over
+  }
+}

@@ -3,18 +3,32 @@
 import hint
 import ./effect { Effect, Report, Voice }
 import ./envelope { Strength }
-import ./units { SampleRate, Tick }
+import ./stopwatch { Stopwatch }
+import ./units { SampleRate, Tick, never_tick }
 
 pub type Mixer {
   pub readonly voices: List<Voice>,  // In the order that they were given.
   capacity: Size,
-  sample_rate: SampleRate,
+  stopwatch: Stopwatch,
   ended: Size = 0,  // Callers ask for reports far more often than there's one to give.
+
+  // Until `review_at`, no effect begins or ends, and those of priority `top` have the motor.
+  review_at: Int = 0,
+  top: u8 = 0,
 }
   tested claim @ended == @voices.count(voice => voice.has_ended())
+  tested claim @review_at == 0 or is_settled(@voices, @top, @review_at)
+
+spec fn is_settled(voices: [Voice], top: Int, until: Int) -> Bool {
+  is_top(voices, top)
+    and (every voice in voices { until <= voice.due_at() })
+    and (every voice in voices { voice.state is not :waiting or voice.effect.priority < top })
+    and (voices.all(voice => voice.has_ended())
+      or any voice in voices { not voice.has_ended() and voice.effect.priority == top })
+}
 
 pub fn Mixer.new(capacity: Size, sample_rate: SampleRate) -> Mixer {
-  Mixer { voices: [], capacity, sample_rate }
+  Mixer { voices: [], capacity, stopwatch: Stopwatch(sample_rate) }
 }
 
 // The ids of the effects that are still owed a report.
@@ -48,7 +62,8 @@ pub fn Mixer.add(edit self, take effect: Effect) -> Report? {
     if (old self).is_spent(now) and old effect.start_by < now { @is_spent(now) }
   }
 
-  @voices.push(Voice(effect))
+  @review_at = 0
+  @voices.push(Voice(effect, @stopwatch.sample_rate))
   if @voices.size <= @capacity { return none }
   @remove(least_needed(@voices))
 }
@@ -97,6 +112,7 @@ pub fn Mixer.cancel(edit self, id: Int) {
   }
 
   @ended = @voices.count(voice => voice.has_ended())
+  @review_at = 0
 }
 
 // Accounts for a stretch of time, up to now, in which nothing could be played.
@@ -104,7 +120,7 @@ pub fn Mixer.skip_to(edit self, now: Tick) {
   tested claim @ids() == (old self).ids() and @can_follow(old self, now)
 
   for edit voice in @voices { voice.interrupt() }
-  @catch_up(now)
+  if now >= @review_at { @catch_up(now) }
 }
 
 // Returns the strength for a pulse that begins now, or none if no effect is left to play. The
@@ -120,10 +136,19 @@ pub fn Mixer.mix(edit self, now: Tick) -> Strength? {
     }
   }
 
+  if now >= @review_at { @review(now) }
+  strongest(edit @voices, @top, now, @stopwatch)
+}
+
+fn Mixer.review(edit self, now: Tick) {
+  hint.no_inline()
   @catch_up(now)
-  priority = top_priority(@voices)
-  @give_motor_to(priority, now)
-  strongest(@voices, priority)
+  @top = top_priority(@voices)
+  @give_motor_to(@top, now)
+
+  var due_at = never_tick
+  for voice in @voices { due_at = min(due_at, voice.due_at()) }
+  @review_at = due_at
 }
 
 fn Mixer.catch_up(edit self, now: Tick) {
@@ -132,11 +157,13 @@ fn Mixer.catch_up(edit self, now: Tick) {
     voice.state is not :waiting or now <= voice.effect.start_by
   }
 
-  for edit voice in @voices { voice.catch_up(now, @sample_rate) }
+  @review_at = 0
+  for edit voice in @voices { voice.catch_up(now) }
   @ended = @voices.count(voice => voice.has_ended())
 }
 
 fn Mixer.give_motor_to(edit self, priority: u8, now: Tick) {
+  proved require @review_at == 0
   proved require every voice in @voices {
     voice.state is not :waiting or now <= voice.effect.start_by
   }
@@ -169,7 +196,7 @@ fn top_priority(voices: [Voice]) -> u8 {
   top
 }
 
-fn strongest(voices: [Voice], priority: u8) -> Strength? {
+fn strongest(edit voices: [Voice], priority: u8, now: Tick, stopwatch: Stopwatch) -> Strength? {
   tested claim if result is some(strength) {
     any voice in voices {
       voice.effect.priority == priority and voice.is_playing_at(strength)
@@ -180,12 +207,12 @@ fn strongest(voices: [Voice], priority: u8) -> Strength? {
     }
   }
 
-  var found: Strength? = none
-  for voice in voices {
-    if voice.effect.priority == priority and voice.state is :playing(playback) {
-      found = max(found else 0, playback.strength)
+  var found = -1
+  for edit voice in voices {
+    if voice.effect.priority == priority and voice.advance(now, stopwatch) is some(strength) {
+      found = max(found, strength)
     }
   }
 
-  found
+  Strength.of(found)
 }

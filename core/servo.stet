@@ -8,9 +8,7 @@ import ./motor { Motor }
 import ./pulse { Pulse, margin }
 import ./resonance { Resonance }
 import ./response { Response, Swing }
-import ./units { Millivolts, Tick, Time, first_tick, subticks }
-
-const never_tick = Int.max_value()
+import ./units { Millivolts, Tick, Time, first_tick, never_tick, subticks }
 
 pub type Stage = asleep | woken | awaiting_crossing | awaiting_pulse
 

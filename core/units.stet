@@ -3,6 +3,11 @@
 // A time, as the number of a sample. At the highest rate, these last for 700 years.
 pub type Tick = Int where 0 <= it <= 1 << 52
 
+// A number of samples. The largest is longer than any driver runs.
+pub type Span = Int where 0 <= it <= 1 << 61
+
+pub const never_tick = Int.max_value()
+
 // Crossings and pulses are timed more finely than that, in subticks.
 pub const subticks = 256
 

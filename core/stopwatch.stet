@@ -1,0 +1,23 @@
+// Turns a count of samples into microseconds, by multiplying instead of dividing.
+
+import ./envelope { Microseconds }
+import ./units { SampleRate, Tick }
+
+// The period is less than 2^-56 microseconds too long. Until the product of the samples and the
+// rate reaches 2^56, that can't carry the time over a whole microsecond. Any rate is under 2^18.
+const exact_samples = 1 << 38
+
+pub type Stopwatch { pub readonly sample_rate: SampleRate, period: u64 }
+
+pub fn Stopwatch.new(sample_rate: SampleRate) -> Stopwatch {
+  // This is 1,000,000 * 2^56 / sample_rate, rounded up, in two steps that each fit an Int.
+  high = (1_000_000 << 28) / sample_rate
+  low = (((1_000_000 << 28) % sample_rate) << 28).ceil_div(sample_rate)
+  Stopwatch { sample_rate, period: u64((high << 28) + low) }
+}
+
+// Rounds down.
+pub inline fn Stopwatch.microseconds(self, samples: Tick) -> Microseconds {
+  if samples < exact_samples { return Int(u64(samples << 8).mul_high(@period)) }
+  samples / @sample_rate * 1_000_000 + samples % @sample_rate * 1_000_000 / @sample_rate
+}
