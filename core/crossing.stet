@@ -65,7 +65,7 @@ inline fn Detector.begin_side(edit self, now: Tick, coil_mv: Millivolts) {
 fn is_dropout(before: Reading, after: Reading, noise_mv: u16) -> Bool {
   // On a line between them, the sample beside the louder one should be down near the noise.
   unexplained = max(before.mv, after.mv) - 3 * (Int(noise_mv) + 1)
-  i128(unexplained) * i128(after.at - before.at) > before.mv + after.mv
+  unexplained.saturating_mul(after.at - before.at) > before.mv + after.mv
 }
 
 // When the voltage was zero, going by a line between the readings on either side.
@@ -87,8 +87,8 @@ pub fn Crossing.swing_mv(self, half_period: HalfPeriod) -> Int {
 const sine_peak = 1 << 16
 
 // Bhaskara's approximation. A reading from more than a quarter cycle away counts as the peak.
-fn sine(distance: Int, half_period: HalfPeriod) -> Int {
+inline fn sine(distance: Int, half_period: HalfPeriod) -> Int {
   x = min(distance.abs(), half_period / 2) * sine_peak / half_period
   parabola = x * (sine_peak - x) / sine_peak
-  16 * parabola * sine_peak / (5 * sine_peak - 4 * parabola)
+  4 * parabola * sine_peak / (5 * sine_peak / 4 - parabola)
 }

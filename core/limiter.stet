@@ -12,6 +12,9 @@ import ./units { Drive, Millivolts, Tick }
 pub type Heat = Int where 0 <= it <= 1 << 54
 pub type HeatPerSample = Int where 1 <= it <= 1 << 30
 
+// No pulse is longer than the longest half cycle.
+pub type PulseSamples = Int where 1 <= it <= 1 << 13
+
 // A steady voltage for a run of samples, and the heat that it began with.
 pub data Hold { mv: Millivolts, from: Size, until: Size, heat: Heat }
 
@@ -114,19 +117,20 @@ pub fn Limiter.cool_to(edit self, now: Tick) {
   proved require now >= @counted_to
   tested claim @heat == old @heat_at(now)
 
-  @heat = Int(max(i128(@heat) - i128(now - @counted_to) * i128(@cooling), 0))
+  @heat = @heat - min((now - @counted_to).saturating_mul(@cooling), @heat)
   @counted_to = now
 }
 
-// The highest voltage at which a whole pulse will be admitted, so that a hot coil gets weaker
-// pulses and not broken ones. The last quarter of the budget is kept for braking.
-pub fn Limiter.affordable_mv(self, samples: Int, is_braking: Bool) -> Millivolts {
-  require samples >= 1
-  tested claim 0 <= result <= @max_mv
+// Weakens a push until a whole pulse will be admitted, so that a hot coil gets weaker pulses and
+// not broken ones. The last quarter of the budget is kept for braking, which is a negative push.
+pub fn Limiter.affordable_push(self, wanted: Int, samples: PulseSamples) -> Millivolts {
+  tested claim result.abs() <= @max_mv
   tested claim @heat + samples * (result * result - @cooling) <= @budget
 
-  ceiling = if is_braking { @budget } else { @budget - @budget / 4 }
+  ceiling = if wanted < 0 { @budget } else { @budget - @budget / 4 }
   spare = max(ceiling - @heat, 0)
-  per_sample = @cooling + spare / samples
-  if per_sample >= @max_mv * @max_mv { @max_mv } else { per_sample.isqrt() }
+  push = wanted.clamp(-@max_mv, @max_mv)
+  if samples * (push * push - @cooling) <= spare { return push }
+
+  push.sign() * (@cooling + spare / samples).isqrt()
 }

@@ -46,7 +46,7 @@ test "an affordable pulse is admitted whole" (motor: Motor, pulses: [(u8, Bool)]
   var limiter = Limiter(motor)
   for (extra_samples, is_braking) in pulses {
     samples = 1 + Int(extra_samples)
-    mv = limiter.affordable_mv(samples, is_braking)
+    mv = limiter.affordable_push(if is_braking { -40_000 } else { 40_000 }, samples)
     for _ in 0..samples {
       expect limiter.admit(limiter.counted_to, i32(mv)) == :apply(mv)
     }
@@ -55,7 +55,7 @@ test "an affordable pulse is admitted whole" (motor: Motor, pulses: [(u8, Bool)]
 
 test "pushing leaves enough to brake with" {
   var limiter = Limiter(small)
-  for now in 0..100 { _ = limiter.admit(now, i32(limiter.affordable_mv(1, false))) }
-  expect limiter.affordable_mv(2, false) == 10
-  expect limiter.affordable_mv(2, true) == 100
+  for now in 0..100 { _ = limiter.admit(now, i32(limiter.affordable_push(100, 1))) }
+  expect limiter.affordable_push(100, 2) == 10 and limiter.affordable_push(7, 2) == 7
+  expect limiter.affordable_push(-200, 2) == -100
 }

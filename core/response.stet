@@ -12,27 +12,48 @@ const whole = 1 << 20
 pub type Swing = Int where 0 <= it <= 1 << 16
 type Share = Int where 1 <= it <= whole
 
-pub type Response { share: Share, full_drive_mv: Rating, full_emf_mv: Rating }
+type Rise = Int where 2048 <= it <= 1 << 32
+
+pub type Response {
+  rise: Rise,  // The motor's rise time, in subticks.
+  share: Share,
+  full_drive_mv: Rating,
+  full_emf_mv: Rating,
+}
 
 pub fn Response.new(motor: Motor, half_period: HalfPeriod) -> Response {
-  rise = motor.rise_ms * motor.sample_rate * subticks / 1000
+  rise: Rise = motor.rise_ms * motor.sample_rate * subticks / 1000
+  share = share_of(half_period, rise)
+  Response { rise, share, full_drive_mv: motor.full_drive_mv, full_emf_mv: motor.full_emf_mv }
+}
 
-  // This is close to 1 - exp(-half_period / rise).
-  share = min((2 * half_period * whole).ceil_div(2 * rise + half_period), whole)
-  Response { share, full_drive_mv: motor.full_drive_mv, full_emf_mv: motor.full_emf_mv }
+// Follows a change in the estimate of the resonance.
+pub fn Response.retune(edit self, half_period: HalfPeriod) { @share = share_of(half_period, @rise) }
+
+// This is close to 1 - exp(-half_period / rise).
+fn share_of(half_period: HalfPeriod, rise: Rise) -> Share {
+  min((2 * half_period * whole).ceil_div(2 * rise + half_period), whole)
 }
 
 // The push that would reach the target in one half cycle. From rest, that's far above the steady
 // drive, which is overdrive. Toward rest it's negative, which is braking in opposite phase.
 pub fn Response.push_to_reach(self, swing: Swing, target: Swing) -> Int {
-  (swing + (target - swing) * whole / @share) * @full_drive_mv / @full_emf_mv
+  held = swing + divide((target - swing) * whole, @share)
+  divide(held * @full_drive_mv, @full_emf_mv)
 }
 
 // The swing to expect after a push.
 pub fn Response.swing_after(self, swing: Swing, push: Millivolts) -> Swing {
-  held = push * @full_emf_mv / @full_drive_mv
+  held = divide(push * @full_emf_mv, @full_drive_mv)
   @believable((swing * (whole - @share) + held * @share) / whole)
 }
 
 // A spike on the sensor can look like any swing, and braking for that would start a real one.
 pub fn Response.believable(self, swing: Int) -> Swing { swing.clamp(0, 2 * @full_emf_mv) }
+
+// This is `/`. The compiler branches to a quicker division for small positive numbers, and taking
+// the sign off first makes that branch predictable.
+inline fn divide(dividend: Int, divisor: Int) -> Int {
+  quotient = dividend.abs() / divisor
+  if dividend < 0 { -quotient } else { quotient }
+}

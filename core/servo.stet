@@ -16,6 +16,7 @@ pub type Servo {
   motor: Motor,
   settle_samples: Int,
   pub readonly resonance: Resonance,
+  response: Response,
   pub readonly detector: Detector,
   pub readonly stage: Stage = :asleep,
   wait_until: Int = never_tick,  // The stage has nothing to do before this tick.
@@ -30,10 +31,12 @@ pub type Servo {
   tested claim if @stage is :asleep | :woken { @swing == 0 and @pulse == Pulse.silent() }
 
 pub fn Servo.new(motor: Motor) -> Servo {
+  resonance = Resonance(motor)
   Servo {
     motor,
     settle_samples: max((motor.sample_rate * motor.settle_us).ceil_div(1_000_000), 1),
-    resonance: Resonance(motor),
+    resonance,
+    response: Response(motor, resonance.half_period),
     detector: Detector(motor.noise_mv),
   }
 }
@@ -114,10 +117,9 @@ fn Servo.sleep(edit self) {
 
 fn Servo.push_toward(self, target: Swing, limiter: Limiter) -> Millivolts {
   half_period = @resonance.half_period
-  wanted = @response().push_to_reach(@swing, target)
+  wanted = @response.push_to_reach(@swing, target)
   samples = (half_period - 2 * margin(half_period)).ceil_div(subticks)
-  limit = limiter.affordable_mv(samples, wanted < 0)
-  wanted.clamp(-limit, limit)
+  limiter.affordable_push(wanted, samples)
 }
 
 // Sets up a pulse and the pause after it. With no push, the whole half cycle is a pause.
@@ -143,7 +145,10 @@ fn Servo.follow(edit self, crossing: Crossing) {
   // Braking shifts a crossing and noise blurs a faint one, so neither says much about the spring.
   is_faint = @swing < 8 * Int(@motor.noise_mv)
   if @push < 0 or is_faint { @resonance.lose_track() }
-  if not is_faint { @resonance.observe(crossing) }
+  if not is_faint {
+    @resonance.observe(crossing)
+    @response.retune(@resonance.half_period)
+  }
 
   // If the weight is turning the way that it was just pushed, it has already turned once, under the
   // pulse. The spring is far quicker than was thought, so it's timed over a half cycle of silence.
@@ -156,9 +161,8 @@ fn Servo.follow(edit self, crossing: Crossing) {
 // Readings are taken low on the wave, which magnifies their noise. So a surprise that noise could
 // explain is only half believed, or a gentle effect would flutter.
 fn Servo.swing_at(self, crossing: Crossing) -> Swing {
-  model = @response()
-  measured = model.believable(crossing.swing_mv(@resonance.half_period))
-  expected = model.swing_after(@swing, @push)
+  measured = @response.believable(crossing.swing_mv(@resonance.half_period))
+  expected = @response.swing_after(@swing, @push)
   could_be_noise = (measured - expected).abs() <= 4 * Int(@motor.noise_mv)
   if could_be_noise { (measured + expected) / 2 } else { measured }
 }
@@ -177,7 +181,7 @@ fn Servo.go_on_blind(edit self, now: Tick) {
   if now < @listen_until { return }
 
   for half in 0..=silent_halves {
-    @swing = @response().swing_after(@swing, if half == 0 { @push } else { 0 })
+    @swing = @response.swing_after(@swing, if half == 0 { @push } else { 0 })
     @is_forward = not @is_forward
   }
 
@@ -191,5 +195,3 @@ fn Servo.await_pulse(edit self, start: Time) {
   @next_start = start
   @wait_until = first_tick(start)
 }
-
-fn Servo.response(self) -> Response { Response(@motor, @resonance.half_period) }
