@@ -112,13 +112,12 @@ pub fn Driver.next_report(edit self) -> Report? {
 }
 
 // Takes the coil's voltage at the start of sample `now`, and returns the drive for that one sample.
-// The coil has to float in any samples that the caller skips.
+// The coil has to float in any samples that the caller skips. It panics if `now` is before
+// `next_tick`.
 pub inline fn Driver.step(edit self, now: Tick, coil_mv: Millivolts) -> Drive {
-  require now >= @next_tick
-
   spec sent = result.millivolts()
 
-  tested claim @next_tick == now + 1
+  tested claim now >= old @next_tick and @next_tick == now + 1
   tested claim sent.abs() <= @motor.max_mv
   tested claim @heat()
     >= old @heat() + sent * sent - (@next_tick - old @next_tick) * @limiter.cooling
@@ -136,6 +135,7 @@ pub inline fn Driver.step(edit self, now: Tick, coil_mv: Millivolts) -> Drive {
   claim never frees
   claim terminates
 
+  // `skip_to` refuses a time that hasn't risen, so the usual sample needs only this one test.
   if now != @next_tick {
     hint.cold_path()
     @skip_to(now)

@@ -120,7 +120,7 @@ pub fn Mixer.skip_to(edit self, now: Tick) {
   tested claim @ids() == (old self).ids() and @can_follow(old self, now)
 
   for edit voice in @voices { voice.interrupt() }
-  if now >= @review_at { @catch_up(now) }
+  if now >= @review_at { _ = @catch_up(now) }
 }
 
 // Returns the strength for a pulse that begins now, or none if no effect is left to play. The
@@ -142,58 +142,58 @@ pub fn Mixer.mix(edit self, now: Tick) -> Strength? {
 
 fn Mixer.review(edit self, now: Tick) {
   hint.no_inline()
-  @catch_up(now)
-  @top = top_priority(@voices)
-  @give_motor_to(@top, now)
-
-  var due_at = never_tick
-  for voice in @voices { due_at = min(due_at, voice.due_at()) }
-  @review_at = due_at
+  top = @catch_up(now)
+  due_at = give_motor_to(edit @voices, top, now)
+  (@top, @review_at) = (top, due_at)
 }
 
-fn Mixer.catch_up(edit self, now: Tick) {
+// Ends the effects that are due, and returns the highest priority of the rest.
+fn Mixer.catch_up(edit self, now: Tick) -> u8 {
   tested claim @ids() == (old self).ids() and @can_follow(old self, now)
   tested claim every voice in @voices {
     voice.state is not :waiting or now <= voice.effect.start_by
   }
 
-  @review_at = 0
-  for edit voice in @voices { voice.catch_up(now) }
-  @ended = @voices.count(voice => voice.has_ended())
+  tested claim is_top(@voices, result)
+  tested claim result == 0
+    or any voice in @voices { not voice.has_ended() and voice.effect.priority == result }
+
+  var ended = 0, top: u8 = 0
+  for edit voice in @voices {
+    voice.catch_up(now)
+    if voice.has_ended() { ended += 1 } else { top = max(top, voice.effect.priority) }
+  }
+
+  (@ended, @review_at) = (ended, 0)
+  top
 }
 
-fn Mixer.give_motor_to(edit self, priority: u8, now: Tick) {
-  proved require @review_at == 0
-  proved require every voice in @voices {
+// Returns the first tick at which an effect is then due.
+fn give_motor_to(edit voices: [Voice], priority: u8, now: Tick) -> Int {
+  proved require every voice in voices {
     voice.state is not :waiting or now <= voice.effect.start_by
   }
 
-  tested claim @ids() == (old self).ids() and @can_follow(old self, now)
-  tested claim every i in 0..@voices.size { @voices[i].has_ended() == (old @voices)[i].has_ended() }
-  tested claim every voice in @voices {
+  tested claim every i in 0..voices.size {
+    voices[i].can_follow((old voices)[i], now)
+      and voices[i].has_ended() == (old voices)[i].has_ended()
+  }
+
+  tested claim every voice in voices {
     voice.state is not :waiting or voice.effect.priority < priority
   }
 
-  for edit voice in @voices {
+  var due_at = never_tick
+  for edit voice in voices {
     if voice.effect.priority < priority { voice.interrupt() } else { voice.start(now) }
+    due_at = min(due_at, voice.due_at())
   }
+
+  due_at
 }
 
 spec fn is_top(voices: [Voice], priority: Int) -> Bool {
   every voice in voices { voice.has_ended() or voice.effect.priority <= priority }
-}
-
-fn top_priority(voices: [Voice]) -> u8 {
-  tested claim is_top(voices, result)
-  tested claim result == 0
-    or any voice in voices { not voice.has_ended() and voice.effect.priority == result }
-
-  var top: u8 = 0
-  for voice in voices {
-    if not voice.has_ended() { top = max(top, voice.effect.priority) }
-  }
-
-  top
 }
 
 fn strongest(edit voices: [Voice], priority: u8, now: Tick, stopwatch: Stopwatch) -> Strength? {

@@ -1,6 +1,8 @@
 // Callers that sleep, stall or lose samples.
 
 import haptics { Effect, hold }
+import sim
+import tasks
 import ./rig as rigs { Rig }
 
 test "an idle driver needs no steps, and starts at once however long it has slept" {
@@ -55,4 +57,17 @@ test "a click survives the loss of one sample in ten" {
   }
 
   expect rig.vibration() < 5.0 and rig.reports == [(1, :played)]
+}
+
+fn step_back(steps: Int, samples: Int) {
+  var rig = Rig()
+  rig.buzz(1)
+  for _ in 0..steps { rig.step() }
+  _ = rig.driver.step(rig.now - samples, 0)
+}
+
+test "a sample can't be stepped twice, and time can't go back" {
+  sim.allow_panics(1)
+  (steps, samples) = (each(20, 2400), each(1, 20))
+  expect tasks.isolated(() => step_back(steps, samples)) fails tasks.StopReport { .. }
 }
