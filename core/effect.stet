@@ -16,7 +16,7 @@ pub type Outcome = played | cut_short | dropped
 
 pub data Report { id: Int, outcome: Outcome }
 
-pub data Playback { started_at: Tick, playhead: Playhead, strength: Strength, is_whole: Bool }
+pub data Playback { started_at: Tick, playhead: Playhead, strength: u8, is_whole: Bool }
 
 pub type State = waiting | playing(Playback) | ended(Outcome)
 
@@ -68,8 +68,9 @@ pub fn Voice.catch_up(edit self, now: Tick) {
 pub inline fn Voice.advance(edit self, now: Tick, stopwatch: Stopwatch) -> Strength? {
   if edit @state is :playing(playback) {
     elapsed = stopwatch.microseconds(now - playback.started_at)
-    playback.strength = playback.playhead.seek(@effect.envelope, elapsed) else panic("it's not due")
-    return playback.strength
+    strength = playback.playhead.seek(@effect.envelope, elapsed) else panic("it's not due to end")
+    playback.strength = u8(strength)
+    return strength
   }
 
   none
@@ -78,7 +79,7 @@ pub inline fn Voice.advance(edit self, now: Tick, stopwatch: Stopwatch) -> Stren
 // Starts the effect, if it's waiting and hasn't expired.
 pub fn Voice.start(edit self, now: Tick) {
   if @state is :waiting and now <= @effect.start_by {
-    strength = @effect.envelope[0].from
+    strength = u8(@effect.envelope[0].from)
     @state = :playing(Playback { started_at: now, playhead: Playhead(), strength, is_whole: true })
   }
 }

@@ -18,7 +18,7 @@ pub type Response {
   rise: Rise,  // The motor's rise time, in subticks.
   share: Share,
   full_drive_mv: Rating,
-  full_emf_mv: Rating,
+  pub readonly full_emf_mv: Rating,
 }
 
 pub fn Response.new(motor: Motor, half_period: HalfPeriod) -> Response {

@@ -13,8 +13,8 @@ import ./units { Millivolts, Tick, Time, first_tick, never_tick, subticks }
 pub type Stage = asleep | woken | awaiting_crossing | awaiting_pulse
 
 pub type Servo {
-  motor: Motor,
-  settle_samples: Int,
+  settle_samples: u16,
+  longest_brake: u32,  // In samples.
   pub readonly resonance: Resonance,
   response: Response,
   pub readonly detector: Detector,
@@ -33,8 +33,8 @@ pub type Servo {
 pub fn Servo.new(motor: Motor) -> Servo {
   resonance = Resonance(motor)
   Servo {
-    motor,
-    settle_samples: max((motor.sample_rate * motor.settle_us).ceil_div(1_000_000), 1),
+    settle_samples: u16(max((motor.sample_rate * motor.settle_us).ceil_div(1_000_000), 1)),
+    longest_brake: u32(3 * motor.rise_ms * motor.sample_rate / 1000),
     resonance,
     response: Response(motor, resonance.half_period),
     detector: Detector(motor.noise_mv),
@@ -43,7 +43,7 @@ pub fn Servo.new(motor: Motor) -> Servo {
 
 // Whether the coil settles in time for a reading before each crossing, at the highest frequency.
 pub fn Servo.has_time_to_listen(self) -> Bool {
-  (@settle_samples + 1) * subticks <= margin(@resonance.shortest)
+  (Int(@settle_samples) + 1) * subticks <= margin(@resonance.shortest)
 }
 
 pub fn Servo.is_at_rest(self) -> Bool { @stage is :asleep | :woken }
@@ -87,7 +87,7 @@ pub fn Servo.is_pulse_due(self, now: Tick) -> Bool {
 
 // Begins the pulse that's due. With no strength to play, it brakes, and then sleeps.
 pub fn Servo.begin_pulse(edit self, now: Tick, strength: Strength?, limiter: Limiter) {
-  is_still = @swing <= @motor.full_emf_mv / 32
+  is_still = @swing <= @response.full_emf_mv / 32
   if strength is not none {
     @last_played = now
   } else if is_still or @has_braked_too_long(now) {
@@ -95,16 +95,14 @@ pub fn Servo.begin_pulse(edit self, now: Tick, strength: Strength?, limiter: Lim
     return
   }
 
-  target = (strength else 0) * @motor.full_emf_mv / 100
+  target = (strength else 0) * @response.full_emf_mv / 100
   push = if target == 0 and is_still { 0 } else { @push_toward(target, limiter) }
   is_on_time = now == first_tick(@next_start)
   @schedule(if is_on_time { @next_start } else { now * subticks }, push)
 }
 
 // Any real swing is gone in three rise times. Without this, a broken sensor could buzz for ever.
-fn Servo.has_braked_too_long(self, now: Tick) -> Bool {
-  now - @last_played > 3 * @motor.rise_ms * @motor.sample_rate / 1000
-}
+fn Servo.has_braked_too_long(self, now: Tick) -> Bool { now - @last_played > @longest_brake }
 
 fn Servo.sleep(edit self) {
   @stage = :asleep
@@ -143,7 +141,7 @@ fn Servo.follow(edit self, crossing: Crossing) {
   @swing = @swing_at(crossing)
 
   // Braking shifts a crossing and noise blurs a faint one, so neither says much about the spring.
-  is_faint = @swing < 8 * Int(@motor.noise_mv)
+  is_faint = @swing < 8 * Int(@detector.noise_mv)
   if @push < 0 or is_faint { @resonance.lose_track() }
   if not is_faint {
     @resonance.observe(crossing)
@@ -163,7 +161,7 @@ fn Servo.follow(edit self, crossing: Crossing) {
 fn Servo.swing_at(self, crossing: Crossing) -> Swing {
   measured = @response.believable(crossing.swing_mv(@resonance.half_period))
   expected = @response.swing_after(@swing, @push)
-  could_be_noise = (measured - expected).abs() <= 4 * Int(@motor.noise_mv)
+  could_be_noise = (measured - expected).abs() <= 4 * Int(@detector.noise_mv)
   if could_be_noise { (measured + expected) / 2 } else { measured }
 }
 
