@@ -53,16 +53,22 @@ pub unique type Driver {
   servo: Servo,
   limiter: Limiter,
 }
-  tested claim @servo.detector.noise_mv == @motor.noise_mv
-  tested claim @limiter.max_mv == @motor.max_mv
-  tested claim @limiter.cooling == @motor.continuous_mv * @motor.continuous_mv
-  tested claim @limiter.budget
+  claim @servo.detector.noise_mv == @motor.noise_mv
+  claim @limiter.max_mv == @motor.max_mv
+  claim @limiter.cooling == @motor.continuous_mv * @motor.continuous_mv
+  claim @limiter.budget
     == @motor.max_mv * @motor.max_mv * (@motor.overdrive_ms * @motor.sample_rate / 1000)
+  claim @limiter.has_reached(@next_tick)
+  claim @limiter.held.until <= max(@next_tick, @servo.pulse.until)
 
 // How many reports are still to come for an id.
 pub spec fn Driver.owed(self, id: Int) -> Int { @mixer.owed(id) }
 
-pub spec fn Driver.heat(self) -> Int { @limiter.heat_at(@next_tick) }
+pub spec fn Driver.heat(self) -> Int {
+  claim 0 <= result <= @limiter.budget
+
+  @limiter.heat_at(@next_tick)
+}
 
 pub spec fn Driver.has_heard(self, side: Int) -> Bool { @servo.detector.has_heard(side) }
 
@@ -73,11 +79,11 @@ pub spec fn Driver.has_nothing_to_play(self, now: Int) -> Bool {
 
 // The driver holds up to `max_effects` at once, which bounds the work of a sample.
 pub fn Driver.new(motor: Motor, max_effects: Size = 16) -> Driver fails NoTimeToListen {
-  tested claim if succeeds {
+  claim if succeeds {
     result.motor == motor and every id: Int { result.owed(id) == 0 }
   }
 
-  tested claim if succeeds {
+  claim if succeeds {
     result.has_nothing_to_play(0) and not result.has_heard(1) and not result.has_heard(-1)
   }
 
@@ -89,7 +95,7 @@ pub fn Driver.new(motor: Motor, max_effects: Size = 16) -> Driver fails NoTimeTo
 // Queues an effect. If the driver is full, one effect has to go, which may be this one. Its report
 // is returned here, and won't come from `next_report`.
 pub fn Driver.play(edit self, take effect: Effect) -> Report? {
-  tested claim every id: Int {
+  claim every id: Int {
     @owed(id) + reports_on(result, id) == (old self).owed(id) + Int(id == old effect.id)
   }
 
@@ -99,14 +105,14 @@ pub fn Driver.play(edit self, take effect: Effect) -> Report? {
 
 // Ends the effects with this id, if they haven't ended. They're still reported.
 pub fn Driver.cancel(edit self, id: Int) {
-  tested claim every other: Int { @owed(other) == (old self).owed(other) }
+  claim every other: Int { @owed(other) == (old self).owed(other) }
 
   @mixer.cancel(id)
 }
 
 // Hands over the report of an effect that has ended, if there is one.
 pub fn Driver.next_report(edit self) -> Report? {
-  tested claim every id: Int { @owed(id) + reports_on(result, id) == (old self).owed(id) }
+  claim every id: Int { @owed(id) + reports_on(result, id) == (old self).owed(id) }
 
   @mixer.next_report()
 }
@@ -117,19 +123,24 @@ pub fn Driver.next_report(edit self) -> Report? {
 pub inline fn Driver.step(edit self, now: Tick, coil_mv: Millivolts) -> Drive {
   spec sent = result.millivolts()
 
-  tested claim now >= old @next_tick and @next_tick == now + 1
-  tested claim sent.abs() <= @motor.max_mv
-  tested claim @heat()
-    >= old @heat() + sent * sent - (@next_tick - old @next_tick) * @limiter.cooling
-  tested claim every id: Int { @owed(id) == (old self).owed(id) }
+  claim now >= old @next_tick and @next_tick == now + 1
+  claim sent.abs() <= @motor.max_mv
+  claim @heat() >= old @heat() + sent * sent - (@next_tick - old @next_tick) * @limiter.cooling
+  claim every id: Int { @owed(id) == (old self).owed(id) }
 
   // The estimate only moves when the voltage is heard to change sides.
-  tested claim @servo.resonance.half_period == old @servo.resonance.half_period
+  claim @servo.resonance.half_period == old @servo.resonance.half_period
     or (coil_mv.abs() > @motor.noise_mv and (old self).has_heard(-coil_mv))
 
+  claim every side: Int {
+    if @has_heard(side) and (side == 1 or side == -1) {
+      (old self).has_heard(side) or side * coil_mv > @motor.noise_mv
+    }
+  }
+
   // Nothing that has expired is played.
-  tested claim @mixer.can_follow(old @mixer, now)
-  tested claim if (old self).has_nothing_to_play(now) { sent == 0 and @has_nothing_to_play(now) }
+  claim @mixer.can_follow(old @mixer, now)
+  claim if (old self).has_nothing_to_play(now) { sent == 0 and @has_nothing_to_play(now) }
 
   claim never allocates
   claim never frees
@@ -153,6 +164,13 @@ pub inline fn Driver.step(edit self, now: Tick, coil_mv: Millivolts) -> Drive {
 
 // Plays one sample of a pulse. Its level top is admitted in one go.
 inline fn Driver.drive(edit self, now: Tick) -> Drive {
+  proved require @next_tick == now + 1 and @limiter.has_reached(now) and now < @servo.pulse.until
+
+  spec sent = result.millivolts()
+
+  claim sent.abs() <= @motor.max_mv
+  claim @heat() >= old @limiter.heat_at(now) + sent * sent - @limiter.cooling
+
   if @limiter.is_holding(now) { return :apply(@limiter.held.mv) }
 
   pulse = @servo.pulse
@@ -165,6 +183,15 @@ inline fn Driver.drive(edit self, now: Tick) -> Drive {
 
 // Does the work between one pulse and the next. It's kept out of the caller's loop.
 fn Driver.turn(edit self, now: Tick, coil_mv: Millivolts) {
+  proved require @next_tick == now + 1 and @limiter.counted_to <= now
+
+  claim @limiter.counted_to <= now and @limiter.heat_at(now) == old @limiter.heat_at(now)
+  claim every id: Int { @owed(id) == (old self).owed(id) }
+  claim @servo.resonance.half_period == old @servo.resonance.half_period
+    or (coil_mv.abs() > @motor.noise_mv and (old self).has_heard(-coil_mv))
+  claim @mixer.can_follow(old @mixer, now)
+  claim if (old self).has_nothing_to_play(now) { @has_nothing_to_play(now) }
+
   hint.no_inline()
   @servo.sense(now, coil_mv)
   if @servo.is_pulse_due(now) {

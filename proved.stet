@@ -22,9 +22,8 @@ pub fn stays_within_budget(edit driver: Driver, calls: [Call]) -> List<Millivolt
   spec cooling = motor.continuous_mv * motor.continuous_mv
   spec reserve = motor.max_mv * motor.max_mv * (motor.overdrive_ms * motor.sample_rate / 1000)
 
-  tested claim every mv in result { mv.abs() <= motor.max_mv }
-  tested claim result.sum(mv => mv * mv)
-    <= reserve + (driver.next_tick - old driver.next_tick) * cooling
+  claim every mv in result { mv.abs() <= motor.max_mv }
+  claim result.sum(mv => mv * mv) <= reserve + (driver.next_tick - old driver.next_tick) * cooling
 
   var sent = List<Millivolts>()
   for call in calls {
@@ -41,7 +40,7 @@ pub data Ledger { given: List<Int> = [], reported: List<Int> = [] }
 
 // Each effect has either been reported once, or is still held for its one report.
 pub fn reports_each_effect_once(edit driver: Driver, calls: [Call], id: Int) -> Ledger {
-  tested claim times(result.reported, id) + driver.owed(id)
+  claim times(result.reported, id) + driver.owed(id)
     == times(result.given, id) + (old driver).owed(id)
 
   var ledger = Ledger {}
@@ -67,7 +66,7 @@ spec fn times(ids: [Int], id: Int) -> Int { ids.count(other => other == id) }
 // If the sensor never gets clear of the noise on one side of zero, the estimate doesn't move.
 pub fn keeps_its_estimate_without_crossings(edit driver: Driver, calls: [Call], side: Int) {
   proved require (side == 1 or side == -1) and not driver.has_heard(side)
-  tested claim driver.resonance_millihertz() == (old driver).resonance_millihertz()
+  claim driver.resonance_millihertz() == (old driver).resonance_millihertz()
 
   for call in calls {
     invariant not driver.has_heard(side)
@@ -81,7 +80,7 @@ pub fn keeps_its_estimate_without_crossings(edit driver: Driver, calls: [Call], 
 // A resting driver that's only given expired effects never touches the coil.
 pub fn plays_nothing_late(edit driver: Driver, calls: [Call]) -> Bool {
   proved require driver.has_nothing_to_play(driver.next_tick)
-  tested claim result
+  claim result
 
   for call in calls {
     invariant driver.has_nothing_to_play(driver.next_tick)

@@ -22,7 +22,7 @@ pub type State = waiting | playing(Playback) | ended(Outcome)
 
 // An effect that the driver holds, from when it's given until it's reported.
 pub type Voice { pub readonly effect: Effect, pub readonly state: State, samples: Span }
-  tested claim if @state is :playing(playback) { playback.started_at <= @effect.start_by }
+  claim if @state is :playing(playback) { playback.started_at <= @effect.start_by }
 
 pub fn Voice.new(take effect: Effect, sample_rate: SampleRate) -> Voice {
   samples = samples_in(effect.envelope, sample_rate)
@@ -45,6 +45,13 @@ pub spec fn Voice.can_follow(self, earlier: Voice, now: Int) -> Bool {
   @effect == earlier.effect
     and (not earlier.has_missed_its_turn(now) or @has_missed_its_turn(now))
     and (not earlier.has_ended() or @state == earlier.state)
+}
+
+// The effect is at the same stage of its life, and is due at the same time.
+pub spec fn Voice.differs_only_in_strength(self, earlier: Voice) -> Bool {
+  @effect == earlier.effect
+    and @due_at() == earlier.due_at()
+    and if earlier.state is :playing(_) { @state is :playing(_) } else { @state == earlier.state }
 }
 
 // The first tick at which the effect has expired or run its course.

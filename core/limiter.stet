@@ -18,6 +18,10 @@ pub type PulseSamples = Int where 1 <= it <= 1 << 13
 // A steady voltage for a run of samples, and the heat that it began with.
 pub data Hold { mv: Millivolts, from: Size, until: Size, heat: Heat }
 
+spec fn Hold.heat_at(self, tick: Int, cooling: Int) -> Int {
+  max(@heat + (tick - @from) * (@mv * @mv - cooling), 0)
+}
+
 pub type Limiter {
   pub readonly max_mv: Rating,
   pub readonly cooling: HeatPerSample,
@@ -28,9 +32,10 @@ pub type Limiter {
   pub readonly counted_to: Size = 0,
   pub readonly held: Hold = Hold { mv: 0, from: 0, until: 0, heat: 0 },
 }
-  tested claim @heat <= @budget and @held.heat <= @budget
-  tested claim @held.heat + (@held.until - @held.from) * (@held.mv * @held.mv - @cooling) <= @budget
-  tested claim @held.from <= @held.until <= @counted_to
+  claim @heat <= @budget and @held.heat <= @budget
+  claim @held.heat_at(@held.until, @cooling) <= @budget
+  claim @held.from <= @held.until <= @counted_to and @held.mv.abs() <= @max_mv
+  claim if @counted_to == @held.until { @heat == @held.heat_at(@held.until, @cooling) }
 
 pub fn Limiter.new(motor: Motor) -> Limiter {
   overdrive_samples = Int(motor.overdrive_ms) * motor.sample_rate / 1000
@@ -43,11 +48,18 @@ pub fn Limiter.new(motor: Motor) -> Limiter {
 
 // The heat of the samples before a tick.
 pub spec fn Limiter.heat_at(self, tick: Int) -> Int {
+  claim if @has_reached(tick) { 0 <= result <= @budget }
+
   if tick < @held.until {
-    max(@held.heat + (tick - @held.from) * (@held.mv * @held.mv - @cooling), 0)
+    @held.heat_at(tick, @cooling)
   } else {
     max(@heat - (tick - @counted_to) * @cooling, 0)
   }
+}
+
+// Only a hold has been counted past this tick, and it has begun.
+pub spec fn Limiter.has_reached(self, tick: Int) -> Bool {
+  @held.from <= tick and (@counted_to <= tick or @counted_to == @held.until)
 }
 
 // Passes one sample's voltage to the coil if that's safe, and otherwise lets the coil float.
@@ -57,8 +69,8 @@ pub inline fn Limiter.admit(edit self, now: Tick, mv: i32) -> Drive {
   spec sent = result.millivolts()
   spec is_safe = old (mv.abs() <= @max_mv and @heat_at(now) + mv * mv - @cooling <= @budget)
 
-  tested claim sent == if is_safe { mv } else { 0 }
-  tested claim @heat_at(now + 1) == max(old @heat_at(now) + sent * sent - @cooling, 0)
+  claim sent == if is_safe { mv } else { 0 }
+  claim @heat_at(now + 1) == max(old @heat_at(now) + sent * sent - @cooling, 0)
 
   if now != @counted_to {
     hint.cold_path()
@@ -115,7 +127,7 @@ pub fn Limiter.release(edit self, now: Tick) {
 // Accounts for the samples in which the coil has floated.
 pub fn Limiter.cool_to(edit self, now: Tick) {
   proved require now >= @counted_to
-  tested claim @heat == old @heat_at(now)
+  claim @heat == old @heat_at(now)
 
   @heat = @heat - min((now - @counted_to).saturating_mul(@cooling), @heat)
   @counted_to = now
@@ -124,13 +136,14 @@ pub fn Limiter.cool_to(edit self, now: Tick) {
 // Weakens a push until a whole pulse will be admitted, so that a hot coil gets weaker pulses and
 // not broken ones. The last quarter of the budget is kept for braking, which is a negative push.
 pub fn Limiter.affordable_push(self, wanted: Int, samples: PulseSamples) -> Millivolts {
-  tested claim result.abs() <= @max_mv
-  tested claim @heat + samples * (result * result - @cooling) <= @budget
+  claim result.abs() <= @max_mv
+  claim @heat + samples * (result * result - @cooling) <= @budget
 
   ceiling = if wanted < 0 { @budget } else { @budget - @budget / 4 }
   spare = max(ceiling - @heat, 0)
   push = wanted.clamp(-@max_mv, @max_mv)
   if samples * (push * push - @cooling) <= spare { return push }
 
-  push.sign() * (@cooling + spare / samples).isqrt()
+  limit = (@cooling + spare / samples).isqrt()
+  if push < 0 { -limit } else { limit }
 }

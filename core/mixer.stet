@@ -16,8 +16,8 @@ pub type Mixer {
   review_at: Int = 0,
   top: u8 = 0,
 }
-  tested claim @ended == @voices.count(voice => voice.has_ended())
-  tested claim @review_at == 0 or is_settled(@voices, @top, @review_at)
+  claim @ended == @voices.count(voice => voice.has_ended())
+  claim @review_at == 0 or is_settled(@voices, @top, @review_at)
 
 spec fn is_settled(voices: [Voice], top: Int, until: Int) -> Bool {
   is_top(voices, top)
@@ -53,12 +53,12 @@ pub spec fn Mixer.can_follow(self, earlier: Mixer, now: Int) -> Bool {
 
 // Adds an effect. If that's one too many, returns the report of the one that had to go.
 pub fn Mixer.add(edit self, take effect: Effect) -> Report? {
-  tested claim (result is none) == old (@voices.size < @capacity)
-  tested claim every id: Int {
+  claim (result is none) == old (@voices.size < @capacity)
+  claim every id: Int {
     @owed(id) + reports_on(result, id) == (old self).owed(id) + Int(id == old effect.id)
   }
 
-  tested claim every now: Int {
+  claim every now: Int {
     if (old self).is_spent(now) and old effect.start_by < now { @is_spent(now) }
   }
 
@@ -69,6 +69,8 @@ pub fn Mixer.add(edit self, take effect: Effect) -> Report? {
 }
 
 fn Mixer.remove(edit self, index: Size) -> Report {
+  proved require index < @voices.size and (@review_at == 0 or @voices[index].has_ended())
+
   hint.no_inline()
   voice = @voices.remove(index)
   @ended -= Int(voice.has_ended())
@@ -78,7 +80,7 @@ fn Mixer.remove(edit self, index: Size) -> Report {
 // Finds an effect that has ended, or else the newest of those with the lowest priority.
 fn least_needed(voices: [Voice]) -> Size {
   require not voices.is_empty()
-  tested claim result < voices.size
+  claim result < voices.size
 
   var lowest = 0
   for index, voice in voices {
@@ -91,9 +93,9 @@ fn least_needed(voices: [Voice]) -> Size {
 
 // Forgets an effect that has ended, and returns its report.
 pub inline fn Mixer.next_report(edit self) -> Report? {
-  tested claim (result is not none) == (old @voices).any(voice => voice.has_ended())
-  tested claim every id: Int { @owed(id) + reports_on(result, id) == (old self).owed(id) }
-  tested claim every now: Int {
+  claim (result is not none) == (old @voices).any(voice => voice.has_ended())
+  claim every id: Int { @owed(id) + reports_on(result, id) == (old self).owed(id) }
+  claim every now: Int {
     if (old self).is_spent(now) { @is_spent(now) }
   }
 
@@ -102,8 +104,8 @@ pub inline fn Mixer.next_report(edit self) -> Report? {
 }
 
 pub fn Mixer.cancel(edit self, id: Int) {
-  tested claim @ids() == (old self).ids()
-  tested claim every now: Int {
+  claim @ids() == (old self).ids()
+  claim every now: Int {
     if (old self).is_spent(now) { @is_spent(now) }
   }
 
@@ -117,7 +119,7 @@ pub fn Mixer.cancel(edit self, id: Int) {
 
 // Accounts for a stretch of time, up to now, in which nothing could be played.
 pub fn Mixer.skip_to(edit self, now: Tick) {
-  tested claim @ids() == (old self).ids() and @can_follow(old self, now)
+  claim @ids() == (old self).ids() and @can_follow(old self, now)
 
   for edit voice in @voices { voice.interrupt() }
   if now >= @review_at { _ = @catch_up(now) }
@@ -126,11 +128,11 @@ pub fn Mixer.skip_to(edit self, now: Tick) {
 // Returns the strength for a pulse that begins now, or none if no effect is left to play. The
 // effects of the highest priority play together, and the strongest of them is felt.
 pub fn Mixer.mix(edit self, now: Tick) -> Strength? {
-  tested claim @ids() == (old self).ids() and @can_follow(old self, now)
-  tested claim (result is none) == @voices.all(voice => voice.has_ended())
+  claim @ids() == (old self).ids() and @can_follow(old self, now)
+  claim (result is none) == @voices.all(voice => voice.has_ended())
 
   // What's felt comes from an effect that began in time, and that nothing outranks.
-  tested claim if result is some(strength) {
+  claim if result is some(strength) {
     any felt in @voices {
       felt.is_playing_at(strength) and is_top(@voices, felt.effect.priority)
     }
@@ -141,6 +143,9 @@ pub fn Mixer.mix(edit self, now: Tick) -> Strength? {
 }
 
 fn Mixer.review(edit self, now: Tick) {
+  claim @ids() == (old self).ids() and @can_follow(old self, now)
+  claim is_settled(@voices, @top, @review_at)
+
   hint.no_inline()
   top = @catch_up(now)
   due_at = give_motor_to(edit @voices, top, now)
@@ -149,13 +154,11 @@ fn Mixer.review(edit self, now: Tick) {
 
 // Ends the effects that are due, and returns the highest priority of the rest.
 fn Mixer.catch_up(edit self, now: Tick) -> u8 {
-  tested claim @ids() == (old self).ids() and @can_follow(old self, now)
-  tested claim every voice in @voices {
-    voice.state is not :waiting or now <= voice.effect.start_by
-  }
+  claim @ids() == (old self).ids() and @can_follow(old self, now)
+  claim every voice in @voices { voice.state is not :waiting or now <= voice.effect.start_by }
 
-  tested claim is_top(@voices, result)
-  tested claim result == 0
+  claim is_top(@voices, result)
+  claim result == 0
     or any voice in @voices { not voice.has_ended() and voice.effect.priority == result }
 
   var ended = 0, top: u8 = 0
@@ -174,14 +177,16 @@ fn give_motor_to(edit voices: [Voice], priority: u8, now: Tick) -> Int {
     voice.state is not :waiting or now <= voice.effect.start_by
   }
 
-  tested claim every i in 0..voices.size {
+  claim every i in 0..voices.size {
     voices[i].can_follow((old voices)[i], now)
       and voices[i].has_ended() == (old voices)[i].has_ended()
   }
 
-  tested claim every voice in voices {
+  claim every voice in voices {
     voice.state is not :waiting or voice.effect.priority < priority
   }
+
+  claim every voice in voices { result <= voice.due_at() }
 
   var due_at = never_tick
   for edit voice in voices {
@@ -197,7 +202,7 @@ spec fn is_top(voices: [Voice], priority: Int) -> Bool {
 }
 
 fn strongest(edit voices: [Voice], priority: u8, now: Tick, stopwatch: Stopwatch) -> Strength? {
-  tested claim if result is some(strength) {
+  claim if result is some(strength) {
     any voice in voices {
       voice.effect.priority == priority and voice.is_playing_at(strength)
     }
@@ -206,6 +211,9 @@ fn strongest(edit voices: [Voice], priority: u8, now: Tick, stopwatch: Stopwatch
       voice.effect.priority != priority or voice.state is not :playing(_)
     }
   }
+
+  claim voices.size == (old voices).size
+  claim every i in 0..voices.size { voices[i].differs_only_in_strength((old voices)[i]) }
 
   var found = -1
   for edit voice in voices {

@@ -23,6 +23,7 @@ pub type Pulse {
   edge: Size,
   gain: Int,
 }
+  claim @until == 0 or @level_until() <= @until
 
 // The time from a crossing to a pulse, and from the pulse to the next crossing.
 pub fn margin(half_period: HalfPeriod) -> Int { half_period / 5 }

@@ -13,7 +13,7 @@ pub type Resonance {
   pub readonly longest: HalfPeriod,
   pub readonly previous: Mark? = none,
 }
-  tested claim @shortest <= @half_period <= @longest
+  claim @shortest <= @half_period <= @longest
 
 pub fn Resonance.new(motor: Motor) -> Resonance {
   nominal = motor.sample_rate * subticks / (2 * motor.resonance_hz)
@@ -28,7 +28,7 @@ pub fn Resonance.new(motor: Motor) -> Resonance {
 // half cycle. Halfway lets a single click find most of a change in grip.
 pub fn Resonance.observe(edit self, crossing: Crossing) {
   // The first crossing after a missing one has nothing to be timed from.
-  tested claim if old @previous is none { @half_period == old @half_period }
+  claim if old @previous is none { @half_period == old @half_period }
 
   previous =
     replace(edit @previous, Mark { is_rising: crossing.is_rising, time: crossing.time }) else return

@@ -28,7 +28,7 @@ pub type Servo {
   swing: Swing = 0,
   last_played: Tick = 0,
 }
-  tested claim if @stage is :asleep | :woken { @swing == 0 and @pulse == Pulse.silent() }
+  claim if @stage is :asleep | :woken { @swing == 0 and @pulse == Pulse.silent() }
 
 pub fn Servo.new(motor: Motor) -> Servo {
   resonance = Resonance(motor)
@@ -169,8 +169,8 @@ fn Servo.swing_at(self, crossing: Crossing) -> Swing {
 // long as the slowest spring could take. Then it keeps the beat from the estimate alone.
 fn Servo.go_on_blind(edit self, now: Tick) {
   proved require @stage is :awaiting_crossing
-  tested claim @resonance.half_period == old @resonance.half_period
-  tested claim @stage is :awaiting_crossing or @resonance.previous is none
+  claim @resonance.half_period == old @resonance.half_period
+  claim @stage is :awaiting_crossing or @resonance.previous is none
 
   half_period = @resonance.half_period
   silent_halves = if @detector.side == 0 { 0 } else { @resonance.longest / half_period }
