@@ -8,6 +8,7 @@ import ./units { SampleRate, Tick }
 const exact_samples = 1 << 38
 
 pub type Stopwatch { pub readonly sample_rate: SampleRate, period: u64 }
+  claim 0 <= Int(@period) * @sample_rate - 1_000_000 * (1 << 56) < @sample_rate
 
 pub fn Stopwatch.new(sample_rate: SampleRate) -> Stopwatch {
   // This is 1,000,000 * 2^56 / sample_rate, rounded up, in two steps that each fit an Int.
@@ -18,6 +19,8 @@ pub fn Stopwatch.new(sample_rate: SampleRate) -> Stopwatch {
 
 // Rounds down.
 pub inline fn Stopwatch.microseconds(self, samples: Tick) -> Microseconds {
+  claim result == samples * 1_000_000 / @sample_rate
+
   if samples < exact_samples { return Int(u64(samples << 8).mul_high(@period)) }
   samples / @sample_rate * 1_000_000 + samples % @sample_rate * 1_000_000 / @sample_rate
 }
