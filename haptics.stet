@@ -3,7 +3,6 @@
 
 pub module
 
-import hint
 import ./core/effect as effects
 import ./core/envelope
 import ./core/limiter { Limiter }
@@ -147,10 +146,16 @@ pub inline fn Driver.step(edit self, now: Tick, coil_mv: Millivolts) -> Drive {
   claim terminates
 
   // `skip_to` refuses a time that hasn't risen, so the usual sample needs only this one test.
-  if now != @next_tick {
-    hint.cold_path()
-    @skip_to(now)
-  }
+  // Calling `step_on` twice is deliberate. With one call, the compiler also inlines `turn`, and the
+  // caller's loop gets a sixth slower.
+  if now == @next_tick { return @step_on(now, coil_mv) }
+  @skip_to(now)
+  @step_on(now, coil_mv)
+}
+
+// Most samples need no more than a few comparisons, which are inlined into the caller's loop.
+inline fn Driver.step_on(edit self, now: Tick, coil_mv: Millivolts) -> Drive {
+  proved require now >= @next_tick
 
   @next_tick = now + 1
   if now >= @servo.pulse.until {
@@ -181,7 +186,7 @@ inline fn Driver.drive(edit self, now: Tick) -> Drive {
   @limiter.admit(now, pulse.millivolts(now))
 }
 
-// Does the work between one pulse and the next. It's kept out of the caller's loop.
+// Does the work between one pulse and the next.
 fn Driver.turn(edit self, now: Tick, coil_mv: Millivolts) {
   proved require @next_tick == now + 1 and @limiter.counted_to <= now
 
@@ -191,8 +196,12 @@ fn Driver.turn(edit self, now: Tick, coil_mv: Millivolts) {
     or (coil_mv.abs() > @motor.noise_mv and (old self).has_heard(-coil_mv))
   claim @mixer.can_follow(old @mixer, now)
   claim if (old self).has_nothing_to_play(now) { @has_nothing_to_play(now) }
+  claim every side: Int {
+    if @has_heard(side) and (side == 1 or side == -1) {
+      (old self).has_heard(side) or side * coil_mv > @motor.noise_mv
+    }
+  }
 
-  hint.no_inline()
   @servo.sense(now, coil_mv)
   if @servo.is_pulse_due(now) {
     @limiter.cool_to(now)
@@ -205,7 +214,6 @@ fn Driver.turn(edit self, now: Tick, coil_mv: Millivolts) {
 fn Driver.skip_to(edit self, now: Tick) {
   require now > @next_tick
 
-  hint.no_inline()
   skipped = now - @next_tick
   @limiter.release(@next_tick)
   if skipped * subticks > @servo.resonance.half_period / 10 {

@@ -4,7 +4,6 @@
 // The budget is a leaky bucket. A sample pours in the square of its voltage, and the square of the
 // continuous rating leaks out. A floating coil needs no calls, since the leak is counted later.
 
-import hint
 import ./motor { Motor, Rating }
 import ./units { Drive, Millivolts, Tick }
 
@@ -72,16 +71,10 @@ pub inline fn Limiter.admit(edit self, now: Tick, mv: i32) -> Drive {
   claim sent == if is_safe { mv } else { 0 }
   claim @heat_at(now + 1) == max(old @heat_at(now) + sent * sent - @cooling, 0)
 
-  if now != @counted_to {
-    hint.cold_path()
-    @cool_to(now)
-  }
+  if now != @counted_to { @cool_to(now) }
 
   heated = @heat + square(mv) - @cooling
-  if not @is_in_range(mv) or heated > @budget {
-    hint.cold_path()
-    return :float
-  }
+  if not @is_in_range(mv) or heated > @budget { return :float }
 
   @heat = max(heated, 0)
   @counted_to = now + 1
@@ -93,10 +86,7 @@ pub inline fn Limiter.admit(edit self, now: Tick, mv: i32) -> Drive {
 pub inline fn Limiter.hold(edit self, now: Tick, until: Size, mv: i32) -> Bool {
   proved require @counted_to <= now <= until
 
-  if now != @counted_to {
-    hint.cold_path()
-    @cool_to(now)
-  }
+  if now != @counted_to { @cool_to(now) }
 
   heated = @heat + (until - now) * (square(mv) - @cooling)
   if not @is_in_range(mv) or heated > @budget { return false }

@@ -1,6 +1,5 @@
 // Merges competing effects into one strength, and holds each until its report is handed over.
 
-import hint
 import ./effect { Effect, Report, Voice }
 import ./envelope { Strength }
 import ./stopwatch { Stopwatch }
@@ -71,7 +70,6 @@ pub fn Mixer.add(edit self, take effect: Effect) -> Report? {
 fn Mixer.remove(edit self, index: Size) -> Report {
   proved require index < @voices.size and (@review_at == 0 or @voices[index].has_ended())
 
-  hint.no_inline()
   voice = @voices.remove(index)
   @ended -= Int(voice.has_ended())
   voice.report()
@@ -127,7 +125,7 @@ pub fn Mixer.skip_to(edit self, now: Tick) {
 
 // Returns the strength for a pulse that begins now, or none if no effect is left to play. The
 // effects of the highest priority play together, and the strongest of them is felt.
-pub fn Mixer.mix(edit self, now: Tick) -> Strength? {
+pub inline fn Mixer.mix(edit self, now: Tick) -> Strength? {
   claim @ids() == (old self).ids() and @can_follow(old self, now)
   claim (result is none) == @voices.all(voice => voice.has_ended())
 
@@ -146,7 +144,6 @@ fn Mixer.review(edit self, now: Tick) {
   claim @ids() == (old self).ids() and @can_follow(old self, now)
   claim is_settled(@voices, @top, @review_at)
 
-  hint.no_inline()
   top = @catch_up(now)
   due_at = give_motor_to(edit @voices, top, now)
   (@top, @review_at) = (top, due_at)

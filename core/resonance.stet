@@ -30,8 +30,8 @@ pub fn Resonance.observe(edit self, crossing: Crossing) {
   // The first crossing after a missing one has nothing to be timed from.
   claim if old @previous is none { @half_period == old @half_period }
 
-  previous =
-    replace(edit @previous, Mark { is_rising: crossing.is_rising, time: crossing.time }) else return
+  mark = Mark { is_rising: crossing.is_rising, time: crossing.time }
+  previous = replace(edit @previous, mark) else return
   measured = crossing.time - previous.time
   if crossing.is_rising != previous.is_rising and @shortest <= measured <= @longest {
     @half_period = (@half_period + measured) / 2
