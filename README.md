@@ -49,9 +49,16 @@ fn main() {
 `stet build demo/main.stet -o tmp/demo && tmp/demo` draws a click, follows the resonance through heat
 and grip, and lets effects compete.
 
-Most samples take a few integer comparisons and multiplications. Mixing and dividing happen once in
-a half cycle. `stet build bench/main.stet -o tmp/bench && tmp/bench` measured 7 ns a sample with one
-effect playing, and 9 ns with sixteen.
+## Speed
+Most samples take a few integer comparisons, inlined into your loop, and those on a pulse's edges
+take two multiplications too. Mixing and dividing happen once in a half cycle, and the effects are
+only ranked again when one comes, goes or expires. `play` adds up the envelope's length.
+
+`stet build bench/main.stet -o tmp/bench && tmp/bench` replays ten busy minutes of a phone 30 times.
+On a shared 2 GHz Xeon that took 1.5 s, or about 3.4 ns a sample. bench/odd.stet times a single tap,
+broken sensors, lost samples and 500 effects at once.
+
+A driver takes about 440 bytes, and 2 KB more to hold sixteen effects, besides their envelopes.
 
 ## What's proved
 These hold for any motor, sensor readings and series of calls ([proved.stet](proved.stet), and the
@@ -73,6 +80,8 @@ claims in haptics.stet and core/):
 - That a crossing lost under a pulse or in a sensor dropout doesn't spoil the next one's timing, and
   recovery from broken sensors and from stalls.
 - The mixer, the envelope and the pulse's shape, each against a plain version.
+- That every drive, report and estimate is exactly that of the untuned driver in
+  [tests/plain.tests](tests/plain.tests), on the busy phone and for random motors and calls.
 
 That `now` rises is checked at run time, as is some of the arithmetic for overflow. A failed check
 panics.
