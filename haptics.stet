@@ -117,12 +117,13 @@ pub fn Driver.next_report(edit self) -> Report? {
 }
 
 // Takes the coil's voltage at the start of sample `now`, and returns the drive for that one sample.
-// The coil has to float in any samples that the caller skips. It panics if `now` is before
-// `next_tick`.
+// The coil has to float in any samples that the caller skips.
 pub inline fn Driver.step(edit self, now: Tick, coil_mv: Millivolts) -> Drive {
+  require now >= @next_tick
+
   spec sent = result.millivolts()
 
-  claim now >= old @next_tick and @next_tick == now + 1
+  claim @next_tick == now + 1
   claim sent.abs() <= @motor.max_mv
   claim @heat() >= old @heat() + sent * sent - (@next_tick - old @next_tick) * @limiter.cooling
   claim every id: Int { @owed(id) == (old self).owed(id) }
@@ -145,7 +146,6 @@ pub inline fn Driver.step(edit self, now: Tick, coil_mv: Millivolts) -> Drive {
   claim never frees
   claim terminates
 
-  // `skip_to` refuses a time that hasn't risen, so the usual sample needs only this one test.
   // Calling `step_on` twice is deliberate. With one call, the compiler also inlines `turn`, and the
   // caller's loop gets a sixth slower.
   if now == @next_tick { return @step_on(now, coil_mv) }
