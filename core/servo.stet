@@ -74,11 +74,15 @@ pub inline fn Servo.absorb(edit self, now: Tick, coil_mv: Millivolts) -> Bool {
 pub fn Servo.sense(edit self, now: Tick, coil_mv: Millivolts) {
   if now < @wait_until or @stage is not :awaiting_crossing { return }
 
+  side = @detector.side
   if @detector.hear(now, coil_mv) is some(crossing) {
     @follow(crossing)
-  } else if now >= @listen_until {
-    @go_on_blind(now)
+    return
   }
+
+  // The voltage has changed sides with no crossing, so one was lost in a dropout.
+  if side * @detector.side < 0 { @resonance.lose_track() }
+  if now >= @listen_until { @go_on_blind(now) }
 }
 
 pub fn Servo.is_pulse_due(self, now: Tick) -> Bool {

@@ -258,11 +258,17 @@ fn Servo.start_over(edit self, now: Tick) {
 fn Servo.sense(edit self, now: Tick, coil_mv: Millivolts) {
   if now < @wait_until or @stage is not :awaiting_crossing { return }
 
+  was_positive = @detector.lobe?.is_positive
   if @detector.hear(now, coil_mv) is some(crossing) {
     @follow(crossing)
-  } else if now >= first_tick(@next_start) {
-    @go_on_blind(now)
+    return
   }
+
+  if was_positive is not none and was_positive != @detector.lobe?.is_positive {
+    @resonance.lose_track()
+  }
+
+  if now >= first_tick(@next_start) { @go_on_blind(now) }
 }
 
 fn Servo.is_pulse_due(self, now: Tick) -> Bool {
