@@ -57,7 +57,7 @@ pub unique type Driver {
   claim @limiter.cooling == @motor.continuous_mv * @motor.continuous_mv
   claim @limiter.budget
     == @motor.max_mv * @motor.max_mv * (@motor.overdrive_ms * @motor.sample_rate / 1000)
-  claim @limiter.has_reached(@next_tick)
+  claim @limiter.has_reached(@next_tick) and @mixer.has_reached(@next_tick)
   claim @limiter.held.until <= max(@next_tick, @servo.pulse.until)
 
 // How many reports are still to come for an id.
@@ -188,7 +188,7 @@ inline fn Driver.drive(edit self, now: Tick) -> Drive {
 
 // Does the work between one pulse and the next.
 fn Driver.turn(edit self, now: Tick, coil_mv: Millivolts) {
-  proved require @next_tick == now + 1 and @limiter.counted_to <= now
+  proved require @next_tick == now + 1 and @limiter.counted_to <= now and @mixer.has_reached(now)
 
   claim @limiter.counted_to <= now and @limiter.heat_at(now) == old @limiter.heat_at(now)
   claim every id: Int { @owed(id) == (old self).owed(id) }

@@ -1,6 +1,8 @@
 // The life of one effect: it waits, may play, and ends with an outcome.
 
-import ./envelope { Envelope, Playhead, Strength, samples_in }
+import ./envelope {
+  Envelope, Playhead, Strength, is_within_envelope, length_in_samples, samples_in,
+}
 import ./stopwatch { Stopwatch }
 import ./units { SampleRate, Tick, Span, never_tick }
 
@@ -22,7 +24,10 @@ pub type State = waiting | playing(Playback) | ended(Outcome)
 
 // An effect that the driver holds, from when it's given until it's reported.
 pub type Voice { pub readonly effect: Effect, pub readonly state: State, samples: Span }
-  claim if @state is :playing(playback) { playback.started_at <= @effect.start_by }
+  claim @samples >= 1
+  claim if @state is :playing(playback) {
+    playback.started_at <= @effect.start_by and playback.playhead.is_in(@effect.envelope)
+  }
 
 pub fn Voice.new(take effect: Effect, sample_rate: SampleRate) -> Voice {
   samples = samples_in(effect.envelope, sample_rate)
@@ -30,6 +35,16 @@ pub fn Voice.new(take effect: Effect, sample_rate: SampleRate) -> Voice {
 }
 
 pub fn Voice.has_ended(self) -> Bool { @state is :ended(_) }
+
+// The effect's length in samples is that of its envelope.
+pub spec fn Voice.is_timed_at(self, sample_rate: Int) -> Bool {
+  @samples == length_in_samples(@effect.envelope, sample_rate)
+}
+
+// If the effect is playing, it began no later than this tick.
+pub spec fn Voice.has_reached(self, tick: Int) -> Bool {
+  if @state is :playing(playback) { playback.started_at <= tick }
+}
 
 pub spec fn Voice.is_playing_at(self, strength: Int) -> Bool {
   @state is :playing(playback) and playback.strength == strength
@@ -43,6 +58,8 @@ pub spec fn Voice.has_missed_its_turn(self, now: Int) -> Bool {
 // Whether this can be what became of `earlier` at the time `now`.
 pub spec fn Voice.can_follow(self, earlier: Voice, now: Int) -> Bool {
   @effect == earlier.effect
+    and @samples == earlier.samples
+    and (not earlier.has_reached(now) or @has_reached(now))
     and (not earlier.has_missed_its_turn(now) or @has_missed_its_turn(now))
     and (not earlier.has_ended() or @state == earlier.state)
 }
@@ -50,6 +67,7 @@ pub spec fn Voice.can_follow(self, earlier: Voice, now: Int) -> Bool {
 // The effect is at the same stage of its life, and is due at the same time.
 pub spec fn Voice.differs_only_in_strength(self, earlier: Voice) -> Bool {
   @effect == earlier.effect
+    and @samples == earlier.samples
     and @due_at() == earlier.due_at()
     and if earlier.state is :playing(_) { @state is :playing(_) } else { @state == earlier.state }
 }
@@ -73,9 +91,12 @@ pub fn Voice.catch_up(edit self, now: Tick) {
 
 // Returns the strength of an effect that's playing, and isn't due to end.
 pub inline fn Voice.advance(edit self, now: Tick, stopwatch: Stopwatch) -> Strength? {
+  proved require @is_timed_at(stopwatch.sample_rate) and @has_reached(now) and now < @due_at()
+
   if edit @state is :playing(playback) {
+    proof is_within_envelope(@effect.envelope, stopwatch.sample_rate, now - playback.started_at)
     elapsed = stopwatch.microseconds(now - playback.started_at)
-    strength = playback.playhead.seek(@effect.envelope, elapsed) else panic("it's not due to end")
+    strength = playback.playhead.seek(@effect.envelope, elapsed) else never
     playback.strength = u8(strength)
     return strength
   }

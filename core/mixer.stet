@@ -1,5 +1,7 @@
 // Merges competing effects into one strength, and holds each until its report is handed over.
 
+must not panic
+
 import ./effect { Effect, Report, Voice }
 import ./envelope { Strength }
 import ./stopwatch { Stopwatch }
@@ -16,6 +18,7 @@ pub type Mixer {
   top: u8 = 0,
 }
   claim @ended == @voices.count(voice => voice.has_ended())
+  claim every voice in @voices { voice.is_timed_at(@stopwatch.sample_rate) }
   claim @review_at == 0 or is_settled(@voices, @top, @review_at)
 
 spec fn is_settled(voices: [Voice], top: Int, until: Int) -> Bool {
@@ -37,6 +40,11 @@ pub spec fn Mixer.owed(self, id: Int) -> Int { @ids().count(held => held == id) 
 
 pub spec fn reports_on(report: Report?, id: Int) -> Int {
   if report is some(given) and given.id == id { 1 } else { 0 }
+}
+
+// No effect that's playing began after this tick.
+pub spec fn Mixer.has_reached(self, tick: Int) -> Bool {
+  every voice in @voices { voice.has_reached(tick) }
 }
 
 // Each effect has either ended or expired.
@@ -98,7 +106,7 @@ pub inline fn Mixer.next_report(edit self) -> Report? {
   }
 
   if @ended == 0 { return none }
-  @remove(@voices.find_where(voice => voice.has_ended()) else panic("one has ended"))
+  @remove(@voices.find_where(voice => voice.has_ended()) else never)
 }
 
 pub fn Mixer.cancel(edit self, id: Int) {
@@ -118,6 +126,9 @@ pub fn Mixer.cancel(edit self, id: Int) {
 // Accounts for a stretch of time, up to now, in which nothing could be played.
 pub fn Mixer.skip_to(edit self, now: Tick) {
   claim @ids() == (old self).ids() and @can_follow(old self, now)
+  claim every tick: Int {
+    if (old self).has_reached(tick) { @has_reached(tick) }
+  }
 
   for edit voice in @voices { voice.interrupt() }
   if now >= @review_at { _ = @catch_up(now) }
@@ -126,6 +137,7 @@ pub fn Mixer.skip_to(edit self, now: Tick) {
 // Returns the strength for a pulse that begins now, or none if no effect is left to play. The
 // effects of the highest priority play together, and the strongest of them is felt.
 pub inline fn Mixer.mix(edit self, now: Tick) -> Strength? {
+  proved require @has_reached(now)
   claim @ids() == (old self).ids() and @can_follow(old self, now)
   claim (result is none) == @voices.all(voice => voice.has_ended())
 
@@ -142,7 +154,7 @@ pub inline fn Mixer.mix(edit self, now: Tick) -> Strength? {
 
 fn Mixer.review(edit self, now: Tick) {
   claim @ids() == (old self).ids() and @can_follow(old self, now)
-  claim is_settled(@voices, @top, @review_at)
+  claim is_settled(@voices, @top, @review_at) and now < @review_at
 
   top = @catch_up(now)
   due_at = give_motor_to(edit @voices, top, now)
@@ -152,7 +164,7 @@ fn Mixer.review(edit self, now: Tick) {
 // Ends the effects that are due, and returns the highest priority of the rest.
 fn Mixer.catch_up(edit self, now: Tick) -> u8 {
   claim @ids() == (old self).ids() and @can_follow(old self, now)
-  claim every voice in @voices { voice.state is not :waiting or now <= voice.effect.start_by }
+  claim every voice in @voices { now < voice.due_at() }
 
   claim is_top(@voices, result)
   claim result == 0
@@ -170,9 +182,7 @@ fn Mixer.catch_up(edit self, now: Tick) -> u8 {
 
 // Returns the first tick at which an effect is then due.
 fn give_motor_to(edit voices: [Voice], priority: u8, now: Tick) -> Int {
-  proved require every voice in voices {
-    voice.state is not :waiting or now <= voice.effect.start_by
-  }
+  proved require every voice in voices { now < voice.due_at() }
 
   claim every i in 0..voices.size {
     voices[i].can_follow((old voices)[i], now)
@@ -183,7 +193,7 @@ fn give_motor_to(edit voices: [Voice], priority: u8, now: Tick) -> Int {
     voice.state is not :waiting or voice.effect.priority < priority
   }
 
-  claim every voice in voices { result <= voice.due_at() }
+  claim now < result and every voice in voices { result <= voice.due_at() }
 
   var due_at = never_tick
   for edit voice in voices {
@@ -199,6 +209,10 @@ spec fn is_top(voices: [Voice], priority: Int) -> Bool {
 }
 
 fn strongest(edit voices: [Voice], priority: u8, now: Tick, stopwatch: Stopwatch) -> Strength? {
+  proved require every voice in voices {
+    voice.is_timed_at(stopwatch.sample_rate) and voice.has_reached(now) and now < voice.due_at()
+  }
+
   claim if result is some(strength) {
     any voice in voices {
       voice.effect.priority == priority and voice.is_playing_at(strength)
