@@ -3,6 +3,9 @@
 
 pub module
 
+// No valid series of calls may stop a phone's driver. This covers core/ too.
+must not panic
+
 import ./core/effect as effects
 import ./core/envelope
 import ./core/limiter { Limiter }
@@ -58,6 +61,7 @@ pub unique type Driver {
   claim @limiter.budget
     == @motor.max_mv * @motor.max_mv * (@motor.overdrive_ms * @motor.sample_rate / 1000)
   claim @limiter.has_reached(@next_tick) and @mixer.has_reached(@next_tick)
+  claim @servo.detector.has_reached(@next_tick)
   claim @limiter.held.until <= max(@next_tick, @servo.pulse.until)
 
 // How many reports are still to come for an id.
@@ -119,7 +123,8 @@ pub fn Driver.next_report(edit self) -> Report? {
 // Takes the coil's voltage at the start of sample `now`, and returns the drive for that one sample.
 // The coil has to float in any samples that the caller skips.
 pub inline fn Driver.step(edit self, now: Tick, coil_mv: Millivolts) -> Drive {
-  require now >= @next_tick
+  // As one comparison, this wouldn't merge with the test below, and would cost a tenth of a sample.
+  require now == @next_tick or now > @next_tick
 
   spec sent = result.millivolts()
 
@@ -189,6 +194,7 @@ inline fn Driver.drive(edit self, now: Tick) -> Drive {
 // Does the work between one pulse and the next.
 fn Driver.turn(edit self, now: Tick, coil_mv: Millivolts) {
   proved require @next_tick == now + 1 and @limiter.counted_to <= now and @mixer.has_reached(now)
+  proved require @servo.detector.has_reached(now)
 
   claim @limiter.counted_to <= now and @limiter.heat_at(now) == old @limiter.heat_at(now)
   claim every id: Int { @owed(id) == (old self).owed(id) }

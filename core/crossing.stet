@@ -27,6 +27,11 @@ pub spec fn Detector.has_heard(self, side: Int) -> Bool {
   @side == if side > 0 { 1 } else { -1 }
 }
 
+// All that has been heard in this pause came before this tick.
+pub spec fn Detector.has_reached(self, tick: Int) -> Bool {
+  @side == 0 or (@peak.at < tick and @latest.at < tick)
+}
+
 // Begins a new pause in the drive.
 pub fn Detector.reset(edit self) { @side = 0 }
 
@@ -46,6 +51,12 @@ pub inline fn Detector.absorb(edit self, now: Tick, coil_mv: Millivolts) -> Bool
 
 // Takes one sample. A crossing needs the voltage to be clear of the noise on both sides.
 pub inline fn Detector.hear(edit self, now: Tick, coil_mv: Millivolts) -> Crossing? {
+  proved require @has_reached(now)
+  claim @has_reached(now + 1)
+  claim if result is some(crossing) {
+    crossing.peak.at < crossing.beyond.at and crossing.time <= now * subticks
+  }
+
   if @absorb(now, coil_mv) { return none }
 
   (peak, before) = (@peak, @latest)
@@ -70,6 +81,8 @@ fn is_dropout(before: Reading, after: Reading, noise_mv: u16) -> Bool {
 
 // When the voltage was zero, going by a line between the readings on either side.
 fn zero_between(before: Reading, after: Reading) -> Time {
+  claim result <= max(before.at, after.at) * subticks
+
   share = before.mv * subticks / (before.mv + after.mv)
   before.at * (subticks - share) + after.at * share
 }

@@ -5,14 +5,16 @@
 // continuous rating leaks out. A floating coil needs no calls, since the leak is counted later.
 
 import ./motor { Motor, Rating }
-import ./units { Drive, Millivolts, Tick }
+import ./units { Drive, Millivolts, Push, Tick }
 
 // In square millivolts, summed over samples.
 pub type Heat = Int where 0 <= it <= 1 << 54
 pub type HeatPerSample = Int where 1 <= it <= 1 << 30
 
 // No pulse is longer than the longest half cycle.
-pub type PulseSamples = Int where 1 <= it <= 1 << 13
+const longest_pulse = 1 << 13
+
+pub type PulseSamples = Int where 1 <= it <= longest_pulse
 
 // A steady voltage for a run of samples, and the heat that it began with.
 pub data Hold { mv: Millivolts, from: Size, until: Size, heat: Heat }
@@ -34,6 +36,7 @@ pub type Limiter {
   claim @heat <= @budget and @held.heat <= @budget
   claim @held.heat_at(@held.until, @cooling) <= @budget
   claim @held.from <= @held.until <= @counted_to and @held.mv.abs() <= @max_mv
+  claim @held.until - @held.from <= longest_pulse + 1
   claim if @counted_to == @held.until { @heat == @held.heat_at(@held.until, @cooling) }
 
 pub fn Limiter.new(motor: Motor) -> Limiter {
@@ -84,12 +87,13 @@ pub inline fn Limiter.admit(edit self, now: Tick, mv: i32) -> Drive {
 // Admits a voltage for all the samples up to `until` at once, if that's safe, and counts their
 // heat.
 pub inline fn Limiter.hold(edit self, now: Tick, until: Size, mv: i32) -> Bool {
-  proved require @counted_to <= now <= until
+  proved require @counted_to <= now <= until <= now + longest_pulse + 1
 
   if now != @counted_to { @cool_to(now) }
+  if not @is_in_range(mv) { return false }
 
   heated = @heat + (until - now) * (square(mv) - @cooling)
-  if not @is_in_range(mv) or heated > @budget { return false }
+  if heated > @budget { return false }
 
   @held = Hold { mv, from: now, until, heat: @heat }
   @heat = max(heated, 0)
@@ -125,7 +129,7 @@ pub fn Limiter.cool_to(edit self, now: Tick) {
 
 // Weakens a push until a whole pulse will be admitted, so that a hot coil gets weaker pulses and
 // not broken ones. The last quarter of the budget is kept for braking, which is a negative push.
-pub fn Limiter.affordable_push(self, wanted: Int, samples: PulseSamples) -> Millivolts {
+pub fn Limiter.affordable_push(self, wanted: Int, samples: PulseSamples) -> Push {
   claim result.abs() <= @max_mv
   claim @heat + samples * (result * result - @cooling) <= @budget
 

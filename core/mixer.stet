@@ -1,7 +1,5 @@
 // Merges competing effects into one strength, and holds each until its report is handed over.
 
-must not panic
-
 import ./effect { Effect, Report, Voice }
 import ./envelope { Strength }
 import ./stopwatch { Stopwatch }

@@ -8,7 +8,7 @@
 // The pauses are for listening, and cost little force, since the weight is slowest there. The
 // sloped edges take the audible buzz out of a square wave.
 
-import ./units { HalfPeriod, Millivolts, Tick, Time, first_tick, subticks }
+import ./units { HalfPeriod, Millivolts, Tick, Time, first_tick, last_start, subticks }
 
 const gain_scale = 1 << 32
 
@@ -16,19 +16,25 @@ const gain_scale = 1 << 32
 // voltage at its middle.
 type Bound = Int where -subticks <= it <= 1 << 61
 
+type Edge = Int where 0 <= it <= 1 << 18
+type Gain = Int where -(1 << 42) <= it <= 1 << 42
+
 pub type Pulse {
   pub readonly until: Int,  // The first tick after the pulse.
   start: Bound,
   end: Bound,
-  edge: Size,
-  gain: Int,
+  edge: Edge,
+  gain: Gain,
 }
+  claim @end - @start <= 1 << 21
   claim @until == 0 or @level_until() <= @until
 
 // The time from a crossing to a pulse, and from the pulse to the next crossing.
 pub fn margin(half_period: HalfPeriod) -> Int { half_period / 5 }
 
 pub fn Pulse.new(start: Time, half_period: HalfPeriod, peak_mv: Millivolts) -> Pulse {
+  proved require start <= last_start
+
   edge = half_period / 10
   end = start + half_period - 2 * margin(half_period)
   Pulse {
@@ -42,10 +48,11 @@ pub fn Pulse.new(start: Time, half_period: HalfPeriod, peak_mv: Millivolts) -> P
 
 pub fn Pulse.silent() -> Pulse { Pulse { until: 0, start: 0, end: 0, edge: 0, gain: 0 } }
 
-// The voltage at the middle of a sample within the pulse. This is the inner loop, so `new` has done
-// the dividing.
+// The voltage at the middle of a sample, which is 0 outside the pulse. This is the inner loop, so
+// `new` has done the dividing.
 pub inline fn Pulse.millivolts(self, now: Tick) -> i32 {
-  i32(if @is_level(now) { @edge * @gain / gain_scale } else { @depth(now) * @gain / gain_scale })
+  if @is_level(now) { return i32(@edge * @gain / gain_scale) }
+  i32(max(@depth(now), 0) * @gain / gain_scale)
 }
 
 pub inline fn Pulse.is_level(self, now: Tick) -> Bool { @depth(now) >= @edge }

@@ -6,9 +6,13 @@ fn plain_shape(phase: F64) -> F64 {
   1.0
 }
 
-type Edge = Int where 52 <= it <= (1 << 21) / 10
+type WholeEdge = Int where 52 <= it <= (1 << 21) / 10
 
-test "a pulse is within a millivolt of the plain shape" (edge: Edge, peak: Millivolts, zero: u8) {
+test "a pulse is within a millivolt of the plain shape" (
+  edge: WholeEdge,
+  peak: Millivolts,
+  zero: u8,
+) {
   half_period = 10 * edge
   start = zero + margin(half_period)
   pulse = Pulse(start, half_period, peak)
@@ -16,7 +20,7 @@ test "a pulse is within a millivolt of the plain shape" (edge: Edge, peak: Milli
     phase = ((F64(now) + 0.5) * 256.0 - F64(zero)) / F64(half_period)
     mv = if first_tick(start) <= now < pulse.until { Int(pulse.millivolts(now)) } else { 0 }
     expect (F64(mv) - F64(peak) * plain_shape(phase)).abs() < 1.01
-    expect mv.abs() <= peak.abs()
+    expect mv.abs() <= peak.abs() and pulse.millivolts(now) == mv
     if pulse.is_level(now) {
       expect pulse.is_level(now + 1) == (now + 1 < pulse.level_until())
     }

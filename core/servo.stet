@@ -8,7 +8,7 @@ import ./motor { Motor }
 import ./pulse { Pulse, margin }
 import ./resonance { Resonance }
 import ./response { Response, Swing }
-import ./units { Millivolts, Tick, Time, first_tick, never_tick, subticks }
+import ./units { Millivolts, Push, Tick, Time, first_tick, last_start, never_tick, subticks }
 
 pub type Stage = asleep | woken | awaiting_crossing | awaiting_pulse
 
@@ -22,13 +22,14 @@ pub type Servo {
   wait_until: Int = never_tick,  // The stage has nothing to do before this tick.
   listen_until: Int = 0,         // After that, only a crossing can matter before this one.
   pub readonly pulse: Pulse = Pulse.silent(),
-  push: Millivolts = 0,     // The latest pulse's peak, which is negative if it braked.
+  push: Push = 0,           // The latest pulse's peak, which is negative if it braked.
   next_start: Time = 0,     // When the next pulse is due.
   is_forward: Bool = true,  // Which way the weight is moving in this half cycle.
   swing: Swing = 0,
   last_played: Tick = 0,
 }
   claim if @stage is :asleep | :woken { @swing == 0 and @pulse == Pulse.silent() }
+  claim @next_start <= last_start + @resonance.longest
 
 pub fn Servo.new(motor: Motor) -> Servo {
   resonance = Resonance(motor)
@@ -72,6 +73,8 @@ pub inline fn Servo.absorb(edit self, now: Tick, coil_mv: Millivolts) -> Bool {
 
 // Takes one sample from the sensor.
 pub fn Servo.sense(edit self, now: Tick, coil_mv: Millivolts) {
+  proved require @detector.has_reached(now)
+
   if now < @wait_until or @stage is not :awaiting_crossing { return }
 
   side = @detector.side
@@ -117,7 +120,7 @@ fn Servo.sleep(edit self) {
   @resonance.lose_track()
 }
 
-fn Servo.push_toward(self, target: Swing, limiter: Limiter) -> Millivolts {
+fn Servo.push_toward(self, target: Swing, limiter: Limiter) -> Push {
   half_period = @resonance.half_period
   wanted = @response.push_to_reach(@swing, target)
   samples = (half_period - 2 * margin(half_period)).ceil_div(subticks)
@@ -125,7 +128,9 @@ fn Servo.push_toward(self, target: Swing, limiter: Limiter) -> Millivolts {
 }
 
 // Sets up a pulse and the pause after it. With no push, the whole half cycle is a pause.
-fn Servo.schedule(edit self, start: Time, push: Millivolts) {
+fn Servo.schedule(edit self, start: Time, push: Push) {
+  proved require start <= last_start
+
   @push = push
   @next_start = start + @resonance.half_period
   @stage = :awaiting_crossing
@@ -141,6 +146,7 @@ fn Servo.schedule(edit self, start: Time, push: Millivolts) {
 
 fn Servo.follow(edit self, crossing: Crossing) {
   proved require @stage is :awaiting_crossing
+  proved require crossing.peak.at < crossing.beyond.at and crossing.time <= 1 << 60
 
   @swing = @swing_at(crossing)
 
@@ -163,6 +169,8 @@ fn Servo.follow(edit self, crossing: Crossing) {
 // Readings are taken low on the wave, which magnifies their noise. So a surprise that noise could
 // explain is only half believed, or a gentle effect would flutter.
 fn Servo.swing_at(self, crossing: Crossing) -> Swing {
+  proved require crossing.peak.at < crossing.beyond.at
+
   measured = @response.believable(crossing.swing_mv(@resonance.half_period))
   expected = @response.swing_after(@swing, @push)
   could_be_noise = (measured - expected).abs() <= 4 * Int(@detector.noise_mv)
@@ -192,6 +200,8 @@ fn Servo.go_on_blind(edit self, now: Tick) {
 }
 
 fn Servo.await_pulse(edit self, start: Time) {
+  proved require start <= last_start
+
   @stage = :awaiting_pulse
   @listen_until = 0
   @next_start = start

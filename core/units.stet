@@ -14,6 +14,9 @@ pub const subticks = 256
 // In subticks. There's room past the last tick, for a pulse that's planned but never played.
 pub type Time = Int where 0 <= it <= (1 << 60) + (1 << 40)
 
+// A pulse may be planned to start shortly after the last tick, and no later.
+pub const last_start = (1 << 60) + (1 << 21)
+
 // The first sample whose middle is after a time.
 pub fn first_tick(time: Time) -> Int { (time + subticks / 2) / subticks }
 
@@ -24,6 +27,9 @@ pub type HalfPeriod = Int where 512 <= it <= 1 << 21
 pub type SampleRate = Int where 8_000 <= it <= 192_000
 
 pub type Millivolts = Int where -32_768 <= it <= 32_767
+
+// A voltage that can be sent in either direction.
+pub type Push = Int where -32_767 <= it <= 32_767
 
 // What the amplifier does for one sample: it disconnects the coil, or applies a voltage to it.
 pub type Drive = float | apply(Millivolts)
