@@ -98,6 +98,7 @@ pub fn Driver.new(motor: Motor, max_effects: Size = 16) -> Driver fails NoTimeTo
 // Queues an effect. If the driver is full, one effect has to go, which may be this one. Its report
 // is returned here, and won't come from `next_report`.
 pub fn Driver.play(edit self, take effect: Effect) -> Report? {
+  claim @mixer.is_after_adding(old @mixer, old effect, result)
   claim every id: Int {
     @owed(id) + reports_on(result, id) == (old self).owed(id) + Int(id == old effect.id)
   }
@@ -108,6 +109,7 @@ pub fn Driver.play(edit self, take effect: Effect) -> Report? {
 
 // Ends the effects with this id, if they haven't ended. They're still reported.
 pub fn Driver.cancel(edit self, id: Int) {
+  claim @mixer.is_after_canceling(old @mixer, id)
   claim every other: Int { @owed(other) == (old self).owed(other) }
 
   @mixer.cancel(id)
@@ -115,6 +117,7 @@ pub fn Driver.cancel(edit self, id: Int) {
 
 // Hands over the report of an effect that has ended, if there is one.
 pub fn Driver.next_report(edit self) -> Report? {
+  claim @mixer.is_after_reporting(old @mixer, result)
   claim every id: Int { @owed(id) + reports_on(result, id) == (old self).owed(id) }
 
   @mixer.next_report()

@@ -1,8 +1,7 @@
 // The life of one effect: it waits, may play, and ends with an outcome.
 
-import ./envelope {
-  Envelope, Playhead, Strength, is_within_envelope, length_in_samples, samples_in,
-}
+import ./envelope { Envelope, Playhead, Strength, samples_in }
+import ./envelope { is_within_envelope, length_in_samples, strength_at }
 import ./stopwatch { Stopwatch }
 import ./units { SampleRate, Tick, Span, never_tick }
 
@@ -18,7 +17,7 @@ pub type Outcome = played | cut_short | dropped
 
 pub data Report { id: Int, outcome: Outcome }
 
-pub data Playback { started_at: Tick, playhead: Playhead, strength: u8, is_whole: Bool }
+pub data Playback { started_at: Tick, playhead: Playhead, is_whole: Bool }
 
 pub type State = waiting | playing(Playback) | ended(Outcome)
 
@@ -30,6 +29,9 @@ pub type Voice { pub readonly effect: Effect, pub readonly state: State, samples
   }
 
 pub fn Voice.new(take effect: Effect, sample_rate: SampleRate) -> Voice {
+  claim never panics
+  claim result.effect == old effect and result.state is :waiting and result.is_timed_at(sample_rate)
+
   samples = samples_in(effect.envelope, sample_rate)
   Voice { effect, state: :waiting, samples }
 }
@@ -46,8 +48,62 @@ pub spec fn Voice.has_reached(self, tick: Int) -> Bool {
   if @state is :playing(playback) { playback.started_at <= tick }
 }
 
-pub spec fn Voice.is_playing_at(self, strength: Int) -> Bool {
-  @state is :playing(playback) and playback.strength == strength
+// The effect hasn't ended, expired or run its course.
+pub spec fn Voice.is_live(self, now: Int) -> Bool {
+  match @state {
+    :waiting => now <= @effect.start_by
+    :playing(playback) => now < playback.started_at + @samples
+    :ended(_) => false
+  }
+}
+
+// The strength that the effect asks for. One that's waiting would begin now.
+pub spec fn Voice.asks_for(self, now: Int, sample_rate: SampleRate) -> Int {
+  samples = if @state is :playing(playback) { now - playback.started_at } else { 0 }
+  strength_at(@effect.envelope, samples * 1_000_000 / sample_rate)
+}
+
+// A State without its playhead: when the effect began, and whether it has had all of its time.
+pub spec type Progress = waiting | playing(Int, Bool) | ended(Outcome)
+
+pub spec fn Voice.progress(self) -> Progress {
+  match @state {
+    :waiting => :waiting
+    :playing(playback) => :playing(playback.started_at, playback.is_whole)
+    :ended(outcome) => :ended(outcome)
+  }
+}
+
+// What becomes of the effect when a pulse is due. Nothing else begins one, or ends one as played.
+pub spec fn Voice.after_mix(self, now: Int, is_outranked: Bool) -> Progress {
+  match @progress() {
+    :waiting if not @is_live(now) => :ended(:dropped)
+    :waiting => if is_outranked { :waiting } else { :playing(now, true) }
+    :playing(_, is_whole) if not @is_live(now) =>
+      :ended(if is_whole { :played } else { :cut_short })
+    :playing(began, is_whole) => :playing(began, is_whole and not is_outranked)
+    :ended(outcome) => :ended(outcome)
+  }
+}
+
+// What becomes of it when the caller has stalled until now.
+pub spec fn Voice.after_stall(self, now: Int) -> Progress {
+  if @is_live(now) { @after_mix(now, true) } else { :ended(@outcome_if_stopped()) }
+}
+
+// Its outcome if it's canceled, or has to make room.
+pub spec fn Voice.outcome_if_stopped(self) -> Outcome {
+  if @state is :ended(outcome) { return outcome }
+  if @state is :waiting { :dropped } else { :cut_short }
+}
+
+pub spec fn Voice.is_reported_by(self, report: Report) -> Bool {
+  report.id == @effect.id and report.outcome == @outcome_if_stopped()
+}
+
+// This is the same effect as `earlier`, with the progress given.
+pub spec fn Voice.continues(self, earlier: Voice, progress: Progress) -> Bool {
+  @effect == earlier.effect and @samples == earlier.samples and @progress() == progress
 }
 
 // The effect never began, and now it never may.
@@ -58,18 +114,8 @@ pub spec fn Voice.has_missed_its_turn(self, now: Int) -> Bool {
 // Whether this can be what became of `earlier` at the time `now`.
 pub spec fn Voice.can_follow(self, earlier: Voice, now: Int) -> Bool {
   @effect == earlier.effect
-    and @samples == earlier.samples
-    and (not earlier.has_reached(now) or @has_reached(now))
     and (not earlier.has_missed_its_turn(now) or @has_missed_its_turn(now))
     and (not earlier.has_ended() or @state == earlier.state)
-}
-
-// The effect is at the same stage of its life, and is due at the same time.
-pub spec fn Voice.differs_only_in_strength(self, earlier: Voice) -> Bool {
-  @effect == earlier.effect
-    and @samples == earlier.samples
-    and @due_at() == earlier.due_at()
-    and if earlier.state is :playing(_) { @state is :playing(_) } else { @state == earlier.state }
 }
 
 // The first tick at which the effect has expired or run its course.
@@ -92,12 +138,14 @@ pub fn Voice.catch_up(edit self, now: Tick) {
 // Returns the strength of an effect that's playing, and isn't due to end.
 pub inline fn Voice.advance(edit self, now: Tick, stopwatch: Stopwatch) -> Strength? {
   proved require @is_timed_at(stopwatch.sample_rate) and @has_reached(now) and now < @due_at()
+  claim @continues(old self, (old self).progress())
+  claim (result is not none) == (@state is :playing(_))
+  claim if result is some(strength) { strength == @asks_for(now, stopwatch.sample_rate) }
 
   if edit @state is :playing(playback) {
     proof is_within_envelope(@effect.envelope, stopwatch.sample_rate, now - playback.started_at)
     elapsed = stopwatch.microseconds(now - playback.started_at)
     strength = playback.playhead.seek(@effect.envelope, elapsed) else never
-    playback.strength = u8(strength)
     return strength
   }
 
@@ -107,8 +155,7 @@ pub inline fn Voice.advance(edit self, now: Tick, stopwatch: Stopwatch) -> Stren
 // Starts the effect, if it's waiting and hasn't expired.
 pub fn Voice.start(edit self, now: Tick) {
   if @state is :waiting and now <= @effect.start_by {
-    strength = u8(@effect.envelope[0].from)
-    @state = :playing(Playback { started_at: now, playhead: Playhead(), strength, is_whole: true })
+    @state = :playing(Playback { started_at: now, playhead: Playhead(), is_whole: true })
   }
 }
 

@@ -11,7 +11,7 @@ test "an effect that starts on its deadline is played from its beginning to its 
   var voice = fade(500)
   voice.catch_up(500)
   voice.start(500)
-  expect voice.state is :playing(Playback { strength: 100, .. })
+  expect voice.advance(500, Stopwatch(rate)) == 100
   voice.catch_up(579)
   expect voice.advance(579, Stopwatch(rate)) == 1
   voice.catch_up(each(580, 1 << 52))

@@ -22,9 +22,17 @@ pub type Mixer {
 spec fn is_settled(voices: [Voice], top: Int, until: Int) -> Bool {
   is_top(voices, top)
     and (every voice in voices { until <= voice.due_at() })
+    and (every voice in voices {
+      voice.effect.priority >= top or voice.progress() is not :playing(_, true)
+    })
     and (every voice in voices { voice.state is not :waiting or voice.effect.priority < top })
+}
+
+// No effect that's left ranks higher than this, and unless none is left, one has this priority.
+spec fn is_top(voices: [Voice], priority: Int) -> Bool {
+  (every voice in voices { voice.has_ended() or voice.effect.priority <= priority })
     and (voices.all(voice => voice.has_ended())
-      or any voice in voices { not voice.has_ended() and voice.effect.priority == top })
+      or any voice in voices { not voice.has_ended() and voice.effect.priority == priority })
 }
 
 pub fn Mixer.new(capacity: Size, sample_rate: SampleRate) -> Mixer {
@@ -56,9 +64,75 @@ pub spec fn Mixer.can_follow(self, earlier: Mixer, now: Int) -> Bool {
     and every i in 0..@voices.size { @voices[i].can_follow(earlier.voices[i], now) }
 }
 
+pub spec fn Mixer.outranks(self, voice: Voice, now: Int) -> Bool {
+  any other in @voices {
+    other.is_live(now) and other.effect.priority > voice.effect.priority
+  }
+}
+
+pub spec fn Mixer.gives_motor_to(self, voice: Voice, now: Int) -> Bool {
+  voice.is_live(now) and not @outranks(voice, now)
+}
+
+// The strength is that of the strongest live effect that nothing outranks, or none if none is live.
+pub spec fn Mixer.calls_for(self, strength: Strength?, now: Int) -> Bool {
+  rate = @stopwatch.sample_rate
+  felt = strength else return every voice in @voices { not voice.is_live(now) }
+  (any voice in @voices {
+    @gives_motor_to(voice, now) and voice.asks_for(now, rate) == felt
+  })
+    and every voice in @voices {
+      not @gives_motor_to(voice, now) or voice.asks_for(now, rate) <= felt
+    }
+}
+
+pub spec fn Mixer.is_after_mix(self, earlier: Mixer, now: Int) -> Bool {
+  @voices.size == earlier.voices.size and every i, voice in earlier.voices {
+    @voices[i].continues(voice, voice.after_mix(now, earlier.outranks(voice, now)))
+  }
+}
+
+pub spec fn Mixer.is_after_stall(self, earlier: Mixer, now: Int) -> Bool {
+  @voices.size == earlier.voices.size
+    and every i, voice in earlier.voices { @voices[i].continues(voice, voice.after_stall(now)) }
+}
+
+// The effect waits last in line. If there's a report, it's true of the one effect that's gone, and
+// that one had either ended or was of the lowest priority.
+pub spec fn Mixer.is_after_adding(self, earlier: Mixer, effect: Effect, report: Report?) -> Bool {
+  all = earlier.voices + [Voice(effect, @stopwatch.sample_rate)]
+  given = report else return @voices == all
+  any i, gone in all {
+    @voices == all.without(i)
+      and gone.is_reported_by(given)
+      and (gone.has_ended() or every voice in all {
+        not voice.has_ended() and voice.effect.priority >= gone.effect.priority
+      })
+  }
+}
+
+// The report is true of an effect that has ended, and only that one is gone.
+pub spec fn Mixer.is_after_reporting(self, earlier: Mixer, report: Report?) -> Bool {
+  given =
+    report else return @voices == earlier.voices and @voices.all(voice => not voice.has_ended())
+  any i, gone in earlier.voices {
+    @voices == earlier.voices.without(i) and gone.has_ended() and gone.is_reported_by(given)
+  }
+}
+
+pub spec fn Mixer.is_after_canceling(self, earlier: Mixer, id: Int) -> Bool {
+  @voices.size == earlier.voices.size and every i, voice in earlier.voices {
+    @voices[i].continues(
+      voice,
+      if voice.effect.id == id { :ended(voice.outcome_if_stopped()) } else { voice.progress() },
+    )
+  }
+}
+
 // Adds an effect. If that's one too many, returns the report of the one that had to go.
 pub fn Mixer.add(edit self, take effect: Effect) -> Report? {
   claim (result is none) == old (@voices.size < @capacity)
+  claim @is_after_adding(old self, old effect, result)
   claim every id: Int {
     @owed(id) + reports_on(result, id) == (old self).owed(id) + Int(id == old effect.id)
   }
@@ -85,6 +159,9 @@ fn Mixer.remove(edit self, index: Size) -> Report {
 fn least_needed(voices: [Voice]) -> Size {
   require not voices.is_empty()
   claim result < voices.size
+  claim voices[result].has_ended() or every voice in voices {
+    not voice.has_ended() and voice.effect.priority >= voices[result].effect.priority
+  }
 
   var lowest = 0
   for index, voice in voices {
@@ -97,6 +174,7 @@ fn least_needed(voices: [Voice]) -> Size {
 
 // Forgets an effect that has ended, and returns its report.
 pub inline fn Mixer.next_report(edit self) -> Report? {
+  claim @is_after_reporting(old self, result)
   claim (result is not none) == (old @voices).any(voice => voice.has_ended())
   claim every id: Int { @owed(id) + reports_on(result, id) == (old self).owed(id) }
   claim every now: Int {
@@ -108,7 +186,7 @@ pub inline fn Mixer.next_report(edit self) -> Report? {
 }
 
 pub fn Mixer.cancel(edit self, id: Int) {
-  claim @ids() == (old self).ids()
+  claim @is_after_canceling(old self, id) and @ids() == (old self).ids()
   claim every now: Int {
     if (old self).is_spent(now) { @is_spent(now) }
   }
@@ -123,12 +201,24 @@ pub fn Mixer.cancel(edit self, id: Int) {
 
 // Accounts for a stretch of time, up to now, in which nothing could be played.
 pub fn Mixer.skip_to(edit self, now: Tick) {
+  claim @is_after_stall(old self, now)
   claim @ids() == (old self).ids() and @can_follow(old self, now)
   claim every tick: Int {
     if (old self).has_reached(tick) { @has_reached(tick) }
   }
 
   for edit voice in @voices { voice.interrupt() }
+  prove every i, voice in old @voices {
+    @voices[i].continues(
+      voice,
+      if voice.state is :playing(playback) {
+        :playing(playback.started_at, false)
+      } else {
+        voice.progress()
+      },
+    )
+  }
+
   if now >= @review_at { _ = @catch_up(now) }
 }
 
@@ -136,40 +226,55 @@ pub fn Mixer.skip_to(edit self, now: Tick) {
 // effects of the highest priority play together, and the strongest of them is felt.
 pub inline fn Mixer.mix(edit self, now: Tick) -> Strength? {
   proved require @has_reached(now)
-  claim @ids() == (old self).ids() and @can_follow(old self, now)
+  claim @is_after_mix(old self, now) and (old self).calls_for(result, now)
+  claim @ids() == (old self).ids() and @can_follow(old self, now) and @has_reached(now)
   claim (result is none) == @voices.all(voice => voice.has_ended())
 
-  // What's felt comes from an effect that began in time, and that nothing outranks.
-  claim if result is some(strength) {
-    any felt in @voices {
-      felt.is_playing_at(strength) and is_top(@voices, felt.effect.priority)
-    }
+  if now >= @review_at { @review(now) }
+  prove @is_after_mix(old self, now)
+  prove every i, voice in (old self).voices {
+    (old self).gives_motor_to(voice, now)
+      == (@voices[i].effect.priority == @top and @voices[i].state is :playing(_))
   }
 
-  if now >= @review_at { @review(now) }
+  prove every i, voice in (old self).voices {
+    not voice.is_live(now)
+      or @voices[i].asks_for(now, @stopwatch.sample_rate)
+        == voice.asks_for(now, @stopwatch.sample_rate)
+  }
+
   strongest(edit @voices, @top, now, @stopwatch)
 }
 
 fn Mixer.review(edit self, now: Tick) {
-  claim @ids() == (old self).ids() and @can_follow(old self, now)
+  claim @is_after_mix(old self, now)
   claim is_settled(@voices, @top, @review_at) and now < @review_at
 
   top = @catch_up(now)
+  prove every voice in (old self).voices {
+    not voice.is_live(now) or (old self).outranks(voice, now) == (voice.effect.priority < top)
+  }
+
   due_at = give_motor_to(edit @voices, top, now)
   (@top, @review_at) = (top, due_at)
 }
 
 // Ends the effects that are due, and returns the highest priority of the rest.
 fn Mixer.catch_up(edit self, now: Tick) -> u8 {
-  claim @ids() == (old self).ids() and @can_follow(old self, now)
-  claim every voice in @voices { now < voice.due_at() }
-
-  claim is_top(@voices, result)
-  claim result == 0
-    or any voice in @voices { not voice.has_ended() and voice.effect.priority == result }
+  claim @voices.size == (old @voices).size and is_top(@voices, result)
+  claim every i, voice in old @voices {
+    @voices[i].continues(
+      voice,
+      if voice.is_live(now) { voice.progress() } else { voice.after_mix(now, false) },
+    )
+  }
 
   var ended = 0, top: u8 = 0
-  for edit voice in @voices {
+  for index, edit voice in @voices {
+    invariant top == 0 or any i in 0..index {
+      not @voices[i].has_ended() and @voices[i].effect.priority == top
+    }
+
     voice.catch_up(now)
     if voice.has_ended() { ended += 1 } else { top = max(top, voice.effect.priority) }
   }
@@ -181,14 +286,8 @@ fn Mixer.catch_up(edit self, now: Tick) -> u8 {
 // Returns the first tick at which an effect is then due.
 fn give_motor_to(edit voices: [Voice], priority: u8, now: Tick) -> Int {
   proved require every voice in voices { now < voice.due_at() }
-
-  claim every i in 0..voices.size {
-    voices[i].can_follow((old voices)[i], now)
-      and voices[i].has_ended() == (old voices)[i].has_ended()
-  }
-
-  claim every voice in voices {
-    voice.state is not :waiting or voice.effect.priority < priority
+  claim every i, voice in old voices {
+    voices[i].continues(voice, voice.after_mix(now, voice.effect.priority < priority))
   }
 
   claim now < result and every voice in voices { result <= voice.due_at() }
@@ -202,27 +301,26 @@ fn give_motor_to(edit voices: [Voice], priority: u8, now: Tick) -> Int {
   due_at
 }
 
-spec fn is_top(voices: [Voice], priority: Int) -> Bool {
-  every voice in voices { voice.has_ended() or voice.effect.priority <= priority }
-}
-
 fn strongest(edit voices: [Voice], priority: u8, now: Tick, stopwatch: Stopwatch) -> Strength? {
   proved require every voice in voices {
     voice.is_timed_at(stopwatch.sample_rate) and voice.has_reached(now) and now < voice.due_at()
   }
 
-  claim if result is some(strength) {
-    any voice in voices {
-      voice.effect.priority == priority and voice.is_playing_at(strength)
-    }
-  } else {
-    every voice in voices {
-      voice.effect.priority != priority or voice.state is not :playing(_)
+  claim every voice in old voices {
+    if voice.effect.priority == priority and voice.state is :playing(_) {
+      result is some(strength) and voice.asks_for(now, stopwatch.sample_rate) <= strength
     }
   }
 
-  claim voices.size == (old voices).size
-  claim every i in 0..voices.size { voices[i].differs_only_in_strength((old voices)[i]) }
+  claim if result is some(strength) {
+    any voice in old voices {
+      voice.effect.priority == priority
+        and voice.state is :playing(_)
+        and voice.asks_for(now, stopwatch.sample_rate) == strength
+    }
+  }
+
+  claim every i, voice in old voices { voices[i].continues(voice, voice.progress()) }
 
   var found = -1
   for edit voice in voices {
