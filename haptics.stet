@@ -6,10 +6,12 @@ pub module
 // No valid series of calls may stop a phone's driver. This covers core/ too.
 must not panic
 
+part terms
+
 import ./core/effect as effects
 import ./core/envelope
 import ./core/limiter { Limiter }
-import ./core/mixer { Mixer, reports_on }
+import ./core/mixer { Mixer, reports_on, stall_spares_silence }
 import ./core/motor as motors
 import ./core/servo { Servo }
 import ./core/units { subticks }
@@ -54,7 +56,10 @@ pub unique type Driver {
   mixer: Mixer,
   servo: Servo,
   limiter: Limiter,
+  pick: ProofOnly<Pick> = proof_only(Pick { at: -1, strength: none }),
 }
+  claim @pick.at < @next_tick
+  claim if @servo.is_at_rest() { @mixer.is_silent() }
   claim @servo.detector.noise_mv == @motor.noise_mv
   claim @limiter.max_mv == @motor.max_mv
   claim @limiter.cooling == @motor.continuous_mv * @motor.continuous_mv
@@ -63,22 +68,6 @@ pub unique type Driver {
   claim @limiter.has_reached(@next_tick) and @mixer.has_reached(@next_tick)
   claim @servo.detector.has_reached(@next_tick)
   claim @limiter.held.until <= max(@next_tick, @servo.pulse.until)
-
-// How many reports are still to come for an id.
-pub spec fn Driver.owed(self, id: Int) -> Int { @mixer.owed(id) }
-
-pub spec fn Driver.heat(self) -> Int {
-  claim 0 <= result <= @limiter.budget
-
-  @limiter.heat_at(@next_tick)
-}
-
-pub spec fn Driver.has_heard(self, side: Int) -> Bool { @servo.detector.has_heard(side) }
-
-// The motor is at rest, and each effect has either ended or expired.
-pub spec fn Driver.has_nothing_to_play(self, now: Int) -> Bool {
-  @servo.is_at_rest() and @mixer.is_spent(now)
-}
 
 // The driver holds up to `max_effects` at once, which bounds the work of a sample.
 pub fn Driver.new(motor: Motor, max_effects: Size = 16) -> Driver fails NoTimeToListen {
@@ -146,6 +135,13 @@ pub inline fn Driver.step(edit self, now: Tick, coil_mv: Millivolts) -> Drive {
     }
   }
 
+  // Effects only begin, end and lose time when a pulse is due, or after a stall.
+  claim if (old self).is_stall(now) and @pick.at != now {
+    @mixer.is_after_stall(old @mixer, now) and @pick == old @pick
+  } else {
+    @has_mixed_or_not(old self, now)
+  }
+
   // Nothing that has expired is played.
   claim @mixer.can_follow(old @mixer, now)
   claim if (old self).has_nothing_to_play(now) { sent == 0 and @has_nothing_to_play(now) }
@@ -158,12 +154,18 @@ pub inline fn Driver.step(edit self, now: Tick, coil_mv: Millivolts) -> Drive {
   // caller's loop gets a sixth slower.
   if now == @next_tick { return @step_on(now, coil_mv) }
   @skip_to(now)
+  proof if (old self).is_stall(now) and @servo.is_at_rest() {
+    stall_spares_silence(old @mixer, @mixer, now)
+  }
+
   @step_on(now, coil_mv)
 }
 
 // Most samples need no more than a few comparisons, which are inlined into the caller's loop.
 inline fn Driver.step_on(edit self, now: Tick, coil_mv: Millivolts) -> Drive {
   proved require now >= @next_tick
+  claim @has_mixed_or_not(old self, now)
+  claim if now < old @servo.wait_until { @pick == old @pick }
 
   @next_tick = now + 1
   if now >= @servo.pulse.until {
@@ -197,8 +199,10 @@ inline fn Driver.drive(edit self, now: Tick) -> Drive {
 // Does the work between one pulse and the next.
 fn Driver.turn(edit self, now: Tick, coil_mv: Millivolts) {
   proved require @next_tick == now + 1 and @limiter.counted_to <= now and @mixer.has_reached(now)
-  proved require @servo.detector.has_reached(now)
+  proved require @servo.detector.has_reached(now) and @pick.at < now
 
+  claim @has_mixed_or_not(old self, now)
+  claim if now < old @servo.wait_until { @pick == old @pick }
   claim @limiter.counted_to <= now and @limiter.heat_at(now) == old @limiter.heat_at(now)
   claim every id: Int { @owed(id) == (old self).owed(id) }
   claim @servo.resonance.half_period == old @servo.resonance.half_period
@@ -214,7 +218,9 @@ fn Driver.turn(edit self, now: Tick, coil_mv: Millivolts) {
   @servo.sense(now, coil_mv)
   if @servo.is_pulse_due(now) {
     @limiter.cool_to(now)
-    @servo.begin_pulse(now, @mixer.mix(now), @limiter)
+    strength = @mixer.mix(now)
+    @servo.begin_pulse(now, strength, @limiter)
+    @pick = proof_only(Pick { at: now, strength })
   }
 }
 

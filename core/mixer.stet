@@ -53,6 +53,8 @@ pub spec fn Mixer.has_reached(self, tick: Int) -> Bool {
   every voice in @voices { voice.has_reached(tick) }
 }
 
+pub spec fn Mixer.is_silent(self) -> Bool { @voices.all(voice => voice.state is not :playing(_)) }
+
 // Each effect has either ended or expired.
 pub spec fn Mixer.is_spent(self, now: Int) -> Bool {
   every voice in @voices { voice.has_ended() or voice.has_missed_its_turn(now) }
@@ -330,4 +332,21 @@ fn strongest(edit voices: [Voice], priority: u8, now: Tick, stopwatch: Stopwatch
   }
 
   Strength.of(found)
+}
+
+// If nothing was playing, a stall makes no difference to the mix that follows at once.
+pub proof fn stall_spares_silence(before: Mixer, stalled: Mixer, now: Int) {
+  require before.is_silent() and stalled.is_after_stall(before, now)
+  require stalled.stopwatch == before.stopwatch
+  claim every mixed: Mixer {
+    if mixed.is_after_mix(stalled, now) { mixed.is_after_mix(before, now) }
+  }
+
+  claim every strength: Strength? {
+    if stalled.calls_for(strength, now) { before.calls_for(strength, now) }
+  }
+
+  prove every i, voice in before.voices {
+    stalled.outranks(stalled.voices[i], now) == before.outranks(voice, now)
+  }
 }

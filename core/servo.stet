@@ -19,8 +19,8 @@ pub type Servo {
   response: Response,
   pub readonly detector: Detector,
   pub readonly stage: Stage = :asleep,
-  wait_until: Int = never_tick,  // The stage has nothing to do before this tick.
-  listen_until: Int = 0,         // After that, only a crossing can matter before this one.
+  pub readonly wait_until: Int = never_tick,  // The stage has nothing to do before this tick.
+  listen_until: Int = 0,  // After that, only a crossing can matter before this one.
   pub readonly pulse: Pulse = Pulse.silent(),
   push: Push = 0,           // The latest pulse's peak, which is negative if it braked.
   next_start: Time = 0,     // When the next pulse is due.

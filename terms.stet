@@ -1,0 +1,36 @@
+// The terms that the driver's claims are written in. None of this is built.
+
+part of haptics
+
+// How many reports are still to come for an id.
+pub spec fn Driver.owed(self, id: Int) -> Int { @mixer.owed(id) }
+
+pub spec fn Driver.heat(self) -> Int {
+  claim 0 <= result <= @limiter.budget
+
+  @limiter.heat_at(@next_tick)
+}
+
+pub spec fn Driver.has_heard(self, side: Int) -> Bool { @servo.detector.has_heard(side) }
+
+// The motor is at rest, and each effect has either ended or expired.
+pub spec fn Driver.has_nothing_to_play(self, now: Int) -> Bool {
+  @servo.is_at_rest() and @mixer.is_spent(now)
+}
+
+// The latest sample at which a pulse was due, and the strength that it was to play.
+pub data Pick { at: Int, strength: Strength? }
+
+// A step at this time comes after more than a twentieth of a cycle was skipped.
+pub spec fn Driver.is_stall(self, now: Int) -> Bool {
+  (now - @next_tick) * subticks > @servo.resonance.half_period / 10
+}
+
+// What a step does with the effects, if the caller hasn't stalled: it mixes them or leaves them.
+spec fn Driver.has_mixed_or_not(self, earlier: Driver, now: Int) -> Bool {
+  if @pick.at == now {
+    @mixer.is_after_mix(earlier.mixer, now) and earlier.mixer.calls_for(@pick.strength, now)
+  } else {
+    identical(@mixer, earlier.mixer) and @pick == earlier.pick
+  }
+}
