@@ -10,7 +10,7 @@ part terms
 
 import ./core/effect as effects
 import ./core/envelope
-import ./core/limiter { Limiter }
+import ./core/limiter { Limiter, room_for_a_sample, room_lasts }
 import ./core/mixer { Mixer, reports_on, stall_spares_silence }
 import ./core/motor as motors
 import ./core/servo { Servo }
@@ -52,7 +52,7 @@ pub NoTimeToListen is Shown {
 // It's unique, since a copy would report the same effects and spend the same heat again.
 pub unique type Driver {
   pub readonly motor: Motor,
-  pub readonly next_tick: Int = 0,  // The earliest sample that `step` can be given.
+  pub readonly next_tick: Size = 0,  // The earliest sample that `step` can be given.
   mixer: Mixer,
   servo: Servo,
   limiter: Limiter,
@@ -61,6 +61,9 @@ pub unique type Driver {
   claim @pick.at < @next_tick
   claim if @servo.is_at_rest() { @mixer.is_silent() }
   claim @servo.detector.noise_mv == @motor.noise_mv
+  claim @servo.response.full_drive_mv == @motor.full_drive_mv
+  claim @servo.response.full_emf_mv == @motor.full_emf_mv
+  claim @mixer.stopwatch.sample_rate == @motor.sample_rate
   claim @limiter.max_mv == @motor.max_mv
   claim @limiter.cooling == @motor.continuous_mv * @motor.continuous_mv
   claim @limiter.budget
@@ -68,6 +71,8 @@ pub unique type Driver {
   claim @limiter.has_reached(@next_tick) and @mixer.has_reached(@next_tick)
   claim @servo.detector.has_reached(@next_tick)
   claim @limiter.held.until <= max(@next_tick, @servo.pulse.until)
+  claim @is_ready_to_send(@next_tick)
+  claim @servo.pulse.until < max(@next_tick, 1) or @is_pulse_for_pick()
 
 // The driver holds up to `max_effects` at once, which bounds the work of a sample.
 pub fn Driver.new(motor: Motor, max_effects: Size = 16) -> Driver fails NoTimeToListen {
@@ -142,6 +147,13 @@ pub inline fn Driver.step(edit self, now: Tick, coil_mv: Millivolts) -> Drive {
     @has_mixed_or_not(old self, now)
   }
 
+  // What's sent is the whole of a pulse that was sized for the mixer's pick, and nothing else.
+  claim sent == @servo.pulse.millivolts(now)
+  claim if @pick.at == now or sent != 0 { @is_pulse_for_pick() }
+  claim if @pick.at != now and now < old @servo.pulse.until and not (old self).is_stall(now) {
+    identical(@servo.pulse, old @servo.pulse)
+  }
+
   // Nothing that has expired is played.
   claim @mixer.can_follow(old @mixer, now)
   claim if (old self).has_nothing_to_play(now) { sent == 0 and @has_nothing_to_play(now) }
@@ -164,9 +176,14 @@ pub inline fn Driver.step(edit self, now: Tick, coil_mv: Millivolts) -> Drive {
 // Most samples need no more than a few comparisons, which are inlined into the caller's loop.
 inline fn Driver.step_on(edit self, now: Tick, coil_mv: Millivolts) -> Drive {
   proved require now >= @next_tick
+  claim result.millivolts() == @servo.pulse.millivolts(now)
+  claim if @pick.at == now { @is_pulse_for_pick() }
+  claim if now < old @servo.pulse.until { identical(@servo.pulse, old @servo.pulse) }
   claim @has_mixed_or_not(old self, now)
   claim if now < old @servo.wait_until { @pick == old @pick }
 
+  proof stays_ready(self, @next_tick, now)
+  proof stays_ready(self, now, now + 1)
   @next_tick = now + 1
   if now >= @servo.pulse.until {
     if @servo.absorb(now, coil_mv) { return :float }
@@ -180,19 +197,22 @@ inline fn Driver.step_on(edit self, now: Tick, coil_mv: Millivolts) -> Drive {
 // Plays one sample of a pulse. Its level top is admitted in one go.
 inline fn Driver.drive(edit self, now: Tick) -> Drive {
   proved require @next_tick == now + 1 and @limiter.has_reached(now) and now < @servo.pulse.until
+  proved require @is_ready_to_send(now)
 
   spec sent = result.millivolts()
 
-  claim sent.abs() <= @motor.max_mv
+  claim sent == @servo.pulse.millivolts(now) and sent.abs() <= @motor.max_mv
   claim @heat() >= old @limiter.heat_at(now) + sent * sent - @limiter.cooling
 
   if @limiter.is_holding(now) { return :apply(@limiter.held.mv) }
 
   pulse = @servo.pulse
   if pulse.is_level(now) and @limiter.hold(now, pulse.level_until(), pulse.millivolts(now)) {
+    proof room_lasts(@limiter, now, now + 1, pulse.until, pulse.peak_mv)
     return :apply(@limiter.held.mv)
   }
 
+  proof room_for_a_sample(@limiter, now, pulse.until, pulse.millivolts(now), pulse.peak_mv)
   @limiter.admit(now, pulse.millivolts(now))
 }
 
@@ -200,7 +220,10 @@ inline fn Driver.drive(edit self, now: Tick) -> Drive {
 fn Driver.turn(edit self, now: Tick, coil_mv: Millivolts) {
   proved require @next_tick == now + 1 and @limiter.counted_to <= now and @mixer.has_reached(now)
   proved require @servo.detector.has_reached(now) and @pick.at < now
+  proved require @servo.pulse.until <= now
 
+  claim @is_ready_to_send(now)
+  claim if @pick.at == now { @is_pulse_for_pick() }
   claim @has_mixed_or_not(old self, now)
   claim if now < old @servo.wait_until { @pick == old @pick }
   claim @limiter.counted_to <= now and @limiter.heat_at(now) == old @limiter.heat_at(now)

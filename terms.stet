@@ -34,3 +34,27 @@ spec fn Driver.has_mixed_or_not(self, earlier: Driver, now: Int) -> Bool {
     identical(@mixer, earlier.mixer) and @pick == earlier.pick
   }
 }
+
+// The limiter will pass the rest of the pulse, and any hold is the pulse's level top.
+spec fn Driver.is_ready_to_send(self, tick: Int) -> Bool {
+  (pulse, held) = (@servo.pulse, @limiter.held)
+  @limiter.has_room(tick, pulse.until, pulse.peak_mv)
+    and (held.until <= tick
+      or (held.until == pulse.level_until()
+        and pulse.is_level(held.from)
+        and held.mv == pulse.millivolts(held.from)))
+}
+
+// The pulse is the push that the pick calls for, unless the coil's limits have weakened it. It ends
+// within half a cycle of the pick.
+pub spec fn Driver.is_pulse_for_pick(self) -> Bool {
+  @limiter.can_weaken(@servo.wanted_push(@pick.strength), @servo.as_push(@servo.pulse.peak_mv))
+    and @servo.pulse.until <= max(@pick.at + @servo.resonance.half_period / subticks, 0)
+}
+
+proof fn stays_ready(driver: Driver, from: Int, to: Int) {
+  require from <= to and driver.limiter.has_reached(from) and driver.is_ready_to_send(from)
+  claim driver.is_ready_to_send(to)
+
+  room_lasts(driver.limiter, from, to, driver.servo.pulse.until, driver.servo.pulse.peak_mv)
+}

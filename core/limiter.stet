@@ -5,7 +5,7 @@
 // continuous rating leaks out. A floating coil needs no calls, since the leak is counted later.
 
 import ./motor { Motor, Rating }
-import ./units { Drive, Millivolts, Push, Tick }
+import ./units { Drive, Millivolts, Push, Tick, is_toward }
 
 // In square millivolts, summed over samples.
 pub type Heat = Int where 0 <= it <= 1 << 54
@@ -17,7 +17,7 @@ const longest_pulse = 1 << 13
 pub type PulseSamples = Int where 1 <= it <= longest_pulse
 
 // A steady voltage for a run of samples, and the heat that it began with.
-pub data Hold { mv: Millivolts, from: Size, until: Size, heat: Heat }
+pub data Hold { mv: Millivolts, from: Tick, until: Size, heat: Heat }
 
 spec fn Hold.heat_at(self, tick: Int, cooling: Int) -> Int {
   max(@heat + (tick - @from) * (@mv * @mv - cooling), 0)
@@ -64,6 +64,25 @@ pub spec fn Limiter.has_reached(self, tick: Int) -> Bool {
   @held.from <= tick and (@counted_to <= tick or @counted_to == @held.until)
 }
 
+// No sample of a pulse with this peak will be refused, from one tick until another.
+pub spec fn Limiter.has_room(self, from: Int, until: Int, peak_mv: Int) -> Bool {
+  peak_mv.abs() <= @max_mv
+    and (until <= from or @heat_at(from) + most_heat(until - from, peak_mv, @cooling) <= @budget)
+}
+
+// The most that a pulse can raise the heat by.
+spec fn most_heat(samples: Int, peak_mv: Int, cooling: Int) -> Int {
+  claim if samples >= 0 { result >= 0 }
+
+  samples * max(peak_mv * peak_mv - cooling, 0)
+}
+
+// A push keeps its direction, and is never weakened to less than the coil can take for ever.
+pub spec fn Limiter.can_weaken(self, wanted: Int, push: Int) -> Bool {
+  is_toward(push, wanted)
+    and (push == wanted or push.abs() == @max_mv or (push.abs() + 1) * (push.abs() + 1) > @cooling)
+}
+
 // Passes one sample's voltage to the coil if that's safe, and otherwise lets the coil float.
 pub inline fn Limiter.admit(edit self, now: Tick, mv: i32) -> Drive {
   proved require now >= @counted_to
@@ -88,6 +107,7 @@ pub inline fn Limiter.admit(edit self, now: Tick, mv: i32) -> Drive {
 // heat.
 pub inline fn Limiter.hold(edit self, now: Tick, until: Size, mv: i32) -> Bool {
   proved require @counted_to <= now <= until <= now + longest_pulse + 1
+  claim @has_reached(now) and @heat_at(now) == old @heat_at(now)
 
   if now != @counted_to { @cool_to(now) }
   if not @is_in_range(mv) { return false }
@@ -110,6 +130,7 @@ pub fn Limiter.is_holding(self, now: Tick) -> Bool { now < @held.until }
 // Ends a hold early, and gives back the heat of the samples that it didn't use.
 pub fn Limiter.release(edit self, now: Tick) {
   proved require now >= @held.from
+  claim @heat_at(now) == old @heat_at(now) and @held.until <= now
 
   if not @is_holding(now) { return }
 
@@ -132,6 +153,14 @@ pub fn Limiter.cool_to(edit self, now: Tick) {
 pub fn Limiter.affordable_push(self, wanted: Int, samples: PulseSamples) -> Push {
   claim result.abs() <= @max_mv
   claim @heat + samples * (result * result - @cooling) <= @budget
+  claim @can_weaken(wanted, result)
+
+  // A push is only weakened if it would eat into the last quarter of the budget.
+  spec strongest = min(wanted.abs(), @max_mv)
+
+  claim if @heat + samples * (strongest * strongest - @cooling) <= @budget - @budget / 4 {
+    result.abs() == strongest
+  }
 
   ceiling = if wanted < 0 { @budget } else { @budget - @budget / 4 }
   spare = max(ceiling - @heat, 0)
@@ -140,4 +169,54 @@ pub fn Limiter.affordable_push(self, wanted: Int, samples: PulseSamples) -> Push
 
   limit = (@cooling + spare / samples).isqrt()
   if push < 0 { -limit } else { limit }
+}
+
+// A pulse that's affordable has room, if it's no longer than it was thought to be.
+pub proof fn has_room_if_affordable(limiter: Limiter, until: Int, samples: Int, peak_mv: Int) {
+  require peak_mv.abs() <= limiter.max_mv and until <= limiter.counted_to + samples
+  require limiter.heat + samples * (peak_mv * peak_mv - limiter.cooling) <= limiter.budget
+  claim limiter.has_room(limiter.counted_to, until, peak_mv)
+
+  prove limiter.heat_at(limiter.counted_to) == limiter.heat
+}
+
+// Room for a pulse lasts while the coil floats, or while it's held at no more than the peak.
+pub proof fn room_lasts(limiter: Limiter, from: Int, to: Int, until: Int, peak_mv: Int) {
+  require from <= to and limiter.has_reached(from) and limiter.has_room(from, until, peak_mv)
+  require limiter.held.until <= from or limiter.held.mv.abs() <= peak_mv.abs()
+  claim limiter.has_room(to, until, peak_mv)
+
+  (held, cooling) = (limiter.held, limiter.cooling)
+  if from < held.until {
+    end = min(to, held.until)
+    heats_no_more(end - from, held.mv, peak_mv, cooling)
+    prove held.heat_at(end, cooling)
+      <= held.heat_at(from, cooling) + most_heat(end - from, peak_mv, cooling)
+    prove limiter.heat_at(to) <= held.heat_at(end, cooling)
+    prove most_heat(end - from, peak_mv, cooling) <= most_heat(to - from, peak_mv, cooling)
+  } else {
+    prove limiter.heat_at(to) <= limiter.heat_at(from)
+  }
+
+  prove limiter.heat_at(to) <= limiter.heat_at(from) + most_heat(to - from, peak_mv, cooling)
+  prove most_heat(until - from, peak_mv, cooling)
+    == most_heat(to - from, peak_mv, cooling) + most_heat(until - to, peak_mv, cooling)
+}
+
+// With room for a pulse, one sample of it is safe, and leaves room for the rest.
+pub proof fn room_for_a_sample(limiter: Limiter, now: Int, until: Int, mv: Int, peak_mv: Int) {
+  require now < until and limiter.has_room(now, until, peak_mv) and mv.abs() <= peak_mv.abs()
+  require limiter.has_reached(now)
+  claim max(limiter.heat_at(now) + mv * mv - limiter.cooling, 0)
+      + most_heat(until - now - 1, peak_mv, limiter.cooling)
+    <= limiter.budget
+
+  heats_no_more(1, mv, peak_mv, limiter.cooling)
+}
+
+proof fn heats_no_more(samples: Int, mv: Int, peak_mv: Int, cooling: Int) {
+  require samples >= 0 and mv.abs() <= peak_mv.abs()
+  claim samples * (mv * mv - cooling) <= most_heat(samples, peak_mv, cooling)
+
+  prove mv * mv <= peak_mv * peak_mv
 }

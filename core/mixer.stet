@@ -8,7 +8,7 @@ import ./units { SampleRate, Tick, never_tick }
 pub type Mixer {
   pub readonly voices: List<Voice>,  // In the order that they were given.
   capacity: Size,
-  stopwatch: Stopwatch,
+  pub readonly stopwatch: Stopwatch,
   ended: Size = 0,  // Callers ask for reports far more often than there's one to give.
 
   // Until `review_at`, no effect begins or ends, and those of priority `top` have the motor.

@@ -8,7 +8,7 @@
 // The pauses are for listening, and cost little force, since the weight is slowest there. The
 // sloped edges take the audible buzz out of a square wave.
 
-import ./units { HalfPeriod, Millivolts, Tick, Time, first_tick, last_start, subticks }
+import ./units { HalfPeriod, Millivolts, Tick, Time, first_tick, is_toward, last_start, subticks }
 
 const gain_scale = 1 << 32
 
@@ -25,7 +25,12 @@ pub type Pulse {
   end: Bound,
   edge: Edge,
   gain: Gain,
+  pub readonly peak_mv: ProofOnly<Millivolts>,
 }
+  claim is_toward(@gain, @peak_mv * gain_scale)
+  claim is_toward(@edge * @gain, @peak_mv * gain_scale)
+  claim (@edge * @gain - @peak_mv * gain_scale).abs() <= @edge
+  claim if @peak_mv != 0 { @edge > 0 and @end < @until * subticks }
   claim @end - @start <= 1 << 21
   claim @until == 0 or @level_until() <= @until
 
@@ -43,14 +48,21 @@ pub fn Pulse.new(start: Time, half_period: HalfPeriod, peak_mv: Millivolts) -> P
     end: end - subticks / 2,
     edge,
     gain: peak_mv * gain_scale / edge,
+    peak_mv: proof_only(peak_mv),
   }
 }
 
-pub fn Pulse.silent() -> Pulse { Pulse { until: 0, start: 0, end: 0, edge: 0, gain: 0 } }
+pub fn Pulse.silent() -> Pulse {
+  Pulse { until: 0, start: 0, end: 0, edge: 0, gain: 0, peak_mv: proof_only(0) }
+}
 
 // The voltage at the middle of a sample, which is 0 outside the pulse. This is the inner loop, so
 // `new` has done the dividing.
 pub inline fn Pulse.millivolts(self, now: Tick) -> i32 {
+  claim is_toward(result, @peak_mv)
+  claim if @is_level(now) { (result - @peak_mv).abs() <= 1 }
+  claim if now >= @until { result == 0 }
+
   if @is_level(now) { return i32(@edge * @gain / gain_scale) }
   i32(max(@depth(now), 0) * @gain / gain_scale)
 }

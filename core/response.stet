@@ -17,7 +17,7 @@ type Rise = Int where 2048 <= it <= 1 << 32
 pub type Response {
   rise: Rise,  // The motor's rise time, in subticks.
   share: Share,
-  full_drive_mv: Rating,
+  pub readonly full_drive_mv: Rating,
   pub readonly full_emf_mv: Rating,
 }
 
@@ -38,6 +38,11 @@ fn share_of(half_period: HalfPeriod, rise: Rise) -> Share {
 // The push that would reach the target in one half cycle. From rest, that's far above the steady
 // drive, which is overdrive. Toward rest it's negative, which is braking in opposite phase.
 pub fn Response.push_to_reach(self, swing: Swing, target: Swing) -> Int {
+  spec steady = target * @full_drive_mv / @full_emf_mv
+
+  claim if swing <= target { result >= steady }
+  claim if swing >= target { result <= steady }
+
   held = swing + divide((target - swing) * whole, @share)
   divide(held * @full_drive_mv, @full_emf_mv)
 }

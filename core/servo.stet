@@ -3,7 +3,7 @@
 
 import ./crossing { Crossing, Detector }
 import ./envelope { Strength }
-import ./limiter { Limiter }
+import ./limiter { Limiter, PulseSamples, has_room_if_affordable }
 import ./motor { Motor }
 import ./pulse { Pulse, margin }
 import ./resonance { Resonance }
@@ -16,7 +16,7 @@ pub type Servo {
   settle_samples: u16,
   longest_brake: u32,  // In samples.
   pub readonly resonance: Resonance,
-  response: Response,
+  pub readonly response: Response,
   pub readonly detector: Detector,
   pub readonly stage: Stage = :asleep,
   pub readonly wait_until: Int = never_tick,  // The stage has nothing to do before this tick.
@@ -48,6 +48,20 @@ pub fn Servo.has_time_to_listen(self) -> Bool {
 }
 
 pub fn Servo.is_at_rest(self) -> Bool { @stage is :asleep | :woken }
+
+// The push that takes the swing to a strength in one half cycle. A still weight isn't braked.
+pub spec fn Servo.wanted_push(self, strength: Strength?) -> Int {
+  claim if (strength else 0) == 0 { result <= 0 }
+
+  target = (strength else 0) * @response.full_emf_mv / 100
+  if target == 0 and @swing <= @response.full_emf_mv / 32 { return 0 }
+  @response.push_to_reach(@swing, target)
+}
+
+// A voltage as a push, which is positive along the weight's motion and negative if it brakes.
+pub spec fn Servo.as_push(self, mv: Int) -> Int {
+  if @is_forward { mv } else { -mv }
+}
 
 pub fn Servo.wake(edit self) {
   if @stage is :asleep {
@@ -94,6 +108,11 @@ pub fn Servo.is_pulse_due(self, now: Tick) -> Bool {
 
 // Begins the pulse that's due. With no strength to play, it brakes, and then sleeps.
 pub fn Servo.begin_pulse(edit self, now: Tick, strength: Strength?, limiter: Limiter) {
+  proved require limiter.held.until <= limiter.counted_to == now
+  claim limiter.can_weaken(@wanted_push(strength), @as_push(@pulse.peak_mv))
+  claim limiter.has_room(now, @pulse.until, @pulse.peak_mv)
+  claim @pulse.until == 0 or now < @pulse.until <= now + @resonance.half_period / subticks
+
   is_still = @swing <= @response.full_emf_mv / 32
   if strength is not none {
     @last_played = now
@@ -106,6 +125,9 @@ pub fn Servo.begin_pulse(edit self, now: Tick, strength: Strength?, limiter: Lim
   push = if target == 0 and is_still { 0 } else { @push_toward(target, limiter) }
   is_on_time = now == first_tick(@next_start)
   @schedule(if is_on_time { @next_start } else { now * subticks }, push)
+  proof if push != 0 {
+    has_room_if_affordable(limiter, @pulse.until, @pulse_samples(), @pulse.peak_mv)
+  }
 }
 
 // Any real swing is gone in three rise times. Without this, a broken sensor could buzz for ever.
@@ -121,10 +143,12 @@ fn Servo.sleep(edit self) {
 }
 
 fn Servo.push_toward(self, target: Swing, limiter: Limiter) -> Push {
+  limiter.affordable_push(@response.push_to_reach(@swing, target), @pulse_samples())
+}
+
+fn Servo.pulse_samples(self) -> PulseSamples {
   half_period = @resonance.half_period
-  wanted = @response.push_to_reach(@swing, target)
-  samples = (half_period - 2 * margin(half_period)).ceil_div(subticks)
-  limiter.affordable_push(wanted, samples)
+  (half_period - 2 * margin(half_period)).ceil_div(subticks)
 }
 
 // Sets up a pulse and the pause after it. With no push, the whole half cycle is a pause.

@@ -40,3 +40,6 @@ pub fn Drive.millivolts(self) -> Millivolts {
     :apply(mv) => mv
   }
 }
+
+// The value is from 0 to the limit, which may be negative.
+pub spec fn is_toward(value: Int, limit: Int) -> Bool { 0 <= value <= limit or limit <= value <= 0 }
