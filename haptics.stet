@@ -154,6 +154,15 @@ pub inline fn Driver.step(edit self, now: Tick, coil_mv: Millivolts) -> Drive {
     identical(@servo.pulse, old @servo.pulse)
   }
 
+  // Only a pulse that was picked for a winner pushes the weight.
+  claim if @is_pushed_by(sent) {
+    @pushing_since() is some(since) and now - since < @slowest_half_cycle()
+  }
+
+  claim if @pushing_since() is some(since) {
+    if since == now { (old self).has_a_winner(now) } else { (old self).pushing_since() == since }
+  }
+
   // Nothing that has expired is played.
   claim @mixer.can_follow(old @mixer, now)
   claim if (old self).has_nothing_to_play(now) { sent == 0 and @has_nothing_to_play(now) }
@@ -178,7 +187,8 @@ inline fn Driver.step_on(edit self, now: Tick, coil_mv: Millivolts) -> Drive {
   proved require now >= @next_tick
   claim result.millivolts() == @servo.pulse.millivolts(now)
   claim if @pick.at == now { @is_pulse_for_pick() }
-  claim if now < old @servo.pulse.until { identical(@servo.pulse, old @servo.pulse) }
+  claim if now < old @servo.pulse.until { identical(@servo, old @servo) }
+  claim @pick.at == now or @servo.pulse.until <= max(old @servo.pulse.until, now)
   claim @has_mixed_or_not(old self, now)
   claim if now < old @servo.wait_until { @pick == old @pick }
 
@@ -223,6 +233,7 @@ fn Driver.turn(edit self, now: Tick, coil_mv: Millivolts) {
   proved require @servo.pulse.until <= now
 
   claim @is_ready_to_send(now)
+  claim @pick.at == now or @servo.pulse.until <= now
   claim if @pick.at == now { @is_pulse_for_pick() }
   claim @has_mixed_or_not(old self, now)
   claim if now < old @servo.wait_until { @pick == old @pick }

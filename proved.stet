@@ -91,3 +91,29 @@ pub fn plays_nothing_late(edit driver: Driver, calls: [Call]) -> Bool {
 
   true
 }
+
+// However busy the driver is, it only pushes within half a cycle of a sample at which some effect
+// had the right to. So an expired click, or one that's outranked, never makes the motor move.
+pub fn pushes_only_for_a_winner(edit driver: Driver, calls: [Call]) -> ProofOnly<Bool> {
+  proved require driver.is_idle()
+  claim result
+
+  spec var won_at: Int? = none
+  spec var is_kept = true
+  for call in calls {
+    invariant if driver.pushing_since() is some(since) { won_at is some(tick) and since <= tick }
+    invariant is_kept and if won_at is some(tick) { tick < driver.next_tick }
+
+    :step(now, coil_mv) = call else {
+      _ = make(edit driver, call)
+      continue
+    }
+
+    spec won_at = if driver.has_a_winner(now) { now } else { won_at }
+    mv = driver.step(now, coil_mv).millivolts()
+    spec is_won = won_at is some(tick) and now - tick < driver.slowest_half_cycle()
+    spec is_kept = is_kept and (is_won or not driver.is_pushed_by(mv))
+  }
+
+  proof_only(is_kept)
+}

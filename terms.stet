@@ -58,3 +58,26 @@ proof fn stays_ready(driver: Driver, from: Int, to: Int) {
 
   room_lasts(driver.limiter, from, to, driver.servo.pulse.until, driver.servo.pulse.peak_mv)
 }
+
+// An effect wants the motor to move now. It hasn't expired or ended, and no such effect outranks
+// it.
+pub spec fn Driver.has_a_winner(self, now: Int) -> Bool {
+  any voice in @mixer.voices {
+    @mixer.gives_motor_to(voice, now) and voice.asks_for(now, @motor.sample_rate) > 0
+  }
+}
+
+// The voltage is along the weight's motion, as the driver has it, so it isn't braking.
+pub spec fn Driver.is_pushed_by(self, mv: Int) -> Bool { @servo.as_push(mv) > 0 }
+
+// The pulse that's being played, if any, was picked at this tick and isn't a brake.
+pub spec fn Driver.pushing_since(self) -> Int? {
+  if @next_tick <= @servo.pulse.until and @is_pushed_by(@servo.pulse.peak_mv) {
+    @pick.at
+  } else {
+    none
+  }
+}
+
+// The samples in half a cycle, at the lowest frequency that `drift_percent` allows.
+pub spec fn Driver.slowest_half_cycle(self) -> Int { @servo.resonance.longest / subticks }
