@@ -9,7 +9,7 @@ must not panic
 part terms
 
 import ./core/effect as effects
-import ./core/envelope
+import ./core/envelope { length_in_samples }
 import ./core/limiter { Limiter, room_for_a_sample, room_lasts }
 import ./core/mixer { Mixer, reports_on, stall_spares_silence }
 import ./core/motor as motors
@@ -58,6 +58,8 @@ pub unique type Driver {
   limiter: Limiter,
   pick: ProofOnly<Pick> = proof_only(Pick { at: -1, strength: none }),
 }
+  claim @servo.has_time_to_listen() and @is_on_course(@next_tick)
+  claim if @servo.stage is :asleep { @mixer.has_ended() }
   claim @pick.at < @next_tick
   claim if @servo.is_at_rest() { @mixer.is_silent() }
   claim @servo.detector.noise_mv == @motor.noise_mv
@@ -147,6 +149,15 @@ pub inline fn Driver.step(edit self, now: Tick, coil_mv: Millivolts) -> Drive {
     @has_mixed_or_not(old self, now)
   }
 
+  // One or the other comes soon, whatever the sensor says, unless the driver is idle.
+  claim if @pick.at == now or (old self).is_stall(now) {
+    @mixer.has_caught_up(now)
+  } else {
+    every since: Int {
+      @is_idle() or @is_on_course(since) or not (old self).is_on_course(since)
+    }
+  }
+
   // What's sent is the whole of a pulse that was sized for the mixer's pick, and nothing else.
   claim sent == @servo.pulse.millivolts(now)
   claim if @pick.at == now or sent != 0 { @is_pulse_for_pick() }
@@ -179,12 +190,19 @@ pub inline fn Driver.step(edit self, now: Tick, coil_mv: Millivolts) -> Drive {
     stall_spares_silence(old @mixer, @mixer, now)
   }
 
+  prove every since: Int {
+    if not (old self).is_stall(now) and (old @servo).is_on_course(since, old @next_tick) {
+      @servo.is_on_course(since, now - @servo.resonance.longest / 10 / subticks)
+    }
+  }
+
   @step_on(now, coil_mv)
 }
 
 // Most samples need no more than a few comparisons, which are inlined into the caller's loop.
 inline fn Driver.step_on(edit self, now: Tick, coil_mv: Millivolts) -> Drive {
-  proved require now >= @next_tick
+  proved require now == @next_tick
+  claim @has_kept_its_course(old self, now)
   claim result.millivolts() == @servo.pulse.millivolts(now)
   claim if @pick.at == now { @is_pulse_for_pick() }
   claim if now < old @servo.pulse.until { identical(@servo, old @servo) }
@@ -192,7 +210,6 @@ inline fn Driver.step_on(edit self, now: Tick, coil_mv: Millivolts) -> Drive {
   claim @has_mixed_or_not(old self, now)
   claim if now < old @servo.wait_until { @pick == old @pick }
 
-  proof stays_ready(self, @next_tick, now)
   proof stays_ready(self, now, now + 1)
   @next_tick = now + 1
   if now >= @servo.pulse.until {
@@ -233,6 +250,7 @@ fn Driver.turn(edit self, now: Tick, coil_mv: Millivolts) {
   proved require @servo.pulse.until <= now
 
   claim @is_ready_to_send(now)
+  claim @has_kept_its_course(old self, now)
   claim @pick.at == now or @servo.pulse.until <= now
   claim if @pick.at == now { @is_pulse_for_pick() }
   claim @has_mixed_or_not(old self, now)
@@ -253,6 +271,7 @@ fn Driver.turn(edit self, now: Tick, coil_mv: Millivolts) {
   if @servo.is_pulse_due(now) {
     @limiter.cool_to(now)
     strength = @mixer.mix(now)
+    prove if strength is none { @mixer.has_ended() }
     @servo.begin_pulse(now, strength, @limiter)
     @pick = proof_only(Pick { at: now, strength })
   }
@@ -262,17 +281,30 @@ fn Driver.turn(edit self, now: Tick, coil_mv: Millivolts) {
 // spoiled.
 fn Driver.skip_to(edit self, now: Tick) {
   require now > @next_tick
+  claim if not (old self).is_stall(now) {
+    identical(@servo, old @servo)
+      and identical(@mixer, old @mixer)
+      and now - @servo.resonance.longest / 10 / subticks <= old @next_tick
+  }
 
   skipped = now - @next_tick
   @limiter.release(@next_tick)
+  proof room_lasts(@limiter, @next_tick, now, @servo.pulse.until, @servo.pulse.peak_mv)
   if skipped * subticks > @servo.resonance.half_period / 10 {
     @mixer.skip_to(now)
+    prove if (old @mixer).has_ended() { @mixer.has_ended() }
     @servo.start_over(now)
   }
+
+  @next_tick = now
 }
 
 // Whether there's nothing to play or to brake. The caller can then stop stepping until it plays.
-pub fn Driver.is_idle(self) -> Bool { @servo.stage is :asleep }
+pub fn Driver.is_idle(self) -> Bool {
+  claim if result { @mixer.has_ended() and @servo.pulse.until == 0 }
+
+  @servo.stage is :asleep
+}
 
 // The estimate of the spring's natural frequency.
 pub fn Driver.resonance_millihertz(self) -> Int {

@@ -1,5 +1,6 @@
 // The package's rules, as claims about any series of calls. Users can't import this file.
 
+import ./core/envelope { length_in_samples }
 import ./haptics { Driver, Effect, Millivolts, Tick }
 
 pub type Call = play(Effect) | cancel(Int) | next_report | step(Tick, Millivolts)
@@ -59,6 +60,52 @@ pub fn reports_each_effect_once(edit driver: Driver, calls: [Call], id: Int) -> 
   }
 
   ledger
+}
+
+// No effect is held for ever. Whatever the sensor says and whatever else is played, its report is
+// ready five of the slowest half cycles after the latest time at which it could have finished.
+pub fn ends_each_effect(edit driver: Driver, effect: Effect, calls: [Call]) {
+  spec length = length_in_samples(effect.envelope, old driver.motor.sample_rate)
+  spec due = max(effect.start_by + length, old driver.next_tick)
+
+  proved require driver.owed(effect.id) == 0
+  claim terminates
+  claim if driver.next_tick > due + driver.longest_lag() { driver.owed(effect.id) == 0 }
+
+  _ = driver.play(effect)
+  for call in calls {
+    invariant driver.is_due_by(effect.id, due)
+    invariant driver.has_ended(effect.id) or driver.is_on_course(due)
+
+    if call is :play(other) and other.id == effect.id { continue }
+    make_before_due(edit driver, call, effect.id, proof_only(due))
+  }
+
+  spec has_ended = driver.has_ended(effect.id)
+  while driver.next_report() is not none {
+    invariant not has_ended or driver.has_ended(effect.id)
+    decreases driver.held()
+  }
+}
+
+fn make_before_due(edit driver: Driver, call: Call, id: Int, due: ProofOnly<Int>) {
+  proved require not (call is :play(effect) and effect.id == id)
+  proved require driver.is_due_by(id, due)
+  proved require driver.has_ended(id) or driver.is_on_course(due)
+  claim driver.is_due_by(id, due)
+  claim driver.has_ended(id) or driver.is_on_course(due)
+
+  match call {
+    :play(effect) => _ = driver.play(effect)
+    :cancel(other) => driver.cancel(other)
+    :next_report => _ = driver.next_report()
+    :step(now, coil_mv) => {
+      _ = driver.step(now, coil_mv)
+      prove driver.is_due_by(id, due)
+      prove if (old driver).has_ended(id) { driver.has_ended(id) }
+      prove if now < due { driver.is_on_course(due) }
+    }
+  }
 }
 
 spec fn times(ids: [Int], id: Int) -> Int { ids.count(other => other == id) }

@@ -81,3 +81,39 @@ pub spec fn Driver.pushing_since(self) -> Int? {
 
 // The samples in half a cycle, at the lowest frequency that `drift_percent` allows.
 pub spec fn Driver.slowest_half_cycle(self) -> Int { @servo.resonance.longest / subticks }
+
+// The effects will next be mixed within five of the slowest half cycles after this tick.
+pub spec fn Driver.is_on_course(self, since: Int) -> Bool {
+  claim if result { @next_tick <= since + @longest_lag() }
+
+  if @servo.is_at_rest() { @next_tick <= since } else { @servo.is_on_course(since, @next_tick) }
+}
+
+pub spec fn Driver.longest_lag(self) -> Int { 5 * @servo.resonance.longest / subticks }
+
+// Unless the effects were mixed, the next mix is no later than it was bound to be before any
+// samples were lost.
+spec fn Driver.has_kept_its_course(self, earlier: Driver, now: Int) -> Bool {
+  if @pick.at == now { return true }
+  if earlier.servo.is_at_rest() { return @is_idle() }
+  not @servo.is_at_rest() and every since: Int {
+    if earlier.servo.is_on_course(since, now - @servo.resonance.longest / 10 / subticks) {
+      @servo.is_on_course(since, now + 1)
+    }
+  }
+}
+
+// Each effect with this id will have expired or run its course by a tick, if it hasn't ended.
+pub spec fn Driver.is_due_by(self, id: Int, tick: Int) -> Bool {
+  every voice in @mixer.voices {
+    voice.effect.id != id
+      or voice.effect.start_by + length_in_samples(voice.effect.envelope, @motor.sample_rate)
+        <= tick
+  }
+}
+
+pub spec fn Driver.has_ended(self, id: Int) -> Bool {
+  every voice in @mixer.voices { voice.effect.id != id or voice.has_ended() }
+}
+
+pub spec fn Driver.held(self) -> Int { @mixer.voices.size }

@@ -42,7 +42,11 @@ pub fn Mixer.new(capacity: Size, sample_rate: SampleRate) -> Mixer {
 // The ids of the effects that are still owed a report.
 pub spec fn Mixer.ids(self) -> [Int] { @voices.map(voice => voice.effect.id) }
 
-pub spec fn Mixer.owed(self, id: Int) -> Int { @ids().count(held => held == id) }
+pub spec fn Mixer.owed(self, id: Int) -> Int {
+  claim (result == 0) == every voice in @voices { voice.effect.id != id }
+
+  @ids().count(held => held == id)
+}
 
 pub spec fn reports_on(report: Report?, id: Int) -> Int {
   if report is some(given) and given.id == id { 1 } else { 0 }
@@ -51,6 +55,13 @@ pub spec fn reports_on(report: Report?, id: Int) -> Int {
 // No effect that's playing began after this tick.
 pub spec fn Mixer.has_reached(self, tick: Int) -> Bool {
   every voice in @voices { voice.has_reached(tick) }
+}
+
+pub spec fn Mixer.has_ended(self) -> Bool { @voices.all(voice => voice.has_ended()) }
+
+// Each effect that had expired or run its course by this time has ended.
+pub spec fn Mixer.has_caught_up(self, now: Int) -> Bool {
+  every voice in @voices { voice.has_ended() or voice.is_live(now) }
 }
 
 pub spec fn Mixer.is_silent(self) -> Bool { @voices.all(voice => voice.state is not :playing(_)) }

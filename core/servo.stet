@@ -29,6 +29,8 @@ pub type Servo {
   last_played: Tick = 0,
 }
   claim if @stage is :asleep | :woken { @swing == 0 and @pulse == Pulse.silent() }
+  claim if @stage is :asleep | :woken { @listen_until == 0 }
+  claim if @stage is :woken { @wait_until == 0 }
   claim @next_start <= last_start + @resonance.longest
 
 pub fn Servo.new(motor: Motor) -> Servo {
@@ -63,6 +65,25 @@ pub spec fn Servo.as_push(self, mv: Int) -> Int {
   if @is_forward { mv } else { -mv }
 }
 
+// The servo has got to `tick`, and whatever it hears, its next pulse will be due within five of the
+// longest half cycles after `since`. The worst case is a pulse and a long wait, a crossing the
+// wrong way, and a second long wait.
+pub spec fn Servo.is_on_course(self, since: Int, tick: Int) -> Bool {
+  latest = max(max(tick, @pulse.until), max(@wait_until, @listen_until)) * subticks
+  match @stage {
+    :asleep | :woken => true
+    :awaiting_crossing if @push > 0 =>
+      @is_within(@next_start, since, 11) and @is_within(latest, since, 22)
+    :awaiting_crossing => @is_within(@next_start, since, 35) and @is_within(latest, since, 46)
+    :awaiting_pulse => @is_within(latest, since, 50)
+  }
+}
+
+// The time is no more than some tenths of the longest half cycle after a tick.
+spec fn Servo.is_within(self, time: Int, since: Int, tenths: Int) -> Bool {
+  10 * (time - since * subticks) <= tenths * @resonance.longest
+}
+
 pub fn Servo.wake(edit self) {
   if @stage is :asleep {
     @stage = :woken
@@ -87,7 +108,12 @@ pub inline fn Servo.absorb(edit self, now: Tick, coil_mv: Millivolts) -> Bool {
 
 // Takes one sample from the sensor.
 pub fn Servo.sense(edit self, now: Tick, coil_mv: Millivolts) {
-  proved require @detector.has_reached(now)
+  proved require @detector.has_reached(now) and @has_time_to_listen()
+  claim every since: Int {
+    if (old self).is_on_course(since, now - @resonance.longest / 10 / subticks) {
+      @is_on_course(since, now + 1) or @is_pulse_due(now)
+    }
+  }
 
   if now < @wait_until or @stage is not :awaiting_crossing { return }
 
@@ -109,6 +135,9 @@ pub fn Servo.is_pulse_due(self, now: Tick) -> Bool {
 // Begins the pulse that's due. With no strength to play, it brakes, and then sleeps.
 pub fn Servo.begin_pulse(edit self, now: Tick, strength: Strength?, limiter: Limiter) {
   proved require limiter.held.until <= limiter.counted_to == now
+  proved require @has_time_to_listen() and @is_pulse_due(now)
+  claim @is_on_course(now, now + 1) and @stage is not :woken
+  claim if @stage is :asleep { strength is none }
   claim limiter.can_weaken(@wanted_push(strength), @as_push(@pulse.peak_mv))
   claim limiter.has_room(now, @pulse.until, @pulse.peak_mv)
   claim @pulse.until == 0 or now < @pulse.until <= now + @resonance.half_period / subticks
