@@ -158,6 +158,8 @@ pub inline fn Driver.step(edit self, now: Tick, coil_mv: Millivolts) -> Drive {
     }
   }
 
+  claim if old @servo.stage is :woken { @pick.at == now }
+
   // What's sent is the whole of a pulse that was sized for the mixer's pick, and nothing else.
   claim sent == @servo.pulse.millivolts(now)
   claim if @pick.at == now or sent != 0 { @is_pulse_for_pick() }

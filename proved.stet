@@ -1,7 +1,7 @@
 // The package's rules, as claims about any series of calls. Users can't import this file.
 
 import ./core/envelope { length_in_samples }
-import ./haptics { Driver, Effect, Millivolts, Tick }
+import ./haptics { Driver, Effect, Millivolts, Motor, Report, Tick }
 
 pub type Call = play(Effect) | cancel(Int) | next_report | step(Tick, Millivolts)
 
@@ -106,6 +106,34 @@ fn make_before_due(edit driver: Driver, call: Call, id: Int, due: ProofOnly<Int>
       prove if now < due { driver.is_on_course(due) }
     }
   }
+}
+
+// An effect that has a new driver to itself is reported as played, and not until its envelope is
+// over, whatever the sensor says.
+pub fn plays_a_lone_effect(motor: Motor, effect: Effect, readings: [Millivolts]) -> Report? {
+  spec length = length_in_samples(effect.envelope, motor.sample_rate)
+
+  claim if succeeds and result is some(report) {
+    report == Report { id: effect.id, outcome: :played } and readings.size > length
+  }
+
+  claim if Driver(motor) returns fresh {
+    succeeds and (result is not none or readings.size <= length + fresh.longest_lag())
+  }
+
+  var driver = Driver(motor)
+  if driver.play(effect) is some(report) { return report }
+  for now, coil_mv in readings {
+    invariant driver.next_tick == now
+    invariant (driver.holds_only(effect, :ended(:played)) and now > length)
+      or (driver.is_on_course(length)
+        and driver.holds_only(effect, if now == 0 { :waiting } else { :playing(0, true) }))
+    invariant now > 0 or driver.is_at_rest()
+
+    _ = driver.step(now, coil_mv)
+  }
+
+  driver.next_report()
 }
 
 spec fn times(ids: [Int], id: Int) -> Int { ids.count(other => other == id) }

@@ -19,10 +19,10 @@ pub spec fn Driver.has_nothing_to_play(self, now: Int) -> Bool {
 }
 
 // The latest sample at which a pulse was due, and the strength that it was to play.
-pub data Pick { at: Int, strength: Strength? }
+data Pick { at: Int, strength: Strength? }
 
 // A step at this time comes after more than a twentieth of a cycle was skipped.
-pub spec fn Driver.is_stall(self, now: Int) -> Bool {
+internal spec fn Driver.is_stall(self, now: Int) -> Bool {
   (now - @next_tick) * subticks > @servo.resonance.half_period / 10
 }
 
@@ -47,7 +47,7 @@ spec fn Driver.is_ready_to_send(self, tick: Int) -> Bool {
 
 // The pulse is the push that the pick calls for, unless the coil's limits have weakened it. It ends
 // within half a cycle of the pick.
-pub spec fn Driver.is_pulse_for_pick(self) -> Bool {
+internal spec fn Driver.is_pulse_for_pick(self) -> Bool {
   @limiter.can_weaken(@servo.wanted_push(@pick.strength), @servo.as_push(@servo.pulse.peak_mv))
     and @servo.pulse.until <= max(@pick.at + @servo.resonance.half_period / subticks, 0)
 }
@@ -61,17 +61,17 @@ proof fn stays_ready(driver: Driver, from: Int, to: Int) {
 
 // An effect wants the motor to move now. It hasn't expired or ended, and no such effect outranks
 // it.
-pub spec fn Driver.has_a_winner(self, now: Int) -> Bool {
+internal spec fn Driver.has_a_winner(self, now: Int) -> Bool {
   any voice in @mixer.voices {
     @mixer.gives_motor_to(voice, now) and voice.asks_for(now, @motor.sample_rate) > 0
   }
 }
 
 // The voltage is along the weight's motion, as the driver has it, so it isn't braking.
-pub spec fn Driver.is_pushed_by(self, mv: Int) -> Bool { @servo.as_push(mv) > 0 }
+internal spec fn Driver.is_pushed_by(self, mv: Int) -> Bool { @servo.as_push(mv) > 0 }
 
 // The pulse that's being played, if any, was picked at this tick and isn't a brake.
-pub spec fn Driver.pushing_since(self) -> Int? {
+internal spec fn Driver.pushing_since(self) -> Int? {
   if @next_tick <= @servo.pulse.until and @is_pushed_by(@servo.pulse.peak_mv) {
     @pick.at
   } else {
@@ -80,16 +80,16 @@ pub spec fn Driver.pushing_since(self) -> Int? {
 }
 
 // The samples in half a cycle, at the lowest frequency that `drift_percent` allows.
-pub spec fn Driver.slowest_half_cycle(self) -> Int { @servo.resonance.longest / subticks }
+internal spec fn Driver.slowest_half_cycle(self) -> Int { @servo.resonance.longest / subticks }
 
 // The effects will next be mixed within five of the slowest half cycles after this tick.
-pub spec fn Driver.is_on_course(self, since: Int) -> Bool {
+internal spec fn Driver.is_on_course(self, since: Int) -> Bool {
   claim if result { @next_tick <= since + @longest_lag() }
 
   if @servo.is_at_rest() { @next_tick <= since } else { @servo.is_on_course(since, @next_tick) }
 }
 
-pub spec fn Driver.longest_lag(self) -> Int { 5 * @servo.resonance.longest / subticks }
+internal spec fn Driver.longest_lag(self) -> Int { 5 * @servo.resonance.longest / subticks }
 
 // Unless the effects were mixed, the next mix is no later than it was bound to be before any
 // samples were lost.
@@ -104,7 +104,7 @@ spec fn Driver.has_kept_its_course(self, earlier: Driver, now: Int) -> Bool {
 }
 
 // Each effect with this id will have expired or run its course by a tick, if it hasn't ended.
-pub spec fn Driver.is_due_by(self, id: Int, tick: Int) -> Bool {
+internal spec fn Driver.is_due_by(self, id: Int, tick: Int) -> Bool {
   every voice in @mixer.voices {
     voice.effect.id != id
       or voice.effect.start_by + length_in_samples(voice.effect.envelope, @motor.sample_rate)
@@ -112,8 +112,14 @@ pub spec fn Driver.is_due_by(self, id: Int, tick: Int) -> Bool {
   }
 }
 
-pub spec fn Driver.has_ended(self, id: Int) -> Bool {
+internal spec fn Driver.has_ended(self, id: Int) -> Bool {
   every voice in @mixer.voices { voice.effect.id != id or voice.has_ended() }
 }
 
-pub spec fn Driver.held(self) -> Int { @mixer.voices.size }
+internal spec fn Driver.held(self) -> Int { @mixer.voices.size }
+
+internal spec fn Driver.holds_only(self, effect: Effect, progress: effects.Progress) -> Bool {
+  @held() == 1 and @mixer.voices[0].effect == effect and @mixer.voices[0].progress() == progress
+}
+
+internal spec fn Driver.is_at_rest(self) -> Bool { @servo.is_at_rest() }
