@@ -142,6 +142,19 @@ pub inline fn Driver.step(edit self, now: Tick, coil_mv: Millivolts) -> Drive {
     }
   }
 
+  // Nor does it move by a half cycle in which a crossing was lost, or the caller stalled.
+  claim if (old self).is_stall(now) {
+    @servo.resonance.half_period == old @servo.resonance.half_period and @timed_side() == 0
+  } else {
+    @servo.has_listened(old @servo, now, coil_mv)
+  }
+
+  claim if (old self).hears(now, coil_mv) {
+    @servo.detector.latest.at == now and @servo.detector.latest.mv == coil_mv.abs()
+  } else {
+    @servo.detector.latest == old @servo.detector.latest
+  }
+
   // Effects only begin, end and lose time when a pulse is due, or after a stall.
   claim if (old self).is_stall(now) and @pick.at != now {
     @mixer.is_after_stall(old @mixer, now) and @pick == old @pick
@@ -204,6 +217,13 @@ pub inline fn Driver.step(edit self, now: Tick, coil_mv: Millivolts) -> Drive {
 // Most samples need no more than a few comparisons, which are inlined into the caller's loop.
 inline fn Driver.step_on(edit self, now: Tick, coil_mv: Millivolts) -> Drive {
   proved require now == @next_tick
+  claim @servo.has_listened(old @servo, now, coil_mv)
+  claim if (old @servo).hears(now, coil_mv) {
+    @servo.detector.latest.at == now and @servo.detector.latest.mv == coil_mv.abs()
+  } else {
+    @servo.detector.latest == old @servo.detector.latest
+  }
+
   claim @has_kept_its_course(old self, now)
   claim result.millivolts() == @servo.pulse.millivolts(now)
   claim if @pick.at == now { @is_pulse_for_pick() }
@@ -250,6 +270,13 @@ fn Driver.turn(edit self, now: Tick, coil_mv: Millivolts) {
   proved require @next_tick == now + 1 and @limiter.counted_to <= now and @mixer.has_reached(now)
   proved require @servo.detector.has_reached(now) and @pick.at < now
   proved require @servo.pulse.until <= now
+
+  claim @servo.has_listened(old @servo, now, coil_mv)
+  claim if (old @servo).hears(now, coil_mv) {
+    @servo.detector.latest.at == now and @servo.detector.latest.mv == coil_mv.abs()
+  } else {
+    @servo.detector.latest == old @servo.detector.latest
+  }
 
   claim @is_ready_to_send(now)
   claim @has_kept_its_course(old self, now)

@@ -152,6 +152,41 @@ pub fn keeps_its_estimate_without_crossings(edit driver: Driver, calls: [Call], 
   }
 }
 
+// The estimate only moves at a crossing that's heard, and only if the voltage was heard on just one
+// side since the crossing before. One that's lost under a pulse or in a dropout puts it on the
+// other.
+pub fn times_only_whole_half_cycles(edit driver: Driver, calls: [Call]) -> ProofOnly<Bool> {
+  proved require driver.is_idle()
+  claim result
+
+  spec var side = 0
+  spec var is_kept = true
+  for call in calls {
+    invariant is_kept and (driver.timed_side() == 0 or driver.timed_side() == side)
+
+    spec before = driver
+    _ = make(edit driver, call)
+    spec has_moved = driver.resonance_millihertz() != before.resonance_millihertz()
+    :step(now, coil_mv) = call else {
+      spec is_kept = is_kept and not has_moved
+      continue
+    }
+
+    spec is_crossing = before.hears_crossing(now, coil_mv)
+    spec is_across = before.hears(now, coil_mv) and coil_mv.sign() == -side
+    spec is_kept = is_kept and (not has_moved or (is_crossing and is_across))
+    spec side = if is_crossing {
+      coil_mv.sign()
+    } else if is_across or before.is_stall(now) {
+      0
+    } else {
+      side
+    }
+  }
+
+  proof_only(is_kept)
+}
+
 // A resting driver that's only given expired effects never touches the coil.
 pub fn plays_nothing_late(edit driver: Driver, calls: [Call]) -> Bool {
   proved require driver.has_nothing_to_play(driver.next_tick)

@@ -123,3 +123,13 @@ internal spec fn Driver.holds_only(self, effect: Effect, progress: effects.Progr
 }
 
 internal spec fn Driver.is_at_rest(self) -> Bool { @servo.is_at_rest() }
+
+internal spec fn Driver.timed_side(self) -> Int { @servo.timed_side() }
+
+internal spec fn Driver.hears(self, now: Int, coil_mv: Int) -> Bool {
+  not @is_stall(now) and @servo.hears(now, coil_mv)
+}
+
+internal spec fn Driver.hears_crossing(self, now: Tick, coil_mv: Millivolts) -> Bool {
+  not @is_stall(now) and @servo.hears_crossing(now, coil_mv)
+}

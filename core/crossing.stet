@@ -17,7 +17,7 @@ pub type Detector {
   pub readonly noise_mv: u16,
   pub readonly side: Side = 0,
   peak: Reading = Reading { at: 0, mv: 1 },
-  latest: Reading = Reading { at: 0, mv: 1 },
+  pub readonly latest: Reading = Reading { at: 0, mv: 1 },
 }
 
 pub fn Detector.new(noise_mv: u16) -> Detector { Detector { noise_mv } }
@@ -30,6 +30,13 @@ pub spec fn Detector.has_heard(self, side: Int) -> Bool {
 // All that has been heard in this pause came before this tick.
 pub spec fn Detector.has_reached(self, tick: Int) -> Bool {
   @side == 0 or (@peak.at < tick and @latest.at < tick)
+}
+
+// The reading is on the other side from the latest in this pause, and no dropout came between them.
+pub spec fn Detector.finds_crossing(self, now: Tick, coil_mv: Millivolts) -> Bool {
+  coil_mv.abs() > @noise_mv
+    and @has_heard(-coil_mv)
+    and not is_dropout(@latest, Reading { at: now, mv: coil_mv.abs() }, @noise_mv)
 }
 
 // Begins a new pause in the drive.
@@ -53,6 +60,7 @@ pub inline fn Detector.absorb(edit self, now: Tick, coil_mv: Millivolts) -> Bool
 pub inline fn Detector.hear(edit self, now: Tick, coil_mv: Millivolts) -> Crossing? {
   proved require @has_reached(now)
   claim @has_reached(now + 1)
+  claim (result is not none) == (old self).finds_crossing(now, coil_mv)
   claim if result is some(crossing) {
     crossing.peak.at < crossing.beyond.at and crossing.time <= now * subticks
   }
@@ -74,6 +82,11 @@ inline fn Detector.begin_side(edit self, now: Tick, coil_mv: Millivolts) {
 // Whether readings on opposite sides are too loud for the silence between them. The sensor has then
 // missed the crossing, which could have been anywhere in that silence.
 fn is_dropout(before: Reading, after: Reading, noise_mv: u16) -> Bool {
+  spec silent_samples = after.at - before.at - 1
+
+  claim if silent_samples >= 2 and max(before.mv, after.mv) > 9 * (noise_mv + 1) { result }
+  claim if silent_samples == 0 { not result }
+
   // On a line between them, the sample beside the louder one should be down near the noise.
   unexplained = max(before.mv, after.mv) - 3 * (Int(noise_mv) + 1)
   unexplained.saturating_mul(after.at - before.at) > before.mv + after.mv

@@ -29,8 +29,12 @@ pub type Servo {
   last_played: Tick = 0,
 }
   claim if @stage is :asleep | :woken { @swing == 0 and @pulse == Pulse.silent() }
-  claim if @stage is :asleep | :woken { @listen_until == 0 }
+  claim if @stage is :asleep | :woken { @resonance.previous is none }
+  claim @stage is :awaiting_crossing or @listen_until == 0
+  claim @stage is :awaiting_crossing or @resonance.previous is none or @timed_side() != 0
   claim if @stage is :woken { @wait_until == 0 }
+  claim @stage is not :awaiting_crossing or @pulse.until == 0 or @pulse.until <= @wait_until
+  claim @settle_samples >= 1
   claim @next_start <= last_start + @resonance.longest
 
 pub fn Servo.new(motor: Motor) -> Servo {
@@ -84,6 +88,38 @@ spec fn Servo.is_within(self, time: Int, since: Int, tenths: Int) -> Bool {
   10 * (time - since * subticks) <= tenths * @resonance.longest
 }
 
+// The side of zero, 1 or -1, whose half cycle is being timed. It's 0 if none is.
+pub spec fn Servo.timed_side(self) -> Int {
+  mark = @resonance.previous else return 0
+  side = if mark.is_rising { 1 } else { -1 }
+  if @detector.has_heard(-side) { 0 } else { side }
+}
+
+// The coil has settled after its pulse, no crossing has come yet, and this is clear of the noise.
+pub spec fn Servo.hears(self, now: Int, coil_mv: Int) -> Bool {
+  @stage is :awaiting_crossing and now >= @wait_until and coil_mv.abs() > @detector.noise_mv
+}
+
+pub spec fn Servo.hears_crossing(self, now: Tick, coil_mv: Millivolts) -> Bool {
+  @hears(now, coil_mv) and @detector.finds_crossing(now, coil_mv)
+}
+
+// Only a crossing that ends the half cycle being timed moves the estimate. If the voltage gets to
+// the other side unheard, or the servo stops waiting for it, that half cycle is no longer timed.
+pub spec fn Servo.has_listened(self, earlier: Servo, now: Tick, coil_mv: Millivolts) -> Bool {
+  is_kept = @resonance.half_period == earlier.resonance.half_period
+  is_across = earlier.hears(now, coil_mv) and coil_mv.sign() == -earlier.timed_side()
+  is_timed = @timed_side() != 0
+  if earlier.hears_crossing(now, coil_mv) {
+    (is_kept or is_across) and (not is_timed or @timed_side() == coil_mv.sign())
+  } else {
+    has_given_up = earlier.stage is :awaiting_crossing and @next_start != earlier.next_start
+    is_kept
+      and (not is_timed
+        or (@timed_side() == earlier.timed_side() and not is_across and not has_given_up))
+  }
+}
+
 pub fn Servo.wake(edit self) {
   if @stage is :asleep {
     @stage = :woken
@@ -109,6 +145,13 @@ pub inline fn Servo.absorb(edit self, now: Tick, coil_mv: Millivolts) -> Bool {
 // Takes one sample from the sensor.
 pub fn Servo.sense(edit self, now: Tick, coil_mv: Millivolts) {
   proved require @detector.has_reached(now) and @has_time_to_listen()
+  claim @has_listened(old self, now, coil_mv)
+  claim if (old self).stage is :awaiting_crossing
+      and @stage is :awaiting_pulse
+      and not (old self).hears_crossing(now, coil_mv) {
+    @timed_side() == 0
+  }
+
   claim every since: Int {
     if (old self).is_on_course(since, now - @resonance.longest / 10 / subticks) {
       @is_on_course(since, now + 1) or @is_pulse_due(now)
@@ -138,6 +181,7 @@ pub fn Servo.begin_pulse(edit self, now: Tick, strength: Strength?, limiter: Lim
   proved require @has_time_to_listen() and @is_pulse_due(now)
   claim @is_on_course(now, now + 1) and @stage is not :woken
   claim if @stage is :asleep { strength is none }
+  claim @timed_side() == 0 or @timed_side() == (old self).timed_side()
   claim limiter.can_weaken(@wanted_push(strength), @as_push(@pulse.peak_mv))
   claim limiter.has_room(now, @pulse.until, @pulse.peak_mv)
   claim @pulse.until == 0 or now < @pulse.until <= now + @resonance.half_period / subticks
@@ -200,6 +244,7 @@ fn Servo.schedule(edit self, start: Time, push: Push) {
 fn Servo.follow(edit self, crossing: Crossing) {
   proved require @stage is :awaiting_crossing
   proved require crossing.peak.at < crossing.beyond.at and crossing.time <= 1 << 60
+  proved require @detector.has_heard(if crossing.is_rising { 1 } else { -1 })
 
   @swing = @swing_at(crossing)
 
@@ -253,7 +298,7 @@ fn Servo.go_on_blind(edit self, now: Tick) {
 }
 
 fn Servo.await_pulse(edit self, start: Time) {
-  proved require start <= last_start
+  proved require start <= last_start and (@resonance.previous is none or @timed_side() != 0)
 
   @stage = :awaiting_pulse
   @listen_until = 0
