@@ -300,7 +300,6 @@ fn Driver.turn(edit self, now: Tick, coil_mv: Millivolts) {
   if @servo.is_pulse_due(now) {
     @limiter.cool_to(now)
     strength = @mixer.mix(now)
-    prove if strength is none { @mixer.has_ended() }
     @servo.begin_pulse(now, strength, @limiter)
     @pick = proof_only(Pick { at: now, strength })
   }

@@ -74,6 +74,7 @@ pub fn ends_each_effect(edit driver: Driver, effect: Effect, calls: [Call]) {
 
   _ = driver.play(effect)
   for call in calls {
+    // A mix before `due` sets a new course that's still in time, and any later one ends the effect.
     invariant driver.is_due_by(effect.id, due)
     invariant driver.has_ended(effect.id) or driver.is_on_course(due)
 
@@ -99,12 +100,7 @@ fn make_before_due(edit driver: Driver, call: Call, id: Int, due: ProofOnly<Int>
     :play(effect) => _ = driver.play(effect)
     :cancel(other) => driver.cancel(other)
     :next_report => _ = driver.next_report()
-    :step(now, coil_mv) => {
-      _ = driver.step(now, coil_mv)
-      prove driver.is_due_by(id, due)
-      prove if (old driver).has_ended(id) { driver.has_ended(id) }
-      prove if now < due { driver.is_on_course(due) }
-    }
+    :step(now, coil_mv) => _ = driver.step(now, coil_mv)
   }
 }
 
@@ -145,7 +141,6 @@ pub fn keeps_its_estimate_without_crossings(edit driver: Driver, calls: [Call], 
 
   for call in calls {
     invariant not driver.has_heard(side)
-    invariant driver.resonance_millihertz() == (old driver).resonance_millihertz()
 
     if call is :step(_, coil_mv) and side * coil_mv > driver.motor.noise_mv { return }
     _ = make(edit driver, call)
@@ -212,7 +207,6 @@ pub fn pushes_only_for_a_winner(edit driver: Driver, calls: [Call]) -> ProofOnly
   spec var is_kept = true
   for call in calls {
     invariant if driver.pushing_since() is some(since) { won_at is some(tick) and since <= tick }
-    invariant is_kept and if won_at is some(tick) { tick < driver.next_tick }
 
     :step(now, coil_mv) = call else {
       _ = make(edit driver, call)

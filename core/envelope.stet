@@ -49,9 +49,6 @@ pub fn samples_in(envelope: [Segment], sample_rate: SampleRate) -> Span {
 pub proof fn is_within_envelope(envelope: [Segment], sample_rate: SampleRate, samples: Int) {
   require 0 <= samples < length_in_samples(envelope, sample_rate)
   claim samples * 1_000_000 / sample_rate < 1000 * length_ms(envelope)
-
-  prove samples * 1000 < min(length_ms(envelope), endless_ms) * sample_rate
-  prove samples * 1000 < length_ms(envelope) * sample_rate
 }
 
 // A place in an envelope, so that a long one isn't searched from its start each time.
@@ -73,8 +70,6 @@ pub inline fn Playhead.seek(edit self, envelope: [Segment], elapsed: Microsecond
   if elapsed < @segment_start { self = Playhead() }
 
   while @index < envelope.size {
-    invariant @is_in(envelope) and @segment_start <= elapsed
-
     segment = envelope[@index]
     length = Int(segment.ms) * 1000
     offset = elapsed - @segment_start

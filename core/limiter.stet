@@ -176,8 +176,6 @@ pub proof fn has_room_if_affordable(limiter: Limiter, until: Int, samples: Int, 
   require peak_mv.abs() <= limiter.max_mv and until <= limiter.counted_to + samples
   require limiter.heat + samples * (peak_mv * peak_mv - limiter.cooling) <= limiter.budget
   claim limiter.has_room(limiter.counted_to, until, peak_mv)
-
-  prove limiter.heat_at(limiter.counted_to) == limiter.heat
 }
 
 // Room for a pulse lasts while the coil floats, or while it's held at no more than the peak.
@@ -190,17 +188,7 @@ pub proof fn room_lasts(limiter: Limiter, from: Int, to: Int, until: Int, peak_m
   if from < held.until {
     end = min(to, held.until)
     heats_no_more(end - from, held.mv, peak_mv, cooling)
-    prove held.heat_at(end, cooling)
-      <= held.heat_at(from, cooling) + most_heat(end - from, peak_mv, cooling)
-    prove limiter.heat_at(to) <= held.heat_at(end, cooling)
-    prove most_heat(end - from, peak_mv, cooling) <= most_heat(to - from, peak_mv, cooling)
-  } else {
-    prove limiter.heat_at(to) <= limiter.heat_at(from)
   }
-
-  prove limiter.heat_at(to) <= limiter.heat_at(from) + most_heat(to - from, peak_mv, cooling)
-  prove most_heat(until - from, peak_mv, cooling)
-    == most_heat(to - from, peak_mv, cooling) + most_heat(until - to, peak_mv, cooling)
 }
 
 // With room for a pulse, one sample of it is safe, and leaves room for the rest.
@@ -210,13 +198,9 @@ pub proof fn room_for_a_sample(limiter: Limiter, now: Int, until: Int, mv: Int, 
   claim max(limiter.heat_at(now) + mv * mv - limiter.cooling, 0)
       + most_heat(until - now - 1, peak_mv, limiter.cooling)
     <= limiter.budget
-
-  heats_no_more(1, mv, peak_mv, limiter.cooling)
 }
 
 proof fn heats_no_more(samples: Int, mv: Int, peak_mv: Int, cooling: Int) {
   require samples >= 0 and mv.abs() <= peak_mv.abs()
   claim samples * (mv * mv - cooling) <= most_heat(samples, peak_mv, cooling)
-
-  prove mv * mv <= peak_mv * peak_mv
 }

@@ -264,10 +264,6 @@ fn Mixer.review(edit self, now: Tick) {
   claim is_settled(@voices, @top, @review_at) and now < @review_at
 
   top = @catch_up(now)
-  prove every voice in (old self).voices {
-    not voice.is_live(now) or (old self).outranks(voice, now) == (voice.effect.priority < top)
-  }
-
   due_at = give_motor_to(edit @voices, top, now)
   (@top, @review_at) = (top, due_at)
 }
