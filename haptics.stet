@@ -58,11 +58,8 @@ pub unique type Driver {
   limiter: Limiter,
   pick: ProofOnly<Pick> = proof_only(Pick { at: -1, strength: none }),
 }
-  claim @servo.has_time_to_listen() and @is_on_course(@next_tick)
-  claim if @servo.stage is :asleep { @mixer.has_ended() }
-  claim @pick.at < @next_tick
-  claim if @servo.is_at_rest() { @mixer.is_silent() }
-  claim @servo.detector.noise_mv == @motor.noise_mv
+  // Each part works from the motor's figures.
+  claim @servo.has_time_to_listen() and @servo.detector.noise_mv == @motor.noise_mv
   claim @servo.response.full_drive_mv == @motor.full_drive_mv
   claim @servo.response.full_emf_mv == @motor.full_emf_mv
   claim @mixer.stopwatch.sample_rate == @motor.sample_rate
@@ -70,11 +67,17 @@ pub unique type Driver {
   claim @limiter.cooling == @motor.continuous_mv * @motor.continuous_mv
   claim @limiter.budget
     == @motor.max_mv * @motor.max_mv * (@motor.overdrive_ms * @motor.sample_rate / 1000)
+  // No part is ahead of the driver's time.
   claim @limiter.has_reached(@next_tick) and @mixer.has_reached(@next_tick)
-  claim @servo.detector.has_reached(@next_tick)
+  claim @servo.detector.has_reached(@next_tick) and @pick.at < @next_tick
+  // A pulse that's under way is the one that was picked, and the limiter will pass all of it.
+  claim @servo.pulse.until < max(@next_tick, 1) or @is_pulse_for_pick()
   claim @limiter.held.until <= max(@next_tick, @servo.pulse.until)
   claim @is_ready_to_send(@next_tick)
-  claim @servo.pulse.until < max(@next_tick, 1) or @is_pulse_for_pick()
+  // No effect is forgotten: another mix is coming, unless they've all ended.
+  claim @is_on_course(@next_tick)
+  claim if @servo.stage is :asleep { @mixer.has_ended() }
+  claim if @servo.is_at_rest() { @mixer.is_silent() }
 
 // The driver holds up to `max_effects` at once, which bounds the work of a sample.
 pub fn Driver.new(motor: Motor, max_effects: Size = 16) -> Driver fails NoTimeToListen {
@@ -122,7 +125,7 @@ pub fn Driver.next_report(edit self) -> Report? {
 // Takes the coil's voltage at the start of sample `now`, and returns the drive for that one sample.
 // The coil has to float in any samples that the caller skips.
 pub inline fn Driver.step(edit self, now: Tick, coil_mv: Millivolts) -> Drive {
-  // As one comparison, this wouldn't merge with the test below, and would cost a tenth of a sample.
+  // As one comparison, this wouldn't merge with the test below, and would be a tenth slower.
   require now == @next_tick or now > @next_tick
 
   spec sent = result.millivolts()
@@ -144,15 +147,11 @@ pub inline fn Driver.step(edit self, now: Tick, coil_mv: Millivolts) -> Drive {
 
   // Nor does it move by a half cycle in which a crossing was lost, or the caller stalled.
   claim if (old self).is_stall(now) {
-    @servo.resonance.half_period == old @servo.resonance.half_period and @timed_side() == 0
+    @servo.resonance.half_period == old @servo.resonance.half_period
+      and @timed_side() == 0
+      and @servo.detector.latest == old @servo.detector.latest
   } else {
-    @servo.has_listened(old @servo, now, coil_mv)
-  }
-
-  claim if (old self).hears(now, coil_mv) {
-    @servo.detector.latest.at == now and @servo.detector.latest.mv == coil_mv.abs()
-  } else {
-    @servo.detector.latest == old @servo.detector.latest
+    @servo.has_listened(old @servo, now, coil_mv) and @servo.has_noted(old @servo, now, coil_mv)
   }
 
   // Effects only begin, end and lose time when a pulse is due, or after a stall.
@@ -171,6 +170,7 @@ pub inline fn Driver.step(edit self, now: Tick, coil_mv: Millivolts) -> Drive {
     }
   }
 
+  // A resting motor starts on the very next sample.
   claim if old @servo.stage is :woken { @pick.at == now }
 
   // What's sent is the whole of a pulse that was sized for the mixer's pick, and nothing else.
@@ -217,13 +217,7 @@ pub inline fn Driver.step(edit self, now: Tick, coil_mv: Millivolts) -> Drive {
 // Most samples need no more than a few comparisons, which are inlined into the caller's loop.
 inline fn Driver.step_on(edit self, now: Tick, coil_mv: Millivolts) -> Drive {
   proved require now == @next_tick
-  claim @servo.has_listened(old @servo, now, coil_mv)
-  claim if (old @servo).hears(now, coil_mv) {
-    @servo.detector.latest.at == now and @servo.detector.latest.mv == coil_mv.abs()
-  } else {
-    @servo.detector.latest == old @servo.detector.latest
-  }
-
+  claim @servo.has_listened(old @servo, now, coil_mv) and @servo.has_noted(old @servo, now, coil_mv)
   claim @has_kept_its_course(old self, now)
   claim result.millivolts() == @servo.pulse.millivolts(now)
   claim if @pick.at == now { @is_pulse_for_pick() }
@@ -271,13 +265,7 @@ fn Driver.turn(edit self, now: Tick, coil_mv: Millivolts) {
   proved require @servo.detector.has_reached(now) and @pick.at < now
   proved require @servo.pulse.until <= now
 
-  claim @servo.has_listened(old @servo, now, coil_mv)
-  claim if (old @servo).hears(now, coil_mv) {
-    @servo.detector.latest.at == now and @servo.detector.latest.mv == coil_mv.abs()
-  } else {
-    @servo.detector.latest == old @servo.detector.latest
-  }
-
+  claim @servo.has_listened(old @servo, now, coil_mv) and @servo.has_noted(old @servo, now, coil_mv)
   claim @is_ready_to_send(now)
   claim @has_kept_its_course(old self, now)
   claim @pick.at == now or @servo.pulse.until <= now

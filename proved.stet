@@ -198,7 +198,7 @@ pub fn plays_nothing_late(edit driver: Driver, calls: [Call]) -> Bool {
 }
 
 // However busy the driver is, it only pushes within half a cycle of a sample at which some effect
-// had the right to. So an expired click, or one that's outranked, never makes the motor move.
+// had the right to. So an expired click, or one that's outranked, is never the reason for a push.
 pub fn pushes_only_for_a_winner(edit driver: Driver, calls: [Call]) -> ProofOnly<Bool> {
   proved require driver.is_idle()
   claim result
