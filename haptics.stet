@@ -60,6 +60,8 @@ pub unique type Driver {
 }
   // Each part works from the motor's figures.
   claim @servo.has_time_to_listen() and @servo.detector.noise_mv == @motor.noise_mv
+  claim @servo.resonance.shortest == half_period_at(@motor, @motor.drift_percent)
+  claim @servo.resonance.longest == half_period_at(@motor, -@motor.drift_percent)
   claim @servo.response.full_drive_mv == @motor.full_drive_mv
   claim @servo.response.full_emf_mv == @motor.full_emf_mv
   claim @mixer.stopwatch.sample_rate == @motor.sample_rate
@@ -82,7 +84,9 @@ pub unique type Driver {
 // The driver holds up to `max_effects` at once, which bounds the work of a sample.
 pub fn Driver.new(motor: Motor, max_effects: Size = 16) -> Driver fails NoTimeToListen {
   claim if succeeds {
-    result.motor == motor and every id: Int { result.owed(id) == 0 }
+    result.motor == motor
+      and result.mixer.capacity == max_effects
+      and every id: Int { result.owed(id) == 0 }
   }
 
   claim if succeeds {
@@ -97,6 +101,7 @@ pub fn Driver.new(motor: Motor, max_effects: Size = 16) -> Driver fails NoTimeTo
 // Queues an effect. If the driver is full, one effect has to go, which may be this one. Its report
 // is returned here, and won't come from `next_report`.
 pub fn Driver.play(edit self, take effect: Effect) -> Report? {
+  claim (result is none) == old (@held() < @mixer.capacity)
   claim @mixer.is_after_adding(old @mixer, old effect, result)
   claim every id: Int {
     @owed(id) + reports_on(result, id) == (old self).owed(id) + Int(id == old effect.id)

@@ -79,6 +79,11 @@ internal spec fn Driver.pushing_since(self) -> Int? {
   }
 }
 
+// In subticks, when the spring is some percent quicker than its datasheet says.
+spec fn half_period_at(motor: Motor, percent: Int) -> Int {
+  motor.sample_rate * subticks / (2 * motor.resonance_hz) * 100 / max(100 + percent, 1)
+}
+
 // The samples in half a cycle, at the lowest frequency that `drift_percent` allows.
 internal spec fn Driver.slowest_half_cycle(self) -> Int { @servo.resonance.longest / subticks }
 

@@ -9,7 +9,7 @@ import ./units { SampleRate, Tick, never_tick }
 
 pub type Mixer {
   pub readonly voices: List<Voice>,  // In the order that they were given.
-  capacity: Size,
+  pub readonly capacity: Size,
   pub readonly stopwatch: Stopwatch,
   ended: Size = 0,  // Callers ask for reports far more often than there's one to give.
 
