@@ -290,12 +290,30 @@ fn Driver.turn(edit self, now: Tick, coil_mv: Millivolts) {
   }
 
   @servo.sense(now, coil_mv)
-  if @servo.is_pulse_due(now) {
-    @limiter.cool_to(now)
-    strength = @mixer.mix(now)
-    @servo.begin_pulse(now, strength, @limiter)
-    @pick = proof_only(Pick { at: now, strength })
-  }
+  if @servo.is_pulse_due(now) { @begin_pulse(now) }
+}
+
+inline fn Driver.begin_pulse(edit self, now: Tick) {
+  proved require @next_tick == now + 1 and @limiter.counted_to <= now and @mixer.has_reached(now)
+  proved require @servo.is_pulse_due(now)
+
+  claim @pick.at == now and @has_mixed_or_not(old self, now)
+  claim @is_pulse_for_pick() and @is_ready_to_send(now)
+  claim @limiter.counted_to <= now and @limiter.heat_at(now) == old @limiter.heat_at(now)
+  claim @mixer.ids() == (old @mixer).ids() and @mixer.can_follow(old @mixer, now)
+  claim if (old self).has_nothing_to_play(now) { @has_nothing_to_play(now) }
+  claim @servo.resonance.half_period == old @servo.resonance.half_period
+  claim @servo.detector.latest == old @servo.detector.latest
+  claim @servo.detector.side == 0 or @servo.detector.side == old @servo.detector.side
+  claim @timed_side() == 0 or @timed_side() == (old self).timed_side()
+
+  @limiter.cool_to(now)
+  strength = @mixer.mix(now)
+
+  // The servo only sleeps once every effect has ended.
+  prove if strength is none { @mixer.has_ended() and @mixer.is_silent() }
+  @servo.begin_pulse(now, strength, @limiter)
+  @pick = proof_only(Pick { at: now, strength })
 }
 
 // A few lost samples do no harm, but after a twentieth of a cycle the pulse or the pause is

@@ -82,7 +82,17 @@ pub inline fn Servo.absorb(edit self, now: Tick, coil_mv: Millivolts) -> Bool {
 // Takes one sample from the sensor.
 pub fn Servo.sense(edit self, now: Tick, coil_mv: Millivolts) {
   proved require @detector.has_reached(now) and @has_time_to_listen()
-  claim @has_listened(old self, now, coil_mv)
+  claim @has_listened(old self, now, coil_mv) and @has_noted(old self, now, coil_mv)
+  claim @detector.has_reached(now + 1) and @is_at_rest() == (old self).is_at_rest()
+  claim if now < old @wait_until or old @stage is not :awaiting_crossing {
+    identical(self, old self)
+  }
+
+  claim identical(@pulse, old @pulse) or (@pulse.until == 0 and @pulse.peak_mv == 0)
+  claim @detector.side == 0
+    or @detector.side == old @detector.side
+    or @detector.side * coil_mv > @detector.noise_mv
+  claim if (old self).is_on_course(now + 1, now + 1) { @is_on_course(now + 1, now + 1) }
   claim if (old self).stage is :awaiting_crossing
       and @stage is :awaiting_pulse
       and not (old self).hears_crossing(now, coil_mv) {
@@ -118,6 +128,7 @@ pub fn Servo.begin_pulse(edit self, now: Tick, strength: Strength?, limiter: Lim
   proved require @has_time_to_listen() and @is_pulse_due(now)
   claim @is_on_course(now, now + 1) and @stage is not :woken
   claim if @stage is :asleep { strength is none }
+  claim if (old self).is_at_rest() and strength is none { @stage is :asleep }
   claim @timed_side() == 0 or @timed_side() == (old self).timed_side()
   claim limiter.can_weaken(@wanted_push(strength), @as_push(@pulse.peak_mv))
   claim limiter.has_room(now, @pulse.until, @pulse.peak_mv)
