@@ -9,6 +9,8 @@
   take for ever, plus a reserve for overdrive, and the caller gives both.
 - **When does a click expire?** Here the caller gives each effect the last sample at which it may
   begin. One that begins in time may finish after that.
+- **Should an expired click make room for itself?** Here it does, since `play` isn't told the time.
+  In a full driver, one of high priority can cut a live effect short, and then be dropped.
 - **What if the caller stalls in mid-pulse?** A drive is for one sample, and the heat budget counts
   skipped samples as floating. An amplifier that holds its last voltage needs its own watchdog.
 
@@ -20,6 +22,7 @@
 5. An expired click is never played late.
 6. An effect is never felt over one of higher priority.
 7. A click stops sharply, however warm the phone is and however it is held.
+8. No valid series of calls panics.
 
 ## Other rules
 - Effects begin, change strength, give way and end only at the start of a pulse, so their times are

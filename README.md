@@ -62,26 +62,66 @@ A driver takes about 440 bytes, and 2 KB more to hold sixteen effects, besides t
 
 ## What's proved
 These hold for any motor, sensor readings and series of calls ([proved.stet](proved.stet), and the
-claims in haptics.stet and core/):
+claims in haptics.stet and core/). A *slow half cycle* is one at the lowest frequency that
+`drift_percent` allows, which is 3.9 ms by default. A *stall* skips over a twentieth of a cycle.
+
+**It never stops.** No call panics, as long as `now` rises. `step` has no endless loop, and never
+allocates or frees memory. `play` and `next_report` may, and running out of it isn't covered. Your
+own `stet prove` checks again that nothing panics, which takes about half a minute the first time.
+
+**The coil is safe.**
 - The drive never exceeds `max_mv`.
 - Over any stretch of time, its squared voltage adds up to no more than that of `continuous_mv`
   throughout, plus `overdrive_ms` at `max_mv`. This counts the coil as floating in skipped samples.
-- The frequency estimate only moves when the voltage is heard to change sides, clear of the noise.
-- Every effect has either been reported once, or is still held for its one report. That each one
-  does end, and with the right outcome, is only tested.
-- No effect begins after its `start_by`, and a resting driver that has only expired effects never
-  drives the coil.
-- The strength that the mixer picks is that of a playing effect which nothing outranks.
-- `step` has no endless loop, and never allocates or frees memory. `play` and `next_report` may.
+
+**Every effect ends, with one true report.**
+- Each has either been reported once, or is still held for its one report.
+- If you keep stepping, that report is ready within five slow half cycles of `start_by` plus the
+  effect's length, or of when you gave it if that's later. This is proved for an effect whose id is
+  its own. An idle driver holds no effect that hasn't ended.
+- It says `:dropped` if the effect never began, which only happens if it expired, was canceled or
+  had to make room. It says `:played` if the effect began and its envelope's time passed without its
+  being outranked at a pulse, stalled, canceled or pushed out. Otherwise it says `:cut_short`.
+- An effect that has a new driver to itself, with no samples skipped, is played.
+- `play` only gives an effect up when the driver is full, and then one that has ended, or else one
+  of the lowest priority.
+
+**What's sent is what the winning effect asks for.**
+- No effect begins after its `start_by`.
+- Each pulse is sized for the strongest of the effects that nothing outranks, as its envelope stands
+  at that sample. Effects that have expired or ended don't count. With none left, or in a rest, the
+  pulse is a brake or nothing.
+- `step` sends each sample of that pulse and nothing else, until a stall. The coil's limits may
+  weaken a pulse, but not reverse it, or take it below `continuous_mv` (or `max_mv`, if that's less).
+- So however busy the driver is, it only pushes within a slow half cycle of a sample at which some
+  effect had the right to. A resting driver that has only expired effects sends nothing at all.
+
+A pulse is sized, and counts as a push or a brake, by the driver's own belief about how the weight
+is moving. That this belief is right is only tested, as are the pulse's timing and sloped edges.
+
+**A missing crossing leaves the estimate alone.**
+- The estimate only moves at a crossing that's heard: the voltage is clear of the noise on both
+  sides, in one pause, with no dropout between. Two silent samples beside a reading of more than
+  9 × (`noise_mv` + 1) are always a dropout.
+- Even then it doesn't move if, since the crossing before, the voltage got to the other side under a
+  pulse or in a dropout, the driver gave up waiting, or the caller stalled.
+- It stays within `drift_percent` of `resonance_hz`, give or take rounding.
+
+The driver can only go by what it hears. Two crossings that are both lost in one pulse or one
+silence leave no trace, and a spike can pass for a crossing.
 
 ## What's only tested
 - How it feels, on the simulator: sharp clicks from -20 to 85 °C at any grip, the resonance found to
   1%, and envelopes followed. It has never run on a real motor.
-- That a crossing lost under a pulse or in a sensor dropout doesn't spoil the next one's timing, and
-  recovery from broken sensors and from stalls.
-- The mixer, the envelope and the pulse's shape, each against a plain version.
+- That the estimate does move, and by the right amount, that braking ends and the driver goes idle,
+  and recovery from broken sensors and from stalls.
+- That an expired, outranked or weaker click changes no sample that's sent, if the driver has room.
+- Which of the lowest effects a full driver gives up, and the order of the reports.
+- The pulse's shape, against a plain version.
 - That every drive, report and estimate is exactly that of the untuned driver in
   [tests/plain.tests](tests/plain.tests), on the busy phone and for random motors and calls.
 
-That `now` rises is checked at run time, as is some of the arithmetic for overflow. A failed check
+## What's checked at run time
+`step` requires that `now` is at least the driver's `next_tick`, and each argument has to be in its
+type's range. Where your compiler can't prove those, it tests them at your call, and a failed test
 panics.
