@@ -147,9 +147,9 @@ pub fn keeps_its_estimate_without_crossings(edit driver: Driver, calls: [Call], 
   }
 }
 
-// The estimate only moves at a crossing that's heard, and only if the voltage was heard on just one
-// side since the crossing before. One that's lost under a pulse or in a dropout puts it on the
-// other.
+// The estimate only moves at a crossing that's heard, with no long silence around it, and only if
+// the voltage was heard on just one side since the last such crossing. One that's lost under a
+// pulse or in a dropout puts it on the other.
 pub fn times_only_whole_half_cycles(edit driver: Driver, calls: [Call]) -> ProofOnly<Bool> {
   proved require driver.is_idle()
   claim result

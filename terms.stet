@@ -136,5 +136,5 @@ internal spec fn Driver.hears(self, now: Int, coil_mv: Int) -> Bool {
 }
 
 internal spec fn Driver.hears_crossing(self, now: Tick, coil_mv: Millivolts) -> Bool {
-  not @is_stall(now) and @servo.hears_crossing(now, coil_mv)
+  not @is_stall(now) and @servo.hears_crossing(now, coil_mv) and not @servo.is_long_silent(now)
 }

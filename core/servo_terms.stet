@@ -51,6 +51,12 @@ pub spec fn Servo.hears_crossing(self, now: Tick, coil_mv: Millivolts) -> Bool {
   @hears(now, coil_mv) and @detector.finds_crossing(now, coil_mv)
 }
 
+// Nothing has been heard for over a fifth of the slowest half cycle, so if the voltage has crossed
+// zero meanwhile, nobody can say when.
+pub spec fn Servo.is_long_silent(self, now: Int) -> Bool {
+  5 * (now - @detector.latest.at - 1) * subticks > @resonance.longest
+}
+
 // Only a crossing that ends the half cycle being timed moves the estimate. If the voltage gets to
 // the other side unheard, or the servo stops waiting for it, that half cycle is no longer timed.
 pub spec fn Servo.has_listened(self, earlier: Servo, now: Tick, coil_mv: Millivolts) -> Bool {
@@ -58,6 +64,7 @@ pub spec fn Servo.has_listened(self, earlier: Servo, now: Tick, coil_mv: Millivo
   is_across = earlier.hears(now, coil_mv) and coil_mv.sign() == -earlier.timed_side()
   is_timed = @timed_side() != 0
   if earlier.hears_crossing(now, coil_mv) {
+    if earlier.is_long_silent(now) { return is_kept and not is_timed }
     (is_kept or is_across) and (not is_timed or @timed_side() == coil_mv.sign())
   } else {
     has_given_up = earlier.stage is :awaiting_crossing and @next_start != earlier.next_start

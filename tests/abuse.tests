@@ -44,6 +44,23 @@ test "a dropout in the middle of a buzz leaves the estimate alone, and the buzz 
   expect (rig.vibration() - steady).abs() < 4.0
 }
 
+// A fault of a sample or two is no more than noise, and can cost as much as that does.
+test "a sensor that dies or sticks, at any time and for any time, keeps the estimate right" {
+  set_time_limit(120s)
+
+  var rig = Rig()
+  rig.buzz(1, ms: 100, strength: each(20, 100))
+  for _ in 0..each(360..431) { rig.step() }
+
+  stuck_mv = each(0, rig.coil_mv)
+  samples = each(1, 2, 3, 4, 6, 10, 15, 25, 40, 55, 68, 69, 70, 71, 72, 90, 141)
+  for at in 0..samples + 150 {
+    if at < samples { rig.coil_mv = stuck_mv }
+    rig.step()
+    expect rig.frequency_error() < 0.02
+  }
+}
+
 test "a sensor that reads nonsense can't keep the motor buzzing" (seed: u64) {
   var rig = Rig(), noise = random.new(seed)
   rig.buzz(1)
