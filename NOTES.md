@@ -35,6 +35,8 @@
 - Effects may share an id. Each gets its own report, and `cancel` ends them all.
 - A hot coil gets weaker pulses, and the effect still counts as played. The last quarter of the
   reserve is kept for braking. A new driver takes the coil to be cool.
+- A crossing isn't timed if the voltage jumps across zero, as it does from a sensor that was stuck.
+  Sticking for a few samples looks like noise, and can move the estimate by a few percent.
 - With no crossings, the driver plays and brakes by its last estimate. A spike on the sensor can
   pass for a crossing, but the estimate stays within `drift_percent` of `resonance_hz`.
 - Braking ends at about 3% of full strength, or three rise times after the last effect.

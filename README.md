@@ -102,13 +102,15 @@ is moving. That this belief is right is only tested, as are the pulse's timing a
 **A missing crossing leaves the estimate alone.**
 - The estimate only moves at a crossing that's heard: the voltage is clear of the noise on both
   sides, in one pause, with no dropout between. Two silent samples beside a reading of more than
-  9 × (`noise_mv` + 1) are always a dropout.
+  9 × (`noise_mv` + 1) are always a dropout, and so is any silence of over a fifth of a slow half
+  cycle.
 - Even then it doesn't move if, since the crossing before, the voltage got to the other side under a
   pulse or in a dropout, the driver gave up waiting, or the caller stalled.
 - It stays within `drift_percent` of `resonance_hz`, give or take rounding.
 
 The driver can only go by what it hears. Two crossings that are both lost in one pulse or one
-silence leave no trace, and a spike can pass for a crossing.
+silence leave no trace, and a spike can pass for a crossing. That a sensor which sticks across a
+crossing leaves the estimate alone is only tested.
 
 ## What's only tested
 - How it feels, on the simulator: sharp clicks from -20 to 85 °C at any grip, the resonance found to

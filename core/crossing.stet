@@ -10,8 +10,8 @@ pub data Reading { at: Tick, mv: Magnitude }
 // Which side of zero the voltage was last heard on, or 0 if it hasn't been heard in this pause.
 pub type Side = Int where -1 <= it <= 1
 
-// `peak` is the highest reading before the crossing, and `beyond` is the first one after it.
-pub data Crossing { is_rising: Bool, time: Time, peak: Reading, beyond: Reading }
+// `before` and `beyond` are the readings on either side, and `peak` is the highest that led to it.
+pub data Crossing { is_rising: Bool, time: Time, peak: Reading, before: Reading, beyond: Reading }
 
 pub type Detector {
   pub readonly noise_mv: u16,
@@ -70,7 +70,8 @@ pub inline fn Detector.hear(edit self, now: Tick, coil_mv: Millivolts) -> Crossi
   (peak, before) = (@peak, @latest)
   @begin_side(now, coil_mv)
   if is_dropout(before, @latest, @noise_mv) { return none }
-  Crossing { is_rising: coil_mv > 0, time: zero_between(before, @latest), peak, beyond: @latest }
+  time = zero_between(before, @latest)
+  Crossing { is_rising: coil_mv > 0, time, peak, before, beyond: @latest }
 }
 
 inline fn Detector.begin_side(edit self, now: Tick, coil_mv: Millivolts) {
@@ -98,6 +99,19 @@ fn zero_between(before: Reading, after: Reading) -> Time {
 
   share = before.mv * subticks / (before.mv + after.mv)
   before.at * (subticks - share) + after.at * share
+}
+
+// Whether the sensor followed the wave through zero, so that the crossing's time can be trusted.
+pub fn Crossing.is_smooth(self, longest: HalfPeriod, noise_mv: u16) -> Bool {
+  // A swing of eight times the noise is lost in it for a sixth of a half cycle at most.
+  samples = @beyond.at - @before.at
+  if samples - 1 > longest / 5 / subticks { return false }
+
+  // At zero, a sine is no more than 1.6 times as steep as on its whole way down from the peak. A
+  // sensor that was stuck comes back far more steeply.
+  step_mv = @before.mv + @beyond.mv - 2 * (Int(noise_mv) + 1)
+  step_mv.saturating_mul(@beyond.at - @peak.at)
+    <= samples.saturating_mul(3 * (@peak.mv + @beyond.mv))
 }
 
 // The height of the sine wave that passes through the readings, which shows how hard the weight is

@@ -27,7 +27,7 @@ test "a crossing is timed between samples, and across those lost in the noise" {
   expect first_crossing([-32_768, 32_767])?.is_rising == true
 }
 
-test "part of a sine wave gives its crossing and its height" {
+test "part of a sine wave gives a smooth crossing and its height" {
   height = each(200.0, -750.0, 30_000.0)
   zero = each(6.3, 10.5, 30.0, 65.9)
   samples = List<Millivolts>.filled_by(80, at => {
@@ -35,7 +35,7 @@ test "part of a sine wave gives its crossing and its height" {
   })
 
   crossing = first_crossing(samples) else panic("no crossing")
-  expect crossing.is_rising == (height > 0.0)
+  expect crossing.is_rising == (height > 0.0) and crossing.is_smooth(70 * 256, 4)
   expect (F64(crossing.time) / 256.0 - zero).abs() < 0.06
   expect 0.97 < F64(crossing.swing_mv(70 * 256)) / height.abs() < 1.01
 }

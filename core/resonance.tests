@@ -5,7 +5,7 @@ const at_200_hz = Motor { resonance_hz: 200 }
 
 fn crossing_after(at: Int, is_rising: Bool) -> Crossing {
   (peak, beyond) = (Reading { at, mv: 20 }, Reading { at: at + 1, mv: 20 })
-  Crossing { is_rising, time: at * subticks + subticks / 2, peak, beyond }
+  Crossing { is_rising, time: at * subticks + subticks / 2, peak, before: peak, beyond }
 }
 
 test "a half cycle moves the estimate halfway, unless the spring can't have made it" {

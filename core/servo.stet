@@ -196,10 +196,12 @@ fn Servo.follow(edit self, crossing: Crossing) {
 
   @swing = @swing_at(crossing)
 
-  // Braking shifts a crossing and noise blurs a faint one, so neither says much about the spring.
-  is_faint = @swing < 8 * Int(@detector.noise_mv)
-  if @push < 0 or is_faint { @resonance.lose_track() }
-  if not is_faint {
+  // Braking shifts a crossing, noise blurs a faint one and a failing sensor misplaces it, so none
+  // of those says much about the spring.
+  noise_mv = @detector.noise_mv
+  is_clear = @swing >= 8 * Int(noise_mv) and crossing.is_smooth(@resonance.longest, noise_mv)
+  if @push < 0 or not is_clear { @resonance.lose_track() }
+  if is_clear {
     @resonance.observe(crossing)
     @response.retune(@resonance.half_period)
   }

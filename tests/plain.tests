@@ -324,8 +324,9 @@ fn Servo.follow(edit self, crossing: Crossing) {
   @swing = @swing_at(crossing)
 
   is_faint = @swing < 8 * Int(@motor.noise_mv)
-  if @push < 0 or is_faint { @resonance.lose_track() }
-  if not is_faint { @resonance.observe(crossing) }
+  is_clear = not is_faint and crossing.is_smooth(@resonance.longest, @motor.noise_mv)
+  if @push < 0 or not is_clear { @resonance.lose_track() }
+  if is_clear { @resonance.observe(crossing) }
 
   was_one_hidden = @push > 0 and crossing.is_rising() == @is_forward
   @is_forward = crossing.is_rising()
@@ -407,6 +408,14 @@ fn Crossing.time(self) -> Int {
   latest = @lobe.latest
   share = latest.mv * subticks / (latest.mv + @beyond.mv)
   latest.at * (subticks - share) + @beyond.at * share
+}
+
+fn Crossing.is_smooth(self, longest: HalfPeriod, noise_mv: u16) -> Bool {
+  (peak, latest) = (@lobe.peak, @lobe.latest)
+  samples = i128(@beyond.at - latest.at)
+  step_mv = i128(latest.mv + @beyond.mv - 2 * (Int(noise_mv) + 1))
+  5 * (samples - 1) * subticks <= longest
+    and step_mv * (@beyond.at - peak.at) <= 3 * samples * (peak.mv + @beyond.mv)
 }
 
 fn Crossing.swing_mv(self, half_period: HalfPeriod) -> Int {
