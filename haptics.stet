@@ -102,21 +102,21 @@ pub fn Driver.new(motor: Motor, max_effects: Size = 16) -> Driver fails NoTimeTo
 // is returned here, and won't come from `next_report`.
 pub fn Driver.play(edit self, take effect: Effect) -> Report? {
   claim (result is none) == old (@held() < @mixer.capacity)
-  claim @mixer.is_after_adding(old @mixer, old effect, result)
+  claim @mixer.is_after_adding(old @mixer, old effect, result, @next_tick)
   claim every id: Int {
     @owed(id) + reports_on(result, id) == (old self).owed(id) + Int(id == old effect.id)
   }
 
   @servo.wake()
-  @mixer.add(effect)
+  @mixer.add(effect, @next_tick)
 }
 
 // Ends the effects with this id, if they haven't ended. They're still reported.
 pub fn Driver.cancel(edit self, id: Int) {
-  claim @mixer.is_after_canceling(old @mixer, id)
+  claim @mixer.is_after_canceling(old @mixer, id, @next_tick)
   claim every other: Int { @owed(other) == (old self).owed(other) }
 
-  @mixer.cancel(id)
+  @mixer.cancel(id, @next_tick)
 }
 
 // Hands over the report of an effect that has ended, if there is one.
@@ -161,7 +161,7 @@ pub inline fn Driver.step(edit self, now: Tick, coil_mv: Millivolts) -> Drive {
 
   // Effects only begin, end and lose time when a pulse is due, or after a stall.
   claim if (old self).is_stall(now) and @pick.at != now {
-    @mixer.is_after_stall(old @mixer, now) and @pick == old @pick
+    @mixer.is_after_stall(old @mixer, old @next_tick, now) and @pick == old @pick
   } else {
     @has_mixed_or_not(old self, now)
   }
@@ -207,7 +207,7 @@ pub inline fn Driver.step(edit self, now: Tick, coil_mv: Millivolts) -> Drive {
   if now == @next_tick { return @step_on(now, coil_mv) }
   @skip_to(now)
   proof if (old self).is_stall(now) and @servo.is_at_rest() {
-    stall_spares_silence(old @mixer, @mixer, now)
+    stall_spares_silence(old @mixer, @mixer, old @next_tick, now)
   }
 
   prove every since: Int {
@@ -330,7 +330,7 @@ fn Driver.skip_to(edit self, now: Tick) {
   @limiter.release(@next_tick)
   proof room_lasts(@limiter, @next_tick, now, @servo.pulse.until, @servo.pulse.peak_mv)
   if skipped * subticks > @servo.resonance.half_period / 10 {
-    @mixer.skip_to(now)
+    @mixer.skip(@next_tick, now)
     prove if (old @mixer).has_ended() { @mixer.has_ended() }
     @servo.start_over(now)
   }

@@ -86,19 +86,18 @@ pub spec fn Voice.after_mix(self, now: Int, is_outranked: Bool) -> Progress {
   }
 }
 
-// What becomes of it when the caller has stalled until now.
-pub spec fn Voice.after_stall(self, now: Int) -> Progress {
-  if @is_live(now) { @after_mix(now, true) } else { :ended(@outcome_if_stopped()) }
+// What becomes of it when the caller has stalled from one tick until now.
+pub spec fn Voice.after_stall(self, from: Int, now: Int) -> Progress {
+  if @is_live(now) { @after_mix(now, true) } else { :ended(@outcome_if_stopped(from)) }
 }
 
-// Its outcome if it's canceled, or has to make room.
-pub spec fn Voice.outcome_if_stopped(self) -> Outcome {
-  if @state is :ended(outcome) { return outcome }
-  if @state is :waiting { :dropped } else { :cut_short }
-}
-
-pub spec fn Voice.is_reported_by(self, report: Report) -> Bool {
-  report.id == @effect.id and report.outcome == @outcome_if_stopped()
+// Its outcome if it gets no samples from now on. That costs it nothing once its time is up.
+pub spec fn Voice.outcome_if_stopped(self, now: Int) -> Outcome {
+  match @progress() {
+    :waiting => :dropped
+    :playing(_, is_whole) => if is_whole and not @is_live(now) { :played } else { :cut_short }
+    :ended(outcome) => outcome
+  }
 }
 
 // This is the same effect as `earlier`, with the progress given.

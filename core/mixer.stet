@@ -25,16 +25,17 @@ pub fn Mixer.new(capacity: Size, sample_rate: SampleRate) -> Mixer {
   Mixer { voices: [], capacity, stopwatch: Stopwatch(sample_rate) }
 }
 
-// Adds an effect. If that's one too many, returns the report of the one that had to go.
-pub fn Mixer.add(edit self, take effect: Effect) -> Report? {
+// Adds an effect. If that's one too many, returns the report of the one that had to go. Here and in
+// `cancel`, `now` is the first sample that hasn't been played.
+pub fn Mixer.add(edit self, take effect: Effect, now: Size) -> Report? {
   claim (result is none) == old (@voices.size < @capacity)
-  claim @is_after_adding(old self, old effect, result)
+  claim @is_after_adding(old self, old effect, result, now)
   claim every id: Int {
     @owed(id) + reports_on(result, id) == (old self).owed(id) + Int(id == old effect.id)
   }
 
-  claim every now: Int {
-    if (old self).is_spent(now) and old effect.start_by < now { @is_spent(now) }
+  claim every tick: Int {
+    if (old self).is_spent(tick) and old effect.start_by < tick { @is_spent(tick) }
   }
 
   @review_at = 0
@@ -81,10 +82,10 @@ pub inline fn Mixer.next_report(edit self) -> Report? {
   @remove(@voices.find_where(voice => voice.has_ended()) else never)
 }
 
-pub fn Mixer.cancel(edit self, id: Int) {
-  claim @is_after_canceling(old self, id) and @ids() == (old self).ids()
-  claim every now: Int {
-    if (old self).is_spent(now) { @is_spent(now) }
+pub fn Mixer.cancel(edit self, id: Int, now: Size) {
+  claim @is_after_canceling(old self, id, now) and @ids() == (old self).ids()
+  claim every tick: Int {
+    if (old self).is_spent(tick) { @is_spent(tick) }
   }
 
   for edit voice in @voices {
@@ -96,8 +97,9 @@ pub fn Mixer.cancel(edit self, id: Int) {
 }
 
 // Accounts for a stretch of time, up to now, in which nothing could be played.
-pub fn Mixer.skip_to(edit self, now: Tick) {
-  claim @is_after_stall(old self, now)
+pub fn Mixer.skip(edit self, from: Size, now: Tick) {
+  proved require from <= now
+  claim @is_after_stall(old self, from, now)
   claim @ids() == (old self).ids() and @can_follow(old self, now)
   claim every tick: Int {
     if (old self).has_reached(tick) { @has_reached(tick) }

@@ -17,9 +17,9 @@ fn Mixer.reports(edit self) -> List<(Int, Outcome)> {
 
 test "a tap takes over from a stronger rumble, which then comes back" {
   var mixer = Mixer(8, rate)
-  expect mixer.add(buzz(1, 0, 0, 90, 100)) is none
+  expect mixer.add(buzz(1, 0, 0, 90, 100), 0) is none
   expect mixer.mix(0) == 90
-  expect mixer.add(buzz(2, 5, 20, 30, 10)) is none
+  expect mixer.add(buzz(2, 5, 20, 30, 10), 1) is none
   expect mixer.mix(10 * ms) == 30
   expect mixer.mix(20 * ms) == 90
   expect mixer.mix(100 * ms) is none
@@ -29,7 +29,7 @@ test "a tap takes over from a stronger rumble, which then comes back" {
 test "taps wait behind an alarm until they expire" {
   var mixer = Mixer(8, rate)
   for effect in [buzz(1, 0, 49, 100, 10), buzz(2, 0, 50, 70, 10), buzz(3, 9, 0, 40, 50)] {
-    expect mixer.add(effect) is none
+    expect mixer.add(effect, 0) is none
   }
 
   expect mixer.mix(0) == 40
@@ -40,17 +40,17 @@ test "taps wait behind an alarm until they expire" {
 
 test "a full mixer turns away an equal, and makes room for a higher priority" {
   var mixer = Mixer(1, rate)
-  expect mixer.add(buzz(1, 0, 9, 10, 10)) is none
+  expect mixer.add(buzz(1, 0, 9, 10, 10), 0) is none
   expect mixer.mix(0) == 10
-  expect mixer.add(buzz(2, 0, 9, 20, 10)) == Report { id: 2, outcome: :dropped }
-  expect mixer.add(buzz(3, 1, 9, 30, 10)) == Report { id: 1, outcome: :cut_short }
+  expect mixer.add(buzz(2, 0, 9, 20, 10), 1) == Report { id: 2, outcome: :dropped }
+  expect mixer.add(buzz(3, 1, 9, 30, 10), 1) == Report { id: 1, outcome: :cut_short }
   expect mixer.mix(1) == 30
 }
 
 // The model keeps a history of every effect, in milliseconds, and works out the rest from that.
 type Few = u8 where it <= 3
 data Wish { priority: Few, patience: Few, extra_ms: Few, strength: Strength }
-type Call = add(Wish) | mix(Few) | skip(Few) | cancel(Few) | collect
+type Call = add(Wish) | wait(Few) | mix(Few) | skip(Few) | cancel(Few) | collect
 
 data History {
   id: Int,
@@ -73,14 +73,16 @@ fn History.report(self) -> Report {
   Report { id: @id, outcome }
 }
 
-fn History.lose_time(edit self) {
-  if not @is_over and @began is not none { @lost_time = true }
+fn History.has_time_left(self, now: Int) -> Bool {
+  last = if @began is some(began) { began + @wish.extra_ms } else { @deadline }
+  not @is_over and now <= last
 }
 
-fn History.age(edit self, now: Int) {
-  last = if @began is some(began) { began + @wish.extra_ms } else { @deadline }
-  if now > last { @is_over = true }
+fn History.lose_time(edit self, now: Int) {
+  if @has_time_left(now) and @began is not none { @lost_time = true }
 }
+
+fn History.age(edit self, now: Int) { @is_over = not @has_time_left(now) }
 
 fn model_mix(edit held: List<History>, now: Int) -> Strength? {
   for edit history in held { history.age(now) }
@@ -90,17 +92,17 @@ fn model_mix(edit held: List<History>, now: Int) -> Strength? {
     if winners.any(winner => winner.id == history.id) {
       history.began = history.began else now
     } else {
-      history.lose_time()
+      history.lose_time(now)
     }
   }
 
   winners.map(winner => winner.wish.strength).max()
 }
 
-fn model_evict(edit held: List<History>) -> Report? {
-  index = try (held.find_where(history => history.is_over)
+fn model_evict(edit held: List<History>, now: Int) -> Report? {
+  index = try (held.find_where(history => not history.has_time_left(now))
     else held.find_min_by(history => (history.wish.priority, -history.id)))
-  held[index].lose_time()
+  held[index].lose_time(now)
   held.remove(index).report()
 }
 
@@ -112,27 +114,29 @@ test "the mixer agrees with a plain model" (capacity: Few, calls: [Call]) {
         id += 1
         deadline = now + wish.patience
         held.push(History { id, wish, deadline })
-        evicted = if held.size > capacity { model_evict(edit held) } else { none }
-        expect mixer.add(buzz(id, wish.priority, deadline, wish.strength, 1 + wish.extra_ms))
-          == evicted
+        evicted = if held.size > capacity { model_evict(edit held, now) } else { none }
+        effect = buzz(id, wish.priority, deadline, wish.strength, 1 + wish.extra_ms)
+        expect mixer.add(effect, now * ms) == evicted
       }
+      :wait(wait) => now += wait
       :mix(wait) => {
         now += wait
         expect mixer.mix(now * ms) == model_mix(edit held, now)
       }
       :skip(wait) => {
-        now += wait
-        mixer.skip_to(now * ms)
+        mixer.skip(now * ms, (now + wait) * ms)
         for edit history in held {
-          history.lose_time()
-          history.age(now)
+          history.lose_time(now)
+          history.age(now + wait)
         }
+
+        now += wait
       }
       :cancel(age) => {
-        mixer.cancel(id - age)
+        mixer.cancel(id - age, now * ms)
         for edit history in held {
           if history.id == id - age {
-            history.lose_time()
+            history.lose_time(now)
             history.is_over = true
           }
         }

@@ -68,21 +68,29 @@ pub spec fn Mixer.is_after_mix(self, earlier: Mixer, now: Int) -> Bool {
   }
 }
 
-pub spec fn Mixer.is_after_stall(self, earlier: Mixer, now: Int) -> Bool {
-  @voices.size == earlier.voices.size
-    and every i, voice in earlier.voices { @voices[i].continues(voice, voice.after_stall(now)) }
+pub spec fn Mixer.is_after_stall(self, earlier: Mixer, from: Int, now: Int) -> Bool {
+  @voices.size == earlier.voices.size and every i, voice in earlier.voices {
+    @voices[i].continues(voice, voice.after_stall(from, now))
+  }
 }
 
-// The effect waits last in line. If there's a report, it's true of the one effect that's gone, and
-// that one had either ended or was of the lowest priority.
-pub spec fn Mixer.is_after_adding(self, earlier: Mixer, effect: Effect, report: Report?) -> Bool {
+// The effect waits last in line. If there's a report, it's true of the one effect that's gone. A
+// live effect only goes if all the others are live too, and none has a lower priority.
+pub spec fn Mixer.is_after_adding(
+  self,
+  earlier: Mixer,
+  effect: Effect,
+  report: Report?,
+  now: Int,
+) -> Bool {
   all = earlier.voices + [Voice(effect, @stopwatch.sample_rate)]
   given = report else return @voices == all
   any i, gone in all {
     @voices == all.without(i)
-      and gone.is_reported_by(given)
-      and (gone.has_ended() or every voice in all {
-        not voice.has_ended() and voice.effect.priority >= gone.effect.priority
+      and given.id == gone.effect.id
+      and given.outcome == gone.outcome_if_stopped(now)
+      and (not gone.is_live(now) or every voice in all {
+        voice.is_live(now) and voice.effect.priority >= gone.effect.priority
       })
   }
 }
@@ -92,15 +100,17 @@ pub spec fn Mixer.is_after_reporting(self, earlier: Mixer, report: Report?) -> B
   given =
     report else return @voices == earlier.voices and @voices.all(voice => not voice.has_ended())
   any i, gone in earlier.voices {
-    @voices == earlier.voices.without(i) and gone.has_ended() and gone.is_reported_by(given)
+    @voices == earlier.voices.without(i)
+      and given.id == gone.effect.id
+      and gone.state == :ended(given.outcome)
   }
 }
 
-pub spec fn Mixer.is_after_canceling(self, earlier: Mixer, id: Int) -> Bool {
+pub spec fn Mixer.is_after_canceling(self, earlier: Mixer, id: Int, now: Int) -> Bool {
   @voices.size == earlier.voices.size and every i, voice in earlier.voices {
     @voices[i].continues(
       voice,
-      if voice.effect.id == id { :ended(voice.outcome_if_stopped()) } else { voice.progress() },
+      if voice.effect.id == id { :ended(voice.outcome_if_stopped(now)) } else { voice.progress() },
     )
   }
 }
@@ -123,8 +133,8 @@ spec fn is_top(voices: [Voice], priority: Int) -> Bool {
 }
 
 // If nothing was playing, a stall makes no difference to the mix that follows at once.
-pub proof fn stall_spares_silence(before: Mixer, stalled: Mixer, now: Int) {
-  require before.is_silent() and stalled.is_after_stall(before, now)
+pub proof fn stall_spares_silence(before: Mixer, stalled: Mixer, from: Int, now: Int) {
+  require before.is_silent() and stalled.is_after_stall(before, from, now)
   require stalled.stopwatch == before.stopwatch
   claim every mixed: Mixer {
     if mixed.is_after_mix(stalled, now) { mixed.is_after_mix(before, now) }
