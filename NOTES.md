@@ -9,8 +9,9 @@
   take for ever, plus a reserve for overdrive, and the caller gives both.
 - **When does a click expire?** Here the caller gives each effect the last sample at which it may
   begin. One that begins in time may finish after that.
-- **Should an expired click make room for itself?** Here it does, since `play` isn't told the time.
-  In a full driver, one of high priority can cut a live effect short, and then be dropped.
+- **Should `play` be told the time?** Here it goes by the last `step`. So in a full driver, a click
+  that expired during a sleep or a stall, or that will before the next pulse, can still push out an
+  effect of lower priority, and then be dropped.
 - **What if the caller stalls in mid-pulse?** A drive is for one sample, and the heat budget counts
   skipped samples as floating. An amplifier that holds its last voltage needs its own watchdog.
 
@@ -29,9 +30,9 @@
   rounded to half cycles (3 ms at 170 Hz). A resting motor starts on the next sample.
 - An effect that hasn't begun waits behind higher priorities until it expires, and is then dropped.
 - A rest within an effect still holds the motor against lower priorities.
-- A canceled effect is dropped if it hadn't begun, and cut short if it had.
-- A full driver gives up an unread report first, and otherwise the newest effect of the lowest
-  priority, which may be the one just given.
+- A canceled effect is dropped if it hadn't begun, and cut short if it had begun and has time left.
+- A full driver first gives up an effect that has ended, expired or had all its time, and otherwise
+  the newest of the lowest priority. Either may be the one just given.
 - Effects may share an id. Each gets its own report, and `cancel` ends them all.
 - A hot coil gets weaker pulses, and the effect still counts as played. The last quarter of the
   reserve is kept for braking. A new driver takes the coil to be cool.
@@ -40,5 +41,5 @@
 - With no crossings, the driver plays and brakes by its last estimate. A spike on the sensor can
   pass for a crossing, but the estimate stays within `drift_percent` of `resonance_hz`.
 - Braking ends at about 3% of full strength, or three rise times after the last effect.
-- Skipping more than a twentieth of a cycle marks the playing effects as cut short. They keep to
-  their own clocks, and play whatever is left.
+- Skipping more than a twentieth of a cycle cuts short the playing effects that have time left.
+  They keep to their own clocks, and play whatever is left.

@@ -83,8 +83,8 @@ own `stet prove` checks again that nothing panics, which takes about half a minu
   had to make room. It says `:played` if the effect began and its envelope's time passed without its
   being outranked at a pulse, stalled, canceled or pushed out. Otherwise it says `:cut_short`.
 - An effect that has a new driver to itself, with no samples skipped, is played.
-- `play` only gives an effect up when the driver is full, and then one that has ended, or else one
-  of the lowest priority.
+- `play` only gives an effect up when the driver is full. It picks one that has ended, expired or had
+  all its time, going by the last `step`, or else one of the lowest priority.
 
 **What's sent is what the winning effect asks for.**
 - No effect begins after its `start_by`.

@@ -124,7 +124,7 @@ pub fn Driver.next_report(edit self) -> Report? {
   claim @mixer.is_after_reporting(old @mixer, result)
   claim every id: Int { @owed(id) + reports_on(result, id) == (old self).owed(id) }
 
-  @mixer.next_report()
+  @mixer.next_report(@next_tick)
 }
 
 // Takes the coil's voltage at the start of sample `now`, and returns the drive for that one sample.

@@ -128,10 +128,7 @@ pub fn Voice.due_at(self) -> Int {
 
 // Ends the effect if that's due.
 pub fn Voice.catch_up(edit self, now: Tick) {
-  if now < @due_at() { return }
-
-  is_whole = @state is :playing(playback) and playback.is_whole
-  if is_whole { @state = :ended(:played) } else { @stop() }
+  if now >= @due_at() { @stop(now) }
 }
 
 // Returns the strength of an effect that's playing, and isn't due to end.
@@ -163,15 +160,15 @@ pub fn Voice.interrupt(edit self) {
   if edit @state is :playing(playback) { playback.is_whole = false }
 }
 
-// What would be said of the effect if it went no further.
-pub fn Voice.report(self) -> Report {
+// What would be said of the effect if it got no samples from now on.
+pub fn Voice.report(self, now: Size) -> Report {
   outcome: Outcome = match @state {
     :waiting => :dropped
-    :playing(_) => :cut_short
+    :playing(playback) => if playback.is_whole and now >= @due_at() { :played } else { :cut_short }
     :ended(final) => final
   }
 
   Report { id: @effect.id, outcome }
 }
 
-pub fn Voice.stop(edit self) { @state = :ended(@report().outcome) }
+pub fn Voice.stop(edit self, now: Size) { @state = :ended(@report(now).outcome) }

@@ -15,7 +15,7 @@ test "an effect that starts on its deadline is played from its beginning to its 
   voice.catch_up(579)
   expect voice.advance(579, Stopwatch(rate)) == 1
   voice.catch_up(each(580, 1 << 52))
-  expect voice.has_ended() and voice.report() == Report { id: 7, outcome: :played }
+  expect voice.has_ended() and voice.report(580) == Report { id: 7, outcome: :played }
 }
 
 test "an effect that is one sample late is dropped" {
@@ -39,7 +39,7 @@ test "stopping drops a waiting effect, cuts a playing one short, and leaves a pl
   (steps, outcome) = each((0, Outcome.dropped), (1, Outcome.cut_short), (2, Outcome.played))
   var voice = fade(0)
   if steps >= 1 { voice.start(0) }
-  if steps >= 2 { voice.catch_up(80) }
-  voice.stop()
+  if steps >= 2 and each(false, true) { voice.catch_up(80) }
+  voice.stop(if steps >= 2 { 80 } else { 79 })
   expect voice.state == :ended(outcome)
 }

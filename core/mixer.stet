@@ -1,4 +1,7 @@
 // Merges competing effects into one strength, and holds each until its report is handed over.
+//
+// An effect's time can run out between two mixes, so each call takes `now`, which is the first
+// sample that hasn't been played.
 
 part mixer_terms
 
@@ -25,8 +28,7 @@ pub fn Mixer.new(capacity: Size, sample_rate: SampleRate) -> Mixer {
   Mixer { voices: [], capacity, stopwatch: Stopwatch(sample_rate) }
 }
 
-// Adds an effect. If that's one too many, returns the report of the one that had to go. Here and in
-// `cancel`, `now` is the first sample that hasn't been played.
+// Adds an effect. If that's one too many, returns the report of the one that had to go.
 pub fn Mixer.add(edit self, take effect: Effect, now: Size) -> Report? {
   claim (result is none) == old (@voices.size < @capacity)
   claim @is_after_adding(old self, old effect, result, now)
@@ -41,28 +43,28 @@ pub fn Mixer.add(edit self, take effect: Effect, now: Size) -> Report? {
   @review_at = 0
   @voices.push(Voice(effect, @stopwatch.sample_rate))
   if @voices.size <= @capacity { return none }
-  @remove(least_needed(@voices))
+  @remove(least_needed(@voices, now), now)
 }
 
-fn Mixer.remove(edit self, index: Size) -> Report {
+fn Mixer.remove(edit self, index: Size, now: Size) -> Report {
   proved require index < @voices.size and (@review_at == 0 or @voices[index].has_ended())
 
   voice = @voices.remove(index)
   @ended -= Int(voice.has_ended())
-  voice.report()
+  voice.report(now)
 }
 
-// Finds an effect that has ended, or else the newest of those with the lowest priority.
-fn least_needed(voices: [Voice]) -> Size {
+// Finds an effect that has no time left, or else the newest of those with the lowest priority.
+fn least_needed(voices: [Voice], now: Size) -> Size {
   require not voices.is_empty()
   claim result < voices.size
-  claim voices[result].has_ended() or every voice in voices {
-    not voice.has_ended() and voice.effect.priority >= voices[result].effect.priority
+  claim not voices[result].is_live(now) or every voice in voices {
+    voice.is_live(now) and voice.effect.priority >= voices[result].effect.priority
   }
 
   var lowest = 0
   for index, voice in voices {
-    if voice.has_ended() { return index }
+    if voice.has_ended() or now >= voice.due_at() { return index }
     if voice.effect.priority <= voices[lowest].effect.priority { lowest = index }
   }
 
@@ -70,16 +72,16 @@ fn least_needed(voices: [Voice]) -> Size {
 }
 
 // Forgets an effect that has ended, and returns its report.
-pub inline fn Mixer.next_report(edit self) -> Report? {
+pub inline fn Mixer.next_report(edit self, now: Size) -> Report? {
   claim @is_after_reporting(old self, result)
   claim (result is not none) == (old @voices).any(voice => voice.has_ended())
   claim every id: Int { @owed(id) + reports_on(result, id) == (old self).owed(id) }
-  claim every now: Int {
-    if (old self).is_spent(now) { @is_spent(now) }
+  claim every tick: Int {
+    if (old self).is_spent(tick) { @is_spent(tick) }
   }
 
   if @ended == 0 { return none }
-  @remove(@voices.find_where(voice => voice.has_ended()) else never)
+  @remove(@voices.find_where(voice => voice.has_ended()) else never, now)
 }
 
 pub fn Mixer.cancel(edit self, id: Int, now: Size) {
@@ -89,7 +91,7 @@ pub fn Mixer.cancel(edit self, id: Int, now: Size) {
   }
 
   for edit voice in @voices {
-    if voice.effect.id == id { voice.stop() }
+    if voice.effect.id == id { voice.stop(now) }
   }
 
   @ended = @voices.count(voice => voice.has_ended())
@@ -105,11 +107,14 @@ pub fn Mixer.skip(edit self, from: Size, now: Tick) {
     if (old self).has_reached(tick) { @has_reached(tick) }
   }
 
-  for edit voice in @voices { voice.interrupt() }
+  for edit voice in @voices {
+    if from < voice.due_at() { voice.interrupt() }
+  }
+
   prove every i, voice in old @voices {
     @voices[i].continues(
       voice,
-      if voice.state is :playing(playback) {
+      if voice.state is :playing(playback) and voice.is_live(from) {
         :playing(playback.started_at, false)
       } else {
         voice.progress()

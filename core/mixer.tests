@@ -9,9 +9,9 @@ fn buzz(id: Int, priority: u8, start_by_ms: Int, strength: Strength, length_ms: 
   Effect { id, priority, start_by: start_by_ms * ms, envelope: [segment] }
 }
 
-fn Mixer.reports(edit self) -> List<(Int, Outcome)> {
+fn Mixer.reports(edit self, now: Size) -> List<(Int, Outcome)> {
   var reports = List<(Int, Outcome)>()
-  while @next_report() is some(report) { reports.push((report.id, report.outcome)) }
+  while @next_report(now) is some(report) { reports.push((report.id, report.outcome)) }
   reports
 }
 
@@ -23,7 +23,7 @@ test "a tap takes over from a stronger rumble, which then comes back" {
   expect mixer.mix(10 * ms) == 30
   expect mixer.mix(20 * ms) == 90
   expect mixer.mix(100 * ms) is none
-  expect mixer.reports() == [(1, :cut_short), (2, :played)]
+  expect mixer.reports(100 * ms) == [(1, :cut_short), (2, :played)]
 }
 
 test "taps wait behind an alarm until they expire" {
@@ -35,7 +35,7 @@ test "taps wait behind an alarm until they expire" {
   expect mixer.mix(0) == 40
   expect mixer.mix(50 * ms) == 70
   expect mixer.mix(60 * ms) is none
-  expect mixer.reports() == [(1, :dropped), (2, :played), (3, :played)]
+  expect mixer.reports(60 * ms) == [(1, :dropped), (2, :played), (3, :played)]
 }
 
 test "a full mixer turns away an equal, and makes room for a higher priority" {
@@ -143,7 +143,8 @@ test "the mixer agrees with a plain model" (capacity: Few, calls: [Call]) {
       }
       :collect => {
         ended = held.filter(history => history.is_over)
-        expect mixer.reports() == ended.map(history => (history.id, history.report().outcome))
+        expect mixer.reports(now * ms)
+          == ended.map(history => (history.id, history.report().outcome))
         held.retain(history => not history.is_over)
       }
     }

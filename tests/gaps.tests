@@ -24,7 +24,7 @@ test "after a stall, nothing is left of a click, of its brake or of one that wai
   var rig = Rig()
   rig.buzz(1)
   for _ in 0..each(1..450) { rig.step() }
-  had_finished = not rig.reports.is_empty()
+  had_finished = rig.now >= rig.samples(10)
   rig.buzz(2)
   stalled_at = rig.now
   rig.skip(rig.samples(200))

@@ -25,10 +25,10 @@ pub fn Driver.new(motor: Motor, max_effects: Size = 16) -> Driver fails NoTimeTo
 
 pub fn Driver.play(edit self, take effect: Effect) -> Report? {
   @servo.wake()
-  @mixer.add(effect)
+  @mixer.add(effect, @next_tick)
 }
 
-pub fn Driver.cancel(edit self, id: Int) { @mixer.cancel(id) }
+pub fn Driver.cancel(edit self, id: Int) { @mixer.cancel(id, @next_tick) }
 
 pub fn Driver.next_report(edit self) -> Report? { @mixer.next_report() }
 
@@ -48,7 +48,7 @@ fn Driver.skip_to(edit self, now: Tick) {
   skipped = now - @next_tick
   @limiter.cool(skipped)
   if skipped * subticks > @servo.resonance.half_period / 10 {
-    @mixer.skip_to(now)
+    @mixer.skip(@next_tick, now)
     @servo.start_over(now)
   }
 }
@@ -65,10 +65,15 @@ fn Mixer.new(capacity: Size, sample_rate: SampleRate) -> Mixer {
   Mixer { voices: [], capacity, sample_rate }
 }
 
-fn Mixer.add(edit self, take effect: Effect) -> Report? {
+fn Mixer.add(edit self, take effect: Effect, now: Int) -> Report? {
   @voices.push(Voice(effect))
   if @voices.size <= @capacity { return none }
-  @voices.remove(least_needed(@voices)).report()
+
+  var caught_up = copy @voices
+  for edit voice in caught_up { voice.catch_up(now, @sample_rate) }
+  index = least_needed(caught_up)
+  _ = @voices.remove(index)
+  caught_up[index].report()
 }
 
 fn least_needed(voices: [Voice]) -> Size {
@@ -88,13 +93,17 @@ fn Mixer.next_report(edit self) -> Report? {
   @voices.remove(index).report()
 }
 
-fn Mixer.cancel(edit self, id: Int) {
+fn Mixer.cancel(edit self, id: Int, now: Int) {
   for edit voice in @voices {
-    if voice.effect.id == id { voice.stop() }
+    if voice.effect.id == id {
+      voice.catch_up(now, @sample_rate)
+      voice.stop()
+    }
   }
 }
 
-fn Mixer.skip_to(edit self, now: Tick) {
+fn Mixer.skip(edit self, from: Int, now: Tick) {
+  @catch_up(from)
   for edit voice in @voices { voice.interrupt() }
   @catch_up(now)
 }
@@ -146,7 +155,7 @@ fn Voice.new(take effect: Effect) -> Voice { Voice { effect, state: :waiting } }
 
 fn Voice.has_ended(self) -> Bool { @state is :ended(_) }
 
-fn Voice.catch_up(edit self, now: Tick, sample_rate: SampleRate) {
+fn Voice.catch_up(edit self, now: Int, sample_rate: SampleRate) {
   if @state is :waiting and now > @effect.start_by { @state = :ended(:dropped) }
 
   if edit @state is :playing(playback) {
@@ -159,7 +168,7 @@ fn Voice.catch_up(edit self, now: Tick, sample_rate: SampleRate) {
   }
 }
 
-fn microseconds(samples: Tick, sample_rate: SampleRate) -> Microseconds {
+fn microseconds(samples: Int, sample_rate: SampleRate) -> Microseconds {
   samples / sample_rate * 1_000_000 + samples % sample_rate * 1_000_000 / sample_rate
 }
 
