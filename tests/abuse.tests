@@ -2,7 +2,7 @@
 
 import haptics { Driver, Effect, Millivolts, Motor, NoTimeToListen, Strength, hold }
 import random
-import ../simulator { Phone }
+import ../simulator { Phone, Physics }
 import ./rig as rigs { Rig, rate }
 
 test "with a dead or stuck sensor, the estimate stays put and clicks still play and stop" {
@@ -70,6 +70,16 @@ test "a sensor that reads nonsense can't keep the motor buzzing" (seed: u64) {
   rig.buzz(2, ms: 60)
   rig.run(60)
   expect rig.frequency_error() < 0.01
+}
+
+test "nor can it buzz through a rest" {
+  var rig = Rig(Phone(rate, Physics { sensor_noise_mv: each(6, 3000) }))
+  rig.play(Effect { id: 1, start_by: 0, envelope: [hold(100, 10), hold(0, 1000), hold(100, 10)] })
+  rig.run(1000)
+  expect rig.sent[rig.samples(80)..].all(mv => mv == 0) and rig.vibration() < 1.0
+
+  rig.run(20)
+  expect rig.sent[rig.samples(1000)..].any(mv => mv != 0)
 }
 
 // Tries every stretch of samples: the hottest that ends here starts at the lowest running total.
