@@ -64,6 +64,7 @@ pub unique type Driver {
   claim @servo.resonance.longest == half_period_at(@motor, -@motor.drift_percent)
   claim @servo.response.full_drive_mv == @motor.full_drive_mv
   claim @servo.response.full_emf_mv == @motor.full_emf_mv
+  claim @servo.longest_brake == 3 * @motor.rise_ms * @motor.sample_rate / 1000
   claim @mixer.stopwatch.sample_rate == @motor.sample_rate
   claim @limiter.max_mv == @motor.max_mv
   claim @limiter.cooling == @motor.continuous_mv * @motor.continuous_mv
@@ -72,6 +73,7 @@ pub unique type Driver {
   // No part is ahead of the driver's time.
   claim @limiter.has_reached(@next_tick) and @mixer.has_reached(@next_tick)
   claim @servo.detector.has_reached(@next_tick) and @pick.at < @next_tick
+  claim @last_played() <= @next_tick
   // A pulse that's under way is the one that was picked, and the limiter will pass all of it.
   claim @servo.pulse.until < max(@next_tick, 1) or @is_pulse_for_pick()
   claim @limiter.held.until <= max(@next_tick, @servo.pulse.until)
@@ -193,6 +195,11 @@ pub inline fn Driver.step(edit self, now: Tick, coil_mv: Millivolts) -> Drive {
   claim if @pushing_since() is some(since) {
     if since == now { (old self).has_a_winner(now) } else { (old self).pushing_since() == since }
   }
+
+  // With no winner, even braking soon ends.
+  claim sent == 0 or now < @last_played() + @servo.longest_brake + @slowest_half_cycle()
+  claim @last_played() == old @last_played()
+    or (@last_played() == now and (old self).has_a_winner(now))
 
   // Nothing that has expired is played.
   claim @mixer.can_follow(old @mixer, now)

@@ -221,3 +221,29 @@ pub fn pushes_only_for_a_winner(edit driver: Driver, calls: [Call]) -> ProofOnly
 
   proof_only(is_kept)
 }
+
+// Whatever the sensor says and the driver believes, the coil gets nothing once three rise times and
+// half a cycle have passed with no effect that wants the motor to move. That includes a rest.
+pub fn falls_silent_without_a_winner(edit driver: Driver, calls: [Call]) -> ProofOnly<Bool> {
+  spec motor = old driver.motor
+  spec patience = 3 * motor.rise_ms * motor.sample_rate / 1000 + (old driver).slowest_half_cycle()
+
+  claim result
+
+  spec var won_at: Int = driver.next_tick
+  spec var is_kept = true
+  for call in calls {
+    invariant is_kept and driver.last_played() <= won_at <= driver.next_tick
+
+    :step(now, coil_mv) = call else {
+      _ = make(edit driver, call)
+      continue
+    }
+
+    spec won_at = if driver.has_a_winner(now) { now } else { won_at }
+    mv = driver.step(now, coil_mv).millivolts()
+    spec is_kept = is_kept and (mv == 0 or now - won_at < patience)
+  }
+
+  proof_only(is_kept)
+}

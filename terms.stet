@@ -79,6 +79,8 @@ internal spec fn Driver.pushing_since(self) -> Int? {
   }
 }
 
+internal spec fn Driver.last_played(self) -> Int { @servo.last_played }
+
 // In subticks, when the spring is some percent quicker than its datasheet says.
 spec fn half_period_at(motor: Motor, percent: Int) -> Int {
   motor.sample_rate * subticks / (2 * motor.resonance_hz) * 100 / max(100 + percent, 1)

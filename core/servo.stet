@@ -16,7 +16,7 @@ pub type Stage = asleep | woken | awaiting_crossing | awaiting_pulse
 
 pub type Servo {
   settle_samples: u16,
-  longest_brake: u32,  // In samples.
+  pub readonly longest_brake: u32,  // In samples.
   pub readonly resonance: Resonance,
   pub readonly response: Response,
   pub readonly detector: Detector,
@@ -28,7 +28,7 @@ pub type Servo {
   next_start: Time = 0,     // When the next pulse is due.
   is_forward: Bool = true,  // Which way the weight is moving in this half cycle.
   swing: Swing = 0,
-  last_played: Tick = 0,
+  pub readonly last_played: Tick = 0,  // When a pulse was last due that was to move the weight.
 }
   claim if @stage is :asleep | :woken { @swing == 0 and @pulse == Pulse.silent() }
   claim if @stage is :asleep | :woken { @resonance.previous is none }
@@ -38,6 +38,7 @@ pub type Servo {
   claim @stage is not :awaiting_crossing or @pulse.until == 0 or @pulse.until <= @wait_until
   claim @settle_samples >= 1
   claim @next_start <= last_start + @resonance.longest
+  claim @pulse.until <= @last_played + @longest_brake + @resonance.longest / subticks
 
 pub fn Servo.new(motor: Motor) -> Servo {
   resonance = Resonance(motor)
@@ -128,6 +129,7 @@ pub fn Servo.begin_pulse(edit self, now: Tick, strength: Strength?, limiter: Lim
   proved require @has_time_to_listen() and @is_pulse_due(now)
   claim @is_on_course(now, now + 1) and @stage is not :woken
   claim if @stage is :asleep { strength is none }
+  claim @last_played == if (strength else 0) > 0 { now } else { old @last_played }
   claim if (old self).is_at_rest() and strength is none { @stage is :asleep }
   claim @timed_side() == 0 or @timed_side() == (old self).timed_side()
   claim limiter.can_weaken(@wanted_push(strength), @as_push(@pulse.peak_mv))
