@@ -40,6 +40,7 @@
   Sticking for a few samples looks like noise, and can move the estimate by a few percent.
 - With no crossings, the driver plays and brakes by its last estimate. A spike on the sensor can
   pass for a crossing, but the estimate stays within `drift_percent` of `resonance_hz`.
-- Braking ends at about 3% of full strength, or three rise times after the last effect.
+- Braking ends at about 3% of full strength, or three rise times into a rest or after the last
+  effect. A stall counts toward that time, so a long one can leave the weight to ring down.
 - Skipping more than a twentieth of a cycle cuts short the playing effects that have time left.
   They keep to their own clocks, and play whatever is left.

@@ -95,6 +95,8 @@ own `stet prove` checks again that nothing panics, which takes about half a minu
   weaken a pulse, but not reverse it, or take it below `continuous_mv` (or `max_mv`, if that's less).
 - So however busy the driver is, it only pushes within a slow half cycle of a sample at which some
   effect had the right to. A resting driver that has only expired effects sends nothing at all.
+- Three rise times after that, it has stopped braking too. So even a broken sensor can't make the
+  motor buzz through a rest.
 
 A pulse is sized, and counts as a push or a brake, by the driver's own belief about how the weight
 is moving. That this belief is right is only tested, as are the pulse's timing and sloped edges.
@@ -115,7 +117,7 @@ crossing leaves the estimate alone is only tested.
 ## What's only tested
 - How it feels, on the simulator: sharp clicks from -20 to 85 °C at any grip, the resonance found to
   1%, and envelopes followed. It has never run on a real motor.
-- That the estimate does move, and by the right amount, that braking ends and the driver goes idle,
+- That the estimate does move, and by the right amount, that the driver goes idle,
   and recovery from broken sensors and from stalls.
 - That an expired, outranked or weaker click changes no sample that's sent, if the driver has room.
 - Which of the lowest effects a full driver gives up, and the order of the reports.

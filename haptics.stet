@@ -275,7 +275,7 @@ inline fn Driver.drive(edit self, now: Tick) -> Drive {
 fn Driver.turn(edit self, now: Tick, coil_mv: Millivolts) {
   proved require @next_tick == now + 1 and @limiter.counted_to <= now and @mixer.has_reached(now)
   proved require @servo.detector.has_reached(now) and @pick.at < now
-  proved require @servo.pulse.until <= now
+  proved require @servo.pulse.until <= now and @last_played() <= now
 
   claim @servo.has_listened(old @servo, now, coil_mv) and @servo.has_noted(old @servo, now, coil_mv)
   claim @is_ready_to_send(now)
@@ -302,7 +302,7 @@ fn Driver.turn(edit self, now: Tick, coil_mv: Millivolts) {
 
 inline fn Driver.begin_pulse(edit self, now: Tick) {
   proved require @next_tick == now + 1 and @limiter.counted_to <= now and @mixer.has_reached(now)
-  proved require @servo.is_pulse_due(now)
+  proved require @servo.is_pulse_due(now) and @last_played() <= now
 
   claim @pick.at == now and @has_mixed_or_not(old self, now)
   claim @is_pulse_for_pick() and @is_ready_to_send(now)

@@ -126,7 +126,7 @@ pub fn Servo.is_pulse_due(self, now: Tick) -> Bool {
 // Begins the pulse that's due. With no strength to play, it brakes, and then sleeps.
 pub fn Servo.begin_pulse(edit self, now: Tick, strength: Strength?, limiter: Limiter) {
   proved require limiter.held.until <= limiter.counted_to == now
-  proved require @has_time_to_listen() and @is_pulse_due(now)
+  proved require @has_time_to_listen() and @is_pulse_due(now) and @last_played <= now
   claim @is_on_course(now, now + 1) and @stage is not :woken
   claim if @stage is :asleep { strength is none }
   claim @last_played == if (strength else 0) > 0 { now } else { old @last_played }
@@ -136,10 +136,11 @@ pub fn Servo.begin_pulse(edit self, now: Tick, strength: Strength?, limiter: Lim
   claim limiter.has_room(now, @pulse.until, @pulse.peak_mv)
   claim @pulse.until == 0 or now < @pulse.until <= now + @resonance.half_period / subticks
 
+  if (strength else 0) > 0 { @last_played = now }
+  if @has_braked_too_long(now) { @swing = 0 }
+
   is_still = @swing <= @response.full_emf_mv / 32
-  if strength is not none {
-    @last_played = now
-  } else if is_still or @has_braked_too_long(now) {
+  if strength is none and is_still {
     @sleep()
     return
   }
@@ -177,6 +178,8 @@ fn Servo.pulse_samples(self) -> PulseSamples {
 // Sets up a pulse and the pause after it. With no push, the whole half cycle is a pause.
 fn Servo.schedule(edit self, start: Time, push: Push) {
   proved require start <= last_start
+  proved require push == 0
+    or (@has_time_to_listen() and first_tick(start) <= @last_played + @longest_brake)
 
   @push = push
   @next_start = start + @resonance.half_period

@@ -287,10 +287,11 @@ fn Servo.is_pulse_due(self, now: Tick) -> Bool {
 fn Servo.millivolts(self, now: Tick) -> Millivolts { @pulse.millivolts(now) }
 
 fn Servo.begin_pulse(edit self, now: Tick, strength: Strength?, limiter: Limiter) {
+  if strength is some(level) and level > 0 { @last_played = now }
+  if @has_braked_too_long(now) { @swing = 0 }
+
   is_still = @swing <= @motor.full_emf_mv / 32
-  if strength is not none {
-    @last_played = now
-  } else if is_still or @has_braked_too_long(now) {
+  if strength is none and is_still {
     @sleep()
     return
   }
