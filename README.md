@@ -39,7 +39,7 @@ fn main() {
 |-|-|
 | `Driver(motor, max_effects: 16)` | Makes a driver. [core/motor.stet](core/motor.stet) explains the figures, which you must set for a real motor. It fails if they leave no time to hear a crossing. |
 | `hold(strength, ms)`, `ramp(from, to, ms)` | Make the segments of an envelope. A strength is from 0 to 100. |
-| `play(effect)` | Queues an effect. If the driver is full, it returns the report of the effect that had to go. A busy motor can take a cycle to begin, so set `start_by` at least that far ahead. |
+| `play(effect)` | Queues an effect. If the driver is full, it returns the report of the effect that had to go. A busy motor usually begins it within a cycle. If it can't hear a crossing, as under a faint effect, it can take five slow half cycles (20 ms by default), so set `start_by` that far ahead. |
 | `step(now, coil_mv)` | Returns `:apply(mv)` or `:float`, for that one sample only. `now` counts samples, and must rise with each call. |
 | `next_report()` | Hands over an effect that has ended, as `:played`, `:cut_short` or `:dropped`. |
 | `cancel(id)` | Ends an effect early. |

@@ -106,6 +106,19 @@ test "a busy motor starts a click within a cycle" {
   expect rig.reports == [(1, :played), (2, :played)] and rig.vibration() < 5.0
 }
 
+// A faint swing's crossings are lost in the noise, and the driver waits for them.
+test "under a faint effect, it can take longer" {
+  (celsius, grip) = each((25.0, 0.0), (-20.0, 1.0))
+  var rig = Rig(Phone(rate, celsius: celsius))
+  rig.phone.grip = grip
+  rig.buzz(1, ms: 1000, strength: each(1, 2, 5, 10))
+  for _ in 0..1 + 11 * each(0..100) { rig.step() }
+  start_by = rig.now + rig.samples(10)
+  rig.play(Effect { id: 2, priority: 1, start_by, envelope: [hold(100, 10)] })
+  rig.run(30)
+  expect rig.reports == [(2, :played)]
+}
+
 test "a minute-long pattern stays in tune as it warms the coil" {
   var rig = Rig()
   rig.play(Effect {
