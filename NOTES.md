@@ -12,6 +12,12 @@
 - **Should `play` be told the time?** Here it goes by the last `step`. So in a full driver, a click
   that expired during a sleep or a stall, or that will before the next pulse, can still push out an
   effect of lower priority, and then be dropped.
+- **What should become of a segment that's shorter than a half cycle?** Here an envelope is read at
+  the start of each pulse, so `[ramp(0, 100, 1), hold(100, 1)]` sends nothing and is reported as
+  played. A pulse could instead take the envelope's mean or peak, which would change every ramp.
+- **Should a spike on the sensor be filtered out?** Here one on the wrong side of zero, early in a
+  pause, passes for a crossing, and can move the estimate by 8% for a few half cycles. Waiting for
+  a second reading would stop that, but low sample rates have few readings to spare.
 - **What if the caller stalls in mid-pulse?** A drive is for one sample, and the heat budget counts
   skipped samples as floating. An amplifier that holds its last voltage needs its own watchdog.
 
@@ -38,9 +44,10 @@
   reserve is kept for braking. A new driver takes the coil to be cool.
 - A crossing isn't timed if the voltage jumps across zero, as it does from a sensor that was stuck.
   Sticking for a few samples looks like noise, and can move the estimate by a few percent.
-- With no crossings, the driver plays and brakes by its last estimate. A spike on the sensor can
-  pass for a crossing, but the estimate stays within `drift_percent` of `resonance_hz`.
+- With no crossings, the driver plays and brakes by its last estimate.
+- A spring that's further than `drift_percent` from `resonance_hz` isn't found, and nothing says so.
 - Braking ends at about 3% of full strength, or three rise times into a rest or after the last
   effect. A stall counts toward that time, so a long one can leave the weight to ring down.
 - Skipping more than a twentieth of a cycle cuts short the playing effects that have time left.
   They keep to their own clocks, and play whatever is left.
+- Shorter skips only weaken an effect, however many there are, and it still counts as played.

@@ -95,11 +95,12 @@ own `stet prove` checks again that nothing panics, which takes about half a minu
   weaken a pulse, but not reverse it, or take it below `continuous_mv` (or `max_mv`, if that's less).
 - So however busy the driver is, it only pushes within a slow half cycle of a sample at which some
   effect had the right to. A resting driver that has only expired effects sends nothing at all.
-- Three rise times after that, it has stopped braking too. So even a broken sensor can't make the
-  motor buzz through a rest.
+- Three times `rise_ms` after that, it has stopped braking too, even in a rest and whatever the
+  sensor says.
 
 A pulse is sized, and counts as a push or a brake, by the driver's own belief about how the weight
 is moving. That this belief is right is only tested, as are the pulse's timing and sloped edges.
+An envelope is only read once a pulse, so `:played` doesn't say that a shorter segment was felt.
 
 **A missing crossing leaves the estimate alone.**
 - The estimate only moves at a crossing that's heard: the voltage is clear of the noise on both
@@ -121,7 +122,8 @@ crossing leaves the estimate alone is only tested.
   and recovery from broken sensors and from stalls.
 - That an expired, outranked or weaker click changes no sample that's sent, if the driver has room.
 - Which of the lowest effects a full driver gives up, and the order of the reports.
-- The pulse's shape, against a plain version.
+- The pulse's shape, against a plain version, and that the coil floats in between. The claims count
+  `:apply(0)` as sending nothing too.
 - That every drive, report and estimate is exactly that of the untuned driver in
   [tests/plain.tests](tests/plain.tests), on the busy phone and for random motors and calls.
 
