@@ -1,6 +1,7 @@
 // Broken sensors, endless effects and callers that do anything.
 
 import haptics { Driver, Effect, Millivolts, Motor, NoTimeToListen, Strength, hold }
+import math { pi }
 import random
 import ../simulator { Phone, Physics }
 import ./rig as rigs { Rig, rate }
@@ -116,7 +117,13 @@ test "a storm of clicks gets weaker but stays sharp, and the coil stays cool" {
   expect rig.vibration() > 90.0
 }
 
-type Call = play(u8, Strength, u8) | cancel(u8) | sense(Millivolts, u8) | swing(i16, u8) | skip(u8)
+type Call =
+  | play(u8, Strength, u8)
+  | cancel(u8)
+  | sense(Millivolts, u8)
+  | swing(i16, u8)
+  | sine(u8, u8)
+  | skip(u8)
 
 fn abuse(motor: Motor, max_effects: Size, calls: [Call]) {
   var driver = Driver(motor, max_effects) catch NoTimeToListen(_) { return }
@@ -135,6 +142,11 @@ fn abuse(motor: Motor, max_effects: Size, calls: [Call]) {
       }
       :swing(mv, half_cycle) => for at in 0..1000 {
         coil_mv = if at / (Int(half_cycle) + 1) % 2 == 0 { Int(mv) } else { -1 - Int(mv) }
+        sent.push(driver.step(sent.size, coil_mv).millivolts())
+      }
+      :sine(height, half_cycle) => for at in 0..1000 {
+        wave = (pi * F64(at) / (F64(half_cycle) + 1.0)).sin()
+        coil_mv: Millivolts = (100.0 * F64(height) * wave).to_int() else panic("a sine is finite")
         sent.push(driver.step(sent.size, coil_mv).millivolts())
       }
       :skip(samples) => sent.grow_by(samples, 0)
