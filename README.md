@@ -83,8 +83,8 @@ own `stet prove` checks again that nothing panics, which takes about half a minu
   had to make room. It says `:played` if the effect began and its envelope's time passed without its
   being outranked at a pulse, stalled, canceled or pushed out. Otherwise it says `:cut_short`.
 - An effect that has a new driver to itself, with no samples skipped, is played.
-- `play` only gives an effect up when the driver is full. It picks one that has ended, expired or had
-  all its time, going by the last `step`, or else one of the lowest priority.
+- `play` only gives an effect up when the driver is full. It picks one that has ended, expired or
+  had all its time, going by the last `step`, or else one of the lowest priority.
 
 **What's sent is what the winning effect asks for.**
 - No effect begins after its `start_by`.
@@ -95,8 +95,8 @@ own `stet prove` checks again that nothing panics, which takes about half a minu
   weaken a pulse, but not reverse it, or take it below `continuous_mv` (or `max_mv`, if that's less).
 - So however busy the driver is, it only pushes within a slow half cycle of a sample at which some
   effect had the right to. A resting driver that has only expired effects sends nothing at all.
-- Three times `rise_ms` after that, it has stopped braking too, even in a rest and whatever the
-  sensor says.
+- Once no effect has asked for any strength for three times `rise_ms` and a slow half cycle, it has
+  stopped braking too, even in a rest and whatever the sensor says.
 
 A pulse is sized, and counts as a push or a brake, by the driver's own belief about how the weight
 is moving. That this belief is right is only tested, as are the pulse's timing and sloped edges.
@@ -118,8 +118,8 @@ crossing leaves the estimate alone is only tested.
 ## What's only tested
 - How it feels, on the simulator: sharp clicks from -20 to 85 °C at any grip, the resonance found to
   1%, and envelopes followed. It has never run on a real motor.
-- That the estimate does move, and by the right amount, that the driver goes idle,
-  and recovery from broken sensors and from stalls.
+- That the estimate does move, and by the right amount, that the driver goes idle, and recovery
+  from broken sensors and from stalls.
 - That an expired, outranked or weaker click changes no sample that's sent, if the driver has room.
 - Which of the lowest effects a full driver gives up, and the order of the reports.
 - The pulse's shape, against a plain version, and that the coil floats in between. The claims count
