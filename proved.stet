@@ -1,6 +1,6 @@
 // The package's rules, as claims about any series of calls. Users can't import this file.
 
-import ./core/envelope { length_in_samples }
+import ./core/envelope { length_in_samples, strength_at }
 import ./haptics { Driver, Effect, Millivolts, Motor, Report, Tick }
 
 pub type Call = play(Effect) | cancel(Int) | next_report | step(Tick, Millivolts)
@@ -130,6 +130,61 @@ pub fn plays_a_lone_effect(motor: Motor, effect: Effect, readings: [Millivolts])
   }
 
   driver.next_report()
+}
+
+// An effect is only reported as played if, for any sample of its envelope, the last pulse up to
+// that sample or the first after it was sized for at least the strength there. So no peak is passed
+// over, wherever the pulses fall, and a pulse for one tick can't stand in for a later one.
+pub fn passes_over_no_peak(
+  edit driver: Driver,
+  effect: Effect,
+  sample: Tick,
+  calls: [Call],
+) -> ProofOnly<Bool> {
+  spec rate = old driver.motor.sample_rate
+  spec wanted = strength_at(effect.envelope, sample * 1_000_000 / rate)
+
+  proved require driver.owed(effect.id) == 0
+  proved require sample < length_in_samples(effect.envelope, driver.motor.sample_rate)
+  claim result
+
+  spec var began = 0
+  spec var sized_for = 0
+  first_report = driver.play(effect)
+  spec var is_kept = not says_played(first_report, effect.id)
+  for call in calls {
+    invariant is_kept and driver.is_doing_justice(effect, began, sample, sized_for)
+
+    match call {
+      :play(other) => if other.id != effect.id {
+        report = driver.play(other)
+        spec is_kept = is_kept and (sized_for >= wanted or not says_played(report, effect.id))
+      }
+      :next_report => {
+        report = driver.next_report()
+        spec is_kept = is_kept and (sized_for >= wanted or not says_played(report, effect.id))
+      }
+      :cancel(id) => driver.cancel(id)
+      :step(now, coil_mv) => {
+        spec began = if driver.is_waiting(effect.id) { now } else { began }
+        spec pulse_before = driver.picked_at()
+        _ = driver.step(now, coil_mv)
+        spec sized_for = if driver.picked_at() != now or pulse_before > began + sample {
+          sized_for
+        } else if now <= began + sample {
+          driver.picked_strength()
+        } else {
+          max(sized_for, driver.picked_strength())
+        }
+      }
+    }
+  }
+
+  proof_only(is_kept)
+}
+
+spec fn says_played(report: Report?, id: Int) -> Bool {
+  report is some(given) and given.id == id and given.outcome is :played
 }
 
 spec fn times(ids: [Int], id: Int) -> Int { ids.count(other => other == id) }

@@ -21,6 +21,10 @@ pub spec fn Driver.has_nothing_to_play(self, now: Int) -> Bool {
 // The latest sample at which a pulse was due, and the strength that it was to play.
 data Pick { at: Int, strength: Strength? }
 
+internal spec fn Driver.picked_at(self) -> Int { @pick.at }
+
+internal spec fn Driver.picked_strength(self) -> Int { @pick.strength else 0 }
+
 // A step at this time comes after more than a twentieth of a cycle was skipped.
 internal spec fn Driver.is_stall(self, now: Int) -> Bool {
   (now - @next_tick) * subticks > @servo.resonance.half_period / 10
@@ -121,6 +125,43 @@ internal spec fn Driver.is_due_by(self, id: Int, tick: Int) -> Bool {
 
 internal spec fn Driver.has_ended(self, id: Int) -> Bool {
   every voice in @mixer.voices { voice.effect.id != id or voice.has_ended() }
+}
+
+internal spec fn Driver.is_waiting(self, id: Int) -> Bool {
+  any voice in @mixer.voices { voice.effect.id == id and voice.state is :waiting }
+}
+
+// No other effect has this one's id. If it can still be reported as played, `sized_for` is enough
+// for one sample of its envelope, or for the latest pulse's sample if that came first.
+internal spec fn Driver.is_doing_justice(
+  self,
+  effect: Effect,
+  began: Int,
+  sample: Int,
+  sized_for: Int,
+) -> Bool {
+  rate = @motor.sample_rate
+  voices = @mixer.voices
+  (every i, one in voices {
+    every j, other in voices {
+      i == j or one.effect.id != effect.id or other.effect.id != effect.id
+    }
+  })
+    and every voice in voices {
+      voice.effect.id != effect.id
+        or (voice.effect == effect and match voice.progress() {
+          :playing(started_at, is_whole) => started_at == began
+            and (not is_whole
+              or (began <= @pick.at
+                and sized_for >= strength_at(
+                  effect.envelope,
+                  min(sample, @pick.at - began) * 1_000_000 / rate,
+                )))
+          :ended(:played) => began + sample < @next_tick
+            and sized_for >= strength_at(effect.envelope, sample * 1_000_000 / rate)
+          else => true
+        })
+    }
 }
 
 internal spec fn Driver.held(self) -> Int { @mixer.voices.size }
