@@ -67,7 +67,7 @@ proof fn stays_ready(driver: Driver, from: Int, to: Int) {
 // it.
 internal spec fn Driver.has_a_winner(self, now: Int) -> Bool {
   any voice in @mixer.voices {
-    @mixer.gives_motor_to(voice, now) and voice.asks_for(now, @motor.sample_rate) > 0
+    @mixer.gives_motor_to(voice, now) and voice.asks_for(now) > 0
   }
 }
 

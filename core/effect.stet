@@ -3,7 +3,7 @@
 import ./envelope { Envelope, Playhead, Strength, samples_in }
 import ./envelope { is_within_envelope, length_in_samples, strength_at }
 import ./stopwatch { Stopwatch }
-import ./units { SampleRate, Tick, Span, never_tick }
+import ./units { Tick, Span, never_tick }
 
 pub data Effect {
   id: Int,           // The caller's name for the effect, which comes back in its report.
@@ -22,26 +22,26 @@ pub data Playback { started_at: Tick, playhead: Playhead, is_whole: Bool }
 pub type State = waiting | playing(Playback) | ended(Outcome)
 
 // An effect that the driver holds, from when it's given until it's reported.
-pub type Voice { pub readonly effect: Effect, pub readonly state: State, samples: Span }
-  claim @samples >= 1
+pub type Voice {
+  pub readonly effect: Effect,
+  pub readonly state: State,
+  pub readonly stopwatch: Stopwatch,
+  samples: Span,
+}
+  claim @samples >= 1 and @samples == length_in_samples(@effect.envelope, @stopwatch.sample_rate)
   claim if @state is :playing(playback) {
     playback.started_at <= @effect.start_by and playback.playhead.is_in(@effect.envelope)
   }
 
-pub fn Voice.new(take effect: Effect, sample_rate: SampleRate) -> Voice {
+pub fn Voice.new(take effect: Effect, stopwatch: Stopwatch) -> Voice {
   claim never panics
-  claim result.effect == old effect and result.state is :waiting and result.is_timed_at(sample_rate)
+  claim result.effect == old effect and result.state is :waiting and result.stopwatch == stopwatch
 
-  samples = samples_in(effect.envelope, sample_rate)
-  Voice { effect, state: :waiting, samples }
+  samples = samples_in(effect.envelope, stopwatch.sample_rate)
+  Voice { effect, state: :waiting, stopwatch, samples }
 }
 
 pub fn Voice.has_ended(self) -> Bool { @state is :ended(_) }
-
-// The effect's length in samples is that of its envelope.
-pub spec fn Voice.is_timed_at(self, sample_rate: Int) -> Bool {
-  @samples == length_in_samples(@effect.envelope, sample_rate)
-}
 
 // If the effect is playing, it began no later than this tick.
 pub spec fn Voice.has_reached(self, tick: Int) -> Bool {
@@ -58,9 +58,9 @@ pub spec fn Voice.is_live(self, now: Int) -> Bool {
 }
 
 // The strength that the effect asks for. One that's waiting would begin now.
-pub spec fn Voice.asks_for(self, now: Int, sample_rate: SampleRate) -> Int {
+pub spec fn Voice.asks_for(self, now: Int) -> Int {
   samples = if @state is :playing(playback) { now - playback.started_at } else { 0 }
-  strength_at(@effect.envelope, samples * 1_000_000 / sample_rate)
+  strength_at(@effect.envelope, samples * 1_000_000 / @stopwatch.sample_rate)
 }
 
 // A State without its playhead: when the effect began, and whether it has had all of its time.
@@ -102,7 +102,10 @@ pub spec fn Voice.outcome_if_stopped(self, now: Int) -> Outcome {
 
 // This is the same effect as `earlier`, with the progress given.
 pub spec fn Voice.continues(self, earlier: Voice, progress: Progress) -> Bool {
-  @effect == earlier.effect and @samples == earlier.samples and @progress() == progress
+  @effect == earlier.effect
+    and @stopwatch == earlier.stopwatch
+    and @samples == earlier.samples
+    and @progress() == progress
 }
 
 // The effect never began, and now it never may.
@@ -132,15 +135,15 @@ pub fn Voice.catch_up(edit self, now: Tick) {
 }
 
 // Returns the strength of an effect that's playing, and isn't due to end.
-pub inline fn Voice.advance(edit self, now: Tick, stopwatch: Stopwatch) -> Strength? {
-  proved require @is_timed_at(stopwatch.sample_rate) and @has_reached(now) and now < @due_at()
+pub inline fn Voice.advance(edit self, now: Tick) -> Strength? {
+  proved require @has_reached(now) and now < @due_at()
   claim @continues(old self, (old self).progress())
   claim (result is not none) == (@state is :playing(_))
-  claim if result is some(strength) { strength == @asks_for(now, stopwatch.sample_rate) }
+  claim if result is some(strength) { strength == @asks_for(now) }
 
   if edit @state is :playing(playback) {
-    proof is_within_envelope(@effect.envelope, stopwatch.sample_rate, now - playback.started_at)
-    elapsed = stopwatch.microseconds(now - playback.started_at)
+    proof is_within_envelope(@effect.envelope, @stopwatch.sample_rate, now - playback.started_at)
+    elapsed = @stopwatch.microseconds(now - playback.started_at)
     strength = playback.playhead.seek(@effect.envelope, elapsed) else never
     return strength
   }

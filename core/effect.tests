@@ -4,16 +4,17 @@ const rate = 8000
 
 // This lasts for 80 samples.
 fn fade(start_by: Tick) -> Voice {
-  Voice(Effect { id: 7, start_by, envelope: [Segment { from: 100, to: 0, ms: 10 }] }, rate)
+  envelope = [Segment { from: 100, to: 0, ms: 10 }]
+  Voice(Effect { id: 7, start_by, envelope }, Stopwatch(rate))
 }
 
 test "an effect that starts on its deadline is played from its beginning to its end" {
   var voice = fade(500)
   voice.catch_up(500)
   voice.start(500)
-  expect voice.advance(500, Stopwatch(rate)) == 100
+  expect voice.advance(500) == 100
   voice.catch_up(579)
-  expect voice.advance(579, Stopwatch(rate)) == 1
+  expect voice.advance(579) == 1
   voice.catch_up(each(580, 1 << 52))
   expect voice.has_ended() and voice.report(580) == Report { id: 7, outcome: :played }
 }

@@ -21,7 +21,7 @@ pub type Mixer {
   top: u8 = 0,
 }
   claim @ended == @voices.count(voice => voice.has_ended())
-  claim every voice in @voices { voice.is_timed_at(@stopwatch.sample_rate) }
+  claim every voice in @voices { voice.stopwatch == @stopwatch }
   claim @review_at == 0 or is_settled(@voices, @top, @review_at)
 
 pub fn Mixer.new(capacity: Size, sample_rate: SampleRate) -> Mixer {
@@ -41,7 +41,7 @@ pub fn Mixer.add(edit self, take effect: Effect, now: Size) -> Report? {
   }
 
   @review_at = 0
-  @voices.push(Voice(effect, @stopwatch.sample_rate))
+  @voices.push(Voice(effect, @stopwatch))
   if @voices.size <= @capacity { return none }
   @remove(least_needed(@voices, now), now)
 }
@@ -141,12 +141,10 @@ pub inline fn Mixer.mix(edit self, now: Tick) -> Strength? {
   }
 
   prove every i, voice in (old self).voices {
-    not voice.is_live(now)
-      or @voices[i].asks_for(now, @stopwatch.sample_rate)
-        == voice.asks_for(now, @stopwatch.sample_rate)
+    not voice.is_live(now) or @voices[i].asks_for(now) == voice.asks_for(now)
   }
 
-  strongest(edit @voices, @top, now, @stopwatch)
+  strongest(edit @voices, @top, now)
 }
 
 fn Mixer.review(edit self, now: Tick) {
@@ -200,14 +198,11 @@ fn give_motor_to(edit voices: [Voice], priority: u8, now: Tick) -> Int {
   due_at
 }
 
-fn strongest(edit voices: [Voice], priority: u8, now: Tick, stopwatch: Stopwatch) -> Strength? {
-  proved require every voice in voices {
-    voice.is_timed_at(stopwatch.sample_rate) and voice.has_reached(now) and now < voice.due_at()
-  }
-
+fn strongest(edit voices: [Voice], priority: u8, now: Tick) -> Strength? {
+  proved require every voice in voices { voice.has_reached(now) and now < voice.due_at() }
   claim every voice in old voices {
     if voice.effect.priority == priority and voice.state is :playing(_) {
-      result is some(strength) and voice.asks_for(now, stopwatch.sample_rate) <= strength
+      result is some(strength) and voice.asks_for(now) <= strength
     }
   }
 
@@ -215,7 +210,7 @@ fn strongest(edit voices: [Voice], priority: u8, now: Tick, stopwatch: Stopwatch
     any voice in old voices {
       voice.effect.priority == priority
         and voice.state is :playing(_)
-        and voice.asks_for(now, stopwatch.sample_rate) == strength
+        and voice.asks_for(now) == strength
     }
   }
 
@@ -223,7 +218,7 @@ fn strongest(edit voices: [Voice], priority: u8, now: Tick, stopwatch: Stopwatch
 
   var found = -1
   for edit voice in voices {
-    if voice.effect.priority == priority and voice.advance(now, stopwatch) is some(strength) {
+    if voice.effect.priority == priority and voice.advance(now) is some(strength) {
       found = max(found, strength)
     }
   }

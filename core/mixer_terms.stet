@@ -52,13 +52,10 @@ pub spec fn Mixer.gives_motor_to(self, voice: Voice, now: Int) -> Bool {
 
 // The strength is that of the strongest live effect that nothing outranks, or none if none is live.
 pub spec fn Mixer.calls_for(self, strength: Strength?, now: Int) -> Bool {
-  rate = @stopwatch.sample_rate
   felt = strength else return every voice in @voices { not voice.is_live(now) }
-  (any voice in @voices {
-    @gives_motor_to(voice, now) and voice.asks_for(now, rate) == felt
-  })
+  (any voice in @voices { @gives_motor_to(voice, now) and voice.asks_for(now) == felt })
     and every voice in @voices {
-      not @gives_motor_to(voice, now) or voice.asks_for(now, rate) <= felt
+      not @gives_motor_to(voice, now) or voice.asks_for(now) <= felt
     }
 }
 
@@ -83,7 +80,7 @@ pub spec fn Mixer.is_after_adding(
   report: Report?,
   now: Int,
 ) -> Bool {
-  all = earlier.voices + [Voice(effect, @stopwatch.sample_rate)]
+  all = earlier.voices + [Voice(effect, @stopwatch)]
   given = report else return @voices == all
   any i, gone in all {
     @voices == all.without(i)
@@ -135,7 +132,6 @@ spec fn is_top(voices: [Voice], priority: Int) -> Bool {
 // If nothing was playing, a stall makes no difference to the mix that follows at once.
 pub proof fn stall_spares_silence(before: Mixer, stalled: Mixer, from: Int, now: Int) {
   require before.is_silent() and stalled.is_after_stall(before, from, now)
-  require stalled.stopwatch == before.stopwatch
   claim every mixed: Mixer {
     if mixed.is_after_mix(stalled, now) { mixed.is_after_mix(before, now) }
   }
