@@ -45,3 +45,51 @@ test "an envelope is over at the first sample that's past its end" (
     expect (playhead.seek(envelope, elapsed) is none) == is_over
   }
 }
+
+test "a peak between two pulses goes to the second, unless the first stood as high" {
+  // At 8 samples a millisecond, the ramp's tip is at sample 23, and the tick takes samples 32
+  // to 39.
+  envelope = [
+    Segment { from: 20, to: 20, ms: 2 },
+    Segment { from: 0, to: 80, ms: 1 },
+    Segment { from: 10, to: 10, ms: 1 },
+    Segment { from: 60, to: 60, ms: 1 },
+  ]
+
+  (from, to, strength) = each(
+    (0, 15, 20),
+    (0, 16, 0),
+    (0, 22, 60),
+    (0, 24, 70),
+    (22, 24, 70),
+    (23, 24, 10),
+    (22, 40, 70),
+    (23, 40, 0),
+    (31, 40, 60),
+    (32, 40, 0),
+    (31, 1 << 52, 60),
+    (40, 40, 0),
+  )
+
+  var playhead = Playhead()
+  expect playhead.sweep(envelope, Stopwatch(8000), from, to) == strength
+}
+
+test "a sweep agrees with reading every sample" (
+  parts: [(Strength, Strength, ShortMs)],
+  rate: SampleRate,
+  gaps: [u8],
+) {
+  envelope = parts.map(((from, to, ms)) => Segment { from, to, ms })
+  var playhead = Playhead(), reader = Playhead(), from = 0
+  for gap in gaps {
+    read = List.filled_by(Int(gap) + 1, at => {
+      reader.seek(envelope, (from + at) * 1_000_000 / rate) else 0
+    })
+
+    highest = read.max() else 0
+    expected = if highest > read[0] { highest } else { read[gap] }
+    expect playhead.sweep(envelope, Stopwatch(rate), from, from + gap) == expected
+    from += gap
+  }
+}

@@ -1,7 +1,7 @@
 // Turns a count of samples into microseconds, by multiplying instead of dividing.
 
 import ./envelope { Microseconds }
-import ./units { SampleRate, Tick }
+import ./units { SampleRate }
 
 // The period is less than 2^-56 microseconds too long. Until the product of the samples and the
 // rate reaches 2^56, that can't carry the time over a whole microsecond. Any rate is under 2^18.
@@ -18,9 +18,16 @@ pub fn Stopwatch.new(sample_rate: SampleRate) -> Stopwatch {
 }
 
 // Rounds down.
-pub inline fn Stopwatch.microseconds(self, samples: Tick) -> Microseconds {
+pub inline fn Stopwatch.microseconds(self, samples: Size) -> Microseconds {
   claim result == samples * 1_000_000 / @sample_rate
 
   if samples < exact_samples { return Int(u64(samples << 8).mul_high(@period)) }
   samples / @sample_rate * 1_000_000 + samples % @sample_rate * 1_000_000 / @sample_rate
+}
+
+// The first sample at which this much time has passed.
+pub fn Stopwatch.first_sample(self, elapsed: Microseconds) -> Int {
+  claim (result - 1) * 1_000_000 < elapsed * @sample_rate <= result * 1_000_000
+
+  elapsed / 1_000_000 * @sample_rate + (elapsed % 1_000_000 * @sample_rate).ceil_div(1_000_000)
 }
