@@ -12,9 +12,6 @@
 - **Should `play` be told the time?** Here it goes by the last `step`. So in a full driver, a click
   that expired during a sleep or a stall, or that will before the next pulse, can still push out an
   effect of lower priority, and then be dropped.
-- **What should become of a segment that's shorter than a half cycle?** Here an envelope is read at
-  the start of each pulse, so `[ramp(0, 100, 1), hold(100, 1)]` sends nothing and is reported as
-  played. A pulse could instead take the envelope's mean or peak, which would change every ramp.
 - **Should a spike on the sensor be filtered out?** Here one on the wrong side of zero, early in a
   pause, passes for a crossing, and can move the estimate by 8% for a few half cycles. Waiting for
   a second reading would stop that, but low sample rates have few readings to spare.
@@ -30,10 +27,16 @@
 6. An effect is never felt over one of higher priority.
 7. A click stops sharply, however warm the phone is and however it is held.
 8. No valid series of calls panics.
+9. If an effect is reported as played, then for each peak of its envelope a pulse was sized for at
+   least that strength, before the coil's limits.
+10. Making up a peak never begins an expired effect, and never plays an effect over one of higher
+    priority.
 
 ## Other rules
 - Effects begin, change strength, give way and end only at the start of a pulse, so their times are
   rounded to half cycles (3 ms at 170 Hz). A resting motor starts on the next sample.
+- An effect that's owed a peak when its time is up ends at the start of the pulse that makes it up.
+  A cancel or a stall during that pulse doesn't change its report.
 - An effect that hasn't begun waits behind higher priorities until it expires, and is then dropped.
 - A rest within an effect still holds the motor against lower priorities.
 - A canceled effect is dropped if it hadn't begun, and cut short if it had begun and has time left.

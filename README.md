@@ -49,16 +49,32 @@ fn main() {
 `stet build demo/main.stet -o tmp/demo && tmp/demo` draws a click, follows the resonance through heat
 and grip, and lets effects compete.
 
+## Short ticks
+A pulse comes once in a half cycle (3 ms by default), and an effect asks it for the envelope as it
+stands. But no peak is passed over. If since the pulse before, the envelope rose above where it
+stood at both pulses, the effect asks for the highest strength that it reached. That goes by whole
+samples, and an envelope stands at 0 after its end.
+
+- **A tick that's shorter than a half cycle gets one pulse, so it's weaker than a longer tap:**
+  about 44% on the default motor. Ticks that come between the same two pulses share one, and a short
+  rest may be passed over.
+- A peak at an effect's very end competes for the next pulse, at the effect's priority. Until then
+  the effect counts as having time left, so it's cut short if it's canceled, stalled, outranked or
+  pushed out.
+- A peak is only owed if the effect has the motor at both pulses, with no stall between. What's lost
+  to a higher priority, a stall or a cancel is never made up.
+
 ## Speed
 Most samples take a few integer comparisons, inlined into your loop, and those on a pulse's edges
 take two multiplications too. Mixing and dividing happen once in a half cycle, and the effects are
-only ranked again when one comes, goes or expires. `play` adds up the envelope's length.
+only ranked again when one comes, goes or expires. A peak is only looked for when an envelope
+has moved on to another segment or ended. `play` adds up the envelope's length.
 
 `stet build bench/main.stet -o tmp/bench && tmp/bench` replays ten busy minutes of a phone 30 times.
 On a shared 2 GHz Xeon that took 1.5 s, or about 3.4 ns a sample. bench/odd.stet times a single tap,
 broken sensors, lost samples and 500 effects at once.
 
-A driver takes about 440 bytes, and 2 KB more to hold sixteen effects, besides their envelopes.
+A driver takes about 440 bytes, and 120 more for each effect that it holds, besides its envelope.
 
 ## What's proved
 These hold for any motor, sensor readings and series of calls ([proved.stet](proved.stet), and the
@@ -80,27 +96,31 @@ own `stet prove` checks again that nothing panics, which takes about half a minu
   effect's length, or of when you gave it if that's later. This is proved for an effect whose id is
   its own. An idle driver holds no effect that hasn't ended.
 - It says `:dropped` if the effect never began, which only happens if it expired, was canceled or
-  had to make room. It says `:played` if the effect began and its envelope's time passed without its
-  being outranked at a pulse, stalled, canceled or pushed out. Otherwise it says `:cut_short`.
+  had to make room. It says `:played` if the effect began and its envelope's time passed, and any
+  last peak had its pulse, without its being outranked at a pulse, stalled, canceled or pushed out.
+  Otherwise it says `:cut_short`.
+- If it says `:played`, then for every sample of the envelope, the pulse before or the pulse after
+  was sized for at least the strength there, before the coil's limits. This too is proved for an
+  effect whose id is its own.
 - An effect that has a new driver to itself, with no samples skipped, is played.
 - `play` only gives an effect up when the driver is full. It picks one that has ended, expired or
-  had all its time, going by the last `step`, or else one of the lowest priority.
+  had all its time and is owed no peak, going by the last `step`, or else one of the lowest
+  priority.
 
 **What's sent is what the winning effect asks for.**
 - No effect begins after its `start_by`.
 - Each pulse is sized for the strongest of the effects that nothing outranks, as its envelope stands
-  at that sample. Effects that have expired or ended don't count. With none left, or in a rest, the
-  pulse is a brake or nothing.
+  at that sample or at the peak that it's owed. Effects that have expired or ended don't count. With
+  none left, or in a rest with no peak owed, the pulse is a brake or nothing.
 - `step` sends each sample of that pulse and nothing else, until a stall. The coil's limits may
   weaken a pulse, but not reverse it, or take it below `continuous_mv` (or `max_mv`, if that's less).
 - So however busy the driver is, it only pushes within a slow half cycle of a sample at which some
   effect had the right to. A resting driver that has only expired effects sends nothing at all.
-- Once no effect has asked for any strength for three times `rise_ms` and a slow half cycle, it has
-  stopped braking too, even in a rest and whatever the sensor says.
+- Once no effect has asked for any strength, or been owed a peak, for three times `rise_ms` and a
+  slow half cycle, it has stopped braking too, even in a rest and whatever the sensor says.
 
 A pulse is sized, and counts as a push or a brake, by the driver's own belief about how the weight
 is moving. That this belief is right is only tested, as are the pulse's timing and sloped edges.
-An envelope is only read once a pulse, so `:played` doesn't say that a shorter segment was felt.
 
 **A missing crossing leaves the estimate alone.**
 - The estimate only moves at a crossing that's heard: the voltage is clear of the noise on both
@@ -117,7 +137,7 @@ crossing leaves the estimate alone is only tested.
 
 ## What's only tested
 - How it feels, on the simulator: sharp clicks from -20 to 85 °C at any grip, the resonance found to
-  1%, and envelopes followed. It has never run on a real motor.
+  1%, envelopes followed, and the strength of a short tick. It has never run on a real motor.
 - That the estimate does move, and by the right amount, that the driver goes idle, and recovery
   from broken sensors and from stalls.
 - That an expired, outranked or weaker click changes no sample that's sent, if the driver has room.

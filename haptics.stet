@@ -8,8 +8,8 @@ must not panic
 
 part terms
 
-import ./core/effect as effects
-import ./core/envelope { length_in_samples, strength_at }
+import ./core/effect as effects { Voice }
+import ./core/envelope { length_in_samples, strength_at_sample }
 import ./core/limiter { Limiter, room_for_a_sample, room_lasts }
 import ./core/mixer { Mixer, reports_on, stall_spares_silence }
 import ./core/motor as motors

@@ -1,7 +1,8 @@
 // The package's rules, as claims about any series of calls. Users can't import this file.
 
 import ./core/envelope { length_in_samples, strength_at }
-import ./haptics { Driver, Effect, Millivolts, Motor, Report, Tick }
+import ./haptics { Driver, Effect, Millivolts, Motor, Report, Tick, Watch }
+import ./haptics { is_played_out, step_keeps_up }
 
 pub type Call = play(Effect) | cancel(Int) | next_report | step(Tick, Millivolts)
 
@@ -123,7 +124,10 @@ pub fn plays_a_lone_effect(motor: Motor, effect: Effect, readings: [Millivolts])
     invariant driver.next_tick == now
     invariant (driver.holds_only(effect, :ended(:played)) and now > length)
       or (driver.is_on_course(length)
-        and driver.holds_only(effect, if now == 0 { :waiting } else { :playing(0, true) }))
+        and driver.holds_only(
+          effect,
+          if now == 0 { :waiting } else { :playing(0, true, driver.picked_at()) },
+        ))
     invariant now > 0 or driver.is_at_rest()
 
     _ = driver.step(now, coil_mv)
@@ -148,34 +152,32 @@ pub fn passes_over_no_peak(
   proved require sample < length_in_samples(effect.envelope, driver.motor.sample_rate)
   claim result
 
-  spec var began = 0
-  spec var sized_for = 0
+  spec var watch = Watch { effect, sample, began: 0, sized_for: 0 }
   first_report = driver.play(effect)
   spec var is_kept = not says_played(first_report, effect.id)
   for call in calls {
-    invariant is_kept and driver.is_doing_justice(effect, began, sample, sized_for)
+    invariant is_kept
+    invariant watch.effect == effect and watch.sample == sample
+    invariant driver.owed(effect.id) <= 1
+    invariant driver.keeps_up_with(watch)
 
+    proof is_played_out(driver, watch)
+    spec is_felt = watch.sized_for >= wanted
     match call {
       :play(other) => if other.id != effect.id {
         report = driver.play(other)
-        spec is_kept = is_kept and (sized_for >= wanted or not says_played(report, effect.id))
+        spec is_kept = is_kept and (is_felt or not says_played(report, effect.id))
       }
       :next_report => {
         report = driver.next_report()
-        spec is_kept = is_kept and (sized_for >= wanted or not says_played(report, effect.id))
+        spec is_kept = is_kept and (is_felt or not says_played(report, effect.id))
       }
       :cancel(id) => driver.cancel(id)
       :step(now, coil_mv) => {
-        spec began = if driver.is_waiting(effect.id) { now } else { began }
-        spec pulse_before = driver.picked_at()
+        spec before = driver
         _ = driver.step(now, coil_mv)
-        spec sized_for = if driver.picked_at() != now or pulse_before > began + sample {
-          sized_for
-        } else if now <= began + sample {
-          driver.picked_strength()
-        } else {
-          max(sized_for, driver.picked_strength())
-        }
+        proof step_keeps_up(before, driver, now, watch)
+        spec watch = watch.after_step(before, driver, now)
       }
     }
   }

@@ -1,7 +1,7 @@
 // The life of one effect: it waits, may play, and ends with an outcome.
 
 import ./envelope { Envelope, Playhead, Strength, samples_in }
-import ./envelope { is_within_envelope, length_in_samples, strength_at }
+import ./envelope { highest_between, length_in_samples, strength_at_sample, strength_for_pulse }
 import ./stopwatch { Stopwatch }
 import ./units { Tick, Span, never_tick }
 
@@ -17,7 +17,12 @@ pub type Outcome = played | cut_short | dropped
 
 pub data Report { id: Int, outcome: Outcome }
 
-pub data Playback { started_at: Tick, playhead: Playhead, is_whole: Bool }
+pub data Playback {
+  started_at: Tick,
+  playhead: Playhead,
+  is_whole: Bool,
+  last_pulse: Tick?,  // The latest pulse, if it had the motor then and no stall has come since.
+}
 
 pub type State = waiting | playing(Playback) | ended(Outcome)
 
@@ -33,6 +38,11 @@ pub type Voice {
     playback.started_at <= @effect.start_by and playback.playhead.is_in(@effect.envelope)
   }
 
+  claim if @state is :playing(playback) and playback.last_pulse is some(pulse) {
+    playback.started_at <= pulse
+      and playback.playhead.has_reached(@stopwatch.sample_rate, pulse - playback.started_at)
+  }
+
 pub fn Voice.new(take effect: Effect, stopwatch: Stopwatch) -> Voice {
   claim never panics
   claim result.effect == old effect and result.state is :waiting and result.stopwatch == stopwatch
@@ -43,13 +53,13 @@ pub fn Voice.new(take effect: Effect, stopwatch: Stopwatch) -> Voice {
 
 pub fn Voice.has_ended(self) -> Bool { @state is :ended(_) }
 
-// If the effect is playing, it began no later than this tick.
+// If the effect is playing, it began no later than this tick, and hasn't had a pulse after it.
 pub spec fn Voice.has_reached(self, tick: Int) -> Bool {
-  if @state is :playing(playback) { playback.started_at <= tick }
+  if @state is :playing(playback) { (playback.last_pulse else playback.started_at) <= tick }
 }
 
 // The effect hasn't ended, expired or run its course.
-pub spec fn Voice.is_live(self, now: Int) -> Bool {
+pub spec fn Voice.is_in_time(self, now: Int) -> Bool {
   match @state {
     :waiting => now <= @effect.start_by
     :playing(playback) => now < playback.started_at + @samples
@@ -57,45 +67,84 @@ pub spec fn Voice.is_live(self, now: Int) -> Bool {
   }
 }
 
-// The strength that the effect asks for. One that's waiting would begin now.
-pub spec fn Voice.asks_for(self, now: Int) -> Int {
-  samples = if @state is :playing(playback) { now - playback.started_at } else { 0 }
-  strength_at(@effect.envelope, samples * 1_000_000 / @stopwatch.sample_rate)
+// Between its last pulse and its end, the envelope rises above where it stood at that pulse.
+spec fn Voice.ends_with_a_peak(self) -> Bool {
+  :playing(began, _, some(pulse)) = @progress() else return false
+  highest_between(@effect.envelope, @stopwatch.sample_rate, pulse - began, @samples)
+    > strength_at_sample(@effect.envelope, @stopwatch.sample_rate, pulse - began)
 }
 
-// A State without its playhead: when the effect began, and whether it has had all of its time.
-pub spec type Progress = waiting | playing(Int, Bool) | ended(Outcome)
+// The effect competes for the motor. Once its time is up, that's only for a peak that it's owed.
+pub spec fn Voice.is_live(self, now: Int) -> Bool { @is_in_time(now) or @ends_with_a_peak() }
+
+// The strength that the effect asks of a pulse that begins now. One that's waiting would begin too.
+pub spec fn Voice.asks_for(self, now: Int) -> Int {
+  (envelope, rate) = (@effect.envelope, @stopwatch.sample_rate)
+  match @progress() {
+    :playing(began, _, some(pulse)) =>
+      strength_for_pulse(envelope, rate, pulse - began, now - began)
+    :playing(began, _, none) => strength_at_sample(envelope, rate, now - began)
+    :waiting | :ended(_) => strength_at_sample(envelope, rate, 0)
+  }
+}
+
+// A State without its playhead: when the effect began, whether it has had all of its time, and its
+// last pulse.
+pub spec type Progress = waiting | playing(Int, Bool, Int?) | ended(Outcome)
 
 pub spec fn Voice.progress(self) -> Progress {
   match @state {
     :waiting => :waiting
-    :playing(playback) => :playing(playback.started_at, playback.is_whole)
+    :playing(playback) => :playing(playback.started_at, playback.is_whole, playback.last_pulse)
     :ended(outcome) => :ended(outcome)
   }
 }
 
-// What becomes of the effect when a pulse is due. Nothing else begins one, or ends one as played.
+// What becomes of the effect when a pulse is due. Nothing else begins one, or gives it a last peak.
 pub spec fn Voice.after_mix(self, now: Int, is_outranked: Bool) -> Progress {
   match @progress() {
     :waiting if not @is_live(now) => :ended(:dropped)
-    :waiting => if is_outranked { :waiting } else { :playing(now, true) }
-    :playing(_, is_whole) if not @is_live(now) =>
-      :ended(if is_whole { :played } else { :cut_short })
-    :playing(began, is_whole) => :playing(began, is_whole and not is_outranked)
+    :waiting => if is_outranked { :waiting } else { :playing(now, true, now) }
+    :playing(_, is_whole, _) if not @is_in_time(now) =>
+      :ended(if is_whole and not (is_outranked and @is_live(now)) { :played } else { :cut_short })
+    :playing(began, is_whole, _) => if is_outranked {
+      :playing(began, false, none)
+    } else {
+      :playing(began, is_whole, now)
+    }
     :ended(outcome) => :ended(outcome)
+  }
+}
+
+// What has become of it partway through a mix, once the effects are ranked.
+pub spec fn Voice.after_ranking(self, now: Int, is_outranked: Bool) -> Progress {
+  match @progress() {
+    _ if not @is_live(now) => :ended(@outcome_if_stopped(now))
+    :waiting if not is_outranked => :playing(now, true, none)
+    :playing(began, _, _) if is_outranked => :playing(began, false, none)
+    unchanged => unchanged
+  }
+}
+
+// What becomes of it when it's given a pulse.
+pub spec fn Voice.after_pulse(self, now: Int) -> Progress {
+  if @progress() is :playing(began, is_whole, _) {
+    :playing(began, is_whole, now)
+  } else {
+    @progress()
   }
 }
 
 // What becomes of it when the caller has stalled from one tick until now.
 pub spec fn Voice.after_stall(self, from: Int, now: Int) -> Progress {
-  if @is_live(now) { @after_mix(now, true) } else { :ended(@outcome_if_stopped(from)) }
+  if @is_in_time(now) { @after_mix(now, true) } else { :ended(@outcome_if_stopped(from)) }
 }
 
-// Its outcome if it gets no samples from now on. That costs it nothing once its time is up.
+// Its outcome if it gets no samples from now on. That costs it nothing once it isn't live.
 pub spec fn Voice.outcome_if_stopped(self, now: Int) -> Outcome {
   match @progress() {
     :waiting => :dropped
-    :playing(_, is_whole) => if is_whole and not @is_live(now) { :played } else { :cut_short }
+    :playing(_, is_whole, _) => if is_whole and not @is_live(now) { :played } else { :cut_short }
     :ended(outcome) => outcome
   }
 }
@@ -129,23 +178,32 @@ pub fn Voice.due_at(self) -> Int {
   }
 }
 
-// Ends the effect if that's due.
-pub fn Voice.catch_up(edit self, now: Tick) {
-  if now >= @due_at() { @stop(now) }
+// An effect whose time is up still counts as having some, while it's owed a peak.
+pub inline fn Voice.has_time_left(self, now: Size) -> Bool {
+  claim result == @is_live(now)
+
+  if now < @due_at() { return not @has_ended() }
+  :playing(playback) = @state else return false
+  pulse = playback.last_pulse else return false
+  playback.playhead.rise(@effect.envelope, @stopwatch, pulse - playback.started_at, @samples) > 0
 }
 
-// Returns the strength of an effect that's playing, and isn't due to end.
+// Ends the effect if it has no time left.
+pub fn Voice.catch_up(edit self, now: Tick) {
+  if not @has_time_left(now) { @stop(now) }
+}
+
+// Gives a pulse to the effect, if it's playing, and returns the strength that it asks for.
 pub inline fn Voice.advance(edit self, now: Tick) -> Strength? {
-  proved require @has_reached(now) and now < @due_at()
-  claim @continues(old self, (old self).progress())
+  proved require @has_reached(now)
+  claim @continues(old self, (old self).after_pulse(now))
   claim (result is not none) == (@state is :playing(_))
-  claim if result is some(strength) { strength == @asks_for(now) }
+  claim if result is some(strength) { strength == (old self).asks_for(now) }
 
   if edit @state is :playing(playback) {
-    proof is_within_envelope(@effect.envelope, @stopwatch.sample_rate, now - playback.started_at)
-    elapsed = @stopwatch.microseconds(now - playback.started_at)
-    strength = playback.playhead.seek(@effect.envelope, elapsed) else never
-    return strength
+    from = (playback.last_pulse else now) - playback.started_at
+    playback.last_pulse = now
+    return playback.playhead.sweep(@effect.envelope, @stopwatch, from, now - playback.started_at)
   }
 
   none
@@ -154,20 +212,28 @@ pub inline fn Voice.advance(edit self, now: Tick) -> Strength? {
 // Starts the effect, if it's waiting and hasn't expired.
 pub fn Voice.start(edit self, now: Tick) {
   if @state is :waiting and now <= @effect.start_by {
-    @state = :playing(Playback { started_at: now, playhead: Playhead(), is_whole: true })
+    @state =
+      :playing(Playback { started_at: now, playhead: Playhead(), is_whole: true, last_pulse: none })
   }
 }
 
-// Records that the effect, if it has begun, is losing some of its time.
+// Records that the effect, if it has begun, is losing some of its time, which is never made up.
 pub fn Voice.interrupt(edit self) {
-  if edit @state is :playing(playback) { playback.is_whole = false }
+  if edit @state is :playing(playback) {
+    playback.is_whole = false
+    playback.last_pulse = none
+  }
 }
 
 // What would be said of the effect if it got no samples from now on.
 pub fn Voice.report(self, now: Size) -> Report {
   outcome: Outcome = match @state {
     :waiting => :dropped
-    :playing(playback) => if playback.is_whole and now >= @due_at() { :played } else { :cut_short }
+    :playing(playback) => if playback.is_whole and not @has_time_left(now) {
+      :played
+    } else {
+      :cut_short
+    }
     :ended(final) => final
   }
 

@@ -25,6 +25,8 @@ pub spec fn length_in_samples(envelope: [Segment], sample_rate: Int) -> Int {
 
 // The strength that an envelope asks for, some microseconds after its start.
 pub spec fn strength_at(envelope: [Segment], elapsed: Int) -> Int {
+  claim elapsed < 0 or result >= 0
+
   first = envelope.first() else return 0
   length = Int(first.ms) * 1000
   if elapsed >= length { return strength_at(envelope[1..], elapsed - length) }
@@ -70,12 +72,6 @@ pub fn samples_in(envelope: [Segment], sample_rate: SampleRate) -> Span {
   ms / 1000 * sample_rate + (ms % 1000 * sample_rate).ceil_div(1000)
 }
 
-// Until an envelope's samples are up, it has time left.
-pub proof fn is_within_envelope(envelope: [Segment], sample_rate: SampleRate, samples: Int) {
-  require 0 <= samples < length_in_samples(envelope, sample_rate)
-  claim samples * 1_000_000 / sample_rate < 1000 * length_ms(envelope)
-}
-
 // A place in an envelope, so that a long one isn't searched from its start each time.
 pub type Playhead { index: Size, segment_start: Microseconds }
 
@@ -83,6 +79,11 @@ pub fn Playhead.new() -> Playhead { Playhead { index: 0, segment_start: 0 } }
 
 pub spec fn Playhead.is_in(self, envelope: [Segment]) -> Bool {
   @index <= envelope.size and @segment_start == 1000 * length_ms(envelope[..@index])
+}
+
+// The playhead's segment began no later than this sample.
+pub spec fn Playhead.has_reached(self, rate: SampleRate, sample: Int) -> Bool {
+  @segment_start <= sample * 1_000_000 / rate
 }
 
 // The time is in the playhead's segment, or both are past the envelope's end.
@@ -126,15 +127,19 @@ pub inline fn Playhead.sweep(
   to: Size,
 ) -> Strength {
   proved require @is_in(envelope) and from <= to
-  claim @is_in(envelope)
+  proved require from == to or @has_reached(stopwatch.sample_rate, from)
+  claim @is_in(envelope) and @has_reached(stopwatch.sample_rate, to)
   claim result == strength_for_pulse(envelope, stopwatch.sample_rate, from, to)
 
   earlier = self
   standing = @seek(envelope, stopwatch.microseconds(to)) else 0
 
   // Most pulses are in the same segment as the one before, and a straight line has no peak.
-  if stopwatch.microseconds(from) >= @segment_start {
-    proof is_highest_at_an_end(self, envelope, stopwatch.sample_rate, from, to)
+  if @index == earlier.index {
+    proof if from < to {
+      is_highest_at_an_end(self, envelope, stopwatch.sample_rate, from, to)
+    }
+
     return standing
   }
 
@@ -143,7 +148,7 @@ pub inline fn Playhead.sweep(
 
 // The highest strength between two samples, if that's higher than at the first, and otherwise 0.
 // It only reads the ends of each segment.
-fn Playhead.rise(
+pub fn Playhead.rise(
   self,
   envelope: [Segment],
   stopwatch: Stopwatch,
@@ -190,7 +195,7 @@ proof fn is_highest_at_an_end(
   last: Int,
 ) {
   require playhead.is_in(envelope) and 0 <= first <= last
-  require playhead.segment_start <= first * 1_000_000 / rate
+  require playhead.has_reached(rate, first)
   require playhead.holds(envelope, last * 1_000_000 / rate)
   claim every sample in first..=last {
     strength_at_sample(envelope, rate, sample)

@@ -64,7 +64,7 @@ fn least_needed(voices: [Voice], now: Size) -> Size {
 
   var lowest = 0
   for index, voice in voices {
-    if voice.has_ended() or now >= voice.due_at() { return index }
+    if not voice.has_time_left(now) { return index }
     if voice.effect.priority <= voices[lowest].effect.priority { lowest = index }
   }
 
@@ -108,14 +108,14 @@ pub fn Mixer.skip(edit self, from: Size, now: Tick) {
   }
 
   for edit voice in @voices {
-    if from < voice.due_at() { voice.interrupt() }
+    if voice.has_time_left(from) { voice.interrupt() }
   }
 
   prove every i, voice in old @voices {
     @voices[i].continues(
       voice,
       if voice.state is :playing(playback) and voice.is_live(from) {
-        :playing(playback.started_at, false)
+        :playing(playback.started_at, false, none)
       } else {
         voice.progress()
       },
@@ -131,38 +131,56 @@ pub inline fn Mixer.mix(edit self, now: Tick) -> Strength? {
   proved require @has_reached(now)
   claim @is_after_mix(old self, now) and (old self).calls_for(result, now)
   claim @ids() == (old self).ids() and @can_follow(old self, now) and @has_reached(now)
-  claim (result is none) == @voices.all(voice => voice.has_ended())
+  claim if result is none { @has_ended() }
 
   if now >= @review_at { @review(now) }
-  prove @is_after_mix(old self, now)
+  prove @is_after_ranking(old self, now)
   prove every i, voice in (old self).voices {
     (old self).gives_motor_to(voice, now)
       == (@voices[i].effect.priority == @top and @voices[i].state is :playing(_))
   }
 
   prove every i, voice in (old self).voices {
-    not voice.is_live(now) or @voices[i].asks_for(now) == voice.asks_for(now)
+    not (old self).gives_motor_to(voice, now) or @voices[i].asks_for(now) == voice.asks_for(now)
   }
 
-  strongest(edit @voices, @top, now)
+  strength = strongest(edit @voices, @top, now)
+  prove (old self).calls_for(strength, now)
+  prove every voice in @voices {
+    if voice.progress() is :playing(_, _, some(pulse)) { pulse == now }
+  }
+
+  prove every voice in @voices { voice.is_live(now) == voice.is_in_time(now) }
+  prove every i, voice in (old self).voices {
+    @voices[i].continues(voice, @voices[i].progress())
+      and voice.after_mix(now, (old self).outranks(voice, now))
+        == if @voices[i].is_in_time(now) {
+          @voices[i].progress()
+        } else {
+          :ended(@voices[i].outcome_if_stopped(now))
+        }
+  }
+
+  // An effect that was only kept for its last peak has now had it, or lost it.
+  if now >= @review_at { _ = @catch_up(now) }
+  strength
 }
 
 fn Mixer.review(edit self, now: Tick) {
-  claim @is_after_mix(old self, now)
-  claim is_settled(@voices, @top, @review_at) and now < @review_at
+  claim @is_after_ranking(old self, now) and is_settled(@voices, @top, @review_at)
 
   top = @catch_up(now)
   due_at = give_motor_to(edit @voices, top, now)
   (@top, @review_at) = (top, due_at)
 }
 
-// Ends the effects that are due, and returns the highest priority of the rest.
+// Ends the effects that have no time left, and returns the highest priority of the rest.
 fn Mixer.catch_up(edit self, now: Tick) -> u8 {
   claim @voices.size == (old @voices).size and is_top(@voices, result)
   claim every i, voice in old @voices {
     @voices[i].continues(
       voice,
-      if voice.is_live(now) { voice.progress() } else { voice.after_mix(now, false) },
+      if voice.is_live(now) { voice.progress() } else { :ended(voice.outcome_if_stopped(now)) },
     )
   }
 
@@ -182,12 +200,12 @@ fn Mixer.catch_up(edit self, now: Tick) -> u8 {
 
 // Returns the first tick at which an effect is then due.
 fn give_motor_to(edit voices: [Voice], priority: u8, now: Tick) -> Int {
-  proved require every voice in voices { now < voice.due_at() }
+  proved require every voice in voices { voice.has_ended() or voice.is_live(now) }
   claim every i, voice in old voices {
-    voices[i].continues(voice, voice.after_mix(now, voice.effect.priority < priority))
+    voices[i].continues(voice, voice.after_ranking(now, voice.effect.priority < priority))
   }
 
-  claim now < result and every voice in voices { result <= voice.due_at() }
+  claim every voice in voices { result <= voice.due_at() }
 
   var due_at = never_tick
   for edit voice in voices {
@@ -199,7 +217,7 @@ fn give_motor_to(edit voices: [Voice], priority: u8, now: Tick) -> Int {
 }
 
 fn strongest(edit voices: [Voice], priority: u8, now: Tick) -> Strength? {
-  proved require every voice in voices { voice.has_reached(now) and now < voice.due_at() }
+  proved require every voice in voices { voice.has_reached(now) }
   claim every voice in old voices {
     if voice.effect.priority == priority and voice.state is :playing(_) {
       result is some(strength) and voice.asks_for(now) <= strength
@@ -214,7 +232,12 @@ fn strongest(edit voices: [Voice], priority: u8, now: Tick) -> Strength? {
     }
   }
 
-  claim every i, voice in old voices { voices[i].continues(voice, voice.progress()) }
+  claim every i, voice in old voices {
+    voices[i].continues(
+      voice,
+      if voice.effect.priority == priority { voice.after_pulse(now) } else { voice.progress() },
+    )
+  }
 
   var found = -1
   for edit voice in voices {

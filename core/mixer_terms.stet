@@ -15,7 +15,7 @@ pub spec fn reports_on(report: Report?, id: Int) -> Int {
   if report is some(given) and given.id == id { 1 } else { 0 }
 }
 
-// No effect that's playing began after this tick.
+// No effect that's playing began, or had a pulse, after this tick.
 pub spec fn Mixer.has_reached(self, tick: Int) -> Bool {
   every voice in @voices { voice.has_reached(tick) }
 }
@@ -24,7 +24,7 @@ pub spec fn Mixer.has_ended(self) -> Bool { @voices.all(voice => voice.has_ended
 
 // Each effect that had expired or run its course by this time has ended.
 pub spec fn Mixer.has_caught_up(self, now: Int) -> Bool {
-  every voice in @voices { voice.has_ended() or voice.is_live(now) }
+  every voice in @voices { voice.has_ended() or voice.is_in_time(now) }
 }
 
 pub spec fn Mixer.is_silent(self) -> Bool { @voices.all(voice => voice.state is not :playing(_)) }
@@ -62,6 +62,12 @@ pub spec fn Mixer.calls_for(self, strength: Strength?, now: Int) -> Bool {
 pub spec fn Mixer.is_after_mix(self, earlier: Mixer, now: Int) -> Bool {
   @voices.size == earlier.voices.size and every i, voice in earlier.voices {
     @voices[i].continues(voice, voice.after_mix(now, earlier.outranks(voice, now)))
+  }
+}
+
+spec fn Mixer.is_after_ranking(self, earlier: Mixer, now: Int) -> Bool {
+  @voices.size == earlier.voices.size and every i, voice in earlier.voices {
+    @voices[i].continues(voice, voice.after_ranking(now, earlier.outranks(voice, now)))
   }
 }
 
@@ -112,12 +118,13 @@ pub spec fn Mixer.is_after_canceling(self, earlier: Mixer, id: Int, now: Int) ->
   }
 }
 
-// No mix before `until` would change any effect's progress.
+// No review before `until` would change any effect's progress.
 spec fn is_settled(voices: [Voice], top: Int, until: Int) -> Bool {
   is_top(voices, top)
     and (every voice in voices { until <= voice.due_at() })
     and (every voice in voices {
-      voice.effect.priority >= top or voice.progress() is not :playing(_, true)
+      voice.effect.priority >= top
+        or voice.progress() is not :playing(_, true, _) | :playing(_, _, some(_))
     })
     and (every voice in voices { voice.state is not :waiting or voice.effect.priority < top })
 }

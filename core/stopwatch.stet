@@ -21,7 +21,11 @@ pub fn Stopwatch.new(sample_rate: SampleRate) -> Stopwatch {
 pub inline fn Stopwatch.microseconds(self, samples: Size) -> Microseconds {
   claim result == samples * 1_000_000 / @sample_rate
 
-  if samples < exact_samples { return Int(u64(samples << 8).mul_high(@period)) }
+  if samples < exact_samples {
+    proof is_exact_enough(samples, @period, @sample_rate)
+    return Int(u64(samples << 8).mul_high(@period))
+  }
+
   samples / @sample_rate * 1_000_000 + samples % @sample_rate * 1_000_000 / @sample_rate
 }
 
@@ -30,4 +34,14 @@ pub fn Stopwatch.first_sample(self, elapsed: Microseconds) -> Int {
   claim (result - 1) * 1_000_000 < elapsed * @sample_rate <= result * 1_000_000
 
   elapsed / 1_000_000 * @sample_rate + (elapsed % 1_000_000 * @sample_rate).ceil_div(1_000_000)
+}
+
+proof fn is_exact_enough(samples: Int, period: Int, rate: SampleRate) {
+  require 0 <= samples < exact_samples and 0 <= period * rate - 1_000_000 * (1 << 56) < rate
+  claim samples * period / (1 << 56) == samples * 1_000_000 / rate
+
+  whole = samples * 1_000_000 / rate
+  prove 0 <= samples * (period * rate - 1_000_000 * (1 << 56)) < 1 << 56
+  prove whole * (1 << 56) * rate <= samples * period * rate < (whole + 1) * (1 << 56) * rate
+  prove whole * (1 << 56) <= samples * period < (whole + 1) * (1 << 56)
 }

@@ -1,6 +1,7 @@
 #!/bin/sh
-# Runs all ten minutes of the benchmark's load through an optimized build. The expected lines came
-# from the driver before it was tuned, and the checksums cover every drive and report.
+# Runs all ten minutes of the benchmark's load through an optimized build. The checksums cover
+# every drive and report. If they have to change, first compare with the plain driver on the whole
+# load, by setting `tenth` to a minute in tests/same.tests.
 set -eu
 
 folder=$(mktemp -d)
@@ -9,6 +10,6 @@ trap 'rm -rf "$folder"' EXIT
 stet build bench/main.stet -o "$folder/bench"
 "$folder/bench" 1 > "$folder/printed"
 diff - "$folder/printed" <<END
-3788 played, 4333 cut short, 1239 dropped
-checksums: 496284769121482 -8905982010155516951
+3792 played, 4328 cut short, 1240 dropped
+checksums: 569915749781362 -3013156623441020
 END

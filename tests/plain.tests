@@ -3,7 +3,7 @@
 // To change what the driver does, change this first. The comments in core/ give the reasons.
 
 import haptics { Drive, Effect, Millivolts, Motor, NoTimeToListen, Outcome, Rating, Report }
-import haptics { SampleRate, Segment, Strength, Tick }
+import haptics { SampleRate, Strength, Tick }
 
 const subticks = 256
 
@@ -112,7 +112,9 @@ fn Mixer.mix(edit self, now: Tick) -> Strength? {
   @catch_up(now)
   priority = top_priority(@voices)
   @give_motor_to(priority, now)
-  strongest(@voices, priority)
+  strength = strongest(@voices, priority)
+  @catch_up(now)
+  strength
 }
 
 fn Mixer.catch_up(edit self, now: Tick) {
@@ -121,7 +123,7 @@ fn Mixer.catch_up(edit self, now: Tick) {
 
 fn Mixer.give_motor_to(edit self, priority: u8, now: Tick) {
   for edit voice in @voices {
-    if voice.effect.priority < priority { voice.interrupt() } else { voice.start(now) }
+    if voice.effect.priority < priority { voice.interrupt() } else { voice.play(now, @sample_rate) }
   }
 }
 
@@ -145,7 +147,12 @@ fn strongest(voices: [Voice], priority: u8) -> Strength? {
   found
 }
 
-data Playback { started_at: Tick, playhead: Playhead, strength: Strength, is_whole: Bool }
+data Playback {
+  started_at: Tick,
+  strength: Strength = 0,
+  is_whole: Bool = true,
+  pulse_before: Tick? = none,
+}
 
 type State = waiting | playing(Playback) | ended(Outcome)
 
@@ -158,29 +165,62 @@ fn Voice.has_ended(self) -> Bool { @state is :ended(_) }
 fn Voice.catch_up(edit self, now: Int, sample_rate: SampleRate) {
   if @state is :waiting and now > @effect.start_by { @state = :ended(:dropped) }
 
-  if edit @state is :playing(playback) {
-    elapsed = microseconds(now - playback.started_at, sample_rate)
-    if playback.playhead.seek(@effect.envelope, elapsed) is some(strength) {
-      playback.strength = strength
-    } else {
-      @state = :ended(if playback.is_whole { :played } else { :cut_short })
-    }
+  if @state is :playing(playback)
+      and @strength_at(now - playback.started_at, sample_rate) is none
+      and @owed_peak(playback, now, sample_rate) is none {
+    @state = :ended(if playback.is_whole { :played } else { :cut_short })
   }
+}
+
+// This is none once the envelope is over.
+fn Voice.strength_at(self, sample: Int, sample_rate: SampleRate) -> Strength? {
+  var offset = microseconds(sample, sample_rate)
+  for segment in @effect.envelope {
+    length = Int(segment.ms) * 1000
+    if offset < length {
+      return (segment.from * (length - offset) + segment.to * offset) / length
+    }
+
+    offset -= length
+  }
+
+  none
+}
+
+fn Voice.owed_peak(self, playback: Playback, now: Int, sample_rate: SampleRate) -> Strength? {
+  first = (try playback.pulse_before) - playback.started_at
+  last = now - playback.started_at
+  ends = max(@strength_at(first, sample_rate) else 0, @strength_at(last, sample_rate) else 0)
+
+  var peak: Strength = 0
+  for sample in first + 1..last {
+    peak = max(peak, @strength_at(sample, sample_rate) else break)
+  }
+
+  if peak > ends { peak } else { none }
 }
 
 fn microseconds(samples: Int, sample_rate: SampleRate) -> Microseconds {
   samples / sample_rate * 1_000_000 + samples % sample_rate * 1_000_000 / sample_rate
 }
 
-fn Voice.start(edit self, now: Tick) {
+fn Voice.play(edit self, now: Tick, sample_rate: SampleRate) {
   if @state is :waiting and now <= @effect.start_by {
-    strength = @effect.envelope[0].from
-    @state = :playing(Playback { started_at: now, playhead: Playhead(), strength, is_whole: true })
+    @state = :playing(Playback { started_at: now })
   }
+
+  :playing(playback) = @state else return
+  strength = @owed_peak(playback, now, sample_rate)
+    else @strength_at(now - playback.started_at, sample_rate)
+    else 0
+  @state = :playing(Playback { ..playback, strength, pulse_before: now })
 }
 
 fn Voice.interrupt(edit self) {
-  if edit @state is :playing(playback) { playback.is_whole = false }
+  if edit @state is :playing(playback) {
+    playback.is_whole = false
+    playback.pulse_before = none
+  }
 }
 
 fn Voice.report(self) -> Report {
@@ -196,28 +236,6 @@ fn Voice.report(self) -> Report {
 fn Voice.stop(edit self) { @state = :ended(@report().outcome) }
 
 type Microseconds = Int where it >= 0
-
-type Playhead { index: Size, segment_start: Microseconds }
-
-fn Playhead.new() -> Playhead { Playhead { index: 0, segment_start: 0 } }
-
-fn Playhead.seek(edit self, envelope: [Segment], elapsed: Microseconds) -> Strength? {
-  if elapsed < @segment_start { self = Playhead() }
-
-  while @index < envelope.size {
-    segment = envelope[@index]
-    length = Int(segment.ms) * 1000
-    offset = elapsed - @segment_start
-    if offset < length {
-      return (segment.from * (length - offset) + segment.to * offset) / length
-    }
-
-    @index += 1
-    @segment_start += length
-  }
-
-  none
-}
 
 type Stage = asleep | woken | awaiting_crossing | awaiting_pulse
 
