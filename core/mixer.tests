@@ -47,6 +47,80 @@ test "a full mixer turns away an equal, and makes room for a higher priority" {
   expect mixer.mix(1) == 30
 }
 
+// A rest of 1 ms, and then a tick that takes samples 8 to 15.
+fn late_tick(id: Int, priority: u8, strength: Strength) -> Effect {
+  tick = Segment { from: strength, to: strength, ms: 1 }
+  Effect { id, priority, start_by: 0, envelope: [Segment { from: 0, to: 0, ms: 1 }, tick] }
+}
+
+// Its time is up at sample 16, and its tick has had no pulse.
+fn owing_a_tick(capacity: Size) -> Mixer {
+  var mixer = Mixer(capacity, rate)
+  expect mixer.add(late_tick(1, 5, 70), 0) is none
+  expect mixer.mix(0) == 0
+  mixer
+}
+
+test "a last tick competes for one pulse at its own priority" {
+  (priority, strength, felt, outcome) = each(
+    (4, 100, 70, Outcome.played),
+    (5, 30, 70, Outcome.played),
+    (5, 90, 90, Outcome.played),
+    (6, 10, 10, Outcome.cut_short),
+  )
+
+  var mixer = owing_a_tick(8)
+  expect mixer.add(buzz(2, u8(priority), 9, strength, 10), 20) is none
+  expect mixer.mix(24) == felt and mixer.reports(25) == [(1, outcome)]
+  expect mixer.mix(48) == strength
+}
+
+test "until that pulse, the effect has time left to lose" {
+  var mixer = owing_a_tick(1)
+  expect mixer.add(buzz(2, 5, 9, 10, 10), 20) == Report { id: 2, outcome: :dropped }
+  match each("cancel", "stall", "rival") {
+    "cancel" => mixer.cancel(1, 20)
+    "stall" => mixer.skip(20, 24)
+    else => {
+      expect mixer.add(buzz(3, 6, 9, 10, 10), 20) == Report { id: 1, outcome: :cut_short }
+      return
+    }
+  }
+
+  expect mixer.mix(24) is none and mixer.reports(25) == [(1, :cut_short)]
+}
+
+test "a tick that a pulse has read doesn't get another" {
+  var mixer = owing_a_tick(8)
+  expect mixer.mix(each(8, 15)) == 70
+  if each(false, true) { mixer.cancel(1, 16) }
+  expect mixer.mix(24) is none and mixer.reports(25) == [(1, :played)]
+}
+
+test "an expired effect isn't begun for its peak" {
+  var mixer = Mixer(8, rate)
+  expect mixer.add(late_tick(1, 5, 70), 0) is none
+  expect mixer.mix(each(1, 12, 24)) is none and mixer.reports(25) == [(1, :dropped)]
+}
+
+test "an effect that comes back is only owed the peaks after its first pulse" {
+  var mixer = Mixer(8, rate)
+  levels = [0, 0, 0, 90, 0, 0, 40, 0, 0, 0]
+  envelope = List<Segment>.filled_by(10, at => Segment { from: levels[at], to: levels[at], ms: 1 })
+  expect mixer.add(Effect { id: 1, start_by: 0, envelope }, 0) is none
+  expect mixer.mix(0) == 0
+  if each(false, true) {
+    mixer.skip(1, 2 * ms)
+  } else {
+    expect mixer.add(buzz(2, 1, 2, 10, 1), 1) is none
+    expect mixer.mix(2 * ms) == 10
+  }
+
+  expect mixer.mix(5 * ms) == 0
+  expect mixer.mix(8 * ms) == 40
+  expect mixer.mix(10 * ms) is none and mixer.reports(10 * ms).has((1, :cut_short))
+}
+
 // The model keeps a history of every effect, in milliseconds, and works out the rest from that.
 type Few = u8 where it <= 3
 data Wish { priority: Few, patience: Few, extra_ms: Few, strength: Strength }

@@ -126,6 +126,29 @@ test "for any calls" (seed: u64) {
   wander(edit rng, Motor {})
 }
 
+// Rivals, cancels and stalls often come just as an effect ends with a peak that's still owed.
+test "for a flurry of short ticks" (seed: u64) {
+  var rng = random.new(seed), pair = Pair(Motor {}, rng.between(1, 3))
+  var phone = Phone(24_000), coil_mv: Millivolts = 0
+  for _ in 0..200 {
+    match rng.below(8) {
+      0..=2 => {
+        envelope = List<Segment>.filled_by(rng.between(1, 4), _ => {
+          ramp(50 * rng.below(3), 50 * rng.below(3), u32(rng.between(1, 2)))
+        })
+
+        start_by = pair.now + rng.below(200)
+        pair.play(Effect { id: rng.below(3), priority: u8(rng.below(3)), start_by, envelope })
+      }
+      3 => pair.cancel(rng.below(3))
+      4 => pair.now += rng.below(16)
+      else => while pair.take_report() {}
+    }
+
+    for _ in 0..rng.below(60) { coil_mv = phone.step(pair.step(coil_mv)) }
+  }
+}
+
 test "for any calls, on a coil that soon runs hot" (seed: u64) {
   var rng = random.new(seed)
   overdrive_ms = u16(rng.below(4))
