@@ -1,22 +1,7 @@
 # Notes
 
 ## Open questions
-- **What does "merged by priority" do to the loser?** Here the highest priority has the motor, and
-  equals play together at the strongest of their strengths. An effect that is outranked after it
-  began runs on in silence and comes back if it has time left, so a tap doesn't kill a ringtone.
-  It is reported as cut short, since part of it was lost.
-- **What is the heat budget?** SPEC.md gives no figures. Here it is a voltage that the coil can
-  take for ever, plus a reserve for overdrive, and the caller gives both.
-- **When does a click expire?** Here the caller gives each effect the last sample at which it may
-  begin. One that begins in time may finish after that.
-- **Should `play` be told the time?** Here it goes by the last `step`. So in a full driver, a click
-  that expired during a sleep or a stall, or that will before the next pulse, can still push out an
-  effect of lower priority, and then be dropped.
-- **Should a spike on the sensor be filtered out?** Here one on the wrong side of zero, early in a
-  pause, passes for a crossing, and can move the estimate by 8% for a few half cycles. Waiting for
-  a second reading would stop that, but low sample rates have few readings to spare.
-- **What if the caller stalls in mid-pulse?** A drive is for one sample, and the heat budget counts
-  skipped samples as floating. An amplifier that holds its last voltage needs its own watchdog.
+None.
 
 ## Rules that must always hold
 1. The coil never gets more than its highest voltage.
@@ -37,16 +22,30 @@
   rounded to half cycles (3 ms at 170 Hz). A resting motor starts on the next sample.
 - An effect that's owed a peak when its time is up ends at the start of the pulse that makes it up.
   A cancel or a stall during that pulse doesn't change its report.
+- The highest priority has the motor, and equals play together at the strongest of what they ask
+  for. An effect that is outranked after it began runs on in silence and comes back if it has time
+  left, so a tap doesn't kill a ringtone. It is reported as cut short.
+- The caller gives each effect the last sample at which it may begin. One that begins in time may
+  finish after that.
 - An effect that hasn't begun waits behind higher priorities until it expires, and is then dropped.
 - A rest within an effect still holds the motor against lower priorities.
 - A canceled effect is dropped if it hadn't begun, and cut short if it had begun and has time left.
-- A full driver first gives up an effect that has ended, expired or had all its time, and otherwise
-  the newest of the lowest priority. Either may be the one just given.
+- A full driver first gives up an effect that has ended, expired or had all its time and is owed no
+  peak, and otherwise the newest of the lowest priority. Either may be the one just given.
+- `play` isn't told the time, and goes by the last `step`. So in a full driver, a click that expired
+  during a sleep or a stall, or that will before the next pulse, can still push out an effect of
+  lower priority, and then be dropped.
 - Effects may share an id. Each gets its own report, and `cancel` ends them all.
+- The heat budget is a voltage that the coil can take for ever, plus a reserve for overdrive. The
+  caller gives both.
+- A drive is for one sample, and the heat budget counts skipped samples as floating, even in
+  mid-pulse. An amplifier that holds its last voltage needs its own watchdog.
 - A hot coil gets weaker pulses, and the effect still counts as played. The last quarter of the
   reserve is kept for braking. A new driver takes the coil to be cool.
 - A crossing isn't timed if the voltage jumps across zero, as it does from a sensor that was stuck.
   Sticking for a few samples looks like noise, and can move the estimate by a few percent.
+- A spike on the sensor isn't filtered out. One on the wrong side of zero, early in a pause, passes
+  for a crossing, and can move the estimate by 8% for a few half cycles.
 - With no crossings, the driver plays and brakes by its last estimate.
 - A spring that's further than `drift_percent` from `resonance_hz` isn't found, and nothing says so.
 - Braking ends at about 3% of full strength, or three rise times into a rest or after the last
