@@ -72,7 +72,7 @@ has moved on to another segment or ended. `play` adds up the envelope's length.
 
 `stet build bench/main.stet -o tmp/bench && tmp/bench` replays ten busy minutes of a phone 30 times.
 On a shared 2 GHz Xeon that took 1.5 s, or about 3.4 ns a sample. bench/odd.stet times a single tap,
-broken sensors, lost samples and 500 effects at once.
+broken sensors, lost samples, 500 effects at once and a segment every millisecond.
 
 A driver takes about 440 bytes, and 120 more for each effect that it holds, besides its envelope.
 

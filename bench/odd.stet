@@ -44,6 +44,15 @@ fn buzz(motor: Motor, effects: Size, stride: Int, sensor: fn(Tick) -> Millivolts
   checksum
 }
 
+// One effect whose every segment takes a millisecond, so that each pulse has peaks to look for.
+fn flutter() -> Int {
+  var driver = Driver(Motor {}), checksum = 0
+  envelope = List.filled_by(steps / 24 + 1, ms => ramp(ms * 37 % 101, ms * 53 % 101, 1))
+  _ = driver.play(Effect { id: 1, start_by: 0, envelope })
+  for now in 0..steps { checksum += driver.step(now, 0).millivolts().abs() }
+  checksum
+}
+
 fn main() {
   var rng = random.new(1)
   noise = List<Millivolts>.filled_by(1 << 16, _ => rng.between(-3000, 3000))
@@ -65,6 +74,7 @@ fn main() {
   time("every other sample lost", steps, "step", () => buzz(Motor {}, 1, 2, _ => 0))
   time("a stall before every step", steps, "step", () => buzz(Motor {}, 4, 50, _ => 0))
   time("500 effects at once", steps, "step", () => buzz(Motor {}, 500, 1, _ => 0))
+  time("a segment every millisecond", steps, "step", () => flutter())
   time("30 Hz at 192,000 samples a second", steps, "step", () => buzz(slow, 1, 1, _ => 0))
   time("200 Hz at 8,000 samples a second", steps, "step", () => buzz(quick, 1, 1, _ => 0))
 }
