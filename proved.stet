@@ -75,8 +75,9 @@ pub fn ends_each_effect(edit driver: Driver, effect: Effect, calls: [Call]) {
 
   _ = driver.play(effect)
   for call in calls {
-    // A mix before `due` sets a new course that's still in time, and any later one ends the effect.
     invariant driver.is_due_by(effect.id, due)
+
+    // A mix before `due` sets a new course that's still in time, and any later one ends the effect.
     invariant driver.has_ended(effect.id) or driver.is_on_course(due)
 
     if call is :play(other) and other.id == effect.id { continue }

@@ -116,6 +116,11 @@ pub spec fn Voice.after_mix(self, now: Int, is_outranked: Bool) -> Progress {
   }
 }
 
+// What becomes of it when the effects that have no time left are ended.
+pub spec fn Voice.after_catching_up(self, now: Int) -> Progress {
+  if @is_live(now) { @progress() } else { :ended(@outcome_if_stopped(now)) }
+}
+
 // What has become of it partway through a mix, once the effects are ranked.
 pub spec fn Voice.after_ranking(self, now: Int, is_outranked: Bool) -> Progress {
   match @progress() {

@@ -181,7 +181,7 @@ pub fn Playhead.rise(
 
 // The first sample after the playhead's segment, or none if the envelope is over.
 fn Playhead.next_segment_at(self, envelope: [Segment], stopwatch: Stopwatch) -> Int? {
-  proved require @segment_start <= 125 << 56
+  proved require @segment_start <= 125 << 56  // No sample is later, even at the lowest rate.
 
   segment = try envelope.get(@index)
   stopwatch.first_sample(@segment_start + Int(segment.ms) * 1000)
@@ -203,7 +203,6 @@ proof fn is_highest_at_an_end(
   } by {
     (start, middle, end) =
       (first * 1_000_000 / rate, sample * 1_000_000 / rate, last * 1_000_000 / rate)
-    prove start <= middle <= end
     is_straight(playhead, envelope, start, middle, end)
   }
 }
@@ -227,12 +226,6 @@ proof fn is_a_line(from: Int, to: Int, length: Int, a: Int, b: Int, c: Int) {
   require 0 <= a <= b <= c < length and from >= 0 and to >= 0
   claim (from * (length - b) + to * b) / length
     <= max((from * (length - a) + to * a) / length, (from * (length - c) + to * c) / length)
-
-  if from <= to {
-    prove from * (length - b) + to * b <= from * (length - c) + to * c
-  } else {
-    prove from * (length - b) + to * b <= from * (length - a) + to * a
-  }
 }
 
 proof fn skips_whole_segments(envelope: [Segment], count: Int, elapsed: Int) {

@@ -146,19 +146,15 @@ pub inline fn Mixer.mix(edit self, now: Tick) -> Strength? {
 
   strength = strongest(edit @voices, @top, now)
   prove (old self).calls_for(strength, now)
+
+  // No peak is owed now, so all that's left of the mix is to end the effects whose time is up.
   prove every voice in @voices {
     if voice.progress() is :playing(_, _, some(pulse)) { pulse == now }
   }
 
   prove every voice in @voices { voice.is_live(now) == voice.is_in_time(now) }
   prove every i, voice in (old self).voices {
-    @voices[i].continues(voice, @voices[i].progress())
-      and voice.after_mix(now, (old self).outranks(voice, now))
-        == if @voices[i].is_in_time(now) {
-          @voices[i].progress()
-        } else {
-          :ended(@voices[i].outcome_if_stopped(now))
-        }
+    voice.after_mix(now, (old self).outranks(voice, now)) == @voices[i].after_catching_up(now)
   }
 
   // An effect that was only kept for its last peak has now had it, or lost it.
@@ -177,12 +173,7 @@ fn Mixer.review(edit self, now: Tick) {
 // Ends the effects that have no time left, and returns the highest priority of the rest.
 fn Mixer.catch_up(edit self, now: Tick) -> u8 {
   claim @voices.size == (old @voices).size and is_top(@voices, result)
-  claim every i, voice in old @voices {
-    @voices[i].continues(
-      voice,
-      if voice.is_live(now) { voice.progress() } else { :ended(voice.outcome_if_stopped(now)) },
-    )
-  }
+  claim every i, voice in old @voices { @voices[i].continues(voice, voice.after_catching_up(now)) }
 
   var ended = 0, top: u8 = 0
   for index, edit voice in @voices {

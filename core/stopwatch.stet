@@ -40,8 +40,5 @@ proof fn is_exact_enough(samples: Int, period: Int, rate: SampleRate) {
   require 0 <= samples < exact_samples and 0 <= period * rate - 1_000_000 * (1 << 56) < rate
   claim samples * period / (1 << 56) == samples * 1_000_000 / rate
 
-  whole = samples * 1_000_000 / rate
   prove 0 <= samples * (period * rate - 1_000_000 * (1 << 56)) < 1 << 56
-  prove whole * (1 << 56) * rate <= samples * period * rate < (whole + 1) * (1 << 56) * rate
-  prove whole * (1 << 56) <= samples * period < (whole + 1) * (1 << 56)
 }
