@@ -16,6 +16,12 @@ None.
    least that strength, before the coil's limits.
 10. Making up a peak never begins an expired effect, and never plays an effect over one of higher
     priority.
+11. Only a calibration that ends as calibrated changes any figure, and it changes only the
+    resonance, the coil's own voltage at full strength and the rise time.
+12. The voltage and heat limits hold over effects and calibrations together, however many there
+    are. Calibrating never makes a hot coil count as cool.
+13. Whatever the sensor says, a calibration ends within 2 seconds of its first step, and begins no
+    push after it has ended.
 
 ## Other rules
 - Effects begin, change strength, give way and end only at the start of a pulse, so their times are
@@ -47,9 +53,20 @@ None.
 - A spike on the sensor isn't filtered out. One on the wrong side of zero, early in a pause, passes
   for a crossing, and can move the estimate by 8% for a few half cycles.
 - With no crossings, the driver plays and brakes by its last estimate.
-- A spring that's further than `drift_percent` from `resonance_hz` isn't found, and nothing says so.
+- While effects play, a spring that's further than `drift_percent` from `resonance_hz` isn't found,
+  and nothing says so. Only a calibration looks further.
 - Braking ends at about 3% of full strength, or three rise times into a rest or after the last
-  effect. A stall counts toward that time, so a long one can leave the weight to ring down.
+  effect or calibration. A stall counts toward that time, so a long one can leave the weight to ring
+  down.
 - Skipping more than a twentieth of a cycle cuts short the playing effects that have time left.
   They keep to their own clocks, and play whatever is left.
 - Shorter skips only weaken an effect, however many there are, and it still counts as played.
+- Any effect interrupts a calibration, even one that has expired or finds no room. `cancel` doesn't.
+- Samples that are skipped before a calibration's first step don't interrupt it.
+- Stopping a calibration that isn't running does nothing.
+- A calibration that ends in mid-pulse drops the rest of that pulse. The driver listens for a
+  crossing before it brakes or plays, as after a stall.
+- A calibration is limited as soon as one of its pulses would be weakened. Like an effect, it leaves
+  the last quarter of the reserve for braking, so it can be limited just after a storm of clicks.
+- The measured figures are rounded to whole hertz, millivolts and milliseconds, and the estimate
+  starts from the rounded resonance. The next calibration looks from half to twice that figure.
