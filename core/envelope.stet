@@ -170,10 +170,13 @@ pub fn Playhead.rise(
 
     first = playhead.seek(envelope, stopwatch.microseconds(sample)) else 0
     next = min(playhead.next_segment_at(envelope, stopwatch) else to, to)
-    proof is_highest_at_an_end(playhead, envelope, rate, sample, next - 1)
-    last = playhead.seek(envelope, stopwatch.microseconds(next - 1)) else 0
+
+    // The type shows that the loop ends to `stet add`, which doesn't read claims.
+    rest: Size = next - sample - 1
+    proof is_highest_at_an_end(playhead, envelope, rate, sample, sample + rest)
+    last = playhead.seek(envelope, stopwatch.microseconds(sample + rest)) else 0
     highest = max(highest, max(first, last))
-    sample = next
+    sample += rest + 1
   }
 
   if highest > stood { highest } else { 0 }
