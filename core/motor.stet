@@ -1,6 +1,6 @@
 // What the driver is told about its motor, mostly from the datasheet.
 
-import ./units { SampleRate }
+import ./units { HalfPeriod, SampleRate, subticks }
 
 pub type Rating = Int where 1 <= it <= 32_767
 pub type Hertz = Int where 30 <= it <= 1000
@@ -33,4 +33,13 @@ pub data Motor {
   // which has to cover its offset too.
   settle_us: u16 = 150,
   noise_mv: u16 = 4,
+}
+
+// Half a cycle at `resonance_hz`.
+pub fn nominal_half_period(motor: Motor) -> HalfPeriod {
+  motor.sample_rate * subticks / (2 * motor.resonance_hz)
+}
+
+pub fn settle_samples(motor: Motor) -> u16 {
+  u16(max((motor.sample_rate * motor.settle_us).ceil_div(1_000_000), 1))
 }

@@ -1,8 +1,8 @@
 // Estimates the spring's natural frequency from the time between zero crossings.
 
 import ./crossing { Crossing }
-import ./motor { Motor }
-import ./units { HalfPeriod, Time, subticks }
+import ./motor { Motor, nominal_half_period }
+import ./units { HalfPeriod, Time }
 
 // What it takes to time a half cycle from a crossing.
 pub data Mark { is_rising: Bool, time: Time }
@@ -16,7 +16,7 @@ pub type Resonance {
   claim @shortest <= @half_period <= @longest
 
 pub fn Resonance.new(motor: Motor) -> Resonance {
-  nominal = motor.sample_rate * subticks / (2 * motor.resonance_hz)
+  nominal = nominal_half_period(motor)
   Resonance {
     half_period: nominal,
     shortest: nominal * 100 / (100 + motor.drift_percent),

@@ -1,3 +1,4 @@
+import ./units { subticks }
 import ./crossing { Reading }
 
 // A half cycle is 60 samples, and may be from 48 to 80.

@@ -6,7 +6,7 @@ part servo_terms
 import ./crossing { Crossing, Detector }
 import ./envelope { Strength }
 import ./limiter { Limiter, PulseSamples, has_room_if_affordable }
-import ./motor { Motor }
+import ./motor { Motor, settle_samples }
 import ./pulse { Pulse, margin }
 import ./resonance { Resonance }
 import ./response { Response, Swing }
@@ -43,7 +43,7 @@ pub type Servo {
 pub fn Servo.new(motor: Motor) -> Servo {
   resonance = Resonance(motor)
   Servo {
-    settle_samples: u16(max((motor.sample_rate * motor.settle_us).ceil_div(1_000_000), 1)),
+    settle_samples: settle_samples(motor),
     longest_brake: u32(3 * motor.rise_ms * motor.sample_rate / 1000),
     resonance,
     response: Response(motor, resonance.half_period),

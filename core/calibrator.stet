@@ -1,0 +1,154 @@
+// Measures a motor, with pulses of its full drive.
+//
+// A few pulses stir the weight, whatever its spring. Then come trials. In each, the weight rings
+// down freely, which gives the resonance, and is driven up again until it's level, which gives the
+// voltage and the rise time. A fault of the sensor can spoil a trial unnoticed, so the figures are
+// only believed when two in a row agree.
+
+import ./climb { Climb }
+import ./crossing { Crossing, Detector }
+import ./limiter { Limiter }
+import ./motor { Motor, nominal_half_period, settle_samples }
+import ./pulse { Pulse, margin }
+import ./response { Swing }
+import ./ring { Ring, is_about }
+import ./trial { Trial, measured_motor }
+import ./units { HalfPeriod, Millivolts, Tick, Time, first_tick, subticks }
+
+const seconds_allowed = 2
+
+// Enough to lift the weakest motor clear of the noise, even if the first is against its motion.
+const stirring_pulses = 4
+
+pub type Verdict = found(Motor) | limited | not_found
+
+// What a calibration does with one sample.
+pub type Move = send(Millivolts) | end(Verdict)
+
+type Phase = stirring(u8) | ringing(Ring) | faded | climbing(Climb)
+
+// A calibration skips no samples, so its times count from its own first step.
+pub type Calibrator {
+  pub readonly steps: Size = 0,
+  phase: Phase = :stirring(stirring_pulses),
+  half_period: HalfPeriod,
+  pulse: Pulse = Pulse.silent(),
+  detector: Detector,
+  listen_from: Int = 0,
+  listen_until: Int = 0,
+  crossed_at: Time = 0,
+  crossing: Crossing? = none,  // The one that the next pulse follows, once it has been heard.
+  last_trial: Trial? = none,
+}
+
+pub fn Calibrator.new(motor: Motor) -> Calibrator {
+  Calibrator { half_period: nominal_half_period(motor), detector: Detector(motor.noise_mv) }
+}
+
+// Takes the next sample from the sensor. The limiter has counted the heat of those before it.
+pub fn Calibrator.step(edit self, coil_mv: Millivolts, motor: Motor, limiter: Limiter) -> Move {
+  now = @steps
+  if now + 1 >= seconds_allowed * motor.sample_rate { return :end(:not_found) }
+
+  @steps += 1
+  if now < @listen_from { return :send(@pulse.millivolts(now)) }
+
+  match @listen(now, coil_mv, motor) {
+    :wait => :send(0)
+    :push(start) => @push(now, start, motor, limiter)
+    :end(verdict) => :end(verdict)
+  }
+}
+
+// What to do about a sample between two pulses.
+type Next = wait | push(Time) | end(Verdict)
+
+const give_up: Next = :end(:not_found)
+
+fn Calibrator.listen(edit self, now: Tick, coil_mv: Millivolts, motor: Motor) -> Next {
+  side = @detector.side
+  heard = @detector.hear(now, coil_mv)
+  has_turned = side * @detector.side < 0
+  is_time_up = now >= @listen_until
+
+  // A pulse that begins right at a crossing adds to the swing of any spring in the range.
+  if @phase is :stirring(pulses) and pulses > 0 {
+    if not has_turned and not is_time_up { return :wait }
+    @phase = :stirring(pulses - 1)
+    return :push(now * subticks)
+  }
+
+  if @crossing is some(crossing) {
+    if has_turned { return give_up }
+    return if is_time_up { @climb(now, crossing, motor) } else { :wait }
+  }
+
+  crossing = heard else return if has_turned or is_time_up { give_up } else { :wait }
+  @follow(now, crossing, motor)
+}
+
+fn Calibrator.follow(edit self, now: Tick, crossing: Crossing, motor: Motor) -> Next {
+  if not crossing.is_smooth(2 * nominal_half_period(motor), motor.noise_mv) { return give_up }
+
+  half = crossing.time - replace(edit @crossed_at, crossing.time)
+  match edit @phase {
+    :stirring(_) => @phase = :ringing(Ring(crossing.time))
+    :ringing(ring) => {
+      @half_period = ring.note(crossing.time, crossing.peak.mv) else return give_up
+      if ring.has_faded(crossing.peak.mv, motor.noise_mv) { @phase = :faded }
+    }
+    :faded | :climbing(_) => if not is_about(half, @half_period) { return give_up }
+  }
+
+  if @phase is :ringing(_) {
+    @listen_until = now + patience(motor)
+  } else {
+    @crossing = crossing
+    @listen_until = first_tick(crossing.time + margin(@half_period))
+  }
+
+  :wait
+}
+
+// Notes the swing when the pulse after a crossing is due. The wave has risen again by then, so the
+// latest reading halves the noise.
+fn Calibrator.climb(edit self, now: Tick, crossing: Crossing, motor: Motor) -> Next {
+  widened = Crossing { ..crossing, beyond: @detector.latest }
+  swing = Swing.of(widened.swing_mv(@half_period)) else return give_up
+  @crossing = none
+  if edit @phase is :climbing(climb) {
+    if climb.note(swing) is some(plateau) {
+      trial = Trial.of(@half_period, climb.from, plateau, motor.noise_mv)
+      @phase = :ringing(Ring(crossing.time))
+      @listen_until = now + patience(motor)
+      return @compare(trial, motor)
+    }
+  } else {
+    @phase = :climbing(Climb(swing))
+  }
+
+  start = crossing.time + margin(@half_period)
+  :push(if now == first_tick(start) { start } else { now * subticks })
+}
+
+fn Calibrator.compare(edit self, trial: Trial?, motor: Motor) -> Next {
+  first = replace(edit @last_trial, trial) else return :wait
+  second = trial else return :wait
+  if not first.agrees_with(second) { return :wait }
+  :end(:found(measured_motor(motor, first, second) else return give_up))
+}
+
+// Begins a pulse along the weight's motion, unless the coil's limits would weaken it.
+fn Calibrator.push(edit self, now: Tick, start: Time, motor: Motor, limiter: Limiter) -> Move {
+  mv = motor.full_drive_mv
+  @pulse = Pulse(start, @half_period, if @detector.side < 0 { -mv } else { mv })
+  if limiter.affordable_push(mv, @pulse.until - now) != mv { return :end(:limited) }
+
+  @detector.reset()
+  @listen_from = @pulse.until + settle_samples(motor)
+  @listen_until = @listen_from + patience(motor)
+  :send(@pulse.millivolts(now))
+}
+
+// The samples to wait for a crossing, which is a quarter more than the slowest spring would take.
+fn patience(motor: Motor) -> Int { 5 * nominal_half_period(motor) / 2 / subticks }
