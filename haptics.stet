@@ -8,6 +8,7 @@ must not panic
 
 part terms
 
+import ./core/calibrator { Calibrator }
 import ./core/effect as effects { Voice }
 import ./core/envelope { length_in_samples, strength_at_sample }
 import ./core/limiter { Limiter, room_for_a_sample, room_lasts }
@@ -49,10 +50,21 @@ pub NoTimeToListen is Shown {
   }
 }
 
+// How the latest calibration stands. The last four cases are its endings.
+pub type Calibration = none_yet | running | calibrated | interrupted | limited | not_found
+
+pub data NotIdle {}
+
+pub NotIdle is Shown {
+  fn text(self) -> LogLine { "only an idle driver can calibrate: step it until `is_idle`" }
+}
+
 // It's unique, since a copy would report the same effects and spend the same heat again.
 pub unique type Driver {
   pub readonly motor: Motor,
   pub readonly next_tick: Size = 0,  // The earliest sample that `step` can be given.
+  pub readonly calibration: Calibration = :none_yet,
+  calibrator: Calibrator? = none,
   mixer: Mixer,
   servo: Servo,
   limiter: Limiter,
@@ -109,6 +121,7 @@ pub fn Driver.play(edit self, take effect: Effect) -> Report? {
     @owed(id) + reports_on(result, id) == (old self).owed(id) + Int(id == old effect.id)
   }
 
+  @stop_calibrating()
   @servo.wake()
   @mixer.add(effect, @next_tick)
 }
@@ -127,6 +140,26 @@ pub fn Driver.next_report(edit self) -> Report? {
   claim every id: Int { @owed(id) + reports_on(result, id) == (old self).owed(id) }
 
   @mixer.next_report(@next_tick)
+}
+
+// Begins to measure the motor's resonance, voltage and rise time. Step the driver until it's idle,
+// and if `calibration` is then `:calibrated`, `motor` has the new figures.
+pub fn Driver.calibrate(edit self) fails NotIdle {
+  if not @is_idle() { fail NotIdle {} }
+
+  // A servo that has been woken leaves every sample to the driver, so no other pays for this.
+  @servo.wake()
+  @calibrator = Calibrator(@motor)
+  @calibration = :running
+}
+
+// Interrupts a calibration, if one is running.
+pub fn Driver.stop_calibrating(edit self) { @end_calibration(:interrupted) }
+
+fn Driver.end_calibration(edit self, ending: Calibration) {
+  calibrator = @calibrator.take() else return
+  @calibration = ending
+  if calibrator.steps > 0 { @servo.take_over(@next_tick - 1) }
 }
 
 // Takes the coil's voltage at the start of sample `now`, and returns the drive for that one sample.
@@ -242,6 +275,7 @@ inline fn Driver.step_on(edit self, now: Tick, coil_mv: Millivolts) -> Drive {
   @next_tick = now + 1
   if now >= @servo.pulse.until {
     if @servo.absorb(now, coil_mv) { return :float }
+    if @calibration is :running { return @step_calibration(now, coil_mv) }
     @turn(now, coil_mv)
     if now >= @servo.pulse.until { return :float }
   }
@@ -323,6 +357,23 @@ inline fn Driver.begin_pulse(edit self, now: Tick) {
   @pick = proof_only(Pick { at: now, strength })
 }
 
+fn Driver.step_calibration(edit self, now: Tick, coil_mv: Millivolts) -> Drive {
+  @limiter.cool_to(now)
+  edit calibrator = @calibrator else never
+  match calibrator.step(coil_mv, @motor, @limiter) {
+    :send(mv) => return @limiter.admit(now, i32(mv))
+    :end(:found(motor)) => {
+      // The limiter stays, since the coil is as hot as it was.
+      (@motor, @servo) = (motor, Servo(motor))
+      @end_calibration(:calibrated)
+    }
+    :end(:limited) => @end_calibration(:limited)
+    :end(:not_found) => @end_calibration(:not_found)
+  }
+
+  :float
+}
+
 // A few lost samples do no harm, but after a twentieth of a cycle the pulse or the pause is
 // spoiled.
 fn Driver.skip_to(edit self, now: Tick) {
@@ -332,6 +383,9 @@ fn Driver.skip_to(edit self, now: Tick) {
       and identical(@mixer, old @mixer)
       and now - @servo.resonance.longest / 10 / subticks <= old @next_tick
   }
+
+  // Even one spoils a measurement, once that has begun.
+  if @calibrator is some(calibrator) and calibrator.steps > 0 { @stop_calibrating() }
 
   skipped = now - @next_tick
   @limiter.release(@next_tick)
@@ -345,7 +399,8 @@ fn Driver.skip_to(edit self, now: Tick) {
   @next_tick = now
 }
 
-// Whether there's nothing to play or to brake. The caller can then stop stepping until it plays.
+// Whether there's nothing to play, measure or brake. The caller can then stop stepping until it
+// plays.
 pub fn Driver.is_idle(self) -> Bool {
   claim if result { @mixer.has_ended() and @servo.pulse.until == 0 }
 

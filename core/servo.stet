@@ -75,6 +75,13 @@ pub fn Servo.start_over(edit self, now: Tick) {
   @wait_until = now + @settle_samples
 }
 
+// Takes the weight as a calibration has left it after this sample, and listens before it drives.
+pub fn Servo.take_over(edit self, last: Tick) {
+  @last_played = last
+  @schedule(last * subticks, 0)
+  @wait_until = last + 1 + @settle_samples
+}
+
 // Takes a sample in which nothing much happens. Any other is left for `sense`.
 pub inline fn Servo.absorb(edit self, now: Tick, coil_mv: Millivolts) -> Bool {
   now < @wait_until or (now < @listen_until and @detector.absorb(now, coil_mv))

@@ -47,6 +47,16 @@ pub fn Rig.run_with_sensor(edit self, ms: Int, sensor: fn(Millivolts) -> Millivo
   }
 }
 
+pub fn Rig.run_until_idle(edit self) {
+  while not @driver.is_idle() { @step() }
+}
+
+// Calibrates, and brakes after it.
+pub fn Rig.calibrate(edit self) {
+  @driver.calibrate()
+  @run_until_idle()
+}
+
 // Lets samples go by without the driver.
 pub fn Rig.skip(edit self, samples: Int) {
   for _ in 0..samples {
