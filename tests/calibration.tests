@@ -1,6 +1,7 @@
 // What a calibration finds, on the simulated motor.
 
-import haptics { Motor, NotIdle }
+import haptics { Millivolts, Motor, NotIdle }
+import math { tau }
 import random
 import ../simulator { Grip, Phone, Physics }
 import ./rig as rigs { Rig, rate }
@@ -139,4 +140,146 @@ test "so is one whose reserve runs out partway, and it's braked" {
   rig.calibrate()
   expect rig.driver.calibration == :limited and rig.driver.motor == motor
   expect rig.now > rig.samples(100) and rig.vibration() < 5.0
+}
+
+// The figures of a loose phone, worked out from its physics. The coil damps the weight only during
+// a pulse, where 90% of its squared speed lies, and a pulse's fundamental is 90% of its peak.
+fn truth_of(physics: Physics, phone: Phone, full_drive_mv: Int = 1600) -> Truth {
+  coil = physics.newtons_per_amp.powi(2) / physics.ohms / physics.kilograms
+  damping = tau * phone.resonance_hz() / physics.quality_factor + 0.903 * coil
+  mv = 0.897 * F64(full_drive_mv) * coil / damping
+  Truth { hz: phone.resonance_hz(), mv, rise_ms: 2000.0 / damping }
+}
+
+// The second calibration begins while the weight is still ringing from the first.
+fn expect_success(physics: Physics, motor: Motor = Motor {}, first_ms: Int = 0) {
+  var rig = Rig(Phone(motor.sample_rate, physics), motor)
+  rig.driver.calibrate()
+  rig.run(first_ms)
+  rig.driver.stop_calibrating()
+  rig.run_until_idle()
+
+  rig.calibrate()
+  truth = truth_of(physics, rig.phone, motor.full_drive_mv)
+  expect rig.driver.calibration == :calibrated and is_right(rig.driver.motor, truth)
+  expect rig.phone.swing_mv() < 0.05 * truth.mv
+}
+
+test "it succeeds at each corner of the promised range, from rest or not" {
+  physics = Physics {
+    resonance_hz: each(100.0, 300.0),
+    quality_factor: each(10.0, 40.0),
+    newtons_per_amp: each(0.5, 1.6),
+  }
+
+  expect_success(physics, first_ms: each(0, 10, 150))
+}
+
+test "and anywhere inside it" (seed: u64) {
+  set_time_limit(120s)
+
+  var rng = random.new(seed)
+  physics = Physics {
+    resonance_hz: 100.0 + 200.0 * rng.float(),
+    quality_factor: 10.0 + 30.0 * rng.float(),
+    newtons_per_amp: 0.5 + 1.1 * rng.float(),
+  }
+
+  expect_success(physics, first_ms: rng.below(150))
+}
+
+test "it goes by the caller's drive and sample rate, and looks beyond the allowed drift" {
+  (hz, motor) = each(
+    (170.0, Motor { full_drive_mv: 800 }),
+    (170.0, Motor { sample_rate: 8000 }),
+    (235.0, Motor { sample_rate: 192_000 }),
+    (170.0, Motor { full_emf_mv: 5, rise_ms: 1 }),
+    (85.5, Motor { drift_percent: 0 }),
+    (339.0, Motor { drift_percent: 0 }),
+    (40.0, Motor { resonance_hz: 30 }),
+  )
+
+  expect_success(Physics { resonance_hz: hz }, motor)
+}
+
+fn expect_not_found(edit rig: Rig, sensor: fn(Millivolts) -> Millivolts) {
+  (motor, estimate) = (rig.driver.motor, rig.driver.resonance_millihertz())
+  rig.driver.calibrate()
+  rig.run_with_sensor(2000, sensor)
+  expect rig.driver.calibration == :not_found
+
+  rig.run_with_sensor(70, sensor)
+  expect rig.driver.is_idle() and rig.reports.is_empty()
+  expect rig.driver.motor == motor and rig.driver.resonance_millihertz() == estimate
+}
+
+test "a spring outside the range isn't found" {
+  var rig = Rig(Phone(rate, Physics { resonance_hz: each(20.0, 60.0, 83.0, 345.0, 400.0, 510.0) }))
+  expect_not_found(edit rig, mv => mv)
+}
+
+test "nor is one that a new driver would refuse" {
+  var rig = Rig(Phone(rate, Physics { resonance_hz: 330.0 }), Motor { drift_percent: 50 })
+  expect_not_found(edit rig, mv => mv)
+}
+
+test "a dead, stuck, reversed or humming sensor finds nothing" {
+  var rig = Rig(), angle = 0.0
+  fault = each(0..4)
+  expect_not_found(edit rig, mv => {
+    angle += tau * 200.0 / F64(rate)
+    hum = (300.0 * angle.sin()).to_int() else panic("a sine is finite")
+    [0, 300, -1 - mv, hum][fault]
+  })
+}
+
+test "nor does one that reads at random" (seed: u64) {
+  set_time_limit(120s)
+
+  var rig = Rig(), noise = random.new(seed)
+  expect_not_found(edit rig, _ => noise.between(-300, 300))
+}
+
+const at_235_hz = Case {
+  physics: Physics { resonance_hz: 235.0 },
+  truth: Truth { hz: 235.0, mv: 627.0, rise_ms: 16.4 },
+}
+
+// Calibrates with a sensor that reads `faulty_mv`, or else sticks, for some samples.
+fn Case.expect_no_skew(self, from: Int, samples: Int, faulty_mv: Millivolts?) {
+  var rig = @rig(), stuck_mv: Millivolts = 0
+  rig.driver.calibrate()
+  while rig.driver.calibration is :running {
+    if rig.now == from { stuck_mv = faulty_mv else rig.coil_mv }
+    if from <= rig.now < from + samples { rig.coil_mv = stuck_mv }
+    rig.step()
+  }
+
+  if rig.driver.calibration is :calibrated {
+    expect is_right(rig.driver.motor, @truth)
+  } else {
+    expect rig.driver.calibration == :not_found and rig.driver.motor == Motor {}
+    expect from < rig.now
+  }
+}
+
+test "a dropout at any millisecond may fail a calibration, but doesn't skew it" {
+  set_time_limit(120s)
+
+  var sound = at_235_hz.rig()
+  sound.calibrate()
+  for ms in 0..=sound.now / 24 { at_235_hz.expect_no_skew(24 * ms, 24 * 20, 0) }
+}
+
+test "nor does a shorter dropout, a stuck sensor or a spike" (seed: u64) {
+  set_time_limit(120s)
+
+  var rng = random.new(seed)
+  faulty_mv: Millivolts? = match rng.below(3) {
+    0 => 0
+    1 => none
+    else => rng.between(-3000, 3000)
+  }
+
+  at_235_hz.expect_no_skew(rng.below(11_000), 1 + rng.below(1 << rng.below(9)), faulty_mv)
 }
