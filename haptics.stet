@@ -159,7 +159,7 @@ pub fn Driver.stop_calibrating(edit self) { @end_calibration(:interrupted) }
 fn Driver.end_calibration(edit self, ending: Calibration) {
   calibrator = @calibrator.take() else return
   @calibration = ending
-  if calibrator.steps > 0 { @servo.take_over(@next_tick - 1) }
+  if calibrator.steps > 0 { @servo.take_over(@next_tick - 1, calibrator.sighting()) }
 }
 
 // Takes the coil's voltage at the start of sample `now`, and returns the drive for that one sample.

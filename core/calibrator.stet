@@ -12,6 +12,7 @@ import ./motor { Motor, nominal_half_period, settle_samples }
 import ./pulse { Pulse, margin }
 import ./response { Swing }
 import ./ring { Ring, is_about }
+import ./servo { Sighting }
 import ./trial { Trial, measured_motor }
 import ./units { HalfPeriod, Millivolts, Tick, Time, first_tick, subticks }
 
@@ -36,8 +37,8 @@ pub type Calibrator {
   detector: Detector,
   listen_from: Int = 0,
   listen_until: Int = 0,
-  crossed_at: Time = 0,
-  crossing: Crossing? = none,  // The one that the next pulse follows, once it has been heard.
+  latest: Crossing? = none,     // The latest that could be trusted.
+  is_pulse_next: Bool = false,  // That crossing is to be followed by a pulse, at `listen_until`.
   last_trial: Trial? = none,
 }
 
@@ -48,9 +49,8 @@ pub fn Calibrator.new(motor: Motor) -> Calibrator {
 // Takes the next sample from the sensor. The limiter has counted the heat of those before it.
 pub fn Calibrator.step(edit self, coil_mv: Millivolts, motor: Motor, limiter: Limiter) -> Move {
   now = @steps
-  if now + 1 >= seconds_allowed * motor.sample_rate { return :end(:not_found) }
-
   @steps += 1
+  if @steps == seconds_allowed * motor.sample_rate { return :end(:not_found) }
   if now < @listen_from { return :send(@pulse.millivolts(now)) }
 
   match @listen(now, coil_mv, motor) {
@@ -58,6 +58,12 @@ pub fn Calibrator.step(edit self, coil_mv: Millivolts, motor: Motor, limiter: Li
     :push(start) => @push(now, start, motor, limiter)
     :end(verdict) => :end(verdict)
   }
+}
+
+pub fn Calibrator.sighting(self) -> Sighting? {
+  crossing = try @latest
+  ago = (@steps - 1) * subticks - crossing.time
+  Sighting { ago, is_rising: crossing.is_rising, swing: crossing.swing_mv(@half_period) }
 }
 
 // What to do about a sample between two pulses.
@@ -78,7 +84,7 @@ fn Calibrator.listen(edit self, now: Tick, coil_mv: Millivolts, motor: Motor) ->
     return :push(now * subticks)
   }
 
-  if @crossing is some(crossing) {
+  if @is_pulse_next and @latest is some(crossing) {
     if has_turned { return give_up }
     return if is_time_up { @climb(now, crossing, motor) } else { :wait }
   }
@@ -90,7 +96,7 @@ fn Calibrator.listen(edit self, now: Tick, coil_mv: Millivolts, motor: Motor) ->
 fn Calibrator.follow(edit self, now: Tick, crossing: Crossing, motor: Motor) -> Next {
   if not crossing.is_smooth(2 * nominal_half_period(motor), motor.noise_mv) { return give_up }
 
-  half = crossing.time - replace(edit @crossed_at, crossing.time)
+  half = crossing.time - (@latest?.time else 0)
   match edit @phase {
     :stirring(_) => @phase = :ringing(Ring(crossing.time))
     :ringing(ring) => {
@@ -100,11 +106,12 @@ fn Calibrator.follow(edit self, now: Tick, crossing: Crossing, motor: Motor) -> 
     :faded | :climbing(_) => if not is_about(half, @half_period) { return give_up }
   }
 
-  if @phase is :ringing(_) {
-    @listen_until = now + patience(motor)
+  @latest = crossing
+  @is_pulse_next = @phase is not :ringing(_)
+  @listen_until = if @is_pulse_next {
+    first_tick(crossing.time + margin(@half_period))
   } else {
-    @crossing = crossing
-    @listen_until = first_tick(crossing.time + margin(@half_period))
+    now + patience(motor)
   }
 
   :wait
@@ -115,7 +122,7 @@ fn Calibrator.follow(edit self, now: Tick, crossing: Crossing, motor: Motor) -> 
 fn Calibrator.climb(edit self, now: Tick, crossing: Crossing, motor: Motor) -> Next {
   widened = Crossing { ..crossing, beyond: @detector.latest }
   swing = Swing.of(widened.swing_mv(@half_period)) else return give_up
-  @crossing = none
+  @is_pulse_next = false
   if edit @phase is :climbing(climb) {
     if climb.note(swing) is some(plateau) {
       trial = Trial.of(@half_period, climb.from, plateau, motor.noise_mv)

@@ -75,10 +75,25 @@ pub fn Servo.start_over(edit self, now: Tick) {
   @wait_until = now + @settle_samples
 }
 
+// What a calibration last heard of the weight: a crossing, some subticks before its last sample.
+pub data Sighting { ago: Time, is_rising: Bool, swing: Int }
+
 // Takes the weight as a calibration has left it after this sample, and listens before it drives.
-pub fn Servo.take_over(edit self, last: Tick) {
+// If no crossing comes, it carries on the beat from the sighting.
+pub fn Servo.take_over(edit self, last: Tick, sighting: Sighting?) {
+  half_period = @resonance.half_period
+  var start = last * subticks
+  if sighting is some(seen) {
+    elapsed = seen.ago + half_period - margin(half_period)
+    start += half_period - elapsed % half_period
+    halves = elapsed / half_period
+    @is_forward = seen.is_rising == (halves % 2 == 0)
+    @swing = @response.believable(seen.swing)
+    for _ in 0..halves { @swing = @response.swing_after(@swing, 0) }
+  }
+
   @last_played = last
-  @schedule(last * subticks, 0)
+  @schedule(start, 0)
   @wait_until = last + 1 + @settle_samples
 }
 

@@ -283,3 +283,15 @@ test "nor does a shorter dropout, a stuck sensor or a spike" (seed: u64) {
 
   at_235_hz.expect_no_skew(rng.below(11_000), 1 + rng.below(1 << rng.below(9)), faulty_mv)
 }
+
+// After an effect, too, a dead sensor leaves the driver to brake by its estimate.
+test "a calibration whose sensor dies is still braked" {
+  var rig = Rig()
+  rig.driver.calibrate()
+  for _ in 0..each(3000, 9000) + 29 * each(0..60) { rig.step() }
+  expect rig.vibration() > 50.0
+
+  rig.run_with_sensor(35, _ => 0)
+  expect rig.driver.calibration == :not_found and rig.driver.is_idle()
+  expect rig.vibration() < 15.0
+}
