@@ -1,6 +1,6 @@
 // Broken sensors, endless effects and callers that do anything.
 
-import haptics { Driver, Effect, Millivolts, Motor, NoTimeToListen, Strength, hold }
+import haptics { Calibration, Driver, Effect, Millivolts, Motor, NoTimeToListen, Strength, hold }
 import math { pi }
 import random
 import ../simulator { Phone, Physics }
@@ -117,6 +117,42 @@ test "a storm of clicks gets weaker but stays sharp, and the coil stays cool" {
   expect rig.vibration() > 90.0
 }
 
+fn storm_of_taps(edit rig: Rig, first_id: Int) {
+  for id in first_id..first_id + 334 {
+    rig.buzz(id)
+    rig.run(30)
+  }
+}
+
+test "calibrations between two storms share the coil's budget, and lose no report" {
+  var rig = Rig(), endings = Set<Calibration>()
+  storm_of_taps(edit rig, 0)
+  for sample in 0..rig.samples(10_000) {
+    if rig.driver.is_idle() { rig.driver.calibrate() }
+    if sample % rig.samples(3000) == 0 { rig.buzz(334 + sample / rig.samples(3000)) }
+    rig.step()
+    endings.add(rig.driver.calibration)
+  }
+
+  storm_of_taps(edit rig, 338)
+  rig.run_until_idle()
+  expect endings.has(:calibrated) and endings.has(:interrupted)
+  expect is_within_budget(rig.sent, Motor {})
+  expect rig.reports.map(((id, _)) => id) == List.filled_by(672, id => id)
+}
+
+test "a calibration that warms the coil leaves it warm" {
+  motor = Motor { continuous_mv: 500, overdrive_ms: 30 }
+  var rig = Rig(Phone(rate), motor)
+  rig.calibrate()
+  expect rig.driver.calibration == :calibrated
+
+  rig.calibrate()
+  expect rig.driver.calibration == :limited
+  storm_of_taps(edit rig, 0)
+  expect is_within_budget(rig.sent, motor)
+}
+
 type Call =
   | play(u8, Strength, u8)
   | cancel(u8)
@@ -124,6 +160,8 @@ type Call =
   | swing(i16, u8)
   | sine(u8, u8)
   | skip(u8)
+  | calibrate
+  | stop_calibrating
 
 fn abuse(motor: Motor, max_effects: Size, calls: [Call]) {
   var driver = Driver(motor, max_effects) catch NoTimeToListen(_) { return }
@@ -150,6 +188,8 @@ fn abuse(motor: Motor, max_effects: Size, calls: [Call]) {
         sent.push(driver.step(sent.size, coil_mv).millivolts())
       }
       :skip(samples) => sent.grow_by(samples, 0)
+      :calibrate => if driver.is_idle() { driver.calibrate() }
+      :stop_calibrating => driver.stop_calibrating()
     }
   }
 
