@@ -195,7 +195,7 @@ pub inline fn Voice.has_time_left(self, now: Size) -> Bool {
 
 // Ends the effect if it has no time left.
 pub fn Voice.catch_up(edit self, now: Tick) {
-  if not @has_time_left(now) { @stop(now) }
+  if not @has_time_left(now) { @state = :ended(@outcome(is_over: true)) }
 }
 
 // Gives a pulse to the effect, if it's playing, and returns the strength that it asks for.
@@ -206,9 +206,14 @@ pub inline fn Voice.advance(edit self, now: Tick) -> Strength? {
   claim if result is some(strength) { strength == (old self).asks_for(now) }
 
   if edit @state is :playing(playback) {
-    from = (playback.last_pulse else now) - playback.started_at
+    to = now - playback.started_at
+    strength = playback.playhead.glance(@effect.envelope, @stopwatch, to) else {
+      from = (playback.last_pulse else now) - playback.started_at
+      playback.playhead.sweep(@effect.envelope, @stopwatch, from, to)
+    }
+
     playback.last_pulse = now
-    return playback.playhead.sweep(@effect.envelope, @stopwatch, from, now - playback.started_at)
+    return strength
   }
 
   none
@@ -232,17 +237,15 @@ pub fn Voice.interrupt(edit self) {
 
 // What would be said of the effect if it got no samples from now on.
 pub fn Voice.report(self, now: Size) -> Report {
-  outcome: Outcome = match @state {
+  Report { id: @effect.id, outcome: @outcome(is_over: not @has_time_left(now)) }
+}
+
+fn Voice.outcome(self, is_over: Bool) -> Outcome {
+  match @state {
     :waiting => :dropped
-    :playing(playback) => if playback.is_whole and not @has_time_left(now) {
-      :played
-    } else {
-      :cut_short
-    }
+    :playing(playback) => if playback.is_whole and is_over { :played } else { :cut_short }
     :ended(final) => final
   }
-
-  Report { id: @effect.id, outcome }
 }
 
 pub fn Voice.stop(edit self, now: Size) { @state = :ended(@report(now).outcome) }

@@ -72,6 +72,13 @@ pub fn samples_in(envelope: [Segment], sample_rate: SampleRate) -> Span {
   ms / 1000 * sample_rate + (ms % 1000 * sample_rate).ceil_div(1000)
 }
 
+inline fn Segment.strength_at(self, offset: Microseconds) -> Strength {
+  require offset < Int(@ms) * 1000
+
+  length = Int(@ms) * 1000
+  (@from * (length - offset) + @to * offset) / length
+}
+
 // A place in an envelope, so that a long one isn't searched from its start each time.
 pub type Playhead { index: Size, segment_start: Microseconds }
 
@@ -107,7 +114,7 @@ pub inline fn Playhead.seek(edit self, envelope: [Segment], elapsed: Microsecond
     offset = elapsed - @segment_start
     if offset < length {
       proof skips_whole_segments(envelope, @index, elapsed)
-      return (segment.from * (length - offset) + segment.to * offset) / length
+      return segment.strength_at(offset)
     }
 
     @index += 1
@@ -118,8 +125,41 @@ pub inline fn Playhead.seek(edit self, envelope: [Segment], elapsed: Microsecond
   none
 }
 
+// The strength for a pulse at the sample `to`, if that's in the playhead's segment, as most are. A
+// straight line has no peak, so it doesn't matter where in that segment the pulse before was.
+pub inline fn Playhead.glance(
+  self,
+  envelope: [Segment],
+  stopwatch: Stopwatch,
+  to: Size,
+) -> Strength? {
+  spec rate = stopwatch.sample_rate
+
+  proved require @is_in(envelope)
+  claim if result is some(strength) {
+    @has_reached(rate, to) and every from in 0..=to {
+      if @has_reached(rate, from) { strength == strength_for_pulse(envelope, rate, from, to) }
+    }
+  }
+
+  segment = try envelope.get(@index)
+  offset = stopwatch.microseconds(to) - @segment_start
+  if not (0 <= offset < Int(segment.ms) * 1000) { return none }
+
+  proof skips_whole_segments(envelope, @index, @segment_start + offset)
+  prove every from in 0..=to {
+    if @has_reached(rate, from) {
+      strength_for_pulse(envelope, rate, from, to) == strength_at_sample(envelope, rate, to)
+    }
+  } by {
+    if @has_reached(rate, from) { is_highest_at_an_end(self, envelope, rate, from, to) }
+  }
+
+  segment.strength_at(offset)
+}
+
 // Moves to a pulse at the sample `to`, and returns its strength, given a pulse before it at `from`.
-pub inline fn Playhead.sweep(
+pub fn Playhead.sweep(
   edit self,
   envelope: [Segment],
   stopwatch: Stopwatch,
@@ -127,23 +167,11 @@ pub inline fn Playhead.sweep(
   to: Size,
 ) -> Strength {
   proved require @is_in(envelope) and from <= to
-  proved require from == to or @has_reached(stopwatch.sample_rate, from)
   claim @is_in(envelope) and @has_reached(stopwatch.sample_rate, to)
   claim result == strength_for_pulse(envelope, stopwatch.sample_rate, from, to)
 
-  earlier = self
-  standing = @seek(envelope, stopwatch.microseconds(to)) else 0
-
-  // Most pulses are in the same segment as the one before, and a straight line has no peak.
-  if @index == earlier.index {
-    proof if from < to {
-      is_highest_at_an_end(self, envelope, stopwatch.sample_rate, from, to)
-    }
-
-    return standing
-  }
-
-  max(standing, earlier.rise(envelope, stopwatch, from, to))
+  peak = @rise(envelope, stopwatch, from, to)
+  max(@seek(envelope, stopwatch.microseconds(to)) else 0, peak)
 }
 
 // The highest strength between two samples, if that's higher than at the first, and otherwise 0.

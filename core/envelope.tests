@@ -89,7 +89,20 @@ test "a sweep agrees with reading every sample" (
 
     highest = read.max() else 0
     expected = if highest > read[0] { highest } else { read[gap] }
+    expect (playhead.glance(envelope, Stopwatch(rate), from + gap) else expected) == expected
     expect playhead.sweep(envelope, Stopwatch(rate), from, from + gap) == expected
     from += gap
   }
+}
+
+test "a glance only answers inside the playhead's segment" {
+  envelope = [Segment { from: 20, to: 20, ms: 2 }, Segment { from: 0, to: 80, ms: 1 }]
+  stopwatch = Stopwatch(8000)
+  var playhead = Playhead()
+  expect playhead.glance(envelope, stopwatch, 15) == 20
+  expect playhead.glance(envelope, stopwatch, 16) is none
+
+  _ = playhead.sweep(envelope, stopwatch, 15, 16)
+  expect playhead.glance(envelope, stopwatch, 23) == 70
+  expect playhead.glance(envelope, stopwatch, each(15, 24)) is none
 }
