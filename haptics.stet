@@ -8,6 +8,7 @@ must not panic
 
 part terms
 
+import hint
 import ./core/calibrator { Calibrator }
 import ./core/effect as effects { Voice }
 import ./core/envelope { length_in_samples, strength_at_sample }
@@ -154,11 +155,18 @@ pub fn Driver.calibrate(edit self) fails NotIdle {
 }
 
 // Interrupts a calibration, if one is running.
-pub fn Driver.stop_calibrating(edit self) { @end_calibration(:interrupted) }
+pub fn Driver.stop_calibrating(edit self) {
+  if @calibration is :running { @interrupt() }
+}
 
-fn Driver.end_calibration(edit self, ending: Calibration) {
-  calibrator = @calibrator.take() else return
-  @calibration = ending
+fn Driver.interrupt(edit self) {
+  proved require @calibration is :running
+
+  // Inlined, this would slow down the callers, which seldom need it.
+  hint.no_inline()
+
+  calibrator = @calibrator.take() else never
+  @calibration = :interrupted
   if calibrator.steps > 0 { @servo.take_over(@next_tick - 1, calibrator.sighting()) }
 }
 
@@ -245,6 +253,9 @@ pub inline fn Driver.step(edit self, now: Tick, coil_mv: Millivolts) -> Drive {
   // Calling `step_on` twice is deliberate. With one call, the compiler also inlines `turn`, and the
   // caller's loop gets a sixth slower.
   if now == @next_tick { return @step_on(now, coil_mv) }
+
+  // Even one skipped sample spoils a measurement, once that has begun.
+  if @calibrator is some(calibrator) and calibrator.steps > 0 { @interrupt() }
   @skip_to(now)
   proof if (old self).is_stall(now) and @servo.is_at_rest() {
     stall_spares_silence(old @mixer, @mixer, old @next_tick, now)
@@ -358,19 +369,21 @@ inline fn Driver.begin_pulse(edit self, now: Tick) {
 }
 
 fn Driver.step_calibration(edit self, now: Tick, coil_mv: Millivolts) -> Drive {
-  @limiter.cool_to(now)
   edit calibrator = @calibrator else never
-  match calibrator.step(coil_mv, @motor, @limiter) {
+  @limiter.cool_to(now)
+  @calibration = match calibrator.step(coil_mv, @motor, @limiter) {
     :send(mv) => return @limiter.admit(now, i32(mv))
+    :end(:limited) => :limited
+    :end(:not_found) => :not_found
     :end(:found(motor)) => {
       // The limiter stays, since the coil is as hot as it was.
       (@motor, @servo) = (motor, Servo(motor))
-      @end_calibration(:calibrated)
+      :calibrated
     }
-    :end(:limited) => @end_calibration(:limited)
-    :end(:not_found) => @end_calibration(:not_found)
   }
 
+  @servo.take_over(now, calibrator.sighting())
+  @calibrator = none
   :float
 }
 
@@ -383,9 +396,6 @@ fn Driver.skip_to(edit self, now: Tick) {
       and identical(@mixer, old @mixer)
       and now - @servo.resonance.longest / 10 / subticks <= old @next_tick
   }
-
-  // Even one spoils a measurement, once that has begun.
-  if @calibrator is some(calibrator) and calibrator.steps > 0 { @stop_calibrating() }
 
   skipped = now - @next_tick
   @limiter.release(@next_tick)
