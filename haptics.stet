@@ -15,7 +15,9 @@ import ./core/envelope { length_in_samples, strength_at_sample }
 import ./core/limiter { Limiter, room_for_a_sample, room_lasts }
 import ./core/mixer { Mixer, reports_on, stall_spares_silence }
 import ./core/motor as motors
+import ./core/pulse { Pulse }
 import ./core/servo { Servo }
+import ./core/trial { is_measured }
 import ./core/units { subticks }
 
 pub type Drive = units.Drive
@@ -95,6 +97,12 @@ pub unique type Driver {
   claim @is_on_course(@next_tick)
   claim if @servo.stage is :asleep { @mixer.has_ended() }
   claim if @servo.is_at_rest() { @mixer.is_silent() }
+  // A calibration has the motor to itself, and has time left.
+  claim @is_calibrating() == (@calibrator is not none) and @next_tick <= (1 << 52) + 1
+  claim if @is_calibrating() { @servo.stage is :woken and @mixer.has_ended() }
+  claim @calibration_steps() < 2 * @motor.sample_rate and @calibration_steps() <= @next_tick
+  claim if @calibrator is some(calibrator) { calibrator.detector.noise_mv == @motor.noise_mv }
+  claim every pub method { @has_kept_its_figures(old self) }
 
 // The driver holds up to `max_effects` at once, which bounds the work of a sample.
 pub fn Driver.new(motor: Motor, max_effects: Size = 16) -> Driver fails NoTimeToListen {
@@ -108,6 +116,8 @@ pub fn Driver.new(motor: Motor, max_effects: Size = 16) -> Driver fails NoTimeTo
     result.has_nothing_to_play(0) and not result.has_heard(1) and not result.has_heard(-1)
   }
 
+  claim if succeeds { result.calibration is :none_yet }
+
   servo = Servo(motor)
   if not servo.has_time_to_listen() { fail NoTimeToListen {} }
   Driver { motor, mixer: Mixer(max_effects, motor.sample_rate), servo, limiter: Limiter(motor) }
@@ -117,6 +127,7 @@ pub fn Driver.new(motor: Motor, max_effects: Size = 16) -> Driver fails NoTimeTo
 // is returned here, and won't come from `next_report`.
 pub fn Driver.play(edit self, take effect: Effect) -> Report? {
   claim (result is none) == old (@held() < @mixer.capacity)
+  claim @is_after_stopping(old self)
   claim @mixer.is_after_adding(old @mixer, old effect, result, @next_tick)
   claim every id: Int {
     @owed(id) + reports_on(result, id) == (old self).owed(id) + Int(id == old effect.id)
@@ -146,6 +157,10 @@ pub fn Driver.next_report(edit self) -> Report? {
 // Begins to measure the motor's resonance, voltage and rise time. Step the driver until it's idle,
 // and if `calibration` is then `:calibrated`, `motor` has the new figures.
 pub fn Driver.calibrate(edit self) fails NotIdle {
+  claim fails == not (old self).is_idle()
+  claim if fails { identical(self, old self) }
+  claim if succeeds { @is_calibrating() and @calibration_steps() == 0 }
+
   if not @is_idle() { fail NotIdle {} }
 
   // A servo that has been woken leaves every sample to the driver, so no other pays for this.
@@ -156,11 +171,22 @@ pub fn Driver.calibrate(edit self) fails NotIdle {
 
 // Interrupts a calibration, if one is running.
 pub fn Driver.stop_calibrating(edit self) {
+  claim @is_after_stopping(old self)
+  claim (old self).is_calibrating() or identical(self, old self)
+
   if @calibration is :running { @interrupt() }
 }
 
 fn Driver.interrupt(edit self) {
-  proved require @calibration is :running
+  proved require @is_calibrating()
+  claim @calibration is :interrupted and @servo.resonance == old @servo.resonance
+  claim if (old self).calibration_steps() == 0 {
+    identical(@servo, old @servo)
+  } else {
+    not @is_at_rest() and @servo.detector.side == 0 and @last_played() == @next_tick - 1
+  }
+
+  claim @servo.pulse == Pulse.silent() and @has_only_heard(old self, 0)
 
   // Inlined, this would slow down the callers, which seldom need it.
   hint.no_inline()
@@ -177,6 +203,7 @@ pub inline fn Driver.step(edit self, now: Tick, coil_mv: Millivolts) -> Drive {
   require now == @next_tick or now > @next_tick
 
   spec sent = result.millivolts()
+  spec was_calibrating = (old self).is_calibrating()
 
   claim @next_tick == now + 1
   claim sent.abs() <= @motor.max_mv
@@ -186,20 +213,30 @@ pub inline fn Driver.step(edit self, now: Tick, coil_mv: Millivolts) -> Drive {
   // The estimate only moves when the voltage is heard to change sides.
   claim @servo.resonance.half_period == old @servo.resonance.half_period
     or (coil_mv.abs() > @motor.noise_mv and (old self).has_heard(-coil_mv))
+    or (@has_just_calibrated(old self) and (old self).has_heard(1) and (old self).has_heard(-1))
 
-  claim every side: Int {
-    if @has_heard(side) and (side == 1 or side == -1) {
-      (old self).has_heard(side) or side * coil_mv > @motor.noise_mv
-    }
-  }
+  claim @has_only_heard(old self, coil_mv)
 
   // Nor does it move by a half cycle in which a crossing was lost, or the caller stalled.
-  claim if (old self).is_stall(now) {
+  claim if was_calibrating {
+    @timed_side() == 0
+      and (@has_just_calibrated(old self)
+        or @servo.resonance.half_period == old @servo.resonance.half_period)
+  } else if (old self).is_stall(now) {
     @servo.resonance.half_period == old @servo.resonance.half_period
       and @timed_side() == 0
       and @servo.detector.latest == old @servo.detector.latest
   } else {
     @servo.has_listened(old @servo, now, coil_mv) and @servo.has_noted(old @servo, now, coil_mv)
+  }
+
+  // A calibration counts each sample from its first, and a gap interrupts it.
+  claim if not was_calibrating {
+    @calibration == old @calibration
+  } else if now > old @next_tick and (old self).calibration_steps() > 0 {
+    @calibration is :interrupted
+  } else {
+    @has_measured(old self) and (@is_calibrating() or sent == 0)
   }
 
   // Effects only begin, end and lose time when a pulse is due, or after a stall.
@@ -213,23 +250,24 @@ pub inline fn Driver.step(edit self, now: Tick, coil_mv: Millivolts) -> Drive {
   claim if @pick.at == now or (old self).is_stall(now) {
     @mixer.has_caught_up(now)
   } else {
-    every since: Int {
+    was_calibrating or every since: Int {
       @is_idle() or @is_on_course(since) or not (old self).is_on_course(since)
     }
   }
 
   // A resting motor starts on the very next sample.
-  claim if old @servo.stage is :woken { @pick.at == now }
+  claim if old @servo.stage is :woken and not was_calibrating { @pick.at == now }
 
-  // What's sent is the whole of a pulse that was sized for the mixer's pick, and nothing else.
-  claim sent == @servo.pulse.millivolts(now)
-  claim if @pick.at == now or sent != 0 { @is_pulse_for_pick() }
+  // Outside a calibration, what's sent is the whole of a pulse that was sized for the mixer's pick,
+  // and nothing else.
+  claim @is_calibrating() or sent == @servo.pulse.millivolts(now)
+  claim if @pick.at == now or (sent != 0 and not @is_calibrating()) { @is_pulse_for_pick() }
   claim if @pick.at != now and now < old @servo.pulse.until and not (old self).is_stall(now) {
     identical(@servo.pulse, old @servo.pulse)
   }
 
-  // Only a pulse that was picked for a winner pushes the weight.
-  claim if @is_pushed_by(sent) {
+  // Only a calibration, or a pulse that was picked for a winner, pushes the weight.
+  claim if @is_pushed_by(sent) and not @is_calibrating() {
     @pushing_since() is some(since) and now - since < @slowest_half_cycle()
   }
 
@@ -237,10 +275,13 @@ pub inline fn Driver.step(edit self, now: Tick, coil_mv: Millivolts) -> Drive {
     if since == now { (old self).has_a_winner(now) } else { (old self).pushing_since() == since }
   }
 
-  // With no winner, even braking soon ends.
-  claim sent == 0 or now < @last_played() + @servo.longest_brake + @slowest_half_cycle()
+  // With neither, even braking soon ends.
+  claim sent == 0
+    or @is_calibrating()
+    or now < @last_played() + @servo.longest_brake + @slowest_half_cycle()
   claim @last_played() == old @last_played()
     or (@last_played() == now and (old self).has_a_winner(now))
+    or (was_calibrating and @last_played() <= now)
 
   // Nothing that has expired is played.
   claim @mixer.can_follow(old @mixer, now)
@@ -262,7 +303,9 @@ pub inline fn Driver.step(edit self, now: Tick, coil_mv: Millivolts) -> Drive {
   }
 
   prove every since: Int {
-    if not (old self).is_stall(now) and (old @servo).is_on_course(since, old @next_tick) {
+    if not was_calibrating
+        and not (old self).is_stall(now)
+        and (old @servo).is_on_course(since, old @next_tick) {
       @servo.is_on_course(since, now - @servo.resonance.longest / 10 / subticks)
     }
   }
@@ -273,14 +316,29 @@ pub inline fn Driver.step(edit self, now: Tick, coil_mv: Millivolts) -> Drive {
 // Most samples need no more than a few comparisons, which are inlined into the caller's loop.
 inline fn Driver.step_on(edit self, now: Tick, coil_mv: Millivolts) -> Drive {
   proved require now == @next_tick
-  claim @servo.has_listened(old @servo, now, coil_mv) and @servo.has_noted(old @servo, now, coil_mv)
-  claim @has_kept_its_course(old self, now)
-  claim result.millivolts() == @servo.pulse.millivolts(now)
-  claim if @pick.at == now { @is_pulse_for_pick() }
+  claim if (old self).is_calibrating() {
+    @has_measured(old self)
+      and @has_left_the_effects(old self, now)
+      and (@is_calibrating() or result is :float)
+  } else {
+    @servo.has_listened(old @servo, now, coil_mv)
+      and @servo.has_noted(old @servo, now, coil_mv)
+      and @has_kept_its_course(old self, now)
+      and result.millivolts() == @servo.pulse.millivolts(now)
+  }
+
+  claim if @pick.at == now { @is_pulse_for_pick() and @mixer.has_caught_up(now) }
+  claim if now < @servo.pulse.until { @is_pulse_for_pick() }
   claim if now < old @servo.pulse.until { identical(@servo, old @servo) }
   claim @pick.at == now or @servo.pulse.until <= max(old @servo.pulse.until, now)
   claim @has_mixed_or_not(old self, now)
   claim if now < old @servo.wait_until { @pick == old @pick }
+  claim (old self).is_calibrating()
+    or @last_played() == old @last_played()
+    or (@last_played() == now and @pick.at == now and (@pick.strength else 0) > 0)
+  claim if (old self).has_nothing_to_play(now) { result is :float and @has_nothing_to_play(now) }
+  claim @has_only_heard(old self, coil_mv)
+  claim if old @servo.stage is :woken and not (old self).is_calibrating() { @pick.at == now }
 
   proof stays_ready(self, now, now + 1)
   @next_tick = now + 1
@@ -320,7 +378,7 @@ inline fn Driver.drive(edit self, now: Tick) -> Drive {
 fn Driver.turn(edit self, now: Tick, coil_mv: Millivolts) {
   proved require @next_tick == now + 1 and @limiter.counted_to <= now and @mixer.has_reached(now)
   proved require @servo.detector.has_reached(now) and @pick.at < now
-  proved require @servo.pulse.until <= now and @last_played() <= now
+  proved require @servo.pulse.until <= now and @last_played() <= now and not @is_calibrating()
 
   claim @servo.has_listened(old @servo, now, coil_mv) and @servo.has_noted(old @servo, now, coil_mv)
   claim @is_ready_to_send(now)
@@ -335,11 +393,7 @@ fn Driver.turn(edit self, now: Tick, coil_mv: Millivolts) {
     or (coil_mv.abs() > @motor.noise_mv and (old self).has_heard(-coil_mv))
   claim @mixer.can_follow(old @mixer, now)
   claim if (old self).has_nothing_to_play(now) { @has_nothing_to_play(now) }
-  claim every side: Int {
-    if @has_heard(side) and (side == 1 or side == -1) {
-      (old self).has_heard(side) or side * coil_mv > @motor.noise_mv
-    }
-  }
+  claim @has_only_heard(old self, coil_mv)
 
   @servo.sense(now, coil_mv)
   if @servo.is_pulse_due(now) { @begin_pulse(now) }
@@ -347,7 +401,7 @@ fn Driver.turn(edit self, now: Tick, coil_mv: Millivolts) {
 
 inline fn Driver.begin_pulse(edit self, now: Tick) {
   proved require @next_tick == now + 1 and @limiter.counted_to <= now and @mixer.has_reached(now)
-  proved require @servo.is_pulse_due(now) and @last_played() <= now
+  proved require @servo.is_pulse_due(now) and @last_played() <= now and not @is_calibrating()
 
   claim @pick.at == now and @has_mixed_or_not(old self, now)
   claim @is_pulse_for_pick() and @is_ready_to_send(now)
@@ -369,6 +423,16 @@ inline fn Driver.begin_pulse(edit self, now: Tick) {
 }
 
 fn Driver.step_calibration(edit self, now: Tick, coil_mv: Millivolts) -> Drive {
+  proved require @is_calibrating() and @next_tick == now + 1 and @limiter.counted_to <= now
+  proved require @calibration_steps() <= now
+
+  spec sent = result.millivolts()
+
+  claim @has_measured(old self) and @has_left_the_effects(old self, now)
+  claim sent.abs() <= @motor.max_mv and (@is_calibrating() or result is :float)
+  claim @heat() >= old @limiter.heat_at(now) + sent * sent - @limiter.cooling
+  claim @has_only_heard(old self, coil_mv)
+
   edit calibrator = @calibrator else never
   @limiter.cool_to(now)
   @calibration = match calibrator.step(coil_mv, @motor, @limiter) {
@@ -397,6 +461,18 @@ fn Driver.skip_to(edit self, now: Tick) {
       and now - @servo.resonance.longest / 10 / subticks <= old @next_tick
   }
 
+  claim if (old self).is_stall(now) {
+    @mixer.is_after_stall(old @mixer, old @next_tick, now) and @mixer.has_caught_up(now)
+  }
+
+  claim if (old self).is_at_rest() { identical(@servo, old @servo) }
+  claim if (old self).is_stall(now) and not (old self).is_at_rest() {
+    @servo.wait_until > now and @servo.pulse.until == 0 and not @is_at_rest() and @timed_side() == 0
+  }
+
+  claim @mixer.can_follow(old @mixer, now) and @mixer.ids() == (old @mixer).ids()
+  claim @has_only_heard(old self, 0)
+
   skipped = now - @next_tick
   @limiter.release(@next_tick)
   proof room_lasts(@limiter, @next_tick, now, @servo.pulse.until, @servo.pulse.peak_mv)
@@ -412,7 +488,9 @@ fn Driver.skip_to(edit self, now: Tick) {
 // Whether there's nothing to play, measure or brake. The caller can then stop stepping until it
 // plays.
 pub fn Driver.is_idle(self) -> Bool {
-  claim if result { @mixer.has_ended() and @servo.pulse.until == 0 }
+  claim if result {
+    @mixer.has_ended() and @servo.pulse.until == 0 and not @is_calibrating()
+  }
 
   @servo.stage is :asleep
 }

@@ -4,7 +4,13 @@ import ./core/envelope { length_in_samples, strength_at }
 import ./haptics { Driver, Effect, Millivolts, Motor, Report, Tick, Watch }
 import ./haptics { is_played_out, step_keeps_up }
 
-pub type Call = play(Effect) | cancel(Int) | next_report | step(Tick, Millivolts)
+pub type Call =
+  | play(Effect)
+  | cancel(Int)
+  | next_report
+  | step(Tick, Millivolts)
+  | calibrate
+  | stop_calibrating
 
 // Makes a call, and returns the voltage that it put on the coil.
 fn make(edit driver: Driver, call: Call) -> Millivolts {
@@ -13,6 +19,8 @@ fn make(edit driver: Driver, call: Call) -> Millivolts {
     :cancel(id) => driver.cancel(id)
     :next_report => _ = driver.next_report()
     :step(now, coil_mv) => return driver.step(now, coil_mv).millivolts()
+    :calibrate => driver.calibrate() catch _ {}
+    :stop_calibrating => driver.stop_calibrating()
   }
 
   0
@@ -56,7 +64,7 @@ pub fn reports_each_effect_once(edit driver: Driver, calls: [Call], id: Int) -> 
         if driver.play(effect) is some(report) { ledger.reported.push(report.id) }
       }
       :next_report => if driver.next_report() is some(report) { ledger.reported.push(report.id) }
-      :cancel(_) | :step(_, _) => _ = make(edit driver, call)
+      :cancel(_) | :step(_, _) | :calibrate | :stop_calibrating => _ = make(edit driver, call)
     }
   }
 
@@ -103,6 +111,8 @@ fn make_before_due(edit driver: Driver, call: Call, id: Int, due: ProofOnly<Int>
     :cancel(other) => driver.cancel(other)
     :next_report => _ = driver.next_report()
     :step(now, coil_mv) => _ = driver.step(now, coil_mv)
+    :calibrate => driver.calibrate() catch _ {}
+    :stop_calibrating => driver.stop_calibrating()
   }
 }
 
@@ -120,9 +130,11 @@ pub fn plays_a_lone_effect(motor: Motor, effect: Effect, readings: [Millivolts])
   }
 
   var driver = Driver(motor)
+  spec lag = driver.longest_lag()
   if driver.play(effect) is some(report) { return report }
   for now, coil_mv in readings {
-    invariant driver.next_tick == now
+    invariant driver.next_tick == now and not driver.is_calibrating()
+    invariant driver.motor == motor and driver.longest_lag() == lag
     invariant (driver.holds_only(effect, :ended(:played)) and now > length)
       or (driver.is_on_course(length)
         and driver.holds_only(
@@ -174,6 +186,8 @@ pub fn passes_over_no_peak(
         spec is_kept = is_kept and (is_felt or not says_played(report, effect.id))
       }
       :cancel(id) => driver.cancel(id)
+      :calibrate => driver.calibrate() catch _ {}
+      :stop_calibrating => driver.stop_calibrating()
       :step(now, coil_mv) => {
         spec before = driver
         _ = driver.step(now, coil_mv)
@@ -199,6 +213,7 @@ pub fn keeps_its_estimate_without_crossings(edit driver: Driver, calls: [Call], 
 
   for call in calls {
     invariant not driver.has_heard(side)
+    invariant driver.resonance_millihertz() == (old driver).resonance_millihertz()
 
     if call is :step(_, coil_mv) and side * coil_mv > driver.motor.noise_mv { return }
     _ = make(edit driver, call)
@@ -207,7 +222,7 @@ pub fn keeps_its_estimate_without_crossings(edit driver: Driver, calls: [Call], 
 
 // The estimate only moves at a crossing that's heard, with no long silence around it, and only if
 // the voltage was heard on just one side since the last such crossing. One that's lost under a
-// pulse or in a dropout puts it on the other.
+// pulse or in a dropout puts it on the other. A calibration that succeeds also sets the estimate.
 pub fn times_only_whole_half_cycles(edit driver: Driver, calls: [Call]) -> ProofOnly<Bool> {
   proved require driver.is_idle()
   claim result
@@ -220,6 +235,7 @@ pub fn times_only_whole_half_cycles(edit driver: Driver, calls: [Call]) -> Proof
     spec before = driver
     _ = make(edit driver, call)
     spec has_moved = driver.resonance_millihertz() != before.resonance_millihertz()
+      and not driver.has_just_calibrated(before)
     :step(now, coil_mv) = call else {
       spec is_kept = is_kept and not has_moved
       continue
@@ -240,7 +256,7 @@ pub fn times_only_whole_half_cycles(edit driver: Driver, calls: [Call]) -> Proof
   proof_only(is_kept)
 }
 
-// A resting driver that's only given expired effects never touches the coil.
+// A resting driver that's only given expired effects, and isn't calibrated, never touches the coil.
 pub fn plays_nothing_late(edit driver: Driver, calls: [Call]) -> Bool {
   proved require driver.has_nothing_to_play(driver.next_tick)
   claim result
@@ -249,6 +265,7 @@ pub fn plays_nothing_late(edit driver: Driver, calls: [Call]) -> Bool {
     invariant driver.has_nothing_to_play(driver.next_tick)
 
     if call is :play(effect) and effect.start_by >= driver.next_tick { continue }
+    if call is :calibrate { continue }
     if make(edit driver, call) != 0 { return false }
   }
 
@@ -257,6 +274,7 @@ pub fn plays_nothing_late(edit driver: Driver, calls: [Call]) -> Bool {
 
 // However busy the driver is, it only pushes within half a cycle of a sample at which some effect
 // had the right to. So an expired click, or one that's outranked, is never the reason for a push.
+// A calibration pushes too, but only while it's running, so it sends no push once it has ended.
 pub fn pushes_only_for_a_winner(edit driver: Driver, calls: [Call]) -> ProofOnly<Bool> {
   proved require driver.is_idle()
   claim result
@@ -264,6 +282,7 @@ pub fn pushes_only_for_a_winner(edit driver: Driver, calls: [Call]) -> ProofOnly
   spec var won_at: Int? = none
   spec var is_kept = true
   for call in calls {
+    invariant is_kept
     invariant if driver.pushing_since() is some(since) { won_at is some(tick) and since <= tick }
 
     :step(now, coil_mv) = call else {
@@ -274,34 +293,77 @@ pub fn pushes_only_for_a_winner(edit driver: Driver, calls: [Call]) -> ProofOnly
     spec won_at = if driver.has_a_winner(now) { now } else { won_at }
     mv = driver.step(now, coil_mv).millivolts()
     spec is_won = won_at is some(tick) and now - tick < driver.slowest_half_cycle()
-    spec is_kept = is_kept and (is_won or not driver.is_pushed_by(mv))
+    spec is_kept = is_kept and (is_won or driver.is_calibrating() or not driver.is_pushed_by(mv))
   }
 
   proof_only(is_kept)
 }
 
 // Whatever the sensor says and the driver believes, the coil gets nothing once three rise times and
-// half a cycle have passed with no effect that wants the motor to move. That includes a rest.
+// half a cycle have passed with no calibration, and no effect that wants the motor to move. That
+// includes a rest.
 pub fn falls_silent_without_a_winner(edit driver: Driver, calls: [Call]) -> ProofOnly<Bool> {
-  spec motor = old driver.motor
-  spec patience = 3 * motor.rise_ms * motor.sample_rate / 1000 + (old driver).slowest_half_cycle()
-
   claim result
 
   spec var won_at: Int = driver.next_tick
   spec var is_kept = true
   for call in calls {
     invariant is_kept and driver.last_played() <= won_at <= driver.next_tick
+    invariant driver.calibration_steps() == 0 or won_at >= driver.next_tick - 1
 
     :step(now, coil_mv) = call else {
       _ = make(edit driver, call)
       continue
     }
 
-    spec won_at = if driver.has_a_winner(now) { now } else { won_at }
+    spec won_at = if driver.has_a_winner(now) or driver.is_calibrating() { now } else { won_at }
     mv = driver.step(now, coil_mv).millivolts()
+    spec motor = driver.motor
+    spec patience = 3 * motor.rise_ms * motor.sample_rate / 1000 + driver.slowest_half_cycle()
     spec is_kept = is_kept and (mv == 0 or now - won_at < patience)
   }
 
   proof_only(is_kept)
+}
+
+// Whatever the sensor says and the caller does, a calibration is no longer running two seconds
+// after its first step.
+pub fn ends_each_calibration(edit driver: Driver, first: Tick, coil_mv: Millivolts, calls: [Call]) {
+  proved require driver.is_idle() and first >= driver.next_tick
+  claim succeeds and driver.calibration is not :none_yet
+  claim driver.calibration is not :running
+    or driver.next_tick - first < 2 * driver.motor.sample_rate
+
+  driver.calibrate()
+  _ = driver.step(first, coil_mv)
+  for call in calls {
+    invariant driver.calibration is not :none_yet
+    invariant if driver.is_calibrating() {
+      0 < driver.calibration_steps() == driver.next_tick - first
+    }
+
+    if call is :calibrate and driver.is_idle() { return }
+    _ = make(edit driver, call)
+  }
+}
+
+// No calls change any figure but those three, and those only when a calibration ends as calibrated.
+pub fn keeps_its_other_figures(edit driver: Driver, calls: [Call]) -> Bool {
+  claim driver.motor == Motor {
+    ..old driver.motor,
+    resonance_hz: driver.motor.resonance_hz,
+    full_emf_mv: driver.motor.full_emf_mv,
+    rise_ms: driver.motor.rise_ms,
+  }
+
+  claim result or driver.motor == old driver.motor
+
+  var has_calibrated = false
+  for call in calls {
+    was_running = driver.calibration is :running
+    _ = make(edit driver, call)
+    has_calibrated = has_calibrated or (was_running and driver.calibration is :calibrated)
+  }
+
+  has_calibrated
 }

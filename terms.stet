@@ -11,11 +11,71 @@ pub spec fn Driver.heat(self) -> Int {
   @limiter.heat_at(@next_tick)
 }
 
-pub spec fn Driver.has_heard(self, side: Int) -> Bool { @servo.detector.has_heard(side) }
+pub spec fn Driver.has_heard(self, side: Int) -> Bool {
+  @servo.detector.has_heard(side)
+    or (@calibrator is some(calibrator) and calibrator.has_heard(side))
+}
+
+// Any side of zero that's newly heard is the side of this reading, which is clear of the noise.
+spec fn Driver.has_only_heard(self, earlier: Driver, coil_mv: Int) -> Bool {
+  every side: Int {
+    if @has_heard(side) and (side == 1 or side == -1) {
+      earlier.has_heard(side) or side * coil_mv > @motor.noise_mv
+    }
+  }
+}
 
 // The motor is at rest, and each effect has either ended or expired.
 pub spec fn Driver.has_nothing_to_play(self, now: Int) -> Bool {
-  @servo.is_at_rest() and @mixer.is_spent(now)
+  @servo.is_at_rest() and not @is_calibrating() and @mixer.is_spent(now)
+}
+
+internal spec fn Driver.is_calibrating(self) -> Bool { @calibration is :running }
+
+// The samples that a running calibration has had.
+internal spec fn Driver.calibration_steps(self) -> Int {
+  if @calibrator is some(calibrator) { calibrator.steps } else { 0 }
+}
+
+internal spec fn Driver.has_just_calibrated(self, earlier: Driver) -> Bool {
+  earlier.is_calibrating() and @calibration is :calibrated
+}
+
+// Only a calibration that ends as calibrated changes any figure, and its resonance becomes the
+// estimate. Until a calibration ends, the estimate doesn't move either.
+spec fn Driver.has_kept_its_figures(self, earlier: Driver) -> Bool {
+  half_period = @servo.resonance.half_period
+  if @has_just_calibrated(earlier) {
+    is_measured(@motor, earlier.motor) and half_period == half_period_at(@motor, 0)
+  } else {
+    @motor == earlier.motor
+      and @servo.resonance.longest == earlier.servo.resonance.longest
+      and (not @is_calibrating() or half_period == earlier.servo.resonance.half_period)
+  }
+}
+
+// A calibration that was running has been interrupted, and any other stands as it did.
+spec fn Driver.is_after_stopping(self, earlier: Driver) -> Bool {
+  @calibration == if earlier.is_calibrating() { :interrupted } else { earlier.calibration }
+}
+
+// A calibration has had one more sample, and goes on or has come to an ending of its own.
+spec fn Driver.has_measured(self, earlier: Driver) -> Bool {
+  @has_kept_its_figures(earlier) and match @calibration {
+    :running => @calibration_steps() == earlier.calibration_steps() + 1
+    :calibrated => earlier.has_heard(1) and earlier.has_heard(-1)
+    :limited | :not_found => @servo.resonance.half_period == earlier.servo.resonance.half_period
+    :none_yet | :interrupted => false
+  }
+}
+
+// What a calibration's sample leaves for the effects: a servo with no pulse, and nothing timed.
+spec fn Driver.has_left_the_effects(self, earlier: Driver, now: Int) -> Bool {
+  identical(@mixer, earlier.mixer)
+    and @pick == earlier.pick
+    and @servo.pulse.until == 0
+    and @timed_side() == 0
+    and @last_played() == if @is_calibrating() { earlier.last_played() } else { now }
 }
 
 // The latest sample at which a pulse was due, and the strength that it was to play.

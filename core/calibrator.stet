@@ -13,10 +13,12 @@ import ./pulse { Pulse, margin }
 import ./response { Swing }
 import ./ring { Ring, is_about }
 import ./servo { Sighting }
-import ./trial { Trial, measured_motor }
+import ./trial { Trial, is_measured, measured_motor }
 import ./units { HalfPeriod, Millivolts, Tick, Time, first_tick, subticks }
 
 const seconds_allowed = 2
+
+type Steps = Int where 0 <= it <= seconds_allowed * 192_000
 
 // Enough to lift the weakest motor clear of the noise, even if the first is against its motion.
 const stirring_pulses = 4
@@ -30,16 +32,33 @@ type Phase = stirring(u8) | ringing(Ring) | faded | climbing(Climb)
 
 // A calibration skips no samples, so its times count from its own first step.
 pub type Calibrator {
-  pub readonly steps: Size = 0,
+  pub readonly steps: Steps = 0,
   phase: Phase = :stirring(stirring_pulses),
   half_period: HalfPeriod,
   pulse: Pulse = Pulse.silent(),
-  detector: Detector,
+  pub readonly detector: Detector,
   listen_from: Int = 0,
   listen_until: Int = 0,
   latest: Crossing? = none,     // The latest that could be trusted.
   is_pulse_next: Bool = false,  // That crossing is to be followed by a pulse, at `listen_until`.
   last_trial: Trial? = none,
+}
+  claim @detector.has_reached(@steps) and @climbed() <= @steps
+  claim if @latest is some(crossing) {
+    crossing.peak.at < crossing.beyond.at < @steps and crossing.time <= (@steps - 1) * subticks
+  }
+
+  claim if @is_pulse_next {
+    @latest is some(crossing) and crossing.peak.at < @detector.latest.at
+  }
+
+spec fn Calibrator.climbed(self) -> Int {
+  if @phase is :climbing(climb) { climb.halves } else { 0 }
+}
+
+// The voltage has been clear of the noise on this side of zero. A crossing takes both sides.
+pub spec fn Calibrator.has_heard(self, side: Int) -> Bool {
+  @detector.has_heard(side) or @latest is not none
 }
 
 pub fn Calibrator.new(motor: Motor) -> Calibrator {
@@ -48,6 +67,19 @@ pub fn Calibrator.new(motor: Motor) -> Calibrator {
 
 // Takes the next sample from the sensor. The limiter has counted the heat of those before it.
 pub fn Calibrator.step(edit self, coil_mv: Millivolts, motor: Motor, limiter: Limiter) -> Move {
+  proved require @steps < 2 * motor.sample_rate
+  claim @steps == old @steps + 1 and @detector.noise_mv == old @detector.noise_mv
+  claim if result is :send(_) { @steps < 2 * motor.sample_rate }
+  claim if result is :end(:found(measured)) {
+    is_measured(measured, motor) and (old self).has_heard(1) and (old self).has_heard(-1)
+  }
+
+  claim every side: Int {
+    if @has_heard(side) and (side == 1 or side == -1) {
+      (old self).has_heard(side) or side * coil_mv > @detector.noise_mv
+    }
+  }
+
   now = @steps
   @steps += 1
   if @steps == seconds_allowed * motor.sample_rate { return :end(:not_found) }
@@ -72,6 +104,9 @@ type Next = wait | push(Time) | end(Verdict)
 const give_up: Next = :end(:not_found)
 
 fn Calibrator.listen(edit self, now: Tick, coil_mv: Millivolts, motor: Motor) -> Next {
+  proved require @steps == now + 1 and @detector.has_reached(now) and @climbed() <= now
+  claim if result is :push(start) { first_tick(start) == now }
+
   side = @detector.side
   heard = @detector.hear(now, coil_mv)
   has_turned = side * @detector.side < 0
@@ -94,6 +129,9 @@ fn Calibrator.listen(edit self, now: Tick, coil_mv: Millivolts, motor: Motor) ->
 }
 
 fn Calibrator.follow(edit self, now: Tick, crossing: Crossing, motor: Motor) -> Next {
+  proved require crossing.peak.at < crossing.beyond.at == now and @steps == now + 1
+  proved require crossing.time <= now * subticks and crossing.beyond == @detector.latest
+
   if not crossing.is_smooth(2 * nominal_half_period(motor), motor.noise_mv) { return give_up }
 
   half = crossing.time - (@latest?.time else 0)
@@ -120,6 +158,9 @@ fn Calibrator.follow(edit self, now: Tick, crossing: Crossing, motor: Motor) -> 
 // Notes the swing when the pulse after a crossing is due. The wave has risen again by then, so the
 // latest reading halves the noise.
 fn Calibrator.climb(edit self, now: Tick, crossing: Crossing, motor: Motor) -> Next {
+  proved require crossing.peak.at < @detector.latest.at and @climbed() <= now and @steps == now + 1
+  proved require crossing.time <= now * subticks
+
   widened = Crossing { ..crossing, beyond: @detector.latest }
   swing = Swing.of(widened.swing_mv(@half_period)) else return give_up
   @is_pulse_next = false
@@ -147,6 +188,8 @@ fn Calibrator.compare(edit self, trial: Trial?, motor: Motor) -> Next {
 
 // Begins a pulse along the weight's motion, unless the coil's limits would weaken it.
 fn Calibrator.push(edit self, now: Tick, start: Time, motor: Motor, limiter: Limiter) -> Move {
+  proved require first_tick(start) == now and now < @steps
+
   mv = motor.full_drive_mv
   @pulse = Pulse(start, @half_period, if @detector.side < 0 { -mv } else { mv })
   if limiter.affordable_push(mv, @pulse.until - now) != mv { return :end(:limited) }

@@ -26,7 +26,7 @@ pub type Climb {
   in_window: Int = 0,
   window_total: Int = 0,
 }
-  claim 0 <= @in_window < level_window and @in_window <= @halves
+  claim 0 <= @in_window < level_window
   claim 0 <= @total <= @halves << 16 and 0 <= @window_total <= @in_window << 16
 
 pub fn Climb.new(from: Swing) -> Climb { Climb { from } }
@@ -37,26 +37,28 @@ pub fn Climb.note(edit self, swing: Swing) -> Plateau? {
 
   @halves += 1
   @total += swing
-  @in_window += 1
-  @window_total += swing
-  if @in_window < if @is_level { level_window } else { rising_window } { return none }
+  (size, window_total) = (@in_window + 1, @window_total + swing)
+  if size < if @is_level { level_window } else { rising_window } {
+    (@in_window, @window_total) = (size, window_total)
+    return none
+  }
 
-  plateau = @plateau_so_far()
-  if @is_level { return plateau }
-  @is_level = 100 * (@halves - @in_window) >= rises_to_level * plateau.rise
   (@in_window, @window_total) = (0, 0)
+  plateau = @plateau_at(window_total, size)
+  if @is_level { return plateau }
+  @is_level = 100 * (@halves - size) >= rises_to_level * plateau.rise
   none
 }
 
-// Takes the latest window for the level. While the swing is still rising, that makes the rise time
-// over half of the time before the window. A swing that hasn't risen has none.
-fn Climb.plateau_so_far(self) -> Plateau {
-  proved require @in_window > 0
+// Takes the mean of the latest window for the level. While the swing is still rising, that makes
+// the rise time over half of the time before the window. A swing that hasn't risen has none.
+fn Climb.plateau_at(self, window_total: Int, size: Int) -> Plateau {
+  proved require 1 <= size <= level_window and 0 <= window_total <= size << 16
 
-  first_gap = @window_total - @in_window * @from
-  gaps = @halves * @window_total - @in_window * @total
+  first_gap = window_total - size * @from
+  gaps = @halves * window_total - size * @total
 
   // Half of the first gap counts too, as it does under a curve that's drawn through the swings.
   rise = if first_gap > 0 and gaps >= 0 { 100 * gaps / first_gap + 50 } else { 0 }
-  Plateau { swing: @window_total / @in_window, rise }
+  Plateau { swing: window_total / size, rise }
 }

@@ -81,20 +81,25 @@ pub data Sighting { ago: Time, is_rising: Bool, swing: Int }
 // Takes the weight as a calibration has left it after this sample, and listens before it drives.
 // If no crossing comes, it carries on the beat from the sighting.
 pub fn Servo.take_over(edit self, last: Tick, sighting: Sighting?) {
-  half_period = @resonance.half_period
-  var start = last * subticks
-  if sighting is some(seen) {
-    elapsed = seen.ago + half_period - margin(half_period)
-    start += half_period - elapsed % half_period
-    halves = elapsed / half_period
-    @is_forward = seen.is_rising == (halves % 2 == 0)
-    @swing = @response.believable(seen.swing)
-    for _ in 0..halves { @swing = @response.swing_after(@swing, 0) }
-  }
+  proved require @is_at_rest() and @has_time_to_listen()
+  claim @is_on_course(last + 1, last + 1)
+    and @stage is :awaiting_crossing
+    and @wait_until > last + 1
+  claim @pulse == Pulse.silent() and @last_played == last
+  claim @resonance == old @resonance and @detector.side == 0
 
+  // The beat is of the pulses that would have followed the sighting.
+  half_period = @resonance.half_period
+  since_beat = if sighting is some(seen) { seen.ago - margin(half_period) } else { 0 }
   @last_played = last
-  @schedule(start, 0)
+  @schedule(last * subticks + (-since_beat).floor_mod(half_period), 0)
   @wait_until = last + 1 + @settle_samples
+
+  seen = sighting else return
+  halves = since_beat.ceil_div(half_period)
+  @is_forward = seen.is_rising == (halves % 2 == 0)
+  @swing = @response.believable(seen.swing)
+  for _ in 0..halves { @swing = @response.swing_after(@swing, 0) }
 }
 
 // Takes a sample in which nothing much happens. Any other is left for `sense`.

@@ -31,9 +31,19 @@ fn is_within(a: Measure, b: Measure, percent: u8) -> Bool {
   100 * (a - b).abs() <= Int(percent) * min(a, b)
 }
 
+// Only the three figures differ, the spring is in range, and a new driver would take them.
+pub spec fn is_measured(measured: Motor, motor: Motor) -> Bool {
+  Motor { resonance_hz, full_emf_mv, rise_ms, .. } = measured
+  measured == Motor { ..motor, resonance_hz, full_emf_mv, rise_ms }
+    and motor.resonance_hz / 2 <= resonance_hz <= 2 * motor.resonance_hz
+    and Servo(measured).has_time_to_listen()
+}
+
 // The motor with the mean figures of two trials. That's none if the spring is outside the range
 // that was to be searched, or if a new driver would refuse the figures.
 pub fn measured_motor(motor: Motor, first: Trial, second: Trial) -> Motor? {
+  claim if result is some(measured) { is_measured(measured, motor) }
+
   per_second = motor.sample_rate * subticks
   resonance_hz = try Hertz.of(rounded(per_second, first.half_period + second.half_period))
   full_emf_mv = try Rating.of(rounded(first.swing + second.swing, 2))
