@@ -159,10 +159,16 @@ fn Calibrator.follow(edit self, now: Tick, crossing: Crossing, motor: Motor) -> 
 // latest reading halves the noise.
 fn Calibrator.climb(edit self, now: Tick, crossing: Crossing, motor: Motor) -> Next {
   proved require crossing.peak.at < @detector.latest.at and @climbed() <= now and @steps == now + 1
-  proved require crossing.time <= now * subticks
+  proved require crossing.peak.at < crossing.beyond.at and crossing.time <= now * subticks
 
   widened = Crossing { ..crossing, beyond: @detector.latest }
   swing = Swing.of(widened.swing_mv(@half_period)) else return give_up
+
+  // A spike or a stuck sensor makes the wave lopsided. If that came often, two trials that were
+  // both wrong could agree.
+  slack = swing / 8 + 6 * (Int(motor.noise_mv) + 1)
+  if not (swing - slack <= crossing.swing_mv(@half_period) <= swing + slack) { return give_up }
+
   @is_pulse_next = false
   if edit @phase is :climbing(climb) {
     if climb.note(swing) is some(plateau) {

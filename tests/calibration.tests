@@ -295,3 +295,41 @@ test "a calibration whose sensor dies is still braked" {
   expect rig.driver.calibration == :not_found and rig.driver.is_idle()
   expect rig.vibration() < 15.0
 }
+
+test "nor do faults that keep coming" (seed: u64) {
+  set_time_limit(120s)
+
+  var rng = random.new(seed), left = 0, faulty_mv: Millivolts = 0
+  physics = Physics { resonance_hz: 300.0, quality_factor: 10.0, newtons_per_amp: 0.5 }
+  var rig = Rig(Phone(rate, physics))
+  (is_stuck, share) = (rng.chance(0.5), 1.0 / F64(1 << rng.between(6, 12)))
+  rig.driver.calibrate()
+  while rig.driver.calibration is :running {
+    if left == 0 and rng.chance(share) {
+      left = rng.between(1, 4)
+      faulty_mv = if is_stuck { rig.coil_mv } else { rng.between(-300, 300) }
+    }
+
+    if left > 0 { (rig.coil_mv, left) = (faulty_mv, left - 1) }
+    rig.step()
+  }
+
+  if rig.driver.calibration is :calibrated {
+    expect is_right(rig.driver.motor, truth_of(physics, rig.phone))
+  } else {
+    expect rig.driver.calibration == :not_found
+  }
+}
+
+// This would skew every trial alike, so that they agreed.
+test "a spike after each pulse isn't taken for the swing" {
+  var rig = Rig()
+  rig.driver.calibrate()
+  rig.run(1)
+  while rig.driver.calibration is :running {
+    if rig.sent[rig.now - 7] != 0 and rig.sent[rig.now - 6] == 0 { rig.coil_mv *= 2 }
+    rig.step()
+  }
+
+  expect rig.driver.calibration == :not_found
+}
