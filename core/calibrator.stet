@@ -3,7 +3,7 @@
 // A few pulses stir the weight, whatever its spring. Then come trials. In each, the weight rings
 // down freely, which gives the resonance, and is driven up again until it's level, which gives the
 // voltage and the rise time. A fault of the sensor can spoil a trial unnoticed, so the figures are
-// only believed when two in a row agree.
+// only believed when at least two in a row agree.
 
 import ./climb { Climb }
 import ./crossing { Crossing, Detector }
@@ -13,7 +13,7 @@ import ./pulse { Pulse, margin }
 import ./response { Swing }
 import ./ring { Ring, is_about }
 import ./servo { Sighting }
-import ./trial { Trial, is_measured, measured_motor }
+import ./trial { Trials, is_measured, measured_motor }
 import ./units { HalfPeriod, Millivolts, Tick, Time, first_tick, subticks }
 
 const seconds_allowed = 2
@@ -41,7 +41,7 @@ pub type Calibrator {
   listen_until: Int = 0,
   latest: Crossing? = none,     // The latest that could be trusted.
   is_pulse_next: Bool = false,  // That crossing is to be followed by a pulse, at `listen_until`.
-  last_trial: Trial? = none,
+  trials: Trials? = none,
 }
   claim @detector.has_reached(@steps) and @climbed() <= @steps
   claim if @latest is some(crossing) {
@@ -172,10 +172,10 @@ fn Calibrator.climb(edit self, now: Tick, crossing: Crossing, motor: Motor) -> N
   @is_pulse_next = false
   if edit @phase is :climbing(climb) {
     if climb.note(swing) is some(plateau) {
-      trial = Trial.of(@half_period, climb.from, plateau, motor.noise_mv)
+      trial = Trials.of(@half_period, climb.from, plateau)
       @phase = :ringing(Ring(crossing.time))
       @listen_until = now + patience(motor)
-      return @compare(trial, motor)
+      return @record(trial, motor)
     }
   } else {
     @phase = :climbing(Climb(swing))
@@ -185,11 +185,12 @@ fn Calibrator.climb(edit self, now: Tick, crossing: Crossing, motor: Motor) -> N
   :push(if now == first_tick(start) { start } else { now * subticks })
 }
 
-fn Calibrator.compare(edit self, trial: Trial?, motor: Motor) -> Next {
-  first = replace(edit @last_trial, trial) else return :wait
-  second = trial else return :wait
-  if not first.agrees_with(second) { return :wait }
-  :end(:found(measured_motor(motor, first, second) else return give_up))
+fn Calibrator.record(edit self, trial: Trials?, motor: Motor) -> Next {
+  latest = trial else return :wait
+  trials = @trials?.followed_by(latest, motor.noise_mv) else latest
+  @trials = trials
+  if trials.count < trials.needed(motor.noise_mv) { return :wait }
+  :end(:found(measured_motor(motor, trials) else return give_up))
 }
 
 // Begins a pulse along the weight's motion, unless the coil's limits would weaken it.

@@ -142,11 +142,11 @@ test "so is one whose reserve runs out partway, and it's braked" {
   expect rig.now > rig.samples(100) and rig.vibration() < 5.0
 }
 
-// The figures of a loose phone, worked out from its physics. The coil damps the weight only during
+// A phone's figures, worked out from its physics. The coil damps the weight only during
 // a pulse, where 90% of its squared speed lies, and a pulse's fundamental is 90% of its peak.
 fn truth_of(physics: Physics, phone: Phone, full_drive_mv: Int = 1600) -> Truth {
   coil = physics.newtons_per_amp.powi(2) / physics.ohms / physics.kilograms
-  damping = tau * phone.resonance_hz() / physics.quality_factor + 0.903 * coil
+  damping = tau * phone.resonance_hz() / physics.quality_factor * (1.0 + phone.grip) + 0.903 * coil
   mv = 0.897 * F64(full_drive_mv) * coil / damping
   Truth { hz: phone.resonance_hz(), mv, rise_ms: 2000.0 / damping }
 }
@@ -186,6 +186,18 @@ test "and anywhere inside it" (seed: u64) {
   }
 
   expect_success(physics, first_ms: rng.below(150))
+}
+
+// From only two trials, these rise times were now and then over 20% out.
+test "a weak motor in a fist is measured through the noise" {
+  (resonance_hz, quality_factor, newtons_per_amp) = each((293.6, 12.2, 0.574), (251.5, 10.8, 0.616))
+  physics = Physics { resonance_hz, quality_factor, newtons_per_amp, sensor_noise_mv: each(2, 3) }
+  var rig = Rig(Phone(rate, physics))
+  rig.phone.grip = 1.0
+  rig.skip(each(0..100))
+  rig.calibrate()
+  expect rig.driver.calibration == :calibrated
+  expect is_right(rig.driver.motor, truth_of(physics, rig.phone))
 }
 
 test "it goes by the caller's drive and sample rate, and looks beyond the allowed drift" {

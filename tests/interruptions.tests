@@ -58,6 +58,17 @@ test "at any moment, a tap begins within a cycle and stops sharply" {
   expect 85.0 < peak < 115.0 and rig.vibration() < 5.0 and rig.reports == [(1, :played)]
 }
 
+test "so it does in a hot or a cold phone, however it's held" {
+  var rig = Rig(Phone(rate, celsius: each(-20.0, 85.0)))
+  rig.phone.grip = each(0.0, 1.0)
+  rig.driver.calibrate()
+  for _ in 0..1 + 97 * each(0..60) { rig.step() }
+  rig.play(Effect { id: 1, start_by: rig.now + rig.samples(6), envelope: [hold(100, 10)] })
+  rig.run(28)
+  expect rig.driver.calibration == :interrupted
+  expect rig.vibration() < 5.0 and rig.reports == [(1, :played)]
+}
+
 test "at any moment, a stop leaves only braking" {
   set_time_limit(120s)
 
