@@ -63,10 +63,12 @@ None.
 - Shorter skips only weaken an effect, however many there are, and it still counts as played.
 - Any effect interrupts a calibration, even one that has expired or finds no room. `cancel` doesn't.
 - Samples that are skipped before a calibration's first step don't interrupt it.
-- Stopping a calibration that isn't running does nothing.
+- Stopping a calibration that isn't running does nothing. One that's stopped before its first step
+  sends nothing, and the driver is idle after the next step.
 - A calibration that ends in mid-pulse drops the rest of that pulse. The driver listens for a
-  crossing before it brakes or plays, as after a stall.
+  crossing before it brakes or plays. If none comes, it goes by the last that the calibration heard.
 - A calibration is limited as soon as one of its pulses would be weakened. Like an effect, it leaves
   the last quarter of the reserve for braking, so it can be limited just after a storm of clicks.
 - The measured figures are rounded to whole hertz, millivolts and milliseconds, and the estimate
-  starts from the rounded resonance. The next calibration looks from half to twice that figure.
+  starts from the rounded resonance. A rise time under 2.5 ms can be over 20% out by rounding alone.
+  The next calibration looks from half to twice that figure.

@@ -37,17 +37,66 @@ fn main() {
 
 | Call | What it does |
 |-|-|
-| `Driver(motor, max_effects: 16)` | Makes a driver. [core/motor.stet](core/motor.stet) explains the figures, which you must set for a real motor. It fails if they leave no time to hear a crossing. |
+| `Driver(motor, max_effects: 16)` | Makes a driver. [core/motor.stet](core/motor.stet) explains the figures, which you must set for a real motor. It can [measure](#calibrating) three of them. It fails if they leave no time to hear a crossing. |
 | `hold(strength, ms)`, `ramp(from, to, ms)` | Make the segments of an envelope. A strength is from 0 to 100. |
 | `play(effect)` | Queues an effect. If the driver is full, it returns the report of the effect that had to go. A busy motor usually begins it within a cycle. If it can't hear a crossing, as under a faint effect, it can take five slow half cycles (20 ms by default), so set `start_by` that far ahead. |
 | `step(now, coil_mv)` | Returns `:apply(mv)` or `:float`, for that one sample only. `now` counts samples, and must rise with each call. |
 | `next_report()` | Hands over an effect that has ended, as `:played`, `:cut_short` or `:dropped`. |
 | `cancel(id)` | Ends an effect early. |
-| `is_idle()` | Says that you can stop stepping until the next `play`. Keep counting `now` meanwhile. |
+| `is_idle()` | Says that you can stop stepping until the next `play` or `calibrate`. Keep counting `now` meanwhile. |
 | `resonance_millihertz()` | Returns the estimate of the resonance. |
+| `calibrate()` | Begins to measure the motor. It fails with `NotIdle`, and changes nothing, unless the driver is idle. |
+| `stop_calibrating()` | Interrupts a calibration, if one is running. |
+| `calibration` | Is how the latest one stands: `:none_yet`, `:running` or one of the endings below. |
+| `motor` | Has the figures in use. |
 
-`stet build demo/main.stet -o tmp/demo && tmp/demo` draws a click, follows the resonance through heat
-and grip, and lets effects compete.
+`stet build demo/main.stet -o tmp/demo && tmp/demo` draws a click, follows the resonance through
+heat and grip, and lets effects compete.
+
+## Calibrating
+Clicks are only sharp if `resonance_hz`, `full_emf_mv` and `rise_ms` are right, and an idle driver
+can measure those. Ask it to, and step it as usual. The phone buzzes at `full_drive_mv` a few times,
+for about half a second on the default motor and never for more than two, and is then braked.
+
+```stet
+import phone/haptics { Driver, Millivolts, Motor }
+import phone/haptics/simulator { Phone, Physics }
+
+fn main() {
+  var driver = Driver(Motor {}), phone = Phone(24_000, Physics { resonance_hz: 300.0 })
+  driver.calibrate()
+
+  var now = 0, coil_mv: Millivolts = 0
+  while not driver.is_idle() {
+    coil_mv = phone.step(driver.step(now, coil_mv))
+    now += 1
+  }
+
+  if driver.calibration is :calibrated {
+    // Store these, and give them to the next `Driver(Motor { … })`.
+    Motor { resonance_hz, full_emf_mv, rise_ms, .. } = driver.motor
+    Console.print("{resonance_hz} Hz, {full_emf_mv} mV, {rise_ms} ms")
+  } else {
+    Console.print("the figures are as they were: {driver.calibration}")
+  }
+}
+```
+
+**The figures are those of the grip and the temperature at the time.** A tight fist takes the
+default motor from 170 Hz and 753 mV to 184 Hz and 468 mV, so calibrate a phone as it's usually
+held.
+
+| Ending | What happened |
+|-|-|
+| `:calibrated` | The driver now uses the three figures. Its estimate, the allowed drift and the braking time go by them. |
+| `:interrupted` | You stopped it, gave an effect, or skipped a sample after its first step. The effect begins as on a busy motor. |
+| `:limited` | The coil's voltage or heat limit didn't allow the full drive. A coil that's only hot may allow it later. |
+| `:not_found` | The spring isn't from half to twice `resonance_hz`, the sensor gave nothing to trust, or a new driver would refuse the figures. |
+
+A calibration isn't an effect, and has no report. It lets the weight ring down to time the spring,
+and drives it up again to find the voltage and the rise time. It does that until two such trials
+agree, or more for a weak motor, so a full swing under about 25 × `noise_mv` runs out of time. A
+lost crossing ends it at once.
 
 ## Short ticks
 A pulse comes once in a half cycle (3 ms by default), and an effect asks it for the envelope as it
@@ -71,10 +120,10 @@ only ranked again when one comes, goes or expires. A peak is only looked for whe
 has moved on to another segment or ended. `play` adds up the envelope's length.
 
 `stet build bench/main.stet -o tmp/bench && tmp/bench` replays ten busy minutes of a phone 30 times.
-On a shared 2 GHz Xeon that took 1.5 s, or about 3.4 ns a sample. bench/odd.stet times a single tap,
+On a shared AMD EPYC that took about 1 s, or 2.3 ns a sample. bench/odd.stet times a single tap,
 broken sensors, lost samples, 500 effects at once and a segment every millisecond.
 
-A driver takes about 440 bytes, and 120 more for each effect that it holds, besides its envelope.
+A driver takes about 810 bytes, and 120 more for each effect that it holds, besides its envelope.
 
 ## What's proved
 These hold for any motor, sensor readings and series of calls ([proved.stet](proved.stet), and the
@@ -85,7 +134,7 @@ claims in haptics.stet and core/). A *slow half cycle* is one at the lowest freq
 allocates or frees memory. `play` and `next_report` may, and running out of it isn't covered. Your
 own `stet prove` checks again that nothing panics, which takes about half a minute the first time.
 
-**The coil is safe.**
+**The coil is safe,** over effects and calibrations together.
 - The drive never exceeds `max_mv`.
 - Over any stretch of time, its squared voltage adds up to no more than that of `continuous_mv`
   throughout, plus `overdrive_ms` at `max_mv`. This counts the coil as floating in skipped samples.
@@ -107,26 +156,41 @@ own `stet prove` checks again that nothing panics, which takes about half a minu
   had all its time and is owed no peak, going by the last `step`, or else one of the lowest
   priority.
 
-**What's sent is what the winning effect asks for.**
+**What's sent is what the winning effect asks for,** whenever no calibration is running.
 - No effect begins after its `start_by`.
 - Each pulse is sized for the strongest of the effects that nothing outranks, as its envelope stands
   at that sample or at the peak that it's owed. Effects that have expired or ended don't count. With
   none left, or in a rest with no peak owed, the pulse is a brake or nothing.
 - `step` sends each sample of that pulse and nothing else, until a stall. The coil's limits may
-  weaken a pulse, but not reverse it, or take it below `continuous_mv` (or `max_mv`, if that's less).
+  weaken a pulse, but not reverse it, or take it below `continuous_mv` (or `max_mv`, if that's
+  less).
 - So however busy the driver is, it only pushes within a slow half cycle of a sample at which some
-  effect had the right to. A resting driver that has only expired effects sends nothing at all.
-- Once no effect has asked for any strength, or been owed a peak, for three times `rise_ms` and a
-  slow half cycle, it has stopped braking too, even in a rest and whatever the sensor says.
+  effect had the right to. A resting driver that has only expired effects, and isn't asked to
+  calibrate, sends nothing at all.
+- Once no effect has asked for any strength or been owed a peak, and no calibration has run, for
+  three times `rise_ms` and a slow half cycle, it has stopped braking too, even in a rest and
+  whatever the sensor says.
 
 A pulse is sized, and counts as a push or a brake, by the driver's own belief about how the weight
 is moving. That this belief is right is only tested, as are the pulse's timing and sloped edges.
 
+**A calibration ends, and changes only what it should.**
+- It's refused exactly when the driver isn't idle, and then nothing changes. While it's running, the
+  driver isn't idle, and its figures and its estimate stay as they were.
+- It has ended within 2 seconds of its first step. From then on, only an effect can push the weight.
+- It ends as `:interrupted` if you stop it, give an effect, or skip a sample after its first step,
+  and a step with no such gap never ends it that way.
+- No figure ever changes unless a calibration ends as `:calibrated`. Then only those three do, the
+  resonance is from half (rounded down) to twice the old figure and becomes the estimate, and a new
+  driver would accept them. That the figures are right is only tested.
+
 **A missing crossing leaves the estimate alone.**
-- The estimate only moves at a crossing that's heard: the voltage is clear of the noise on both
-  sides, in one pause, with no dropout between. Two silent samples beside a reading of more than
-  9 × (`noise_mv` + 1) are always a dropout, and so is any silence of over a fifth of a slow half
-  cycle.
+- A calibration can't end as `:calibrated` unless the voltage was heard on both sides of zero. That
+  it gives up at a lost crossing is only tested.
+- Otherwise the estimate only moves at a crossing that's heard: the voltage is clear of the noise on
+  both sides, in one pause, with no dropout between. Two silent samples beside a reading of more
+  than 9 × (`noise_mv` + 1) are always a dropout, and so is any silence of over a fifth of a slow
+  half cycle.
 - Even then it doesn't move if, since the crossing before, the voltage got to the other side under a
   pulse or in a dropout, the driver gave up waiting, or the caller stalled.
 - It stays within `drift_percent` of `resonance_hz`, give or take rounding.
@@ -138,6 +202,10 @@ crossing leaves the estimate alone is only tested.
 ## What's only tested
 - How it feels, on the simulator: sharp clicks from -20 to 85 °C at any grip, the resonance found to
   1%, envelopes followed, and the strength of a short tick. It has never run on a real motor.
+- What a calibration finds, on the simulator: springs from 100 to 300 Hz, quality factors from 10 to
+  40 and 0.5 to 1.6 newtons an amp, with the resonance within 2%, the voltage within 10% and the
+  rise time within 20%. Also that dropouts, spikes and a stuck sensor don't skew it, when it ends as
+  `:limited` or `:not_found`, and how well the weight is braked afterwards.
 - That the estimate does move, and by the right amount, that the driver goes idle, and recovery
   from broken sensors and from stalls.
 - That an expired, outranked or weaker click changes no sample that's sent, if the driver has room.
@@ -145,7 +213,8 @@ crossing leaves the estimate alone is only tested.
 - The pulse's shape, against a plain version, and that the coil floats in between. The claims count
   `:apply(0)` as sending nothing too.
 - That every drive, report and estimate is exactly that of the untuned driver in
-  [tests/plain.tests](tests/plain.tests), on the busy phone and for random motors and calls.
+  [tests/plain.tests](tests/plain.tests), on the busy phone and for random motors and calls, as long
+  as the driver isn't asked to calibrate.
 
 ## What's checked at run time
 `step` requires that `now` is at least the driver's `next_tick`, and each argument has to be in its
