@@ -14,6 +14,8 @@ pub type Call =
 
 // Makes a call, and returns the voltage that it put on the coil.
 fn make(edit driver: Driver, call: Call) -> Millivolts {
+  claim result.abs() <= driver.motor.max_mv and driver.has_kept_its_figures(old driver)
+
   match call {
     :play(effect) => _ = driver.play(effect)
     :cancel(id) => driver.cancel(id)
@@ -37,6 +39,7 @@ pub fn stays_within_budget(edit driver: Driver, calls: [Call]) -> List<Millivolt
 
   var sent = List<Millivolts>()
   for call in calls {
+    invariant driver.motor.max_mv == motor.max_mv and every mv in sent { mv.abs() <= motor.max_mv }
     invariant sent.sum(mv => mv * mv)
       <= driver.heat() + (driver.next_tick - old driver.next_tick) * cooling
 

@@ -43,7 +43,7 @@ internal spec fn Driver.has_just_calibrated(self, earlier: Driver) -> Bool {
 
 // Only a calibration that ends as calibrated changes any figure, and its resonance becomes the
 // estimate. Until a calibration ends, the estimate doesn't move either.
-spec fn Driver.has_kept_its_figures(self, earlier: Driver) -> Bool {
+internal spec fn Driver.has_kept_its_figures(self, earlier: Driver) -> Bool {
   half_period = @servo.resonance.half_period
   if @has_just_calibrated(earlier) {
     is_measured(@motor, earlier.motor) and half_period == half_period_at(@motor, 0)
