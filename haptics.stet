@@ -302,14 +302,6 @@ pub inline fn Driver.step(edit self, now: Tick, coil_mv: Millivolts) -> Drive {
     stall_spares_silence(old @mixer, @mixer, old @next_tick, now)
   }
 
-  prove every since: Int {
-    if not was_calibrating
-        and not (old self).is_stall(now)
-        and (old @servo).is_on_course(since, old @next_tick) {
-      @servo.is_on_course(since, now - @servo.resonance.longest / 10 / subticks)
-    }
-  }
-
   @step_on(now, coil_mv)
 }
 

@@ -248,4 +248,8 @@ fn Voice.outcome(self, is_over: Bool) -> Outcome {
   }
 }
 
-pub fn Voice.stop(edit self, now: Size) { @state = :ended(@report(now).outcome) }
+pub fn Voice.stop(edit self, now: Size) {
+  claim @continues(old self, :ended((old self).outcome_if_stopped(now)))
+
+  @state = :ended(@report(now).outcome)
+}
