@@ -8,7 +8,6 @@ must not panic
 
 part terms
 
-import hint
 import ./core/calibrator { Calibrator }
 import ./core/effect as effects { Voice }
 import ./core/envelope { length_in_samples, strength_at_sample }
@@ -187,9 +186,6 @@ fn Driver.interrupt(edit self) {
   }
 
   claim @servo.pulse == Pulse.silent() and @has_only_heard(old self, 0)
-
-  // Inlined, this would slow down the callers, which seldom need it.
-  hint.no_inline()
 
   calibrator = @calibrator.take() else never
   @calibration = :interrupted
