@@ -1,7 +1,9 @@
 # Notes
 
 ## Open questions
-None.
+- What if an effect's `start_by` passes while the driver brakes for its still start? The ticket says
+  that it begins when the braking ends, but rule 5 forbids that, so it's dropped. It could instead
+  begin on a moving weight at its last chance, where it might not be felt.
 
 ## Rules that must always hold
 1. The coil never gets more than its highest voltage.
@@ -22,6 +24,9 @@ None.
     are. Calibrating never makes a hot coil count as cool.
 13. Whatever the sensor says, a calibration ends within 2 seconds of its first step, and begins no
     push after it has ended.
+14. A driver that's never given an effect with a still start sends exactly what it did before there
+    were any.
+15. Whatever the sensor says, the braking for a still start ends.
 
 ## Other rules
 - Effects begin, change strength, give way and end only at the start of a pulse, so their times are
@@ -35,6 +40,13 @@ None.
   finish after that.
 - An effect that hasn't begun waits behind higher priorities until it expires, and is then dropped.
 - A rest within an effect still holds the motor against lower priorities.
+- An effect that asks for a still start hasn't begun while the driver brakes for it, though it holds
+  the motor as a rest does. So it's dropped if it expires, is canceled or is pushed out then, and
+  what it silenced is still cut short. A stall or a higher priority only makes it wait longer.
+- Whether to brake for a still start is decided at each pulse. The weight counts as still whenever
+  braking would end, and an idle driver takes it to be still.
+- A still start begins at once beside an equal that's playing, even one that's in a rest, is only
+  owed a last peak, or had a still start itself. It brakes after one that ends at that pulse.
 - A canceled effect is dropped if it hadn't begun, and cut short if it had begun and has time left.
 - A full driver first gives up an effect that has ended, expired or had all its time and is owed no
   peak, and otherwise the newest of the lowest priority. Either may be the one just given.
