@@ -70,7 +70,7 @@ pub unique type Driver {
   mixer: Mixer,
   servo: Servo,
   limiter: Limiter,
-  pick: ProofOnly<Pick> = proof_only(Pick { at: -1, strength: none }),
+  pick: ProofOnly<Pick> = proof_only(Pick { at: -1, strength: none, is_still: true }),
 }
   // Each part works from the motor's figures.
   claim @servo.has_time_to_listen() and @servo.detector.noise_mv == @motor.noise_mv
@@ -402,12 +402,13 @@ inline fn Driver.begin_pulse(edit self, now: Tick) {
   claim @timed_side() == 0 or @timed_side() == (old self).timed_side()
 
   @limiter.cool_to(now)
-  strength = @mixer.mix(now)
+  is_still = @servo.is_still(now)
+  strength = @mixer.mix(now, is_still)
 
   // The servo only sleeps once every effect has ended.
   prove if strength is none { @mixer.has_ended() and @mixer.is_silent() }
   @servo.begin_pulse(now, strength, @limiter)
-  @pick = proof_only(Pick { at: now, strength })
+  @pick = proof_only(Pick { at: now, strength, is_still })
 }
 
 fn Driver.step_calibration(edit self, now: Tick, coil_mv: Millivolts) -> Drive {

@@ -78,8 +78,9 @@ spec fn Driver.has_left_the_effects(self, earlier: Driver, now: Int) -> Bool {
     and @last_played() == if @is_calibrating() { earlier.last_played() } else { now }
 }
 
-// The latest sample at which a pulse was due, and the strength that it was to play.
-data Pick { at: Int, strength: Strength? }
+// The latest sample at which a pulse was due, the strength that it was to play, and whether the
+// weight counted as still.
+data Pick { at: Int, strength: Strength?, is_still: Bool }
 
 internal spec fn Driver.picked_at(self) -> Int { @pick.at }
 
@@ -91,7 +92,8 @@ internal spec fn Driver.is_stall(self, now: Int) -> Bool {
 // What a step does with the effects, if the caller hasn't stalled: it mixes them or leaves them.
 spec fn Driver.has_mixed_or_not(self, earlier: Driver, now: Int) -> Bool {
   if @pick.at == now {
-    @mixer.is_after_mix(earlier.mixer, now) and earlier.mixer.calls_for(@pick.strength, now)
+    @mixer.is_after_mix(earlier.mixer, now, @pick.is_still)
+      and earlier.mixer.calls_for(@pick.strength, now, @pick.is_still)
   } else {
     identical(@mixer, earlier.mixer) and @pick == earlier.pick
   }
@@ -261,9 +263,9 @@ internal proof fn step_keeps_up(earlier: Driver, later: Driver, now: Int, watch:
     is_only_one(earlier.mixer, i)
     prove next.began == if voice.state is :waiting { now } else { watch.began }
     if later.pick.at == now {
-      is_outranked = earlier.mixer.outranks(voice, now)
-      prove later.mixer.voices[i].continues(voice, voice.after_mix(now, is_outranked))
-      prove if voice.is_live(now) and not is_outranked {
+      is_held_back = earlier.mixer.holds_back(voice, now, later.pick.is_still)
+      prove later.mixer.voices[i].continues(voice, voice.after_mix(now, is_held_back))
+      prove if voice.is_live(now) and not is_held_back {
         voice.asks_for(now) <= (later.pick.strength else 0)
       }
 

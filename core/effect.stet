@@ -10,6 +10,7 @@ pub data Effect {
   priority: u8 = 0,  // The highest has the motor.
   start_by: Tick,    // The last sample at which it may begin.
   envelope: Envelope,
+  still_start: Bool = false,  // Whether a swinging weight is braked before it begins.
 }
 
 // An effect that began but lost some of its time is cut short. One that never began is dropped.
@@ -52,6 +53,8 @@ pub fn Voice.new(take effect: Effect, stopwatch: Stopwatch) -> Voice {
 }
 
 pub fn Voice.has_ended(self) -> Bool { @state is :ended(_) }
+
+pub fn Voice.awaits_stillness(self) -> Bool { @effect.still_start and @state is :waiting }
 
 // If the effect is playing, it began no later than this tick, and hasn't had a pulse after it.
 pub spec fn Voice.has_reached(self, tick: Int) -> Bool {
@@ -101,13 +104,13 @@ pub spec fn Voice.progress(self) -> Progress {
 }
 
 // What becomes of the effect when a pulse is due. Nothing else begins one, or gives it a last peak.
-pub spec fn Voice.after_mix(self, now: Int, is_outranked: Bool) -> Progress {
+pub spec fn Voice.after_mix(self, now: Int, is_held_back: Bool) -> Progress {
   match @progress() {
     :waiting if not @is_live(now) => :ended(:dropped)
-    :waiting => if is_outranked { :waiting } else { :playing(now, true, now) }
+    :waiting => if is_held_back { :waiting } else { :playing(now, true, now) }
     :playing(_, is_whole, _) if not @is_in_time(now) =>
-      :ended(if is_whole and not (is_outranked and @is_live(now)) { :played } else { :cut_short })
-    :playing(began, is_whole, _) => if is_outranked {
+      :ended(if is_whole and not (is_held_back and @is_live(now)) { :played } else { :cut_short })
+    :playing(began, is_whole, _) => if is_held_back {
       :playing(began, false, none)
     } else {
       :playing(began, is_whole, now)

@@ -126,14 +126,15 @@ pub fn Mixer.skip(edit self, from: Size, now: Tick) {
 }
 
 // Returns the strength for a pulse that begins now, or none if no effect is left to play. The
-// effects of the highest priority play together, and the strongest of them is felt.
-pub inline fn Mixer.mix(edit self, now: Tick) -> Strength? {
+// effects of the highest priority play together, and the strongest of them is felt. But if they all
+// await stillness and the weight is swinging, the pulse is a rest.
+pub inline fn Mixer.mix(edit self, now: Tick, is_still: Bool) -> Strength? {
   proved require @has_reached(now)
-  claim @is_after_mix(old self, now) and (old self).calls_for(result, now)
+  claim @is_after_mix(old self, now, is_still) and (old self).calls_for(result, now, is_still)
   claim @ids() == (old self).ids() and @can_follow(old self, now) and @has_reached(now)
   claim if result is none { @has_ended() }
 
-  if now >= @review_at { @review(now) }
+  if now >= @review_at and not @review(now, is_still) { return 0 }
   prove @is_after_ranking(old self, now)
   prove every i, voice in (old self).voices {
     (old self).gives_motor_to(voice, now)
@@ -145,7 +146,7 @@ pub inline fn Mixer.mix(edit self, now: Tick) -> Strength? {
   }
 
   strength = strongest(edit @voices, @top, now)
-  prove (old self).calls_for(strength, now)
+  prove (old self).calls_for(strength, now, is_still)
 
   // No peak is owed now, so all that's left of the mix is to end the effects whose time is up.
   prove every voice in @voices {
@@ -162,12 +163,37 @@ pub inline fn Mixer.mix(edit self, now: Tick) -> Strength? {
   strength
 }
 
-fn Mixer.review(edit self, now: Tick) {
-  claim @is_after_ranking(old self, now) and is_settled(@voices, @top, @review_at)
+// Gives the motor to the highest priority, or returns false if the weight has to be braked first.
+fn Mixer.review(edit self, now: Tick, is_still: Bool) -> Bool {
+  claim result == not (old self).brakes_first(now, is_still)
+  claim if result {
+    @is_after_ranking(old self, now) and is_settled(@voices, @top, @review_at)
+  } else {
+    @is_after_mix(old self, now, is_still) and @has_reached(now)
+  }
 
   top = @catch_up(now)
+  if not is_still and all_await_stillness(@voices, top) {
+    // No effect gets this pulse, and the next one reviews them again.
+    @skip(now, now)
+    return false
+  }
+
   due_at = give_motor_to(edit @voices, top, now)
   (@top, @review_at) = (top, due_at)
+  true
+}
+
+// Some effects of this priority are left, and each of them awaits stillness.
+fn all_await_stillness(voices: [Voice], priority: u8) -> Bool {
+  var has_found = false
+  for voice in voices {
+    if voice.effect.priority != priority or voice.has_ended() { continue }
+    if not voice.awaits_stillness() { return false }
+    has_found = true
+  }
+
+  has_found
 }
 
 // Ends the effects that have no time left, and returns the highest priority of the rest.

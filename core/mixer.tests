@@ -18,11 +18,11 @@ fn Mixer.reports(edit self, now: Size) -> List<(Int, Outcome)> {
 test "a tap takes over from a stronger rumble, which then comes back" {
   var mixer = Mixer(8, rate)
   expect mixer.add(buzz(1, 0, 0, 90, 100), 0) is none
-  expect mixer.mix(0) == 90
+  expect mixer.mix(0, is_still: false) == 90
   expect mixer.add(buzz(2, 5, 20, 30, 10), 1) is none
-  expect mixer.mix(10 * ms) == 30
-  expect mixer.mix(20 * ms) == 90
-  expect mixer.mix(100 * ms) is none
+  expect mixer.mix(10 * ms, is_still: false) == 30
+  expect mixer.mix(20 * ms, is_still: false) == 90
+  expect mixer.mix(100 * ms, is_still: false) is none
   expect mixer.reports(100 * ms) == [(1, :cut_short), (2, :played)]
 }
 
@@ -32,19 +32,19 @@ test "taps wait behind an alarm until they expire" {
     expect mixer.add(effect, 0) is none
   }
 
-  expect mixer.mix(0) == 40
-  expect mixer.mix(50 * ms) == 70
-  expect mixer.mix(60 * ms) is none
+  expect mixer.mix(0, is_still: false) == 40
+  expect mixer.mix(50 * ms, is_still: false) == 70
+  expect mixer.mix(60 * ms, is_still: false) is none
   expect mixer.reports(60 * ms) == [(1, :dropped), (2, :played), (3, :played)]
 }
 
 test "a full mixer turns away an equal, and makes room for a higher priority" {
   var mixer = Mixer(1, rate)
   expect mixer.add(buzz(1, 0, 9, 10, 10), 0) is none
-  expect mixer.mix(0) == 10
+  expect mixer.mix(0, is_still: false) == 10
   expect mixer.add(buzz(2, 0, 9, 20, 10), 1) == Report { id: 2, outcome: :dropped }
   expect mixer.add(buzz(3, 1, 9, 30, 10), 1) == Report { id: 1, outcome: :cut_short }
-  expect mixer.mix(1) == 30
+  expect mixer.mix(1, is_still: false) == 30
 }
 
 // A rest of 1 ms, and then a tick that takes samples 8 to 15.
@@ -57,7 +57,7 @@ fn late_tick(id: Int, priority: u8, strength: Strength) -> Effect {
 fn owing_a_tick(capacity: Size) -> Mixer {
   var mixer = Mixer(capacity, rate)
   expect mixer.add(late_tick(1, 5, 70), 0) is none
-  expect mixer.mix(0) == 0
+  expect mixer.mix(0, is_still: false) == 0
   mixer
 }
 
@@ -71,8 +71,8 @@ test "a last tick competes for one pulse at its own priority" {
 
   var mixer = owing_a_tick(8)
   expect mixer.add(buzz(2, u8(priority), 9, strength, 10), 20) is none
-  expect mixer.mix(24) == felt and mixer.reports(25) == [(1, outcome)]
-  expect mixer.mix(48) == strength
+  expect mixer.mix(24, is_still: false) == felt and mixer.reports(25) == [(1, outcome)]
+  expect mixer.mix(48, is_still: false) == strength
 }
 
 test "until that pulse, the effect has time left to lose" {
@@ -87,20 +87,21 @@ test "until that pulse, the effect has time left to lose" {
     }
   }
 
-  expect mixer.mix(24) is none and mixer.reports(25) == [(1, :cut_short)]
+  expect mixer.mix(24, is_still: false) is none and mixer.reports(25) == [(1, :cut_short)]
 }
 
 test "a tick that a pulse has read doesn't get another" {
   var mixer = owing_a_tick(8)
-  expect mixer.mix(each(8, 15)) == 70
+  expect mixer.mix(each(8, 15), is_still: false) == 70
   if each(false, true) { mixer.cancel(1, 16) }
-  expect mixer.mix(24) is none and mixer.reports(25) == [(1, :played)]
+  expect mixer.mix(24, is_still: false) is none and mixer.reports(25) == [(1, :played)]
 }
 
 test "an expired effect isn't begun for its peak" {
   var mixer = Mixer(8, rate)
   expect mixer.add(late_tick(1, 5, 70), 0) is none
-  expect mixer.mix(each(1, 12, 24)) is none and mixer.reports(25) == [(1, :dropped)]
+  expect mixer.mix(each(1, 12, 24), is_still: false) is none
+    and mixer.reports(25) == [(1, :dropped)]
 }
 
 test "an effect that comes back is only owed the peaks after its first pulse" {
@@ -108,17 +109,17 @@ test "an effect that comes back is only owed the peaks after its first pulse" {
   levels = [0, 0, 0, 90, 0, 0, 40, 0, 0, 0]
   envelope = List<Segment>.filled_by(10, at => Segment { from: levels[at], to: levels[at], ms: 1 })
   expect mixer.add(Effect { id: 1, start_by: 0, envelope }, 0) is none
-  expect mixer.mix(0) == 0
+  expect mixer.mix(0, is_still: false) == 0
   if each(false, true) {
     mixer.skip(1, 2 * ms)
   } else {
     expect mixer.add(buzz(2, 1, 2, 10, 1), 1) is none
-    expect mixer.mix(2 * ms) == 10
+    expect mixer.mix(2 * ms, is_still: false) == 10
   }
 
-  expect mixer.mix(5 * ms) == 0
-  expect mixer.mix(8 * ms) == 40
-  expect mixer.mix(10 * ms) is none and mixer.reports(10 * ms).has((1, :cut_short))
+  expect mixer.mix(5 * ms, is_still: false) == 0
+  expect mixer.mix(8 * ms, is_still: false) == 40
+  expect mixer.mix(10 * ms, is_still: false) is none and mixer.reports(10 * ms).has((1, :cut_short))
 }
 
 // The model keeps a history of every effect, in milliseconds, and works out the rest from that.
@@ -195,7 +196,7 @@ test "the mixer agrees with a plain model" (capacity: Few, calls: [Call]) {
       :wait(wait) => now += wait
       :mix(wait) => {
         now += wait
-        expect mixer.mix(now * ms) == model_mix(edit held, now)
+        expect mixer.mix(now * ms, is_still: false) == model_mix(edit held, now)
       }
       :skip(wait) => {
         mixer.skip(now * ms, (now + wait) * ms)

@@ -50,8 +50,25 @@ pub spec fn Mixer.gives_motor_to(self, voice: Voice, now: Int) -> Bool {
   voice.is_live(now) and not @outranks(voice, now)
 }
 
+// The weight is swinging, and each effect that has the motor asks for a still start and hasn't
+// begun.
+pub spec fn Mixer.brakes_first(self, now: Int, is_still: Bool) -> Bool {
+  not is_still
+    and (any voice in @voices { @gives_motor_to(voice, now) })
+    and every voice in @voices {
+      not @gives_motor_to(voice, now) or (voice.effect.still_start and voice.state is :waiting)
+    }
+}
+
+// The effect gets no pulse now, and can't begin.
+pub spec fn Mixer.holds_back(self, voice: Voice, now: Int, is_still: Bool) -> Bool {
+  @outranks(voice, now) or @brakes_first(now, is_still)
+}
+
 // The strength is that of the strongest live effect that nothing outranks, or none if none is live.
-pub spec fn Mixer.calls_for(self, strength: Strength?, now: Int) -> Bool {
+// Braking for a still start is a rest.
+pub spec fn Mixer.calls_for(self, strength: Strength?, now: Int, is_still: Bool) -> Bool {
+  if @brakes_first(now, is_still) { return strength == 0 }
   felt = strength else return every voice in @voices { not voice.is_live(now) }
   (any voice in @voices { @gives_motor_to(voice, now) and voice.asks_for(now) == felt })
     and every voice in @voices {
@@ -59,9 +76,9 @@ pub spec fn Mixer.calls_for(self, strength: Strength?, now: Int) -> Bool {
     }
 }
 
-pub spec fn Mixer.is_after_mix(self, earlier: Mixer, now: Int) -> Bool {
+pub spec fn Mixer.is_after_mix(self, earlier: Mixer, now: Int, is_still: Bool) -> Bool {
   @voices.size == earlier.voices.size and every i, voice in earlier.voices {
-    @voices[i].continues(voice, voice.after_mix(now, earlier.outranks(voice, now)))
+    @voices[i].continues(voice, voice.after_mix(now, earlier.holds_back(voice, now, is_still)))
   }
 }
 
@@ -136,15 +153,15 @@ spec fn is_top(voices: [Voice], priority: Int) -> Bool {
       or any voice in voices { not voice.has_ended() and voice.effect.priority == priority })
 }
 
-// If nothing was playing, a stall makes no difference to the mix that follows at once.
+// If nothing was playing or swinging, a stall makes no difference to the mix that follows at once.
 pub proof fn stall_spares_silence(before: Mixer, stalled: Mixer, from: Int, now: Int) {
   require before.is_silent() and stalled.is_after_stall(before, from, now)
   claim every mixed: Mixer {
-    if mixed.is_after_mix(stalled, now) { mixed.is_after_mix(before, now) }
+    if mixed.is_after_mix(stalled, now, true) { mixed.is_after_mix(before, now, true) }
   }
 
   claim every strength: Strength? {
-    if stalled.calls_for(strength, now) { before.calls_for(strength, now) }
+    if stalled.calls_for(strength, now, true) { before.calls_for(strength, now, true) }
   }
 
   prove every i, voice in before.voices {

@@ -166,7 +166,7 @@ pub fn Servo.begin_pulse(edit self, now: Tick, strength: Strength?, limiter: Lim
   if (strength else 0) > 0 { @last_played = now }
   if @has_braked_too_long(now) { @swing = 0 }
 
-  is_still = @swing <= @response.full_emf_mv / 32
+  is_still = @is_still(now)
   if strength is none and is_still {
     @sleep()
     return
@@ -179,6 +179,11 @@ pub fn Servo.begin_pulse(edit self, now: Tick, strength: Strength?, limiter: Lim
   proof if push != 0 {
     has_room_if_affordable(limiter, @pulse.until, @pulse_samples(), @pulse.peak_mv)
   }
+}
+
+// Whether braking is over, or isn't needed.
+pub fn Servo.is_still(self, now: Tick) -> Bool {
+  @swing <= @response.full_emf_mv / 32 or @has_braked_too_long(now)
 }
 
 // Any real swing is gone in three rise times. Without this, a broken sensor could buzz for ever.

@@ -1,0 +1,145 @@
+// Taps that ask for the weight to be braked before they begin.
+
+import haptics { Effect, Strength, hold }
+import random
+import ./rig as rigs { Rig }
+
+const buzz_id = 1
+const tap_id = 2
+
+fn tap(rig: Rig, still_start: Bool = true) -> Effect {
+  start_by = rig.now + rig.samples(200)
+  Effect { id: tap_id, priority: 5, start_by, envelope: [hold(60, 10)], still_start }
+}
+
+// A phone that's 200 ms into a buzz of 500.
+fn buzzing(strength: Strength, priority: u8 = 1) -> Rig {
+  var rig = Rig()
+  rig.buzz(buzz_id, ms: 500, strength, priority)
+  rig.run(200)
+  rig
+}
+
+// The vibration is a percentage of 753 mV, which is the simulated motor's full strength.
+fn vibration(rig: Rig) -> F64 { 100.0 * rig.phone.swing_mv() / 753.0 }
+
+fn has_report(rig: Rig, id: Int) -> Bool { rig.reports.any(((other, _)) => other == id) }
+
+fn run_until_still(edit rig: Rig, within_ms: Int) {
+  deadline = rig.now + rig.samples(within_ms)
+  while vibration(rig) >= 5.0 {
+    expect rig.now < deadline
+    rig.step()
+  }
+}
+
+// Returns the highest vibration on the way.
+fn run_until_reported(edit rig: Rig, id: Int) -> F64 {
+  var highest = 0.0
+  while not has_report(rig, id) {
+    rig.step()
+    highest = max(highest, vibration(rig))
+  }
+
+  highest
+}
+
+// The weight is stopped, and then the tap is felt at its own strength.
+fn expect_a_clear_tap(edit rig: Rig, still_within_ms: Int) {
+  run_until_still(edit rig, still_within_ms)
+  expect 55.0 <= run_until_reported(edit rig, tap_id) <= 65.0
+  expect rig.reports.has((tap_id, :played))
+}
+
+// Gives the tap, and expects it to be played just as it would be without a still start.
+fn expect_no_braking(edit rig: Rig, take usual: Rig) {
+  rig.play(tap(rig))
+  rig.run_until_idle()
+  usual.play(tap(usual, still_start: false))
+  usual.run_until_idle()
+  expect rig.sent == usual.sent and rig.reports == usual.reports
+  expect rig.reports.has((tap_id, :played))
+}
+
+test "a tap is felt over a buzz that's as strong" {
+  var rig = buzzing(60)
+  given = rig.now
+  rig.play(tap(rig))
+  expect_a_clear_tap(edit rig, still_within_ms: 10)
+  expect rig.samples(15) <= rig.now - given <= rig.samples(27)
+
+  _ = run_until_reported(edit rig, buzz_id)
+  expect rig.samples(300) <= rig.now - given <= rig.samples(305)
+  expect rig.reports == [(tap_id, :played), (buzz_id, :cut_short)]
+}
+
+test "without a still start, it's lost in the buzz" {
+  var rig = buzzing(60)
+  rig.play(tap(rig, still_start: false))
+  for _ in 0..rig.samples(295) {
+    rig.step()
+    expect 55.0 <= vibration(rig) <= 65.0
+  }
+}
+
+test "a tap is felt over a stronger buzz, which comes back" {
+  var rig = buzzing(100)
+  given = rig.now
+  rig.play(tap(rig))
+  expect_a_clear_tap(edit rig, still_within_ms: 10)
+  while rig.now < given + rig.samples(60) { rig.step() }
+  expect vibration(rig) > 90.0
+}
+
+test "on a quiet phone, it isn't delayed" {
+  var rig = Rig()
+  expect_no_braking(edit rig, Rig())
+}
+
+test "a tap that's canceled during the braking is dropped" {
+  var rig = buzzing(100)
+  rig.play(tap(rig))
+  rig.run(5)
+  rig.driver.cancel(tap_id)
+  rig.run(55)
+  expect vibration(rig) > 90.0
+  rig.run_until_idle()
+  expect rig.reports == [(tap_id, :dropped), (buzz_id, :cut_short)]
+}
+
+test "it joins an equal that's playing" {
+  var rig = buzzing(30, priority: 5)
+  expect_no_braking(edit rig, buzzing(30, priority: 5))
+  expect rig.reports == [(tap_id, :played), (buzz_id, :played)]
+}
+
+test "nothing is braked for it while it waits behind a higher priority" {
+  var rig = Rig(), alone = Rig()
+  rig.buzz(buzz_id, ms: 50, priority: 9)
+  rig.run(20)
+  rig.play(tap(rig))
+  _ = run_until_reported(edit rig, buzz_id)
+
+  alone.buzz(buzz_id, ms: 50, priority: 9)
+  _ = run_until_reported(edit alone, buzz_id)
+  expect rig.sent == alone.sent
+
+  expect_a_clear_tap(edit rig, still_within_ms: 10)
+  expect rig.reports == [(buzz_id, :played), (tap_id, :played)]
+}
+
+test "a sensor that reads nonsense can't keep it waiting" (seed: u64) {
+  var rig = buzzing(60), noise = random.new(seed)
+  rig.play(tap(rig))
+  rig.run_with_sensor(100, _ => noise.between(-300, 300))
+  expect rig.reports == [(tap_id, :played)]
+}
+
+test "it stops the swing of a calibration that it interrupts" {
+  var rig = Rig()
+  rig.driver.calibrate()
+  rig.run(200)
+  rig.play(tap(rig))
+  expect rig.driver.calibration == :interrupted and vibration(rig) > 5.0
+  expect_a_clear_tap(edit rig, still_within_ms: 15)
+}
