@@ -154,7 +154,7 @@ test "a calibration that warms the coil leaves it warm" {
 }
 
 type Call =
-  | play(u8, Strength, u8)
+  | play(u8, Strength, u8, Bool)
   | cancel(u8)
   | sense(Millivolts, u8)
   | swing(i16, u8)
@@ -168,9 +168,9 @@ fn abuse(motor: Motor, max_effects: Size, calls: [Call]) {
   var sent = List<Millivolts>(), reported = List<Int>(), ids = 0
   for call in calls {
     match call {
-      :play(priority, strength, patience) => {
+      :play(priority, strength, patience, still_start) => {
         envelope = [hold(strength, 10)]
-        effect = Effect { id: ids, priority, start_by: sent.size + patience, envelope }
+        effect = Effect { id: ids, priority, start_by: sent.size + patience, envelope, still_start }
         if driver.play(effect) is some(report) { reported.push(report.id) }
         ids += 1
       }

@@ -40,7 +40,10 @@ pub fn Driver.step(edit self, now: Tick, coil_mv: Millivolts) -> Drive {
   if now > @next_tick { @skip_to(now) }
   @next_tick = now + 1
   @servo.sense(now, coil_mv)
-  if @servo.is_pulse_due(now) { @servo.begin_pulse(now, @mixer.mix(now), @limiter) }
+  if @servo.is_pulse_due(now) {
+    @servo.begin_pulse(now, @mixer.mix(now, @servo.would_brake(now)), @limiter)
+  }
+
   @limiter.admit(@servo.millivolts(now))
 }
 
@@ -110,10 +113,10 @@ fn Mixer.skip(edit self, from: Int, now: Tick) {
   @catch_up(now)
 }
 
-fn Mixer.mix(edit self, now: Tick) -> Strength? {
+fn Mixer.mix(edit self, now: Tick, is_swinging: Bool) -> Strength? {
   @catch_up(now)
   priority = top_priority(@voices)
-  @give_motor_to(priority, now)
+  @give_motor_to(priority, now, is_swinging)
   strength = strongest(@voices, priority)
   @catch_up(now)
   strength
@@ -123,9 +126,18 @@ fn Mixer.catch_up(edit self, now: Tick) {
   for edit voice in @voices { voice.catch_up(now, @sample_rate) }
 }
 
-fn Mixer.give_motor_to(edit self, priority: u8, now: Tick) {
+fn Mixer.give_motor_to(edit self, priority: u8, now: Tick, is_swinging: Bool) {
+  does_an_equal_play = @voices.any(voice => {
+    voice.effect.priority == priority
+      and (voice.state is :playing(_) or (voice.state is :waiting and not voice.effect.still_start))
+  })
+
   for edit voice in @voices {
-    if voice.effect.priority < priority { voice.interrupt() } else { voice.play(now, @sample_rate) }
+    if voice.effect.priority < priority {
+      voice.interrupt()
+    } else if does_an_equal_play or not is_swinging {
+      voice.play(now, @sample_rate)
+    }
   }
 }
 
@@ -144,6 +156,9 @@ fn strongest(voices: [Voice], priority: u8) -> Strength? {
     if voice.effect.priority == priority and voice.state is :playing(playback) {
       found = max(found else 0, playback.strength)
     }
+
+    // One that's waiting for the brake holds the motor as a rest does.
+    if voice.effect.priority == priority and voice.state is :waiting { found = found else 0 }
   }
 
   found
@@ -320,6 +335,10 @@ fn Servo.begin_pulse(edit self, now: Tick, strength: Strength?, limiter: Limiter
   push = if target == 0 and is_still { 0 } else { @push_toward(target, limiter) }
   is_on_time = now == first_tick(@next_start)
   @schedule(if is_on_time { @next_start } else { now * subticks }, push)
+}
+
+fn Servo.would_brake(self, now: Tick) -> Bool {
+  @swing > @motor.full_emf_mv / 32 and not @has_braked_too_long(now)
 }
 
 fn Servo.has_braked_too_long(self, now: Tick) -> Bool {

@@ -61,7 +61,12 @@ fn any_size(edit rng: Rng, low: Int, high: Int) -> Int {
   rng.between(low, low + ((high - low) >> rng.below(u64(high - low).bit_width() + 1)))
 }
 
-fn any_effect(edit rng: Rng, now: Tick, samples_per_half: Int) -> Effect {
+// The share of a run's effects that ask for a still start. In half of the runs, none do.
+fn any_still_share(edit rng: Rng) -> F64 {
+  if rng.chance(0.5) { 0.0 } else { rng.float() }
+}
+
+fn any_effect(edit rng: Rng, now: Tick, samples_per_half: Int, still_share: F64) -> Effect {
   longest_ms = if rng.chance(0.02) { Int(u32.max_value()) } else { 60 }
   envelope = List<Segment>.filled_by(any_size(edit rng, 1, 8), _ => {
     from = any_size(edit rng, 0, 100)
@@ -70,7 +75,8 @@ fn any_effect(edit rng: Rng, now: Tick, samples_per_half: Int) -> Effect {
   })
 
   start_by = max(now + any_size(edit rng, -1, 20 * samples_per_half), 0)
-  Effect { id: rng.below(8), priority: u8(85 * rng.below(4)), start_by, envelope }
+  still_start = rng.chance(still_share)
+  Effect { id: rng.below(8), priority: u8(85 * rng.below(4)), start_by, envelope, still_start }
 }
 
 type Sensor = sound | dead | stuck | noisy | spiky | wild
@@ -97,11 +103,12 @@ fn wander(edit rng: Rng, motor: Motor) {
   physics = Physics { resonance_hz: F64(motor.resonance_hz) * (0.7 + 0.6 * rng.float()) }
   var phone = Phone(motor.sample_rate, physics), coil_mv: Millivolts = 0
   half = motor.sample_rate / (2 * motor.resonance_hz)
+  still_share = any_still_share(edit rng)
   if rng.chance(0.2) { pair.now = (1 << 52) - (1 << 45) }
 
   for _ in 0..100 {
     match rng.below(12) {
-      0..=2 => pair.play(any_effect(edit rng, pair.now, half))
+      0..=2 => pair.play(any_effect(edit rng, pair.now, half, still_share))
       3 => pair.cancel(rng.below(8))
       4 => _ = pair.take_report()
       5 => while pair.take_report() {}
@@ -130,6 +137,7 @@ test "for any calls" (seed: u64) {
 test "for a flurry of short ticks" (seed: u64) {
   var rng = random.new(seed), pair = Pair(Motor {}, rng.between(1, 3))
   var phone = Phone(24_000), coil_mv: Millivolts = 0
+  still_share = any_still_share(edit rng)
   for _ in 0..200 {
     match rng.below(8) {
       0..=2 => {
@@ -137,8 +145,8 @@ test "for a flurry of short ticks" (seed: u64) {
           ramp(50 * rng.below(3), 50 * rng.below(3), u32(rng.between(1, 2)))
         })
 
-        start_by = pair.now + rng.below(200)
-        pair.play(Effect { id: rng.below(3), priority: u8(rng.below(3)), start_by, envelope })
+        (id, priority, start_by) = (rng.below(3), u8(rng.below(3)), pair.now + rng.below(200))
+        pair.play(Effect { id, priority, start_by, envelope, still_start: rng.chance(still_share) })
       }
       3 => pair.cancel(rng.below(3))
       4 => pair.now += rng.below(16)
