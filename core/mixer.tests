@@ -122,6 +122,84 @@ test "an effect that comes back is only owed the peaks after its first pulse" {
   expect mixer.mix(10 * ms, is_still: false) is none and mixer.reports(10 * ms).has((1, :cut_short))
 }
 
+// It lasts 10 ms, and has 50 to begin.
+fn still_tap(id: Int, strength: Strength) -> Effect {
+  Effect { ..buzz(id, 5, 50, strength, 10), still_start: true }
+}
+
+// A tap of 60 has been braked for at 3 ms, over a rumble of 90 that lasts for 100.
+fn braking() -> Mixer {
+  var mixer = Mixer(8, rate)
+  expect mixer.add(buzz(1, 0, 0, 90, 100), 0) is none
+  expect mixer.mix(0, is_still: true) == 90
+  expect mixer.add(still_tap(2, 60), 1) is none
+  expect mixer.mix(3 * ms, is_still: false) == 0
+  mixer
+}
+
+test "a still start holds the motor until the weight is still, and then has all of its time" {
+  var mixer = braking()
+  expect mixer.add(buzz(3, 4, 50, 100, 10), 4 * ms) is none
+  expect mixer.mix(20 * ms, is_still: false) == 0
+  expect mixer.mix(30 * ms, is_still: true) == 60
+  expect mixer.mix(39 * ms, is_still: false) == 60
+  expect mixer.mix(40 * ms, is_still: false) == 100
+  expect mixer.mix(50 * ms, is_still: false) == 90
+  expect mixer.mix(100 * ms, is_still: false) is none
+  expect mixer.reports(100 * ms) == [(1, :cut_short), (2, :played), (3, :played)]
+}
+
+test "it may begin on its deadline, and no later" {
+  var mixer = braking()
+  is_late = each(false, true)
+  now = 50 * ms + Int(is_late)
+  expect mixer.mix(now, is_still: true) == if is_late { 90 } else { 60 }
+  expect mixer.reports(now) == if is_late { [(2, :dropped)] } else { [] }
+}
+
+test "an equal that begins meanwhile ends the wait, unless it asks for a still start too" {
+  var mixer = braking()
+  still_start = each(false, true)
+  expect mixer.add(Effect { ..still_tap(3, 30), still_start }, 4 * ms) is none
+  expect mixer.mix(6 * ms, is_still: false) == if still_start { 0 } else { 60 }
+  expect mixer.mix(9 * ms, is_still: true) == 60
+  expect mixer.mix(19 * ms, is_still: false) == 90
+  expect mixer.reports(19 * ms) == [(2, :played), (3, :played)]
+}
+
+test "an equal that has expired doesn't end the wait" {
+  var mixer = braking()
+  expect mixer.add(buzz(3, 5, 5, 30, 10), 4 * ms) is none
+  expect mixer.mix(6 * ms, is_still: false) == 0 and mixer.reports(6 * ms) == [(3, :dropped)]
+}
+
+test "it joins an equal that had a still start, but brakes after one whose time is up" {
+  var mixer = braking()
+  expect mixer.mix(6 * ms, is_still: true) == 60
+  expect mixer.add(still_tap(3, 80), 7 * ms) is none
+  (now, felt) = each((16 * ms - 1, 80), (16 * ms, 0))
+  expect mixer.mix(now, is_still: false) == felt
+}
+
+test "it joins an equal's last tick, and cuts off a lower one's" {
+  (priority, felt, outcome) = each((5, 70, Outcome.played), (6, 0, Outcome.cut_short))
+  var mixer = owing_a_tick(8)
+  expect mixer.add(Effect { ..still_tap(2, 60), priority: u8(priority) }, 20) is none
+  expect mixer.mix(24, is_still: false) == felt and mixer.reports(25) == [(1, outcome)]
+}
+
+test "once a higher priority is over, it's only braked for if it hadn't begun" {
+  var mixer = braking()
+  had_begun = each(false, true)
+  expect mixer.mix(6 * ms, is_still: had_begun) == if had_begun { 60 } else { 0 }
+  expect mixer.add(buzz(3, 9, 9, 100, 3), 7 * ms) is none
+  expect mixer.mix(9 * ms, is_still: false) == 100
+  expect mixer.mix(12 * ms, is_still: false) == if had_begun { 60 } else { 0 }
+  expect mixer.mix(15 * ms, is_still: true) == 60
+  expect mixer.mix(25 * ms, is_still: false) == 90
+  expect mixer.reports(25 * ms).has((2, if had_begun { :cut_short } else { :played }))
+}
+
 // The model keeps a history of every effect, in milliseconds, and works out the rest from that.
 type Few = u8 where it <= 3
 data Wish { priority: Few, patience: Few, extra_ms: Few, strength: Strength }

@@ -2,7 +2,8 @@
 
 import haptics { Effect, Strength, hold }
 import random
-import ./rig as rigs { Rig }
+import ../simulator { Phone }
+import ./rig as rigs { Rig, rate }
 
 const buzz_id = 1
 const tap_id = 2
@@ -142,4 +143,54 @@ test "it stops the swing of a calibration that it interrupts" {
   rig.play(tap(rig))
   expect rig.driver.calibration == :interrupted and vibration(rig) > 5.0
   expect_a_clear_tap(edit rig, still_within_ms: 15)
+}
+
+test "nor can one that's dead or stuck" {
+  var rig = buzzing(100)
+  stuck_mv = each(0, 3, 500, -32_768)
+  rig.play(tap(rig))
+  rig.run_with_sensor(100, _ => stuck_mv)
+  expect rig.reports == [(tap_id, :played)]
+}
+
+test "wherever it falls in a cycle, and however warm or held the phone is, it starts from still" {
+  var rig = Rig(Phone(rate, celsius: each(-20.0, 25.0, 85.0)))
+  rig.phone.grip = each(0.0, 1.0)
+  rig.buzz(buzz_id, ms: 500, strength: each(20, 100))
+  for _ in 0..rig.samples(60) + 7 * each(0..21) { rig.step() }
+  rig.play(tap(rig))
+  run_until_still(edit rig, within_ms: 15)
+  expect 50.0 < run_until_reported(edit rig, tap_id) < 70.0
+}
+
+test "it does at any moment of a calibration too" {
+  set_time_limit(120s)
+
+  var rig = Rig()
+  rig.driver.calibrate()
+  for _ in 0..1 + 37 * each(0..340) { rig.step() }
+  rig.play(tap(rig))
+  expect_a_clear_tap(edit rig, still_within_ms: 15)
+}
+
+test "a stall during the braking costs it nothing" {
+  var rig = buzzing(100)
+  rig.play(tap(rig))
+  for _ in 0..12 * each(0..12) { rig.step() }
+  rig.skip(each(10, 100))
+  expect_a_clear_tap(edit rig, still_within_ms: 15)
+}
+
+test "a tap that expires during the braking is never played" {
+  var rig = buzzing(100)
+  rig.play(Effect { ..tap(rig), start_by: rig.now + rig.samples(4) })
+  rig.driver.cancel(buzz_id)
+  var lowest = vibration(rig)
+  while not rig.driver.is_idle() {
+    rig.step()
+    lowest = min(lowest, vibration(rig))
+    expect vibration(rig) < lowest + 5.0
+  }
+
+  expect rig.reports == [(buzz_id, :cut_short), (tap_id, :dropped)]
 }
