@@ -251,8 +251,11 @@ pub inline fn Driver.step(edit self, now: Tick, coil_mv: Millivolts) -> Drive {
     }
   }
 
-  // A resting motor starts on the very next sample.
-  claim if old @servo.stage is :woken and not was_calibrating { @pick.at == now }
+  // A resting motor starts on the very next sample, even for an effect that asks for a still start.
+  claim if old @servo.stage is :woken and not was_calibrating { @pick.at == now and @pick.is_still }
+
+  // A still start waits for just as long as the braking after an effect would last.
+  claim if @pick.at == now and not was_calibrating { @has_judged_stillness(old self, now) }
 
   // Outside a calibration, what's sent is the whole of a pulse that was sized for the mixer's pick,
   // and nothing else.
@@ -276,7 +279,7 @@ pub inline fn Driver.step(edit self, now: Tick, coil_mv: Millivolts) -> Drive {
     or @is_calibrating()
     or now < @last_played() + @servo.longest_brake + @slowest_half_cycle()
   claim @last_played() == old @last_played()
-    or (@last_played() == now and (old self).has_a_winner(now))
+    or (@last_played() == now and (old self).has_a_winner(now) and @has_picked_a_strength(now))
     or (was_calibrating and @last_played() <= now)
 
   // Nothing that has expired is played.
@@ -323,10 +326,14 @@ inline fn Driver.step_on(edit self, now: Tick, coil_mv: Millivolts) -> Drive {
   claim if now < old @servo.wait_until { @pick == old @pick }
   claim (old self).is_calibrating()
     or @last_played() == old @last_played()
-    or (@last_played() == now and @pick.at == now and (@pick.strength else 0) > 0)
+    or (@last_played() == now and @has_picked_a_strength(now))
   claim if (old self).has_nothing_to_play(now) { result is :float and @has_nothing_to_play(now) }
   claim @has_only_heard(old self, coil_mv)
-  claim if old @servo.stage is :woken and not (old self).is_calibrating() { @pick.at == now }
+  claim if old @servo.stage is :woken and not (old self).is_calibrating() {
+    @pick.at == now and @pick.is_still
+  }
+
+  claim if @pick.at == now { @has_judged_stillness(old self, now) }
 
   proof stays_ready(self, now, now + 1)
   @next_tick = now + 1
@@ -372,7 +379,11 @@ fn Driver.turn(edit self, now: Tick, coil_mv: Millivolts) {
   claim @is_ready_to_send(now)
   claim @has_kept_its_course(old self, now)
   claim @pick.at == now or @servo.pulse.until <= now
-  claim if @pick.at == now { @is_pulse_for_pick() }
+  claim if @pick.at == now {
+    @is_pulse_for_pick() and @has_judged_stillness(old self, now)
+  }
+
+  claim @last_played() == if @has_picked_a_strength(now) { now } else { old @last_played() }
   claim @has_mixed_or_not(old self, now)
   claim if now < old @servo.wait_until { @pick == old @pick }
   claim @limiter.counted_to <= now and @limiter.heat_at(now) == old @limiter.heat_at(now)
@@ -392,6 +403,7 @@ inline fn Driver.begin_pulse(edit self, now: Tick) {
   proved require @servo.is_pulse_due(now) and @last_played() <= now and not @is_calibrating()
 
   claim @pick.at == now and @has_mixed_or_not(old self, now)
+  claim @has_judged_stillness(old self, now)
   claim @is_pulse_for_pick() and @is_ready_to_send(now)
   claim @limiter.counted_to <= now and @limiter.heat_at(now) == old @limiter.heat_at(now)
   claim @mixer.ids() == (old @mixer).ids() and @mixer.can_follow(old @mixer, now)

@@ -119,6 +119,54 @@ fn make_before_due(edit driver: Driver, call: Call, id: Int, due: ProofOnly<Int>
   }
 }
 
+// Whatever the sensor says, the braking for a still start ends. From any state, an effect that
+// nothing outranks only waits for three rise times, or until the caller's last stall if that's
+// later, and then five of the slowest half cycles. It makes no difference how late it may begin.
+pub fn ends_each_braking(
+  edit driver: Driver,
+  id: Int,
+  priority: u8,
+  calls: [Call],
+) -> ProofOnly<Bool> {
+  proved require driver.ranks_highest(id, priority)
+  claim result
+
+  spec lag = driver.longest_lag()
+  spec var due = driver.next_tick + 3 * driver.motor.rise_ms * driver.motor.sample_rate / 1000 + 1
+  for call in calls {
+    invariant driver.ranks_highest(id, priority)
+    invariant if driver.is_waiting(id) { driver.is_braked_by(due) and driver.longest_lag() == lag }
+
+    if call is :play(other) and (other.id == id or other.priority > priority) { continue }
+    spec due = if call is :step(now, _) and driver.is_stall(now) { max(due, now + 1) } else { due }
+    make_while_braking(edit driver, call, id, priority, proof_only(due))
+  }
+
+  proof_only(not driver.is_waiting(id) or driver.next_tick <= due + lag)
+}
+
+fn make_while_braking(edit driver: Driver, call: Call, id: Int, priority: u8, due: ProofOnly<Int>) {
+  proved require not (call is :play(other) and (other.id == id or other.priority > priority))
+  proved require not (call is :step(now, _) and driver.is_stall(now) and now >= due)
+  proved require driver.ranks_highest(id, priority)
+  proved require if driver.is_waiting(id) { driver.is_braked_by(due) }
+  claim driver.ranks_highest(id, priority)
+  claim if driver.is_waiting(id) {
+    (old driver).is_waiting(id)
+      and driver.is_braked_by(due)
+      and driver.longest_lag() == (old driver).longest_lag()
+  }
+
+  match call {
+    :play(effect) => _ = driver.play(effect)
+    :cancel(other) => driver.cancel(other)
+    :next_report => _ = driver.next_report()
+    :step(now, coil_mv) => _ = driver.step(now, coil_mv)
+    :calibrate => driver.calibrate() catch _ {}
+    :stop_calibrating => driver.stop_calibrating()
+  }
+}
+
 // An effect that has a new driver to itself is reported as played, and not until its envelope is
 // over, whatever the sensor says.
 pub fn plays_a_lone_effect(motor: Motor, effect: Effect, readings: [Millivolts]) -> Report? {

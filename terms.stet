@@ -84,6 +84,16 @@ data Pick { at: Int, strength: Strength?, is_still: Bool }
 
 internal spec fn Driver.picked_at(self) -> Int { @pick.at }
 
+spec fn Driver.has_picked_a_strength(self, now: Int) -> Bool {
+  @pick.at == now and (@pick.strength else 0) > 0
+}
+
+// The weight counted as still if the driver had it at about 3% of full strength or less, or if
+// nothing had moved it for three rise times.
+spec fn Driver.has_judged_stillness(self, earlier: Driver, now: Int) -> Bool {
+  @pick.is_still == (@servo.has_settled() or now - earlier.last_played() > @servo.longest_brake)
+}
+
 // A step at this time comes after more than a twentieth of a cycle was skipped.
 internal spec fn Driver.is_stall(self, now: Int) -> Bool {
   (now - @next_tick) * subticks > @servo.resonance.half_period / 10
@@ -185,6 +195,25 @@ internal spec fn Driver.is_due_by(self, id: Int, tick: Int) -> Bool {
 
 internal spec fn Driver.has_ended(self, id: Int) -> Bool {
   every voice in @mixer.voices { voice.effect.id != id or voice.has_ended() }
+}
+
+// An effect with this id has yet to begin.
+internal spec fn Driver.is_waiting(self, id: Int) -> Bool {
+  any voice in @mixer.voices { voice.effect.id == id and voice.state is :waiting }
+}
+
+// Of the effects that are left, those with this id have this priority, and none has a higher one.
+internal spec fn Driver.ranks_highest(self, id: Int, priority: Int) -> Bool {
+  every voice in @mixer.voices {
+    voice.has_ended()
+      or voice.effect.priority == priority
+      or (voice.effect.priority < priority and voice.effect.id != id)
+  }
+}
+
+// From this tick on the weight will count as still, and the effects are on course to be mixed.
+internal spec fn Driver.is_braked_by(self, tick: Int) -> Bool {
+  @last_played() + @servo.longest_brake < tick and @is_on_course(tick)
 }
 
 // One sample of an effect's envelope, when the effect began, and the strength of the stronger of

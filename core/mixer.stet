@@ -165,6 +165,7 @@ pub inline fn Mixer.mix(edit self, now: Tick, is_still: Bool) -> Strength? {
 
 // Gives the motor to the highest priority, or returns false if the weight has to be braked first.
 fn Mixer.review(edit self, now: Tick, is_still: Bool) -> Bool {
+  proved require @has_reached(now)
   claim result == not (old self).brakes_first(now, is_still)
   claim if result {
     @is_after_ranking(old self, now) and is_settled(@voices, @top, @review_at)
@@ -186,6 +187,13 @@ fn Mixer.review(edit self, now: Tick, is_still: Bool) -> Bool {
 
 // Some effects of this priority are left, and each of them awaits stillness.
 fn all_await_stillness(voices: [Voice], priority: u8) -> Bool {
+  spec has_any = any voice in voices { voice.effect.priority == priority and not voice.has_ended() }
+
+  claim result
+    == (has_any and every voice in voices {
+      voice.effect.priority != priority or voice.has_ended() or voice.awaits_stillness()
+    })
+
   var has_found = false
   for voice in voices {
     if voice.effect.priority != priority or voice.has_ended() { continue }
@@ -257,7 +265,13 @@ fn strongest(edit voices: [Voice], priority: u8, now: Tick) -> Strength? {
   }
 
   var found = -1
-  for edit voice in voices {
+  for index, edit voice in voices {
+    invariant every earlier in (old voices)[..index] {
+      if earlier.effect.priority == priority and earlier.state is :playing(_) {
+        found >= 0 and earlier.asks_for(now) <= found
+      }
+    }
+
     if voice.effect.priority == priority and voice.advance(now) is some(strength) {
       found = max(found, strength)
     }

@@ -7,9 +7,11 @@ pub spec fn Servo.wanted_push(self, strength: Strength?) -> Int {
   claim if (strength else 0) == 0 { result <= 0 }
 
   target = (strength else 0) * @response.full_emf_mv / 100
-  if target == 0 and @swing <= @response.full_emf_mv / 32 { return 0 }
+  if target == 0 and @has_settled() { return 0 }
   @response.push_to_reach(@swing, target)
 }
+
+pub spec fn Servo.has_settled(self) -> Bool { @swing <= @response.full_emf_mv / 32 }
 
 // A voltage as a push, which is positive along the weight's motion and negative if it brakes.
 pub spec fn Servo.as_push(self, mv: Int) -> Int {
