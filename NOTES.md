@@ -4,6 +4,8 @@
 - What if an effect's `start_by` passes while the driver brakes for its still start? The ticket says
   that it begins when the braking ends, but rule 5 forbids that, so it's dropped. It could instead
   begin on a moving weight at its last chance, where it might not be felt.
+- Is it enough that old programs build effects as before? `still_start` is a field with a default,
+  but a pattern that lists every field of an `Effect`, with no `..`, has to list this one too.
 
 ## Rules that must always hold
 1. The coil never gets more than its highest voltage.

@@ -53,6 +53,26 @@ fn main() {
 `stet build demo/main.stet -o tmp/demo && tmp/demo` draws a click, follows the resonance through
 heat and grip, and lets effects compete.
 
+## Starting from stillness
+A tap of 60 can't be felt over a buzz of 60. Set `still_start`, and if the weight is swinging when
+the effect gets the motor, the driver brakes first and then plays the whole envelope. On a quiet
+phone, it isn't delayed at all.
+
+```stet
+// It has 100 ms to begin.
+start_by = now + 2400
+key = Effect { id: 2, priority: 5, start_by, envelope: [hold(60, 10)], still_start: true }
+```
+
+- **Leave time for the braking in `start_by`,** since an effect that expires meanwhile is dropped,
+  as is one that you cancel. On the default motor, the effect usually begins within 15 ms. With a
+  broken sensor, it can take three times `rise_ms` and five slow half cycles (80 ms by default).
+- The braking holds the motor against lower priorities, as a rest does. Nothing is braked while the
+  effect waits behind a higher one.
+- If an effect of the same priority is playing or begins, it joins that one at once. Equals that all
+  ask for a still start wait together.
+- Only its start is affected. If it's outranked later, it comes back as any effect does.
+
 ## Calibrating
 Clicks are only sharp if `resonance_hz`, `full_emf_mv` and `rise_ms` are right, and an idle driver
 can measure those. Ask it to, and step it as usual. The phone buzzes at `full_drive_mv` a few times,
@@ -116,8 +136,8 @@ samples, and an envelope stands at 0 after its end.
 ## Speed
 Most samples take a few integer comparisons, inlined into your loop, and those on a pulse's edges
 take two multiplications too. Mixing and dividing happen once in a half cycle, and the effects are
-only ranked again when one comes, goes or expires. A peak is only looked for when an envelope
-has moved on to another segment or ended. `play` adds up the envelope's length.
+only ranked again when one comes, goes or expires, or is being braked for. A peak is only looked for
+when an envelope has moved on to another segment or ended. `play` adds up the envelope's length.
 
 `stet build bench/main.stet -o tmp/bench && tmp/bench` replays ten busy minutes of a phone 30 times.
 On a shared AMD EPYC that took about 1 s, or 2.3 ns a sample. bench/odd.stet times a single tap,
@@ -160,7 +180,7 @@ own `stet prove` checks again that nothing panics, which takes about half a minu
 - No effect begins after its `start_by`.
 - Each pulse is sized for the strongest of the effects that nothing outranks, as its envelope stands
   at that sample or at the peak that it's owed. Effects that have expired or ended don't count. With
-  none left, or in a rest with no peak owed, the pulse is a brake or nothing.
+  none left, in a rest with no peak owed, or before a still start, the pulse is a brake or nothing.
 - `step` sends each sample of that pulse and nothing else, until a stall. The coil's limits may
   weaken a pulse, but not reverse it, or take it below `continuous_mv` (or `max_mv`, if that's
   less).
@@ -173,6 +193,17 @@ own `stet prove` checks again that nothing panics, which takes about half a minu
 
 A pulse is sized, and counts as a push or a brake, by the driver's own belief about how the weight
 is moving. That this belief is right is only tested, as are the pulse's timing and sloped edges.
+
+**A still start waits for the brake, and no longer.**
+- A pulse is kept for braking exactly when the weight doesn't count as still, and every effect that
+  has the motor asks for a still start and hasn't begun. Nothing begins then, and whatever was
+  playing is outranked. So no effect is ever braked for unless it asks.
+- The weight counts as still when the driver has it at about 3% of full strength or less, or three
+  times `rise_ms` after the last calibration or pulse of any strength. It always does on a driver
+  that was idle.
+- Whatever the sensor says, once nothing outranks an effect, it stops waiting within three times
+  `rise_ms` and five slow half cycles. If you stall, that may be five slow half cycles after the
+  stall. This is proved for an effect whose id is its own.
 
 **A calibration ends, and changes only what it should.**
 - It's refused exactly when the driver isn't idle, and then nothing changes. While it's running, the
@@ -202,6 +233,9 @@ crossing leaves the estimate alone is only tested.
 ## What's only tested
 - How it feels, on the simulator: sharp clicks from -20 to 85 °C at any grip, the resonance found to
   1%, envelopes followed, and the strength of a short tick. It has never run on a real motor.
+- That the weight really is still before a still start, and how soon, on the simulator.
+- That a driver which is given no still start sends exactly what it did before there were any, by
+  the busy phone's checksums.
 - What a calibration finds, on the simulator: springs from 100 to 300 Hz, quality factors from 10 to
   40 and 0.5 to 1.6 newtons an amp, with the resonance within 2%, the voltage within 10% and the
   rise time within 20%. Also that dropouts, spikes and a stuck sensor don't skew it, when it ends as
