@@ -298,7 +298,7 @@ pub inline fn Driver.step(edit self, now: Tick, coil_mv: Millivolts) -> Drive {
   if @calibrator is some(calibrator) and calibrator.steps > 0 { @interrupt() }
   @skip_to(now)
   proof if (old self).is_stall(now) and @servo.is_at_rest() {
-    stall_spares_silence(old @mixer, @mixer, old @next_tick, now)
+    stall_spares_silence(old @mixer, @mixer, old @next_tick, now, true)
   }
 
   @step_on(now, coil_mv)
@@ -324,9 +324,10 @@ inline fn Driver.step_on(edit self, now: Tick, coil_mv: Millivolts) -> Drive {
   claim @pick.at == now or @servo.pulse.until <= max(old @servo.pulse.until, now)
   claim @has_mixed_or_not(old self, now)
   claim if now < old @servo.wait_until { @pick == old @pick }
-  claim (old self).is_calibrating()
-    or @last_played() == old @last_played()
-    or (@last_played() == now and @has_picked_a_strength(now))
+  claim if not (old self).is_calibrating() {
+    @last_played() == if @has_picked_a_strength(now) { now } else { old @last_played() }
+  }
+
   claim if (old self).has_nothing_to_play(now) { result is :float and @has_nothing_to_play(now) }
   claim @has_only_heard(old self, coil_mv)
   claim if old @servo.stage is :woken and not (old self).is_calibrating() {
@@ -383,6 +384,7 @@ fn Driver.turn(edit self, now: Tick, coil_mv: Millivolts) {
     @is_pulse_for_pick() and @has_judged_stillness(old self, now)
   }
 
+  claim if old @servo.stage is :woken { @pick.at == now and @pick.is_still }
   claim @last_played() == if @has_picked_a_strength(now) { now } else { old @last_played() }
   claim @has_mixed_or_not(old self, now)
   claim if now < old @servo.wait_until { @pick == old @pick }
@@ -404,6 +406,7 @@ inline fn Driver.begin_pulse(edit self, now: Tick) {
 
   claim @pick.at == now and @has_mixed_or_not(old self, now)
   claim @has_judged_stillness(old self, now)
+  claim if (old self).is_at_rest() { @pick.is_still }
   claim @is_pulse_for_pick() and @is_ready_to_send(now)
   claim @limiter.counted_to <= now and @limiter.heat_at(now) == old @limiter.heat_at(now)
   claim @mixer.ids() == (old @mixer).ids() and @mixer.can_follow(old @mixer, now)

@@ -153,15 +153,21 @@ spec fn is_top(voices: [Voice], priority: Int) -> Bool {
       or any voice in voices { not voice.has_ended() and voice.effect.priority == priority })
 }
 
-// If nothing was playing or swinging, a stall makes no difference to the mix that follows at once.
-pub proof fn stall_spares_silence(before: Mixer, stalled: Mixer, from: Int, now: Int) {
+// If nothing was playing, a stall makes no difference to the mix that follows at once.
+pub proof fn stall_spares_silence(
+  before: Mixer,
+  stalled: Mixer,
+  from: Int,
+  now: Int,
+  is_still: Bool,
+) {
   require before.is_silent() and stalled.is_after_stall(before, from, now)
   claim every mixed: Mixer {
-    if mixed.is_after_mix(stalled, now, true) { mixed.is_after_mix(before, now, true) }
+    if mixed.is_after_mix(stalled, now, is_still) { mixed.is_after_mix(before, now, is_still) }
   }
 
   claim every strength: Strength? {
-    if stalled.calls_for(strength, now, true) { before.calls_for(strength, now, true) }
+    if stalled.calls_for(strength, now, is_still) { before.calls_for(strength, now, is_still) }
   }
 
   prove every i, voice in before.voices {
