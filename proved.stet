@@ -182,7 +182,8 @@ pub fn plays_a_lone_effect(motor: Motor, effect: Effect, readings: [Millivolts])
 
   var driver = Driver(motor)
   spec lag = driver.longest_lag()
-  if driver.play(effect) is some(report) { return report }
+  first_report = driver.play(effect)
+  prove first_report is none  // A new driver has room.
   for now, coil_mv in readings {
     invariant driver.next_tick == now and not driver.is_calibrating()
     invariant driver.motor == motor and driver.longest_lag() == lag
