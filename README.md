@@ -148,7 +148,15 @@ A driver takes about 810 bytes, and 120 more for each effect that it holds, besi
 ## What's proved
 These hold for any motor, sensor readings and series of calls ([proved.stet](proved.stet), and the
 claims in haptics.stet and core/). A *slow half cycle* is one at the lowest frequency that
-`drift_percent` allows, which is 3.9 ms by default. A *stall* skips over a twentieth of a cycle.
+`drift_percent` allows, which is 3.9 ms by default. A *stall* is when you skip more than a twentieth
+of a cycle, which is 8 samples or more by default.
+
+**The proofs are about what the driver sends, and not how the weight moves.** "Push", "brake",
+"still" and a pulse's size all go by the driver's own belief about the motion. That the belief is
+right, and that a pulse has the right size, timing and edges, is only tested. With wrong figures, a
+pulse that's meant to brake can drive the weight up ([REVIEWS.md](REVIEWS.md) has a case).
+
+The rules marked † are proved for an effect that doesn't share its id with another.
 
 **It never stops.** No call panics, as long as `now` rises. `step` has no endless loop, and never
 allocates or frees memory. `play` and `next_report` may, and running out of it isn't covered. Your
@@ -162,15 +170,15 @@ own `stet prove` checks again that nothing panics, which takes about half a minu
 **Every effect ends, with one true report.**
 - Each has either been reported once, or is still held for its one report.
 - If you keep stepping, that report is ready within five slow half cycles of `start_by` plus the
-  effect's length, or of when you gave it if that's later. This is proved for an effect whose id is
-  its own. An idle driver holds no effect that hasn't ended.
+  effect's length, or of when you gave it if that's later.† An idle driver holds no effect that
+  hasn't ended.
 - It says `:dropped` if the effect never began, which only happens if it expired, was canceled or
   had to make room. It says `:played` if the effect began and its envelope's time passed, and any
   last peak had its pulse, without its being outranked at a pulse, stalled, canceled or pushed out.
-  Otherwise it says `:cut_short`.
+  Otherwise it says `:cut_short`. A hot coil, or skips too short to be stalls, can leave an effect
+  much weaker and still `:played`.
 - If it says `:played`, then for every sample of the envelope, the pulse before or the pulse after
-  was sized for at least the strength there, before the coil's limits. This too is proved for an
-  effect whose id is its own.
+  was sized for at least the strength there, before the coil's limits.†
 - An effect that has a new driver to itself, with no samples skipped, is played.
 - `play` only gives an effect up when the driver is full. It picks one that has ended, expired or
   had all its time and is owed no peak, going by the last `step`, or else one of the lowest
@@ -185,30 +193,30 @@ own `stet prove` checks again that nothing panics, which takes about half a minu
   weaken a pulse, but not reverse it, or take it below `continuous_mv` (or `max_mv`, if that's
   less).
 - So however busy the driver is, it only pushes within a slow half cycle of a sample at which some
-  effect had the right to. A resting driver that has only expired effects, and isn't asked to
+  effect had the right to. An idle driver that's given only expired effects, and isn't asked to
   calibrate, sends nothing at all.
 - Once no effect has asked for any strength or been owed a peak, and no calibration has run, for
   three times `rise_ms` and a slow half cycle, it has stopped braking too, even in a rest and
   whatever the sensor says.
 
-A pulse is sized, and counts as a push or a brake, by the driver's own belief about how the weight
-is moving. That this belief is right is only tested, as are the pulse's timing and sloped edges.
-
-**A still start waits for the brake, and no longer.**
-- A pulse is kept for braking exactly when the weight doesn't count as still, and every effect that
-  has the motor asks for a still start and hasn't begun. Nothing begins then, and whatever was
-  playing is outranked. So no effect is ever braked for unless it asks.
-- The weight counts as still when the driver has it at about 3% of full strength or less, or three
-  times `rise_ms` after the last calibration or pulse of any strength. It always does on a driver
-  that was idle.
-- Whatever the sensor says, once nothing outranks an effect, it stops waiting within three times
-  `rise_ms` and five slow half cycles. If you stall, that may be five slow half cycles after the
-  stall. This is proved for an effect whose id is its own.
+**A still start waits until the weight counts as still, and that wait ends.**
+- The driver brakes for a still start exactly when the weight doesn't count as still, and every
+  effect that has the motor asks for one and hasn't begun. Nothing begins then, and whatever was
+  playing is outranked. So no effect is braked for unless it asks.
+- The weight counts as still when the driver believes that it's at about 3% of full strength or
+  less, and always on a driver that was idle. It also does once three times `rise_ms` have passed
+  with no calibration and no pulse for a strength above 0. A stall counts toward that time, so after
+  a long one the effect can begin on a weight that was never braked.
+- Whatever the sensor says, once nothing outranks an effect, it has begun or been dropped within
+  three times `rise_ms` and five slow half cycles. If you stall, it may take until five slow half
+  cycles after the stall.†
 
 **A calibration ends, and changes only what it should.**
 - It's refused exactly when the driver isn't idle, and then nothing changes. While it's running, the
   driver isn't idle, and its figures and its estimate stay as they were.
-- It has ended within 2 seconds of its first step. From then on, only an effect can push the weight.
+- It has ended within 2 seconds of its first step. From then on, the driver only brakes, unless an
+  effect plays. That this stops the weight isn't proved. Unless it ended as `:calibrated`, the brake
+  goes by the old figures, and a spring that's far from them can be left swinging or driven harder.
 - It ends as `:interrupted` if you stop it, give an effect, or skip a sample after its first step,
   and a step with no such gap never ends it that way.
 - No figure ever changes unless a calibration ends as `:calibrated`. Then only those three do, the
