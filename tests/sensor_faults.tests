@@ -1,0 +1,48 @@
+// A sensor that fails for a few milliseconds of an effect, and then comes back.
+
+import haptics { Millivolts, Strength }
+import random
+import ./rig as rigs { Rig }
+
+// From one sample to another, both included, the sensor reads `mv`, or else sticks.
+data Fault { from: Int, to: Int, mv: Millivolts? = none }
+
+// Percentages of 753 mV, which is the simulated motor's full strength.
+data Felt { peak: F64 }
+
+fn feel(strength: Strength, fault: Fault, ms: u32 = 10) -> Felt {
+  var rig = Rig(), peak = 0.0, faulty_mv: Millivolts = 0
+  rig.buzz(1, ms, strength)
+  while not rig.driver.is_idle() {
+    if rig.now == fault.from { faulty_mv = fault.mv else rig.coil_mv }
+    if fault.from <= rig.now <= fault.to { rig.coil_mv = faulty_mv }
+    rig.step()
+    peak = max(peak, rig.phone.swing_mv())
+  }
+
+  expect rig.reports == [(1, :played)]
+  Felt { peak: peak / 7.53 }
+}
+
+test "a sensor that sticks doesn't turn a gentle tap into a thump" {
+  expect feel(10, Fault { from: 26, to: each(121, 49) }).peak <= 20.0
+}
+
+test "nor does one stray reading" {
+  expect feel(10, Fault { from: 47, to: 47, mv: -10 }).peak <= 20.0
+}
+
+test "nor is a full tap overdriven" {
+  felt = feel(100, Fault { from: 127, to: 196 })
+  expect felt.peak <= 110.0
+}
+
+test "fewer than 2 sticks in 100 double a gentle tap" {
+  var rng = random.new(1), doubled = 0
+  for _ in 0..2000 {
+    from = rng.below(240)
+    if feel(10, Fault { from, to: from + rng.below(240) }).peak > 20.0 { doubled += 1 }
+  }
+
+  expect doubled < 40
+}
