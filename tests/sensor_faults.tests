@@ -1,7 +1,7 @@
 // A sensor that fails for a few milliseconds of an effect, and then comes back.
 
 import haptics { Millivolts, Strength }
-import random
+import random { Rng }
 import ./rig as rigs { Rig }
 
 // From one sample to another, both included, the sensor reads `mv`, or else sticks.
@@ -45,4 +45,25 @@ test "fewer than 2 sticks in 100 double a gentle tap" {
   }
 
   expect doubled < 40
+}
+
+const no_fault = Fault { from: -1, to: -1 }
+
+// A stick or a dropout of up to 10 ms, or one stray reading, in an effect or in its braking.
+fn any_fault(edit rng: Rng, effect_ms: Int) -> Fault {
+  from = rng.below(24 * (effect_ms + 10))
+  match rng.below(3) {
+    0 => Fault { from, to: from + rng.below(240) }
+    1 => Fault { from, to: from + rng.below(240), mv: 0 }
+    else => Fault { from, to: from, mv: rng.between(-3000, 3000) >> rng.below(9) }
+  }
+}
+
+test "no brief fault makes any effect over a quarter stronger" (seed: u64) {
+  var rng = random.new(seed)
+  (strength, ms) = (rng.between(5, 100), rng.between(5, 30))
+  usual = max(feel(strength, no_fault, u32(ms)).peak, F64(strength))
+  for _ in 0..20 {
+    expect feel(strength, any_fault(edit rng, ms), u32(ms)).peak < 1.25 * usual
+  }
 }
