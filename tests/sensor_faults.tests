@@ -8,7 +8,7 @@ import ./rig as rigs { Rig }
 data Fault { from: Int, to: Int, mv: Millivolts? = none }
 
 // Percentages of 753 mV, which is the simulated motor's full strength.
-data Felt { peak: F64 }
+data Felt { peak: F64, when_idle: F64, idle_at: Int }
 
 fn feel(strength: Strength, fault: Fault, ms: u32 = 10) -> Felt {
   var rig = Rig(), peak = 0.0, faulty_mv: Millivolts = 0
@@ -21,7 +21,7 @@ fn feel(strength: Strength, fault: Fault, ms: u32 = 10) -> Felt {
   }
 
   expect rig.reports == [(1, :played)]
-  Felt { peak: peak / 7.53 }
+  Felt { peak: peak / 7.53, when_idle: rig.phone.swing_mv() / 7.53, idle_at: rig.now }
 }
 
 test "a sensor that sticks doesn't turn a gentle tap into a thump" {
@@ -66,4 +66,14 @@ test "no brief fault makes any effect over a quarter stronger" (seed: u64) {
   for _ in 0..20 {
     expect feel(strength, any_fault(edit rng, ms), u32(ms)).peak < 1.25 * usual
   }
+}
+
+test "a tap is braked when a stuck sensor comes back at a crossing" {
+  felt = feel(60, Fault { from: 198, to: 337 })
+  expect felt.when_idle < 5.0 and felt.idle_at <= 24 * 35 and felt.peak < 65.0
+}
+
+test "or when one that read nothing does" {
+  felt = feel(10, Fault { from: 270, to: 333, mv: 0 })
+  expect felt.when_idle < 5.0 and felt.peak < 12.0
 }
