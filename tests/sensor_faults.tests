@@ -77,3 +77,43 @@ test "or when one that read nothing does" {
   felt = feel(10, Fault { from: 270, to: 333, mv: 0 })
   expect felt.when_idle < 5.0 and felt.peak < 12.0
 }
+
+// The samples at which the coil's own voltage changes sign, in a tap with a sound sensor.
+fn crossings_of(strength: Strength) -> List<Int> {
+  var rig = Rig(), found = List<Int>()
+  rig.buzz(1, strength: strength)
+  while not rig.driver.is_idle() {
+    before = rig.phone.emf_mv()
+    rig.step()
+    if before * rig.phone.emf_mv() < 0.0 { found.push(rig.now) }
+  }
+
+  found
+}
+
+// Near a crossing, a hard swing reads as faintly as a weight that has stopped.
+test "a fault from near any crossing to near another doesn't leave a tap ringing" {
+  set_time_limit(120s)
+
+  (strength, mv) = (each(10, 20, 60, 100), each(none, some(0)))
+  crossings = crossings_of(strength)
+  for index, first in crossings {
+    for last in crossings[index + 1..].first_items(3) {
+      for from in first - 4..=first + 4 {
+        for to in last - 4..=last + 4 {
+          expect feel(strength, Fault { from, to, mv }).when_idle < 5.0
+        }
+      }
+    }
+  }
+}
+
+test "nor does any other, once the sensor is back" (seed: u64) {
+  var rng = random.new(seed)
+  (strength, ms) = (rng.between(5, 100), rng.between(5, 30))
+  for _ in 0..20 {
+    fault = any_fault(edit rng, ms)
+    felt = feel(strength, fault, u32(ms))
+    expect felt.when_idle < 6.0 or felt.idle_at <= fault.to + 1
+  }
+}
