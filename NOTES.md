@@ -26,9 +26,9 @@
     are. Calibrating never makes a hot coil count as cool.
 13. Whatever the sensor says, a calibration ends within 2 seconds of its first step, and begins no
     push after it has ended.
-14. A driver that's never given an effect with a still start sends exactly what it did before there
-    were any.
-15. Whatever the sensor says, the braking for a still start ends.
+14. No effect is braked for unless it asks.
+15. Whatever the sensor says, braking ends if the caller keeps stepping.
+16. With a sound sensor, guarding against a faulty one costs no strength, sharpness or speed.
 
 ## Other rules
 - Effects begin, change strength, give way and end only at the start of a pulse, so their times are
@@ -62,11 +62,13 @@
   mid-pulse. An amplifier that holds its last voltage needs its own watchdog.
 - A hot coil gets weaker pulses, and the effect still counts as played. The last quarter of the
   reserve is kept for braking. A new driver takes the coil to be cool.
-- A crossing isn't timed if the voltage jumps across zero, as it does from a sensor that was stuck.
-  Sticking for a few samples looks like noise, and can move the estimate by a few percent.
+- A crossing counts as missing if the voltage jumps across zero, as it does from a sensor that was
+  stuck, or lingers there for longer than a swing of its height could. Sticking for a few samples
+  looks like noise, and can move the estimate by a few percent.
 - A spike on the sensor isn't filtered out. One on the wrong side of zero, early in a pause, passes
   for a crossing, and can move the estimate by 8% for a few half cycles.
-- With no crossings, the driver plays and brakes by its last estimate.
+- With no crossings, the driver plays and brakes by its last estimate. That doesn't end the braking
+  while the sensor shows more than a still weight would, unless its reading is stuck.
 - While effects play, a spring that's further than `drift_percent` from `resonance_hz` isn't found,
   and nothing says so. Only a calibration looks further.
 - Braking ends at about 3% of full strength, or three rise times into a rest or after the last

@@ -242,8 +242,6 @@ crossing leaves the estimate alone is only tested.
 - How it feels, on the simulator: sharp clicks from -20 to 85 °C at any grip, the resonance found to
   1%, envelopes followed, and the strength of a short tick. It has never run on a real motor.
 - That the weight really is still before a still start, and how soon, on the simulator.
-- That a driver which is given no still start sends exactly what it did before there were any, by
-  the busy phone's checksums.
 - What a calibration finds, on the simulator: springs from 100 to 300 Hz, quality factors from 10 to
   40 and 0.5 to 1.6 newtons an amp, with the resonance within 2%, the voltage within 10% and the
   rise time within 20%. Also that dropouts, spikes and a stuck sensor don't skew it, when it ends as

@@ -74,6 +74,12 @@ pub inline fn Detector.hear(edit self, now: Tick, coil_mv: Millivolts) -> Crossi
   Crossing { is_rising: coil_mv > 0, time, peak, before, beyond: @latest }
 }
 
+// Whether the voltage on this side has shown a swing of more than this. A stuck sensor shows none.
+pub fn Detector.has_shown_more_than(self, swing_mv: Int, now: Tick) -> Bool {
+  is_stuck = @peak.at < now and @latest == Reading { at: now, mv: @peak.mv }
+  @side != 0 and @peak.mv - @noise_mv > swing_mv and not is_stuck
+}
+
 inline fn Detector.begin_side(edit self, now: Tick, coil_mv: Millivolts) {
   @side = if coil_mv > 0 { 1 } else { -1 }
   @latest = Reading { at: now, mv: coil_mv.abs() }
@@ -101,17 +107,27 @@ fn zero_between(before: Reading, after: Reading) -> Time {
   before.at * (subticks - share) + after.at * share
 }
 
+// Whether a spring could have given these readings. A sensor that fails and comes back can change
+// sides too, but that says nothing of when the weight turned, or how hard it's swinging.
+pub fn Crossing.is_possible(self, longest: HalfPeriod, noise_mv: u16) -> Bool {
+  // The higher a sine's peak, the sooner it's through the noise. A sample is allowed for rounding.
+  silence = (@beyond.at - @before.at - 2) * subticks
+  silence.saturating_mul(@peak.mv) <= 2 * (Int(noise_mv) + 1) * longest and not @is_jump(noise_mv)
+}
+
 // Whether the sensor followed the wave through zero, so that the crossing's time can be trusted.
 pub fn Crossing.is_smooth(self, longest: HalfPeriod, noise_mv: u16) -> Bool {
   // A swing of eight times the noise is lost in it for a sixth of a half cycle at most.
-  samples = @beyond.at - @before.at
-  if samples - 1 > longest / 5 / subticks { return false }
+  @beyond.at - @before.at - 1 <= longest / 5 / subticks and not @is_jump(noise_mv)
+}
 
-  // At zero, a sine is no more than 1.6 times as steep as on its whole way down from the peak. A
-  // sensor that was stuck comes back far more steeply.
+// At zero, a sine is no more than 1.6 times as steep as on its whole way down from the peak. A
+// sensor that was stuck comes back far more steeply.
+fn Crossing.is_jump(self, noise_mv: u16) -> Bool {
+  samples = @beyond.at - @before.at
   step_mv = @before.mv + @beyond.mv - 2 * (Int(noise_mv) + 1)
   step_mv.saturating_mul(@beyond.at - @peak.at)
-    <= samples.saturating_mul(3 * (@peak.mv + @beyond.mv))
+    > samples.saturating_mul(3 * (@peak.mv + @beyond.mv))
 }
 
 // The height of the sine wave that passes through the readings, which shows how hard the weight is

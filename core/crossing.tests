@@ -36,6 +36,14 @@ test "part of a sine wave gives a smooth crossing and its height" {
 
   crossing = first_crossing(samples) else panic("no crossing")
   expect crossing.is_rising == (height > 0.0) and crossing.is_smooth(70 * 256, 4)
+  expect crossing.is_possible(70 * 256, 4)
   expect (F64(crossing.time) / 256.0 - zero).abs() < 0.06
   expect 0.97 < F64(crossing.swing_mv(70 * 256)) / height.abs() < 1.01
+}
+
+test "a spring can't jump across zero, and only a faint one lingers there" {
+  silence = List<Millivolts>.filled(40, 0)
+  expect first_crossing(List<Millivolts>.filled(40, 300) + [-20])?.is_possible(70 * 256, 4) == false
+  expect first_crossing([60, 30, 6] + silence + [-6])?.is_possible(70 * 256, 4) == false
+  expect first_crossing([8, 7, 6] + silence + [-6])?.is_possible(70 * 256, 4) == true
 }

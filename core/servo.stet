@@ -136,12 +136,13 @@ pub fn Servo.sense(edit self, now: Tick, coil_mv: Millivolts) {
   if now < @wait_until or @stage is not :awaiting_crossing { return }
 
   side = @detector.side
-  if @detector.hear(now, coil_mv) is some(crossing) {
+  if @detector.hear(now, coil_mv) is some(crossing)
+      and crossing.is_possible(@resonance.longest, @detector.noise_mv) {
     @follow(crossing)
     return
   }
 
-  // The voltage has changed sides with no crossing, so one was lost in a dropout.
+  // The voltage has changed sides with no crossing, so one was lost while the sensor failed.
   if side * @detector.side < 0 { @resonance.lose_track() }
   if now >= @listen_until { @go_on_blind(now) }
 }
@@ -183,8 +184,10 @@ pub fn Servo.begin_pulse(edit self, now: Tick, strength: Strength?, limiter: Lim
 
 // Whether braking is over, or isn't needed.
 pub fn Servo.is_still(self, now: Tick) -> Bool {
-  @swing <= @response.full_emf_mv / 32 or @has_braked_too_long(now)
+  @swing <= @still_mv() or @has_braked_too_long(now)
 }
+
+fn Servo.still_mv(self) -> Int { @response.full_emf_mv / 32 }
 
 // Any real swing is gone in three rise times. Without this, a broken sensor could buzz for ever.
 fn Servo.has_braked_too_long(self, now: Tick) -> Bool { now - @last_played > @longest_brake }
@@ -279,6 +282,10 @@ fn Servo.go_on_blind(edit self, now: Tick) {
     @swing = @response.swing_after(@swing, if half == 0 { @push } else { 0 })
     @is_forward = not @is_forward
   }
+
+  // The estimate alone can't end the braking while the sensor shows motion. A faint brake does no
+  // harm whichever way the weight is going, and leaves another pause to listen in.
+  if @detector.has_shown_more_than(@still_mv(), now) { @swing = max(@swing, @still_mv() + 1) }
 
   @resonance.lose_track()
   @await_pulse(start)

@@ -303,7 +303,8 @@ fn Servo.sense(edit self, now: Tick, coil_mv: Millivolts) {
   if now < @wait_until or @stage is not :awaiting_crossing { return }
 
   was_positive = @detector.lobe?.is_positive
-  if @detector.hear(now, coil_mv) is some(crossing) {
+  if @detector.hear(now, coil_mv) is some(crossing)
+      and crossing.is_possible(@resonance.longest, @motor.noise_mv) {
     @follow(crossing)
     return
   }
@@ -402,6 +403,12 @@ fn Servo.go_on_blind(edit self, now: Tick) {
     @is_forward = not @is_forward
   }
 
+  still_mv = @motor.full_emf_mv / 32
+  if @detector.lobe is some(lobe) and lobe.peak.mv > still_mv + @motor.noise_mv {
+    is_stuck = lobe.latest.at == now and lobe.peak.at != now and lobe.latest.mv == lobe.peak.mv
+    if not is_stuck and @swing <= still_mv { @swing = still_mv + 1 }
+  }
+
   @resonance.lose_track()
   @await_pulse(start)
 }
@@ -459,12 +466,22 @@ fn Crossing.time(self) -> Int {
   latest.at * (subticks - share) + @beyond.at * share
 }
 
+fn Crossing.silent_samples(self) -> i128 { i128(@beyond.at - @lobe.latest.at - 1) }
+
+fn Crossing.is_possible(self, longest: HalfPeriod, noise_mv: u16) -> Bool {
+  (@silent_samples() - 1) * subticks * @lobe.peak.mv <= 2 * (Int(noise_mv) + 1) * longest
+    and @is_gradual(noise_mv)
+}
+
 fn Crossing.is_smooth(self, longest: HalfPeriod, noise_mv: u16) -> Bool {
+  5 * @silent_samples() * subticks <= longest and @is_gradual(noise_mv)
+}
+
+fn Crossing.is_gradual(self, noise_mv: u16) -> Bool {
   (peak, latest) = (@lobe.peak, @lobe.latest)
   samples = i128(@beyond.at - latest.at)
   step_mv = i128(latest.mv + @beyond.mv - 2 * (Int(noise_mv) + 1))
-  5 * (samples - 1) * subticks <= longest
-    and step_mv * (@beyond.at - peak.at) <= 3 * samples * (peak.mv + @beyond.mv)
+  step_mv * (@beyond.at - peak.at) <= 3 * samples * (peak.mv + @beyond.mv)
 }
 
 fn Crossing.swing_mv(self, half_period: HalfPeriod) -> Int {
