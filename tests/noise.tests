@@ -1,0 +1,25 @@
+// A sound sensor that's noisier than usual, with a noise figure to match.
+
+import haptics { Effect, Motor, hold }
+import ../simulator { Phone, Physics }
+import ./rig as rigs { Rig, rate }
+
+fn noisy(noise_mv: u16) -> Rig {
+  Rig(Phone(rate, Physics { sensor_noise_mv: noise_mv }), Motor { noise_mv })
+}
+
+test "a key over a buzz is played within 30 ms, from a still weight" {
+  set_time_limit(120s)
+
+  var rig = noisy(each(4, 5, 6, 10)), lowest = 100.0
+  rig.buzz(1, ms: 500, strength: 60, priority: 1)
+  rig.run(each(100..400))
+  start_by = rig.now + rig.samples(30)
+  rig.play(Effect { id: 2, priority: 5, start_by, envelope: [hold(60, 10)], still_start: true })
+  while rig.reports.is_empty() {
+    rig.step()
+    lowest = min(lowest, rig.vibration())
+  }
+
+  expect lowest < 5.0 and rig.reports == [(2, :played)]
+}
