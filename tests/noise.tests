@@ -1,6 +1,7 @@
 // A sound sensor that's noisier than usual, with a noise figure to match.
 
 import haptics { Effect, Motor, hold }
+import random
 import ../simulator { Phone, Physics }
 import ./rig as rigs { Rig, rate }
 
@@ -22,4 +23,22 @@ test "a key over a buzz is played within 30 ms, from a still weight" {
   }
 
   expect lowest < 5.0 and rig.reports == [(2, :played)]
+}
+
+test "whatever was played, the braking ends soon after the weight is still" (seed: u64) {
+  var rng = random.new(seed), rig = noisy(u16(rng.between(2, 12)))
+  for id in 0..10 {
+    ms = rng.between(5, 30)
+    rig.buzz(id, u32(ms), strength: rng.between(5, 100))
+    rig.run(ms)
+
+    // It can take a slow cycle to hear nothing, and one more pulse may be spent on the noise.
+    var still_for = 0
+    while not rig.driver.is_idle() {
+      rig.step()
+      if rig.vibration() < 3.0 { still_for += 1 }
+    }
+
+    expect still_for < rig.samples(15)
+  }
 }
