@@ -65,8 +65,8 @@
 - A crossing counts as missing if the voltage jumps across zero, as it does from a sensor that was
   stuck, or lingers there for longer than a swing of its height could. Sticking for a few samples
   looks like noise, and can move the estimate by a few percent.
-- A spike on the sensor isn't filtered out. One on the wrong side of zero, early in a pause, passes
-  for a crossing, and can move the estimate by 8% for a few half cycles.
+- A small spike on the wrong side of zero, early in a pause, passes for a crossing, and can move the
+  estimate by 8% for a few half cycles.
 - With no crossings, the driver plays and brakes by its last estimate. That doesn't end the braking
   while the sensor shows more than a still weight would, unless its reading is stuck.
 - While effects play, a spring that's further than `drift_percent` from `resonance_hz` isn't found,

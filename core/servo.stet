@@ -28,6 +28,7 @@ pub type Servo {
   next_start: Time = 0,     // When the next pulse is due.
   is_forward: Bool = true,  // Which way the weight is moving in this half cycle.
   swing: Swing = 0,
+  expected: Swing? = none,  // What the swing should be, if a crossing has been heard in this pause.
   pub readonly last_played: Tick = 0,  // When a pulse was last due that was to move the weight.
 }
   claim if @stage is :asleep | :woken { @swing == 0 and @pulse == Pulse.silent() }
@@ -112,9 +113,8 @@ pub fn Servo.sense(edit self, now: Tick, coil_mv: Millivolts) {
   proved require @detector.has_reached(now) and @has_time_to_listen()
   claim @has_listened(old self, now, coil_mv) and @has_noted(old self, now, coil_mv)
   claim @detector.has_reached(now + 1) and @is_at_rest() == (old self).is_at_rest()
-  claim if now < old @wait_until or old @stage is not :awaiting_crossing {
-    identical(self, old self)
-  }
+  claim if now < old @wait_until or (old self).is_at_rest() { identical(self, old self) }
+  claim if old @stage is :awaiting_pulse { identical(self, Servo { ..old self, swing: @swing }) }
 
   claim identical(@pulse, old @pulse) or (@pulse.until == 0 and @pulse.peak_mv == 0)
   claim @detector.side == 0
@@ -133,7 +133,13 @@ pub fn Servo.sense(edit self, now: Tick, coil_mv: Millivolts) {
     }
   }
 
-  if now < @wait_until or @stage is not :awaiting_crossing { return }
+  if now < @wait_until { return }
+  if @stage is :awaiting_crossing { @listen(now, coil_mv) }
+  if @stage is :awaiting_pulse and now >= @wait_until { @confirm_swing(coil_mv) }
+}
+
+inline fn Servo.listen(edit self, now: Tick, coil_mv: Millivolts) {
+  proved require @stage is :awaiting_crossing and @detector.has_reached(now)
 
   side = @detector.side
   if @detector.hear(now, coil_mv) is some(crossing)
@@ -217,6 +223,7 @@ fn Servo.schedule(edit self, start: Time, push: Push) {
     or (@has_time_to_listen() and first_tick(start) <= @last_played + @longest_brake)
 
   @push = push
+  @expected = none
   @next_start = start + @resonance.half_period
   @stage = :awaiting_crossing
   @listen_until = first_tick(@next_start)
@@ -234,7 +241,8 @@ fn Servo.follow(edit self, crossing: Crossing) {
   proved require crossing.peak.at < crossing.beyond.at and crossing.time <= 1 << 60
   proved require @detector.has_heard(if crossing.is_rising { 1 } else { -1 })
 
-  @swing = @swing_at(crossing)
+  expected = @response.swing_after(@swing, @push)
+  (@swing, @expected) = (@swing_at(crossing, expected), expected)
 
   // Braking shifts a crossing, noise blurs a faint one and a failing sensor misplaces it, so none
   // of those says much about the spring.
@@ -256,13 +264,23 @@ fn Servo.follow(edit self, crossing: Crossing) {
 
 // Readings are taken low on the wave, which magnifies their noise. So a surprise that noise could
 // explain is only half believed, or a gentle effect would flutter.
-fn Servo.swing_at(self, crossing: Crossing) -> Swing {
+fn Servo.swing_at(self, crossing: Crossing, expected: Swing) -> Swing {
   proved require crossing.peak.at < crossing.beyond.at
 
   measured = @response.believable(crossing.swing_mv(@resonance.half_period))
-  expected = @response.swing_after(@swing, @push)
   could_be_noise = (measured - expected).abs() <= 4 * Int(@detector.noise_mv)
   if could_be_noise { (measured + expected) / 2 } else { measured }
+}
+
+// Noise or a fault can make a crossing look like any swing. But by the time that the pulse is due,
+// the wave is back up to 59% of its height, which measures it again. If the two disagree, this
+// takes the middle of them and the expected swing, so that none of the three is believed alone.
+fn Servo.confirm_swing(edit self, coil_mv: Millivolts) {
+  expected = @expected else return
+  second = coil_mv.abs() * 17 / 10
+  if (second - @swing).abs() > @swing / 4 {
+    @swing = second.clamp(min(@swing, expected), max(@swing, expected))
+  }
 }
 
 // The next pulse is due, and no crossing has come. If the coil has shown any motion, this waits as

@@ -10,6 +10,6 @@ trap 'rm -rf "$folder"' EXIT
 stet build bench/main.stet -o "$folder/bench"
 "$folder/bench" 1 > "$folder/printed"
 diff - "$folder/printed" <<END
-3792 played, 4328 cut short, 1240 dropped
-checksums: 569915749781362 -3013156623441020
+3788 played, 4327 cut short, 1245 dropped
+checksums: 610276433962527 3808364442861732873
 END

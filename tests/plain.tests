@@ -268,6 +268,7 @@ type Servo {
   next_start: Int = 0,
   is_forward: Bool = true,
   swing: Swing = 0,
+  expected: Swing? = none,
   last_played: Tick = 0,
 }
 
@@ -300,6 +301,14 @@ fn Servo.start_over(edit self, now: Tick) {
 }
 
 fn Servo.sense(edit self, now: Tick, coil_mv: Millivolts) {
+  @listen(now, coil_mv)
+  if @stage is :awaiting_pulse and now >= @wait_until and @expected is some(expected) {
+    second = coil_mv.abs() * 17 / 10
+    if 4 * (second - @swing).abs() > @swing { @swing = [@swing, second, expected].sorted()[1] }
+  }
+}
+
+fn Servo.listen(edit self, now: Tick, coil_mv: Millivolts) {
   if now < @wait_until or @stage is not :awaiting_crossing { return }
 
   was_positive = @detector.lobe?.is_positive
@@ -363,6 +372,7 @@ fn Servo.push_toward(self, target: Swing, limiter: Limiter) -> Millivolts {
 
 fn Servo.schedule(edit self, start: Int, push: Millivolts) {
   @push = push
+  @expected = none
   @pulse = Pulse(start, @resonance.half_period, if @is_forward { push } else { -push })
   @next_start = start + @resonance.half_period
   @stage = :awaiting_crossing
@@ -371,6 +381,7 @@ fn Servo.schedule(edit self, start: Int, push: Millivolts) {
 }
 
 fn Servo.follow(edit self, crossing: Crossing) {
+  @expected = @response().swing_after(@swing, @push)
   @swing = @swing_at(crossing)
 
   is_faint = @swing < 8 * Int(@motor.noise_mv)
