@@ -1,8 +1,8 @@
 // Taps that ask for the weight to be braked before they begin.
 
-import haptics { Effect, Strength, hold }
+import haptics { Effect, Motor, Strength, hold }
 import random
-import ../simulator { Phone }
+import ../simulator { Phone, Physics }
 import ./rig as rigs { Rig, rate }
 
 const buzz_id = 1
@@ -179,6 +179,27 @@ test "a stall during the braking costs it nothing" {
   for _ in 0..12 * each(0..12) { rig.step() }
   rig.skip(each(10, 100))
   expect_a_clear_tap(edit rig, still_within_ms: 15)
+}
+
+test "nor does one that's longer than the braking time" {
+  var rig = buzzing(100)
+  rig.play(tap(rig))
+  rig.skip(rig.samples(62))
+  expect_a_clear_tap(edit rig, still_within_ms: 10)
+}
+
+test "even on a strong motor, whose braking time is short" {
+  physics = Physics { newtons_per_amp: 1.6, quality_factor: 40.0 }
+  var rig = Rig(Phone(rate, physics), Motor { full_emf_mv: 1390, rise_ms: 9 })
+  rig.buzz(buzz_id, ms: 500, priority: 1)
+  rig.run(200)
+  rig.play(tap(rig))
+  rig.skip(rig.samples(28))
+  while rig.vibration() >= 5.0 and not has_report(rig, tap_id) { rig.step() }
+  expect rig.vibration() < 5.0
+
+  highest_mv = 7.53 * run_until_reported(edit rig, tap_id)
+  expect 0.55 <= highest_mv / 1390.0 <= 0.65 and rig.reports == [(tap_id, :played)]
 }
 
 test "a tap that expires during the braking is never played" {
