@@ -1,9 +1,11 @@
 // Callers that sleep, stall or lose samples.
 
-import haptics { Effect, hold }
+import haptics { Effect, Motor, hold }
+import random
 import sim
 import tasks
-import ./rig as rigs { Rig }
+import ../simulator { Phone, Physics }
+import ./rig as rigs { Rig, rate }
 
 test "an idle driver needs no steps, and starts at once however long it has slept" {
   var rig = Rig()
@@ -57,6 +59,56 @@ test "a click survives the loss of one sample in ten" {
   }
 
   expect rig.vibration() < 5.0 and rig.reports == [(1, :played)]
+}
+
+type Ending = buzz | rest | still_start | calibration
+
+// Left alone, this motor rings for far longer than its braking time of 27 ms.
+test "wherever stalls fall in any braking, the weight is stopped after them" (seed: u64) {
+  set_time_limit(120s)
+
+  physics = Physics { newtons_per_amp: 1.6, quality_factor: 40.0 }
+  var rig = Rig(Phone(rate, physics), Motor { full_emf_mv: 1390, rise_ms: 9 })
+  var rng = random.new(seed)
+  ending = each(Ending.all)
+  if ending is :calibration { rig.driver.calibrate() } else { rig.buzz(1, ms: 1000) }
+  rig.run(rng.between(20, 40))
+
+  rest = Effect { id: 2, priority: 5, start_by: rig.now + 24_000, envelope: [hold(0, 1000)] }
+  match ending {
+    :buzz => rig.driver.cancel(1)
+    :rest => rig.play(rest)
+    :still_start => rig.play(Effect { ..rest, envelope: [hold(60, 1000)], still_start: true })
+    :calibration => rig.driver.stop_calibrating()
+  }
+
+  var lowest = 100.0
+  for stalls_left in reverse 0..rng.between(2, 4) {
+    for _ in 0..if stalls_left == 0 { rig.samples(25) } else { rng.below(100) } {
+      rig.step()
+      lowest = min(lowest, rig.vibration())
+    }
+
+    rig.skip(if stalls_left == 0 { 0 } else { rng.between(8, rig.samples(60)) })
+  }
+
+  expect lowest < 5.0
+}
+
+// Nonsense never lets the weight count as still, so only the braking time can end this.
+test "the braking time counts the samples that are stepped, and no others" (seed: u64) {
+  var rig = Rig(), rng = random.new(seed)
+  (stepped, skipped) = each((1, 0), (1, 1), (10, 7), (100, 8), (300, 100_000))
+  rig.buzz(1, ms: 1)
+  var steps = 0
+  while not rig.driver.is_idle() {
+    rig.coil_mv = rng.between(1000, 3000) * if steps % 2 == 0 { 1 } else { -1 }
+    rig.step()
+    steps += 1
+    if steps % stepped == 0 { rig.now += skipped }
+  }
+
+  expect rig.samples(60) < steps < rig.samples(80)
 }
 
 fn step_back(steps: Int, samples: Int) {
