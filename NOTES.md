@@ -72,8 +72,7 @@
 - While effects play, a spring that's further than `drift_percent` from `resonance_hz` isn't found,
   and nothing says so. Only a calibration looks further.
 - Braking ends at about 3% of full strength, or three rise times into a rest or after the last
-  effect or calibration. A stall counts toward that time, so a long one can leave the weight to ring
-  down.
+  effect or calibration. Skipped samples don't count toward that time.
 - Skipping more than a twentieth of a cycle cuts short the playing effects that have time left.
   They keep to their own clocks, and play whatever is left.
 - Shorter skips only weaken an effect, however many there are, and it still counts as played.

@@ -87,7 +87,7 @@ pub unique type Driver {
   // No part is ahead of the driver's time.
   claim @limiter.has_reached(@next_tick) and @mixer.has_reached(@next_tick)
   claim @servo.detector.has_reached(@next_tick) and @pick.at < @next_tick
-  claim @last_played() <= @next_tick
+  claim @braking_since() <= @next_tick
   // A pulse that's under way is the one that was picked, and the limiter will pass all of it.
   claim @servo.pulse.until < max(@next_tick, 1) or @is_pulse_for_pick()
   claim @limiter.held.until <= max(@next_tick, @servo.pulse.until)
@@ -182,7 +182,7 @@ fn Driver.interrupt(edit self) {
   claim if (old self).calibration_steps() == 0 {
     identical(@servo, old @servo)
   } else {
-    not @is_at_rest() and @servo.detector.side == 0 and @last_played() == @next_tick - 1
+    not @is_at_rest() and @servo.detector.side == 0 and @braking_since() == @next_tick - 1
   }
 
   claim @servo.pulse == Pulse.silent() and @has_only_heard(old self, 0)
@@ -200,6 +200,7 @@ pub inline fn Driver.step(edit self, now: Tick, coil_mv: Millivolts) -> Drive {
 
   spec sent = result.millivolts()
   spec was_calibrating = (old self).is_calibrating()
+  spec skipped = now - old @next_tick
 
   claim @next_tick == now + 1
   claim sent.abs() <= @motor.max_mv
@@ -254,8 +255,11 @@ pub inline fn Driver.step(edit self, now: Tick, coil_mv: Millivolts) -> Drive {
   // A resting motor starts on the very next sample, even for an effect that asks for a still start.
   claim if old @servo.stage is :woken and not was_calibrating { @pick.at == now and @pick.is_still }
 
-  // A still start waits for just as long as the braking after an effect would last.
-  claim if @pick.at == now and not was_calibrating { @has_judged_stillness(old self, now) }
+  // A still start waits for just as long as the braking after an effect would last. Skipped samples
+  // don't count toward either.
+  claim if @pick.at == now and not was_calibrating {
+    @has_judged_stillness(old self, now - skipped)
+  }
 
   // Outside a calibration, what's sent is the whole of a pulse that was sized for the mixer's pick,
   // and nothing else.
@@ -277,10 +281,10 @@ pub inline fn Driver.step(edit self, now: Tick, coil_mv: Millivolts) -> Drive {
   // With neither, even braking soon ends.
   claim sent == 0
     or @is_calibrating()
-    or now < @last_played() + @servo.longest_brake + @slowest_half_cycle()
-  claim @last_played() == old @last_played()
-    or (@last_played() == now and (old self).has_a_winner(now) and @has_picked_a_strength(now))
-    or (was_calibrating and @last_played() <= now)
+    or now < @braking_since() + @servo.longest_brake + @slowest_half_cycle()
+  claim @braking_since() == old @braking_since() + skipped
+    or (@braking_since() == now and (old self).has_a_winner(now) and @has_picked_a_strength(now))
+    or (was_calibrating and @braking_since() <= now)
 
   // Nothing that has expired is played.
   claim @mixer.can_follow(old @mixer, now)
@@ -325,7 +329,7 @@ inline fn Driver.step_on(edit self, now: Tick, coil_mv: Millivolts) -> Drive {
   claim @has_mixed_or_not(old self, now)
   claim if now < old @servo.wait_until { @pick == old @pick }
   claim if not (old self).is_calibrating() {
-    @last_played() == if @has_picked_a_strength(now) { now } else { old @last_played() }
+    @braking_since() == if @has_picked_a_strength(now) { now } else { old @braking_since() }
   }
 
   claim if (old self).has_nothing_to_play(now) { result is :float and @has_nothing_to_play(now) }
@@ -374,7 +378,7 @@ inline fn Driver.drive(edit self, now: Tick) -> Drive {
 fn Driver.turn(edit self, now: Tick, coil_mv: Millivolts) {
   proved require @next_tick == now + 1 and @limiter.counted_to <= now and @mixer.has_reached(now)
   proved require @servo.detector.has_reached(now) and @pick.at < now
-  proved require @servo.pulse.until <= now and @last_played() <= now and not @is_calibrating()
+  proved require @servo.pulse.until <= now and @braking_since() <= now and not @is_calibrating()
 
   claim @servo.has_listened(old @servo, now, coil_mv) and @servo.has_noted(old @servo, now, coil_mv)
   claim @is_ready_to_send(now)
@@ -385,7 +389,7 @@ fn Driver.turn(edit self, now: Tick, coil_mv: Millivolts) {
   }
 
   claim if old @servo.stage is :woken { @pick.at == now and @pick.is_still }
-  claim @last_played() == if @has_picked_a_strength(now) { now } else { old @last_played() }
+  claim @braking_since() == if @has_picked_a_strength(now) { now } else { old @braking_since() }
   claim @has_mixed_or_not(old self, now)
   claim if now < old @servo.wait_until { @pick == old @pick }
   claim @limiter.counted_to <= now and @limiter.heat_at(now) == old @limiter.heat_at(now)
@@ -402,7 +406,7 @@ fn Driver.turn(edit self, now: Tick, coil_mv: Millivolts) {
 
 inline fn Driver.begin_pulse(edit self, now: Tick) {
   proved require @next_tick == now + 1 and @limiter.counted_to <= now and @mixer.has_reached(now)
-  proved require @servo.is_pulse_due(now) and @last_played() <= now and not @is_calibrating()
+  proved require @servo.is_pulse_due(now) and @braking_since() <= now and not @is_calibrating()
 
   claim @pick.at == now and @has_mixed_or_not(old self, now)
   claim @has_judged_stillness(old self, now)
@@ -459,8 +463,12 @@ fn Driver.step_calibration(edit self, now: Tick, coil_mv: Millivolts) -> Drive {
 // spoiled.
 fn Driver.skip_to(edit self, now: Tick) {
   require now > @next_tick
+
+  spec unspoiled = (old @servo).after_skipping(now - old @next_tick)
+
+  claim @braking_since() == unspoiled.braking_since
   claim if not (old self).is_stall(now) {
-    identical(@servo, old @servo)
+    identical(@servo, unspoiled)
       and identical(@mixer, old @mixer)
       and now - @servo.resonance.longest / 10 / subticks <= old @next_tick
   }
@@ -469,7 +477,7 @@ fn Driver.skip_to(edit self, now: Tick) {
     @mixer.is_after_stall(old @mixer, old @next_tick, now) and @mixer.has_caught_up(now)
   }
 
-  claim if (old self).is_at_rest() { identical(@servo, old @servo) }
+  claim if (old self).is_at_rest() { identical(@servo, unspoiled) }
   claim if (old self).is_stall(now) and not (old self).is_at_rest() {
     @servo.wait_until > now and @servo.pulse.until == 0 and not @is_at_rest() and @timed_side() == 0
   }
@@ -480,6 +488,7 @@ fn Driver.skip_to(edit self, now: Tick) {
   skipped = now - @next_tick
   @limiter.release(@next_tick)
   proof room_lasts(@limiter, @next_tick, now, @servo.pulse.until, @servo.pulse.peak_mv)
+  @servo.skip(skipped)
   if skipped * subticks > @servo.resonance.half_period / 10 {
     @mixer.skip(@next_tick, now)
     prove if (old @mixer).has_ended() { @mixer.has_ended() }

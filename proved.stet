@@ -120,8 +120,9 @@ fn make_before_due(edit driver: Driver, call: Call, id: Int, due: ProofOnly<Int>
 }
 
 // Whatever the sensor says, the braking for a still start ends. From any state, an effect that
-// nothing outranks only waits for three rise times, or until the caller's last stall if that's
-// later, and then five of the slowest half cycles. It makes no difference how late it may begin.
+// nothing outranks only waits for three rise times and any samples that are skipped, or until the
+// caller's last stall if that's later, and then five of the slowest half cycles. It makes no
+// difference how late it may begin.
 pub fn ends_each_braking(
   edit driver: Driver,
   id: Int,
@@ -138,22 +139,28 @@ pub fn ends_each_braking(
     invariant if driver.is_waiting(id) { driver.is_braked_by(due) and driver.longest_lag() == lag }
 
     if call is :play(other) and (other.id == id or other.priority > priority) { continue }
-    spec due = if call is :step(now, _) and driver.is_stall(now) { max(due, now + 1) } else { due }
+    spec later = put_off(due, driver, call)
     make_while_braking(edit driver, call, id, priority, proof_only(due))
+    spec due = later
   }
 
   proof_only(not driver.is_waiting(id) or driver.next_tick <= due + lag)
 }
 
+spec fn put_off(due: Int, driver: Driver, call: Call) -> Int {
+  :step(now, _) = call else return due
+  later = due + now - driver.next_tick
+  if driver.is_stall(now) { max(later, now + 1) } else { later }
+}
+
 fn make_while_braking(edit driver: Driver, call: Call, id: Int, priority: u8, due: ProofOnly<Int>) {
   proved require not (call is :play(other) and (other.id == id or other.priority > priority))
-  proved require not (call is :step(now, _) and driver.is_stall(now) and now >= due)
   proved require driver.ranks_highest(id, priority)
   proved require if driver.is_waiting(id) { driver.is_braked_by(due) }
   claim driver.ranks_highest(id, priority)
   claim if driver.is_waiting(id) {
     (old driver).is_waiting(id)
-      and driver.is_braked_by(due)
+      and driver.is_braked_by(put_off(due, old driver, call))
       and driver.longest_lag() == (old driver).longest_lag()
   }
 
@@ -352,15 +359,15 @@ pub fn pushes_only_for_a_winner(edit driver: Driver, calls: [Call]) -> ProofOnly
 }
 
 // Whatever the sensor says and the driver believes, the coil gets nothing once three rise times and
-// half a cycle have passed with no calibration, and no effect that wants the motor to move. That
-// includes a rest.
+// half a cycle have been stepped with no calibration, and no effect that wants the motor to move.
+// That includes a rest.
 pub fn falls_silent_without_a_winner(edit driver: Driver, calls: [Call]) -> ProofOnly<Bool> {
   claim result
 
   spec var won_at: Int = driver.next_tick
   spec var is_kept = true
   for call in calls {
-    invariant is_kept and driver.last_played() <= won_at <= driver.next_tick
+    invariant is_kept and driver.braking_since() <= won_at <= driver.next_tick
     invariant driver.calibration_steps() == 0 or won_at >= driver.next_tick - 1
 
     :step(now, coil_mv) = call else {
@@ -368,7 +375,8 @@ pub fn falls_silent_without_a_winner(edit driver: Driver, calls: [Call]) -> Proo
       continue
     }
 
-    spec won_at = if driver.has_a_winner(now) or driver.is_calibrating() { now } else { won_at }
+    spec is_won = driver.has_a_winner(now) or driver.is_calibrating()
+    spec won_at = if is_won { now } else { won_at + now - driver.next_tick }
     mv = driver.step(now, coil_mv).millivolts()
     spec motor = driver.motor
     spec patience = 3 * motor.rise_ms * motor.sample_rate / 1000 + driver.slowest_half_cycle()

@@ -75,7 +75,7 @@ spec fn Driver.has_left_the_effects(self, earlier: Driver, now: Int) -> Bool {
     and @pick == earlier.pick
     and @servo.pulse.until == 0
     and @timed_side() == 0
-    and @last_played() == if @is_calibrating() { earlier.last_played() } else { now }
+    and @braking_since() == if @is_calibrating() { earlier.braking_since() } else { now }
 }
 
 // The latest sample at which a pulse was due, the strength that it was to play, and whether the
@@ -89,9 +89,9 @@ spec fn Driver.has_picked_a_strength(self, now: Int) -> Bool {
 }
 
 // The weight counted as still if the driver had it at about 3% of full strength or less, or if
-// nothing had moved it for three rise times.
+// it had been stepped for three rise times since anything moved it.
 spec fn Driver.has_judged_stillness(self, earlier: Driver, now: Int) -> Bool {
-  @pick.is_still == (@servo.has_settled() or now - earlier.last_played() > @servo.longest_brake)
+  @pick.is_still == (@servo.has_settled() or now - earlier.braking_since() > @servo.longest_brake)
 }
 
 // A step at this time comes after more than a twentieth of a cycle was skipped.
@@ -153,7 +153,7 @@ internal spec fn Driver.pushing_since(self) -> Int? {
   }
 }
 
-internal spec fn Driver.last_played(self) -> Int { @servo.last_played }
+internal spec fn Driver.braking_since(self) -> Int { @servo.braking_since }
 
 // In subticks, when the spring is some percent quicker than its datasheet says.
 spec fn half_period_at(motor: Motor, percent: Int) -> Int {
@@ -213,7 +213,7 @@ internal spec fn Driver.ranks_highest(self, id: Int, priority: Int) -> Bool {
 
 // From this tick on the weight will count as still, and the effects are on course to be mixed.
 internal spec fn Driver.is_braked_by(self, tick: Int) -> Bool {
-  @last_played() + @servo.longest_brake < tick and @is_on_course(tick)
+  @braking_since() + @servo.longest_brake < tick and @is_on_course(tick)
 }
 
 // One sample of an effect's envelope, when the effect began, and the strength of the stronger of

@@ -29,7 +29,9 @@ pub type Servo {
   is_forward: Bool = true,  // Which way the weight is moving in this half cycle.
   swing: Swing = 0,
   expected: Swing? = none,  // What the swing should be, if a crossing has been heard in this pause.
-  pub readonly last_played: Tick = 0,  // When a pulse was last due that was to move the weight.
+
+  // When a pulse was last due that was to move the weight, put off by any samples skipped since.
+  pub readonly braking_since: Tick = 0,
 }
   claim if @stage is :asleep | :woken { @swing == 0 and @pulse == Pulse.silent() }
   claim if @stage is :asleep | :woken { @resonance.previous is none }
@@ -39,7 +41,7 @@ pub type Servo {
   claim @stage is not :awaiting_crossing or @pulse.until == 0 or @pulse.until <= @wait_until
   claim @settle_samples >= 1
   claim @next_start <= last_start + @resonance.longest
-  claim @pulse.until <= @last_played + @longest_brake + @resonance.longest / subticks
+  claim @pulse.until <= @braking_since + @longest_brake + @resonance.longest / subticks
 
 pub fn Servo.new(motor: Motor) -> Servo {
   resonance = Resonance(motor)
@@ -66,6 +68,14 @@ pub fn Servo.wake(edit self) {
   }
 }
 
+// Nothing is braked in skipped samples, so they don't use up the time for it.
+pub fn Servo.skip(edit self, samples: Size) {
+  proved require @braking_since + samples <= 1 << 52
+  claim identical(self, (old self).after_skipping(samples))
+
+  @braking_since += samples
+}
+
 // Forgets where the weight was, after a gap in the samples, and listens before it drives again.
 pub fn Servo.start_over(edit self, now: Tick) {
   if @is_at_rest() { return }
@@ -86,13 +96,13 @@ pub fn Servo.take_over(edit self, last: Tick, sighting: Sighting?) {
   claim @is_on_course(last + 1, last + 1)
     and @stage is :awaiting_crossing
     and @wait_until > last + 1
-  claim @pulse == Pulse.silent() and @last_played == last
+  claim @pulse == Pulse.silent() and @braking_since == last
   claim @resonance == old @resonance and @detector.side == 0
 
   // The beat is of the pulses that would have followed the sighting.
   half_period = @resonance.half_period
   since_beat = if sighting is some(seen) { seen.ago - margin(half_period) } else { 0 }
-  @last_played = last
+  @braking_since = last
   @schedule(last * subticks + (-since_beat).floor_mod(half_period), 0)
   @wait_until = last + 1 + @settle_samples
 
@@ -160,17 +170,17 @@ pub fn Servo.is_pulse_due(self, now: Tick) -> Bool {
 // Begins the pulse that's due. With no strength to play, it brakes, and then sleeps.
 pub fn Servo.begin_pulse(edit self, now: Tick, strength: Strength?, limiter: Limiter) {
   proved require limiter.held.until <= limiter.counted_to == now
-  proved require @has_time_to_listen() and @is_pulse_due(now) and @last_played <= now
+  proved require @has_time_to_listen() and @is_pulse_due(now) and @braking_since <= now
   claim @is_on_course(now, now + 1) and @stage is not :woken
   claim if @stage is :asleep { strength is none }
-  claim @last_played == if (strength else 0) > 0 { now } else { old @last_played }
+  claim @braking_since == if (strength else 0) > 0 { now } else { old @braking_since }
   claim if (old self).is_at_rest() and strength is none { @stage is :asleep }
   claim @timed_side() == 0 or @timed_side() == (old self).timed_side()
   claim limiter.can_weaken(@wanted_push(strength), @as_push(@pulse.peak_mv))
   claim limiter.has_room(now, @pulse.until, @pulse.peak_mv)
   claim @pulse.until == 0 or now < @pulse.until <= now + @resonance.half_period / subticks
 
-  if (strength else 0) > 0 { @last_played = now }
+  if (strength else 0) > 0 { @braking_since = now }
   if @has_braked_too_long(now) { @swing = 0 }
 
   is_still = @is_still(now)
@@ -196,7 +206,7 @@ pub fn Servo.is_still(self, now: Tick) -> Bool {
 fn Servo.still_mv(self) -> Int { @response.full_emf_mv / 32 }
 
 // Any real swing is gone in three rise times. Without this, a broken sensor could buzz for ever.
-fn Servo.has_braked_too_long(self, now: Tick) -> Bool { now - @last_played > @longest_brake }
+fn Servo.has_braked_too_long(self, now: Tick) -> Bool { now - @braking_since > @longest_brake }
 
 fn Servo.sleep(edit self) {
   @stage = :asleep
@@ -220,7 +230,7 @@ fn Servo.pulse_samples(self) -> PulseSamples {
 fn Servo.schedule(edit self, start: Time, push: Push) {
   proved require start <= last_start
   proved require push == 0
-    or (@has_time_to_listen() and first_tick(start) <= @last_played + @longest_brake)
+    or (@has_time_to_listen() and first_tick(start) <= @braking_since + @longest_brake)
 
   @push = push
   @expected = none

@@ -13,6 +13,12 @@ pub spec fn Servo.wanted_push(self, strength: Strength?) -> Int {
 
 pub spec fn Servo.has_settled(self) -> Bool { @swing <= @response.full_emf_mv / 32 }
 
+pub spec fn Servo.after_skipping(self, samples: Size) -> Servo {
+  require @braking_since + samples <= 1 << 52
+
+  Servo { ..self, braking_since: @braking_since + samples }
+}
+
 // A voltage as a push, which is positive along the weight's motion and negative if it brakes.
 pub spec fn Servo.as_push(self, mv: Int) -> Int {
   if @is_forward { mv } else { -mv }

@@ -39,9 +39,10 @@ pub fn Driver.step(edit self, now: Tick, coil_mv: Millivolts) -> Drive {
 
   if now > @next_tick { @skip_to(now) }
   @next_tick = now + 1
+  @servo.unplayed_steps += 1
   @servo.sense(now, coil_mv)
   if @servo.is_pulse_due(now) {
-    @servo.begin_pulse(now, @mixer.mix(now, @servo.would_brake(now)), @limiter)
+    @servo.begin_pulse(now, @mixer.mix(now, @servo.would_brake()), @limiter)
   }
 
   @limiter.admit(@servo.millivolts(now))
@@ -269,7 +270,7 @@ type Servo {
   is_forward: Bool = true,
   swing: Swing = 0,
   expected: Swing? = none,
-  last_played: Tick = 0,
+  unplayed_steps: Int = 0,
 }
 
 fn Servo.new(motor: Motor) -> Servo {
@@ -332,8 +333,8 @@ fn Servo.is_pulse_due(self, now: Tick) -> Bool {
 fn Servo.millivolts(self, now: Tick) -> Millivolts { @pulse.millivolts(now) }
 
 fn Servo.begin_pulse(edit self, now: Tick, strength: Strength?, limiter: Limiter) {
-  if strength is some(level) and level > 0 { @last_played = now }
-  if @has_braked_too_long(now) { @swing = 0 }
+  if strength is some(level) and level > 0 { @unplayed_steps = 0 }
+  if @has_braked_too_long() { @swing = 0 }
 
   is_still = @swing <= @motor.full_emf_mv / 32
   if strength is none and is_still {
@@ -347,12 +348,12 @@ fn Servo.begin_pulse(edit self, now: Tick, strength: Strength?, limiter: Limiter
   @schedule(if is_on_time { @next_start } else { now * subticks }, push)
 }
 
-fn Servo.would_brake(self, now: Tick) -> Bool {
-  @swing > @motor.full_emf_mv / 32 and not @has_braked_too_long(now)
+fn Servo.would_brake(self) -> Bool {
+  @swing > @motor.full_emf_mv / 32 and not @has_braked_too_long()
 }
 
-fn Servo.has_braked_too_long(self, now: Tick) -> Bool {
-  now - @last_played > 3 * @motor.rise_ms * @motor.sample_rate / 1000
+fn Servo.has_braked_too_long(self) -> Bool {
+  @unplayed_steps > 3 * @motor.rise_ms * @motor.sample_rate / 1000
 }
 
 fn Servo.sleep(edit self) {
