@@ -1,0 +1,55 @@
+// The braking after a calibration that didn't finish, on motors that the figures don't describe.
+
+import haptics { Effect, hold }
+import ../simulator { Phone, Physics }
+import ./rig as rigs { Rig, rate }
+
+// Calibrates for some samples, or until the calibration ends.
+fn calibrating(take rig: Rig, samples: Int) -> Rig {
+  rig.driver.calibrate()
+  while rig.now < samples and rig.driver.calibration is :running { rig.step() }
+  rig
+}
+
+fn spring(resonance_hz: F64) -> Rig { Rig(Phone(rate, Physics { resonance_hz })) }
+
+// The current that's left in the coil can add a few millivolts.
+fn expect_no_rise(edit rig: Rig, ms: Int) {
+  at_first = rig.phone.swing_mv()
+  for _ in 0..rig.samples(ms) {
+    rig.step()
+    expect rig.phone.swing_mv() <= at_first + 20.0
+  }
+}
+
+test "a 300 Hz spring only dies down, at whichever millisecond its calibration is stopped" {
+  set_time_limit(120s)
+
+  var rig = calibrating(spring(300.0), 24 * each(1..=380))
+  rig.driver.stop_calibrating()
+  expect_no_rise(edit rig, 100)
+  expect rig.phone.swing_mv() < 20.0 and rig.driver.is_idle()
+}
+
+test "so does one that isn't found" {
+  var rig = calibrating(spring(each(400.0, 510.0)), 2 * rate)
+  expect rig.driver.calibration == :not_found
+  expect_no_rise(edit rig, 100)
+  expect rig.phone.swing_mv() < 20.0 and rig.driver.is_idle()
+}
+
+test "springs that are nearer the figure are braked" {
+  var rig = calibrating(spring(each(120.0, 170.0, 235.0)), 24 * 200)
+  rig.driver.stop_calibrating()
+  stopped_at = rig.now
+  rig.run_until_idle()
+  expect rig.now - stopped_at <= rig.samples(40) and rig.vibration() < 5.0
+}
+
+test "a still start that interrupts doesn't drive the spring up before it begins" {
+  var rig = calibrating(spring(300.0), 24 * each(47, 100))
+  envelope = [hold(0, 100), hold(60, 10)]
+  rig.play(Effect { id: 1, start_by: rig.now + rig.samples(200), envelope, still_start: true })
+  expect_no_rise(edit rig, 100)
+  expect rig.vibration() < 5.0
+}
