@@ -1,7 +1,8 @@
 // The braking after a calibration that didn't finish, on motors that the figures don't describe.
 
-import haptics { Effect, hold }
-import ../simulator { Phone, Physics }
+import haptics { Effect, Motor, hold }
+import random { Rng }
+import ../simulator { Grip, Phone, Physics }
 import ./rig as rigs { Rig, rate }
 
 // Calibrates for some samples, or until the calibration ends.
@@ -52,4 +53,49 @@ test "a still start that interrupts doesn't drive the spring up before it begins
   rig.play(Effect { id: 1, start_by: rig.now + rig.samples(200), envelope, still_start: true })
   expect_no_rise(edit rig, 100)
   expect rig.vibration() < 5.0
+}
+
+type Ending = stop | skip | still_start | its_own
+
+// The springs run from far under the range that's searched to far over it, and the strongest motor
+// answers a pulse four times as much as the figures say.
+fn any_rig(edit rng: Rng) -> Rig {
+  sensor_noise_mv = u16(rng.between(0, 8))
+  physics = Physics {
+    resonance_hz: 50.0 * F64(14.0).pow(rng.float()),
+    quality_factor: 10.0 + 30.0 * rng.float(),
+    newtons_per_amp: 0.5 + 1.1 * rng.float(),
+    sensor_noise_mv,
+  }
+
+  motor = Motor {
+    sample_rate: [8000, 24_000, 48_000][rng.below(3)],
+    drift_percent: rng.between(0, 25),
+    continuous_mv: rng.between(500, 1500),
+    overdrive_ms: u16(rng.between(1, 100)),
+    noise_mv: max(sensor_noise_mv, 4),
+  }
+
+  var rig = Rig(Phone(motor.sample_rate, physics, -20.0 + 105.0 * rng.float()), motor)
+  rig.phone.grip = Grip.of(rng.float()) else panic("a float is from 0 to 1")
+  rig
+}
+
+test "however a calibration of any motor ends, the braking doesn't drive it up" (seed: u64) {
+  set_time_limit(120s)
+
+  var rng = random.new(seed)
+  (fresh, ending) = (any_rig(edit rng), each(Ending.all))
+  samples = if ending is :its_own { 1 << 20 } else { 1 + rng.below(1 << rng.between(7, 13)) }
+  var rig = calibrating(fresh, samples)
+  match ending {
+    :stop | :its_own => rig.driver.stop_calibrating()
+    :skip => rig.skip(1 << rng.below(8))
+    :still_start => {
+      start_by = rig.now + rig.samples(200)
+      rig.play(Effect { id: 1, start_by, envelope: [hold(0, 1)], still_start: true })
+    }
+  }
+
+  expect_no_rise(edit rig, 100)
 }
