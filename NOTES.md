@@ -29,6 +29,8 @@
 14. No effect is braked for unless it asks.
 15. Whatever the sensor says, braking ends if the caller keeps stepping.
 16. With a sound sensor, guarding against a faulty one costs no strength, sharpness or speed.
+17. With a sound sensor, the braking after a calibration never drives the weight up, however the
+    calibration ended. That includes the braking for a still start that interrupted it.
 
 ## Other rules
 - Effects begin, change strength, give way and end only at the start of a pulse, so their times are

@@ -189,7 +189,9 @@ fn Driver.interrupt(edit self) {
 
   calibrator = @calibrator.take() else never
   @calibration = :interrupted
-  if calibrator.steps > 0 { @servo.take_over(@next_tick - 1, calibrator.sighting()) }
+  if calibrator.steps > 0 {
+    @servo.take_over(@next_tick - 1, calibrator.sighting(), is_calibrated: false)
+  }
 }
 
 // Takes the coil's voltage at the start of sample `now`, and returns the drive for that one sample.
@@ -454,7 +456,7 @@ fn Driver.step_calibration(edit self, now: Tick, coil_mv: Millivolts) -> Drive {
     }
   }
 
-  @servo.take_over(now, calibrator.sighting())
+  @servo.take_over(now, calibrator.sighting(), is_calibrated: @calibration is :calibrated)
   @calibrator = none
   :float
 }

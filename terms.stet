@@ -123,7 +123,7 @@ spec fn Driver.is_ready_to_send(self, tick: Int) -> Bool {
 // within half a cycle of the pick.
 internal spec fn Driver.is_pulse_for_pick(self) -> Bool {
   @limiter.can_weaken(@servo.wanted_push(@pick.strength), @servo.as_push(@servo.pulse.peak_mv))
-    and @servo.pulse.until <= max(@pick.at + @servo.resonance.half_period / subticks, 0)
+    and @servo.pulse.until <= max(@pick.at + @servo.beat() / subticks, 0)
 }
 
 proof fn stays_ready(driver: Driver, from: Int, to: Int) {

@@ -35,6 +35,7 @@ pub type Calibrator {
   pub readonly steps: Steps = 0,
   phase: Phase = :stirring(stirring_pulses),
   half_period: HalfPeriod,
+  is_timed: Bool = false,  // Until then, the half period is the old figure's.
   pulse: Pulse = Pulse.silent(),
   pub readonly detector: Detector,
   listen_from: Int = 0,
@@ -95,7 +96,13 @@ pub fn Calibrator.step(edit self, coil_mv: Millivolts, motor: Motor, limiter: Li
 pub fn Calibrator.sighting(self) -> Sighting? {
   crossing = try @latest
   ago = (@steps - 1) * subticks - crossing.time
-  Sighting { ago, is_rising: crossing.is_rising, swing: crossing.swing_mv(@half_period) }
+  half_period: HalfPeriod? = if @is_timed { @half_period } else { none }
+  Sighting {
+    ago,
+    is_rising: crossing.is_rising,
+    swing: crossing.swing_mv(@half_period),
+    half_period,
+  }
 }
 
 // What to do about a sample between two pulses.
@@ -139,6 +146,7 @@ fn Calibrator.follow(edit self, now: Tick, crossing: Crossing, motor: Motor) -> 
     :stirring(_) => @phase = :ringing(Ring(crossing.time))
     :ringing(ring) => {
       @half_period = ring.note(crossing.time, crossing.peak.mv) else return give_up
+      @is_timed = true
       if ring.has_faded(crossing.peak.mv, motor.noise_mv) { @phase = :faded }
     }
     :faded | :climbing(_) => if not is_about(half, @half_period) { return give_up }

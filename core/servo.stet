@@ -3,6 +3,7 @@
 
 part servo_terms
 
+import ./caution { Caution }
 import ./crossing { Crossing, Detector }
 import ./envelope { Strength }
 import ./limiter { Limiter, PulseSamples, has_room_if_affordable }
@@ -10,7 +11,9 @@ import ./motor { Motor, settle_samples }
 import ./pulse { Pulse, margin }
 import ./resonance { Resonance }
 import ./response { Response, Swing }
-import ./units { Millivolts, Push, Tick, Time, first_tick, last_start, never_tick, subticks }
+import ./units {
+  HalfPeriod, Millivolts, Push, Tick, Time, first_tick, last_start, never_tick, subticks,
+}
 
 pub type Stage = asleep | woken | awaiting_crossing | awaiting_pulse
 
@@ -29,6 +32,7 @@ pub type Servo {
   is_forward: Bool = true,  // Which way the weight is moving in this half cycle.
   swing: Swing = 0,
   expected: Swing? = none,  // What the swing should be, if a crossing has been heard in this pause.
+  caution: Caution? = none,  // From an unfinished calibration until the next push.
 
   // When a pulse was last due that was to move the weight, put off by any samples skipped since.
   pub readonly braking_since: Tick = 0,
@@ -39,7 +43,9 @@ pub type Servo {
   claim @stage is :awaiting_crossing or @resonance.previous is none or @timed_side() != 0
   claim if @stage is :woken { @wait_until == 0 }
   claim @stage is not :awaiting_crossing or @pulse.until == 0 or @pulse.until <= @wait_until
-  claim @settle_samples >= 1
+  claim if @stage is :awaiting_pulse { @wait_until == first_tick(@next_start) }
+  claim @settle_samples >= 1 and @beat() <= @resonance.longest
+  claim if @stage is :asleep | :woken { @caution is none }
   claim @next_start <= last_start + @resonance.longest
   claim @pulse.until <= @braking_since + @longest_brake + @resonance.longest / subticks
 
@@ -87,11 +93,12 @@ pub fn Servo.start_over(edit self, now: Tick) {
 }
 
 // What a calibration last heard of the weight: a crossing, some subticks before its last sample.
-pub data Sighting { ago: Time, is_rising: Bool, swing: Int }
+// There's a half period if it had timed the spring.
+pub data Sighting { ago: Time, is_rising: Bool, swing: Int, half_period: HalfPeriod? }
 
 // Takes the weight as a calibration has left it after this sample, and listens before it drives.
 // If no crossing comes, it carries on the beat from the sighting.
-pub fn Servo.take_over(edit self, last: Tick, sighting: Sighting?) {
+pub fn Servo.take_over(edit self, last: Tick, sighting: Sighting?, is_calibrated: Bool) {
   proved require @is_at_rest() and @has_time_to_listen()
   claim @is_on_course(last + 1, last + 1)
     and @stage is :awaiting_crossing
@@ -99,8 +106,17 @@ pub fn Servo.take_over(edit self, last: Tick, sighting: Sighting?) {
   claim @pulse == Pulse.silent() and @braking_since == last
   claim @resonance == old @resonance and @detector.side == 0
 
+  if not is_calibrated {
+    var caution = Caution()
+    if sighting is some(seen) and seen.half_period is some(timed) {
+      caution.time(timed, @resonance)
+    }
+
+    @caution = caution
+  }
+
   // The beat is of the pulses that would have followed the sighting.
-  half_period = @resonance.half_period
+  half_period = @beat()
   since_beat = if sighting is some(seen) { seen.ago - margin(half_period) } else { 0 }
   @braking_since = last
   @schedule(last * subticks + (-since_beat).floor_mod(half_period), 0)
@@ -124,7 +140,9 @@ pub fn Servo.sense(edit self, now: Tick, coil_mv: Millivolts) {
   claim @has_listened(old self, now, coil_mv) and @has_noted(old self, now, coil_mv)
   claim @detector.has_reached(now + 1) and @is_at_rest() == (old self).is_at_rest()
   claim if now < old @wait_until or (old self).is_at_rest() { identical(self, old self) }
-  claim if old @stage is :awaiting_pulse { identical(self, Servo { ..old self, swing: @swing }) }
+  claim if old @stage is :awaiting_pulse {
+    identical(self, Servo { ..old self, swing: @swing, caution: @caution })
+  }
 
   claim identical(@pulse, old @pulse) or (@pulse.until == 0 and @pulse.peak_mv == 0)
   claim @detector.side == 0
@@ -145,7 +163,15 @@ pub fn Servo.sense(edit self, now: Tick, coil_mv: Millivolts) {
 
   if now < @wait_until { return }
   if @stage is :awaiting_crossing { @listen(now, coil_mv) }
-  if @stage is :awaiting_pulse and now >= @wait_until { @confirm_swing(coil_mv) }
+  if @stage is not :awaiting_pulse or now < @wait_until { return }
+
+  @confirm_swing(coil_mv)
+  edit caution = @caution else return
+  if @expected is none {
+    caution.miss()
+  } else {
+    caution.hear(coil_mv, now * subticks - @next_start, @push, @detector.noise_mv)
+  }
 }
 
 inline fn Servo.listen(edit self, now: Tick, coil_mv: Millivolts) {
@@ -178,9 +204,9 @@ pub fn Servo.begin_pulse(edit self, now: Tick, strength: Strength?, limiter: Lim
   claim @timed_side() == 0 or @timed_side() == (old self).timed_side()
   claim limiter.can_weaken(@wanted_push(strength), @as_push(@pulse.peak_mv))
   claim limiter.has_room(now, @pulse.until, @pulse.peak_mv)
-  claim @pulse.until == 0 or now < @pulse.until <= now + @resonance.half_period / subticks
+  claim @pulse.until == 0 or now < @pulse.until <= now + @beat() / subticks
 
-  if (strength else 0) > 0 { @braking_since = now }
+  if (strength else 0) > 0 { (@braking_since, @caution) = (now, none) }
   if @has_braked_too_long(now) { @swing = 0 }
 
   is_still = @is_still(now)
@@ -214,15 +240,27 @@ fn Servo.sleep(edit self) {
   @listen_until = 0
   @pulse = Pulse.silent()
   @swing = 0
+  @caution = none
   @resonance.lose_track()
 }
 
+// The half period that pulses keep to.
+pub fn Servo.beat(self) -> HalfPeriod {
+  if @caution is some(caution) and caution.beat is some(beat) {
+    beat
+  } else {
+    @resonance.half_period
+  }
+}
+
 fn Servo.push_toward(self, target: Swing, limiter: Limiter) -> Push {
-  limiter.affordable_push(@response.push_to_reach(@swing, target), @pulse_samples())
+  wanted = @response.push_to_reach(@swing, target)
+  allowed = if @caution is some(caution) { max(wanted, -caution.most_mv) } else { wanted }
+  limiter.affordable_push(allowed, @pulse_samples())
 }
 
 fn Servo.pulse_samples(self) -> PulseSamples {
-  half_period = @resonance.half_period
+  half_period = @beat()
   (half_period - 2 * margin(half_period)).ceil_div(subticks)
 }
 
@@ -234,14 +272,14 @@ fn Servo.schedule(edit self, start: Time, push: Push) {
 
   @push = push
   @expected = none
-  @next_start = start + @resonance.half_period
+  @next_start = start + @beat()
   @stage = :awaiting_crossing
   @listen_until = first_tick(@next_start)
   @detector.reset()
   if push == 0 {
     @pulse = Pulse.silent()
   } else {
-    @pulse = Pulse(start, @resonance.half_period, if @is_forward { push } else { -push })
+    @pulse = Pulse(start, @beat(), if @is_forward { push } else { -push })
     @wait_until = @pulse.until + @settle_samples
   }
 }
@@ -259,6 +297,14 @@ fn Servo.follow(edit self, crossing: Crossing) {
   noise_mv = @detector.noise_mv
   is_clear = @swing >= 8 * Int(noise_mv) and crossing.is_smooth(@resonance.longest, noise_mv)
   if @push < 0 or not is_clear { @resonance.lose_track() }
+
+  // An unfinished calibration leaves the estimate alone, so only its braking goes by this half
+  // cycle.
+  if edit @caution is some(caution) and @resonance.previous is some(mark) {
+    if mark.is_rising != crossing.is_rising { caution.time(crossing.time - mark.time, @resonance) }
+    @resonance.lose_track()
+  }
+
   if is_clear {
     @resonance.observe(crossing)
     @response.retune(@resonance.half_period)
@@ -268,7 +314,7 @@ fn Servo.follow(edit self, crossing: Crossing) {
   // pulse. The spring is far quicker than was thought, so it's timed over a half cycle of silence.
   was_one_hidden = @push > 0 and crossing.is_rising == @is_forward
   @is_forward = crossing.is_rising
-  start = crossing.time + margin(@resonance.half_period)
+  start = crossing.time + margin(@beat())
   if was_one_hidden { @schedule(start, 0) } else { @await_pulse(start) }
 }
 
@@ -277,7 +323,7 @@ fn Servo.follow(edit self, crossing: Crossing) {
 fn Servo.swing_at(self, crossing: Crossing, expected: Swing) -> Swing {
   proved require crossing.peak.at < crossing.beyond.at
 
-  measured = @response.believable(crossing.swing_mv(@resonance.half_period))
+  measured = @response.believable(crossing.swing_mv(@beat()))
   could_be_noise = (measured - expected).abs() <= 4 * Int(@detector.noise_mv)
   if could_be_noise { (measured + expected) / 2 } else { measured }
 }
@@ -300,7 +346,7 @@ fn Servo.go_on_blind(edit self, now: Tick) {
   claim @resonance.half_period == old @resonance.half_period
   claim @stage is :awaiting_crossing or @resonance.previous is none
 
-  half_period = @resonance.half_period
+  half_period = @beat()
   silent_halves = if @detector.side == 0 { 0 } else { @resonance.longest / half_period }
   start = @next_start + silent_halves * half_period
   @listen_until = first_tick(start)

@@ -2,13 +2,19 @@
 
 part of servo
 
-// The push that takes the swing to a strength in one half cycle. A still weight isn't braked.
+// The push that takes the swing to a strength in one half cycle. A still weight isn't braked, and
+// the brake after an unfinished calibration may be held back.
 pub spec fn Servo.wanted_push(self, strength: Strength?) -> Int {
   claim if (strength else 0) == 0 { result <= 0 }
 
   target = (strength else 0) * @response.full_emf_mv / 100
   if target == 0 and @has_settled() { return 0 }
-  @response.push_to_reach(@swing, target)
+  push = @response.push_to_reach(@swing, target)
+  if (strength else 0) == 0 and @caution is some(caution) {
+    max(push, -caution.most_mv)
+  } else {
+    push
+  }
 }
 
 pub spec fn Servo.has_settled(self) -> Bool { @swing <= @response.full_emf_mv / 32 }

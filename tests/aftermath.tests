@@ -47,6 +47,14 @@ test "springs that are nearer the figure are braked" {
   expect rig.now - stopped_at <= rig.samples(40) and rig.vibration() < 5.0
 }
 
+test "so is a motor that's four times as strong as its figures say" {
+  physics = Physics { newtons_per_amp: 1.6, quality_factor: 40.0 }
+  var rig = calibrating(Rig(Phone(rate, physics)), 1 + 97 * each(0..60))
+  rig.driver.stop_calibrating()
+  expect_no_rise(edit rig, 30)
+  expect rig.driver.is_idle() and rig.vibration() < 5.0
+}
+
 test "a still start that interrupts doesn't drive the spring up before it begins" {
   var rig = calibrating(spring(300.0), 24 * each(47, 100))
   envelope = [hold(0, 100), hold(60, 10)]
