@@ -135,7 +135,7 @@ pub fn ends_each_braking(
   spec lag = driver.longest_lag()
   spec var due = driver.next_tick + 3 * driver.motor.rise_ms * driver.motor.sample_rate / 1000 + 1
   for call in calls {
-    invariant driver.ranks_highest(id, priority)
+    invariant driver.ranks_highest(id, priority) and 0 <= due <= driver.next_tick + (1 << 32)
     invariant if driver.is_waiting(id) { driver.is_braked_by(due) and driver.longest_lag() == lag }
 
     if call is :play(other) and (other.id == id or other.priority > priority) { continue }

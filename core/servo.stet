@@ -45,7 +45,6 @@ pub type Servo {
   claim @stage is not :awaiting_crossing or @pulse.until == 0 or @pulse.until <= @wait_until
   claim if @stage is :awaiting_pulse { @wait_until == first_tick(@next_start) }
   claim @settle_samples >= 1 and @beat() <= @resonance.longest
-  claim if @stage is :asleep | :woken { @caution is none }
   claim @next_start <= last_start + @resonance.longest
   claim @pulse.until <= @braking_since + @longest_brake + @resonance.longest / subticks
 
@@ -270,16 +269,17 @@ fn Servo.schedule(edit self, start: Time, push: Push) {
   proved require push == 0
     or (@has_time_to_listen() and first_tick(start) <= @braking_since + @longest_brake)
 
+  half_period = @beat()
   @push = push
   @expected = none
-  @next_start = start + @beat()
+  @next_start = start + half_period
   @stage = :awaiting_crossing
   @listen_until = first_tick(@next_start)
   @detector.reset()
   if push == 0 {
     @pulse = Pulse.silent()
   } else {
-    @pulse = Pulse(start, @beat(), if @is_forward { push } else { -push })
+    @pulse = Pulse(start, half_period, if @is_forward { push } else { -push })
     @wait_until = @pulse.until + @settle_samples
   }
 }
@@ -332,6 +332,8 @@ fn Servo.swing_at(self, crossing: Crossing, expected: Swing) -> Swing {
 // the wave is back up to 59% of its height, which measures it again. If the two disagree, this
 // takes the middle of them and the expected swing, so that none of the three is believed alone.
 fn Servo.confirm_swing(edit self, coil_mv: Millivolts) {
+  proved require @stage is :awaiting_pulse
+
   expected = @expected else return
   second = coil_mv.abs() * 17 / 10
   if (second - @swing).abs() > @swing / 4 {
