@@ -1,7 +1,6 @@
 // Brakes after a calibration that didn't finish, when the motor's figures may be far out. A brake
-// that's off the spring's beat, or over twice too strong, would drive the weight up. So none is
-// sent until the spring has been timed, and the first is a gentle one that shows how the motor
-// answers.
+// that's off the spring's beat, or over twice too strong, would drive the weight up. So the spring
+// is timed first, and then a gentle brake shows how the motor answers.
 
 import ./pulse { margin }
 import ./resonance { Resonance }
@@ -22,6 +21,7 @@ pub type Caution {
   pub readonly most_mv: Size = 0,  // The strongest that the next brake may be.
   swing: Swing? = none,            // As it was last heard, just before a pulse.
   leverage: Leverage? = none,      // This is none until a gentle brake has been tried.
+  is_sensor_dead: Bool = true,
 }
   claim if @beat is none { @most_mv == 0 }
 
@@ -40,7 +40,7 @@ pub fn Caution.time(edit self, half_period: Int, resonance: Resonance) {
 pub fn Caution.hear(edit self, coil_mv: Millivolts, late: Int, push: Push, noise_mv: u16) {
   proved require -subticks / 2 <= late <= 1 << 60
 
-  @most_mv = 0
+  (@most_mv, @is_sensor_dead) = (0, false)
   beat = @beat else return
 
   // The wave is nearly straight this far. Unlike the readings before a crossing, this one comes at
@@ -51,11 +51,11 @@ pub fn Caution.hear(edit self, coil_mv: Millivolts, late: Int, push: Push, noise
   @most_mv = swing * (@leverage else gentle) / 16
 }
 
-// Sizes the brake when no crossing came. If none has since the calibration, the sensor has died,
-// and the figures are all there is. Otherwise the weight may have stopped, and mustn't be
-// restarted.
-pub fn Caution.miss(edit self) {
-  @most_mv = if @beat is not none and @swing is none { 32_767 } else { 0 }
+// Sizes the brake when no crossing came. If the sensor has been silent since the calibration, the
+// figures are all there is. Otherwise the weight may be off the beat, or have stopped.
+pub fn Caution.miss(edit self, is_silent: Bool) {
+  @is_sensor_dead = @is_sensor_dead and is_silent
+  @most_mv = if @beat is not none and @is_sensor_dead { 32_767 } else { 0 }
 }
 
 // The first brake shows what it takes to stop the weight. One that fails is the last.

@@ -17,7 +17,7 @@ fn Caution.most_for(edit self, swing: Millivolts) -> Int {
 test "a spring that's far out, or hasn't been timed, is left to ring" {
   var caution = each(Caution(), timed(27 * subticks), timed(142 * subticks))
   expect caution.most_for(500) == 0
-  caution.miss()
+  caution.miss(is_silent: true)
   expect caution.most_mv == 0
 }
 
@@ -36,8 +36,16 @@ test "a brake that fails is the last" {
 
 test "with no crossing, it only brakes if the sensor has been silent all along" {
   var caution = timed(half)
-  caution.miss()
+  caution.miss(is_silent: true)
   expect caution.most_mv > 5000 and caution.most_for(500) == 500
-  caution.miss()
+  caution.miss(is_silent: true)
+  expect caution.most_mv == 0
+}
+
+test "nor does it brake blindly if a live sensor only lost the crossing" {
+  var caution = timed(half)
+  caution.miss(is_silent: false)
+  expect caution.most_mv == 0
+  caution.miss(is_silent: true)
   expect caution.most_mv == 0
 }

@@ -32,7 +32,7 @@ pub type Servo {
   is_forward: Bool = true,  // Which way the weight is moving in this half cycle.
   swing: Swing = 0,
   expected: Swing? = none,  // What the swing should be, if a crossing has been heard in this pause.
-  caution: Caution? = none,  // From an unfinished calibration until the next push.
+  caution: Caution? = none,  // From an unfinished calibration until an effect plays.
 
   // When a pulse was last due that was to move the weight, put off by any samples skipped since.
   pub readonly braking_since: Tick = 0,
@@ -167,7 +167,7 @@ pub fn Servo.sense(edit self, now: Tick, coil_mv: Millivolts) {
   @confirm_swing(coil_mv)
   edit caution = @caution else return
   if @expected is none {
-    caution.miss()
+    caution.miss(is_silent: @detector.side == 0)
   } else {
     caution.hear(coil_mv, now * subticks - @next_start, @push, @detector.noise_mv)
   }
@@ -298,8 +298,7 @@ fn Servo.follow(edit self, crossing: Crossing) {
   is_clear = @swing >= 8 * Int(noise_mv) and crossing.is_smooth(@resonance.longest, noise_mv)
   if @push < 0 or not is_clear { @resonance.lose_track() }
 
-  // An unfinished calibration leaves the estimate alone, so only its braking goes by this half
-  // cycle.
+  // An unfinished calibration leaves the estimate alone, so only its braking is timed.
   if edit @caution is some(caution) and @resonance.previous is some(mark) {
     if mark.is_rising != crossing.is_rising { caution.time(crossing.time - mark.time, @resonance) }
     @resonance.lose_track()

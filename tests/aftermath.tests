@@ -107,3 +107,23 @@ test "however a calibration of any motor ends, the braking doesn't drive it up" 
 
   expect_no_rise(edit rig, 100)
 }
+
+fn lose_samples(seed: u64) {
+  var rng = random.new(seed)
+  fresh = any_rig(edit rng)
+  var rig = calibrating(fresh, 1 + rng.below(1 << rng.between(7, 13)))
+  (share, longest) = (1.0 / F64(1 << rng.between(2, 8)), 1 << rng.below(8))
+  (at_first, until) = (rig.phone.swing_mv(), rig.now + rig.samples(100))
+  rig.skip(1)
+  while rig.now < until {
+    rig.step()
+    expect rig.phone.swing_mv() <= at_first + 20.0
+    if rng.chance(share) { rig.skip(rng.between(1, longest)) }
+  }
+}
+
+test "nor does it if the caller goes on losing samples" (seed: u64) { lose_samples(seed) }
+
+test "even if that hides a slow spring's first crossing" {
+  lose_samples(12_498_978_935_618_746_550)
+}
