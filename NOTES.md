@@ -1,11 +1,12 @@
 # Notes
 
 ## Open questions
-- What if an effect's `start_by` passes while the driver brakes for its still start? The ticket says
-  that it begins when the braking ends, but rule 5 forbids that, so it's dropped. It could instead
-  begin on a moving weight at its last chance, where it might not be felt.
-- Is it enough that old programs build effects as before? `still_start` is a field with a default,
-  but a pattern that lists every field of an `Effect`, with no `..`, has to list this one too.
+- Does rule 17 cover an effect that plays after an unfinished calibration? It's taken not to. From
+  its first pulse above 0, the effect and its own braking go by the old figures, as any effect's do,
+  and on a motor that's far from them that brake can still drive the weight up.
+- Does a caller that stalls again before each pulse "keep stepping", in rule 15? It's taken not to.
+  The driver listens afresh after each stall, so it sends nothing, but it doesn't go idle or begin
+  an effect until the stalls let up.
 
 ## Rules that must always hold
 1. The coil never gets more than its highest voltage.
@@ -84,6 +85,7 @@
   sends nothing, and the driver is idle after the next step.
 - A calibration that ends in mid-pulse drops the rest of that pulse. The driver listens for a
   crossing before it brakes or plays. If none comes, it goes by the last that the calibration heard.
+- The braking after an unfinished calibration doesn't move the estimate.
 - A calibration is limited as soon as one of its pulses would be weakened. Like an effect, it leaves
   the last quarter of the reserve for braking, so it can be limited just after a storm of clicks.
 - The measured figures are rounded to whole hertz, millivolts and milliseconds, and the estimate

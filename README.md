@@ -66,7 +66,8 @@ key = Effect { id: 2, priority: 5, start_by, envelope: [hold(60, 10)], still_sta
 
 - **Leave time for the braking in `start_by`,** since an effect that expires meanwhile is dropped,
   as is one that you cancel. On the default motor, the effect usually begins within 15 ms. With a
-  broken sensor, it can take three times `rise_ms` and five slow half cycles (80 ms by default).
+  broken sensor, it can take three times `rise_ms` and five slow half cycles (80 ms by default). Any
+  samples that you skip add to that.
 - The braking holds the motor against lower priorities, as a rest does. Nothing is braked while the
   effect waits behind a higher one.
 - If an effect of the same priority is playing or begins, it joins that one at once. Equals that all
@@ -118,6 +119,37 @@ and drives it up again to find the voltage and the rise time. It does that until
 agree, or more for a weak motor, so a full swing under about 25 × `noise_mv` runs out of time. A
 lost crossing ends it at once.
 
+After any ending but `:calibrated`, the figures may be far out, so the brake goes by what it hears.
+It keeps to the spring's own beat, and its first pulse is a gentle one that sizes the rest. That
+takes up to 19 ms on the default motor, and a still start waits for it too. **The weight is left to
+ring down** in these cases, and may still be moving when the driver goes idle or an effect begins:
+- The spring is over twice as quick as `drift_percent` allows, or under two thirds as quick as the
+  slowest that it allows. By default, that's over 425 Hz or under 85.
+- The spring hasn't been timed, because the sensor failed first or the swing is under
+  8 × `noise_mv`.
+- A brake made the swing grow. No more are sent.
+- A crossing is missed, which costs one pulse. But if the sensor has read nothing since the
+  calibration, the driver brakes on the beat that it timed, as hard as the old figures say.
+
+An effect that interrupts a calibration plays and stops by the old figures, so it's only sharp if
+they're about right.
+
+## When the sensor fails
+**No one measure of the swing is believed alone.** There are three in each half cycle: the slope of
+the crossing, the reading just before the next pulse, and what the last pulse should have done. If
+the first two are over a quarter apart, the driver takes the middle one of the three. A crossing
+that no spring could make, such as a jump across zero, counts as missing, and the driver goes by its
+estimate until the next.
+
+On the default motor, a stray reading, or a stick or dropout of up to 10 ms, leaves an effect less
+than a quarter stronger, and it's braked to about 5% if the sensor is back in time. Noise that
+`noise_mv` covers doesn't keep the braking going.
+
+**The limit is that two of the three have to be right.** A false level that looks like a crossing
+and lasts until the pulse is believed, and can still make a thump. And the estimate is only as good
+as the figures, so if heat or grip has shifted the spring, a fault can now and then leave an effect
+two thirds stronger, or the weight ringing. Nothing tells you that the sensor has failed.
+
 ## Short ticks
 A pulse comes once in a half cycle (3 ms by default), and an effect asks it for the envelope as it
 stands. But no peak is passed over. If since the pulse before, the envelope rose above where it
@@ -143,7 +175,7 @@ when an envelope has moved on to another segment or ended. `play` adds up the en
 On a shared AMD EPYC that took about 1 s, or 2.3 ns a sample. bench/odd.stet times a single tap,
 broken sensors, lost samples, 500 effects at once and a segment every millisecond.
 
-A driver takes about 810 bytes, and 120 more for each effect that it holds, besides its envelope.
+A driver takes about 870 bytes, and 120 more for each effect that it holds, besides its envelope.
 
 ## What's proved
 These hold for any motor, sensor readings and series of calls ([proved.stet](proved.stet), and the
@@ -154,7 +186,7 @@ of a cycle, which is 8 samples or more by default.
 **The proofs are about what the driver sends, and not how the weight moves.** "Push", "brake",
 "still" and a pulse's size all go by the driver's own belief about the motion. That the belief is
 right, and that a pulse has the right size, timing and edges, is only tested. With wrong figures, a
-pulse that's meant to brake can drive the weight up ([REVIEWS.md](REVIEWS.md) has a case).
+pulse that's meant to brake an effect can drive the weight up.
 
 The rules marked † are proved for an effect that doesn't share its id with another.
 
@@ -197,7 +229,7 @@ own `stet prove` checks again that nothing panics, which takes about half a minu
   calibrate, sends nothing at all.
 - Once no effect has asked for any strength or been owed a peak, and no calibration has run, for
   three times `rise_ms` and a slow half cycle, it has stopped braking too, even in a rest and
-  whatever the sensor says.
+  whatever the sensor says. Skipped samples don't count toward that time.
 
 **A still start waits until the weight counts as still, and that wait ends.**
 - The driver brakes for a still start exactly when the weight doesn't count as still, and every
@@ -205,18 +237,17 @@ own `stet prove` checks again that nothing panics, which takes about half a minu
   playing is outranked. So no effect is braked for unless it asks.
 - The weight counts as still when the driver believes that it's at about 3% of full strength or
   less, and always on a driver that was idle. It also does once three times `rise_ms` have passed
-  with no calibration and no pulse for a strength above 0. A stall counts toward that time, so after
-  a long one the effect can begin on a weight that was never braked.
+  with no calibration and no pulse for a strength above 0. Skipped samples don't count toward that
+  time.
 - Whatever the sensor says, once nothing outranks an effect, it has begun or been dropped within
   three times `rise_ms` and five slow half cycles. If you stall, it may take until five slow half
-  cycles after the stall.†
+  cycles after the stall. Both times grow by any samples that you skip meanwhile.†
 
 **A calibration ends, and changes only what it should.**
 - It's refused exactly when the driver isn't idle, and then nothing changes. While it's running, the
   driver isn't idle, and its figures and its estimate stay as they were.
 - It has ended within 2 seconds of its first step. From then on, the driver only brakes, unless an
-  effect plays. That this stops the weight isn't proved. Unless it ended as `:calibrated`, the brake
-  goes by the old figures, and a spring that's far from them can be left swinging or driven harder.
+  effect plays. That this slows the weight, and never drives it up, is only tested.
 - It ends as `:interrupted` if you stop it, give an effect, or skip a sample after its first step,
   and a step with no such gap never ends it that way.
 - No figure ever changes unless a calibration ends as `:calibrated`. Then only those three do, the
@@ -241,7 +272,13 @@ crossing leaves the estimate alone is only tested.
 ## What's only tested
 - How it feels, on the simulator: sharp clicks from -20 to 85 °C at any grip, the resonance found to
   1%, envelopes followed, and the strength of a short tick. It has never run on a real motor.
-- That the weight really is still before a still start, and how soon, on the simulator.
+- That the weight really is still before a still start, and how soon, on the simulator, even after
+  a stall or with up to 10 mV of noise.
+- That the braking after a calibration never takes the swing over 20 mV above where it was, with a
+  sound sensor: for springs from 50 to 700 Hz, on motors up to four times as strong as their figures
+  say, however it ended, and with lost samples. Also when the weight is left to ring down.
+- What the driver believes [when the sensor fails](#when-the-sensor-fails), and the harm that a
+  brief fault can do on the default motor.
 - What a calibration finds, on the simulator: springs from 100 to 300 Hz, quality factors from 10 to
   40 and 0.5 to 1.6 newtons an amp, with the resonance within 2%, the voltage within 10% and the
   rise time within 20%. Also that dropouts, spikes and a stuck sensor don't skew it, when it ends as

@@ -1,4 +1,6 @@
 # Reviews
+Bugs 1 to 4 below have since been fixed, and so have two of the gaps: the long stall that used up a
+still start's braking, and the spike that changed a tap's strength.
 
 ## 2027-01-09, at 60d4abf
 Two bugs, both seen on the simulator through a caller that isn't committed. Unless it says
