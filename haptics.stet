@@ -101,6 +101,8 @@ pub unique type Driver {
   claim if @is_calibrating() { @servo.stage is :woken and @mixer.has_ended() }
   claim @calibration_steps() < 2 * @motor.sample_rate and @calibration_steps() <= @next_tick
   claim if @calibrator is some(calibrator) { calibrator.detector.noise_mv == @motor.noise_mv }
+  // Only the braking after an unfinished calibration is ever held back.
+  claim if @servo.is_cautious() { @calibration is :interrupted | :limited | :not_found }
   claim every pub method { @has_kept_its_figures(old self) }
 
 // The driver holds up to `max_effects` at once, which bounds the work of a sample.

@@ -42,6 +42,7 @@ pub type Servo {
   claim @stage is :awaiting_crossing or @listen_until == 0
   claim @stage is :awaiting_crossing or @resonance.previous is none or @timed_side() != 0
   claim if @stage is :woken { @wait_until == 0 }
+  claim if @stage is :asleep { @caution is none }
   claim @stage is not :awaiting_crossing or @pulse.until == 0 or @pulse.until <= @wait_until
   claim if @stage is :awaiting_pulse { @wait_until == first_tick(@next_start) }
   claim @settle_samples >= 1 and @beat() <= @resonance.longest
@@ -98,7 +99,7 @@ pub data Sighting { ago: Time, is_rising: Bool, swing: Int, half_period: HalfPer
 // Takes the weight as a calibration has left it after this sample, and listens before it drives.
 // If no crossing comes, it carries on the beat from the sighting.
 pub fn Servo.take_over(edit self, last: Tick, sighting: Sighting?, is_calibrated: Bool) {
-  proved require @is_at_rest() and @has_time_to_listen()
+  proved require @is_at_rest() and (is_calibrated or @stage is :woken) and @has_time_to_listen()
   claim @is_on_course(last + 1, last + 1)
     and @stage is :awaiting_crossing
     and @wait_until > last + 1
@@ -138,6 +139,7 @@ pub fn Servo.sense(edit self, now: Tick, coil_mv: Millivolts) {
   proved require @detector.has_reached(now) and @has_time_to_listen()
   claim @has_listened(old self, now, coil_mv) and @has_noted(old self, now, coil_mv)
   claim @detector.has_reached(now + 1) and @is_at_rest() == (old self).is_at_rest()
+  claim @is_cautious() == (old self).is_cautious()
   claim if now < old @wait_until or (old self).is_at_rest() { identical(self, old self) }
   claim if old @stage is :awaiting_pulse {
     identical(self, Servo { ..old self, swing: @swing, caution: @caution })
@@ -198,6 +200,7 @@ pub fn Servo.begin_pulse(edit self, now: Tick, strength: Strength?, limiter: Lim
   proved require @has_time_to_listen() and @is_pulse_due(now) and @braking_since <= now
   claim @is_on_course(now, now + 1) and @stage is not :woken
   claim if @stage is :asleep { strength is none }
+  claim if @is_cautious() { (old self).is_cautious() and (strength else 0) == 0 }
   claim @braking_since == if (strength else 0) > 0 { now } else { old @braking_since }
   claim if (old self).is_at_rest() and strength is none { @stage is :asleep }
   claim @timed_side() == 0 or @timed_side() == (old self).timed_side()

@@ -17,6 +17,8 @@ pub spec fn Servo.wanted_push(self, strength: Strength?) -> Int {
   }
 }
 
+pub spec fn Servo.is_cautious(self) -> Bool { @caution is not none }
+
 pub spec fn Servo.has_settled(self) -> Bool { @swing <= @response.full_emf_mv / 32 }
 
 pub spec fn Servo.after_skipping(self, samples: Size) -> Servo {
