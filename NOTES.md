@@ -1,37 +1,28 @@
 # Notes
 
-## Open questions
-- Does rule 17 cover an effect that plays after an unfinished calibration? It's taken not to. From
-  its first pulse above 0, the effect and its own braking go by the old figures, as any effect's do,
-  and on a motor that's far from them that brake can still drive the weight up.
-- Does a caller that stalls again before each pulse "keep stepping", in rule 15? It's taken not to.
-  The driver listens afresh after each stall, so it sends nothing, but it doesn't go idle or begin
-  an effect until the stalls let up.
-
 ## Rules that must always hold
-1. The coil never gets more than its highest voltage.
-2. The coil never gets more heat than its budget, over any stretch of time.
-3. A missing zero crossing leaves the frequency estimate unchanged.
-4. Every effect is reported exactly once, as played, cut short or dropped.
-5. An expired click is never played late.
-6. An effect is never felt over one of higher priority.
-7. A click stops sharply, however warm the phone is and however it is held.
-8. No valid series of calls panics.
-9. If an effect is reported as played, then for each peak of its envelope a pulse was sized for at
-   least that strength, before the coil's limits.
-10. Making up a peak never begins an expired effect, and never plays an effect over one of higher
-    priority.
-11. Only a calibration that ends as calibrated changes any figure, and it changes only the
-    resonance, the coil's own voltage at full strength and the rise time.
-12. The voltage and heat limits hold over effects and calibrations together, however many there
-    are. Calibrating never makes a hot coil count as cool.
-13. Whatever the sensor says, a calibration ends within 2 seconds of its first step, and begins no
-    push after it has ended.
-14. No effect is braked for unless it asks.
-15. Whatever the sensor says, braking ends if the caller keeps stepping.
-16. With a sound sensor, guarding against a faulty one costs no strength, sharpness or speed.
-17. With a sound sensor, the braking after a calibration never drives the weight up, however the
-    calibration ended. That includes the braking for a still start that interrupted it.
+1. The coil never gets more than its highest voltage, or more heat than its budget over any stretch
+   of time. That covers effects and calibrations together, however many there are, and calibrating
+   never makes a hot coil count as cool.
+2. A missing zero crossing leaves the frequency estimate unchanged.
+3. Every effect is reported exactly once, as played, cut short or dropped. If it's reported as
+   played, then for each peak of its envelope a pulse was sized for at least that strength, before
+   the coil's limits.
+4. An expired effect is never begun, and no effect is felt over one of higher priority, even to make
+   up a peak.
+5. A click stops sharply, however warm the phone is and however it is held. README.md gives the
+   limits for a sensor that has failed.
+6. No valid series of calls panics.
+7. Only a calibration that ends as calibrated changes any figure, and it changes only the
+   resonance, the coil's own voltage at full strength and the rise time.
+8. Whatever the sensor says, a calibration ends within 2 seconds of its first step, and begins no
+   push after it has ended.
+9. No effect is braked for unless it asks for a still start.
+10. Whatever the sensor says, braking ends if the caller keeps stepping. A caller that stalls before
+    every pulse doesn't count as one that keeps stepping.
+11. With a sound sensor, the braking after a calibration never drives the weight up, however the
+    calibration ended. That includes the braking for a still start that interrupted it, but not an
+    effect's own brake, which goes by the old figures from the effect's first pulse above 0.
 
 ## Other rules
 - Effects begin, change strength, give way and end only at the start of a pulse, so their times are
