@@ -3,7 +3,7 @@
 import haptics { Effect, Motor, hold }
 import random { Rng }
 import ../simulator { Grip, Phone, Physics }
-import ./rig as rigs { Rig, rate }
+import ./rig as rigs { Rig, rate, strong_motor }
 
 // Calibrates for some samples, or until the calibration ends.
 fn calibrating(take rig: Rig, samples: Int) -> Rig {
@@ -16,11 +16,8 @@ fn spring(resonance_hz: F64) -> Rig { Rig(Phone(rate, Physics { resonance_hz }))
 
 // The current that's left in the coil can add a few millivolts.
 fn expect_no_rise(edit rig: Rig, ms: Int) {
-  at_first = rig.phone.swing_mv()
-  for _ in 0..rig.samples(ms) {
-    rig.step()
-    expect rig.phone.swing_mv() <= at_first + 20.0
-  }
+  most = rig.percent(rig.phone.swing_mv() + 20.0)
+  expect rig.watch(ms).highest <= most
 }
 
 test "a 300 Hz spring only dies down, at whichever millisecond its calibration is stopped" {
@@ -48,8 +45,7 @@ test "springs that are nearer the figure are braked" {
 }
 
 test "so is a motor that's four times as strong as its figures say" {
-  physics = Physics { newtons_per_amp: 1.6, quality_factor: 40.0 }
-  var rig = calibrating(Rig(Phone(rate, physics)), 1 + 97 * each(0..60))
+  var rig = calibrating(Rig(Phone(rate, strong_motor)), 1 + 97 * each(0..60))
   rig.driver.stop_calibrating()
   expect_no_rise(edit rig, 30)
   expect rig.driver.is_idle() and rig.vibration() < 5.0

@@ -41,21 +41,15 @@ const cases: List<Case> = [
 
 fn Case.rig(self, motor: Motor = Motor {}) -> Rig {
   var rig = Rig(Phone(rate, @physics), motor)
-  rig.phone.grip = @grip
+  (rig.phone.grip, rig.full_mv) = (@grip, @truth.mv)
   rig
 }
 
 fn Case.expect_a_sharp_tap(self, edit rig: Rig) {
-  var peak = 0.0
   rig.buzz(1)
-  for sample in 1..=rig.samples(100) {
-    rig.step()
-    vibration = 100.0 * rig.phone.swing_mv() / @truth.mv
-    peak = max(peak, vibration)
-    expect sample < rig.samples(@stop_ms) or vibration < 5.0
-  }
-
-  expect 85.0 <= peak <= 115.0 and rig.reports == [(1, :played)]
+  expect 85.0 <= rig.watch(@stop_ms).highest <= 115.0
+  expect rig.vibration() < 5.0 and rig.watch(100 - @stop_ms).highest < 5.0
+  expect rig.reports == [(1, :played)]
 }
 
 test "a calibration finds the figures that make a tap sharp, for this driver and a later one" {
@@ -65,7 +59,7 @@ test "a calibration finds the figures that make a tap sharp, for this driver and
   rig.calibrate()
   expect rig.driver.calibration == :calibrated and is_right(rig.driver.motor, case.truth)
   expect rig.frequency_error() < 0.02
-  expect rig.phone.swing_mv() < 0.05 * case.truth.mv and rig.reports.is_empty()
+  expect rig.vibration() < 5.0 and rig.reports.is_empty()
   case.expect_a_sharp_tap(edit rig)
 
   var later = case.rig(rig.driver.motor)
@@ -162,7 +156,8 @@ fn expect_success(physics: Physics, motor: Motor = Motor {}, first_ms: Int = 0) 
   rig.calibrate()
   truth = truth_of(physics, rig.phone, motor.full_drive_mv)
   expect rig.driver.calibration == :calibrated and is_right(rig.driver.motor, truth)
-  expect rig.phone.swing_mv() < 0.05 * truth.mv
+  rig.full_mv = truth.mv
+  expect rig.vibration() < 5.0
 }
 
 test "it succeeds at each corner of the promised range, from rest or not" {

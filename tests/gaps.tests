@@ -1,17 +1,16 @@
 // Callers that sleep, stall or lose samples.
 
-import haptics { Effect, Motor, hold }
+import haptics { Effect, hold }
 import random
 import sim
 import tasks
-import ../simulator { Phone, Physics }
-import ./rig as rigs { Rig, rate }
+import ./rig as rigs { Rig }
 
 test "an idle driver needs no steps, and starts at once however long it has slept" {
   var rig = Rig()
   expect rig.driver.is_idle()
   rig.buzz(1)
-  while not rig.driver.is_idle() { rig.step() }
+  rig.run_until_idle()
   expect rig.now < rig.samples(22) and rig.vibration() < 5.0
 
   rig.now = each(100_000, (1 << 52) - 1000)
@@ -63,13 +62,10 @@ test "a click survives the loss of one sample in ten" {
 
 type Ending = buzz | rest | still_start | calibration
 
-// Left alone, this motor rings for far longer than its braking time of 27 ms.
 test "wherever stalls fall in any braking, the weight is stopped after them" (seed: u64) {
   set_time_limit(120s)
 
-  physics = Physics { newtons_per_amp: 1.6, quality_factor: 40.0 }
-  var rig = Rig(Phone(rate, physics), Motor { full_emf_mv: 1390, rise_ms: 9 })
-  var rng = random.new(seed)
+  var rig = Rig.strong(), rng = random.new(seed)
   ending = each(Ending.all)
   if ending is :calibration { rig.driver.calibrate() } else { rig.buzz(1, ms: 1000) }
   rig.run(rng.between(20, 40))
@@ -82,17 +78,14 @@ test "wherever stalls fall in any braking, the weight is stopped after them" (se
     :calibration => rig.driver.stop_calibrating()
   }
 
-  var lowest = 100.0
-  for stalls_left in reverse 0..rng.between(2, 4) {
-    for _ in 0..if stalls_left == 0 { rig.samples(25) } else { rng.below(100) } {
-      rig.step()
-      lowest = min(lowest, rig.vibration())
-    }
-
-    rig.skip(if stalls_left == 0 { 0 } else { rng.between(8, rig.samples(60)) })
+  var lows = List<F64>()
+  for _ in 0..rng.between(1, 3) {
+    lows.push(rig.watch_to(rig.now + rng.below(100)).lowest)
+    rig.skip(rng.between(8, rig.samples(60)))
   }
 
-  expect lowest < 5.0
+  lows.push(rig.watch(25).lowest)
+  expect lows.any(lowest => lowest < 5.0)
 }
 
 // Nonsense never lets the weight count as still, so only the braking time can end this.

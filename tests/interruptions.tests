@@ -26,11 +26,7 @@ test "a tap, a stop or a skipped sample interrupts a calibration, and the weight
   rig.run(30)
   interrupt(edit rig, how)
   rig.run(49)
-  for _ in 0..rig.samples(100) {
-    expect rig.vibration() < 5.0
-    rig.step()
-  }
-
+  expect rig.vibration() < 5.0 and rig.watch(100).highest < 5.0
   expect rig.driver.calibration == :interrupted and rig.driver.motor == Motor {}
   expect rig.driver.is_idle() and rig.reports == if how is :tap { [(1, :played)] } else { [] }
 }
@@ -48,14 +44,8 @@ test "at any moment, a tap begins within a cycle and stops sharply" {
   calibrate_partway(edit rig)
   rig.play(Effect { id: 1, start_by: rig.now + rig.samples(6), envelope: [hold(100, 10)] })
   expect rig.driver.calibration == :interrupted
-
-  var peak = 0.0
-  for _ in 0..28 {
-    rig.run(1)
-    peak = max(peak, rig.vibration())
-  }
-
-  expect 85.0 < peak < 115.0 and rig.vibration() < 5.0 and rig.reports == [(1, :played)]
+  expect 90.0 < rig.watch(28).highest < 115.0
+  expect rig.vibration() < 5.0 and rig.reports == [(1, :played)]
 }
 
 test "so it does in a hot or a cold phone, however it's held" {
@@ -76,11 +66,7 @@ test "at any moment, a stop leaves only braking" {
   calibrate_partway(edit rig)
   interrupt(edit rig, :stop)
   at_the_stop = rig.vibration()
-  for _ in 0..rig.samples(20) {
-    rig.step()
-    expect rig.vibration() < at_the_stop + 3.0
-  }
-
+  expect rig.watch(20).highest < at_the_stop + 3.0
   expect rig.vibration() < 5.0 and rig.driver.is_idle()
 }
 

@@ -12,17 +12,12 @@ fn noisy(noise_mv: u16) -> Rig {
 test "a key over a buzz is played within 30 ms, from a still weight" {
   set_time_limit(120s)
 
-  var rig = noisy(each(4, 5, 6, 10)), lowest = 100.0
+  var rig = noisy(each(4, 5, 6, 10))
   rig.buzz(1, ms: 500, strength: 60, priority: 1)
   rig.run(each(100..400))
   start_by = rig.now + rig.samples(30)
   rig.play(Effect { id: 2, priority: 5, start_by, envelope: [hold(60, 10)], still_start: true })
-  while rig.reports.is_empty() {
-    rig.step()
-    lowest = min(lowest, rig.vibration())
-  }
-
-  expect lowest < 5.0 and rig.reports == [(2, :played)]
+  expect rig.watch_until_reported(2).lowest < 5.0 and rig.reports == [(2, :played)]
 }
 
 test "whatever was played, the braking ends soon after the weight is still" (seed: u64) {

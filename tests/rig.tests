@@ -1,13 +1,15 @@
 // A driver that's wired to a simulated phone, and a record of what it did.
 
 import haptics { Driver, Effect, Millivolts, Motor, Outcome, Strength, Tick, hold }
-import ../simulator { Phone }
+import ../simulator { Phone, Physics }
 
 pub const rate = 24_000
 
 pub data Rig {
   driver: Driver,
   phone: Phone,
+  // The swing that counts as 100%. This is the default phone's full strength.
+  full_mv: F64 = 753.0,
   now: Tick = 0,
   coil_mv: Millivolts = 0,
   sent: List<Millivolts> = [],
@@ -16,6 +18,17 @@ pub data Rig {
 
 pub fn Rig.new(take phone: Phone = Phone(rate), motor: Motor = Motor {}) -> Rig {
   Rig { driver: Driver(motor), phone }
+}
+
+// This answers a pulse four times as much as the default figures say.
+pub const strong_motor = Physics { newtons_per_amp: 1.6, quality_factor: 40.0 }
+
+// The strong motor with its own figures. Left alone, it rings for far longer than its braking time
+// of 27 ms.
+pub fn Rig.strong() -> Rig {
+  var rig = Rig(Phone(rate, strong_motor), Motor { full_emf_mv: 1390, rise_ms: 9 })
+  rig.full_mv = 1390.0
+  rig
 }
 
 pub fn Rig.samples(self, ms: Int) -> Int { ms * @driver.motor.sample_rate / 1000 }
@@ -47,6 +60,10 @@ pub fn Rig.run_with_sensor(edit self, ms: Int, sensor: fn(Millivolts) -> Millivo
   }
 }
 
+pub fn Rig.run_to(edit self, tick: Int) {
+  while @now < tick { @step() }
+}
+
 pub fn Rig.run_until_idle(edit self) {
   while not @driver.is_idle() { @step() }
 }
@@ -66,8 +83,38 @@ pub fn Rig.skip(edit self, samples: Int) {
   }
 }
 
-// As a percentage of full strength.
-pub fn Rig.vibration(self) -> F64 { 100.0 * @phone.swing_mv() / F64(@driver.motor.full_emf_mv) }
+pub fn Rig.percent(self, mv: F64) -> F64 { 100.0 * mv / @full_mv }
+
+pub fn Rig.vibration(self) -> F64 { @percent(@phone.swing_mv()) }
+
+// The vibration over some steps. `rise` is the most that it climbed above an earlier low.
+pub data Extremes { lowest: F64, highest: F64, rise: F64 }
+
+// Runs, and notes the vibration after each step.
+pub fn Rig.watch_until(edit self, is_done: fn(Rig) -> Bool) -> Extremes {
+  var lowest = F64.infinity(), highest = 0.0, rise = 0.0
+  at_first = @vibration()
+  while not is_done(self) {
+    @step()
+    vibration = @vibration()
+    (lowest, highest) = (min(lowest, vibration), max(highest, vibration))
+    rise = max(rise, vibration - min(lowest, at_first))
+  }
+
+  Extremes { lowest, highest, rise }
+}
+
+pub fn Rig.watch_to(edit self, tick: Int) -> Extremes { @watch_until(rig => rig.now >= tick) }
+
+pub fn Rig.watch(edit self, ms: Int) -> Extremes { @watch_to(@now + @samples(ms)) }
+
+pub fn Rig.watch_until_idle(edit self) -> Extremes { @watch_until(rig => rig.driver.is_idle()) }
+
+pub fn Rig.watch_until_reported(edit self, id: Int) -> Extremes {
+  @watch_until(rig => rig.has_report(id))
+}
+
+pub fn Rig.has_report(self, id: Int) -> Bool { @reports.any(((other, _)) => other == id) }
 
 pub fn Rig.frequency_error(self) -> F64 {
   (F64(@driver.resonance_millihertz()) / 1000.0 / @phone.resonance_hz() - 1.0).abs()

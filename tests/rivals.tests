@@ -10,7 +10,7 @@ fn sent_with(rivals: [Effect], samples: Int) -> List<Millivolts> {
   rig.play(Effect { id: 1, priority: 5, start_by: 0, envelope: [ramp(30, 60, 40)] })
   for _ in 0..samples { rig.step() }
   for rival in rivals { rig.play(rival) }
-  while rig.now < rig.samples(70) { rig.step() }
+  rig.run_to(rig.samples(70))
   rig.sent
 }
 

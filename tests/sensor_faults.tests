@@ -7,7 +7,6 @@ import ./rig as rigs { Rig }
 // From one sample to another, both included, the sensor reads `mv`, or else sticks.
 data Fault { from: Int, to: Int, mv: Millivolts? = none }
 
-// Percentages of 753 mV, which is the simulated motor's full strength.
 data Felt { peak: F64, when_idle: F64, idle_at: Int }
 
 fn feel(strength: Strength, fault: Fault, ms: u32 = 10) -> Felt {
@@ -17,11 +16,11 @@ fn feel(strength: Strength, fault: Fault, ms: u32 = 10) -> Felt {
     if rig.now == fault.from { faulty_mv = fault.mv else rig.coil_mv }
     if fault.from <= rig.now <= fault.to { rig.coil_mv = faulty_mv }
     rig.step()
-    peak = max(peak, rig.phone.swing_mv())
+    peak = max(peak, rig.vibration())
   }
 
   expect rig.reports == [(1, :played)]
-  Felt { peak: peak / 7.53, when_idle: rig.phone.swing_mv() / 7.53, idle_at: rig.now }
+  Felt { peak, when_idle: rig.vibration(), idle_at: rig.now }
 }
 
 test "a sensor that sticks doesn't turn a gentle tap into a thump" {

@@ -1,8 +1,8 @@
 // Taps that ask for the weight to be braked before they begin.
 
-import haptics { Effect, Motor, Strength, hold }
+import haptics { Effect, Strength, hold }
 import random
-import ../simulator { Phone, Physics }
+import ../simulator { Phone }
 import ./rig as rigs { Rig, rate }
 
 const buzz_id = 1
@@ -21,34 +21,18 @@ fn buzzing(strength: Strength, priority: u8 = 1) -> Rig {
   rig
 }
 
-// The vibration is a percentage of 753 mV, which is the simulated motor's full strength.
-fn vibration(rig: Rig) -> F64 { 100.0 * rig.phone.swing_mv() / 753.0 }
-
-fn has_report(rig: Rig, id: Int) -> Bool { rig.reports.any(((other, _)) => other == id) }
-
 fn run_until_still(edit rig: Rig, within_ms: Int) {
   deadline = rig.now + rig.samples(within_ms)
-  while vibration(rig) >= 5.0 {
+  while rig.vibration() >= 5.0 {
     expect rig.now < deadline
     rig.step()
   }
 }
 
-// Returns the highest vibration on the way.
-fn run_until_reported(edit rig: Rig, id: Int) -> F64 {
-  var highest = 0.0
-  while not has_report(rig, id) {
-    rig.step()
-    highest = max(highest, vibration(rig))
-  }
-
-  highest
-}
-
 // The weight is stopped, and then the tap is felt at its own strength.
 fn expect_a_clear_tap(edit rig: Rig, still_within_ms: Int) {
   run_until_still(edit rig, still_within_ms)
-  expect 55.0 <= run_until_reported(edit rig, tap_id) <= 65.0
+  expect 55.0 <= rig.watch_until_reported(tap_id).highest <= 65.0
   expect rig.reports.has((tap_id, :played))
 }
 
@@ -69,7 +53,7 @@ test "a tap is felt over a buzz that's as strong" {
   expect_a_clear_tap(edit rig, still_within_ms: 10)
   expect rig.samples(15) <= rig.now - given <= rig.samples(27)
 
-  _ = run_until_reported(edit rig, buzz_id)
+  _ = rig.watch_until_reported(buzz_id)
   expect rig.samples(300) <= rig.now - given <= rig.samples(305)
   expect rig.reports == [(tap_id, :played), (buzz_id, :cut_short)]
 }
@@ -77,10 +61,8 @@ test "a tap is felt over a buzz that's as strong" {
 test "without a still start, it's lost in the buzz" {
   var rig = buzzing(60)
   rig.play(tap(rig, still_start: false))
-  for _ in 0..rig.samples(295) {
-    rig.step()
-    expect 55.0 <= vibration(rig) <= 65.0
-  }
+  felt = rig.watch(295)
+  expect 55.0 <= felt.lowest <= felt.highest <= 65.0
 }
 
 test "a tap is felt over a stronger buzz, which comes back" {
@@ -88,8 +70,8 @@ test "a tap is felt over a stronger buzz, which comes back" {
   given = rig.now
   rig.play(tap(rig))
   expect_a_clear_tap(edit rig, still_within_ms: 10)
-  while rig.now < given + rig.samples(60) { rig.step() }
-  expect vibration(rig) > 90.0
+  rig.run_to(given + rig.samples(60))
+  expect rig.vibration() > 90.0
 }
 
 test "on a quiet phone, it isn't delayed" {
@@ -103,7 +85,7 @@ test "a tap that's canceled during the braking is dropped" {
   rig.run(5)
   rig.driver.cancel(tap_id)
   rig.run(55)
-  expect vibration(rig) > 90.0
+  expect rig.vibration() > 90.0
   rig.run_until_idle()
   expect rig.reports == [(tap_id, :dropped), (buzz_id, :cut_short)]
 }
@@ -119,10 +101,10 @@ test "nothing is braked for it while it waits behind a higher priority" {
   rig.buzz(buzz_id, ms: 50, priority: 9)
   rig.run(20)
   rig.play(tap(rig))
-  _ = run_until_reported(edit rig, buzz_id)
+  _ = rig.watch_until_reported(buzz_id)
 
   alone.buzz(buzz_id, ms: 50, priority: 9)
-  _ = run_until_reported(edit alone, buzz_id)
+  _ = alone.watch_until_reported(buzz_id)
   expect rig.sent == alone.sent
 
   expect_a_clear_tap(edit rig, still_within_ms: 10)
@@ -141,7 +123,7 @@ test "it stops the swing of a calibration that it interrupts" {
   rig.driver.calibrate()
   rig.run(200)
   rig.play(tap(rig))
-  expect rig.driver.calibration == :interrupted and vibration(rig) > 5.0
+  expect rig.driver.calibration == :interrupted and rig.vibration() > 5.0
   expect_a_clear_tap(edit rig, still_within_ms: 15)
 }
 
@@ -160,7 +142,7 @@ test "wherever it falls in a cycle, and however warm or held the phone is, it st
   for _ in 0..rig.samples(60) + 7 * each(0..21) { rig.step() }
   rig.play(tap(rig))
   run_until_still(edit rig, within_ms: 15)
-  expect 50.0 < run_until_reported(edit rig, tap_id) < 70.0
+  expect 50.0 < rig.watch_until_reported(tap_id).highest < 70.0
 }
 
 test "it does at any moment of a calibration too" {
@@ -189,29 +171,22 @@ test "nor does one that's longer than the braking time" {
 }
 
 test "even on a strong motor, whose braking time is short" {
-  physics = Physics { newtons_per_amp: 1.6, quality_factor: 40.0 }
-  var rig = Rig(Phone(rate, physics), Motor { full_emf_mv: 1390, rise_ms: 9 })
+  var rig = Rig.strong()
   rig.buzz(buzz_id, ms: 500, priority: 1)
   rig.run(200)
   rig.play(tap(rig))
   rig.skip(rig.samples(28))
-  while rig.vibration() >= 5.0 and not has_report(rig, tap_id) { rig.step() }
+  while rig.vibration() >= 5.0 and not rig.has_report(tap_id) { rig.step() }
   expect rig.vibration() < 5.0
 
-  highest_mv = 7.53 * run_until_reported(edit rig, tap_id)
-  expect 0.55 <= highest_mv / 1390.0 <= 0.65 and rig.reports == [(tap_id, :played)]
+  expect 55.0 <= rig.watch_until_reported(tap_id).highest <= 65.0
+  expect rig.reports == [(tap_id, :played)]
 }
 
 test "a tap that expires during the braking is never played" {
   var rig = buzzing(100)
   rig.play(Effect { ..tap(rig), start_by: rig.now + rig.samples(4) })
   rig.driver.cancel(buzz_id)
-  var lowest = vibration(rig)
-  while not rig.driver.is_idle() {
-    rig.step()
-    lowest = min(lowest, vibration(rig))
-    expect vibration(rig) < lowest + 5.0
-  }
-
+  expect rig.watch_until_idle().rise < 5.0
   expect rig.reports == [(buzz_id, :cut_short), (tap_id, :dropped)]
 }

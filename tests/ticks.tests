@@ -12,21 +12,6 @@ fn rig_playing(envelope: [Segment], priority: u8 = 0) -> Rig {
   rig
 }
 
-fn run_to(edit rig: Rig, tick: Int) {
-  while rig.now < tick { rig.step() }
-}
-
-// Runs for some time, and returns the strongest vibration in it.
-fn peak_in(edit rig: Rig, ms: Int) -> F64 {
-  var peak = 0.0
-  for _ in 0..rig.samples(ms) {
-    rig.step()
-    peak = max(peak, rig.vibration())
-  }
-
-  peak
-}
-
 fn is_silent(rig: Rig) -> Bool { rig.sent.all(mv => mv == 0) }
 
 test "each tick of a scroll wheel is felt, wherever the pulses fall" {
@@ -37,27 +22,27 @@ test "each tick of a scroll wheel is felt, wherever the pulses fall" {
   }
 
   var rig = rig_playing(envelope)
-  for _ in 0..10 { expect 35.0 < peak_in(edit rig, spacing_ms) < 50.0 }
+  for _ in 0..10 { expect 35.0 < rig.watch(spacing_ms).highest < 50.0 }
   rig.run(20)
   expect rig.reports == [(1, :played)]
 }
 
 test "a click that's over before the second pulse is felt, and stops sharply" {
   var rig = rig_playing([ramp(0, 100, 1), hold(100, 1)])
-  expect 35.0 < peak_in(edit rig, 12) < 50.0
-  expect rig.vibration() < 5.0 and peak_in(edit rig, 50) < 5.0
+  expect 35.0 < rig.watch(12).highest < 50.0
+  expect rig.vibration() < 5.0 and rig.watch(50).highest < 5.0
   expect rig.reports == [(1, :played)]
 }
 
 test "a tick at an effect's end gets the pulse after it" {
   var rig = rig_playing(late_tick)
-  expect 35.0 < peak_in(edit rig, 50) < 50.0
+  expect 35.0 < rig.watch(50).highest < 50.0
   expect rig.reports == [(1, :played)]
 }
 
 test "an effect that's canceled before its last tick is made up is cut short" {
   var rig = rig_playing(late_tick)
-  run_to(edit rig, 270)
+  rig.run_to(270)
   rig.driver.cancel(1)
   rig.run(50)
   expect is_silent(rig) and rig.reports == [(1, :cut_short)]
@@ -65,13 +50,13 @@ test "an effect that's canceled before its last tick is made up is cut short" {
 
 test "a tick stands out from a buzz" {
   var rig = rig_playing([hold(30, 103), hold(100, 2), hold(30, 100)])
-  expect peak_in(edit rig, 250) > 60.0
+  expect rig.watch(250).highest > 60.0
   expect rig.reports == [(1, :played)]
 }
 
 test "a tick that's lost to a higher priority isn't made up" {
   var rig = rig_playing([hold(0, 51), hold(100, 2), hold(0, 100)], priority: 1)
-  run_to(edit rig, 960)
+  rig.run_to(960)
   rig.play(Effect { id: 2, priority: 5, start_by: 2000, envelope: [hold(0, 20)] })
   rig.run(150)
   expect is_silent(rig) and rig.reports == [(2, :played), (1, :cut_short)]
@@ -79,7 +64,7 @@ test "a tick that's lost to a higher priority isn't made up" {
 
 test "nor is one that's lost in a stall" {
   var rig = rig_playing(late_tick + [hold(0, 100)])
-  run_to(edit rig, 120)
+  rig.run_to(120)
   rig.skip(240)
   rig.run(150)
   expect is_silent(rig) and rig.reports == [(1, :cut_short)]
@@ -94,11 +79,11 @@ fn checksum(sent: [Millivolts]) -> Int {
 // The checksums came from a driver that only read an envelope at its pulses.
 test "a tap has no peak to make up" {
   var rig = rig_playing([hold(100, 10)])
-  run_to(edit rig, 282)
+  rig.run_to(282)
   expect rig.reports.is_empty()
   rig.step()
   expect rig.reports == [(1, :played)]
-  run_to(edit rig, 2400)
+  rig.run_to(2400)
   expect checksum(rig.sent) == -9044413480567938425
 }
 
