@@ -53,10 +53,9 @@ test "a sensor that dies or sticks, at any time and for any time, keeps the esti
   rig.buzz(1, ms: 100, strength: each(20, 100))
   for _ in 0..each(360..431) { rig.step() }
 
-  stuck_mv = each(0, rig.coil_mv)
   samples = each(1, 2, 3, 4, 6, 10, 15, 25, 40, 55, 68, 69, 70, 71, 72, 90, 141)
-  for at in 0..samples + 150 {
-    if at < samples { rig.coil_mv = stuck_mv }
+  rig.fail_sensor(samples, each(some(0), none))
+  for _ in 0..samples + 150 {
     rig.step()
     expect rig.frequency_error() < 0.02
   }

@@ -4,7 +4,7 @@ import haptics { Millivolts, Motor, NotIdle }
 import math { tau }
 import random
 import ../simulator { Grip, Phone, Physics }
-import ./rig as rigs { Rig, rate }
+import ./rig as rigs { Fault, Rig, rate }
 
 // A motor's true figures.
 data Truth { hz: F64, mv: F64, rise_ms: F64 }
@@ -252,21 +252,16 @@ const at_235_hz = Case {
   truth: Truth { hz: 235.0, mv: 627.0, rise_ms: 16.4 },
 }
 
-// Calibrates with a sensor that reads `faulty_mv`, or else sticks, for some samples.
-fn Case.expect_no_skew(self, from: Int, samples: Int, faulty_mv: Millivolts?) {
-  var rig = @rig(), stuck_mv: Millivolts = 0
+fn Case.expect_no_skew(self, fault: Fault) {
+  var rig = @rig()
+  rig.fault = fault
   rig.driver.calibrate()
-  while rig.driver.calibration is :running {
-    if rig.now == from { stuck_mv = faulty_mv else rig.coil_mv }
-    if from <= rig.now < from + samples { rig.coil_mv = stuck_mv }
-    rig.step()
-  }
-
+  rig.run_while_calibrating()
   if rig.driver.calibration is :calibrated {
     expect is_right(rig.driver.motor, @truth)
   } else {
     expect rig.driver.calibration == :not_found and rig.driver.motor == Motor {}
-    expect from < rig.now
+    expect fault.from < rig.now
   }
 }
 
@@ -275,20 +270,23 @@ test "a dropout at any millisecond may fail a calibration, but doesn't skew it" 
 
   var sound = at_235_hz.rig()
   sound.calibrate()
-  for ms in 0..=sound.now / 24 { at_235_hz.expect_no_skew(24 * ms, 24 * 20, 0) }
+  for ms in 0..=sound.now / 24 {
+    at_235_hz.expect_no_skew(Fault { from: 24 * ms, to: 24 * (ms + 20) - 1, mv: 0 })
+  }
 }
 
 test "nor does a shorter dropout, a stuck sensor or a spike" (seed: u64) {
   set_time_limit(120s)
 
   var rng = random.new(seed)
-  faulty_mv: Millivolts? = match rng.below(3) {
+  mv: Millivolts? = match rng.below(3) {
     0 => 0
     1 => none
     else => rng.between(-3000, 3000)
   }
 
-  at_235_hz.expect_no_skew(rng.below(11_000), 1 + rng.below(1 << rng.below(9)), faulty_mv)
+  from = rng.below(11_000)
+  at_235_hz.expect_no_skew(Fault { from, to: from + rng.below(1 << rng.below(9)), mv })
 }
 
 // After an effect, too, a dead sensor leaves the driver to brake by its estimate.
@@ -306,18 +304,16 @@ test "a calibration whose sensor dies is still braked" {
 test "nor do faults that keep coming" (seed: u64) {
   set_time_limit(120s)
 
-  var rng = random.new(seed), left = 0, faulty_mv: Millivolts = 0
+  var rng = random.new(seed)
   physics = Physics { resonance_hz: 300.0, quality_factor: 10.0, newtons_per_amp: 0.5 }
   var rig = Rig(Phone(rate, physics))
   (is_stuck, share) = (rng.chance(0.5), 1.0 / F64(1 << rng.between(6, 12)))
   rig.driver.calibrate()
   while rig.driver.calibration is :running {
-    if left == 0 and rng.chance(share) {
-      left = rng.between(1, 4)
-      faulty_mv = if is_stuck { rig.coil_mv } else { rng.between(-300, 300) }
+    if not rig.is_sensor_failing() and rng.chance(share) {
+      rig.fail_sensor(rng.between(1, 4), if is_stuck { none } else { rng.between(-300, 300) })
     }
 
-    if left > 0 { (rig.coil_mv, left) = (faulty_mv, left - 1) }
     rig.step()
   }
 

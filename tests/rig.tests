@@ -5,11 +5,17 @@ import ../simulator { Phone, Physics }
 
 pub const rate = 24_000
 
+// From one sample to another, both included, the sensor reads `mv`, or else sticks.
+pub data Fault { from: Int, to: Int, mv: Millivolts? = none }
+
+pub const no_fault = Fault { from: -1, to: -1 }
+
 pub data Rig {
   driver: Driver,
   phone: Phone,
   // The swing that counts as 100%. This is the default phone's full strength.
   full_mv: F64 = 753.0,
+  fault: Fault = no_fault,
   now: Tick = 0,
   coil_mv: Millivolts = 0,
   sent: List<Millivolts> = [],
@@ -42,7 +48,20 @@ pub fn Rig.buzz(edit self, id: Int, ms: u32 = 10, strength: Strength = 100, prio
   @play(Effect { id, priority, start_by: @now + @samples(20), envelope: [hold(strength, ms)] })
 }
 
+// Begins a fault at the next sample.
+pub fn Rig.fail_sensor(edit self, samples: Int, mv: Millivolts?) {
+  @fault = Fault { from: @now, to: @now + samples - 1, mv }
+}
+
+pub fn Rig.is_sensor_failing(self) -> Bool { @fault.from <= @now <= @fault.to }
+
 pub fn Rig.step(edit self) {
+  if @is_sensor_failing() {
+    // A sensor that sticks keeps the first reading of its fault.
+    @coil_mv = @fault.mv else @coil_mv
+    @fault.mv = @coil_mv
+  }
+
   drive = @driver.step(@now, @coil_mv)
   @coil_mv = @phone.step(drive)
   @sent.push(drive.millivolts())
@@ -66,6 +85,10 @@ pub fn Rig.run_to(edit self, tick: Int) {
 
 pub fn Rig.run_until_idle(edit self) {
   while not @driver.is_idle() { @step() }
+}
+
+pub fn Rig.run_while_calibrating(edit self) {
+  while @driver.calibration is :running { @step() }
 }
 
 // Calibrates, and brakes after it.

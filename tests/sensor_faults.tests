@@ -1,24 +1,16 @@
 // A sensor that fails for a few milliseconds of an effect, and then comes back.
 
-import haptics { Millivolts, Strength }
+import haptics { Strength }
 import random { Rng }
-import ./rig as rigs { Rig }
-
-// From one sample to another, both included, the sensor reads `mv`, or else sticks.
-data Fault { from: Int, to: Int, mv: Millivolts? = none }
+import ./rig as rigs { Fault, Rig, no_fault }
 
 data Felt { peak: F64, when_idle: F64, idle_at: Int }
 
 fn feel(strength: Strength, fault: Fault, ms: u32 = 10) -> Felt {
-  var rig = Rig(), peak = 0.0, faulty_mv: Millivolts = 0
+  var rig = Rig()
+  rig.fault = fault
   rig.buzz(1, ms, strength)
-  while not rig.driver.is_idle() {
-    if rig.now == fault.from { faulty_mv = fault.mv else rig.coil_mv }
-    if fault.from <= rig.now <= fault.to { rig.coil_mv = faulty_mv }
-    rig.step()
-    peak = max(peak, rig.vibration())
-  }
-
+  peak = rig.watch_until_idle().highest
   expect rig.reports == [(1, :played)]
   Felt { peak, when_idle: rig.vibration(), idle_at: rig.now }
 }
@@ -45,8 +37,6 @@ test "fewer than 2 sticks in 100 double a gentle tap" {
 
   expect doubled < 40
 }
-
-const no_fault = Fault { from: -1, to: -1 }
 
 // A stick or a dropout of up to 10 ms, or one stray reading, in an effect or in its braking.
 fn any_fault(edit rng: Rng, effect_ms: Int) -> Fault {
