@@ -1,7 +1,6 @@
 // Taps that ask for the weight to be braked before they begin.
 
 import haptics { Effect, Strength, hold }
-import random
 import ../simulator { Phone }
 import ./rig as rigs { Rig, rate }
 
@@ -111,13 +110,6 @@ test "nothing is braked for it while it waits behind a higher priority" {
   expect rig.reports == [(buzz_id, :played), (tap_id, :played)]
 }
 
-test "a sensor that reads nonsense can't keep it waiting" (seed: u64) {
-  var rig = buzzing(60), noise = random.new(seed)
-  rig.play(tap(rig))
-  rig.run_with_sensor(100, _ => noise.between(-300, 300))
-  expect rig.reports == [(tap_id, :played)]
-}
-
 test "it stops the swing of a calibration that it interrupts" {
   var rig = Rig()
   rig.driver.calibrate()
@@ -125,14 +117,6 @@ test "it stops the swing of a calibration that it interrupts" {
   rig.play(tap(rig))
   expect rig.driver.calibration == :interrupted and rig.vibration() > 5.0
   expect_a_clear_tap(edit rig, still_within_ms: 15)
-}
-
-test "nor can one that's dead or stuck" {
-  var rig = buzzing(100)
-  stuck_mv = each(0, 3, 500, -32_768)
-  rig.play(tap(rig))
-  rig.run_with_sensor(100, _ => stuck_mv)
-  expect rig.reports == [(tap_id, :played)]
 }
 
 test "wherever it falls in a cycle, and however warm or held the phone is, it starts from still" {

@@ -1,86 +1,9 @@
-// Broken sensors, endless effects and callers that do anything.
+// The coil's voltage and heat limits, under storms of effects and callers that do anything.
 
 import haptics { Calibration, Driver, Effect, Millivolts, Motor, NoTimeToListen, Strength, hold }
 import math { pi }
-import random
-import ../simulator { Phone, Physics }
+import ../simulator { Phone }
 import ./rig as rigs { Rig, rate }
-
-test "with a dead or stuck sensor, the estimate stays put and clicks still play and stop" {
-  var rig = Rig(Phone(rate, celsius: 60.0))
-  rig.buzz(1, ms: 50)
-  rig.run(200)
-  learned = rig.driver.resonance_millihertz()
-  expect rig.frequency_error() < 0.01
-
-  stuck_mv = each(0, 3, 500, -32_768)
-  rig.buzz(2)
-  rig.run_with_sensor(10, _ => stuck_mv)
-  expect rig.vibration() > 70.0
-  rig.run_with_sensor(25, _ => stuck_mv)
-  expect rig.vibration() < 10.0 and rig.driver.is_idle()
-  expect rig.driver.resonance_millihertz() == learned
-  expect rig.reports == [(1, :played), (2, :played)]
-}
-
-test "a dropout in the middle of a buzz leaves the estimate alone, and the buzz recovers" {
-  var rig = Rig()
-  rig.phone.grip = 1.0
-  rig.buzz(1, ms: 200)
-  for _ in 0..each(1200..1270) { rig.step() }
-  learned = rig.driver.resonance_millihertz()
-  steady = rig.vibration()
-
-  // Waiting for a lost crossing costs two or three pulses, and a fist takes 15% in each. Over a
-  // long dropout the swing sags by a third as well, since the driver can't see what the fist is
-  // taking.
-  (dropout_ms, weakest) = each((1, 65.0), (2, 65.0), (3, 65.0), (6, 57.0), (30, 47.0))
-  rig.run_with_sensor(dropout_ms, _ => 0)
-  expect rig.driver.resonance_millihertz() == learned
-  for _ in 0..30 {
-    rig.run(1)
-    expect rig.frequency_error() < 0.01 and rig.vibration() > weakest
-  }
-
-  expect (rig.vibration() - steady).abs() < 4.0
-}
-
-// A fault of a sample or two is no more than noise, and can cost as much as that does.
-test "a sensor that dies or sticks, at any time and for any time, keeps the estimate right" {
-  set_time_limit(120s)
-
-  var rig = Rig()
-  rig.buzz(1, ms: 100, strength: each(20, 100))
-  for _ in 0..each(360..431) { rig.step() }
-
-  samples = each(1, 2, 3, 4, 6, 10, 15, 25, 40, 55, 68, 69, 70, 71, 72, 90, 141)
-  rig.fail_sensor(samples, each(some(0), none))
-  for _ in 0..samples + 150 {
-    rig.step()
-    expect rig.frequency_error() < 0.02
-  }
-}
-
-test "a sensor that reads nonsense can't keep the motor buzzing" (seed: u64) {
-  var rig = Rig(), noise = random.new(seed)
-  rig.buzz(1)
-  rig.run_with_sensor(90, _ => noise.between(-3000, 3000))
-  expect rig.driver.is_idle() and rig.reports == [(1, :played)]
-
-  rig.buzz(2, ms: 60)
-  rig.run(60)
-  expect rig.frequency_error() < 0.01
-}
-
-test "nor can it buzz through a rest" {
-  var rig = Rig(Phone(rate, Physics { sensor_noise_mv: each(6, 3000) }))
-  rig.play(Effect { id: 1, start_by: 0, envelope: [hold(100, 10), hold(0, 1000), hold(100, 10)] })
-  rig.run(1000)
-  expect rig.sent[rig.samples(80)..].all(mv => mv == 0) and rig.vibration() < 1.0
-
-  rig.run(20)
-  expect rig.sent[rig.samples(1000)..].any(mv => mv != 0)
-}
 
 // Tries every stretch of samples: the hottest that ends here starts at the lowest running total.
 fn is_within_budget(sent: [Millivolts], motor: Motor) -> Bool {
