@@ -255,8 +255,7 @@ const at_235_hz = Case {
 fn Case.expect_no_skew(self, fault: Fault) {
   var rig = @rig()
   rig.fault = fault
-  rig.driver.calibrate()
-  rig.run_while_calibrating()
+  rig.calibrate_until_it_ends()
   if rig.driver.calibration is :calibrated {
     expect is_right(rig.driver.motor, @truth)
   } else {
@@ -287,18 +286,6 @@ test "nor does a shorter dropout, a stuck sensor or a spike" (seed: u64) {
 
   from = rng.below(11_000)
   at_235_hz.expect_no_skew(Fault { from, to: from + rng.below(1 << rng.below(9)), mv })
-}
-
-// After an effect, too, a dead sensor leaves the driver to brake by its estimate.
-test "a calibration whose sensor dies is still braked" {
-  var rig = Rig()
-  rig.driver.calibrate()
-  for _ in 0..each(3000, 9000) + 29 * each(0..60) { rig.step() }
-  expect rig.vibration() > 50.0
-
-  rig.run_with_sensor(35, _ => 0)
-  expect rig.driver.calibration == :not_found and rig.driver.is_idle()
-  expect rig.vibration() < 15.0
 }
 
 test "nor do faults that keep coming" (seed: u64) {

@@ -87,9 +87,17 @@ pub fn Rig.run_until_idle(edit self) {
   while not @driver.is_idle() { @step() }
 }
 
-pub fn Rig.run_while_calibrating(edit self) {
-  while @driver.calibration is :running { @step() }
+// Begins a calibration, and steps it for some samples or until it ends.
+pub fn Rig.calibrate_for(edit self, samples: Int) {
+  @driver.calibrate()
+  until = @now + samples
+  while @now < until and @driver.calibration is :running { @step() }
 }
+
+pub fn Rig.calibrate_until_it_ends(edit self) { @calibrate_for(@samples(2000)) }
+
+// The step is prime to the half cycle, so these fall all over a pulse and a pause, in every phase.
+pub fn Rig.calibrate_to_each_moment(edit self) { @calibrate_for(1 + 37 * each(0..340)) }
 
 // Calibrates, and brakes after it.
 pub fn Rig.calibrate(edit self) {

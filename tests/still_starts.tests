@@ -133,8 +133,7 @@ test "it does at any moment of a calibration too" {
   set_time_limit(120s)
 
   var rig = Rig()
-  rig.driver.calibrate()
-  for _ in 0..1 + 37 * each(0..340) { rig.step() }
+  rig.calibrate_to_each_moment()
   rig.play(tap(rig))
   expect_a_clear_tap(edit rig, still_within_ms: 15)
 }
