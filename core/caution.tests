@@ -34,7 +34,7 @@ test "a brake that fails is the last" {
   expect caution.most_for(650) == 0 and caution.most_for(300) == 0
 }
 
-test "with no crossing, it only brakes if the sensor has been silent all along" {
+test "with no crossing, a brake is only sent if the sensor has been silent all along" {
   var caution = timed(half)
   caution.miss(is_silent: true)
   expect caution.most_mv > 5000 and caution.most_for(500) == 500
@@ -42,7 +42,7 @@ test "with no crossing, it only brakes if the sensor has been silent all along" 
   expect caution.most_mv == 0
 }
 
-test "nor does it brake blindly if a live sensor only lost the crossing" {
+test "no brake is sent blindly if a live sensor only lost the crossing" {
   var caution = timed(half)
   caution.miss(is_silent: false)
   expect caution.most_mv == 0

@@ -75,7 +75,7 @@ test "a last tick competes for one pulse at its own priority" {
   expect mixer.mix(48, is_still: false) == strength
 }
 
-test "until that pulse, the effect has time left to lose" {
+test "until its last tick has a pulse, an effect has time left to lose" {
   var mixer = owing_a_tick(1)
   expect mixer.add(buzz(2, 5, 9, 10, 10), 20) == Report { id: 2, outcome: :dropped }
   match each("cancel", "stall", "rival") {
@@ -149,7 +149,7 @@ test "a still start holds the motor until the weight is still, and then has all 
   expect mixer.reports(100 * ms) == [(1, :cut_short), (2, :played), (3, :played)]
 }
 
-test "it may begin on its deadline, and no later" {
+test "a still start may begin on its deadline, and no later" {
   var mixer = braking()
   is_late = each(false, true)
   now = 50 * ms + Int(is_late)
@@ -157,7 +157,7 @@ test "it may begin on its deadline, and no later" {
   expect mixer.reports(now) == if is_late { [(2, :dropped)] } else { [] }
 }
 
-test "an equal that begins meanwhile ends the wait, unless it asks for a still start too" {
+test "an equal that begins ends a still start's wait, unless it asks for one too" {
   var mixer = braking()
   still_start = each(false, true)
   expect mixer.add(Effect { ..still_tap(3, 30), still_start }, 4 * ms) is none
@@ -167,13 +167,13 @@ test "an equal that begins meanwhile ends the wait, unless it asks for a still s
   expect mixer.reports(19 * ms) == [(2, :played), (3, :played)]
 }
 
-test "an equal that has expired doesn't end the wait" {
+test "an equal that has expired doesn't end a still start's wait" {
   var mixer = braking()
   expect mixer.add(buzz(3, 5, 5, 30, 10), 4 * ms) is none
   expect mixer.mix(6 * ms, is_still: false) == 0 and mixer.reports(6 * ms) == [(3, :dropped)]
 }
 
-test "it joins an equal that had a still start, but brakes after one whose time is up" {
+test "a still start joins an equal that had one, but brakes after an equal whose time is up" {
   var mixer = braking()
   expect mixer.mix(6 * ms, is_still: true) == 60
   expect mixer.add(still_tap(3, 80), 7 * ms) is none
@@ -181,14 +181,14 @@ test "it joins an equal that had a still start, but brakes after one whose time 
   expect mixer.mix(now, is_still: false) == felt
 }
 
-test "it joins an equal's last tick, and cuts off a lower one's" {
+test "a still start joins an equal's last tick, and cuts off a lower one's" {
   (priority, felt, outcome) = each((5, 70, Outcome.played), (6, 0, Outcome.cut_short))
   var mixer = owing_a_tick(8)
   expect mixer.add(Effect { ..still_tap(2, 60), priority: u8(priority) }, 20) is none
   expect mixer.mix(24, is_still: false) == felt and mixer.reports(25) == [(1, outcome)]
 }
 
-test "once a higher priority is over, it's only braked for if it hadn't begun" {
+test "once a higher priority is over, a still start is only braked for if it hadn't begun" {
   var mixer = braking()
   had_begun = each(false, true)
   expect mixer.mix(6 * ms, is_still: had_begun) == if had_begun { 60 } else { 0 }

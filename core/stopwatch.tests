@@ -6,7 +6,7 @@ test "a stopwatch agrees with division" (rate: SampleRate, samples: Size) {
   expect is_exact(rate, samples) and is_exact(rate, samples % exact_samples)
 }
 
-test "it's exact for a whole second on each side of where it stops multiplying" {
+test "a stopwatch is exact for a whole second on each side of where it stops multiplying" {
   rate = each(8000, 24_000, 44_100, 191_999)
   for samples in exact_samples - rate..exact_samples + rate { expect is_exact(rate, samples) }
 }

@@ -126,6 +126,8 @@ test "any motor stays in budget and reports each effect once" (motor: Motor, cal
   abuse(motor, 16, calls)
 }
 
-test "so does a driver with little room and little reserve" (calls: [Call]) {
+test "a driver with little room and reserve stays in budget and reports each effect once" (
+  calls: [Call],
+) {
   abuse(Motor { overdrive_ms: 2, continuous_mv: 300 }, 2, calls)
 }

@@ -66,7 +66,7 @@ test "a calibration finds the figures that make a tap sharp, for this driver and
   case.expect_a_sharp_tap(edit later)
 }
 
-test "the allowed drift goes by the new resonance" {
+test "after a calibration, the allowed drift goes by the new resonance" {
   var rig = Rig(Phone(rate, Physics { resonance_hz: 300.0 }))
   rig.calibrate()
   rig.phone.grip = 1.0
@@ -75,7 +75,7 @@ test "the allowed drift goes by the new resonance" {
   expect (F64(rig.driver.resonance_millihertz()) / 324_000.0 - 1.0).abs() < 0.02
 }
 
-test "the braking time goes by the new rise time" {
+test "after a calibration, the braking time goes by the new rise time" {
   var rig = Rig(Phone(rate), Motor { rise_ms: 1000 }), noise = random.new(1)
   rig.calibrate()
   rig.buzz(1)
@@ -83,7 +83,7 @@ test "the braking time goes by the new rise time" {
   expect rig.driver.is_idle()
 }
 
-test "until it ends, the driver is busy and keeps its figures and its estimate" {
+test "until a calibration ends, the driver is busy and keeps its figures and its estimate" {
   var rig = Rig(Phone(rate, Physics { resonance_hz: 190.0 }))
   estimate = rig.driver.resonance_millihertz()
   rig.driver.calibrate()
@@ -97,7 +97,7 @@ test "until it ends, the driver is busy and keeps its figures and its estimate" 
   expect rig.driver.resonance_millihertz() / 1000 == 190
 }
 
-test "a busy driver refuses, and sends what it would have" {
+test "a busy driver refuses to calibrate, and sends what it would have" {
   var asked = Rig(), unasked = Rig()
   is_tap = each(true, false)
   if is_tap {
@@ -121,14 +121,14 @@ test "a busy driver refuses, and sends what it would have" {
   expect asked.driver.calibration == if is_tap { :none_yet } else { :calibrated }
 }
 
-test "a coil that can't take the full drive is limited" {
+test "a calibration is limited if the coil can't take the full drive" {
   motor = each(Motor { continuous_mv: 600, overdrive_ms: 0 }, Motor { max_mv: 1000 })
   var rig = Rig(Phone(rate), motor)
   rig.calibrate()
   expect rig.driver.calibration == :limited and rig.driver.motor == motor
 }
 
-test "so is one whose reserve runs out partway, and it's braked" {
+test "a calibration whose reserve runs out partway is limited, and then braked" {
   motor = Motor { continuous_mv: 600, overdrive_ms: 5 }
   var rig = Rig(Phone(rate), motor)
   rig.calibrate()
@@ -160,7 +160,7 @@ fn expect_success(physics: Physics, motor: Motor = Motor {}, first_ms: Int = 0) 
   expect rig.vibration() < 5.0
 }
 
-test "it succeeds at each corner of the promised range, from rest or not" {
+test "a calibration succeeds at each corner of the promised range, from rest or not" {
   physics = Physics {
     resonance_hz: each(100.0, 300.0),
     quality_factor: each(10.0, 40.0),
@@ -170,7 +170,7 @@ test "it succeeds at each corner of the promised range, from rest or not" {
   expect_success(physics, first_ms: each(0, 10, 150))
 }
 
-test "and anywhere inside it" (seed: u64) {
+test "a calibration succeeds anywhere inside the promised range" (seed: u64) {
   set_time_limit(120s)
 
   var rng = random.new(seed)
@@ -195,7 +195,7 @@ test "a weak motor in a fist is measured through the noise" {
   expect is_right(rig.driver.motor, truth_of(physics, rig.phone))
 }
 
-test "it goes by the caller's drive and sample rate, and looks beyond the allowed drift" {
+test "a calibration uses the caller's drive and sample rate, and looks past the allowed drift" {
   (hz, motor) = each(
     (170.0, Motor { full_drive_mv: 800 }),
     (170.0, Motor { sample_rate: 8000 }),
@@ -225,12 +225,12 @@ test "a spring outside the range isn't found" {
   expect_not_found(edit rig, mv => mv)
 }
 
-test "nor is one that a new driver would refuse" {
+test "a spring that a new driver would refuse isn't found" {
   var rig = Rig(Phone(rate, Physics { resonance_hz: 330.0 }), Motor { drift_percent: 50 })
   expect_not_found(edit rig, mv => mv)
 }
 
-test "a dead, stuck, reversed or humming sensor finds nothing" {
+test "a calibration finds nothing with a dead, stuck, reversed or humming sensor" {
   var rig = Rig(), angle = 0.0
   fault = each(0..4)
   expect_not_found(edit rig, mv => {
@@ -240,7 +240,7 @@ test "a dead, stuck, reversed or humming sensor finds nothing" {
   })
 }
 
-test "nor does one that reads at random" (seed: u64) {
+test "a calibration finds nothing with a sensor that reads at random" (seed: u64) {
   set_time_limit(120s)
 
   var rig = Rig(), noise = random.new(seed)
@@ -274,7 +274,7 @@ test "a dropout at any millisecond may fail a calibration, but doesn't skew it" 
   }
 }
 
-test "nor does a shorter dropout, a stuck sensor or a spike" (seed: u64) {
+test "a brief dropout, a stuck sensor or a spike doesn't skew a calibration" (seed: u64) {
   set_time_limit(120s)
 
   var rng = random.new(seed)
@@ -288,7 +288,7 @@ test "nor does a shorter dropout, a stuck sensor or a spike" (seed: u64) {
   at_235_hz.expect_no_skew(Fault { from, to: from + rng.below(1 << rng.below(9)), mv })
 }
 
-test "nor do faults that keep coming" (seed: u64) {
+test "faults that keep coming don't skew a calibration" (seed: u64) {
   set_time_limit(120s)
 
   var rng = random.new(seed)
@@ -312,7 +312,7 @@ test "nor do faults that keep coming" (seed: u64) {
 }
 
 // This would skew every trial alike, so that they agreed.
-test "a spike after each pulse isn't taken for the swing" {
+test "a calibration doesn't take a spike after each pulse for the swing" {
   var rig = Rig()
   rig.driver.calibrate()
   rig.run(1)

@@ -82,7 +82,7 @@ fn wander(edit rng: Rng, motor: Motor) {
   }
 }
 
-test "for any calls" (seed: u64) {
+test "calibrations keep to their rules, for any calls" (seed: u64) {
   var rng = random.new(seed)
   wander(edit rng, Motor {
     continuous_mv: rng.between(300, 1500),
@@ -90,7 +90,7 @@ test "for any calls" (seed: u64) {
   })
 }
 
-test "for any calls, on any motor" (seed: u64, motor: Motor) {
+test "calibrations keep to their rules, for any calls on any motor" (seed: u64, motor: Motor) {
   var rng = random.new(seed)
   wander(edit rng, motor)
 }

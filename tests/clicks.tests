@@ -20,7 +20,7 @@ test "even the first click is strong and stops sharply, at any temperature and g
   expect rig.reports == List.filled_by(5, id => (id, haptics.Outcome.played))
 }
 
-test "without the brake, the same click rings for 100 ms" {
+test "without the brake, a click rings for 100 ms" {
   var rig = Rig()
   rig.buzz(1)
   rig.run(10)
@@ -107,7 +107,7 @@ test "a busy motor starts a click within a cycle" {
 }
 
 // A faint swing's crossings are lost in the noise, and the driver waits for them.
-test "under a faint effect, it can take longer" {
+test "under a faint effect, a click still starts within 10 ms" {
   (celsius, grip) = each((25.0, 0.0), (-20.0, 1.0))
   var rig = Rig(Phone(rate, celsius: celsius))
   rig.phone.grip = grip

@@ -23,11 +23,11 @@ test "a half cycle that's heard from end to end moves the estimate" {
   expect hertz_after([(-30, 13), (-5, 1), (5, 1)]) == 190
 }
 
-test "one that follows a crossing under the pulse doesn't" {
+test "a half cycle that follows a crossing under the pulse doesn't move the estimate" {
   expect hertz_after([(30, 13), (5, 1), (-5, 1)]) == 200
 }
 
-test "nor does a crossing in a dropout, or the one after it" {
+test "neither a crossing in a dropout nor the one after it moves the estimate" {
   expect hertz_after([(-100, 10), (0, 4), (20, 1)]) == 200
   expect hertz_after([(-100, 4), (0, 4), (30, 5), (5, 1), (-5, 1)]) == 200
 }
@@ -41,6 +41,6 @@ test "a long dropout hides a crossing, even between two quiet readings" {
   expect hertz_after([(-100, 4), (-5, 1), (0, 60), (15, 1)]) == 200
 }
 
-test "so does a sensor that sticks, and then jumps to the other side" {
+test "a sensor that sticks, and then jumps to the other side, hides a crossing" {
   expect hertz_after([(-100, 24), (200, 1)]) == 200
 }

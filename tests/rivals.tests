@@ -23,7 +23,7 @@ test "an expired click changes nothing that's sent, in a buzz, in its brake or a
   expect sent_with([click(9, samples - 1, 100)], samples) == sent_with([], samples)
 }
 
-test "nor does an outranked click, or a weaker one of the same priority" {
+test "an outranked click, or a weaker one of the same priority, changes nothing that's sent" {
   samples = 1 + 23 * each(0..20)
   rivals = [click(4, samples + 150, 100), click(5, samples + 150, 29)]
   expect sent_with(rivals, samples) == sent_with([], samples)

@@ -38,7 +38,7 @@ fn Pair.step(edit self, coil_mv: Millivolts) -> Drive {
   drive
 }
 
-test "on a busy phone" {
+test "the driver matches the plain one on a busy phone" {
   tenth = 2000
   var pair = Pair(load.motor), phone = Phone(load.motor.sample_rate), coil_mv: Millivolts = 0
   var cues = load.cues(tenth).reversed()
@@ -128,13 +128,13 @@ fn wander(edit rng: Rng, motor: Motor) {
   while pair.take_report() {}
 }
 
-test "for any calls" (seed: u64) {
+test "the driver matches the plain one for any calls" (seed: u64) {
   var rng = random.new(seed)
   wander(edit rng, Motor {})
 }
 
 // Rivals, cancels and stalls often come just as an effect ends with a peak that's still owed.
-test "for a flurry of short ticks" (seed: u64) {
+test "the driver matches the plain one for a flurry of short ticks" (seed: u64) {
   var rng = random.new(seed), pair = Pair(Motor {}, rng.between(1, 3))
   var phone = Phone(24_000), coil_mv: Millivolts = 0
   still_share = any_still_share(edit rng)
@@ -157,13 +157,13 @@ test "for a flurry of short ticks" (seed: u64) {
   }
 }
 
-test "for any calls, on a coil that soon runs hot" (seed: u64) {
+test "the driver matches the plain one on a coil that soon runs hot" (seed: u64) {
   var rng = random.new(seed)
   overdrive_ms = u16(rng.below(4))
   wander(edit rng, Motor { overdrive_ms, continuous_mv: any_size(edit rng, 1, 3000) })
 }
 
-test "for any calls, on a likely motor" (seed: u64) {
+test "the driver matches the plain one on a likely motor" (seed: u64) {
   var rng = random.new(seed)
   motor = Motor {
     sample_rate: any_size(edit rng, 8000, 192_000),
@@ -178,7 +178,7 @@ test "for any calls, on a likely motor" (seed: u64) {
   wander(edit rng, motor)
 }
 
-test "for any calls, on any motor" (seed: u64, motor: Motor) {
+test "the driver matches the plain one on any motor" (seed: u64, motor: Motor) {
   var rng = random.new(seed)
   wander(edit rng, motor)
 }

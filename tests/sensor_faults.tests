@@ -72,7 +72,7 @@ test "a sensor that reads nonsense can't keep the motor buzzing" (seed: u64) {
   expect rig.frequency_error() < 0.01
 }
 
-test "nor can it buzz through a rest" {
+test "a sensor that's noisier than its figure can't keep the motor buzzing through a rest" {
   var rig = Rig(Phone(rate, Physics { sensor_noise_mv: each(6, 3000) }))
   rig.play(Effect { id: 1, start_by: 0, envelope: [hold(100, 10), hold(0, 1000), hold(100, 10)] })
   rig.run(1000)
@@ -92,13 +92,13 @@ fn awaiting_a_still_start(strength: Strength) -> Rig {
   rig
 }
 
-test "a sensor that reads nonsense can't keep it waiting" (seed: u64) {
+test "a sensor that reads nonsense can't keep a still start waiting" (seed: u64) {
   var rig = awaiting_a_still_start(60), noise = random.new(seed)
   rig.run_with_sensor(100, _ => noise.between(-300, 300))
   expect rig.reports == [(2, :played)]
 }
 
-test "nor can one that's dead or stuck" {
+test "a dead or stuck sensor can't keep a still start waiting" {
   var rig = awaiting_a_still_start(100)
   stuck_mv = each(0, 3, 500, -32_768)
   rig.run_with_sensor(100, _ => stuck_mv)
@@ -120,11 +120,11 @@ test "a sensor that sticks doesn't turn a gentle tap into a thump" {
   expect feel(10, Fault { from: 26, to: each(121, 49) }).peak <= 20.0
 }
 
-test "nor does one stray reading" {
+test "one stray reading doesn't turn a gentle tap into a thump" {
   expect feel(10, Fault { from: 47, to: 47, mv: -10 }).peak <= 20.0
 }
 
-test "nor is a full tap overdriven" {
+test "a sensor that sticks doesn't overdrive a full tap" {
   felt = feel(100, Fault { from: 127, to: 196 })
   expect felt.peak <= 110.0
 }
@@ -163,7 +163,7 @@ test "a tap is braked when a stuck sensor comes back at a crossing" {
   expect felt.when_idle < 5.0 and felt.idle_at <= 24 * 35 and felt.peak < 65.0
 }
 
-test "or when one that read nothing does" {
+test "a tap is braked when a sensor that read nothing comes back at a crossing" {
   felt = feel(10, Fault { from: 270, to: 333, mv: 0 })
   expect felt.when_idle < 5.0 and felt.peak < 12.0
 }
@@ -198,7 +198,7 @@ test "a fault from near any crossing to near another doesn't leave a tap ringing
   }
 }
 
-test "nor does any other, once the sensor is back" (seed: u64) {
+test "no brief fault leaves an effect ringing, once the sensor is back" (seed: u64) {
   var rng = random.new(seed)
   (strength, ms) = (rng.between(5, 100), rng.between(5, 30))
   for _ in 0..20 {

@@ -45,7 +45,7 @@ fn expect_no_braking(edit rig: Rig, take usual: Rig) {
   expect rig.reports.has((tap_id, :played))
 }
 
-test "a tap is felt over a buzz that's as strong" {
+test "with a still start, a tap is felt over a buzz that's as strong" {
   var rig = buzzing(60)
   given = rig.now
   rig.play(tap(rig))
@@ -57,14 +57,14 @@ test "a tap is felt over a buzz that's as strong" {
   expect rig.reports == [(tap_id, :played), (buzz_id, :cut_short)]
 }
 
-test "without a still start, it's lost in the buzz" {
+test "without a still start, a tap is lost in a buzz that's as strong" {
   var rig = buzzing(60)
   rig.play(tap(rig, still_start: false))
   felt = rig.watch(295)
   expect 55.0 <= felt.lowest <= felt.highest <= 65.0
 }
 
-test "a tap is felt over a stronger buzz, which comes back" {
+test "with a still start, a tap is felt over a stronger buzz, which comes back" {
   var rig = buzzing(100)
   given = rig.now
   rig.play(tap(rig))
@@ -73,12 +73,12 @@ test "a tap is felt over a stronger buzz, which comes back" {
   expect rig.vibration() > 90.0
 }
 
-test "on a quiet phone, it isn't delayed" {
+test "on a quiet phone, a still start isn't delayed" {
   var rig = Rig()
   expect_no_braking(edit rig, Rig())
 }
 
-test "a tap that's canceled during the braking is dropped" {
+test "a still start that's canceled during its braking is dropped" {
   var rig = buzzing(100)
   rig.play(tap(rig))
   rig.run(5)
@@ -89,13 +89,13 @@ test "a tap that's canceled during the braking is dropped" {
   expect rig.reports == [(tap_id, :dropped), (buzz_id, :cut_short)]
 }
 
-test "it joins an equal that's playing" {
+test "a still start joins an equal that's playing" {
   var rig = buzzing(30, priority: 5)
   expect_no_braking(edit rig, buzzing(30, priority: 5))
   expect rig.reports == [(tap_id, :played), (buzz_id, :played)]
 }
 
-test "nothing is braked for it while it waits behind a higher priority" {
+test "nothing is braked for a still start while it waits behind a higher priority" {
   var rig = Rig(), alone = Rig()
   rig.buzz(buzz_id, ms: 50, priority: 9)
   rig.run(20)
@@ -110,7 +110,7 @@ test "nothing is braked for it while it waits behind a higher priority" {
   expect rig.reports == [(buzz_id, :played), (tap_id, :played)]
 }
 
-test "it stops the swing of a calibration that it interrupts" {
+test "a still start stops the swing of a calibration that it interrupts" {
   var rig = Rig()
   rig.driver.calibrate()
   rig.run(200)
@@ -119,7 +119,7 @@ test "it stops the swing of a calibration that it interrupts" {
   expect_a_clear_tap(edit rig, still_within_ms: 15)
 }
 
-test "wherever it falls in a cycle, and however warm or held the phone is, it starts from still" {
+test "a still start stops the weight anywhere in a cycle, however warm or held the phone is" {
   var rig = Rig(Phone(rate, celsius: each(-20.0, 25.0, 85.0)))
   rig.phone.grip = each(0.0, 1.0)
   rig.buzz(buzz_id, ms: 500, strength: each(20, 100))
@@ -129,7 +129,7 @@ test "wherever it falls in a cycle, and however warm or held the phone is, it st
   expect 50.0 < rig.watch_until_reported(tap_id).highest < 70.0
 }
 
-test "it does at any moment of a calibration too" {
+test "a still start stops the weight at any moment of a calibration" {
   set_time_limit(120s)
 
   var rig = Rig()
@@ -138,7 +138,7 @@ test "it does at any moment of a calibration too" {
   expect_a_clear_tap(edit rig, still_within_ms: 15)
 }
 
-test "a stall during the braking costs it nothing" {
+test "a stall during its braking costs a still start nothing" {
   var rig = buzzing(100)
   rig.play(tap(rig))
   for _ in 0..12 * each(0..12) { rig.step() }
@@ -146,14 +146,14 @@ test "a stall during the braking costs it nothing" {
   expect_a_clear_tap(edit rig, still_within_ms: 15)
 }
 
-test "nor does one that's longer than the braking time" {
+test "a stall that's longer than the braking time costs a still start nothing" {
   var rig = buzzing(100)
   rig.play(tap(rig))
   rig.skip(rig.samples(62))
   expect_a_clear_tap(edit rig, still_within_ms: 10)
 }
 
-test "even on a strong motor, whose braking time is short" {
+test "a stall costs a still start nothing on a strong motor, whose braking time is short" {
   var rig = Rig.strong()
   rig.buzz(buzz_id, ms: 500, priority: 1)
   rig.run(200)
@@ -166,7 +166,7 @@ test "even on a strong motor, whose braking time is short" {
   expect rig.reports == [(tap_id, :played)]
 }
 
-test "a tap that expires during the braking is never played" {
+test "a still start that expires during its braking is never played" {
   var rig = buzzing(100)
   rig.play(Effect { ..tap(rig), start_by: rig.now + rig.samples(4) })
   rig.driver.cancel(buzz_id)

@@ -62,7 +62,7 @@ test "a tick that's lost to a higher priority isn't made up" {
   expect is_silent(rig) and rig.reports == [(2, :played), (1, :cut_short)]
 }
 
-test "nor is one that's lost in a stall" {
+test "a tick that's lost in a stall isn't made up" {
   var rig = rig_playing(late_tick + [hold(0, 100)])
   rig.run_to(120)
   rig.skip(240)
@@ -87,7 +87,7 @@ test "a tap has no peak to make up" {
   expect checksum(rig.sent) == -9044413480567938425
 }
 
-test "nor has a fade" {
+test "a fade has no peak to make up" {
   var rig = rig_playing([ramp(100, 0, 50)])
   rig.run(100)
   expect checksum(rig.sent) == -5400066991180976721

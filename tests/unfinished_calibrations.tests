@@ -33,7 +33,7 @@ test "a tap, a stop or a skipped sample interrupts a calibration, and the weight
   expect rig.driver.is_idle() and rig.reports == if how is :tap { [(1, :played)] } else { [] }
 }
 
-test "at any moment, a tap begins within a cycle and stops sharply" {
+test "at any moment of a calibration, a tap begins within a cycle and stops sharply" {
   set_time_limit(120s)
 
   var rig = Rig()
@@ -44,7 +44,7 @@ test "at any moment, a tap begins within a cycle and stops sharply" {
   expect rig.vibration() < 5.0 and rig.reports == [(1, :played)]
 }
 
-test "so it does in a hot or a cold phone, however it's held" {
+test "a tap that interrupts a calibration stops sharply, however warm or held the phone is" {
   var rig = Rig(Phone(rate, celsius: each(-20.0, 85.0)))
   rig.phone.grip = each(0.0, 1.0)
   rig.calibrate_for(1 + 97 * each(0..60))
@@ -54,7 +54,7 @@ test "so it does in a hot or a cold phone, however it's held" {
   expect rig.vibration() < 5.0 and rig.reports == [(1, :played)]
 }
 
-test "at any moment, a stop leaves only braking" {
+test "at any moment of a calibration, a stop leaves only braking" {
   set_time_limit(120s)
 
   var rig = Rig()
@@ -65,7 +65,7 @@ test "at any moment, a stop leaves only braking" {
   expect rig.vibration() < 5.0 and rig.driver.is_idle()
 }
 
-test "an effect interrupts even if it has expired or finds no room" {
+test "an effect interrupts a calibration even if it has expired or finds no room" {
   var driver = Driver(Motor {}, each(0, 16))
   driver.calibrate()
   _ = driver.step(10, 0)
@@ -95,7 +95,7 @@ test "before its first step, a calibration survives a gap, and gives way at once
   }
 }
 
-test "a cancel or a report doesn't interrupt, and a late stop or tap changes nothing" {
+test "a cancel or a report spares a calibration, and a late stop or tap changes nothing" {
   var rig = Rig(Phone(rate), Motor { rise_ms: 30 })
   rig.driver.stop_calibrating()
   expect rig.driver.calibration == :none_yet and rig.driver.is_idle()
@@ -131,7 +131,7 @@ test "a 300 Hz spring only dies down, at whichever millisecond its calibration i
   expect rig.phone.swing_mv() < 20.0 and rig.driver.is_idle()
 }
 
-test "so does one that isn't found" {
+test "a quick spring that a calibration doesn't find only dies down" {
   var rig = spring(each(400.0, 510.0))
   rig.calibrate_until_it_ends()
   expect rig.driver.calibration == :not_found
@@ -139,7 +139,7 @@ test "so does one that isn't found" {
   expect rig.phone.swing_mv() < 20.0 and rig.driver.is_idle()
 }
 
-test "springs that are nearer the figure are braked" {
+test "a stopped calibration's spring is braked, if it's near the figure" {
   var rig = spring(each(120.0, 170.0, 235.0))
   rig.calibrate_for(24 * 200)
   rig.driver.stop_calibrating()
@@ -148,7 +148,7 @@ test "springs that are nearer the figure are braked" {
   expect rig.now - stopped_at <= rig.samples(40) and rig.vibration() < 5.0
 }
 
-test "so is a motor that's four times as strong as its figures say" {
+test "a stopped calibration is braked on a motor four times as strong as its figures say" {
   var rig = Rig(Phone(rate, strong_motor))
   rig.calibrate_for(1 + 97 * each(0..60))
   rig.driver.stop_calibrating()
@@ -156,7 +156,7 @@ test "so is a motor that's four times as strong as its figures say" {
   expect rig.driver.is_idle() and rig.vibration() < 5.0
 }
 
-test "a still start that interrupts doesn't drive the spring up before it begins" {
+test "a still start that interrupts a calibration doesn't drive the spring up before it begins" {
   var rig = spring(300.0)
   rig.calibrate_for(24 * each(47, 100))
   envelope = [hold(0, 100), hold(60, 10)]
@@ -235,8 +235,10 @@ fn lose_samples(seed: u64) {
   }
 }
 
-test "nor does it if the caller goes on losing samples" (seed: u64) { lose_samples(seed) }
+test "the braking after a calibration drives no motor up while samples are being lost" (seed: u64) {
+  lose_samples(seed)
+}
 
-test "even if that hides a slow spring's first crossing" {
+test "after a calibration, a slow spring isn't driven up if its first crossing is skipped" {
   lose_samples(12_498_978_935_618_746_550)
 }
