@@ -230,6 +230,19 @@ test "a spring that a new driver would refuse isn't found" {
   expect_not_found(edit rig, mv => mv)
 }
 
+test "a calibration runs out of time with a noise figure of 24 mV, but not of 20" {
+  var enough = Rig(Phone(rate), Motor { noise_mv: 20 })
+  enough.calibrate()
+  expect enough.driver.calibration == :calibrated
+
+  motor = Motor { noise_mv: 24 }
+  var rig = Rig(Phone(rate), motor)
+  rig.calibrate_for(47_999)
+  expect rig.driver.calibration == :running
+  rig.step()
+  expect rig.driver.calibration == :not_found and rig.driver.motor == motor
+}
+
 test "a calibration finds nothing with a dead, stuck, reversed or humming sensor" {
   var rig = Rig(), angle = 0.0
   fault = each(0..4)

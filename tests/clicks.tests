@@ -70,7 +70,7 @@ test "a click that has expired never reaches the coil" {
   rig.run(100)
   rig.play(Effect { id: 3, start_by: rig.now - 1, envelope: [hold(100, 10)] })
   rig.run(100)
-  expect rig.sent.all(mv => mv == 0)
+  expect rig.is_silent_since(0)
   expect rig.reports == [(2, :dropped), (1, :played), (3, :dropped)]
 }
 

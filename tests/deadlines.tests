@@ -1,16 +1,10 @@
 // An effect's time runs out at a sample, which may be well before the next pulse.
 
-import haptics { Driver, Effect, Motor, hold }
+import haptics { Effect, hold }
 import ./rig as rigs { Rig }
 
-fn rig_for(max_effects: Size) -> Rig {
-  var rig = Rig()
-  rig.driver = Driver(Motor {}, max_effects)
-  rig
-}
-
 test "an expired click doesn't push a ringtone out of a full driver" {
-  var rig = rig_for(1)
+  var rig = Rig.with_room_for(1)
   rig.buzz(1, ms: 100)
   rig.run(40)
   rig.play(Effect { id: 2, priority: 9, start_by: rig.now - 1, envelope: [hold(100, 10)] })
@@ -19,7 +13,7 @@ test "an expired click doesn't push a ringtone out of a full driver" {
 }
 
 test "a click that expired while it waited doesn't keep a new one out" {
-  var rig = rig_for(2)
+  var rig = Rig.with_room_for(2)
   rig.buzz(1, priority: 9)
   rig.play(Effect { id: 2, start_by: 10, envelope: [hold(100, 10)] })
   rig.run(1)
@@ -29,7 +23,7 @@ test "a click that expired while it waited doesn't keep a new one out" {
 }
 
 test "a click that has had all its time is played, whatever comes next" {
-  var rig = rig_for(1)
+  var rig = Rig.with_room_for(1)
   rig.buzz(1)
   rig.run(10)
   match each("cancel", "stall", "rival") {
@@ -40,4 +34,26 @@ test "a click that has had all its time is played, whatever comes next" {
 
   rig.run(5)
   expect rig.reports == [(1, :played)]
+}
+
+test "a driver with room for no effects drops a tap at once" {
+  var rig = Rig.with_room_for(0)
+  rig.buzz(1)
+  expect rig.reports == [(1, :dropped)]
+  rig.step()
+  expect rig.driver.is_idle()
+  rig.run(50)
+  expect rig.is_silent_since(0) and rig.reports == [(1, :dropped)]
+}
+
+// `play` isn't told the time, and goes by the last step.
+test "a click that expired in a stall still pushes a buzz out of a full driver, and is dropped" {
+  var rig = Rig.with_room_for(1)
+  rig.buzz(1, ms: 500, strength: 60, priority: 1)
+  expect rig.watch_to(1200).highest <= 65.0
+  rig.skip(240)
+  rig.play(Effect { id: 2, priority: 9, start_by: 1300, envelope: [hold(100, 10)] })
+  expect rig.reports == [(1, :cut_short)]
+  expect rig.watch(500).highest <= 65.0
+  expect rig.reports == [(1, :cut_short), (2, :dropped)]
 }

@@ -1,6 +1,6 @@
 // Callers that sleep, stall or lose samples.
 
-import haptics { Effect, hold }
+import haptics { Effect, Outcome, hold }
 import random
 import sim
 import tasks
@@ -30,7 +30,7 @@ test "after a stall, nothing is left of a click, of its brake or of one that wai
   stalled_at = rig.now
   rig.skip(rig.samples(200))
   rig.run(20)
-  expect rig.sent[stalled_at..].all(mv => mv == 0) and rig.driver.is_idle()
+  expect rig.is_silent_since(stalled_at) and rig.driver.is_idle()
   expect rig.reports == [(1, if had_finished { :played } else { :cut_short }), (2, :dropped)]
 }
 
@@ -58,6 +58,33 @@ test "a click survives the loss of one sample in ten" {
   }
 
   expect rig.vibration() < 5.0 and rig.reports == [(1, :played)]
+}
+
+test "a gap of 7 samples leaves a buzz played, and one of 8 is a stall that cuts it short" {
+  (gap, outcome) = each((7, Outcome.played), (8, Outcome.cut_short))
+  var rig = Rig()
+  rig.buzz(1, ms: 100)
+  rig.run(50)
+  rig.skip(gap)
+  rig.run_until_idle()
+  expect rig.reports == [(1, outcome)]
+}
+
+test "a caller that stalls before every pulse gets none, and the driver is busy until that ends" {
+  var rig = Rig()
+  rig.buzz(1)
+  rig.run_to(240)
+  for _ in 0..750 {
+    rig.skip(24)
+    for _ in 0..8 {
+      rig.step()
+      expect not rig.driver.is_idle()
+    }
+  }
+
+  expect rig.is_silent_since(240) and rig.reports == [(1, :played)]
+  rig.run(20)
+  expect rig.driver.is_idle()
 }
 
 type Ending = buzz | rest | still_start | calibration

@@ -26,6 +26,10 @@ pub fn Rig.new(take phone: Phone = Phone(rate), motor: Motor = Motor {}) -> Rig 
   Rig { driver: Driver(motor), phone }
 }
 
+pub fn Rig.with_room_for(max_effects: Size) -> Rig {
+  Rig { driver: Driver(Motor {}, max_effects), phone: Phone(rate) }
+}
+
 // This answers a pulse four times as much as the default figures say.
 pub const strong_motor = Physics { newtons_per_amp: 1.6, quality_factor: 40.0 }
 
@@ -144,6 +148,8 @@ pub fn Rig.watch_until_idle(edit self) -> Extremes { @watch_until(rig => rig.dri
 pub fn Rig.watch_until_reported(edit self, id: Int) -> Extremes {
   @watch_until(rig => rig.has_report(id))
 }
+
+pub fn Rig.is_silent_since(self, tick: Int) -> Bool { @sent[tick..].all(mv => mv == 0) }
 
 pub fn Rig.has_report(self, id: Int) -> Bool { @reports.any(((other, _)) => other == id) }
 

@@ -46,3 +46,14 @@ test "a gentle effect is felt over a strong one of lower priority" {
   rig.run(40)
   expect rig.vibration() > 90.0
 }
+
+test "a cancel ends every effect that shares an id, and each is reported" {
+  var rig = Rig()
+  rig.buzz(7, ms: 100, strength: 60, priority: 5)
+  rig.play(Effect { id: 7, priority: 1, start_by: rig.samples(200), envelope: [hold(100, 10)] })
+  expect rig.watch(50).highest <= 65.0
+  rig.driver.cancel(7)
+  expect rig.watch(15).highest <= 65.0
+  expect rig.vibration() < 5.0 and rig.watch(200).highest < 5.0
+  expect rig.reports == [(7, :cut_short), (7, :dropped)]
+}

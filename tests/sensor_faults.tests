@@ -76,7 +76,7 @@ test "a sensor that's noisier than its figure can't keep the motor buzzing throu
   var rig = Rig(Phone(rate, Physics { sensor_noise_mv: each(6, 3000) }))
   rig.play(Effect { id: 1, start_by: 0, envelope: [hold(100, 10), hold(0, 1000), hold(100, 10)] })
   rig.run(1000)
-  expect rig.sent[rig.samples(80)..].all(mv => mv == 0) and rig.vibration() < 1.0
+  expect rig.is_silent_since(rig.samples(80)) and rig.vibration() < 1.0
 
   rig.run(20)
   expect rig.sent[rig.samples(1000)..].any(mv => mv != 0)

@@ -12,8 +12,6 @@ fn rig_playing(envelope: [Segment], priority: u8 = 0) -> Rig {
   rig
 }
 
-fn is_silent(rig: Rig) -> Bool { rig.sent.all(mv => mv == 0) }
-
 test "each tick of a scroll wheel is felt, wherever the pulses fall" {
   spacing_ms = each(40..=100)
   var envelope = List<Segment>()
@@ -45,7 +43,7 @@ test "an effect that's canceled before its last tick is made up is cut short" {
   rig.run_to(270)
   rig.driver.cancel(1)
   rig.run(50)
-  expect is_silent(rig) and rig.reports == [(1, :cut_short)]
+  expect rig.is_silent_since(0) and rig.reports == [(1, :cut_short)]
 }
 
 test "a tick stands out from a buzz" {
@@ -59,7 +57,7 @@ test "a tick that's lost to a higher priority isn't made up" {
   rig.run_to(960)
   rig.play(Effect { id: 2, priority: 5, start_by: 2000, envelope: [hold(0, 20)] })
   rig.run(150)
-  expect is_silent(rig) and rig.reports == [(2, :played), (1, :cut_short)]
+  expect rig.is_silent_since(0) and rig.reports == [(2, :played), (1, :cut_short)]
 }
 
 test "a tick that's lost in a stall isn't made up" {
@@ -67,7 +65,7 @@ test "a tick that's lost in a stall isn't made up" {
   rig.run_to(120)
   rig.skip(240)
   rig.run(150)
-  expect is_silent(rig) and rig.reports == [(1, :cut_short)]
+  expect rig.is_silent_since(0) and rig.reports == [(1, :cut_short)]
 }
 
 fn checksum(sent: [Millivolts]) -> Int {

@@ -85,7 +85,7 @@ test "before its first step, a calibration survives a gap, and gives way at once
     :stop => {
       interrupt(edit rig, :stop)
       rig.step()
-      expect rig.driver.is_idle() and rig.sent.all(mv => mv == 0)
+      expect rig.driver.is_idle() and rig.is_silent_since(0)
     }
     :tap => {
       interrupt(edit rig, :tap)
@@ -154,6 +154,34 @@ test "a stopped calibration is braked on a motor four times as strong as its fig
   rig.driver.stop_calibrating()
   expect_no_rise(edit rig, 30)
   expect rig.driver.is_idle() and rig.vibration() < 5.0
+}
+
+test "the braking after a stopped calibration leaves the estimate alone, and a buzz then moves it" {
+  var rig = spring(190.0)
+  estimate = rig.driver.resonance_millihertz()
+  expect estimate / 1000 == 170
+  rig.driver.calibrate()
+  for now in 0..rig.samples(300) {
+    if now == rig.samples(200) { rig.driver.stop_calibrating() }
+    rig.step()
+    expect rig.driver.resonance_millihertz() == estimate
+  }
+
+  expect rig.driver.calibration == :interrupted and rig.driver.is_idle()
+  rig.buzz(1, ms: 100)
+  rig.run(100)
+  expect 188_100 <= rig.driver.resonance_millihertz() <= 191_900
+}
+
+test "a spring that's too slow to find or to follow is left to ring down" {
+  var rig = spring(75.0)
+  rig.calibrate_until_it_ends()
+  ended_at = rig.now
+  expect rig.driver.calibration == :not_found
+  rig.run_until_idle()
+  expect rig.now - ended_at <= rig.samples(70) and rig.vibration() > 50.0
+  rig.run(100)
+  expect rig.is_silent_since(ended_at - 1)
 }
 
 test "a still start that interrupts a calibration doesn't drive the spring up before it begins" {
