@@ -243,6 +243,14 @@ test "a calibration runs out of time with a noise figure of 24 mV, but not of 20
   expect rig.driver.calibration == :not_found and rig.driver.motor == motor
 }
 
+test "on a motor that's slow to rise, a calibration runs out of time at 46 times the noise" {
+  physics = Physics { resonance_hz: 100.0, quality_factor: 40.0, newtons_per_amp: 0.5 }
+  var rig = Rig(Phone(rate, physics), Motor { noise_mv: 19 })
+  expect (truth_of(physics, rig.phone).mv / 19.0).round() == 46.0
+  rig.calibrate_until_it_ends()
+  expect rig.driver.calibration == :not_found and rig.now == 2 * rate
+}
+
 test "a calibration finds nothing with a dead, stuck, reversed or humming sensor" {
   var rig = Rig(), angle = 0.0
   fault = each(0..4)

@@ -1,4 +1,4 @@
-// A sound sensor that's noisier than usual, with a noise figure to match.
+// A sound sensor whose noise isn't far below the swing, with a noise figure to match.
 
 import haptics { Effect, Motor, hold }
 import random
@@ -36,4 +36,20 @@ test "whatever was played, the braking ends soon after the weight is still" (see
 
     expect still_for < rig.samples(15)
   }
+}
+
+// This is a limit that README.md gives. A strength of 20 is a swing of 28 mV here, and 40 is 57.
+test "the spring is only followed in a swing of 8 times the noise figure" {
+  physics = Physics { resonance_hz: 300.0, quality_factor: 10.0, newtons_per_amp: 0.5 }
+  (strength, is_followed) = each((20, false), (40, true))
+  var rig = Rig(Phone(rate, physics))
+  rig.calibrate()
+  rig.phone.grip = 1.0
+  rig.buzz(1, ms: 1000, strength)
+  rig.run(500)
+  felt = rig.watch(400)
+  expect (rig.frequency_error() < 0.02) == is_followed
+
+  // This motor loses up to a third of its swing between any two pulses. A flutter is deeper.
+  expect (felt.lowest > felt.highest / 2.0) == is_followed
 }

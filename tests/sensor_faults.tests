@@ -23,6 +23,19 @@ test "with a dead or stuck sensor, the estimate stays put and clicks still play 
   expect rig.reports == [(1, :played), (2, :played)]
 }
 
+// This is a limit that README.md gives. The brake keeps to an estimate that the fist has made
+// wrong.
+test "with a dead sensor, the brake drives up a spring that a fist has shifted" {
+  var rig = Rig()
+  rig.phone.grip = 1.0
+  rig.fail_sensor(rig.samples(1000), 0)
+  rig.buzz(1, ms: 100)
+  _ = rig.watch_until_reported(1)
+  expect rig.vibration().round() == 42.0
+  rig.run_until_idle()
+  expect rig.vibration().round() == 61.0
+}
+
 test "a dropout in the middle of a buzz leaves the estimate alone, and the buzz recovers" {
   var rig = Rig()
   rig.phone.grip = 1.0
