@@ -181,6 +181,7 @@ pub fn Driver.stop_calibrating(edit self) {
 fn Driver.interrupt(edit self) {
   proved require @is_calibrating()
   claim @calibration is :interrupted and @servo.resonance == old @servo.resonance
+  claim @servo.timer == old @servo.timer
   claim if (old self).calibration_steps() == 0 {
     identical(@servo, old @servo)
   } else {

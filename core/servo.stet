@@ -11,6 +11,7 @@ import ./motor { Motor, settle_samples }
 import ./pulse { Pulse, margin }
 import ./resonance { Resonance }
 import ./response { Response, Swing }
+import ./timer { Timer }
 import ./units {
   HalfPeriod, Millivolts, Push, Tick, Time, first_tick, last_start, never_tick, subticks,
 }
@@ -23,6 +24,7 @@ pub type Servo {
   pub readonly resonance: Resonance,
   pub readonly response: Response,
   pub readonly detector: Detector,
+  pub readonly timer: Timer = Timer(),
   pub readonly stage: Stage = :asleep,
   pub readonly wait_until: Int = never_tick,  // The stage has nothing to do before this tick.
   listen_until: Int = 0,  // After that, only a crossing can matter before this one.
@@ -38,9 +40,9 @@ pub type Servo {
   pub readonly braking_since: Tick = 0,
 }
   claim if @stage is :asleep | :woken { @swing == 0 and @pulse == Pulse.silent() }
-  claim if @stage is :asleep | :woken { @resonance.previous is none }
+  claim if @stage is :asleep | :woken { @timer.previous is none }
   claim @stage is :awaiting_crossing or @listen_until == 0
-  claim @stage is :awaiting_crossing or @resonance.previous is none or @timed_side() != 0
+  claim @stage is :awaiting_crossing or @timer.previous is none or @timed_side() != 0
   claim if @stage is :woken { @wait_until == 0 }
   claim if @stage is :asleep { @caution is none }
   claim @stage is not :awaiting_crossing or @pulse.until == 0 or @pulse.until <= @wait_until
@@ -87,7 +89,7 @@ pub fn Servo.start_over(edit self, now: Tick) {
   if @is_at_rest() { return }
 
   @swing = 0
-  @resonance.lose_track()
+  @timer.lose_track()
   @schedule(now * subticks, 0)
   @wait_until = now + @settle_samples
 }
@@ -104,7 +106,7 @@ pub fn Servo.take_over(edit self, last: Tick, sighting: Sighting?, is_calibrated
     and @stage is :awaiting_crossing
     and @wait_until > last + 1
   claim @pulse == Pulse.silent() and @braking_since == last
-  claim @resonance == old @resonance and @detector.side == 0
+  claim @resonance == old @resonance and @timer == old @timer and @detector.side == 0
 
   if not is_calibrated {
     var caution = Caution()
@@ -140,6 +142,7 @@ pub fn Servo.sense(edit self, now: Tick, coil_mv: Millivolts) {
   claim @has_listened(old self, now, coil_mv) and @has_noted(old self, now, coil_mv)
   claim @detector.has_reached(now + 1) and @is_at_rest() == (old self).is_at_rest()
   claim @is_cautious() == (old self).is_cautious()
+  claim if @is_cautious() { @resonance == old @resonance }
   claim if now < old @wait_until or (old self).is_at_rest() { identical(self, old self) }
   claim if old @stage is :awaiting_pulse {
     identical(self, Servo { ..old self, swing: @swing, caution: @caution })
@@ -186,7 +189,7 @@ inline fn Servo.listen(edit self, now: Tick, coil_mv: Millivolts) {
   }
 
   // The voltage has changed sides with no crossing, so one was lost while the sensor failed.
-  if side * @detector.side < 0 { @resonance.lose_track() }
+  if side * @detector.side < 0 { @timer.lose_track() }
   if now >= @listen_until { @go_on_blind(now) }
 }
 
@@ -243,7 +246,7 @@ fn Servo.sleep(edit self) {
   @pulse = Pulse.silent()
   @swing = 0
   @caution = none
-  @resonance.lose_track()
+  @timer.lose_track()
 }
 
 // The half period that pulses keep to.
@@ -299,18 +302,8 @@ fn Servo.follow(edit self, crossing: Crossing) {
   // of those says much about the spring.
   noise_mv = @detector.noise_mv
   is_clear = @swing >= 8 * Int(noise_mv) and crossing.is_smooth(@resonance.longest, noise_mv)
-  if @push < 0 or not is_clear { @resonance.lose_track() }
-
-  // An unfinished calibration leaves the estimate alone, so only its braking is timed.
-  if edit @caution is some(caution) and @resonance.previous is some(mark) {
-    if mark.is_rising != crossing.is_rising { caution.time(crossing.time - mark.time, @resonance) }
-    @resonance.lose_track()
-  }
-
-  if is_clear {
-    @resonance.observe(crossing)
-    @response.retune(@resonance.half_period)
-  }
+  if @push < 0 or not is_clear { @timer.lose_track() }
+  if is_clear and @timer.lap(crossing) is some(measured) { @learn_half_period(measured) }
 
   // If the weight is turning the way that it was just pushed, it has already turned once, under the
   // pulse. The spring is far quicker than was thought, so it's timed over a half cycle of silence.
@@ -318,6 +311,16 @@ fn Servo.follow(edit self, crossing: Crossing) {
   @is_forward = crossing.is_rising
   start = crossing.time + margin(@beat())
   if was_one_hidden { @schedule(start, 0) } else { @await_pulse(start) }
+}
+
+// An unfinished calibration leaves the estimate alone, so only its braking learns the beat.
+fn Servo.learn_half_period(edit self, measured: Int) {
+  if edit @caution is some(caution) {
+    caution.time(measured, @resonance)
+  } else {
+    @resonance.observe(measured)
+    @response.retune(@resonance.half_period)
+  }
 }
 
 // Readings are taken low on the wave, which magnifies their noise. So a surprise that noise could
@@ -348,7 +351,7 @@ fn Servo.confirm_swing(edit self, coil_mv: Millivolts) {
 fn Servo.go_on_blind(edit self, now: Tick) {
   proved require @stage is :awaiting_crossing
   claim @resonance.half_period == old @resonance.half_period
-  claim @stage is :awaiting_crossing or @resonance.previous is none
+  claim @stage is :awaiting_crossing or @timer.previous is none
 
   half_period = @beat()
   silent_halves = if @detector.side == 0 { 0 } else { @resonance.longest / half_period }
@@ -365,12 +368,12 @@ fn Servo.go_on_blind(edit self, now: Tick) {
   // harm whichever way the weight is going, and leaves another pause to listen in.
   if @detector.has_shown_more_than(@still_mv(), now) { @swing = max(@swing, @still_mv() + 1) }
 
-  @resonance.lose_track()
+  @timer.lose_track()
   @await_pulse(start)
 }
 
 fn Servo.await_pulse(edit self, start: Time) {
-  proved require start <= last_start and (@resonance.previous is none or @timed_side() != 0)
+  proved require start <= last_start and (@timer.previous is none or @timed_side() != 0)
 
   @stage = :awaiting_pulse
   @listen_until = 0

@@ -53,7 +53,7 @@ spec fn Servo.is_within(self, time: Int, since: Int, tenths: Int) -> Bool {
 
 // The side of zero, 1 or -1, whose half cycle is being timed. It's 0 if none is.
 pub spec fn Servo.timed_side(self) -> Int {
-  mark = @resonance.previous else return 0
+  mark = @timer.previous else return 0
   side = if mark.is_rising { 1 } else { -1 }
   if @detector.has_heard(-side) { 0 } else { side }
 }
