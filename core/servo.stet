@@ -16,7 +16,10 @@ import ./units {
   HalfPeriod, Millivolts, Push, Tick, Time, first_tick, last_start, never_tick, subticks,
 }
 
-pub type Stage = asleep | woken | awaiting_crossing | awaiting_pulse
+// What set the time of the next pulse. A crossing comes with the swing that was expected there.
+pub type Cue = crossing(Swing) | no_crossing
+
+pub type Stage = asleep | woken | awaiting_crossing | awaiting_pulse(Cue)
 
 pub type Servo {
   settle_samples: u16,
@@ -33,7 +36,6 @@ pub type Servo {
   next_start: Time = 0,     // When the next pulse is due.
   is_forward: Bool = true,  // Which way the weight is moving in this half cycle.
   swing: Swing = 0,
-  expected: Swing? = none,  // What the swing should be, if a crossing has been heard in this pause.
   caution: Caution? = none,  // From an unfinished calibration until an effect plays.
 
   // When a pulse was last due that was to move the weight, put off by any samples skipped since.
@@ -46,7 +48,7 @@ pub type Servo {
   claim if @stage is :woken { @wait_until == 0 }
   claim if @stage is :asleep { @caution is none }
   claim @stage is not :awaiting_crossing or @pulse.until == 0 or @pulse.until <= @wait_until
-  claim if @stage is :awaiting_pulse { @wait_until == first_tick(@next_start) }
+  claim if @stage is :awaiting_pulse(_) { @wait_until == first_tick(@next_start) }
   claim @settle_samples >= 1 and @beat() <= @resonance.longest
   claim @next_start <= last_start + @resonance.longest
   claim @pulse.until <= @braking_since + @longest_brake + @resonance.longest / subticks
@@ -144,7 +146,7 @@ pub fn Servo.sense(edit self, now: Tick, coil_mv: Millivolts) {
   claim @is_cautious() == (old self).is_cautious()
   claim if @is_cautious() { @resonance == old @resonance }
   claim if now < old @wait_until or (old self).is_at_rest() { identical(self, old self) }
-  claim if old @stage is :awaiting_pulse {
+  claim if old @stage is :awaiting_pulse(_) {
     identical(self, Servo { ..old self, swing: @swing, caution: @caution })
   }
 
@@ -154,7 +156,7 @@ pub fn Servo.sense(edit self, now: Tick, coil_mv: Millivolts) {
     or @detector.side * coil_mv > @detector.noise_mv
   claim if (old self).is_on_course(now + 1, now + 1) { @is_on_course(now + 1, now + 1) }
   claim if (old self).stage is :awaiting_crossing
-      and @stage is :awaiting_pulse
+      and @stage is :awaiting_pulse(_)
       and not (old self).hears_crossing(now, coil_mv) {
     @timed_side() == 0
   }
@@ -167,14 +169,15 @@ pub fn Servo.sense(edit self, now: Tick, coil_mv: Millivolts) {
 
   if now < @wait_until { return }
   if @stage is :awaiting_crossing { @listen(now, coil_mv) }
-  if @stage is not :awaiting_pulse or now < @wait_until { return }
+  if now < @wait_until { return }
 
-  @confirm_swing(coil_mv)
+  // The pause is over, and this is the last reading before the pulse.
+  :awaiting_pulse(cue) = @stage else return
+  if cue is :crossing(expected) { @confirm_swing(coil_mv, expected) }
   edit caution = @caution else return
-  if @expected is none {
-    caution.miss(is_silent: @detector.side == 0)
-  } else {
-    caution.hear(coil_mv, now * subticks - @next_start, @push, @detector.noise_mv)
+  match cue {
+    :crossing(_) => caution.hear(coil_mv, now * subticks - @next_start, @push, @detector.noise_mv)
+    :no_crossing => caution.miss(is_silent: @detector.side == 0)
   }
 }
 
@@ -194,7 +197,7 @@ inline fn Servo.listen(edit self, now: Tick, coil_mv: Millivolts) {
 }
 
 pub fn Servo.is_pulse_due(self, now: Tick) -> Bool {
-  now >= @wait_until and @stage is :woken | :awaiting_pulse
+  now >= @wait_until and @stage is :woken | :awaiting_pulse(_)
 }
 
 // Begins the pulse that's due. With no strength to play, it brakes, and then sleeps.
@@ -277,7 +280,6 @@ fn Servo.schedule(edit self, start: Time, push: Push) {
 
   half_period = @beat()
   @push = push
-  @expected = none
   @next_start = start + half_period
   @stage = :awaiting_crossing
   @listen_until = first_tick(@next_start)
@@ -296,7 +298,7 @@ fn Servo.follow(edit self, crossing: Crossing) {
   proved require @detector.has_heard(if crossing.is_rising { 1 } else { -1 })
 
   expected = @response.swing_after(@swing, @push)
-  (@swing, @expected) = (@swing_at(crossing, expected), expected)
+  @swing = @swing_at(crossing, expected)
 
   // Braking shifts a crossing, noise blurs a faint one and a failing sensor misplaces it, so none
   // of those says much about the spring.
@@ -310,7 +312,7 @@ fn Servo.follow(edit self, crossing: Crossing) {
   was_one_hidden = @push > 0 and crossing.is_rising == @is_forward
   @is_forward = crossing.is_rising
   start = crossing.time + margin(@beat())
-  if was_one_hidden { @schedule(start, 0) } else { @await_pulse(start) }
+  if was_one_hidden { @schedule(start, 0) } else { @await_pulse(start, :crossing(expected)) }
 }
 
 // An unfinished calibration leaves the estimate alone, so only its braking learns the beat.
@@ -336,10 +338,9 @@ fn Servo.swing_at(self, crossing: Crossing, expected: Swing) -> Swing {
 // Noise or a fault can make a crossing look like any swing. But by the time that the pulse is due,
 // the wave is back up to 59% of its height, which measures it again. If the two disagree, this
 // takes the middle of them and the expected swing, so that none of the three is believed alone.
-fn Servo.confirm_swing(edit self, coil_mv: Millivolts) {
-  proved require @stage is :awaiting_pulse
+fn Servo.confirm_swing(edit self, coil_mv: Millivolts, expected: Swing) {
+  proved require @stage is :awaiting_pulse(_)
 
-  expected = @expected else return
   second = coil_mv.abs() * 17 / 10
   if (second - @swing).abs() > @swing / 4 {
     @swing = second.clamp(min(@swing, expected), max(@swing, expected))
@@ -369,13 +370,13 @@ fn Servo.go_on_blind(edit self, now: Tick) {
   if @detector.has_shown_more_than(@still_mv(), now) { @swing = max(@swing, @still_mv() + 1) }
 
   @timer.lose_track()
-  @await_pulse(start)
+  @await_pulse(start, :no_crossing)
 }
 
-fn Servo.await_pulse(edit self, start: Time) {
+fn Servo.await_pulse(edit self, start: Time, cue: Cue) {
   proved require start <= last_start and (@timer.previous is none or @timed_side() != 0)
 
-  @stage = :awaiting_pulse
+  @stage = :awaiting_pulse(cue)
   @listen_until = 0
   @next_start = start
   @wait_until = first_tick(start)

@@ -42,7 +42,7 @@ pub spec fn Servo.is_on_course(self, since: Int, tick: Int) -> Bool {
     :awaiting_crossing if @push > 0 =>
       @is_within(@next_start, since, 11) and @is_within(latest, since, 22)
     :awaiting_crossing => @is_within(@next_start, since, 35) and @is_within(latest, since, 46)
-    :awaiting_pulse => @is_within(latest, since, 50)
+    :awaiting_pulse(_) => @is_within(latest, since, 50)
   }
 }
 
