@@ -16,14 +16,19 @@ type Leverage = Int where 0 <= it <= 1 << 21
 // This would only drive up a motor that's over ten times as strong as a phone's.
 const gentle = 16
 
+// How strong the next brake may be, in millivolts.
+pub type Allowance = up_to(Size) | unlimited
+
+const no_brake: Allowance = :up_to(0)
+
 pub type Caution {
   pub readonly beat: Beat? = none,
-  pub readonly most_mv: Size = 0,  // The strongest that the next brake may be.
-  swing: Swing? = none,            // As it was last heard, just before a pulse.
-  leverage: Leverage? = none,      // This is none until a gentle brake has been tried.
-  is_sensor_dead: Bool = true,
+  pub readonly allowance: Allowance = no_brake,
+  swing: Swing? = none,        // As it was last heard, just before a pulse.
+  leverage: Leverage? = none,  // This is none until a gentle brake has been tried.
+  has_heard_the_sensor: Bool = false,
 }
-  claim if @beat is none { @most_mv == 0 }
+  claim if @beat is none { @allowance == no_brake }
 
 pub fn Caution.new() -> Caution { Caution {} }
 
@@ -40,7 +45,7 @@ pub fn Caution.time(edit self, half_period: Int, resonance: Resonance) {
 pub fn Caution.hear(edit self, coil_mv: Millivolts, late: Int, push: Push, noise_mv: u16) {
   proved require -subticks / 2 <= late <= 1 << 60
 
-  (@most_mv, @is_sensor_dead) = (0, false)
+  (@allowance, @has_heard_the_sensor) = (no_brake, true)
   beat = @beat else return
 
   // The wave is nearly straight this far. Unlike the readings before a crossing, this one comes at
@@ -48,14 +53,22 @@ pub fn Caution.hear(edit self, coil_mv: Millivolts, late: Int, push: Push, noise
   swing = Swing.of(coil_mv.abs() * beat / 3 / (margin(beat) + late)) else return
   if push < 0 and @swing is some(before) { @learn(before, -push, swing, noise_mv) }
   @swing = swing
-  @most_mv = swing * (@leverage else gentle) / 16
+  @allowance = :up_to(swing * (@leverage else gentle) / 16)
 }
 
 // Sizes the brake when no crossing came. If the sensor has been silent since the calibration, the
 // figures are all there is. Otherwise the weight may be off the beat, or have stopped.
 pub fn Caution.miss(edit self, is_silent: Bool) {
-  @is_sensor_dead = @is_sensor_dead and is_silent
-  @most_mv = if @beat is not none and @is_sensor_dead { 32_767 } else { 0 }
+  if not is_silent { @has_heard_the_sensor = true }
+  @allowance = if @beat is none or @has_heard_the_sensor { no_brake } else { :unlimited }
+}
+
+// Weakens a brake, which is a negative push, to what's allowed.
+pub fn Caution.hold_back(self, push: Int) -> Int {
+  match @allowance {
+    :up_to(most_mv) => max(push, -most_mv)
+    :unlimited => push
+  }
 }
 
 // The first brake shows what it takes to stop the weight. One that fails is the last.

@@ -263,7 +263,7 @@ pub fn Servo.beat(self) -> HalfPeriod {
 
 fn Servo.push_toward(self, target: Swing, limiter: Limiter) -> Push {
   wanted = @response.push_to_reach(@swing, target)
-  allowed = if @caution is some(caution) { max(wanted, -caution.most_mv) } else { wanted }
+  allowed = if @caution is some(caution) { caution.hold_back(wanted) } else { wanted }
   limiter.affordable_push(allowed, @pulse_samples())
 }
 

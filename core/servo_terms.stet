@@ -10,8 +10,8 @@ pub spec fn Servo.wanted_push(self, strength: Strength?) -> Int {
   target = (strength else 0) * @response.full_emf_mv / 100
   if target == 0 and @has_settled() { return 0 }
   push = @response.push_to_reach(@swing, target)
-  if (strength else 0) == 0 and @caution is some(caution) {
-    max(push, -caution.most_mv)
+  if (strength else 0) == 0 and @caution is some(caution) and caution.allowance is :up_to(most_mv) {
+    max(push, -most_mv)
   } else {
     push
   }
