@@ -1,7 +1,9 @@
 // Keeps the drive in step with the weight. Each half cycle is a pulse and then a pause, in which
 // the coil's zero crossing gives the time, the direction and the size of the next pulse.
+//
+// What's different just after a calibration is in servo_takeover.stet.
 
-part servo_terms
+part servo_takeover, servo_terms
 
 import ./caution { Caution }
 import ./crossing { Crossing, Detector }
@@ -36,7 +38,7 @@ pub type Servo {
   next_start: Time = 0,     // When the next pulse is due.
   is_forward: Bool = true,  // Which way the weight is moving in this half cycle.
   swing: Swing = 0,
-  caution: Caution? = none,  // From an unfinished calibration until an effect plays.
+  caution: Caution? = none,  // Only servo_takeover.stet works with this.
 
   // When a pulse was last due that was to move the weight, put off by any samples skipped since.
   pub readonly braking_since: Tick = 0,
@@ -96,43 +98,6 @@ pub fn Servo.start_over(edit self, now: Tick) {
   @wait_until = now + @settle_samples
 }
 
-// What a calibration last heard of the weight: a crossing, some subticks before its last sample.
-// There's a half period if it had timed the spring.
-pub data Sighting { ago: Time, is_rising: Bool, swing: Int, half_period: HalfPeriod? }
-
-// Takes the weight as a calibration has left it after this sample, and listens before it drives.
-// If no crossing comes, it carries on the beat from the sighting.
-pub fn Servo.take_over(edit self, last: Tick, sighting: Sighting?, is_calibrated: Bool) {
-  proved require @is_at_rest() and (is_calibrated or @stage is :woken) and @has_time_to_listen()
-  claim @is_on_course(last + 1, last + 1)
-    and @stage is :awaiting_crossing
-    and @wait_until > last + 1
-  claim @pulse == Pulse.silent() and @braking_since == last
-  claim @resonance == old @resonance and @timer == old @timer and @detector.side == 0
-
-  if not is_calibrated {
-    var caution = Caution()
-    if sighting is some(seen) and seen.half_period is some(timed) {
-      caution.time(timed, @resonance)
-    }
-
-    @caution = caution
-  }
-
-  // The beat is of the pulses that would have followed the sighting.
-  half_period = @beat()
-  since_beat = if sighting is some(seen) { seen.ago - margin(half_period) } else { 0 }
-  @braking_since = last
-  @schedule(last * subticks + (-since_beat).floor_mod(half_period), 0)
-  @wait_until = last + 1 + @settle_samples
-
-  seen = sighting else return
-  halves = since_beat.ceil_div(half_period)
-  @is_forward = seen.is_rising == (halves % 2 == 0)
-  @swing = @response.believable(seen.swing)
-  for _ in 0..halves { @swing = @response.swing_after(@swing, 0) }
-}
-
 // Takes a sample in which nothing much happens. Any other is left for `sense`.
 pub inline fn Servo.absorb(edit self, now: Tick, coil_mv: Millivolts) -> Bool {
   now < @wait_until or (now < @listen_until and @detector.absorb(now, coil_mv))
@@ -174,11 +139,7 @@ pub fn Servo.sense(edit self, now: Tick, coil_mv: Millivolts) {
   // The pause is over, and this is the last reading before the pulse.
   :awaiting_pulse(cue) = @stage else return
   if cue is :crossing(expected) { @confirm_swing(coil_mv, expected) }
-  edit caution = @caution else return
-  match cue {
-    :crossing(_) => caution.hear(coil_mv, now * subticks - @next_start, @push, @detector.noise_mv)
-    :no_crossing => caution.miss(is_silent: @detector.side == 0)
-  }
+  @size_cautious_brake(now, coil_mv, cue)
 }
 
 inline fn Servo.listen(edit self, now: Tick, coil_mv: Millivolts) {
@@ -214,7 +175,11 @@ pub fn Servo.begin_pulse(edit self, now: Tick, strength: Strength?, limiter: Lim
   claim limiter.has_room(now, @pulse.until, @pulse.peak_mv)
   claim @pulse.until == 0 or now < @pulse.until <= now + @beat() / subticks
 
-  if (strength else 0) > 0 { (@braking_since, @caution) = (now, none) }
+  if (strength else 0) > 0 {
+    @braking_since = now
+    @end_caution()
+  }
+
   if @has_braked_too_long(now) { @swing = 0 }
 
   is_still = @is_still(now)
@@ -248,23 +213,12 @@ fn Servo.sleep(edit self) {
   @listen_until = 0
   @pulse = Pulse.silent()
   @swing = 0
-  @caution = none
+  @end_caution()
   @timer.lose_track()
 }
 
-// The half period that pulses keep to.
-pub fn Servo.beat(self) -> HalfPeriod {
-  if @caution is some(caution) and caution.beat is some(beat) {
-    beat
-  } else {
-    @resonance.half_period
-  }
-}
-
 fn Servo.push_toward(self, target: Swing, limiter: Limiter) -> Push {
-  wanted = @response.push_to_reach(@swing, target)
-  allowed = if @caution is some(caution) { caution.hold_back(wanted) } else { wanted }
-  limiter.affordable_push(allowed, @pulse_samples())
+  limiter.affordable_push(@allowed_push(@response.push_to_reach(@swing, target)), @pulse_samples())
 }
 
 fn Servo.pulse_samples(self) -> PulseSamples {
@@ -313,16 +267,6 @@ fn Servo.follow(edit self, crossing: Crossing) {
   @is_forward = crossing.is_rising
   start = crossing.time + margin(@beat())
   if was_one_hidden { @schedule(start, 0) } else { @await_pulse(start, :crossing(expected)) }
-}
-
-// An unfinished calibration leaves the estimate alone, so only its braking learns the beat.
-fn Servo.learn_half_period(edit self, measured: Int) {
-  if edit @caution is some(caution) {
-    caution.time(measured, @resonance)
-  } else {
-    @resonance.observe(measured)
-    @response.retune(@resonance.half_period)
-  }
 }
 
 // Readings are taken low on the wave, which magnifies their noise. So a surprise that noise could
