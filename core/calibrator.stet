@@ -139,7 +139,9 @@ fn Calibrator.follow(edit self, now: Tick, crossing: Crossing, motor: Motor) -> 
   proved require crossing.peak.at < crossing.beyond.at == now and @steps == now + 1
   proved require crossing.time <= now * subticks and crossing.beyond == @detector.latest
 
-  if not crossing.is_smooth(2 * nominal_half_period(motor), motor.noise_mv) { return give_up }
+  if not crossing.suits_a_calibration(2 * nominal_half_period(motor), motor.noise_mv) {
+    return give_up
+  }
 
   half = crossing.time - (@latest?.time else 0)
   match edit @phase {

@@ -1,4 +1,7 @@
 // Finds where a floating coil's own voltage crosses zero, which is where the weight turns around.
+// How far a crossing is believed is decided in crossing_trust.stet.
+
+part crossing_trust
 
 import ./units { HalfPeriod, Millivolts, Tick, Time, subticks }
 
@@ -86,48 +89,12 @@ inline fn Detector.begin_side(edit self, now: Tick, coil_mv: Millivolts) {
   @peak = @latest
 }
 
-// Whether readings on opposite sides are too loud for the silence between them. The sensor has then
-// missed the crossing, which could have been anywhere in that silence.
-fn is_dropout(before: Reading, after: Reading, noise_mv: u16) -> Bool {
-  spec silent_samples = after.at - before.at - 1
-
-  claim if silent_samples >= 2 and max(before.mv, after.mv) > 9 * (noise_mv + 1) { result }
-  claim if silent_samples == 0 { not result }
-
-  // On a line between them, the sample beside the louder one should be down near the noise.
-  unexplained = max(before.mv, after.mv) - 3 * (Int(noise_mv) + 1)
-  unexplained.saturating_mul(after.at - before.at) > before.mv + after.mv
-}
-
 // When the voltage was zero, going by a line between the readings on either side.
 fn zero_between(before: Reading, after: Reading) -> Time {
   claim result <= max(before.at, after.at) * subticks
 
   share = before.mv * subticks / (before.mv + after.mv)
   before.at * (subticks - share) + after.at * share
-}
-
-// Whether a spring could have given these readings. A sensor that fails and comes back can change
-// sides too, but that says nothing of when the weight turned, or how hard it's swinging.
-pub fn Crossing.is_possible(self, longest: HalfPeriod, noise_mv: u16) -> Bool {
-  // The higher a sine's peak, the sooner it's through the noise. A sample is allowed for rounding.
-  silence = (@beyond.at - @before.at - 2) * subticks
-  silence.saturating_mul(@peak.mv) <= 2 * (Int(noise_mv) + 1) * longest and not @is_jump(noise_mv)
-}
-
-// Whether the sensor followed the wave through zero, so that the crossing's time can be trusted.
-pub fn Crossing.is_smooth(self, longest: HalfPeriod, noise_mv: u16) -> Bool {
-  // A swing of eight times the noise is lost in it for a sixth of a half cycle at most.
-  @beyond.at - @before.at - 1 <= longest / 5 / subticks and not @is_jump(noise_mv)
-}
-
-// At zero, a sine is no more than 1.6 times as steep as on its whole way down from the peak. A
-// sensor that was stuck comes back far more steeply.
-fn Crossing.is_jump(self, noise_mv: u16) -> Bool {
-  samples = @beyond.at - @before.at
-  step_mv = @before.mv + @beyond.mv - 2 * (Int(noise_mv) + 1)
-  step_mv.saturating_mul(@beyond.at - @peak.at)
-    > samples.saturating_mul(3 * (@peak.mv + @beyond.mv))
 }
 
 // The height of the sine wave that passes through the readings, which shows how hard the weight is

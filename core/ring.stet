@@ -1,5 +1,6 @@
 // Times a spring that rings with no drive, which is when it shows its natural frequency.
 
+import ./crossing { faintest_timed_swing }
 import ./response { Swing }
 import ./units { HalfPeriod, Time }
 
@@ -24,7 +25,7 @@ pub fn Ring.note(edit self, crossed_at: Time, swing: Swing) -> HalfPeriod? {
 // Whether the swing is down to a quarter, or will soon be too faint to time. Only whole cycles
 // count, since a sensor's offset makes every other half cycle longer.
 pub fn Ring.has_faded(self, swing: Swing, noise_mv: u16) -> Bool {
-  @halves > 0 and @halves % 2 == 0 and swing <= max(@loudest / 4, 8 * Int(noise_mv))
+  @halves > 0 and @halves % 2 == 0 and swing <= max(@loudest / 4, faintest_timed_swing(noise_mv))
 }
 
 // Whether a half cycle could be this spring's. Noise, or a change of grip, moves it by far less.

@@ -6,7 +6,7 @@
 part servo_takeover, servo_terms
 
 import ./caution { Caution }
-import ./crossing { Crossing, Detector }
+import ./crossing { Crossing, Detector, Trust }
 import ./envelope { Strength }
 import ./limiter { Limiter, PulseSamples, has_room_if_affordable }
 import ./motor { Motor, settle_samples }
@@ -146,10 +146,12 @@ inline fn Servo.listen(edit self, now: Tick, coil_mv: Millivolts) {
   proved require @stage is :awaiting_crossing and @detector.has_reached(now)
 
   side = @detector.side
-  if @detector.hear(now, coil_mv) is some(crossing)
-      and crossing.is_possible(@resonance.longest, @detector.noise_mv) {
-    @follow(crossing)
-    return
+  if @detector.hear(now, coil_mv) is some(crossing) {
+    trust = crossing.trust(@resonance.longest, @detector.noise_mv)
+    if trust is not :ignored {
+      @follow(crossing, trust)
+      return
+    }
   }
 
   // The voltage has changed sides with no crossing, so one was lost while the sensor failed.
@@ -246,7 +248,7 @@ fn Servo.schedule(edit self, start: Time, push: Push) {
   }
 }
 
-fn Servo.follow(edit self, crossing: Crossing) {
+fn Servo.follow(edit self, crossing: Crossing, trust: Trust) {
   proved require @stage is :awaiting_crossing
   proved require crossing.peak.at < crossing.beyond.at and crossing.time <= 1 << 60
   proved require @detector.has_heard(if crossing.is_rising { 1 } else { -1 })
@@ -254,12 +256,10 @@ fn Servo.follow(edit self, crossing: Crossing) {
   expected = @response.swing_after(@swing, @push)
   @swing = @swing_at(crossing, expected)
 
-  // Braking shifts a crossing, noise blurs a faint one and a failing sensor misplaces it, so none
-  // of those says much about the spring.
-  noise_mv = @detector.noise_mv
-  is_clear = @swing >= 8 * Int(noise_mv) and crossing.is_smooth(@resonance.longest, noise_mv)
-  if @push < 0 or not is_clear { @timer.lose_track() }
-  if is_clear and @timer.lap(crossing) is some(measured) { @learn_half_period(measured) }
+  // A brake shifts the crossing after it, so that half cycle says little about the spring.
+  is_timed = trust.for_swing(@swing, @detector.noise_mv) is :timed
+  if @push < 0 or not is_timed { @timer.lose_track() }
+  if is_timed and @timer.lap(crossing) is some(measured) { @learn_half_period(measured) }
 
   // If the weight is turning the way that it was just pushed, it has already turned once, under the
   // pulse. The spring is far quicker than was thought, so it's timed over a half cycle of silence.
