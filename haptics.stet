@@ -87,7 +87,7 @@ pub unique type Driver {
   // No part is ahead of the driver's time.
   claim @limiter.has_reached(@next_tick) and @mixer.has_reached(@next_tick)
   claim @servo.detector.has_reached(@next_tick) and @pick.at < @next_tick
-  claim @braking_since() <= @next_tick
+  claim @braking_counted_from() <= @next_tick
   // A pulse that's under way is the one that was picked, and the limiter will pass all of it.
   claim @servo.pulse.until < max(@next_tick, 1) or @is_pulse_for_pick()
   claim @limiter.held.until <= max(@next_tick, @servo.pulse.until)
@@ -185,7 +185,7 @@ fn Driver.interrupt(edit self) {
   claim if (old self).calibration_steps() == 0 {
     identical(@servo, old @servo)
   } else {
-    not @is_at_rest() and @servo.detector.side == 0 and @braking_since() == @next_tick - 1
+    not @is_at_rest() and @servo.detector.side == 0 and @braking_counted_from() == @next_tick - 1
   }
 
   claim @servo.pulse == Pulse.silent() and @has_only_heard(old self, 0)
@@ -205,7 +205,7 @@ pub inline fn Driver.step(edit self, now: Tick, coil_mv: Millivolts) -> Drive {
 
   spec sent = result.millivolts()
   spec was_calibrating = (old self).is_calibrating()
-  spec skipped = now - old @next_tick
+  spec gap = now - old @next_tick
 
   claim @next_tick == now + 1
   claim sent.abs() <= @motor.max_mv
@@ -262,9 +262,7 @@ pub inline fn Driver.step(edit self, now: Tick, coil_mv: Millivolts) -> Drive {
 
   // A still start waits for just as long as the braking after an effect would last. Skipped samples
   // don't count toward either.
-  claim if @pick.at == now and not was_calibrating {
-    @has_judged_stillness(old self, now - skipped)
-  }
+  claim if @pick.at == now and not was_calibrating { @has_judged_stillness(old self, now - gap) }
 
   // Outside a calibration, what's sent is the whole of a pulse that was sized for the mixer's pick,
   // and nothing else.
@@ -286,10 +284,12 @@ pub inline fn Driver.step(edit self, now: Tick, coil_mv: Millivolts) -> Drive {
   // With neither, even braking soon ends.
   claim sent == 0
     or @is_calibrating()
-    or now < @braking_since() + @servo.longest_brake + @slowest_half_cycle()
-  claim @braking_since() == old @braking_since() + skipped
-    or (@braking_since() == now and (old self).has_a_winner(now) and @has_picked_a_strength(now))
-    or (was_calibrating and @braking_since() <= now)
+    or now < @braking_counted_from() + @servo.longest_brake + @slowest_half_cycle()
+  claim @braking_counted_from() == old @braking_counted_from() + gap
+    or (@braking_counted_from() == now
+      and (old self).has_a_winner(now)
+      and @has_picked_a_strength(now))
+    or (was_calibrating and @braking_counted_from() <= now)
 
   // Nothing that has expired is played.
   claim @mixer.can_follow(old @mixer, now)
@@ -305,7 +305,7 @@ pub inline fn Driver.step(edit self, now: Tick, coil_mv: Millivolts) -> Drive {
 
   // Even one skipped sample spoils a measurement, once that has begun.
   if @calibrator is some(calibrator) and calibrator.steps > 0 { @interrupt() }
-  @skip_to(now)
+  @pass_gap(now)
   proof if (old self).is_stall(now) and @servo.is_at_rest() {
     stall_spares_silence(old @mixer, @mixer, old @next_tick, now, true)
   }
@@ -334,7 +334,8 @@ inline fn Driver.step_on(edit self, now: Tick, coil_mv: Millivolts) -> Drive {
   claim @has_mixed_or_not(old self, now)
   claim if now < old @servo.wait_until { @pick == old @pick }
   claim if not (old self).is_calibrating() {
-    @braking_since() == if @has_picked_a_strength(now) { now } else { old @braking_since() }
+    @braking_counted_from()
+      == if @has_picked_a_strength(now) { now } else { old @braking_counted_from() }
   }
 
   claim if (old self).has_nothing_to_play(now) { result is :float and @has_nothing_to_play(now) }
@@ -383,7 +384,9 @@ inline fn Driver.drive(edit self, now: Tick) -> Drive {
 fn Driver.turn(edit self, now: Tick, coil_mv: Millivolts) {
   proved require @next_tick == now + 1 and @limiter.counted_to <= now and @mixer.has_reached(now)
   proved require @servo.detector.has_reached(now) and @pick.at < now
-  proved require @servo.pulse.until <= now and @braking_since() <= now and not @is_calibrating()
+  proved require @servo.pulse.until <= now
+    and @braking_counted_from() <= now
+    and not @is_calibrating()
 
   claim @servo.has_listened(old @servo, now, coil_mv) and @servo.has_noted(old @servo, now, coil_mv)
   claim @is_ready_to_send(now)
@@ -394,7 +397,8 @@ fn Driver.turn(edit self, now: Tick, coil_mv: Millivolts) {
   }
 
   claim if old @servo.stage is :woken { @pick.at == now and @pick.is_still }
-  claim @braking_since() == if @has_picked_a_strength(now) { now } else { old @braking_since() }
+  claim @braking_counted_from()
+    == if @has_picked_a_strength(now) { now } else { old @braking_counted_from() }
   claim @has_mixed_or_not(old self, now)
   claim if now < old @servo.wait_until { @pick == old @pick }
   claim @limiter.counted_to <= now and @limiter.heat_at(now) == old @limiter.heat_at(now)
@@ -411,7 +415,9 @@ fn Driver.turn(edit self, now: Tick, coil_mv: Millivolts) {
 
 inline fn Driver.begin_pulse(edit self, now: Tick) {
   proved require @next_tick == now + 1 and @limiter.counted_to <= now and @mixer.has_reached(now)
-  proved require @servo.is_pulse_due(now) and @braking_since() <= now and not @is_calibrating()
+  proved require @servo.is_pulse_due(now)
+    and @braking_counted_from() <= now
+    and not @is_calibrating()
 
   claim @pick.at == now and @has_mixed_or_not(old self, now)
   claim @has_judged_stillness(old self, now)
@@ -464,18 +470,17 @@ fn Driver.step_calibration(edit self, now: Tick, coil_mv: Millivolts) -> Drive {
   :float
 }
 
-// A few lost samples do no harm, but after a twentieth of a cycle the pulse or the pause is
-// spoiled.
-fn Driver.skip_to(edit self, now: Tick) {
+// Accounts for the samples that the caller has skipped before this one.
+fn Driver.pass_gap(edit self, now: Tick) {
   require now > @next_tick
 
-  spec unspoiled = (old @servo).after_skipping(now - old @next_tick)
+  spec unspoiled = (old @servo).after_gap(now - old @next_tick)
 
-  claim @braking_since() == unspoiled.braking_since
+  claim @braking_counted_from() == unspoiled.braking_counted_from
   claim if not (old self).is_stall(now) {
     identical(@servo, unspoiled)
       and identical(@mixer, old @mixer)
-      and now - @servo.resonance.longest / 10 / subticks <= old @next_tick
+      and now - @servo.longest_harmless_gap() <= old @next_tick
   }
 
   claim if (old self).is_stall(now) {
@@ -490,12 +495,12 @@ fn Driver.skip_to(edit self, now: Tick) {
   claim @mixer.can_follow(old @mixer, now) and @mixer.ids() == (old @mixer).ids()
   claim @has_only_heard(old self, 0)
 
-  skipped = now - @next_tick
+  gap = now - @next_tick
   @limiter.release(@next_tick)
   proof room_lasts(@limiter, @next_tick, now, @servo.pulse.until, @servo.pulse.peak_mv)
-  @servo.skip(skipped)
-  if skipped * subticks > @servo.resonance.half_period / 10 {
-    @mixer.skip(@next_tick, now)
+  @servo.discount_gap(gap)
+  if @servo.is_stall(gap) {
+    @mixer.stall(@next_tick, now)
     prove if (old @mixer).has_ended() { @mixer.has_ended() }
     @servo.start_over(now)
   }

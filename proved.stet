@@ -367,7 +367,7 @@ pub fn falls_silent_without_a_winner(edit driver: Driver, calls: [Call]) -> Proo
   spec var won_at: Int = driver.next_tick
   spec var is_kept = true
   for call in calls {
-    invariant is_kept and driver.braking_since() <= won_at <= driver.next_tick
+    invariant is_kept and driver.braking_counted_from() <= won_at <= driver.next_tick
     invariant driver.calibration_steps() == 0 or won_at >= driver.next_tick - 1
 
     :step(now, coil_mv) = call else {

@@ -75,7 +75,8 @@ spec fn Driver.has_left_the_effects(self, earlier: Driver, now: Int) -> Bool {
     and @pick == earlier.pick
     and @servo.pulse.until == 0
     and @timed_side() == 0
-    and @braking_since() == if @is_calibrating() { earlier.braking_since() } else { now }
+    and @braking_counted_from()
+      == if @is_calibrating() { earlier.braking_counted_from() } else { now }
 }
 
 // The latest sample at which a pulse was due, the strength that it was to play, and whether the
@@ -91,7 +92,8 @@ spec fn Driver.has_picked_a_strength(self, now: Int) -> Bool {
 // The weight counted as still if the driver had it at about 3% of full strength or less, or if
 // it had been stepped for three rise times since anything moved it.
 spec fn Driver.has_judged_stillness(self, earlier: Driver, now: Int) -> Bool {
-  @pick.is_still == (@servo.has_settled() or now - earlier.braking_since() > @servo.longest_brake)
+  @pick.is_still
+    == (@servo.has_settled() or now - earlier.braking_counted_from() > @servo.longest_brake)
 }
 
 // A step at this time comes after more than a twentieth of a cycle was skipped.
@@ -153,7 +155,7 @@ internal spec fn Driver.pushing_since(self) -> Int? {
   }
 }
 
-internal spec fn Driver.braking_since(self) -> Int { @servo.braking_since }
+internal spec fn Driver.braking_counted_from(self) -> Int { @servo.braking_counted_from }
 
 // In subticks, when the spring is some percent quicker than its datasheet says.
 spec fn half_period_at(motor: Motor, percent: Int) -> Int {
@@ -178,7 +180,7 @@ spec fn Driver.has_kept_its_course(self, earlier: Driver, now: Int) -> Bool {
   if @pick.at == now { return true }
   if earlier.servo.is_at_rest() { return @is_idle() }
   not @servo.is_at_rest() and every since: Int {
-    if earlier.servo.is_on_course(since, now - @servo.resonance.longest / 10 / subticks) {
+    if earlier.servo.is_on_course(since, now - @servo.longest_harmless_gap()) {
       @servo.is_on_course(since, now + 1)
     }
   }
@@ -213,7 +215,7 @@ internal spec fn Driver.ranks_highest(self, id: Int, priority: Int) -> Bool {
 
 // From this tick on the weight will count as still, and the effects are on course to be mixed.
 internal spec fn Driver.is_braked_by(self, tick: Int) -> Bool {
-  @braking_since() + @servo.longest_brake < tick and @is_on_course(tick)
+  @braking_counted_from() + @servo.longest_brake < tick and @is_on_course(tick)
 }
 
 // One sample of an effect's envelope, when the effect began, and the strength of the stronger of

@@ -98,8 +98,8 @@ pub fn Mixer.cancel(edit self, id: Int, now: Size) {
   @review_at = 0
 }
 
-// Accounts for a stretch of time, up to now, in which nothing could be played.
-pub fn Mixer.skip(edit self, from: Size, now: Tick) {
+// Accounts for a stall from one tick until now, in which nothing could be played.
+pub fn Mixer.stall(edit self, from: Size, now: Tick) {
   proved require from <= now
   claim @is_after_stall(old self, from, now)
   claim @ids() == (old self).ids() and @can_follow(old self, now)
@@ -175,14 +175,22 @@ fn Mixer.review(edit self, now: Tick, is_still: Bool) -> Bool {
 
   top = @catch_up(now)
   if not is_still and all_await_stillness(@voices, top) {
-    // No effect gets this pulse, and the next one reviews them again.
-    @skip(now, now)
+    @withhold_pulse(now)
     return false
   }
 
   due_at = give_motor_to(edit @voices, top, now)
   (@top, @review_at) = (top, due_at)
   true
+}
+
+// Gives this pulse to no effect, so one that was only kept for its last peak ends. The next pulse
+// reviews them all again.
+fn Mixer.withhold_pulse(edit self, now: Tick) {
+  proved require @review_at == 0
+
+  for edit voice in @voices { voice.interrupt() }
+  _ = @catch_up(now)
 }
 
 // Some effects of this priority are left, and each of them awaits stillness.

@@ -80,7 +80,7 @@ test "until its last tick has a pulse, an effect has time left to lose" {
   expect mixer.add(buzz(2, 5, 9, 10, 10), 20) == Report { id: 2, outcome: :dropped }
   match each("cancel", "stall", "rival") {
     "cancel" => mixer.cancel(1, 20)
-    "stall" => mixer.skip(20, 24)
+    "stall" => mixer.stall(20, 24)
     else => {
       expect mixer.add(buzz(3, 6, 9, 10, 10), 20) == Report { id: 1, outcome: :cut_short }
       return
@@ -111,7 +111,7 @@ test "an effect that comes back is only owed the peaks after its first pulse" {
   expect mixer.add(Effect { id: 1, start_by: 0, envelope }, 0) is none
   expect mixer.mix(0, is_still: false) == 0
   if each(false, true) {
-    mixer.skip(1, 2 * ms)
+    mixer.stall(1, 2 * ms)
   } else {
     expect mixer.add(buzz(2, 1, 2, 10, 1), 1) is none
     expect mixer.mix(2 * ms, is_still: false) == 10
@@ -203,7 +203,7 @@ test "once a higher priority is over, a still start is only braked for if it had
 // The model keeps a history of every effect, in milliseconds, and works out the rest from that.
 type Few = u8 where it <= 3
 data Wish { priority: Few, patience: Few, extra_ms: Few, strength: Strength }
-type Call = add(Wish) | wait(Few) | mix(Few) | skip(Few) | cancel(Few) | collect
+type Call = add(Wish) | wait(Few) | mix(Few) | stall(Few) | cancel(Few) | collect
 
 data History {
   id: Int,
@@ -276,8 +276,8 @@ test "the mixer agrees with a plain model" (capacity: Few, calls: [Call]) {
         now += wait
         expect mixer.mix(now * ms, is_still: false) == model_mix(edit held, now)
       }
-      :skip(wait) => {
-        mixer.skip(now * ms, (now + wait) * ms)
+      :stall(wait) => {
+        mixer.stall(now * ms, (now + wait) * ms)
         for edit history in held {
           history.lose_time(now)
           history.age(now + wait)

@@ -40,8 +40,9 @@ pub type Servo {
   swing: Swing = 0,
   caution: Caution? = none,  // Only servo_takeover.stet works with this.
 
-  // When a pulse was last due that was to move the weight, put off by any samples skipped since.
-  pub readonly braking_since: Tick = 0,
+  // The braking time is counted from here. It's set by each pulse that's to move the weight, and by
+  // a calibration's end, and then moved on by each gap.
+  pub readonly braking_counted_from: Tick = 0,
 }
   claim if @stage is :asleep | :woken { @swing == 0 and @pulse == Pulse.silent() }
   claim if @stage is :asleep | :woken { @timer.previous is none }
@@ -53,7 +54,7 @@ pub type Servo {
   claim if @stage is :awaiting_pulse(_) { @wait_until == first_tick(@next_start) }
   claim @settle_samples >= 1 and @beat() <= @resonance.longest
   claim @next_start <= last_start + @resonance.longest
-  claim @pulse.until <= @braking_since + @longest_brake + @resonance.longest / subticks
+  claim @pulse.until <= @braking_counted_from + @longest_brake + @resonance.longest / subticks
 
 pub fn Servo.new(motor: Motor) -> Servo {
   resonance = Resonance(motor)
@@ -80,15 +81,24 @@ pub fn Servo.wake(edit self) {
   }
 }
 
-// Nothing is braked in skipped samples, so they don't use up the time for it.
-pub fn Servo.skip(edit self, samples: Size) {
-  proved require @braking_since + samples <= 1 << 52
-  claim identical(self, (old self).after_skipping(samples))
+// A gap is any samples that the caller skips. A few do no harm, but after a twentieth of a cycle
+// the pulse or the pause is spoiled, and the gap is a stall.
+pub fn Servo.is_stall(self, gap: Size) -> Bool {
+  proved require gap <= 1 << 52
 
-  @braking_since += samples
+  twentieth_of_a_cycle = @resonance.half_period / 10
+  gap * subticks > twentieth_of_a_cycle
 }
 
-// Forgets where the weight was, after a gap in the samples, and listens before it drives again.
+// Nothing is braked in a gap, so it doesn't use up the braking time.
+pub fn Servo.discount_gap(edit self, samples: Size) {
+  proved require @braking_counted_from + samples <= 1 << 52
+  claim identical(self, (old self).after_gap(samples))
+
+  @braking_counted_from += samples
+}
+
+// Forgets where the weight was, after a stall, and listens before it drives again.
 pub fn Servo.start_over(edit self, now: Tick) {
   if @is_at_rest() { return }
 
@@ -127,7 +137,7 @@ pub fn Servo.sense(edit self, now: Tick, coil_mv: Millivolts) {
   }
 
   claim every since: Int {
-    if (old self).is_on_course(since, now - @resonance.longest / 10 / subticks) {
+    if (old self).is_on_course(since, now - @longest_harmless_gap()) {
       @is_on_course(since, now + 1) or @is_pulse_due(now)
     }
   }
@@ -166,11 +176,11 @@ pub fn Servo.is_pulse_due(self, now: Tick) -> Bool {
 // Begins the pulse that's due. With no strength to play, it brakes, and then sleeps.
 pub fn Servo.begin_pulse(edit self, now: Tick, strength: Strength?, limiter: Limiter) {
   proved require limiter.held.until <= limiter.counted_to == now
-  proved require @has_time_to_listen() and @is_pulse_due(now) and @braking_since <= now
+  proved require @has_time_to_listen() and @is_pulse_due(now) and @braking_counted_from <= now
   claim @is_on_course(now, now + 1) and @stage is not :woken
   claim if @stage is :asleep { strength is none }
   claim if @is_cautious() { (old self).is_cautious() and (strength else 0) == 0 }
-  claim @braking_since == if (strength else 0) > 0 { now } else { old @braking_since }
+  claim @braking_counted_from == if (strength else 0) > 0 { now } else { old @braking_counted_from }
   claim if (old self).is_at_rest() and strength is none { @stage is :asleep }
   claim @timed_side() == 0 or @timed_side() == (old self).timed_side()
   claim limiter.can_weaken(@wanted_push(strength), @as_push(@pulse.peak_mv))
@@ -178,7 +188,7 @@ pub fn Servo.begin_pulse(edit self, now: Tick, strength: Strength?, limiter: Lim
   claim @pulse.until == 0 or now < @pulse.until <= now + @beat() / subticks
 
   if (strength else 0) > 0 {
-    @braking_since = now
+    @braking_counted_from = now
     @end_caution()
   }
 
@@ -207,7 +217,9 @@ pub fn Servo.is_still(self, now: Tick) -> Bool {
 fn Servo.still_mv(self) -> Int { @response.full_emf_mv / 32 }
 
 // Any real swing is gone in three rise times. Without this, a broken sensor could buzz for ever.
-fn Servo.has_braked_too_long(self, now: Tick) -> Bool { now - @braking_since > @longest_brake }
+fn Servo.has_braked_too_long(self, now: Tick) -> Bool {
+  now - @braking_counted_from > @longest_brake
+}
 
 fn Servo.sleep(edit self) {
   @stage = :asleep
@@ -232,7 +244,7 @@ fn Servo.pulse_samples(self) -> PulseSamples {
 fn Servo.schedule(edit self, start: Time, push: Push) {
   proved require start <= last_start
   proved require push == 0
-    or (@has_time_to_listen() and first_tick(start) <= @braking_since + @longest_brake)
+    or (@has_time_to_listen() and first_tick(start) <= @braking_counted_from + @longest_brake)
 
   half_period = @beat()
   @push = push

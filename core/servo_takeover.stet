@@ -17,7 +17,7 @@ pub fn Servo.take_over(edit self, last: Tick, sighting: Sighting?, is_calibrated
   claim @is_on_course(last + 1, last + 1)
     and @stage is :awaiting_crossing
     and @wait_until > last + 1
-  claim @pulse == Pulse.silent() and @braking_since == last
+  claim @pulse == Pulse.silent() and @braking_counted_from == last
   claim @resonance == old @resonance and @timer == old @timer and @detector.side == 0
 
   if not is_calibrated { @begin_caution(sighting) }
@@ -25,7 +25,7 @@ pub fn Servo.take_over(edit self, last: Tick, sighting: Sighting?, is_calibrated
   // The beat is of the pulses that would have followed the sighting.
   half_period = @beat()
   since_beat = if sighting is some(seen) { seen.ago - margin(half_period) } else { 0 }
-  @braking_since = last
+  @braking_counted_from = last
   @schedule(last * subticks + (-since_beat).floor_mod(half_period), 0)
   @wait_until = last + 1 + @settle_samples
 

@@ -21,10 +21,13 @@ pub spec fn Servo.is_cautious(self) -> Bool { @caution is not none }
 
 pub spec fn Servo.has_settled(self) -> Bool { @swing <= @response.full_emf_mv / 32 }
 
-pub spec fn Servo.after_skipping(self, samples: Size) -> Servo {
-  require @braking_since + samples <= 1 << 52
+// In samples. Any gap that's longer is a stall, whatever the estimate is.
+pub spec fn Servo.longest_harmless_gap(self) -> Int { @resonance.longest / 10 / subticks }
 
-  Servo { ..self, braking_since: @braking_since + samples }
+pub spec fn Servo.after_gap(self, samples: Size) -> Servo {
+  require @braking_counted_from + samples <= 1 << 52
+
+  Servo { ..self, braking_counted_from: @braking_counted_from + samples }
 }
 
 // A voltage as a push, which is positive along the weight's motion and negative if it brakes.
