@@ -188,8 +188,15 @@ fn Mixer.review(edit self, now: Tick, is_still: Bool) -> Bool {
 // reviews them all again.
 fn Mixer.withhold_pulse(edit self, now: Tick) {
   proved require @review_at == 0
+  proved require every voice in @voices { voice.has_ended() or voice.is_live(now) }
+  claim @voices.size == (old @voices).size
+  claim every i, voice in old @voices { @voices[i].continues(voice, voice.after_mix(now, true)) }
 
   for edit voice in @voices { voice.interrupt() }
+  prove every i, voice in old @voices {
+    @voices[i].continues(voice, voice.after_ranking(now, true))
+  }
+
   _ = @catch_up(now)
 }
 

@@ -222,12 +222,12 @@ fn Servo.has_braked_too_long(self, now: Tick) -> Bool {
 }
 
 fn Servo.sleep(edit self) {
+  @end_caution()
   @stage = :asleep
   @wait_until = never_tick
   @listen_until = 0
   @pulse = Pulse.silent()
   @swing = 0
-  @end_caution()
   @timer.lose_track()
 }
 

@@ -37,6 +37,8 @@ pub fn Servo.take_over(edit self, last: Tick, sighting: Sighting?, is_calibrated
 }
 
 fn Servo.begin_caution(edit self, sighting: Sighting?) {
+  proved require @stage is :woken
+
   var caution = Caution()
   if sighting is some(seen) and seen.half_period is some(timed) { caution.time(timed, @resonance) }
   @caution = caution
