@@ -9,7 +9,7 @@ pub module
 // No valid series of calls may stop a phone's driver. This covers core/ too.
 must not panic
 
-part terms, workings
+part peaks, terms, workings
 
 import ./core/calibrator { Calibrator }
 import ./core/effect as effects { Voice }
