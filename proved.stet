@@ -1,4 +1,6 @@
 // The package's rules, as claims about any series of calls. Users can't import this file.
+//
+// Each `pub fn` is one rule. They're grouped as they are under "What's proved" in README.md.
 
 import ./core/envelope { length_in_samples, strength_at }
 import ./haptics { Driver, Effect, Millivolts, Motor, Report, Tick, Watch }
@@ -13,8 +15,17 @@ pub type Call =
   | stop_calibrating
 
 // Makes a call, and returns the voltage that it put on the coil.
+//
+// `make_before_due` and `make_while_braking` repeat this match on purpose. Their claims are about
+// every effect that's held, and take a few seconds to prove with each call in plain sight. Through
+// `make`, they take a minute or fail. `passes_over_no_peak` has its own match to see the reports.
 fn make(edit driver: Driver, call: Call) -> Millivolts {
+  spec cooling = old driver.motor.continuous_mv * old driver.motor.continuous_mv
+
   claim result.abs() <= driver.motor.max_mv and driver.has_kept_its_figures(old driver)
+  claim if driver.calibration is :none_yet { old driver.calibration is :none_yet }
+  claim driver.heat() + (driver.next_tick - old driver.next_tick) * cooling
+    >= (old driver).heat() + result * result
 
   match call {
     :play(effect) => _ = driver.play(effect)
@@ -27,6 +38,8 @@ fn make(edit driver: Driver, call: Call) -> Millivolts {
 
   0
 }
+
+// ---- The coil is safe ----
 
 // The driver may be in any state at first, so this covers every stretch of its life.
 pub fn stays_within_budget(edit driver: Driver, calls: [Call]) -> List<Millivolts> {
@@ -48,6 +61,8 @@ pub fn stays_within_budget(edit driver: Driver, calls: [Call]) -> List<Millivolt
 
   sent
 }
+
+// ---- Every effect ends, with one true report ----
 
 pub data Ledger { given: List<Int> = [], reported: List<Int> = [] }
 
@@ -73,6 +88,8 @@ pub fn reports_each_effect_once(edit driver: Driver, calls: [Call], id: Int) -> 
 
   ledger
 }
+
+spec fn times(ids: [Int], id: Int) -> Int { ids.count(other => other == id) }
 
 // No effect is held for ever. Whatever the sensor says and whatever else is played, its report is
 // ready five of the slowest half cycles after the latest time at which it could have finished.
@@ -102,67 +119,13 @@ pub fn ends_each_effect(edit driver: Driver, effect: Effect, calls: [Call]) {
   }
 }
 
+// One turn of the loop in `ends_each_effect`. See `make` for why this doesn't call it.
 fn make_before_due(edit driver: Driver, call: Call, id: Int, due: ProofOnly<Int>) {
   proved require not (call is :play(effect) and effect.id == id)
   proved require driver.is_due_by(id, due)
   proved require driver.has_ended(id) or driver.is_on_course(due)
   claim driver.is_due_by(id, due)
   claim driver.has_ended(id) or driver.is_on_course(due)
-
-  match call {
-    :play(effect) => _ = driver.play(effect)
-    :cancel(other) => driver.cancel(other)
-    :next_report => _ = driver.next_report()
-    :step(now, coil_mv) => _ = driver.step(now, coil_mv)
-    :calibrate => driver.calibrate() catch _ {}
-    :stop_calibrating => driver.stop_calibrating()
-  }
-}
-
-// Whatever the sensor says, the braking for a still start ends. From any state, an effect that
-// nothing outranks only waits for three rise times and any samples that are skipped, or until the
-// caller's last stall if that's later, and then five of the slowest half cycles. It makes no
-// difference how late it may begin.
-pub fn ends_each_braking(
-  edit driver: Driver,
-  id: Int,
-  priority: u8,
-  calls: [Call],
-) -> ProofOnly<Bool> {
-  proved require driver.ranks_highest(id, priority)
-  claim result
-
-  spec lag = driver.longest_lag()
-  spec var due = driver.next_tick + 3 * driver.motor.rise_ms * driver.motor.sample_rate / 1000 + 1
-  for call in calls {
-    invariant driver.ranks_highest(id, priority) and 0 <= due <= driver.next_tick + (1 << 32)
-    invariant if driver.is_waiting(id) { driver.is_braked_by(due) and driver.longest_lag() == lag }
-
-    if call is :play(other) and (other.id == id or other.priority > priority) { continue }
-    spec later = put_off(due, driver, call)
-    make_while_braking(edit driver, call, id, priority, proof_only(due))
-    spec due = later
-  }
-
-  proof_only(not driver.is_waiting(id) or driver.next_tick <= due + lag)
-}
-
-spec fn put_off(due: Int, driver: Driver, call: Call) -> Int {
-  :step(now, _) = call else return due
-  later = due + now - driver.next_tick
-  if driver.is_stall(now) { max(later, now + 1) } else { later }
-}
-
-fn make_while_braking(edit driver: Driver, call: Call, id: Int, priority: u8, due: ProofOnly<Int>) {
-  proved require not (call is :play(other) and (other.id == id or other.priority > priority))
-  proved require driver.ranks_highest(id, priority)
-  proved require if driver.is_waiting(id) { driver.is_braked_by(due) }
-  claim driver.ranks_highest(id, priority)
-  claim if driver.is_waiting(id) {
-    (old driver).is_waiting(id)
-      and driver.is_braked_by(put_off(due, old driver, call))
-      and driver.longest_lag() == (old driver).longest_lag()
-  }
 
   match call {
     :play(effect) => _ = driver.play(effect)
@@ -263,57 +226,7 @@ spec fn says_played(report: Report?, id: Int) -> Bool {
   report is some(given) and given.id == id and given.outcome is :played
 }
 
-spec fn times(ids: [Int], id: Int) -> Int { ids.count(other => other == id) }
-
-// If the sensor never gets clear of the noise on one side of zero, the estimate doesn't move.
-pub fn keeps_its_estimate_without_crossings(edit driver: Driver, calls: [Call], side: Int) {
-  proved require (side == 1 or side == -1) and not driver.has_heard(side)
-  claim driver.resonance_millihertz() == (old driver).resonance_millihertz()
-
-  for call in calls {
-    invariant not driver.has_heard(side)
-    invariant driver.resonance_millihertz() == (old driver).resonance_millihertz()
-
-    if call is :step(_, coil_mv) and side * coil_mv > driver.motor.noise_mv { return }
-    _ = make(edit driver, call)
-  }
-}
-
-// The estimate only moves at a crossing that's heard, with no long silence around it, and only if
-// the voltage was heard on just one side since the last such crossing. One that's lost under a
-// pulse or in a dropout puts it on the other. A calibration that succeeds also sets the estimate.
-pub fn times_only_whole_half_cycles(edit driver: Driver, calls: [Call]) -> ProofOnly<Bool> {
-  proved require driver.is_idle()
-  claim result
-
-  spec var side = 0
-  spec var is_kept = true
-  for call in calls {
-    invariant is_kept and (driver.timed_side() == 0 or driver.timed_side() == side)
-
-    spec before = driver
-    _ = make(edit driver, call)
-    spec has_moved = driver.resonance_millihertz() != before.resonance_millihertz()
-      and not driver.has_just_calibrated(before)
-    :step(now, coil_mv) = call else {
-      spec is_kept = is_kept and not has_moved
-      continue
-    }
-
-    spec is_crossing = before.hears_crossing(now, coil_mv)
-    spec is_across = before.hears(now, coil_mv) and coil_mv.sign() == -side
-    spec is_kept = is_kept and (not has_moved or (is_crossing and is_across))
-    spec side = if is_crossing {
-      coil_mv.sign()
-    } else if is_across or before.is_stall(now) {
-      0
-    } else {
-      side
-    }
-  }
-
-  proof_only(is_kept)
-}
+// ---- What's sent is what the winning effect asks for ----
 
 // A resting driver that's only given expired effects, and isn't calibrated, never touches the coil.
 pub fn plays_nothing_late(edit driver: Driver, calls: [Call]) -> Bool {
@@ -386,6 +299,67 @@ pub fn falls_silent_without_a_winner(edit driver: Driver, calls: [Call]) -> Proo
   proof_only(is_kept)
 }
 
+// ---- A still start's wait ends ----
+
+// Whatever the sensor says, the braking for a still start ends. From any state, an effect that
+// nothing outranks only waits for three rise times and any samples that are skipped, or until the
+// caller's last stall if that's later, and then five of the slowest half cycles. It makes no
+// difference how late it may begin.
+pub fn ends_each_braking(
+  edit driver: Driver,
+  id: Int,
+  priority: u8,
+  calls: [Call],
+) -> ProofOnly<Bool> {
+  proved require driver.ranks_highest(id, priority)
+  claim result
+
+  spec lag = driver.longest_lag()
+  spec var due = driver.next_tick + 3 * driver.motor.rise_ms * driver.motor.sample_rate / 1000 + 1
+  for call in calls {
+    invariant driver.ranks_highest(id, priority) and 0 <= due <= driver.next_tick + (1 << 32)
+    invariant if driver.is_waiting(id) { driver.is_braked_by(due) and driver.longest_lag() == lag }
+
+    if call is :play(other) and (other.id == id or other.priority > priority) { continue }
+    spec later = put_off(due, driver, call)
+    make_while_braking(edit driver, call, id, priority, proof_only(due))
+    spec due = later
+  }
+
+  proof_only(not driver.is_waiting(id) or driver.next_tick <= due + lag)
+}
+
+// A gap puts off the end of the braking by its own length, and a stall to no sooner than its end.
+spec fn put_off(due: Int, driver: Driver, call: Call) -> Int {
+  :step(now, _) = call else return due
+  later = due + now - driver.next_tick
+  if driver.is_stall(now) { max(later, now + 1) } else { later }
+}
+
+// One turn of the loop in `ends_each_braking`. See `make` for why this doesn't call it.
+fn make_while_braking(edit driver: Driver, call: Call, id: Int, priority: u8, due: ProofOnly<Int>) {
+  proved require not (call is :play(other) and (other.id == id or other.priority > priority))
+  proved require driver.ranks_highest(id, priority)
+  proved require if driver.is_waiting(id) { driver.is_braked_by(due) }
+  claim driver.ranks_highest(id, priority)
+  claim if driver.is_waiting(id) {
+    (old driver).is_waiting(id)
+      and driver.is_braked_by(put_off(due, old driver, call))
+      and driver.longest_lag() == (old driver).longest_lag()
+  }
+
+  match call {
+    :play(effect) => _ = driver.play(effect)
+    :cancel(other) => driver.cancel(other)
+    :next_report => _ = driver.next_report()
+    :step(now, coil_mv) => _ = driver.step(now, coil_mv)
+    :calibrate => driver.calibrate() catch _ {}
+    :stop_calibrating => driver.stop_calibrating()
+  }
+}
+
+// ---- A calibration ends, and changes only what it should ----
+
 // Whatever the sensor says and the caller does, a calibration is no longer running two seconds
 // after its first step.
 pub fn ends_each_calibration(edit driver: Driver, first: Tick, coil_mv: Millivolts, calls: [Call]) {
@@ -426,4 +400,56 @@ pub fn keeps_its_other_figures(edit driver: Driver, calls: [Call]) -> Bool {
   }
 
   has_calibrated
+}
+
+// ---- A missing crossing leaves the estimate alone ----
+
+// If the sensor never gets clear of the noise on one side of zero, the estimate doesn't move.
+pub fn keeps_its_estimate_without_crossings(edit driver: Driver, calls: [Call], side: Int) {
+  proved require (side == 1 or side == -1) and not driver.has_heard(side)
+  claim driver.resonance_millihertz() == (old driver).resonance_millihertz()
+
+  for call in calls {
+    invariant not driver.has_heard(side)
+    invariant driver.resonance_millihertz() == (old driver).resonance_millihertz()
+
+    if call is :step(_, coil_mv) and side * coil_mv > driver.motor.noise_mv { return }
+    _ = make(edit driver, call)
+  }
+}
+
+// The estimate only moves at a crossing that's heard, with no long silence around it, and only if
+// the voltage was heard on just one side since the last such crossing. One that's lost under a
+// pulse or in a dropout puts it on the other. A calibration that succeeds also sets the estimate.
+pub fn times_only_whole_half_cycles(edit driver: Driver, calls: [Call]) -> ProofOnly<Bool> {
+  proved require driver.is_idle()
+  claim result
+
+  spec var side = 0
+  spec var is_kept = true
+  for call in calls {
+    invariant is_kept and (driver.timed_side() == 0 or driver.timed_side() == side)
+
+    spec before = driver
+    _ = make(edit driver, call)
+    spec has_moved = driver.resonance_millihertz() != before.resonance_millihertz()
+      and not driver.has_just_calibrated(before)
+    :step(now, coil_mv) = call else {
+      spec is_kept = is_kept and not has_moved
+      continue
+    }
+
+    spec is_crossing = before.hears_crossing(now, coil_mv)
+    spec is_across = before.hears(now, coil_mv) and coil_mv.sign() == -side
+    spec is_kept = is_kept and (not has_moved or (is_crossing and is_across))
+    spec side = if is_crossing {
+      coil_mv.sign()
+    } else if is_across or before.is_stall(now) {
+      0
+    } else {
+      side
+    }
+  }
+
+  proof_only(is_kept)
 }
