@@ -1,6 +1,6 @@
 // The package's rules, as claims about any series of calls. Users can't import this file.
 //
-// Each `pub fn` is one rule. They're grouped as they are under "What's proved" in README.md.
+// Each `pub fn` is one rule. They're grouped as under "The proofs in detail" in README.md.
 
 import ./core/envelope { length_in_samples, strength_at }
 import ./haptics { Driver, Effect, Millivolts, Motor, Report, Tick, Watch }
