@@ -26,59 +26,43 @@
 
 ## Other rules
 - Effects begin, change strength, give way and end only at the start of a pulse, so their times are
-  rounded to half cycles (3 ms at 170 Hz). A resting motor starts on the next sample.
+  rounded to half cycles. A resting motor starts on the next sample.
 - An effect that's owed a peak when its time is up ends at the start of the pulse that makes it up.
   A cancel or a stall during that pulse doesn't change its report.
-- The highest priority has the motor, and equals play together at the strongest of what they ask
-  for. An effect that is outranked after it began runs on in silence and comes back if it has time
-  left, so a tap doesn't kill a ringtone. It is reported as cut short.
-- The caller gives each effect the last sample at which it may begin. One that begins in time may
-  finish after that.
-- An effect that hasn't begun waits behind higher priorities until it expires, and is then dropped.
-- A rest within an effect still holds the motor against lower priorities.
-- An effect that asks for a still start hasn't begun while the driver brakes for it, though it holds
-  the motor as a rest does. So it's dropped if it expires, is canceled or is pushed out then, and
-  what it silenced is still cut short. A stall or a higher priority only makes it wait longer.
-- Whether to brake for a still start is decided at each pulse. The weight counts as still whenever
-  braking would end, and an idle driver takes it to be still.
-- A still start begins at once beside an equal that's playing, even one that's in a rest, is only
-  owed a last peak, or had a still start itself. It brakes after one that ends at that pulse.
-- A canceled effect is dropped if it hadn't begun, and cut short if it had begun and has time left.
-- A full driver first gives up an effect that has ended, expired or had all its time and is owed no
-  peak, and otherwise the newest of the lowest priority. Either may be the one just given.
-- `play` isn't told the time, and goes by the last `step`. So in a full driver, a click that expired
-  during a sleep or a stall, or that will before the next pulse, can still push out an effect of
-  lower priority, and then be dropped.
+- An effect that hasn't begun waits behind higher priorities until it expires. One that begins in
+  time may finish after its `start_by`.
+- An effect that's outranked or stalled after it began keeps to its own clock, and plays whatever is
+  left, so a tap doesn't kill a ringtone.
+- Whether to brake for a still start is decided at each pulse, and the effect hasn't begun
+  meanwhile. What it silenced is cut short even if it's then dropped. A stall or a higher priority
+  only makes it wait longer.
+- A still start begins at once beside an equal even if that's in a rest, is only owed a last peak,
+  or had a still start itself. It brakes after one that ends at that pulse.
+- Of the effects with the lowest priority, a full driver gives up the newest. The effect that goes
+  may be the one just given.
+- `play` isn't told the time. So in a full driver, a click that expired during a sleep or a stall,
+  or that will before the next pulse, can still push out an effect of lower priority, and then be
+  dropped.
 - Effects may share an id. Each gets its own report, and `cancel` ends them all.
-- The heat budget is a voltage that the coil can take for ever, plus a reserve for overdrive. The
-  caller gives both.
-- A drive is for one sample, and the heat budget counts skipped samples as floating, even in
-  mid-pulse. An amplifier that holds its last voltage needs its own watchdog.
-- A hot coil gets weaker pulses, and the effect still counts as played. The last quarter of the
-  reserve is kept for braking. A new driver takes the coil to be cool.
+- The coil has to float in skipped samples, even in mid-pulse, so an amplifier that holds its last
+  voltage needs its own watchdog.
+- The last quarter of the heat reserve is kept for braking. A calibration is limited as soon as one
+  of its pulses would be weakened, so it can be just after a storm of clicks. A new driver takes the
+  coil to be cool.
 - A crossing counts as missing if the voltage jumps across zero, as it does from a sensor that was
   stuck, or lingers there for longer than a swing of its height could. Sticking for a few samples
   looks like noise, and can move the estimate by a few percent.
-- A small spike on the wrong side of zero, early in a pause, passes for a crossing, and can move the
-  estimate by 8% for a few half cycles.
+- A small spike on the wrong side of zero, early in a pause, can move the estimate by 8% for a few
+  half cycles.
 - With no crossings, the driver plays and brakes by its last estimate. That doesn't end the braking
   while the sensor shows more than a still weight would, unless its reading is stuck.
 - While effects play, a spring that's further than `drift_percent` from `resonance_hz` isn't found,
-  and nothing says so. Only a calibration looks further.
-- Braking ends at about 3% of full strength, or three rise times into a rest or after the last
-  effect or calibration. Skipped samples don't count toward that time.
-- Skipping more than a twentieth of a cycle cuts short the playing effects that have time left.
-  They keep to their own clocks, and play whatever is left.
-- Shorter skips only weaken an effect, however many there are, and it still counts as played.
+  and nothing says so.
 - Any effect interrupts a calibration, even one that has expired or finds no room. `cancel` doesn't.
-- Samples that are skipped before a calibration's first step don't interrupt it.
-- Stopping a calibration that isn't running does nothing. One that's stopped before its first step
-  sends nothing, and the driver is idle after the next step.
+- A calibration that's stopped before its first step sends nothing, and the driver is idle after the
+  next step.
 - A calibration that ends in mid-pulse drops the rest of that pulse. The driver listens for a
   crossing before it brakes or plays. If none comes, it goes by the last that the calibration heard.
 - The braking after an unfinished calibration doesn't move the estimate.
-- A calibration is limited as soon as one of its pulses would be weakened. Like an effect, it leaves
-  the last quarter of the reserve for braking, so it can be limited just after a storm of clicks.
 - The measured figures are rounded to whole hertz, millivolts and milliseconds, and the estimate
   starts from the rounded resonance. A rise time under 2.5 ms can be over 20% out by rounding alone.
-  The next calibration looks from half to twice that figure.
