@@ -1,5 +1,5 @@
-// The driver as it was before it was tuned, which does everything in the most direct way. The real
-// one has to give the same answers, so the two share no code, and only the types that callers see.
+// A plain model of today's driver, which does everything in the most direct way. The real one has
+// to give the same answers, so the two share no code, and only the types that callers see.
 // To change what the driver does, change this first. The comments in core/ give the reasons.
 //
 // It can't calibrate. The rules for that are modeled in calibration_rules.tests.
