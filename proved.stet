@@ -52,6 +52,7 @@ pub fn stays_within_budget(edit driver: Driver, calls: [Call]) -> List<Millivolt
 
   var sent = List<Millivolts>()
   for call in calls {
+    // The first line carries the voltage limit, and the second the heat budget.
     invariant driver.motor.max_mv == motor.max_mv and every mv in sent { mv.abs() <= motor.max_mv }
     invariant sent.sum(mv => mv * mv)
       <= driver.heat() + (driver.next_tick - old driver.next_tick) * cooling
