@@ -179,7 +179,7 @@ then leave an effect two thirds stronger, or the weight ringing.
 Most samples take a few integer comparisons, and those on a pulse's edges take two multiplications
 too. Mixing and dividing happen once in a half cycle. bench/main.stet replays ten busy minutes of a
 phone, at about 2.3 ns a sample on a shared AMD EPYC, and bench/odd.stet times unusual loads. A
-driver takes about 870 bytes, and 120 more for each effect that it holds, besides its envelope.
+driver takes about 780 bytes, and 120 more for each effect that it holds, besides its envelope.
 
 ## The proofs in detail
 The claims are in [proved.stet](proved.stet), haptics.stet and core/. Here "push", "brake", "still"
